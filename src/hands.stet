@@ -1,0 +1,79 @@
+// Who is holding what. Nothing is picked up, passed or let go of except through this module.
+import arrays
+import ./arms { Arm, can_meet, reaches }
+import ./cabin { Lever, Place, Thing }
+
+pub type Grip = empty | thing(Thing) | lever(Lever)
+
+// Each arm has one grip, so it can't hold two things. `rests` has where each thing was last put
+// down, which only matters while nobody holds it.
+pub type Hands { grips: [Grip; 8], rests: [Place; 9] }
+  // Nothing is in two arms at once.
+  claim every one: Arm, other: Arm {
+    if one != other and @grips[Int(one)] != :empty { @grips[Int(one)] != @grips[Int(other)] }
+  }
+  // Whoever holds a lever can reach the frame.
+  claim every arm: Arm {
+    if @grips[Int(arm)] is :lever(_) { reaches(arm, :frame) }
+  }
+  // A lever that has been pulled is always in some arm, until the levers are put back.
+  claim every method except [put_levers_back] {
+    every lever: Lever {
+      if (old self).is_pulled(lever) { @is_pulled(lever) }
+    }
+  }
+
+pub fn Hands.new() -> Hands {
+  Hands { grips: [Grip.empty; 8], rests: arrays.map(Thing.all, thing => thing.home) }
+}
+
+pub fn Hands.grip(self, arm: Arm) -> Grip { @grips[Int(arm)] }
+
+pub fn Hands.lever_of(self, arm: Arm) -> Lever? {
+  if @grip(arm) is :lever(lever) { lever } else { none }
+}
+
+pub fn Hands.holder(self, held: Grip) -> Arm? { Arm.all.first_where(arm => @grip(arm) == held) }
+
+pub fn Hands.is_pulled(self, lever: Lever) -> Bool { @grips.has(:lever(lever)) }
+
+pub fn Hands.resting_place(self, thing: Thing) -> Place { @rests[Int(thing)] }
+
+// Returns what was put down, if anything. A lever isn't something that can be put down.
+pub fn Hands.put_down(edit self, arm: Arm) -> Thing? {
+  :thing(thing) = @grip(arm) else return none
+  @grips[Int(arm)] = :empty
+  @rests[Int(thing)] = arm.perch
+  thing
+}
+
+pub fn Hands.pick_up(edit self, arm: Arm, thing: Thing) {
+  require @grip(arm) == :empty, @holder(:thing(thing)) is none
+  require reaches(arm, @resting_place(thing))
+  claim @grip(arm) == :thing(thing)
+
+  @grips[Int(arm)] = :thing(thing)
+}
+
+// Passes a thing, or hands a lever over.
+pub fn Hands.pass(edit self, from: Arm, to: Arm) {
+  require @grip(from) != :empty, @grip(to) == :empty, can_meet(from, to)
+  require @lever_of(from) is none or reaches(to, :frame)
+  claim @grip(to) == (old self).grip(from) and @grip(from) == :empty
+
+  @grips[Int(to)] = @grips[Int(from)]
+  @grips[Int(from)] = :empty
+}
+
+pub fn Hands.pull(edit self, arm: Arm, lever: Lever) {
+  require @grip(arm) == :empty, not @is_pulled(lever), reaches(arm, :frame)
+  claim @grip(arm) == :lever(lever)
+
+  @grips[Int(arm)] = :lever(lever)
+}
+
+pub fn Hands.put_levers_back(edit self) {
+  for edit grip in @grips {
+    if grip is :lever(_) { grip = :empty }
+  }
+}

@@ -1,0 +1,6 @@
+// These tests run the real main on a simulated machine.
+import server/scenarios { run_command }
+
+test "the cast is introduced" with scenarios {
+  scenarios.run(main, autostart: false, () => { expect run_command("").stdout.lines().size == 8 })
+}
