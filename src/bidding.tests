@@ -1,0 +1,41 @@
+fn winner(body: Body, hands: Hands, chore: Chore, call: Call? = none) -> Arm? {
+  auction(body, hands, Job { chore, call }).winner
+}
+
+test "a job goes to the arm that loves it, until that arm is tired" {
+  var body = Body.new()
+  expect winner(body, Hands.new(), :bell) == :clive
+
+  body.temper(:clive).tire(8)
+  expect winner(body, Hands.new(), :bell) == :admiral
+}
+
+test "naming an arm sways it, but doesn't settle the matter" {
+  body = Body.new()
+  hands = Hands.new()
+  expect winner(body, hands, :bell, Call { arm: :admiral, tone: :asked }) == :admiral
+  expect winner(body, hands, :bell, Call { arm: :gus, tone: :asked }) == :clive
+  expect winner(body, hands, :bell, Call { arm: :gus, tone: :ordered }) == :gus
+  expect winner(body, hands, :bell, Call { arm: :dot, tone: :ordered }) == :clive
+}
+
+test "an arm on a lever can bid only while another would take the lever over" {
+  var body = Body.new(), hands = Hands.new()
+  hands.pull(:admiral, :signal)
+  body.temper(:clive).is_busy = true
+  expect winner(body, hands, :bell) == :admiral
+
+  hands.pull(:gus, :gates)
+  hands.pull(:hilda, :points)
+  body.temper(:fenella).is_busy = true
+  failed = auction(body, hands, Job { chore: :bell })
+  expect failed.winner is none
+  expect failed.bid(:admiral) == :tied(:signal) and failed.bid(:gus) == :tied(:gates)
+  expect failed.bid(:clive) == :busy and failed.bid(:dot) == :out_of_reach
+}
+
+test "nobody takes a job that nobody is willing to do" {
+  var body = Body.new()
+  for arm in Arm.all { body.temper(arm).tire(6) }
+  expect winner(body, Hands.new(), :wash) is none
+}

@@ -1,0 +1,38 @@
+// How each arm is feeling.
+import arrays
+import ./arms { Arm, liking, skill }
+import ./cabin { Chore }
+
+const exhausted = 12
+
+pub type Tiredness = Int where 0 <= it <= exhausted
+
+pub data Temper {
+  tiredness: Tiredness = 0,
+  jobs: Size = 0,         // This counts the current shift's.
+  is_busy: Bool = false,  // An arm has time for one wish in a turn.
+}
+
+pub fn Temper.tire(edit self, amount: Size) { @tiredness = min(@tiredness + amount, exhausted) }
+
+pub fn Temper.rest(edit self, amount: Size) { @tiredness = max(@tiredness - amount, 0) }
+
+pub data Body { tempers: [Temper; 8] }
+
+pub fn Body.new() -> Body { Body { tempers: arrays.map(Arm.all, _ => Temper {}) } }
+
+pub fn Body.temper(self, arm: Arm) -> edit Temper { @tempers[Int(arm)] }
+
+pub fn Body.work(edit self, arm: Arm, chore: Chore) {
+  edit temper = @temper(arm)
+  temper.jobs += 1
+  temper.tire(if skill(arm, chore) == :deft { 1 } else { 2 })
+  if liking(arm, chore) == :dislikes { temper.tire(1) }
+}
+
+test "work is more tiring for an arm that's no expert, or dislikes it" {
+  var body = Body.new()
+  body.work(:eustace, :feed)
+  body.work(:gus, :stoke)
+  expect body.temper(:eustace).tiredness == 1 and body.temper(:gus).tiredness == 3
+}
