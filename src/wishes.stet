@@ -1,0 +1,99 @@
+// Reading what the player types. This goes by key words, so that most ways of saying a thing work.
+import ./arms { Arm }
+import ./bidding { Call, Job, Tone }
+import ./cabin { Chore }
+
+// A wish is for the arms to act on, and may take time.
+pub type Wish = job(Job) | wait
+
+// A question is answered at once.
+pub type Question = help | look | cast | why | who(Job)
+
+pub type Request = wish(Wish) | question(Question) | quit
+
+pub type Confusion = unknown_words | negative | too_many_names
+
+type Words = List<Text>
+
+// The first row with a matching phrase wins. A phrase matches if all of its words were typed.
+const chore_phrases: List<(Chore, List<Text>)> = [
+  (:wash, ["wash", "washing", "rinse", "clean mug", "clean cup", "dishes"]),
+  (:fill, ["fill", "refill", "water"]),
+  (:show, ["show", "inspection"]),
+  (:serve, ["serve", "serving", "pour", "give tea", "offer tea", "bring tea", "give mug"]),
+  (:brew, ["tea", "brew", "kettle", "cuppa"]),
+  (:stoke, ["stoke", "stove", "coal", "fire", "shovel"]),
+  (:feed, ["cat", "cats", "sardines"]),
+  (:mop, ["mop", "mopping", "floor", "puddle"]),
+  (:log, ["log", "register", "write", "paperwork", "record"]),
+  (:bell, ["bell", "accept"]),
+  (:gates, ["gates", "gate", "crossing"]),
+  (:points, ["points", "point"]),
+  (:signal, ["signal", "signals"]),
+  (:token, ["token"]),
+  (:wave, ["wave", "waving", "flag"]),
+  (:sign, ["sign", "signing", "parcel"]),
+  (:chat, ["chat", "talk", "gossip", "listen"]),
+]
+
+// A line may hold several requests. If any part of it is unclear, none of it is acted on.
+pub fn parse(line: Str) -> List<Request> { clauses(line).map(words => parse_clause(words)) }
+
+// Splits a line at each "and", "then" and punctuation mark. A piece that only addresses an arm, as
+// in "Beryl, make tea" or "make tea, Beryl", is joined to its neighbor.
+fn clauses(line: Str) -> List<Words> {
+  var joined = List<Words>(), address = Words()
+  for piece in line.lower_ascii().split_in(ascii_set(",;.!?:&")) {
+    for words in words_of(piece).split_where(word => word is "and" | "then") {
+      if words.is_empty() { continue }
+      address.extend(words)
+      if not words.all(word => is_address(word)) { joined.push(replace(edit address, [])) }
+    }
+  }
+
+  if address.is_empty() { return joined }
+  if joined.is_empty() { return [address] }
+  joined[joined.size - 1].append(address)
+  joined
+}
+
+fn words_of(piece: Str) -> Words {
+  var words = Words()
+  for word in piece.replace("'", "").replace("’", "").split_in(ascii_set(" \t-\"()")) {
+    if not word.is_empty() { words.push(word) }
+  }
+
+  words
+}
+
+fn is_address(word: Str) -> Bool {
+  Arm.from_name(word) is not none or word is "please" | "now" | "oh" | "i" | "insist" | "the"
+}
+
+fn says(words: Words, phrases: [Text]) -> Bool {
+  phrases.any(phrase => phrase.words().all(word => words.has(word)))
+}
+
+fn parse_clause(words: Words) -> Request {
+  if says(words, ["dont", "not", "never", "stop"]) { fail Confusion.negative }
+  if says(words, ["why", "explain"]) { return :question(:why) }
+
+  names = words.filter_map(word => Arm.from_name(word))
+  if chore_phrases.first_where(row => says(words, row.1)) is some((chore, _)) {
+    job = Job { chore, call: call_to(names, words) }
+    return if says(words, ["who"]) { :question(:who(job)) } else { :wish(:job(job)) }
+  }
+
+  if says(words, ["quit", "exit", "bye", "goodbye"]) { return :quit }
+  if says(words, ["help", "commands"]) { return :question(:help) }
+  if says(words, ["look", "l", "cabin", "status"]) { return :question(:look) }
+  if says(words, ["wait", "z", "rest", "nothing"]) { return :wish(:wait) }
+  if says(words, ["arms", "cast", "who"]) { return :question(:cast) }
+  fail Confusion.unknown_words
+}
+
+fn call_to(names: [Arm], words: Words) -> Call? {
+  if names.size > 1 { fail Confusion.too_many_names }
+  is_order = says(words, ["must", "insist", "order", "force", "now"])
+  Call { arm: try names.first(), tone: if is_order { Tone.ordered } else { Tone.asked } }
+}

@@ -1,0 +1,41 @@
+fn job(chore: Chore, call: Call? = none) -> Request { :wish(:job(Job { chore, call })) }
+
+test "every chore can be wished for in the game's own words" {
+  chore = each(Chore.all)
+  expect parse(chore.wish) == [job(chore)]
+}
+
+test "other ways of putting it" {
+  expect parse("Could somebody put the KETTLE on?") == [job(:brew)]
+  expect parse("give the vicar some tea") == [job(:serve)]
+  expect parse("do the washing-up") == [job(:wash)]
+}
+
+test "a line can hold several wishes" {
+  expect parse("bell, tea and then feed the cat") == [job(:bell), job(:brew), job(:feed)]
+}
+
+test "an arm can be named before or after its job" {
+  beryl = Call { arm: :beryl, tone: :asked }
+  expect parse(each("Beryl, make tea", "make tea, Beryl, please", "ask beryl to make tea"))
+    == [job(:brew, beryl)]
+  expect parse("bell, and Beryl, tea") == [job(:bell), job(:brew, beryl)]
+}
+
+test "an arm can be ordered" {
+  expect parse(each("Gus must stoke the stove", "Gus, coal, now!", "Gus, stoke it. I insist."))
+    == [job(:stoke, Call { arm: :gus, tone: :ordered })]
+}
+
+test "an unclear line is refused whole" {
+  expect parse("make tea and juggle") fails :unknown_words
+  expect parse("don't answer the bell") fails :negative
+  expect parse("Beryl and Gus, make tea") fails :too_many_names
+}
+
+expect parse(" , ") == []
+expect parse("who would make tea?") == [:question(:who(Job { chore: :brew }))]
+
+test "any text is either understood or refused" (line: Text) {
+  _ = parse(line) catch _ {}
+}
