@@ -1,7 +1,31 @@
 // Eight Arms, Eight Opinions: a game of wishes and bickering, played a line at a time.
-import ./arms { Arm }
+import cli
+import clock
+import io
+import ./session { Session }
+
+// Be the head of an octopus signalman. Type wishes, and your arms will argue over them.
+data Options {
+  seed: Int?,  // play the same game as last time with this number
+}
+
+Options is cli.Cli { seed as "--seed N" }
+
+fn print(lines: [Text]) {
+  for line in lines { Console.print(line) }
+}
+
+fn play(seed: Int) {
+  var session = Session.new(seed), input = io.stdin()
+  print(session.opening())
+  while not session.is_over {
+    line = input.read_line() else break
+    print(session.reply(line.utf8_lossy()))
+  }
+}
 
 fn main() -> u8 {
-  for arm in Arm.all { Console.print("{arm.label} {arm.nature}.") }
+  options = cli.read<Options>("eight-arms") catch e { return cli.report(e) }
+  play(options.seed else Random.below(1_000_000)) catch e { return io.report(1, "eight-arms: {e}") }
   0
 }

@@ -1,0 +1,99 @@
+// One sitting of the game: a line of text goes in, and lines of text come out.
+import ./bidding { Auction }
+import ./events { Event }
+import ./game { Game }
+import ./narrator
+import ./page { Page, capitalized }
+import ./reports
+import ./wishes { Confusion, Question }
+
+pub type Session {
+  game: Game,
+  auctions: List<Auction> = [],  // Those of the last line that had any, for "why".
+  pub readonly is_over: Bool = false,
+}
+
+pub fn Session.new(seed: Int) -> Session { Session { game: Game.new(seed) } }
+
+pub fn Session.opening(self) -> List<Text> {
+  var page = Page.new()
+  page.prose("EIGHT ARMS, EIGHT OPINIONS")
+  page.gap()
+  page.prose("""
+    You are the signalman at Nether Wrackham, and an octopus. To be exact, you are the head.
+    You can't lift a thing, but you can say what needs doing, and there are eight who might do it:
+    """)
+  page.gap()
+  reports.cast(edit page)
+  page.gap()
+  page.prose("Type a wish, such as \"make tea\". \"help\" has the rest.")
+  page.gap()
+  reports.prompt(edit page, @game)
+  page.lines
+}
+
+pub fn Session.reply(edit self, line: Str) -> List<Text> {
+  var page = Page.new(), auctions = List<Auction>()
+  requests = wishes.parse(line) catch confusion {
+    page.prose(puzzlement(confusion))
+    []
+  }
+
+  for request in requests {
+    page.gap()
+    match request {
+      :wish(wish) => {
+        events = @game.grant(wish)
+        for event in events {
+          if event is :haggled(auction) {
+            auctions.push(auction)
+            @auctions = auctions
+          }
+        }
+
+        @tell(edit page, events)
+      }
+      :question(question) => @answer(edit page, question)
+      :quit => {
+        @is_over = true
+        return page.lines
+      }
+    }
+  }
+
+  page.gap()
+  @tell(edit page, @game.end_turn())
+  page.gap()
+  reports.prompt(edit page, @game)
+  page.lines
+}
+
+fn Session.tell(self, edit page: Page, events: [Event]) {
+  for event in events { narrator.narrate(edit page, event) }
+}
+
+fn Session.answer(self, edit page: Page, question: Question) {
+  match question {
+    :help => reports.help(edit page)
+    :look => reports.look(edit page, @game)
+    :cast => reports.cast(edit page)
+    :why => {
+      if @auctions.is_empty() { page.prose("There's been nothing to argue about yet.") }
+      for auction in @auctions {
+        page.gap()
+        page.prose("{capitalized(auction.job.chore.wish)}:")
+        reports.bids(edit page, auction)
+      }
+    }
+    :who(job) => {
+      page.prose("If you wished to {job.chore.wish}:")
+      reports.bids(edit page, bidding.auction(@game.body, @game.hands, job))
+    }
+  }
+}
+
+table puzzlement(confusion: Confusion) -> Str {
+  :unknown_words  => "Not all of that made sense to the arms, so nothing is done. Try \"help\"."
+  :negative       => "You needn't wish for things not to be done. The arms manage that by themselves."
+  :too_many_names => "One arm to a wish, please, or they'll each leave it to the other."
+}
