@@ -1,12 +1,14 @@
 // What can happen. The game reports these, and the narrator puts them into words.
 import ./arms { Arm }
 import ./bidding { Auction }
-import ./cabin { Chore, Thing }
+import ./cabin { Chore, Lever, Thing }
+import ./railway { Service }
 import ./relay { Relay }
 
 pub type Event =
   | hitch(Hitch)
   | haggled(Auction)
+  | handed_over(Lever, from: Arm, to: Arm)
   | put_down(Arm, Thing)
   | fetched(Relay)
   | done(Arm, Chore)
@@ -15,17 +17,31 @@ pub type Event =
   | stove_went_out
   | got_thirsty
   | cat_got_hungry
+  | train_offered(Service)
+  | train_diverted(Service)
+  | train_held_up(Service)
+  | train_in_sight(Service)
+  | train_wants_token(Service)
+  | train_passed(Service, turns_late: Int)
 
 // Why a wish wasn't put to the arms at all.
-pub table Hitch | reason: Str {
-  stove_roaring | "The stove is roaring already."
-  kettle_full   | "The kettle is full already."
-  tea_made      | "There's tea in the pot, and you aren't thirsty yet."
-  stove_out     | "The stove is out. Someone will have to stoke the stove first."
-  pot_empty     | "The pot is empty. Someone will have to make tea first."
-  mug_dirty     | "There's one mug, and it's dirty. Someone will have to wash the mug first."
-  mug_clean     | "The mug is as clean as it has ever been."
-  floor_dry     | "The floor is dry, or as dry as you like it."
-  cat_full      | "The cat has eaten, whatever it may have told you."
-  cat_on_desk   | "The cat is sitting on the paperwork. Someone will have to feed the cat first."
+pub table Hitch   | reason: Str {
+  stove_roaring   | "The stove is roaring already."
+  kettle_full     | "The kettle is full already."
+  tea_made        | "There's tea in the pot, and you aren't thirsty yet."
+  stove_out       | "The stove is out. Someone will have to stoke the stove first."
+  pot_empty       | "The pot is empty. Someone will have to make tea first."
+  mug_dirty       | "There's one mug, and it's dirty. Someone will have to wash the mug first."
+  mug_clean       | "The mug is as clean as it has ever been."
+  floor_dry       | "The floor is dry, or as dry as you like it."
+  cat_full        | "The cat has eaten, whatever it may have told you."
+  cat_on_desk     | "The cat is sitting on the paperwork. Someone will have to feed the cat first."
+  bell_silent     | "The bell isn't ringing."
+  bell_unanswered | "The frame stays locked until someone answers the bell."
+  no_train        | "The frame stays locked while there's no train."
+  lever_pulled    | "That's in hand already."
+  points_unwanted | "This train goes straight on, and would like to keep it that way."
+  signal_locked   | "The signal stays locked until the train's other levers are held."
+  token_unwanted  | "There's no driver near enough who wants the token."
+  log_complete    | "The register is up to date."
 }

@@ -1,12 +1,13 @@
 // The cabin as a whole: granting wishes, and letting time pass.
 import random { Rng }
 import ./arms { Arm, skill }
-import ./bidding { Job }
+import ./bidding { Call, Job }
 import ./body { Body }
-import ./cabin { Chore }
+import ./cabin { Chore, Lever }
 import ./events { Event, Hitch }
 import ./hands { Hands }
 import ./household { Household }
+import ./railway { Railway }
 import ./relay
 import ./wishes { Wish }
 
@@ -17,6 +18,7 @@ pub type Game {
   pub readonly body: Body,
   pub readonly hands: Hands,
   pub readonly household: Household,
+  pub readonly railway: Railway = Railway.new(),
   pub readonly turn: Size = 0,
   is_turn_used: Bool = false,
   events: List<Event> = [],  // Those that haven't been reported yet.
@@ -27,23 +29,29 @@ pub fn Game.new(seed: Int) -> Game {
   Game { body: Body.new(), hands: Hands.new(), household: Household.new(), rng: random.new(seed) }
 }
 
-pub fn Game.needs(self) -> List<Chore> { @household.needs() }
+pub fn Game.needs(self) -> List<Chore> { @railway.needs(@hands) + @household.needs() }
 
 pub fn Game.grant(edit self, wish: Wish) -> List<Event> {
   match wish {
     :job(job) => @attempt(job)
+    :set_road(call) => @set_road(call)
     :wait => {
       @is_turn_used = true
       @events.push(:idled)
     }
   }
 
-  // An arm may do both steps of one wish, so it only counts as busy afterward.
-  for event in @events {
-    if event is :done(arm, _) | :botched(arm, _) { @body.temper(arm).is_busy = true }
-  }
-
+  @mark_busy()
   replace(edit @events, [])
+}
+
+// This is left until a wish is over, so that one arm may both fill the kettle and make the tea.
+fn Game.mark_busy(edit self) {
+  for event in @events {
+    if event is :done(arm, _) | :botched(arm, _) | :handed_over(_, _, arm) {
+      @body.temper(arm).is_busy = true
+    }
+  }
 }
 
 // Ends a line of wishes. Time passes only if one of them came to something.
@@ -58,11 +66,27 @@ pub fn Game.end_turn(edit self) -> List<Event> {
     temper.is_busy = false
   }
 
+  @railway.move_train(@turn, edit @hands, edit @rng, edit @events)
+  @railway.offer_train(@turn, edit @rng, edit @events)
   @household.tick(edit @events)
   replace(edit @events, [])
 }
 
-fn Game.hitch(self, chore: Chore) -> Hitch? { @household.hitch(chore) }
+fn Game.hitch(self, chore: Chore) -> Hitch? {
+  @railway.hitch(@hands, chore) else @household.hitch(chore)
+}
+
+// Pulls each lever that the train wants, and stops at one that isn't pulled. An arm that's named
+// is named for the first.
+fn Game.set_road(edit self, call: Call?) {
+  levers = @railway.needs(@hands).filter_map(chore => chore.lever())
+  if levers.is_empty() { @attempt(Job { chore: :signal }) }  // This reports the hitch.
+  for at, lever in levers {
+    @attempt(Job { chore: lever.chore(), call: if at == 0 { call } else { none } })
+    if not @hands.is_pulled(lever) { return }
+    @mark_busy()
+  }
+}
 
 fn Game.attempt(edit self, job: Job) {
   if @hitch(job.chore) is some(hitch) {
@@ -84,6 +108,12 @@ fn Game.assign(edit self, job: Job) {
   arm = auction.winner else return
 
   @is_turn_used = true
+  if @hands.lever_of(arm) is some(lever) {
+    relief = bidding.relief(@body, @hands, Job { chore: lever.chore() }).winner
+      else panic("an arm on a lever can only win a job if another will take the lever")
+    @hand_over(lever, arm, relief)
+  }
+
   @equip(arm, job.chore)
   @body.work(arm, job.chore)
   if @fumbles(arm, job.chore) {
@@ -91,8 +121,15 @@ fn Game.assign(edit self, job: Job) {
     if job.chore is :brew | :serve { @household.wet_floor() }
   } else {
     @events.push(:done(arm, job.chore))
-    @finish(job.chore)
+    @finish(arm, job.chore)
   }
+}
+
+fn Game.hand_over(edit self, lever: Lever, from: Arm, to: Arm) {
+  @equip(to, lever.chore())
+  @hands.pass(from, to)
+  @body.work(to, lever.chore())
+  @events.push(:handed_over(lever, from, to))
 }
 
 // Leaves the arm holding the chore's tool, or nothing if it has none.
@@ -111,10 +148,12 @@ fn Game.fumbles(edit self, arm: Arm, chore: Chore) -> Bool {
   (skill(arm, chore) == :clumsy or is_slippery) and @rng.below(5) < 2
 }
 
-fn Game.finish(edit self, chore: Chore) {
+fn Game.finish(edit self, arm: Arm, chore: Chore) {
+  if chore.lever() is some(lever) { @hands.pull(arm, lever) }
   if chore == :brew and @household.is_thirsty() {
     for edit temper in @body.tempers { temper.rest(tea_refreshes) }
   }
 
+  @railway.finish(chore)
   @household.finish(chore)
 }

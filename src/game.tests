@@ -53,3 +53,49 @@ test "a clumsy arm sometimes botches a job, and it stays undone" {
 
   expect 10 <= botches <= 30
 }
+
+// The first train, which is the express, has been accepted and is two turns from sight.
+fn with_express_accepted() -> Game {
+  var game = Game.new(1)
+  game.wait(1)
+  _ = game.play("answer the bell")
+  game
+}
+
+test "a train keeps time if its levers are held when it comes in sight" {
+  var game = with_express_accepted()
+  game.wait(1)
+  expect game.play("set the road").has(:train_in_sight(:express))
+  expect game.hands.lever_of(:gus) == :gates and game.hands.lever_of(:admiral) == :signal
+  expect game.play("wait").has(:train_passed(:express, 0))
+  expect not game.hands.is_pulled(:gates) and game.needs().has(:log)
+}
+
+test "a train waits for its levers, and is late by as much" {
+  var game = with_express_accepted()
+  game.wait(1)
+  expect game.play("close the gates").has(:train_held_up(:express))
+  game.wait(1)
+  _ = game.play("pull the signal")
+  expect game.play("wait").has(:train_passed(:express, 2))
+}
+
+test "the frame is interlocked" {
+  expect Game.new(1).play("set the road") == [:hitch(:no_train)]
+  var game = with_express_accepted()
+  expect game.play("signal and points") == [:hitch(:signal_locked), :hitch(:points_unwanted)]
+}
+
+test "an arm hands its lever over before it does anything else" {
+  var game = with_express_accepted()
+  _ = game.play("close the gates")
+  happened = game.play("Gus must stoke the stove")
+  expect happened[1] == :handed_over(:gates, :gus, :hilda) and happened.has(:done(:gus, :stoke))
+  expect game.hands.lever_of(:hilda) == :gates
+}
+
+test "a train whose bell is ignored goes another way" {
+  var game = Game.new(1)
+  game.wait(8)
+  expect game.play("wait").has(:train_diverted(:express))
+}

@@ -1,7 +1,8 @@
 // Puts events into words.
 import ./bidding { Auction }
+import ./calendar { minutes_per_turn }
 import ./events { Event }
-import ./page { Page, listed }
+import ./page { Page, capitalized, listed }
 import ./relay { Relay }
 import ./reports
 
@@ -9,6 +10,7 @@ pub fn narrate(edit page: Page, event: Event) {
   match event {
     :hitch(hitch) => page.prose(hitch.reason)
     :haggled(auction) => haggle(edit page, auction)
+    :handed_over(lever, from, to) => page.prose("{from.label} hands {lever.label} to {to.label}.")
     :put_down(arm, thing) => page.prose("{arm.label} leaves {thing.label} by {arm.perch.label}.")
     :fetched(relay) => pass_along(edit page, relay)
     :done(arm, chore) => page.prose("{arm.label} sees to {chore.noun}.")
@@ -17,6 +19,23 @@ pub fn narrate(edit page: Page, event: Event) {
     :stove_went_out => page.prose("The stove ticks, sighs and goes out.")
     :got_thirsty => page.prose("Your beak is dry. No arm rests properly while you want your tea.")
     :cat_got_hungry => page.prose("The cat, who is hungry, sits down on the paperwork.")
+    :train_offered(service) => page.prose("Ting-ting! The junction is offering {service.label}.")
+    :train_diverted(service) =>
+      page.prose("The bell gives up. They've sent {service.label} another way.")
+    :train_held_up(service) =>
+      page.prose("{capitalized(service.label)} stands at the signal, whistling.")
+    :train_in_sight(service) => page.prose("Here comes {service.label}.")
+    :train_wants_token(service) =>
+      page.prose("{capitalized(service.label)} waits under the window for its token.")
+    :train_passed(service, turns_late) => {
+      timing = if turns_late == 0 {
+        "on time"
+      } else {
+        "{turns_late * minutes_per_turn} minutes late"
+      }
+
+      page.prose("{capitalized(service.label)} is through, {timing}. The levers go back.")
+    }
   }
 }
 

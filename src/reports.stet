@@ -1,13 +1,16 @@
 // Plain facts for the head: the answers to its questions.
 import ./arms { Arm }
 import ./bidding { Auction, Motives }
-import ./cabin { Thing }
+import ./cabin { Lever, Thing }
+import ./calendar
 import ./game { Game }
 import ./page { Page, capitalized, listed }
+import ./railway { Train }
 
 pub fn help(edit page: Page) {
   page.prose("Wish for things in your own words. Each line of wishes takes five minutes.")
   page.entry("Wish", "make tea / answer the bell and feed the cat / wait")
+  page.entry("Trains", "answer the bell, set the road (every lever in turn), log the train")
   page.entry("Ask", "Beryl, make tea (sways her a little)")
   page.entry("Order", "Gus must stoke the stove (sways him a lot)")
   page.prose("Questions take no time.")
@@ -20,7 +23,31 @@ pub fn help(edit page: Page) {
 
 pub fn prompt(edit page: Page, game: Game) {
   needs = game.needs().map(chore => "{chore.wish}")
-  page.prose(if needs.is_empty() { "All quiet." } else { "To do: {needs.join("; ")}." })
+  if game.railway.train is some(train) { page.prose(progress(train, game)) }
+  agenda = if needs.is_empty() { "Nothing to do but wait." } else { "To do: {needs.join("; ")}." }
+  page.prose("[{calendar.time_of_day(game.turn)}] {agenda}")
+}
+
+fn progress(train: Train, game: Game) -> Text {
+  turns_left = train.in_sight_at() - game.turn
+  state: Text = if train.stage is :running(_) {
+    "is going by"
+  } else if game.hands.is_pulled(:signal) {
+    "is on its way"
+  } else if turns_left > 1 {
+    "needs its levers held within {turns_left} turns"
+  } else if turns_left == 1 {
+    "needs its levers held this turn"
+  } else {
+    "is being kept waiting"
+  }
+
+  holders = Lever.all.filter_map(lever => {
+    game.hands.holder(:lever(lever)).map(arm => "{arm.label} has the {lever.name}")
+  })
+
+  "{capitalized(train.service.label)} {state}."
+    + if holders.is_empty() { "" } else { " {listed(holders)}." }
 }
 
 pub fn look(edit page: Page, game: Game) {

@@ -4,7 +4,7 @@ import ./bidding { Call, Job, Tone }
 import ./cabin { Chore }
 
 // A wish is for the arms to act on, and may take time.
-pub type Wish = job(Job) | wait
+pub type Wish = job(Job) | set_road(Call?) | wait
 
 // A question is answered at once.
 pub type Question = help | look | cast | why | who(Job)
@@ -82,6 +82,10 @@ fn parse_clause(words: Words) -> Request {
   if chore_phrases.first_where(row => says(words, row.1)) is some((chore, _)) {
     job = Job { chore, call: call_to(names, words) }
     return if says(words, ["who"]) { :question(:who(job)) } else { :wish(:job(job)) }
+  }
+
+  if says(words, ["road", "lever", "levers", "train"]) {
+    return :wish(:set_road(call_to(names, words)))
   }
 
   if says(words, ["quit", "exit", "bye", "goodbye"]) { return :quit }

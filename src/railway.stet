@@ -1,0 +1,128 @@
+// Trains, from the bell that offers one to its entry in the register. Times are counted in turns.
+import random { Rng }
+import ./cabin { Chore, Lever }
+import ./events { Event, Hitch }
+import ./hands { Hands }
+
+const warning = 3  // From the first bell until the train is in sight.
+const offer_lasts = 8
+
+// `length` is how long the train takes to go by.
+pub table Service | label: Str                   | length: Size | uses_points: Bool | needs_token: Bool {
+  express         | "the Atlantic express"       | 1            | false             | false
+  stopper         | "the Little Dunking stopper" | 1            | false             | true
+  goods           | "the pick-up goods"          | 2            | true              | false
+  milk            | "the milk train"             | 1            | true              | true
+  fish            | "the fish train"             | 2            | true              | true
+}
+
+pub fn Service.uses(self, lever: Lever) -> Bool { lever != :points or @uses_points }
+
+pub type Stage = offered | accepted | running(until: Int)
+
+pub data Train { service: Service, stage: Stage, offered_at: Int, lacks_token: Bool }
+
+// The train keeps time if its levers are all held by this turn.
+pub fn Train.in_sight_at(self) -> Int { @offered_at + warning }
+
+// The levers that are still to pull, in the order that the frame allows.
+fn Train.levers_wanted(self, hands: Hands) -> List<Lever> {
+  Lever.all.filter(lever => @service.uses(lever) and not hands.is_pulled(lever))
+}
+
+// The line takes one train at a time.
+pub type Railway {
+  pub readonly train: Train? = none,
+  next_offer: Int = 1,
+  offered: Size = 0,
+  pub readonly unlogged: Size = 0,
+}
+
+pub fn Railway.new() -> Railway { Railway {} }
+
+pub fn Railway.needs(self, hands: Hands) -> List<Chore> {
+  var needs = List<Chore>()
+  if @train is some(train) {
+    match train.stage {
+      :offered => needs.push(:bell)
+      :accepted => needs.append(train.levers_wanted(hands).map(lever => lever.chore()))
+      :running(_) => if train.lacks_token { needs.push(:token) }
+    }
+  }
+
+  if @unlogged > 0 { needs.push(:log) }
+  needs
+}
+
+pub fn Railway.hitch(self, hands: Hands, chore: Chore) -> Hitch? {
+  if chore.lever() is some(lever) { return @lever_hitch(hands, lever) }
+  if @needs(hands).has(chore) { return none }
+  match chore {
+    :bell => :bell_silent
+    :token => :token_unwanted
+    :log => :log_complete
+    else => none
+  }
+}
+
+fn Railway.lever_hitch(self, hands: Hands, lever: Lever) -> Hitch? {
+  train = @train else return :no_train
+  if train.stage == :offered { return :bell_unanswered }
+  if hands.is_pulled(lever) { return :lever_pulled }
+  if not train.service.uses(lever) { return :points_unwanted }
+  if lever == :signal and train.levers_wanted(hands).size > 1 { return :signal_locked }
+  none
+}
+
+pub fn Railway.finish(edit self, chore: Chore) {
+  if chore == :log { @unlogged = 0 }
+  if edit @train is some(train) {
+    if chore == :bell { train.stage = :accepted }
+    if chore == :token { train.lacks_token = false }
+  }
+}
+
+pub fn Railway.offer_train(edit self, now: Int, edit rng: Rng, edit events: List<Event>) {
+  if @train is not none or now < @next_offer { return }
+
+  // The first few come in order, simplest first.
+  service = Service.all[if @offered < 3 { @offered } else { rng.below(Service.all.size) }]
+  @train = Train { service, stage: :offered, offered_at: now, lacks_token: service.needs_token }
+  @offered += 1
+  events.push(:train_offered(service))
+}
+
+pub fn Railway.move_train(
+  edit self,
+  now: Int,
+  edit hands: Hands,
+  edit rng: Rng,
+  edit events: List<Event>,
+) {
+  edit train = @train else return
+  service = train.service
+  is_road_set = train.levers_wanted(hands).is_empty()
+  match train.stage {
+    :offered => if now >= train.offered_at + offer_lasts {
+      events.push(:train_diverted(service))
+      @clear_line(now, edit rng)
+    }
+    :accepted => if now >= train.in_sight_at() {
+      if is_road_set { train.stage = :running(now + service.length) }
+      events.push(if is_road_set { :train_in_sight(service) } else { :train_held_up(service) })
+    }
+    :running(until) => if now >= until and is_road_set and not train.lacks_token {
+      events.push(:train_passed(service, now - train.in_sight_at() - service.length))
+      hands.put_levers_back()
+      @unlogged += 1
+      @clear_line(now, edit rng)
+    } else if now >= until {
+      events.push(:train_wants_token(service))
+    }
+  }
+}
+
+fn Railway.clear_line(edit self, now: Int, edit rng: Rng) {
+  @train = none
+  @next_offer = now + rng.between(2, 4)
+}
