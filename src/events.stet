@@ -4,6 +4,7 @@ import ./bidding { Auction }
 import ./cabin { Chore, Lever, Thing }
 import ./railway { Service }
 import ./relay { Relay }
+import ./visitors { Visitor }
 
 pub type Event =
   | hitch(Hitch)
@@ -23,6 +24,9 @@ pub type Event =
   | train_in_sight(Service)
   | train_wants_token(Service)
   | train_passed(Service, turns_late: Int)
+  | visitor_arrived(Visitor)
+  | visitor_pleased(Visitor)
+  | visitor_gave_up(Visitor)
 
 // Why a wish wasn't put to the arms at all.
 pub table Hitch   | reason: Str {
@@ -44,4 +48,7 @@ pub table Hitch   | reason: Str {
   signal_locked   | "The signal stays locked until the train's other levers are held."
   token_unwanted  | "There's no driver near enough who wants the token."
   log_complete    | "The register is up to date."
+  log_behind      | "He mustn't see it like this. Someone will have to log the train first."
+  no_visitor      | "There's nobody there, though it's a kind thought."
+  wrong_welcome   | "That isn't what your visitor came for."
 }

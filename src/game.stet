@@ -9,6 +9,7 @@ import ./hands { Hands }
 import ./household { Household }
 import ./railway { Railway }
 import ./relay
+import ./visitors { Doorstep }
 import ./wishes { Wish }
 
 const turns_between_rests = 4
@@ -19,6 +20,7 @@ pub type Game {
   pub readonly hands: Hands,
   pub readonly household: Household,
   pub readonly railway: Railway = Railway.new(),
+  pub readonly doorstep: Doorstep = Doorstep.new(),
   pub readonly turn: Size = 0,
   is_turn_used: Bool = false,
   events: List<Event> = [],  // Those that haven't been reported yet.
@@ -29,12 +31,20 @@ pub fn Game.new(seed: Int) -> Game {
   Game { body: Body.new(), hands: Hands.new(), household: Household.new(), rng: random.new(seed) }
 }
 
-pub fn Game.needs(self) -> List<Chore> { @railway.needs(@hands) + @household.needs() }
+pub fn Game.needs(self) -> List<Chore> {
+  var needs = @railway.needs(@hands)
+  if @doorstep.need() is some(chore) { needs.push(chore) }
+  needs + @household.needs()
+}
 
 pub fn Game.grant(edit self, wish: Wish) -> List<Event> {
   match wish {
     :job(job) => @attempt(job)
     :set_road(call) => @set_road(call)
+    :answer_door(call) => match @doorstep.need() {
+      some(chore) => @attempt(Job { chore, call })
+      none => @events.push(:hitch(:no_visitor))
+    }
     :wait => {
       @is_turn_used = true
       @events.push(:idled)
@@ -67,13 +77,22 @@ pub fn Game.end_turn(edit self) -> List<Event> {
   }
 
   @railway.move_train(@turn, edit @hands, edit @rng, edit @events)
-  @railway.offer_train(@turn, edit @rng, edit @events)
+  @doorstep.tick(@turn, edit @events)
   @household.tick(edit @events)
+  @bring_new_needs()
   replace(edit @events, [])
 }
 
+fn Game.bring_new_needs(edit self) {
+  @railway.offer_train(@turn, edit @rng, edit @events)
+  if @doorstep.admit(@turn, edit @rng) is some(visitor) {
+    @events.push(:visitor_arrived(visitor))
+    if visitor.is_muddy { @household.wet_floor() }
+  }
+}
+
 fn Game.hitch(self, chore: Chore) -> Hitch? {
-  @railway.hitch(@hands, chore) else @household.hitch(chore)
+  @doorstep.hitch(chore) else @railway.hitch(@hands, chore) else @household.hitch(chore)
 }
 
 // Pulls each lever that the train wants, and stops at one that isn't pulled. An arm that's named
@@ -155,5 +174,6 @@ fn Game.finish(edit self, arm: Arm, chore: Chore) {
   }
 
   @railway.finish(chore)
+  @doorstep.finish(chore, edit @events)
   @household.finish(chore)
 }

@@ -99,3 +99,24 @@ test "a train whose bell is ignored goes another way" {
   game.wait(8)
   expect game.play("wait").has(:train_diverted(:express))
 }
+
+test "a visitor is pleased by the right chore, and no other" {
+  var game = Game.new(each(0..20))
+  expect game.play("answer the door") == [:hitch(:no_visitor)]
+  _ = game.play("make tea")
+  game.wait(5)
+  visitor = game.doorstep.visit?.visitor else panic("the first visitor comes at half past nine")
+  expect game.needs().has(visitor.wants)
+  expect game.play(if visitor.wants == :wave { "chat" } else { "wave" }) == [:hitch(:wrong_welcome)]
+
+  happened = game.play("answer the door")
+  is_done = happened.any(event => event is :done(_, chore) and chore == visitor.wants)
+  expect happened.has(:visitor_pleased(visitor)) == is_done
+  expect (game.doorstep.visit is none) == is_done
+}
+
+test "a visitor who's ignored goes away" {
+  var game = Game.new(1)
+  game.wait(10)
+  expect game.play("wait").any(event => event is :visitor_gave_up(_))
+}

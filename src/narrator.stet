@@ -5,6 +5,7 @@ import ./events { Event }
 import ./page { Page, capitalized, listed }
 import ./relay { Relay }
 import ./reports
+import ./scenes
 
 pub fn narrate(edit page: Page, event: Event) {
   match event {
@@ -15,6 +16,9 @@ pub fn narrate(edit page: Page, event: Event) {
     :fetched(relay) => pass_along(edit page, relay)
     :done(arm, chore) => page.prose("{arm.label} sees to {chore.noun}.")
     :botched(arm, chore) => page.prose("{arm.label} botches {chore.noun}.")
+    :visitor_arrived(visitor) => page.prose(scenes.arrival(visitor))
+    :visitor_pleased(visitor) => page.prose(scenes.thanks(visitor))
+    :visitor_gave_up(visitor) => page.prose(scenes.departure(visitor))
     :idled => page.prose("You gaze along the line.")
     :stove_went_out => page.prose("The stove ticks, sighs and goes out.")
     :got_thirsty => page.prose("Your beak is dry. No arm rests properly while you want your tea.")

@@ -61,6 +61,7 @@ pub fn Railway.hitch(self, hands: Hands, chore: Chore) -> Hitch? {
     :bell => :bell_silent
     :token => :token_unwanted
     :log => :log_complete
+    :show if @unlogged > 0 => :log_behind
     else => none
   }
 }

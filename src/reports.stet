@@ -24,6 +24,11 @@ pub fn help(edit page: Page) {
 pub fn prompt(edit page: Page, game: Game) {
   needs = game.needs().map(chore => "{chore.wish}")
   if game.railway.train is some(train) { page.prose(progress(train, game)) }
+  if game.doorstep.visit is some(visit) {
+    turns_left = (visit.leaves_at - game.turn).with_noun("more turn", "more turns")
+    page.prose("{capitalized(visit.visitor.label)} will wait {turns_left}.")
+  }
+
   agenda = if needs.is_empty() { "Nothing to do but wait." } else { "To do: {needs.join("; ")}." }
   page.prose("[{calendar.time_of_day(game.turn)}] {agenda}")
 }

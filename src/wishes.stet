@@ -4,7 +4,7 @@ import ./bidding { Call, Job, Tone }
 import ./cabin { Chore }
 
 // A wish is for the arms to act on, and may take time.
-pub type Wish = job(Job) | set_road(Call?) | wait
+pub type Wish = job(Job) | set_road(Call?) | answer_door(Call?) | wait
 
 // A question is answered at once.
 pub type Question = help | look | cast | why | who(Job)
@@ -34,6 +34,10 @@ const chore_phrases: List<(Chore, List<Text>)> = [
   (:wave, ["wave", "waving", "flag"]),
   (:sign, ["sign", "signing", "parcel"]),
   (:chat, ["chat", "talk", "gossip", "listen"]),
+]
+
+const visitor_words: List<Text> = [
+  "door", "visitor", "postwoman", "vicar", "tench", "boy", "ganger", "inspector", "farmer",
 ]
 
 // A line may hold several requests. If any part of it is unclear, none of it is acted on.
@@ -88,6 +92,7 @@ fn parse_clause(words: Words) -> Request {
     return :wish(:set_road(call_to(names, words)))
   }
 
+  if says(words, visitor_words) { return :wish(:answer_door(call_to(names, words))) }
   if says(words, ["quit", "exit", "bye", "goodbye"]) { return :quit }
   if says(words, ["help", "commands"]) { return :question(:help) }
   if says(words, ["look", "l", "cabin", "status"]) { return :question(:look) }
