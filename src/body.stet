@@ -30,6 +30,13 @@ pub fn Body.work(edit self, arm: Arm, chore: Chore) {
   if liking(arm, chore) == :dislikes { temper.tire(1) }
 }
 
+pub fn Body.sleep(edit self) {
+  for edit temper in @tempers {
+    temper.tiredness = 0
+    temper.jobs = 0
+  }
+}
+
 test "work is more tiring for an arm that's no expert, or dislikes it" {
   var body = Body.new()
   body.work(:eustace, :feed)

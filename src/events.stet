@@ -1,9 +1,11 @@
 // What can happen. The game reports these, and the narrator puts them into words.
 import ./arms { Arm }
 import ./bidding { Auction }
+import ./body { Body }
 import ./cabin { Chore, Lever, Thing }
 import ./railway { Service }
 import ./relay { Relay }
+import ./shifts { Shift }
 import ./visitors { Visitor }
 
 pub type Event =
@@ -27,6 +29,7 @@ pub type Event =
   | visitor_arrived(Visitor)
   | visitor_pleased(Visitor)
   | visitor_gave_up(Visitor)
+  | shift_ended(Shift, Body)
 
 // Why a wish wasn't put to the arms at all.
 pub table Hitch   | reason: Str {

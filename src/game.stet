@@ -9,6 +9,7 @@ import ./hands { Hands }
 import ./household { Household }
 import ./railway { Railway }
 import ./relay
+import ./shifts { Shift }
 import ./visitors { Doorstep }
 import ./wishes { Wish }
 
@@ -21,7 +22,8 @@ pub type Game {
   pub readonly household: Household,
   pub readonly railway: Railway = Railway.new(),
   pub readonly doorstep: Doorstep = Doorstep.new(),
-  pub readonly turn: Size = 0,
+  pub readonly shift: Shift = Shift {},
+  pub readonly turn: Size = 0,  // This runs on from shift to shift.
   is_turn_used: Bool = false,
   events: List<Event> = [],  // Those that haven't been reported yet.
   rng: Rng,
@@ -52,6 +54,11 @@ pub fn Game.grant(edit self, wish: Wish) -> List<Event> {
   }
 
   @mark_busy()
+  @take_events()
+}
+
+fn Game.take_events(edit self) -> List<Event> {
+  for event in @events { @shift.record(event) }
   replace(edit @events, [])
 }
 
@@ -69,6 +76,7 @@ pub fn Game.end_turn(edit self) -> List<Event> {
   if not @is_turn_used { return [] }
   @is_turn_used = false
   @turn += 1
+  @shift.now.turn += 1
 
   is_rest_due = @turn % turns_between_rests == 0 and not @household.is_thirsty()
   for edit temper in @body.tempers {
@@ -79,8 +87,16 @@ pub fn Game.end_turn(edit self) -> List<Event> {
   @railway.move_train(@turn, edit @hands, edit @rng, edit @events)
   @doorstep.tick(@turn, edit @events)
   @household.tick(edit @events)
-  @bring_new_needs()
-  replace(edit @events, [])
+  if not @shift.is_past_noon() { @bring_new_needs() }
+
+  var happened = @take_events()
+  if @shift.is_past_noon() and @railway.train is none and @doorstep.visit is none {
+    happened.push(:shift_ended(@shift, @body))
+    @shift = @shift.next()
+    @body.sleep()
+  }
+
+  happened
 }
 
 fn Game.bring_new_needs(edit self) {

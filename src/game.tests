@@ -120,3 +120,22 @@ test "a visitor who's ignored goes away" {
   game.wait(10)
   expect game.play("wait").any(event => event is :visitor_gave_up(_))
 }
+
+test "a shift ends after noon with its record, and the arms are rested for the next" {
+  var game = Game.new(1), happened = game.play("make tea")
+  while game.shift.now.day == 0 { happened.append(game.play("wait")) }
+
+  some(:shift_ended(shift, body)) = happened.last() else panic("the record comes last")
+  expect shift.now.turn >= 36 and body.temper(:beryl).jobs == 2
+  expect shift.diverted_trains == happened.count(event => event is :train_diverted(_))
+  expect shift.lost_visitors == happened.count(event => event is :visitor_gave_up(_))
+  expect shift.verdict().starts_with("DISGRACEFUL")
+  expect game.shift.now.clock() == "09:00" and game.body.temper(:beryl).jobs == 0
+}
+
+test "nobody goes home while a train is on the line" {
+  var game = with_express_accepted()
+  _ = game.play("close the gates")
+  game.wait(60)
+  expect game.shift.now.day == 0 and game.hands.is_pulled(:gates)
+}

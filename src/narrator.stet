@@ -1,11 +1,11 @@
 // Puts events into words.
 import ./bidding { Auction }
-import ./calendar { minutes_per_turn }
 import ./events { Event }
 import ./page { Page, capitalized, listed }
 import ./relay { Relay }
 import ./reports
 import ./scenes
+import ./shifts { minutes_per_turn }
 
 pub fn narrate(edit page: Page, event: Event) {
   match event {
@@ -19,6 +19,7 @@ pub fn narrate(edit page: Page, event: Event) {
     :visitor_arrived(visitor) => page.prose(scenes.arrival(visitor))
     :visitor_pleased(visitor) => page.prose(scenes.thanks(visitor))
     :visitor_gave_up(visitor) => page.prose(scenes.departure(visitor))
+    :shift_ended(shift, body) => reports.end_of_shift(edit page, shift, body)
     :idled => page.prose("You gaze along the line.")
     :stove_went_out => page.prose("The stove ticks, sighs and goes out.")
     :got_thirsty => page.prose("Your beak is dry. No arm rests properly while you want your tea.")

@@ -1,11 +1,12 @@
 // Plain facts for the head: the answers to its questions.
 import ./arms { Arm }
 import ./bidding { Auction, Motives }
+import ./body { Body }
 import ./cabin { Lever, Thing }
-import ./calendar
 import ./game { Game }
 import ./page { Page, capitalized, listed }
 import ./railway { Train }
+import ./shifts { Shift }
 
 pub fn help(edit page: Page) {
   page.prose("Wish for things in your own words. Each line of wishes takes five minutes.")
@@ -30,7 +31,7 @@ pub fn prompt(edit page: Page, game: Game) {
   }
 
   agenda = if needs.is_empty() { "Nothing to do but wait." } else { "To do: {needs.join("; ")}." }
-  page.prose("[{calendar.time_of_day(game.turn)}] {agenda}")
+  page.prose("[{game.shift.now.weekday()} {game.shift.now.clock()}] {agenda}")
 }
 
 fn progress(train: Train, game: Game) -> Text {
@@ -53,6 +54,20 @@ fn progress(train: Train, game: Game) -> Text {
 
   "{capitalized(train.service.label)} {state}."
     + if holders.is_empty() { "" } else { " {listed(holders)}." }
+}
+
+pub fn end_of_shift(edit page: Page, shift: Shift, body: Body) {
+  page.gap()
+  page.prose("END OF SHIFT, {shift.now.weekday()} at {shift.now.clock()}")
+  delays = "{shift.late_trains} late, {shift.diverted_trains} sent another way"
+  page.entry("Trains", "{shift.punctual_trains} on time, {delays}")
+  page.entry("Visitors", "{shift.pleased_visitors} pleased, {shift.lost_visitors} not")
+  page.entry("Jobs", Arm.all.map(arm => "{arm.label} {body.temper(arm).jobs}").join(", "))
+  page.entry("Telegram", shift.verdict())
+  page.gap()
+  page.prose(
+    "You sleep in the water butt. By morning the arms are rested, and remember everything."
+  )
 }
 
 pub fn look(edit page: Page, game: Game) {

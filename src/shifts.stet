@@ -1,0 +1,58 @@
+// The cabin's clock, and the record of each morning's work.
+import ./events { Event }
+
+pub const minutes_per_turn = 5
+const turns_per_shift = 36
+const weekdays: [Str; _] = ["Monday", "Tuesday", "Wednesday", "Thursday", "Friday", "Saturday"]
+
+// Both count from 0, and `turn` starts again with each shift.
+pub data When { day: Size = 0, turn: Size = 0 }
+
+pub fn When.weekday(self) -> Text {
+  name = weekdays[@day % weekdays.size]
+  if @day < weekdays.size { name } else { "{name} of week {@day / weekdays.size + 1}" }
+}
+
+pub fn When.clock(self) -> Text {
+  minutes = 9 * 60 + @turn * minutes_per_turn
+  "{(minutes / 60 % 24).zero_pad(2)}:{(minutes % 60).zero_pad(2)}"
+}
+
+pub data Shift {
+  now: When = When {},
+  punctual_trains: Size = 0,
+  late_trains: Size = 0,
+  diverted_trains: Size = 0,
+  pleased_visitors: Size = 0,
+  lost_visitors: Size = 0,
+}
+
+// Nothing new arrives after noon, but the shift goes on until the line and the step are clear.
+pub fn Shift.is_past_noon(self) -> Bool { @now.turn >= turns_per_shift }
+
+pub fn Shift.record(edit self, event: Event) {
+  match event {
+    :train_passed(_, 0) => @punctual_trains += 1
+    :train_passed(_, _) => @late_trains += 1
+    :train_diverted(_) => @diverted_trains += 1
+    :visitor_pleased(_) => @pleased_visitors += 1
+    :visitor_gave_up(_) => @lost_visitors += 1
+    else => {}
+  }
+}
+
+pub fn Shift.next(self) -> Shift { Shift { now: When { day: @now.day + 1 } } }
+
+// District Office's opinion. A late train counts as half a failure.
+pub fn Shift.verdict(self) -> Str {
+  half_failures = @late_trains + 2 * (@diverted_trains + @lost_visitors)
+  match half_failures {
+    0 => "EXEMPLARY STOP DO NOT KNOW HOW ONE MAN MANAGES IT"
+    1..=2 => "SATISFACTORY STOP YOU CLEARLY HAVE THINGS WELL IN HAND"
+    3..=6 => "COMPLAINTS RECEIVED STOP KINDLY PULL YOURSELF TOGETHER"
+    else => "DISGRACEFUL STOP DOES YOUR LEFT HAND KNOW WHAT YOUR RIGHT IS DOING"
+  }
+}
+
+expect When { turn: 13 }.clock() == "10:05" and When { turn: 181 }.clock() == "00:05"
+expect When { day: 5 }.weekday() == "Saturday" and When { day: 6 }.weekday() == "Monday of week 2"
