@@ -1,16 +1,28 @@
 // Puts events into words.
-import ./bidding { Auction }
+import random { Rng }
+import ./arms { Arm }
+import ./bidding { Auction, Call, Job }
 import ./events { Event }
 import ./page { Page, capitalized, listed }
 import ./relay { Relay }
 import ./reports
 import ./scenes
+import ./script { Prompt, Prompter }
 import ./shifts { minutes_per_turn }
 
-pub fn narrate(edit page: Page, event: Event) {
+// The narrator has its own dice, so that what's said has no effect on what happens.
+pub type Narrator { rng: Rng, prompter: Prompter = Prompter.new() }
+
+pub fn Narrator.new(seed: Int) -> Narrator { Narrator { rng: random.new(~seed) } }
+
+pub fn Narrator.tell(edit self, edit page: Page, events: [Event]) {
+  for event in events { @narrate(edit page, event) }
+}
+
+fn Narrator.narrate(edit self, edit page: Page, event: Event) {
   match event {
     :hitch(hitch) => page.prose(hitch.reason)
-    :haggled(auction) => haggle(edit page, auction)
+    :haggled(auction) => @haggle(edit page, auction)
     :handed_over(lever, from, to) => page.prose("{from.label} hands {lever.label} to {to.label}.")
     :put_down(arm, thing) => page.prose("{arm.label} leaves {thing.label} by {arm.perch.label}.")
     :fetched(relay) => pass_along(edit page, relay)
@@ -44,11 +56,84 @@ pub fn narrate(edit page: Page, event: Event) {
   }
 }
 
-fn haggle(edit page: Page, auction: Auction) {
-  if auction.winner is none {
-    page.prose("Nobody will {auction.job.chore.wish}:")
-    reports.bids(edit page, auction)
+// Has an arm start an exchange, with each blank, such as $job, filled in.
+fn Narrator.say(edit self, edit page: Page, prompt: Prompt, blanks: [(Str, Str)] = []) {
+  for speech in @prompter.deal(prompt, edit @rng) {
+    var words = copy speech.words
+    for (blank, filling) in blanks { words = words.replace(blank, filling) }
+    page.entry(speech.speaker.label, words)
   }
+}
+
+// Only a few arms speak up about a job that's taken. All that can reach it do if it's not.
+fn Narrator.haggle(edit self, edit page: Page, auction: Auction) {
+  chore = auction.job.chore
+  page.entry("You", announcement(auction.job))
+  named = auction.job.call?.arm
+  losers = Arm.all.filter(arm => {
+    arm != auction.winner and (arm == named or auction.bid(arm) != :out_of_reach)
+  })
+
+  winner = auction.winner else {
+    for arm in losers { @hold_back(edit page, auction, arm) }
+    page.prose("Nobody will {chore.wish}:")
+    reports.bids(edit page, auction)
+    return
+  }
+
+  rival = losers.first_where(arm => is_keen(auction, arm))
+  others = losers.filter(arm => not is_keen(auction, arm) and auction.bid(arm) != :busy)
+  speaker = if named != winner and named != rival { named else @rng.choice(others) } else { none }
+  if speaker is some(arm) { @hold_back(edit page, auction, arm) }
+  @take_job(edit page, auction, winner)
+  if rival is some(arm) {
+    @say(edit page, Prompt { cue: :pipped, arm }, [("$job", chore.noun), ("$other", winner.label)])
+  }
+}
+
+fn announcement(job: Job) -> Text {
+  match job.call {
+    some(Call { arm, tone: :asked }) => "{arm.label}, would you {job.chore.wish}?"
+    some(Call { arm, tone: :ordered }) => "{arm.label}! {capitalized(job.chore.wish)}. At once."
+    none => "Somebody {job.chore.wish}."
+  }
+}
+
+fn is_keen(auction: Auction, arm: Arm) -> Bool {
+  auction.bid(arm) is :able(motives) and motives.liking > 0 and motives.willingness() > 0
+}
+
+fn Narrator.hold_back(edit self, edit page: Page, auction: Auction, arm: Arm) {
+  chore = auction.job.chore
+  match auction.bid(arm) {
+    :out_of_reach => @say(edit page, Prompt { cue: :too_far, arm })
+    :busy => @say(edit page, Prompt { cue: :busy, arm })
+    :tied(lever) => @say(edit page, Prompt { cue: :tied, arm }, [("$thing", lever.label)])
+    :able(motives) => if motives.liking < 0 {
+      @say(edit page, Prompt { cue: :dislikes, arm, topic: chore.name })
+    } else if motives.tiredness <= -2 {
+      @say(edit page, Prompt { cue: :tired, arm })
+    } else {
+      @say(edit page, Prompt { cue: :offers, arm }, [("$job", chore.noun)])
+    }
+  }
+}
+
+fn Narrator.take_job(edit self, edit page: Page, auction: Auction, arm: Arm) {
+  chore = auction.job.chore
+  :able(motives) = auction.bid(arm) else panic("only an able arm wins a job")
+  prompt = match auction.job.call {
+    some(call) if call == Call { arm, tone: :ordered } => Prompt { cue: :obeys, arm }
+    _ if motives.liking > 0 => Prompt { cue: :loves, arm, topic: chore.name }
+    _ if motives.liking < 0 or motives.willingness() <= motives.call => Prompt {
+      cue: :gives_in,
+      arm,
+    }
+    _ if motives.call > 0 => Prompt { cue: :flattered, arm }
+    else => Prompt { cue: :accepts, arm }
+  }
+
+  @say(edit page, prompt, [("$job", chore.noun)])
 }
 
 fn pass_along(edit page: Page, relay: Relay) {

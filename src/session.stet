@@ -1,19 +1,21 @@
 // One sitting of the game: a line of text goes in, and lines of text come out.
 import ./bidding { Auction }
-import ./events { Event }
 import ./game { Game }
-import ./narrator
+import ./narrator { Narrator }
 import ./page { Page, capitalized }
 import ./reports
 import ./wishes { Confusion, Question }
 
 pub type Session {
   game: Game,
+  narrator: Narrator,
   auctions: List<Auction> = [],  // Those of the last line that had any, for "why".
   pub readonly is_over: Bool = false,
 }
 
-pub fn Session.new(seed: Int) -> Session { Session { game: Game.new(seed) } }
+pub fn Session.new(seed: Int) -> Session {
+  Session { game: Game.new(seed), narrator: Narrator.new(seed) }
+}
 
 pub fn Session.opening(self) -> List<Text> {
   var page = Page.new()
@@ -51,7 +53,7 @@ pub fn Session.reply(edit self, line: Str) -> List<Text> {
           }
         }
 
-        @tell(edit page, events)
+        @narrator.tell(edit page, events)
       }
       :question(question) => @answer(edit page, question)
       :quit => {
@@ -62,14 +64,10 @@ pub fn Session.reply(edit self, line: Str) -> List<Text> {
   }
 
   page.gap()
-  @tell(edit page, @game.end_turn())
+  @narrator.tell(edit page, @game.end_turn())
   page.gap()
   reports.prompt(edit page, @game)
   page.lines
-}
-
-fn Session.tell(self, edit page: Page, events: [Event]) {
-  for event in events { narrator.narrate(edit page, event) }
 }
 
 fn Session.answer(self, edit page: Page, question: Question) {

@@ -1,0 +1,31 @@
+import ./arms { liking, reaches }
+import ./cabin { Chore }
+
+// The topics on which the narrator may give this cue to this arm.
+fn topics(cue: Cue, arm: Arm) -> List<Text> {
+  match cue {
+    :loves | :dislikes =>
+      Chore.all.filter(chore => liking(arm, chore).name == cue.name).map(chore => "{chore.name}")
+    :tied if not reaches(arm, :frame) => []
+    else => [""]
+  }
+}
+
+test "every arm has a line for every cue that it may be given, and no line goes unused" {
+  var prompts = Set<Prompt>()
+  for cue in Cue.all {
+    for arm in Arm.all {
+      for topic in topics(cue, arm) { prompts.add(Prompt { cue, arm, topic }) }
+    }
+  }
+
+  expect prompts.filter(prompt => not exchanges.has(prompt)).is_empty()
+  expect exchanges.keys().filter(prompt => not prompts.has(prompt)).is_empty()
+}
+
+test "an arm goes through its lines before it repeats one" {
+  var prompter = Prompter.new(), rng = random.new(1)
+  prompt = Prompt { cue: :accepts, arm: :gus }
+  dealt = exchanges[prompt].map(_ => prompter.deal(prompt, edit rng))
+  expect exchanges[prompt].all(exchange => dealt.has(exchange))
+}
