@@ -9,6 +9,7 @@ import ./reports
 import ./scenes
 import ./script { Prompt, Prompter }
 import ./shifts { minutes_per_turn }
+import ./wishes { Confusion }
 
 // The narrator has its own dice, so that what's said has no effect on what happens.
 pub type Narrator { rng: Rng, prompter: Prompter = Prompter.new() }
@@ -19,20 +20,38 @@ pub fn Narrator.tell(edit self, edit page: Page, events: [Event]) {
   for event in events { @narrate(edit page, event) }
 }
 
+pub fn Narrator.puzzle_over(edit self, edit page: Page, confusion: Confusion) {
+  @say(edit page, Prompt { cue: :puzzled })
+  page.prose(match confusion {
+    :unknown_words => "Not all of that made sense to the arms, so nothing is done. Try \"help\"."
+    :negative => "You needn't wish for things not to be done. The arms manage that by themselves."
+    :too_many_names => "One arm to a wish, please, or they'll each leave it to the other."
+  })
+}
+
 fn Narrator.narrate(edit self, edit page: Page, event: Event) {
   match event {
     :hitch(hitch) => page.prose(hitch.reason)
     :haggled(auction) => @haggle(edit page, auction)
-    :handed_over(lever, from, to) => page.prose("{from.label} hands {lever.label} to {to.label}.")
+    :handed_over(lever, from, to) => {
+      @say(edit page, Prompt { cue: :hands_over, arm: from }, [
+        ("$thing", lever.label),
+        ("$other", to.label),
+      ])
+      page.prose("{to.label} takes hold of {lever.label}, and only then does {from.label} let go.")
+    }
     :put_down(arm, thing) => page.prose("{arm.label} leaves {thing.label} by {arm.perch.label}.")
-    :fetched(relay) => pass_along(edit page, relay)
-    :done(arm, chore) => page.prose("{arm.label} sees to {chore.noun}.")
-    :botched(arm, chore) => page.prose("{arm.label} botches {chore.noun}.")
+    :fetched(relay) => @pass_along(edit page, relay)
+    :done(arm, chore) => page.prose("{arm.label} {scenes.success(chore)}")
+    :botched(arm, chore) => {
+      page.prose("{arm.label} {scenes.mishap(chore)} That will need doing again.")
+      @say(edit page, Prompt { cue: :botches, arm })
+    }
     :visitor_arrived(visitor) => page.prose(scenes.arrival(visitor))
     :visitor_pleased(visitor) => page.prose(scenes.thanks(visitor))
     :visitor_gave_up(visitor) => page.prose(scenes.departure(visitor))
     :shift_ended(shift, body) => reports.end_of_shift(edit page, shift, body)
-    :idled => page.prose("You gaze along the line.")
+    :idled => @say(edit page, Prompt { cue: :idle })
     :stove_went_out => page.prose("The stove ticks, sighs and goes out.")
     :got_thirsty => page.prose("Your beak is dry. No arm rests properly while you want your tea.")
     :cat_got_hungry => page.prose("The cat, who is hungry, sits down on the paperwork.")
@@ -41,7 +60,10 @@ fn Narrator.narrate(edit self, edit page: Page, event: Event) {
       page.prose("The bell gives up. They've sent {service.label} another way.")
     :train_held_up(service) =>
       page.prose("{capitalized(service.label)} stands at the signal, whistling.")
-    :train_in_sight(service) => page.prose("Here comes {service.label}.")
+    :train_in_sight(service) => {
+      page.prose("Here comes {service.label}.")
+      @say(edit page, Prompt { cue: :train, topic: service.name })
+    }
     :train_wants_token(service) =>
       page.prose("{capitalized(service.label)} waits under the window for its token.")
     :train_passed(service, turns_late) => {
@@ -68,6 +90,7 @@ fn Narrator.say(edit self, edit page: Page, prompt: Prompt, blanks: [(Str, Str)]
 // Only a few arms speak up about a job that's taken. All that can reach it do if it's not.
 fn Narrator.haggle(edit self, edit page: Page, auction: Auction) {
   chore = auction.job.chore
+  page.gap()
   page.entry("You", announcement(auction.job))
   named = auction.job.call?.arm
   losers = Arm.all.filter(arm => {
@@ -136,7 +159,7 @@ fn Narrator.take_job(edit self, edit page: Page, auction: Auction, arm: Arm) {
   @say(edit page, prompt, [("$job", chore.noun)])
 }
 
-fn pass_along(edit page: Page, relay: Relay) {
+fn Narrator.pass_along(edit self, edit page: Page, relay: Relay) {
   first = relay.route[0].label
   last = relay.route[relay.route.size - 1].label
   var text = ""
@@ -157,4 +180,9 @@ fn pass_along(edit page: Page, relay: Relay) {
   }
 
   page.prose("{text}.")
+  if relay.route.size > 1 {
+    at = @rng.below(relay.route.size - 1)
+    blanks = [("$thing", relay.thing.label), ("$other", relay.route[at + 1].label)]
+    @say(edit page, Prompt { cue: :passes, arm: relay.route[at] }, blanks)
+  }
 }

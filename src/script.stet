@@ -6,32 +6,40 @@
 import random { Rng }
 import ./arms { Arm }
 
-pub type Cue =
-  | loves     // Its topic is a chore.
-  | dislikes  // So is this one's.
-  | offers
-  | accepts
-  | gives_in
-  | flattered
-  | obeys
-  | pipped
-  | tired
-  | too_far
-  | busy
-  | tied
+// An open cue is for any arm to take up. The others are given to one arm.
+pub table Cue | is_open: Bool = false {
+  loves     // Its topic is a chore.
+  dislikes  // So is this one's.
+  offers
+  accepts
+  gives_in
+  flattered
+  obeys
+  pipped
+  tired
+  too_far
+  busy
+  tied
+  passes
+  hands_over
+  botches
+  train       | true  // Its topic is a service.
+  idle        | true
+  puzzled     | true
+}
 
 pub data Speech { speaker: Arm, words: Text }
 
 type Exchange = List<Speech>
 
-// `topic` is empty for a cue that has none.
-pub data Prompt { cue: Cue, arm: Arm, topic: Text = "" }
+// An open cue has no arm, and most cues have no topic.
+pub data Prompt { cue: Cue, arm: Arm? = none, topic: Text = "" }
 
 const files: [(Str, Str)] = embed "script/"
 const exchanges = read_script(files.map(file => file.1).join("\n"))
 
 fn read_script(source: Str) -> Map<Prompt, List<Exchange>> {
-  var script = Map<Prompt, List<Exchange>>(), prompt = Prompt { cue: :accepts, arm: :admiral }
+  var script = Map<Prompt, List<Exchange>>(), prompt = Prompt { cue: :accepts }
   for line in source.lines() {
     if line.is_blank() { continue }
     if line.starts_with("[") {
@@ -43,7 +51,7 @@ fn read_script(source: Str) -> Map<Prompt, List<Exchange>> {
       choices[choices.size - 1].push(read_speech(line))
     } else {
       speech = read_speech(line)
-      prompt.arm = speech.speaker
+      prompt.arm = if prompt.cue.is_open { none } else { speech.speaker }
       script.get_or_insert(prompt, []).push([speech])
     }
   }

@@ -1,12 +1,14 @@
 import ./arms { liking, reaches }
 import ./cabin { Chore }
+import ./railway { Service }
 
 // The topics on which the narrator may give this cue to this arm.
 fn topics(cue: Cue, arm: Arm) -> List<Text> {
   match cue {
     :loves | :dislikes =>
       Chore.all.filter(chore => liking(arm, chore).name == cue.name).map(chore => "{chore.name}")
-    :tied if not reaches(arm, :frame) => []
+    :train => Service.all.map(service => "{service.name}")
+    :tied | :hands_over if not reaches(arm, :frame) => []
     else => [""]
   }
 }
@@ -15,7 +17,9 @@ test "every arm has a line for every cue that it may be given, and no line goes 
   var prompts = Set<Prompt>()
   for cue in Cue.all {
     for arm in Arm.all {
-      for topic in topics(cue, arm) { prompts.add(Prompt { cue, arm, topic }) }
+      for topic in topics(cue, arm) {
+        prompts.add(Prompt { cue, arm: if cue.is_open { none } else { arm }, topic })
+      }
     }
   }
 

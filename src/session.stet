@@ -4,7 +4,7 @@ import ./game { Game }
 import ./narrator { Narrator }
 import ./page { Page, capitalized }
 import ./reports
-import ./wishes { Confusion, Question }
+import ./wishes { Question }
 
 pub type Session {
   game: Game,
@@ -37,7 +37,8 @@ pub fn Session.opening(self) -> List<Text> {
 pub fn Session.reply(edit self, line: Str) -> List<Text> {
   var page = Page.new(), auctions = List<Auction>()
   requests = wishes.parse(line) catch confusion {
-    page.prose(puzzlement(confusion))
+    page.gap()
+    @narrator.puzzle_over(edit page, confusion)
     []
   }
 
@@ -88,10 +89,4 @@ fn Session.answer(self, edit page: Page, question: Question) {
       reports.bids(edit page, bidding.auction(@game.body, @game.hands, job))
     }
   }
-}
-
-table puzzlement(confusion: Confusion) -> Str {
-  :unknown_words  => "Not all of that made sense to the arms, so nothing is done. Try \"help\"."
-  :negative       => "You needn't wish for things not to be done. The arms manage that by themselves."
-  :too_many_names => "One arm to a wish, please, or they'll each leave it to the other."
 }
