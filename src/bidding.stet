@@ -16,10 +16,10 @@ pub data Call { arm: Arm, tone: Tone }
 
 pub data Job { chore: Chore, call: Call? = none }
 
-pub data Motives { zeal: Int, liking: Int, tiredness: Int, call: Int }
+pub data Motives { zeal: Int, liking: Int, tiredness: Int, grudges: Int, call: Int }
 
 // An arm takes a job only if this is above zero.
-pub fn Motives.willingness(self) -> Int { @zeal + @liking + @tiredness + @call }
+pub fn Motives.willingness(self) -> Int { @zeal + @liking + @tiredness + @grudges + @call }
 
 pub fn motives(body: Body, arm: Arm, job: Job) -> Motives {
   temper = body.temper(arm)
@@ -31,6 +31,7 @@ pub fn motives(body: Body, arm: Arm, job: Job) -> Motives {
       :dislikes => -2
     },
     tiredness: -(temper.tiredness / 2),
+    grudges: -2 * temper.memory.unforgiven().size,
     call: if job.call is some(call) and call.arm == arm { call.tone.weight } else { 0 },
   }
 }

@@ -2,6 +2,8 @@
 import arrays
 import ./arms { Arm, liking, skill }
 import ./cabin { Chore }
+import ./memory { Memory }
+import ./relay { Feud }
 
 const exhausted = 12
 
@@ -9,6 +11,7 @@ pub type Tiredness = Int where 0 <= it <= exhausted
 
 pub data Temper {
   tiredness: Tiredness = 0,
+  memory: Memory = Memory.new(),
   jobs: Size = 0,         // This counts the current shift's.
   is_busy: Bool = false,  // An arm has time for one wish in a turn.
 }
@@ -22,6 +25,13 @@ pub data Body { tempers: [Temper; 8] }
 pub fn Body.new() -> Body { Body { tempers: arrays.map(Arm.all, _ => Temper {}) } }
 
 pub fn Body.temper(self, arm: Arm) -> edit Temper { @tempers[Int(arm)] }
+
+pub fn Body.feuds(self) -> List<Feud> {
+  Arm.all.flat_map(sulker => {
+    targets = @temper(sulker).memory.unforgiven().filter_map(grievance => grievance.wrong.culprit())
+    targets.map(target => Feud { sulker, target })
+  })
+}
 
 pub fn Body.work(edit self, arm: Arm, chore: Chore) {
   edit temper = @temper(arm)

@@ -3,6 +3,7 @@ import ./arms { Arm }
 import ./bidding { Auction }
 import ./body { Body }
 import ./cabin { Chore, Lever, Thing }
+import ./memory { Grievance }
 import ./railway { Service }
 import ./relay { Relay }
 import ./shifts { Shift }
@@ -16,6 +17,7 @@ pub type Event =
   | fetched(Relay)
   | done(Arm, Chore)
   | botched(Arm, Chore)
+  | wronged(Arm, Grievance)
   | idled
   | stove_went_out
   | got_thirsty

@@ -1,12 +1,14 @@
 // The cabin as a whole: granting wishes, and letting time pass.
 import random { Rng }
 import ./arms { Arm, skill }
-import ./bidding { Call, Job }
+import ./bidding { Auction, Call, Job }
 import ./body { Body }
 import ./cabin { Chore, Lever }
 import ./events { Event, Hitch }
+import ./fairness
 import ./hands { Hands }
 import ./household { Household }
+import ./memory { Grievance, Wrong }
 import ./railway { Railway }
 import ./relay
 import ./shifts { Shift }
@@ -142,11 +144,10 @@ fn Game.assign(edit self, job: Job) {
   @events.push(:haggled(auction))
   arm = auction.winner else return
 
+  wrongs = fairness.wrongs(@body, auction)
   @is_turn_used = true
   if @hands.lever_of(arm) is some(lever) {
-    relief = bidding.relief(@body, @hands, Job { chore: lever.chore() }).winner
-      else panic("an arm on a lever can only win a job if another will take the lever")
-    @hand_over(lever, arm, relief)
+    @hand_over(lever, arm, bidding.relief(@body, @hands, Job { chore: lever.chore() }))
   }
 
   @equip(arm, job.chore)
@@ -158,20 +159,31 @@ fn Game.assign(edit self, job: Job) {
     @events.push(:done(arm, job.chore))
     @finish(arm, job.chore)
   }
+
+  for (victim, wrong) in wrongs { @aggrieve(victim, wrong) }
 }
 
-fn Game.hand_over(edit self, lever: Lever, from: Arm, to: Arm) {
+fn Game.aggrieve(edit self, arm: Arm, wrong: Wrong) {
+  grievance = Grievance { wrong, when: @shift.now }
+  @body.temper(arm).memory.remember(grievance)
+  @events.push(:wronged(arm, grievance))
+}
+
+fn Game.hand_over(edit self, lever: Lever, from: Arm, relief: Auction) {
+  to = relief.winner else panic("a lever is only handed over when an arm will take it")
+  wrongs = fairness.wrongs(@body, relief)
   @equip(to, lever.chore())
   @hands.pass(from, to)
   @body.work(to, lever.chore())
   @events.push(:handed_over(lever, from, to))
+  for (victim, wrong) in wrongs { @aggrieve(victim, wrong) }
 }
 
 // Leaves the arm holding the chore's tool, or nothing if it has none.
 fn Game.equip(edit self, arm: Arm, chore: Chore) {
   if chore.tool is some(tool) {
     if @hands.grip(arm) != :thing(tool) {
-      @events.push(:fetched(relay.fetch(edit @hands, tool, arm, [])))
+      @events.push(:fetched(relay.fetch(edit @hands, tool, arm, @body.feuds())))
     }
   } else if @hands.put_down(arm) is some(thing) {
     @events.push(:put_down(arm, thing))

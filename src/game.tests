@@ -1,3 +1,4 @@
+import ./shifts { When }
 import ./wishes
 
 // Plays one line of wishes, and returns all that happened.
@@ -138,4 +139,15 @@ test "nobody goes home while a train is on the line" {
   _ = game.play("close the gates")
   game.wait(60)
   expect game.shift.now.day == 0 and game.hands.is_pulled(:gates)
+}
+
+test "an unfair assignment is remembered the next day, and counts against later jobs" {
+  var game = Game.new(1)
+  game.wait(1)
+  _ = game.play("Gus must stoke the stove")
+  while game.shift.now.day == 0 { game.wait(1) }
+
+  expect game.body.temper(:gus).memory.grievances
+    == [Grievance { wrong: :pressed(:stoke), when: When { turn: 1 } }]
+  expect bidding.motives(game.body, :gus, Job { chore: :bell }).willingness() == 0
 }

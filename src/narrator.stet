@@ -2,9 +2,11 @@
 import random { Rng }
 import ./arms { Arm }
 import ./bidding { Auction, Call, Job }
+import ./body { Body }
 import ./events { Event }
+import ./memory { Wrong }
 import ./page { Page, capitalized, listed }
-import ./relay { Relay }
+import ./relay { Feud, Relay }
 import ./reports
 import ./scenes
 import ./script { Prompt, Prompter }
@@ -16,8 +18,8 @@ pub type Narrator { rng: Rng, prompter: Prompter = Prompter.new() }
 
 pub fn Narrator.new(seed: Int) -> Narrator { Narrator { rng: random.new(~seed) } }
 
-pub fn Narrator.tell(edit self, edit page: Page, events: [Event]) {
-  for event in events { @narrate(edit page, event) }
+pub fn Narrator.tell(edit self, edit page: Page, events: [Event], body: Body) {
+  for event in events { @narrate(edit page, event, body) }
 }
 
 pub fn Narrator.puzzle_over(edit self, edit page: Page, confusion: Confusion) {
@@ -29,10 +31,10 @@ pub fn Narrator.puzzle_over(edit self, edit page: Page, confusion: Confusion) {
   })
 }
 
-fn Narrator.narrate(edit self, edit page: Page, event: Event) {
+fn Narrator.narrate(edit self, edit page: Page, event: Event, body: Body) {
   match event {
     :hitch(hitch) => page.prose(hitch.reason)
-    :haggled(auction) => @haggle(edit page, auction)
+    :haggled(auction) => @haggle(edit page, auction, body)
     :handed_over(lever, from, to) => {
       @say(edit page, Prompt { cue: :hands_over, arm: from }, [
         ("$thing", lever.label),
@@ -47,10 +49,14 @@ fn Narrator.narrate(edit self, edit page: Page, event: Event) {
       page.prose("{arm.label} {scenes.mishap(chore)} That will need doing again.")
       @say(edit page, Prompt { cue: :botches, arm })
     }
+    :wronged(arm, grievance) => {
+      page.prose("{arm.label} will remember {complaint(grievance.wrong)}.")
+      @say(edit page, Prompt { cue: :wronged, arm })
+    }
     :visitor_arrived(visitor) => page.prose(scenes.arrival(visitor))
     :visitor_pleased(visitor) => page.prose(scenes.thanks(visitor))
     :visitor_gave_up(visitor) => page.prose(scenes.departure(visitor))
-    :shift_ended(shift, body) => reports.end_of_shift(edit page, shift, body)
+    :shift_ended(shift, weary) => reports.end_of_shift(edit page, shift, weary)
     :idled => @say(edit page, Prompt { cue: :idle })
     :stove_went_out => page.prose("The stove ticks, sighs and goes out.")
     :got_thirsty => page.prose("Your beak is dry. No arm rests properly while you want your tea.")
@@ -88,7 +94,7 @@ fn Narrator.say(edit self, edit page: Page, prompt: Prompt, blanks: [(Str, Str)]
 }
 
 // Only a few arms speak up about a job that's taken. All that can reach it do if it's not.
-fn Narrator.haggle(edit self, edit page: Page, auction: Auction) {
+fn Narrator.haggle(edit self, edit page: Page, auction: Auction, body: Body) {
   chore = auction.job.chore
   page.gap()
   page.entry("You", announcement(auction.job))
@@ -98,7 +104,7 @@ fn Narrator.haggle(edit self, edit page: Page, auction: Auction) {
   })
 
   winner = auction.winner else {
-    for arm in losers { @hold_back(edit page, auction, arm) }
+    for arm in losers { @hold_back(edit page, auction, arm, body) }
     page.prose("Nobody will {chore.wish}:")
     reports.bids(edit page, auction)
     return
@@ -107,7 +113,7 @@ fn Narrator.haggle(edit self, edit page: Page, auction: Auction) {
   rival = losers.first_where(arm => is_keen(auction, arm))
   others = losers.filter(arm => not is_keen(auction, arm) and auction.bid(arm) != :busy)
   speaker = if named != winner and named != rival { named else @rng.choice(others) } else { none }
-  if speaker is some(arm) { @hold_back(edit page, auction, arm) }
+  if speaker is some(arm) { @hold_back(edit page, auction, arm, body) }
   @take_job(edit page, auction, winner)
   if rival is some(arm) {
     @say(edit page, Prompt { cue: :pipped, arm }, [("$job", chore.noun), ("$other", winner.label)])
@@ -126,19 +132,35 @@ fn is_keen(auction: Auction, arm: Arm) -> Bool {
   auction.bid(arm) is :able(motives) and motives.liking > 0 and motives.willingness() > 0
 }
 
-fn Narrator.hold_back(edit self, edit page: Page, auction: Auction, arm: Arm) {
+fn Narrator.hold_back(edit self, edit page: Page, auction: Auction, arm: Arm, body: Body) {
   chore = auction.job.chore
   match auction.bid(arm) {
     :out_of_reach => @say(edit page, Prompt { cue: :too_far, arm })
     :busy => @say(edit page, Prompt { cue: :busy, arm })
     :tied(lever) => @say(edit page, Prompt { cue: :tied, arm }, [("$thing", lever.label)])
-    :able(motives) => if motives.liking < 0 {
+    :able(motives) => if motives.grudges < 0 {
+      @brood(edit page, arm, body)
+    } else if motives.liking < 0 {
       @say(edit page, Prompt { cue: :dislikes, arm, topic: chore.name })
     } else if motives.tiredness <= -2 {
       @say(edit page, Prompt { cue: :tired, arm })
     } else {
       @say(edit page, Prompt { cue: :offers, arm }, [("$job", chore.noun)])
     }
+  }
+}
+
+fn Narrator.brood(edit self, edit page: Page, arm: Arm, body: Body) {
+  if @rng.choice(body.temper(arm).memory.unforgiven()) is some(grievance) {
+    @say(edit page, Prompt { cue: :resents, arm }, [("$thing", reports.recollection(grievance))])
+  }
+}
+
+fn complaint(wrong: Wrong) -> Text {
+  match wrong {
+    :pressed(chore) => "being made to {chore.wish}"
+    :overworked(_, idler) => "doing so much more than {idler.label}"
+    :passed_over(chore, favorite) => "losing {chore.noun} to {favorite.label}"
   }
 }
 
@@ -180,7 +202,16 @@ fn Narrator.pass_along(edit self, edit page: Page, relay: Relay) {
   }
 
   page.prose("{text}.")
-  if relay.route.size > 1 {
+  if relay.feud is some(Feud { sulker, target }) {
+    page.prose(
+      if relay.is_detour {
+        "That's to avoid it going between {sulker.label} and {target.label}."
+      } else {
+        "There's no way round {sulker.label} and {target.label}, who touch as little as they can."
+      }
+    )
+    @say(edit page, Prompt { cue: :snubs, arm: sulker }, [("$other", target.label)])
+  } else if relay.route.size > 1 {
     at = @rng.below(relay.route.size - 1)
     blanks = [("$thing", relay.thing.label), ("$other", relay.route[at + 1].label)]
     @say(edit page, Prompt { cue: :passes, arm: relay.route[at] }, blanks)

@@ -4,6 +4,7 @@ import ./bidding { Auction, Motives }
 import ./body { Body }
 import ./cabin { Lever, Thing }
 import ./game { Game }
+import ./memory { Grievance }
 import ./page { Page, capitalized, listed }
 import ./railway { Train }
 import ./shifts { Shift }
@@ -18,6 +19,7 @@ pub fn help(edit page: Page) {
   page.entry("why", "how the last jobs were settled")
   page.entry("who", "who would make tea?")
   page.entry("arms", "all eight at a glance")
+  page.entry("grudges", "everything that the arms hold against you, or each other")
   page.entry("look", "where everything is")
   page.entry("quit", "go home")
 }
@@ -28,6 +30,11 @@ pub fn prompt(edit page: Page, game: Game) {
   if game.doorstep.visit is some(visit) {
     turns_left = (visit.leaves_at - game.turn).with_noun("more turn", "more turns")
     page.prose("{capitalized(visit.visitor.label)} will wait {turns_left}.")
+  }
+
+  sulkers = Arm.all.filter(arm => not game.body.temper(arm).memory.unforgiven().is_empty())
+  if not sulkers.is_empty() {
+    page.prose("Sulking: {listed(sulkers.map(arm => "{arm.label}"))}.")
   }
 
   agenda = if needs.is_empty() { "Nothing to do but wait." } else { "To do: {needs.join("; ")}." }
@@ -83,6 +90,28 @@ pub fn cast(edit page: Page) {
   for arm in Arm.all { page.entry(arm.label, "{capitalized(arm.nature)}.") }
 }
 
+pub fn grievances(edit page: Page, body: Body) {
+  for arm in Arm.all { grievances_of(edit page, body, arm) }
+  if body.tempers.all(temper => temper.memory.grievances.is_empty()) {
+    page.prose("Nobody has a grievance. They're finding it a strain.")
+  }
+}
+
+fn grievances_of(edit page: Page, body: Body, arm: Arm) {
+  for grievance in body.temper(arm).memory.grievances {
+    page.entry(arm.label, "{recollection(grievance)}.")
+  }
+}
+
+// A grievance, as its arm tells it.
+pub fn recollection(grievance: Grievance) -> Text {
+  "On {grievance.when.weekday()} at {grievance.when.clock()} " + match grievance.wrong {
+    :pressed(chore) => "I was made to {chore.wish}"
+    :overworked(chore, idler) => "I had to {chore.wish} while {idler.label} just lay there"
+    :passed_over(chore, favorite) => "you gave {chore.noun} to {favorite.label}"
+  }
+}
+
 // Accounts for all eight arms.
 pub fn bids(edit page: Page, auction: Auction) {
   var too_far = List<Text>()
@@ -113,6 +142,7 @@ fn itemized(motives: Motives) -> Text {
   parts: List<(Str, Int)> = [
     (if motives.liking > 0 { "loves it" } else { "dislikes it" }, motives.liking),
     ("tired", motives.tiredness),
+    ("grudges", motives.grudges),
     ("named by you", motives.call),
   ]
 

@@ -23,6 +23,9 @@ pub table Cue | is_open: Bool = false {
   passes
   hands_over
   botches
+  wronged
+  resents
+  snubs
   train       | true  // Its topic is a service.
   idle        | true
   puzzled     | true

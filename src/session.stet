@@ -54,7 +54,7 @@ pub fn Session.reply(edit self, line: Str) -> List<Text> {
           }
         }
 
-        @narrator.tell(edit page, events)
+        @narrator.tell(edit page, events, @game.body)
       }
       :question(question) => @answer(edit page, question)
       :quit => {
@@ -65,7 +65,8 @@ pub fn Session.reply(edit self, line: Str) -> List<Text> {
   }
 
   page.gap()
-  @narrator.tell(edit page, @game.end_turn())
+  aftermath = @game.end_turn()
+  @narrator.tell(edit page, aftermath, @game.body)
   page.gap()
   reports.prompt(edit page, @game)
   page.lines
@@ -76,6 +77,7 @@ fn Session.answer(self, edit page: Page, question: Question) {
     :help => reports.help(edit page)
     :look => reports.look(edit page, @game)
     :cast => reports.cast(edit page)
+    :grievances => reports.grievances(edit page, @game.body)
     :why => {
       if @auctions.is_empty() { page.prose("There's been nothing to argue about yet.") }
       for auction in @auctions {

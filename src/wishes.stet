@@ -7,7 +7,7 @@ import ./cabin { Chore }
 pub type Wish = job(Job) | set_road(Call?) | answer_door(Call?) | wait
 
 // A question is answered at once.
-pub type Question = help | look | cast | why | who(Job)
+pub type Question = help | look | cast | grievances | why | who(Job)
 
 pub type Request = wish(Wish) | question(Question) | quit
 
@@ -97,6 +97,7 @@ fn parse_clause(words: Words) -> Request {
   if says(words, ["help", "commands"]) { return :question(:help) }
   if says(words, ["look", "l", "cabin", "status"]) { return :question(:look) }
   if says(words, ["wait", "z", "rest", "nothing"]) { return :wish(:wait) }
+  if says(words, ["grievances", "grudges", "complaints"]) { return :question(:grievances) }
   if says(words, ["arms", "cast", "who"]) { return :question(:cast) }
   fail Confusion.unknown_words
 }

@@ -1,0 +1,35 @@
+// What an arm remembers of the times that it was treated unfairly.
+import ./arms { Arm }
+import ./cabin { Chore }
+import ./shifts { When }
+
+pub type Wrong = pressed(Chore) | overworked(Chore, idler: Arm) | passed_over(Chore, favorite: Arm)
+
+// The arm that's blamed, or none if it's the head.
+pub fn Wrong.culprit(self) -> Arm? {
+  match self {
+    :pressed(_) => none
+    :overworked(_, arm) | :passed_over(_, arm) => arm
+  }
+}
+
+pub data Grievance { wrong: Wrong, when: When }
+
+// Grievances are forgiven oldest first, so `forgiven` counts from the start of the list.
+pub type Memory { pub readonly grievances: List<Grievance> = [], pub readonly forgiven: Size = 0 }
+  where forgiven <= grievances.size
+  // No grievance is ever dropped or rewritten.
+  claim every method {
+    @grievances.size >= (old @grievances).size
+      and @grievances[..(old @grievances).size] == old @grievances
+  }
+
+pub fn Memory.new() -> Memory { Memory {} }
+
+pub fn Memory.unforgiven(self) -> [Grievance] { @grievances[@forgiven..] }
+
+pub fn Memory.remember(edit self, grievance: Grievance) {
+  claim @grievances == old @grievances + [grievance] and @forgiven == old @forgiven
+
+  @grievances.push(grievance)
+}
