@@ -16,10 +16,10 @@ pub data Call { arm: Arm, tone: Tone }
 
 pub data Job { chore: Chore, call: Call? = none }
 
-pub data Motives { zeal: Int, liking: Int, tiredness: Int, grudges: Int, call: Int }
+pub data Motives { zeal: Int, liking: Int, tiredness: Int, grudges: Int, cheer: Int, call: Int }
 
 // An arm takes a job only if this is above zero.
-pub fn Motives.willingness(self) -> Int { @zeal + @liking + @tiredness + @grudges + @call }
+pub fn Motives.willingness(self) -> Int { @zeal + @liking + @tiredness + @grudges + @cheer + @call }
 
 pub fn motives(body: Body, arm: Arm, job: Job) -> Motives {
   temper = body.temper(arm)
@@ -32,6 +32,7 @@ pub fn motives(body: Body, arm: Arm, job: Job) -> Motives {
     },
     tiredness: -(temper.tiredness / 2),
     grudges: -2 * temper.memory.unforgiven().size,
+    cheer: if temper.is_cheered { 2 } else { 0 },
     call: if job.call is some(call) and call.arm == arm { call.tone.weight } else { 0 },
   }
 }

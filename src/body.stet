@@ -12,8 +12,11 @@ pub type Tiredness = Int where 0 <= it <= exhausted
 pub data Temper {
   tiredness: Tiredness = 0,
   memory: Memory = Memory.new(),
-  jobs: Size = 0,         // This counts the current shift's.
-  is_busy: Bool = false,  // An arm has time for one wish in a turn.
+  apology_at: Int? = none,  // The turn of the last one that was accepted.
+  deserves_thanks: Bool = false,
+  is_cheered: Bool = false,  // This lasts until its next job.
+  jobs: Size = 0,            // This counts the current shift's.
+  is_busy: Bool = false,     // An arm has time for one wish in a turn.
 }
 
 pub fn Temper.tire(edit self, amount: Size) { @tiredness = min(@tiredness + amount, exhausted) }
@@ -36,6 +39,8 @@ pub fn Body.feuds(self) -> List<Feud> {
 pub fn Body.work(edit self, arm: Arm, chore: Chore) {
   edit temper = @temper(arm)
   temper.jobs += 1
+  temper.deserves_thanks = true
+  temper.is_cheered = false
   temper.tire(if skill(arm, chore) == :deft { 1 } else { 2 })
   if liking(arm, chore) == :dislikes { temper.tire(1) }
 }

@@ -1,4 +1,5 @@
 // What can happen. The game reports these, and the narrator puts them into words.
+import ./amends { Reaction }
 import ./arms { Arm }
 import ./bidding { Auction }
 import ./body { Body }
@@ -18,6 +19,7 @@ pub type Event =
   | done(Arm, Chore)
   | botched(Arm, Chore)
   | wronged(Arm, Grievance)
+  | reacted(Arm, Reaction)
   | idled
   | stove_went_out
   | got_thirsty
@@ -56,4 +58,6 @@ pub table Hitch   | reason: Str {
   log_behind      | "He mustn't see it like this. Someone will have to log the train first."
   no_visitor      | "There's nobody there, though it's a kind thought."
   wrong_welcome   | "That isn't what your visitor came for."
+  beak_busy       | "You've only one beak, so it's one kindness in a turn."
+  no_shrimps      | "The shrimp jar is empty. Some visitors bring more."
 }

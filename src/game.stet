@@ -1,5 +1,6 @@
 // The cabin as a whole: granting wishes, and letting time pass.
 import random { Rng }
+import ./amends { Kindness }
 import ./arms { Arm, skill }
 import ./bidding { Auction, Call, Job }
 import ./body { Body }
@@ -26,8 +27,10 @@ pub type Game {
   pub readonly doorstep: Doorstep = Doorstep.new(),
   pub readonly shift: Shift = Shift {},
   pub readonly turn: Size = 0,  // This runs on from shift to shift.
+  pub readonly shrimps: Size = 2,
   is_turn_used: Bool = false,
-  events: List<Event> = [],  // Those that haven't been reported yet.
+  has_been_kind: Bool = false,  // In this turn.
+  events: List<Event> = [],     // Those that haven't been reported yet.
   rng: Rng,
 }
 
@@ -49,6 +52,7 @@ pub fn Game.grant(edit self, wish: Wish) -> List<Event> {
       some(chore) => @attempt(Job { chore, call })
       none => @events.push(:hitch(:no_visitor))
     }
+    :be_kind(kindness, arm) => @be_kind(kindness, arm)
     :wait => {
       @is_turn_used = true
       @events.push(:idled)
@@ -77,6 +81,7 @@ fn Game.mark_busy(edit self) {
 pub fn Game.end_turn(edit self) -> List<Event> {
   if not @is_turn_used { return [] }
   @is_turn_used = false
+  @has_been_kind = false
   @turn += 1
   @shift.now.turn += 1
 
@@ -202,6 +207,25 @@ fn Game.finish(edit self, arm: Arm, chore: Chore) {
   }
 
   @railway.finish(chore)
-  @doorstep.finish(chore, edit @events)
+  if @doorstep.finish(chore) is some(visitor) {
+    @shrimps += visitor.shrimps
+    @events.push(:visitor_pleased(visitor))
+  }
+
   @household.finish(chore)
+}
+
+fn Game.be_kind(edit self, kindness: Kindness, arm: Arm) {
+  if @has_been_kind or (kindness == :shrimp and @shrimps == 0) {
+    @events.push(:hitch(if @has_been_kind { :beak_busy } else { :no_shrimps }))
+    return
+  }
+
+  if kindness == :shrimp { @shrimps -= 1 }
+  reaction = amends.receive(edit @body.temper(arm), kindness, @turn)
+  @events.push(:reacted(arm, reaction))
+  if reaction.took_effect() {
+    @has_been_kind = true
+    @is_turn_used = true
+  }
 }

@@ -33,3 +33,11 @@ pub fn Memory.remember(edit self, grievance: Grievance) {
 
   @grievances.push(grievance)
 }
+
+// Forgives the oldest grievance that's still open, and returns it.
+pub fn Memory.forgive(edit self) -> Grievance {
+  require @forgiven < @grievances.size
+
+  @forgiven += 1
+  @grievances[@forgiven - 1]
+}

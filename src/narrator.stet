@@ -1,5 +1,6 @@
 // Puts events into words.
 import random { Rng }
+import ./amends { Reaction }
 import ./arms { Arm }
 import ./bidding { Auction, Call, Job }
 import ./body { Body }
@@ -9,7 +10,7 @@ import ./page { Page, capitalized, listed }
 import ./relay { Feud, Relay }
 import ./reports
 import ./scenes
-import ./script { Prompt, Prompter }
+import ./script { Cue, Prompt, Prompter }
 import ./shifts { minutes_per_turn }
 import ./wishes { Confusion }
 
@@ -27,6 +28,7 @@ pub fn Narrator.puzzle_over(edit self, edit page: Page, confusion: Confusion) {
   page.prose(match confusion {
     :unknown_words => "Not all of that made sense to the arms, so nothing is done. Try \"help\"."
     :negative => "You needn't wish for things not to be done. The arms manage that by themselves."
+    :no_name => "Say which arm you mean. They won't share."
     :too_many_names => "One arm to a wish, please, or they'll each leave it to the other."
   })
 }
@@ -53,6 +55,7 @@ fn Narrator.narrate(edit self, edit page: Page, event: Event, body: Body) {
       page.prose("{arm.label} will remember {complaint(grievance.wrong)}.")
       @say(edit page, Prompt { cue: :wronged, arm })
     }
+    :reacted(arm, reaction) => @react(edit page, arm, reaction)
     :visitor_arrived(visitor) => page.prose(scenes.arrival(visitor))
     :visitor_pleased(visitor) => page.prose(scenes.thanks(visitor))
     :visitor_gave_up(visitor) => page.prose(scenes.departure(visitor))
@@ -154,6 +157,22 @@ fn Narrator.brood(edit self, edit page: Page, arm: Arm, body: Body) {
   if @rng.choice(body.temper(arm).memory.unforgiven()) is some(grievance) {
     @say(edit page, Prompt { cue: :resents, arm }, [("$thing", reports.recollection(grievance))])
   }
+}
+
+fn Narrator.react(edit self, edit page: Page, arm: Arm, reaction: Reaction) {
+  (cue, outcome): (Cue, Text) = match reaction {
+    :forgave(grievance) => (:forgives, "gets over {complaint(grievance.wrong)}")
+    :nothing_to_forgive => (:blameless, "has nothing to forgive")
+    :too_soon => (:too_soon, "will only hear one apology in an hour")
+    :cheered => (:thanked, "will be keener for the next job")
+    :suspicious => (:suspicious, "has done nothing new to be thanked for")
+    :ate(none) => (:eats, "is as good as new")
+    :ate(some(grievance)) =>
+      (:eats, "is as good as new, and gets over {complaint(grievance.wrong)}")
+  }
+
+  @say(edit page, Prompt { cue, arm })
+  page.prose("{arm.label} {outcome}.")
 }
 
 fn complaint(wrong: Wrong) -> Text {

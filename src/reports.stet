@@ -1,8 +1,8 @@
 // Plain facts for the head: the answers to its questions.
-import ./arms { Arm }
+import ./arms { Arm, liking, reaches, skill }
 import ./bidding { Auction, Motives }
 import ./body { Body }
-import ./cabin { Lever, Thing }
+import ./cabin { Chore, Lever, Place, Thing }
 import ./game { Game }
 import ./memory { Grievance }
 import ./page { Page, capitalized, listed }
@@ -15,10 +15,12 @@ pub fn help(edit page: Page) {
   page.entry("Trains", "answer the bell, set the road (every lever in turn), log the train")
   page.entry("Ask", "Beryl, make tea (sways her a little)")
   page.entry("Order", "Gus must stoke the stove (sways him a lot)")
+  page.entry("Be kind", "thank Beryl / sorry, Gus / give Dot a shrimp")
   page.prose("Questions take no time.")
   page.entry("why", "how the last jobs were settled")
   page.entry("who", "who would make tea?")
   page.entry("arms", "all eight at a glance")
+  page.entry("Beryl", "(or any name) that arm's reach, likes, skills and grievances")
   page.entry("grudges", "everything that the arms hold against you, or each other")
   page.entry("look", "where everything is")
   page.entry("quit", "go home")
@@ -84,10 +86,57 @@ pub fn look(edit page: Page, game: Game) {
       none => "by {game.hands.resting_place(thing).label}"
     })
   }
+
+  page.entry("shrimps", "{game.shrimps} in the jar")
 }
 
 pub fn cast(edit page: Page) {
   for arm in Arm.all { page.entry(arm.label, "{capitalized(arm.nature)}.") }
+}
+
+pub fn roll_call(edit page: Page, game: Game) {
+  for arm in Arm.all { page.entry(arm.label, condition(game, arm)) }
+}
+
+fn condition(game: Game, arm: Arm) -> Text {
+  temper = game.body.temper(arm)
+  energy: Str = match temper.tiredness {
+    0..=1 => "Fresh"
+    2..=3 => "Warm"
+    4..=7 => "Tired"
+    else => "Worn out"
+  }
+
+  var text = "{energy}, {temper.jobs.with_noun("job", "jobs")} this shift"
+  grudges = temper.memory.unforgiven().size
+  if grudges > 0 {
+    text.add(", nursing {grudges.with_noun("grudge", "grudges")}")
+  }
+
+  text + match game.hands.grip(arm) {
+    :empty => "."
+    :thing(thing) => ", holding {thing.label}."
+    :lever(lever) => ", holding {lever.label}."
+  }
+}
+
+pub fn about(edit page: Page, game: Game, arm: Arm) {
+  page.prose("{arm.label} {arm.nature}.")
+  page.entry(
+    "Reaches",
+    listed(Place.all.filter(place => reaches(arm, place)).map(place => "{place.label}")),
+  )
+  chores_where(edit page, "Loves", chore => liking(arm, chore) == :loves)
+  chores_where(edit page, "Dislikes", chore => liking(arm, chore) == :dislikes)
+  chores_where(edit page, "Good at", chore => skill(arm, chore) == :deft)
+  chores_where(edit page, "Bad at", chore => skill(arm, chore) == :clumsy)
+  page.entry("Now", condition(game, arm))
+  grievances_of(edit page, game.body, arm)
+}
+
+fn chores_where(edit page: Page, label: Str, applies: fn(Chore) -> Bool) {
+  nouns = Chore.all.filter(applies).map(chore => "{chore.noun}")
+  if not nouns.is_empty() { page.entry(label, listed(nouns)) }
 }
 
 pub fn grievances(edit page: Page, body: Body) {
@@ -98,8 +147,10 @@ pub fn grievances(edit page: Page, body: Body) {
 }
 
 fn grievances_of(edit page: Page, body: Body, arm: Arm) {
-  for grievance in body.temper(arm).memory.grievances {
-    page.entry(arm.label, "{recollection(grievance)}.")
+  memory = body.temper(arm).memory
+  for at, grievance in memory.grievances {
+    note: Str = if at < memory.forgiven { " (Forgiven, not forgotten.)" } else { "" }
+    page.entry(arm.label, "{recollection(grievance)}.{note}")
   }
 }
 
@@ -143,6 +194,7 @@ fn itemized(motives: Motives) -> Text {
     (if motives.liking > 0 { "loves it" } else { "dislikes it" }, motives.liking),
     ("tired", motives.tiredness),
     ("grudges", motives.grudges),
+    ("thanked", motives.cheer),
     ("named by you", motives.call),
   ]
 

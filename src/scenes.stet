@@ -52,9 +52,9 @@ pub table arrival(visitor: Visitor) -> Str {
 }
 
 pub table thanks(visitor: Visitor) -> Str {
-  :postwoman => "The postwoman says it's the first signature she's had with suckers on."
+  :postwoman => "The postwoman says it's the first signature she's had with suckers on. The parcel has two shrimps in it."
   :vicar     => "The vicar drinks it, and says that we are all, in a very real sense, one body. There is a short, hard laugh from eight directions."
-  :neighbor  => "Mrs Tench leaves much refreshed. The other knee will keep till next time."
+  :neighbor  => "Mrs Tench leaves you a shrimp for listening. The other knee will keep till next time."
   :boy       => "The small boy falls off the fence with joy, and decides on a career."
   :ganger    => "The ganger empties the mug in one, and says \"Ar.\" It's the most he has said this year."
   :inspector => "The Inspector initials the page. As in every other year, he notices nothing unusual about you."

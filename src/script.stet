@@ -26,6 +26,12 @@ pub table Cue | is_open: Bool = false {
   wronged
   resents
   snubs
+  forgives
+  blameless
+  too_soon
+  thanked
+  suspicious
+  eats
   train       | true  // Its topic is a service.
   idle        | true
   puzzled     | true

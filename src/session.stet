@@ -76,8 +76,9 @@ fn Session.answer(self, edit page: Page, question: Question) {
   match question {
     :help => reports.help(edit page)
     :look => reports.look(edit page, @game)
-    :cast => reports.cast(edit page)
+    :cast => reports.roll_call(edit page, @game)
     :grievances => reports.grievances(edit page, @game.body)
+    :about(arm) => reports.about(edit page, @game, arm)
     :why => {
       if @auctions.is_empty() { page.prose("There's been nothing to argue about yet.") }
       for auction in @auctions {

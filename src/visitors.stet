@@ -5,10 +5,10 @@ import ./events { Event, Hitch }
 
 const patience = 5
 
-pub table Visitor | label: Str               | wants: Chore | is_muddy: Bool = false {
-  postwoman       | "the postwoman"          | :sign
+pub table Visitor | label: Str               | wants: Chore | is_muddy: Bool = false | shrimps: Size = 0 {
+  postwoman       | "the postwoman"          | :sign        | false                  | 2
   vicar           | "the vicar"              | :serve
-  neighbor        | "Mrs Tench"              | :chat
+  neighbor        | "Mrs Tench"              | :chat        | false                  | 1
   boy             | "the small boy"          | :wave
   ganger          | "the ganger"             | :serve       | true
   inspector       | "the District Inspector" | :show
@@ -32,12 +32,12 @@ pub fn Doorstep.hitch(self, chore: Chore) -> Hitch? {
   if @visit is none { :no_visitor } else { :wrong_welcome }
 }
 
-pub fn Doorstep.finish(edit self, chore: Chore, edit events: List<Event>) {
-  if @visit is some(visit) and visit.visitor.wants == chore {
-    events.push(:visitor_pleased(visit.visitor))
-    @next_knock = visit.leaves_at + 1
-    @visit = none
-  }
+// Returns the visitor, if this is the chore that they came for.
+pub fn Doorstep.finish(edit self, chore: Chore) -> Visitor? {
+  if @need() != chore { return none }
+  visit = try @visit.take()
+  @next_knock = visit.leaves_at + 1
+  visit.visitor
 }
 
 pub fn Doorstep.tick(edit self, now: Int, edit events: List<Event>) {

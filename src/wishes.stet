@@ -1,17 +1,18 @@
 // Reading what the player types. This goes by key words, so that most ways of saying a thing work.
+import ./amends { Kindness }
 import ./arms { Arm }
 import ./bidding { Call, Job, Tone }
 import ./cabin { Chore }
 
 // A wish is for the arms to act on, and may take time.
-pub type Wish = job(Job) | set_road(Call?) | answer_door(Call?) | wait
+pub type Wish = job(Job) | set_road(Call?) | answer_door(Call?) | be_kind(Kindness, Arm) | wait
 
 // A question is answered at once.
-pub type Question = help | look | cast | grievances | why | who(Job)
+pub type Question = help | look | cast | about(Arm) | grievances | why | who(Job)
 
 pub type Request = wish(Wish) | question(Question) | quit
 
-pub type Confusion = unknown_words | negative | too_many_names
+pub type Confusion = unknown_words | negative | too_many_names | no_name
 
 type Words = List<Text>
 
@@ -34,6 +35,12 @@ const chore_phrases: List<(Chore, List<Text>)> = [
   (:wave, ["wave", "waving", "flag"]),
   (:sign, ["sign", "signing", "parcel"]),
   (:chat, ["chat", "talk", "gossip", "listen"]),
+]
+
+const kindness_phrases: List<(Kindness, List<Text>)> = [
+  (:apology, ["sorry", "apologise", "apologize", "apologies", "apology"]),
+  (:shrimp, ["shrimp", "shrimps", "treat", "bribe"]),
+  (:thanks, ["thank", "thanks", "praise", "well done", "good work", "good job"]),
 ]
 
 const visitor_words: List<Text> = [
@@ -83,6 +90,11 @@ fn parse_clause(words: Words) -> Request {
   if says(words, ["why", "explain"]) { return :question(:why) }
 
   names = words.filter_map(word => Arm.from_name(word))
+  if kindness_phrases.first_where(row => says(words, row.1)) is some((kindness, _)) {
+    call = call_to(names, words) else fail Confusion.no_name
+    return :wish(:be_kind(kindness, call.arm))
+  }
+
   if chore_phrases.first_where(row => says(words, row.1)) is some((chore, _)) {
     job = Job { chore, call: call_to(names, words) }
     return if says(words, ["who"]) { :question(:who(job)) } else { :wish(:job(job)) }
@@ -95,11 +107,17 @@ fn parse_clause(words: Words) -> Request {
   if says(words, visitor_words) { return :wish(:answer_door(call_to(names, words))) }
   if says(words, ["quit", "exit", "bye", "goodbye"]) { return :quit }
   if says(words, ["help", "commands"]) { return :question(:help) }
+  if names is [arm] and is_about(words) { return :question(:about(arm)) }
   if says(words, ["look", "l", "cabin", "status"]) { return :question(:look) }
   if says(words, ["wait", "z", "rest", "nothing"]) { return :wish(:wait) }
   if says(words, ["grievances", "grudges", "complaints"]) { return :question(:grievances) }
   if says(words, ["arms", "cast", "who"]) { return :question(:cast) }
   fail Confusion.unknown_words
+}
+
+fn is_about(words: Words) -> Bool {
+  words.all(word => is_address(word))
+    or says(words, ["about", "who", "how", "look", "examine", "x", "grudges", "grievances"])
 }
 
 fn call_to(names: [Arm], words: Words) -> Call? {

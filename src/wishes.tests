@@ -39,3 +39,13 @@ expect parse("who would make tea?") == [:question(:who(Job { chore: :brew }))]
 test "any text is either understood or refused" (line: Text) {
   _ = parse(line) catch _ {}
 }
+
+test "a kindness needs a name, and isn't taken for a chore" {
+  expect parse("thanks for the tea, Beryl") == [:wish(:be_kind(:thanks, :beryl))]
+  expect parse("Sorry, Gus") == [:wish(:be_kind(:apology, :gus))]
+  expect parse("give Dot a shrimp") == [:wish(:be_kind(:shrimp, :dot))]
+  expect parse("sorry") fails :no_name
+}
+
+expect parse("Hilda") == [:question(:about(:hilda))]
+expect parse("Hilda, juggle") fails :unknown_words
