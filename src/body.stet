@@ -12,6 +12,7 @@ pub type Tiredness = Int where 0 <= it <= exhausted
 pub data Temper {
   tiredness: Tiredness = 0,
   memory: Memory = Memory.new(),
+  turns_on_lever: Size = 0,
   apology_at: Int? = none,  // The turn of the last one that was accepted.
   deserves_thanks: Bool = false,
   is_cheered: Bool = false,  // This lasts until its next job.

@@ -14,6 +14,8 @@ pub type Event =
   | hitch(Hitch)
   | haggled(Auction)
   | handed_over(Lever, from: Arm, to: Arm)
+  | relief_sought(Arm, Lever, Auction)
+  | ached(Arm, Lever)
   | put_down(Arm, Thing)
   | fetched(Relay)
   | done(Arm, Chore)
@@ -51,6 +53,7 @@ pub table Hitch   | reason: Str {
   bell_unanswered | "The frame stays locked until someone answers the bell."
   no_train        | "The frame stays locked while there's no train."
   lever_pulled    | "That's in hand already."
+  no_lever_held   | "There's no lever to hand over."
   points_unwanted | "This train goes straight on, and would like to keep it that way."
   signal_locked   | "The signal stays locked until the train's other levers are held."
   token_unwanted  | "There's no driver near enough who wants the token."

@@ -14,9 +14,11 @@ import ./railway { Railway }
 import ./relay
 import ./shifts { Shift }
 import ./visitors { Doorstep }
-import ./wishes { Wish }
+import ./wishes { Holder, Wish }
 
 const turns_between_rests = 4
+const turns_until_ache = 3
+const turns_until_unfair = 6
 const tea_refreshes = 2
 
 pub type Game {
@@ -53,6 +55,7 @@ pub fn Game.grant(edit self, wish: Wish) -> List<Event> {
       none => @events.push(:hitch(:no_visitor))
     }
     :be_kind(kindness, arm) => @be_kind(kindness, arm)
+    :relieve(holder, call) => @relieve(holder, call)
     :wait => {
       @is_turn_used = true
       @events.push(:idled)
@@ -92,6 +95,7 @@ pub fn Game.end_turn(edit self) -> List<Event> {
   }
 
   @railway.move_train(@turn, edit @hands, edit @rng, edit @events)
+  @strain_on_levers()
   @doorstep.tick(@turn, edit @events)
   @household.tick(edit @events)
   if not @shift.is_past_noon() { @bring_new_needs() }
@@ -104,6 +108,22 @@ pub fn Game.end_turn(edit self) -> List<Event> {
   }
 
   happened
+}
+
+fn Game.strain_on_levers(edit self) {
+  for arm in Arm.all {
+    edit temper = @body.temper(arm)
+    lever = @hands.lever_of(arm) else {
+      temper.turns_on_lever = 0
+      continue
+    }
+
+    temper.turns_on_lever += 1
+    turns = temper.turns_on_lever
+    if turns >= turns_until_ache { temper.tire(1) }
+    if turns == turns_until_ache { @events.push(:ached(arm, lever)) }
+    if turns == turns_until_unfair { @aggrieve(arm, :left_holding(lever)) }
+  }
 }
 
 fn Game.bring_new_needs(edit self) {
@@ -174,11 +194,33 @@ fn Game.aggrieve(edit self, arm: Arm, wrong: Wrong) {
   @events.push(:wronged(arm, grievance))
 }
 
+fn Game.relieve(edit self, holder: Holder, call: Call?) {
+  found: Arm? = match holder {
+    :named(arm) => arm
+    :of(lever) => @hands.holder(:lever(lever))
+    :longest_serving => Arm.all
+      .filter(arm => @hands.lever_of(arm) is not none)
+      .max_by(arm => @body.temper(arm).turns_on_lever)
+  }
+
+  if found is some(arm) and @hands.lever_of(arm) is some(lever) {
+    relief = bidding.relief(@body, @hands, Job { chore: lever.chore(), call })
+    @events.push(:relief_sought(arm, lever, relief))
+    if relief.winner is not none {
+      @is_turn_used = true
+      @hand_over(lever, arm, relief)
+    }
+  } else {
+    @events.push(:hitch(:no_lever_held))
+  }
+}
+
 fn Game.hand_over(edit self, lever: Lever, from: Arm, relief: Auction) {
   to = relief.winner else panic("a lever is only handed over when an arm will take it")
   wrongs = fairness.wrongs(@body, relief)
   @equip(to, lever.chore())
   @hands.pass(from, to)
+  @body.temper(from).turns_on_lever = 0
   @body.work(to, lever.chore())
   @events.push(:handed_over(lever, from, to))
   for (victim, wrong) in wrongs { @aggrieve(victim, wrong) }

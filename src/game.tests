@@ -189,3 +189,26 @@ test "thanks have to be earned, and count toward the next job" {
   expect game.play("make tea and thank Beryl").has(:reacted(:beryl, :cheered))
   expect bidding.motives(game.body, :beryl, Job { chore: :stoke }).cheer == 2
 }
+
+test "an arm that's told to let go hands over, or keeps hold if nobody will take the lever" {
+  var game = with_express_accepted()
+  _ = game.play("close the gates")
+  expect game.play("Gus, let go").has(:handed_over(:gates, :gus, :hilda))
+  expect game.play("Gus, let go") == [:hitch(:no_lever_held)]
+
+  for arm in Arm.all { game.body.temper(arm).tire(12) }
+  [:relief_sought(:hilda, :gates, auction)] =
+    game.play("Hilda, let go") else panic("no time passes")
+  expect auction.winner is none and game.hands.lever_of(:hilda) == :gates
+}
+
+test "an arm that's left on a lever complains, and then takes it to heart" {
+  var game = with_express_accepted()
+  _ = game.play("close the gates")
+  game.wait(1)
+  expect game.play("wait").has(:ached(:gus, :gates))
+  game.wait(2)
+  expect game.body.temper(:gus).memory.grievances.is_empty()
+  game.wait(10)
+  expect game.body.temper(:gus).memory.grievances.map(each => each.wrong) == [:left_holding(:gates)]
+}

@@ -1,14 +1,18 @@
 // What an arm remembers of the times that it was treated unfairly.
 import ./arms { Arm }
-import ./cabin { Chore }
+import ./cabin { Chore, Lever }
 import ./shifts { When }
 
-pub type Wrong = pressed(Chore) | overworked(Chore, idler: Arm) | passed_over(Chore, favorite: Arm)
+pub type Wrong =
+  | pressed(Chore)
+  | overworked(Chore, idler: Arm)
+  | passed_over(Chore, favorite: Arm)
+  | left_holding(Lever)
 
 // The arm that's blamed, or none if it's the head.
 pub fn Wrong.culprit(self) -> Arm? {
   match self {
-    :pressed(_) => none
+    :pressed(_) | :left_holding(_) => none
     :overworked(_, arm) | :passed_over(_, arm) => arm
   }
 }

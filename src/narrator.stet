@@ -2,7 +2,7 @@
 import random { Rng }
 import ./amends { Reaction }
 import ./arms { Arm }
-import ./bidding { Auction, Call, Job }
+import ./bidding { Auction, Call }
 import ./body { Body }
 import ./events { Event }
 import ./memory { Wrong }
@@ -36,7 +36,12 @@ pub fn Narrator.puzzle_over(edit self, edit page: Page, confusion: Confusion) {
 fn Narrator.narrate(edit self, edit page: Page, event: Event, body: Body) {
   match event {
     :hitch(hitch) => page.prose(hitch.reason)
-    :haggled(auction) => @haggle(edit page, auction, body)
+    :haggled(auction) => @haggle(edit page, auction.job.chore.wish, auction, body)
+    :relief_sought(holder, lever, auction) => {
+      @haggle(edit page, "take {lever.label} from {holder.label}", auction, body)
+      if auction.winner is none { page.prose("{holder.label} keeps hold.") }
+    }
+    :ached(arm, lever) => @say(edit page, Prompt { cue: :aches, arm }, [("$thing", lever.label)])
     :handed_over(lever, from, to) => {
       @say(edit page, Prompt { cue: :hands_over, arm: from }, [
         ("$thing", lever.label),
@@ -97,10 +102,10 @@ fn Narrator.say(edit self, edit page: Page, prompt: Prompt, blanks: [(Str, Str)]
 }
 
 // Only a few arms speak up about a job that's taken. All that can reach it do if it's not.
-fn Narrator.haggle(edit self, edit page: Page, auction: Auction, body: Body) {
+fn Narrator.haggle(edit self, edit page: Page, task: Str, auction: Auction, body: Body) {
   chore = auction.job.chore
   page.gap()
-  page.entry("You", announcement(auction.job))
+  page.entry("You", announcement(task, auction.job.call))
   named = auction.job.call?.arm
   losers = Arm.all.filter(arm => {
     arm != auction.winner and (arm == named or auction.bid(arm) != :out_of_reach)
@@ -108,7 +113,7 @@ fn Narrator.haggle(edit self, edit page: Page, auction: Auction, body: Body) {
 
   winner = auction.winner else {
     for arm in losers { @hold_back(edit page, auction, arm, body) }
-    page.prose("Nobody will {chore.wish}:")
+    page.prose("Nobody will {task}:")
     reports.bids(edit page, auction)
     return
   }
@@ -123,11 +128,11 @@ fn Narrator.haggle(edit self, edit page: Page, auction: Auction, body: Body) {
   }
 }
 
-fn announcement(job: Job) -> Text {
-  match job.call {
-    some(Call { arm, tone: :asked }) => "{arm.label}, would you {job.chore.wish}?"
-    some(Call { arm, tone: :ordered }) => "{arm.label}! {capitalized(job.chore.wish)}. At once."
-    none => "Somebody {job.chore.wish}."
+fn announcement(task: Str, call: Call?) -> Text {
+  match call {
+    some(Call { arm, tone: :asked }) => "{arm.label}, would you {task}?"
+    some(Call { arm, tone: :ordered }) => "{arm.label}! {capitalized(task)}. At once."
+    none => "Somebody {task}."
   }
 }
 
@@ -179,6 +184,7 @@ fn complaint(wrong: Wrong) -> Text {
   match wrong {
     :pressed(chore) => "being made to {chore.wish}"
     :overworked(_, idler) => "doing so much more than {idler.label}"
+    :left_holding(lever) => "being left so long on {lever.label}"
     :passed_over(chore, favorite) => "losing {chore.noun} to {favorite.label}"
   }
 }

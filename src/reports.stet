@@ -13,6 +13,7 @@ pub fn help(edit page: Page) {
   page.prose("Wish for things in your own words. Each line of wishes takes five minutes.")
   page.entry("Wish", "make tea / answer the bell and feed the cat / wait")
   page.entry("Trains", "answer the bell, set the road (every lever in turn), log the train")
+  page.entry("Levers", "relieve Gus / Hilda, take over the gates")
   page.entry("Ask", "Beryl, make tea (sways her a little)")
   page.entry("Order", "Gus must stoke the stove (sways him a lot)")
   page.entry("Be kind", "thank Beryl / sorry, Gus / give Dot a shrimp")
@@ -159,6 +160,7 @@ pub fn recollection(grievance: Grievance) -> Text {
   "On {grievance.when.weekday()} at {grievance.when.clock()} " + match grievance.wrong {
     :pressed(chore) => "I was made to {chore.wish}"
     :overworked(chore, idler) => "I had to {chore.wish} while {idler.label} just lay there"
+    :left_holding(lever) => "I had been left on {lever.label} for half an hour"
     :passed_over(chore, favorite) => "you gave {chore.noun} to {favorite.label}"
   }
 }

@@ -22,6 +22,7 @@ pub table Cue | is_open: Bool = false {
   tied
   passes
   hands_over
+  aches
   botches
   wronged
   resents

@@ -8,7 +8,7 @@ fn topics(cue: Cue, arm: Arm) -> List<Text> {
     :loves | :dislikes =>
       Chore.all.filter(chore => liking(arm, chore).name == cue.name).map(chore => "{chore.name}")
     :train => Service.all.map(service => "{service.name}")
-    :tied | :hands_over if not reaches(arm, :frame) => []
+    :tied | :hands_over | :aches if not reaches(arm, :frame) => []
     else => [""]
   }
 }

@@ -48,7 +48,7 @@ pub fn Session.reply(edit self, line: Str) -> List<Text> {
       :wish(wish) => {
         events = @game.grant(wish)
         for event in events {
-          if event is :haggled(auction) {
+          if event is :haggled(auction) | :relief_sought(_, _, auction) {
             auctions.push(auction)
             @auctions = auctions
           }

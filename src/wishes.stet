@@ -2,10 +2,19 @@
 import ./amends { Kindness }
 import ./arms { Arm }
 import ./bidding { Call, Job, Tone }
-import ./cabin { Chore }
+import ./cabin { Chore, Lever }
 
 // A wish is for the arms to act on, and may take time.
-pub type Wish = job(Job) | set_road(Call?) | answer_door(Call?) | be_kind(Kindness, Arm) | wait
+pub type Wish =
+  | job(Job)
+  | set_road(Call?)
+  | relieve(Holder, Call?)
+  | answer_door(Call?)
+  | be_kind(Kindness, Arm)
+  | wait
+
+// Which arm is to be relieved of its lever.
+pub type Holder = named(Arm) | of(Lever) | longest_serving
 
 // A question is answered at once.
 pub type Question = help | look | cast | about(Arm) | grievances | why | who(Job)
@@ -95,7 +104,9 @@ fn parse_clause(words: Words) -> Request {
     return :wish(:be_kind(kindness, call.arm))
   }
 
-  if chore_phrases.first_where(row => says(words, row.1)) is some((chore, _)) {
+  mentioned = chore_phrases.first_where(row => says(words, row.1)).map(row => row.0)
+  if relief(words, names, mentioned?.lever()) is some(wish) { return :wish(wish) }
+  if mentioned is some(chore) {
     job = Job { chore, call: call_to(names, words) }
     return if says(words, ["who"]) { :question(:who(job)) } else { :wish(:job(job)) }
   }
@@ -113,6 +124,29 @@ fn parse_clause(words: Words) -> Request {
   if says(words, ["grievances", "grudges", "complaints"]) { return :question(:grievances) }
   if says(words, ["arms", "cast", "who"]) { return :question(:cast) }
   fail Confusion.unknown_words
+}
+
+// In "Hilda, relieve Gus" the holder comes last, and in "Gus, hand over to Hilda" it comes first.
+fn relief(words: Words, names: [Arm], lever: Lever?) -> Wish? {
+  var holder: Arm? = none, others = copy names
+  if says(words, ["relieve", "over from"]) {
+    verb = words.find_where(word => word is "relieve" | "from") else panic("it was just found")
+    if words[verb..].any(word => Arm.from_name(word) is not none) { holder = others.pop() }
+  } else if says(words, ["let go", "hand over", "release"]) {
+    is_first_the_taker =
+      words.find("to") is some(to) and not words[..to].any(word => Arm.from_name(word) is not none)
+    if not others.is_empty() and not is_first_the_taker { holder = others.remove(0) }
+  } else if not says(words, ["take over"]) {
+    return none
+  }
+
+  whom: Holder = match (holder, lever) {
+    (some(arm), _) => :named(arm)
+    (none, some(held)) => :of(held)
+    (none, none) => :longest_serving
+  }
+
+  :relieve(whom, call_to(others, words))
 }
 
 fn is_about(words: Words) -> Bool {

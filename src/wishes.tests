@@ -49,3 +49,13 @@ test "a kindness needs a name, and isn't taken for a chore" {
 
 expect parse("Hilda") == [:question(:about(:hilda))]
 expect parse("Hilda, juggle") fails :unknown_words
+
+test "a lever's holder is told apart from its relief" {
+  hilda = Call { arm: :hilda, tone: :asked }
+  expect parse(each("relieve Gus", "Gus, let go")) == [:wish(:relieve(:named(:gus), none))]
+  expect parse(each("Hilda, relieve Gus", "Gus, hand over to Hilda", "Hilda, take over from Gus"))
+    == [:wish(:relieve(:named(:gus), hilda))]
+  expect parse(each("Hilda, take over the gates", "hand the gates over to Hilda"))
+    == [:wish(:relieve(:of(:gates), hilda))]
+  expect parse("let go") == [:wish(:relieve(:longest_serving, none))]
+}

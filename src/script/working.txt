@@ -135,3 +135,13 @@ Hilda: That's not in anybody's job description.
 Gus: I'm going to take that as "have a rest".
 Fenella: Diction, darling.
 Eustace: That's the mind going. It had to be one of us first.
+
+[aches]
+Admiral: I can hold $thing indefinitely. Indefinitely is about ten more minutes.
+Admiral: I have lost all feeling forward of the third sucker.
+Fenella: I am stretched, darling, and not as an artist.
+Fenella: If I perish on $thing, tell them I was better than the material.
+Gus: This has stopped being leaning and started being work.
+Gus: I'm a foot longer than when I started.
+Hilda: I'd remind management that $thing is sprung, and so am I.
+Hilda: That's a quarter of an hour. After this it's time and a half.
