@@ -14,12 +14,24 @@ pub table Tone | weight: Int {
 // The head has named an arm.
 pub data Call { arm: Arm, tone: Tone }
 
-pub data Job { chore: Chore, call: Call? = none }
+// `tempted` is an arm that has been offered a trade for taking the job.
+pub data Job { chore: Chore, call: Call? = none, tempted: Arm? = none }
 
-pub data Motives { zeal: Int, liking: Int, tiredness: Int, grudges: Int, cheer: Int, call: Int }
+pub data Motives {
+  zeal: Int,
+  liking: Int,
+  tiredness: Int,
+  grudges: Int,
+  cheer: Int,
+  promise: Int,
+  trade: Int,
+  call: Int,
+}
 
 // An arm takes a job only if this is above zero.
-pub fn Motives.willingness(self) -> Int { @zeal + @liking + @tiredness + @grudges + @cheer + @call }
+pub fn Motives.willingness(self) -> Int {
+  @zeal + @liking + @tiredness + @grudges + @cheer + @promise + @trade + @call
+}
 
 pub fn motives(body: Body, arm: Arm, job: Job) -> Motives {
   temper = body.temper(arm)
@@ -33,6 +45,8 @@ pub fn motives(body: Body, arm: Arm, job: Job) -> Motives {
     tiredness: -(temper.tiredness / 2),
     grudges: -2 * temper.memory.unforgiven().size,
     cheer: if temper.is_cheered { 2 } else { 0 },
+    promise: if temper.promise?.chore == job.chore { 5 } else { 0 },
+    trade: if job.tempted == arm { 3 } else { 0 },
     call: if job.call is some(call) and call.arm == arm { call.tone.weight } else { 0 },
   }
 }

@@ -9,9 +9,12 @@ const exhausted = 12
 
 pub type Tiredness = Int where 0 <= it <= exhausted
 
+pub data Promise { chore: Chore, to: Arm }
+
 pub data Temper {
   tiredness: Tiredness = 0,
   memory: Memory = Memory.new(),
+  promise: Promise? = none,
   turns_on_lever: Size = 0,
   apology_at: Int? = none,  // The turn of the last one that was accepted.
   deserves_thanks: Bool = false,

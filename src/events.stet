@@ -8,14 +8,16 @@ import ./memory { Grievance }
 import ./railway { Service }
 import ./relay { Relay }
 import ./shifts { Shift }
+import ./trading { Settlement }
 import ./visitors { Visitor }
 
 pub type Event =
   | hitch(Hitch)
-  | haggled(Auction)
+  | haggled(Settlement)
   | handed_over(Lever, from: Arm, to: Arm)
   | relief_sought(Arm, Lever, Auction)
   | ached(Arm, Lever)
+  | repaid(debtor: Arm, creditor: Arm)
   | put_down(Arm, Thing)
   | fetched(Relay)
   | done(Arm, Chore)

@@ -1,7 +1,7 @@
 // Which assignments the arms count as unfair.
 import ./arms { Arm }
 import ./bidding { Auction, Motives }
-import ./body { Body }
+import ./body { Body, Promise }
 import ./memory { Wrong }
 
 // An arm that has done this many more jobs than another in a shift feels put upon.
@@ -16,7 +16,7 @@ pub fn wrongs(body: Body, auction: Auction) -> List<(Arm, Wrong)> {
   var wrongs = List<(Arm, Wrong)>()
   if is_pressed(motives, auction.job.call?.tone == :ordered) {
     wrongs.push((winner, :pressed(chore)))
-  } else if motives.liking <= 0 and idler(body, auction, winner) is some(idler) {
+  } else if not has_own_reasons(motives) and idler(body, auction, winner) is some(idler) {
     wrongs.push((winner, :overworked(chore, idler)))
   }
 
@@ -26,7 +26,17 @@ pub fn wrongs(body: Body, auction: Auction) -> List<(Arm, Wrong)> {
     }
   }
 
+  for debtor in Arm.all {
+    if body.temper(debtor).promise == Promise { chore, to: winner } {
+      wrongs.push((winner, :let_down(chore, debtor)))
+    }
+  }
+
   wrongs
+}
+
+fn has_own_reasons(motives: Motives) -> Bool {
+  motives.liking > 0 or motives.promise > 0 or motives.trade > 0
 }
 
 // The arm was named, and either wouldn't have done the job otherwise, or was ordered to do what it

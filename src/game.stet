@@ -3,7 +3,7 @@ import random { Rng }
 import ./amends { Kindness }
 import ./arms { Arm, skill }
 import ./bidding { Auction, Call, Job }
-import ./body { Body }
+import ./body { Body, Promise }
 import ./cabin { Chore, Lever }
 import ./events { Event, Hitch }
 import ./fairness
@@ -13,6 +13,7 @@ import ./memory { Grievance, Wrong }
 import ./railway { Railway }
 import ./relay
 import ./shifts { Shift }
+import ./trading
 import ./visitors { Doorstep }
 import ./wishes { Holder, Wish }
 
@@ -165,8 +166,9 @@ fn Game.attempt(edit self, job: Job) {
 }
 
 fn Game.assign(edit self, job: Job) {
-  auction = bidding.auction(@body, @hands, job)
-  @events.push(:haggled(auction))
+  settlement = trading.negotiate(@body, @hands, job)
+  @events.push(:haggled(settlement))
+  auction = settlement.auction
   arm = auction.winner else return
 
   wrongs = fairness.wrongs(@body, auction)
@@ -176,7 +178,11 @@ fn Game.assign(edit self, job: Job) {
   }
 
   @equip(arm, job.chore)
-  @body.work(arm, job.chore)
+  @work(arm, job.chore)
+  if settlement.trade is some(trade) {
+    @body.temper(trade.debtor).promise = Promise { chore: trade.in_return, to: trade.taker }
+  }
+
   if @fumbles(arm, job.chore) {
     @events.push(:botched(arm, job.chore))
     if job.chore is :brew | :serve { @household.wet_floor() }
@@ -186,6 +192,18 @@ fn Game.assign(edit self, job: Job) {
   }
 
   for (victim, wrong) in wrongs { @aggrieve(victim, wrong) }
+}
+
+// A promise is over once its chore is taken on, by the arm that made it or the one that it was
+// made to.
+fn Game.work(edit self, arm: Arm, chore: Chore) {
+  @body.work(arm, chore)
+  for debtor in Arm.all {
+    promise = @body.temper(debtor).promise else continue
+    if promise.chore != chore or (arm != debtor and arm != promise.to) { continue }
+    if arm == debtor { @events.push(:repaid(debtor, promise.to)) }
+    @body.temper(debtor).promise = none
+  }
 }
 
 fn Game.aggrieve(edit self, arm: Arm, wrong: Wrong) {
@@ -221,7 +239,7 @@ fn Game.hand_over(edit self, lever: Lever, from: Arm, relief: Auction) {
   @equip(to, lever.chore())
   @hands.pass(from, to)
   @body.temper(from).turns_on_lever = 0
-  @body.work(to, lever.chore())
+  @work(to, lever.chore())
   @events.push(:handed_over(lever, from, to))
   for (victim, wrong) in wrongs { @aggrieve(victim, wrong) }
 }

@@ -212,3 +212,26 @@ test "an arm that's left on a lever complains, and then takes it to heart" {
   game.wait(10)
   expect game.body.temper(:gus).memory.grievances.map(each => each.wrong) == [:left_holding(:gates)]
 }
+
+// Beryl has passed the coal to Eustace, and owes him the kettle.
+fn with_beryl_in_debt() -> Game {
+  var game = Game.new(1)
+  game.wait(1)
+  expect game.play("stoke the stove").has(:done(:eustace, :stoke))
+  expect game.body.temper(:beryl).promise == Promise { chore: :fill, to: :eustace }
+  game
+}
+
+test "a promise that's kept is over" {
+  var game = with_beryl_in_debt()
+  expect game.play("fill the kettle").has(:repaid(:beryl, :eustace))
+  expect game.body.temper(:beryl).promise is none
+}
+
+test "a promise that's broken becomes a feud" {
+  var game = with_beryl_in_debt()
+  game.body.temper(:beryl).is_busy = true
+  _ = game.play("Eustace, fill the kettle")
+  expect game.body.temper(:beryl).promise is none
+  expect game.body.feuds() == [relay.Feud { sulker: :eustace, target: :beryl }]
+}

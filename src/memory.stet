@@ -7,13 +7,14 @@ pub type Wrong =
   | pressed(Chore)
   | overworked(Chore, idler: Arm)
   | passed_over(Chore, favorite: Arm)
+  | let_down(Chore, debtor: Arm)
   | left_holding(Lever)
 
 // The arm that's blamed, or none if it's the head.
 pub fn Wrong.culprit(self) -> Arm? {
   match self {
     :pressed(_) | :left_holding(_) => none
-    :overworked(_, arm) | :passed_over(_, arm) => arm
+    :overworked(_, arm) | :passed_over(_, arm) | :let_down(_, arm) => arm
   }
 }
 

@@ -12,6 +12,7 @@ import ./reports
 import ./scenes
 import ./script { Cue, Prompt, Prompter }
 import ./shifts { minutes_per_turn }
+import ./trading { Settlement, Trade }
 import ./wishes { Confusion }
 
 // The narrator has its own dice, so that what's said has no effect on what happens.
@@ -36,9 +37,16 @@ pub fn Narrator.puzzle_over(edit self, edit page: Page, confusion: Confusion) {
 fn Narrator.narrate(edit self, edit page: Page, event: Event, body: Body) {
   match event {
     :hitch(hitch) => page.prose(hitch.reason)
-    :haggled(auction) => @haggle(edit page, auction.job.chore.wish, auction, body)
+    :haggled(settlement) => @haggle(edit page, settlement.auction.job.chore.wish, settlement, body)
+    :repaid(arm, creditor) =>
+      @say(edit page, Prompt { cue: :repays, arm }, [("$other", creditor.label)])
     :relief_sought(holder, lever, auction) => {
-      @haggle(edit page, "take {lever.label} from {holder.label}", auction, body)
+      @haggle(
+        edit page,
+        "take {lever.label} from {holder.label}",
+        Settlement { auction, trade: none },
+        body,
+      )
       if auction.winner is none { page.prose("{holder.label} keeps hold.") }
     }
     :ached(arm, lever) => @say(edit page, Prompt { cue: :aches, arm }, [("$thing", lever.label)])
@@ -102,7 +110,8 @@ fn Narrator.say(edit self, edit page: Page, prompt: Prompt, blanks: [(Str, Str)]
 }
 
 // Only a few arms speak up about a job that's taken. All that can reach it do if it's not.
-fn Narrator.haggle(edit self, edit page: Page, task: Str, auction: Auction, body: Body) {
+fn Narrator.haggle(edit self, edit page: Page, task: Str, settlement: Settlement, body: Body) {
+  auction = settlement.auction
   chore = auction.job.chore
   page.gap()
   page.entry("You", announcement(task, auction.job.call))
@@ -118,6 +127,12 @@ fn Narrator.haggle(edit self, edit page: Page, task: Str, auction: Auction, body
     return
   }
 
+  if settlement.trade is some(trade) {
+    if named is some(arm) and arm != winner { @hold_back(edit page, auction, arm, body) }
+    @strike(edit page, trade, auction, body)
+    return
+  }
+
   rival = losers.first_where(arm => is_keen(auction, arm))
   others = losers.filter(arm => not is_keen(auction, arm) and auction.bid(arm) != :busy)
   speaker = if named != winner and named != rival { named else @rng.choice(others) } else { none }
@@ -126,6 +141,20 @@ fn Narrator.haggle(edit self, edit page: Page, task: Str, auction: Auction, body
   if rival is some(arm) {
     @say(edit page, Prompt { cue: :pipped, arm }, [("$job", chore.noun), ("$other", winner.label)])
   }
+}
+
+fn Narrator.strike(edit self, edit page: Page, trade: Trade, auction: Auction, body: Body) {
+  if auction.bid(trade.debtor) is :able(motives) and motives.liking < 0 {
+    @hold_back(edit page, auction, trade.debtor, body)
+  }
+
+  blanks = [
+    ("$job", auction.job.chore.noun),
+    ("$thing", trade.in_return.noun),
+    ("$other", trade.taker.label),
+  ]
+  @say(edit page, Prompt { cue: :proposes, arm: trade.debtor }, blanks)
+  @say(edit page, Prompt { cue: :agrees, arm: trade.taker })
 }
 
 fn announcement(task: Str, call: Call?) -> Text {
@@ -184,6 +213,7 @@ fn complaint(wrong: Wrong) -> Text {
   match wrong {
     :pressed(chore) => "being made to {chore.wish}"
     :overworked(_, idler) => "doing so much more than {idler.label}"
+    :let_down(chore, debtor) => "{debtor.label}'s broken promise about {chore.noun}"
     :left_holding(lever) => "being left so long on {lever.label}"
     :passed_over(chore, favorite) => "losing {chore.noun} to {favorite.label}"
   }

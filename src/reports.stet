@@ -114,6 +114,7 @@ fn condition(game: Game, arm: Arm) -> Text {
     text.add(", nursing {grudges.with_noun("grudge", "grudges")}")
   }
 
+  if temper.promise is some(promise) { text.add(", owing {promise.to.label} {promise.chore.noun}") }
   text + match game.hands.grip(arm) {
     :empty => "."
     :thing(thing) => ", holding {thing.label}."
@@ -160,6 +161,7 @@ pub fn recollection(grievance: Grievance) -> Text {
   "On {grievance.when.weekday()} at {grievance.when.clock()} " + match grievance.wrong {
     :pressed(chore) => "I was made to {chore.wish}"
     :overworked(chore, idler) => "I had to {chore.wish} while {idler.label} just lay there"
+    :let_down(chore, debtor) => "I had to {chore.wish}, though {debtor.label} had promised to"
     :left_holding(lever) => "I had been left on {lever.label} for half an hour"
     :passed_over(chore, favorite) => "you gave {chore.noun} to {favorite.label}"
   }
@@ -197,6 +199,8 @@ fn itemized(motives: Motives) -> Text {
     ("tired", motives.tiredness),
     ("grudges", motives.grudges),
     ("thanked", motives.cheer),
+    ("promised", motives.promise),
+    ("offered a trade", motives.trade),
     ("named by you", motives.call),
   ]
 

@@ -22,6 +22,9 @@ pub table Cue | is_open: Bool = false {
   tied
   passes
   hands_over
+  proposes
+  agrees
+  repays
   aches
   botches
   wronged

@@ -4,6 +4,7 @@ import ./game { Game }
 import ./narrator { Narrator }
 import ./page { Page, capitalized }
 import ./reports
+import ./trading { Settlement }
 import ./wishes { Question }
 
 pub type Session {
@@ -48,7 +49,7 @@ pub fn Session.reply(edit self, line: Str) -> List<Text> {
       :wish(wish) => {
         events = @game.grant(wish)
         for event in events {
-          if event is :haggled(auction) | :relief_sought(_, _, auction) {
+          if event is :haggled(Settlement { auction, .. }) | :relief_sought(_, _, auction) {
             auctions.push(auction)
             @auctions = auctions
           }
@@ -89,7 +90,7 @@ fn Session.answer(self, edit page: Page, question: Question) {
     }
     :who(job) => {
       page.prose("If you wished to {job.chore.wish}:")
-      reports.bids(edit page, bidding.auction(@game.body, @game.hands, job))
+      reports.bids(edit page, trading.negotiate(@game.body, @game.hands, job).auction)
     }
   }
 }
