@@ -1,0 +1,182 @@
+// Whole games, with the rules in NOTES.md checked after every wish.
+import random { Rng }
+import ./arms { Arm, can_meet, reaches }
+import ./bidding { Auction }
+import ./cabin { Chore, Lever }
+import ./events { Event }
+import ./game { Game }
+import ./hands { Grip }
+import ./memory { Grievance }
+import ./session { Session }
+import ./wishes
+
+// An onlooker's own account of the cabin, kept from nothing but the events.
+type Onlooker {
+  holding: Map<Arm, Grip> = Map(),
+  grievances: List<(Arm, Grievance)> = [],
+  chosen: Arm? = none,
+  trains_passed: Int = 0,
+}
+
+fn Onlooker.grasp(edit self, arm: Arm, grip: Grip) {
+  expect not @holding.has(arm) and not @holding.values().has(grip)
+  @holding[arm] = grip
+}
+
+fn Onlooker.release(edit self, arm: Arm, grip: Grip) { expect @holding.swap_remove(arm) == grip }
+
+fn Onlooker.judge(edit self, auction: Auction) {
+  @chosen = auction.winner
+  var best = 0
+  for arm in Arm.all {
+    bid = auction.bid(arm)
+    expect (bid == :out_of_reach) != reaches(arm, auction.job.chore.place)
+    if bid is :tied(lever) { expect @holding.get(arm) == :lever(lever) }
+    if bid is :able(motives) { best = max(best, motives.willingness()) }
+  }
+
+  match auction.winner {
+    some(arm) => {
+      expect auction.bid(arm) is :able(motives) and motives.willingness() == best and best > 0
+    }
+    none => { expect best == 0 }
+  }
+}
+
+fn Onlooker.see(edit self, event: Event) {
+  match event {
+    :haggled(settlement) => @judge(settlement.auction)
+    :relief_sought(_, _, auction) => @judge(auction)
+    :put_down(arm, thing) => @release(arm, :thing(thing))
+    :fetched(relay) => {
+      for (arm, thing) in relay.set_aside { @release(arm, :thing(thing)) }
+      if relay.lifted_from is some(place) {
+        expect reaches(relay.route[0], place)
+        @grasp(relay.route[0], :thing(relay.thing))
+      }
+
+      for at in 1..relay.route.size {
+        expect can_meet(relay.route[at - 1], relay.route[at])
+        @release(relay.route[at - 1], :thing(relay.thing))
+        @grasp(relay.route[at], :thing(relay.thing))
+      }
+    }
+    :handed_over(lever, from, to) => {
+      expect reaches(to, :frame) and (@chosen == from or @chosen == to)
+      @release(from, :lever(lever))
+      @grasp(to, :lever(lever))
+    }
+    :done(arm, chore) | :botched(arm, chore) => {
+      expect arm == @chosen and @holding.get(arm) == chore.tool.map(tool => Grip.thing(tool))
+      if event is :done(_, _) and chore.lever() is some(lever) { @grasp(arm, :lever(lever)) }
+    }
+    :train_passed(service, turns_late) => {
+      held = @holding.values()
+      expect held.has(:lever(:gates)) and held.has(:lever(:signal)) and turns_late >= 0
+      expect held.has(:lever(:points)) == service.uses_points
+      @holding.retain((_, grip) => grip is not :lever(_))
+      @trains_passed += 1
+    }
+    :wronged(arm, grievance) => @grievances.push((arm, grievance))
+    else => {}
+  }
+}
+
+fn Onlooker.follow(edit self, events: [Event], game: Game) {
+  for event in events { @see(event) }
+  for arm in Arm.all {
+    expect game.hands.grip(arm) == (@holding.get(arm) else :empty)
+    expect game.body.temper(arm).memory.grievances
+      == @grievances.filter(each => each.0 == arm).map(each => each.1)
+  }
+}
+
+fn Onlooker.watch(edit self, edit game: Game, line: Str) {
+  for request in wishes.parse(line) catch e { panic("can't parse {line}: {e}") } {
+    if request is :wish(wish) { @follow(game.grant(wish), game) }
+  }
+
+  @follow(game.end_turn(), game)
+}
+
+// A head that mostly wishes for what's needed, but bullies, meddles and dawdles.
+fn careless_line(game: Game, edit rng: Rng) -> Text {
+  var line = List<Text>()
+  for _ in 0..rng.between(1, 5) {
+    arm = Arm.all[rng.below(8)].name
+    chore = (rng.choice(game.needs()) else Chore.all[rng.below(Chore.all.size)]).wish
+    line.push(match rng.below(16) {
+      0..=3 => "{chore}"
+      4..=5 => "{arm} {chore}"
+      6..=9 => "{arm} must {chore}"
+      10 => "{arm} must {Chore.all[rng.below(Chore.all.size)].wish}"
+      11 => "set the road"
+      12 => "relieve {arm}"
+      13 => "{arm} must take over"
+      14 => "{["sorry", "thank", "shrimp for"][rng.below(3)]} {arm}"
+      else => "wait"
+    })
+  }
+
+  line.join(", ")
+}
+
+// Apologizes to one arm, and then orders each in turn to do whatever the train needs.
+fn contrite_line(game: Game) -> Text {
+  var line = Arm.all.map(arm => "sorry {arm.name}")
+  for chore in game.railway.needs(game.hands) {
+    line.append(Arm.all.map(arm => "{arm.name} must {chore.wish}"))
+  }
+
+  (line + ["wait"]).join(", ")
+}
+
+test "the rules hold under a careless head, who can always make up and run a train" (seed: u32) {
+  var game = Game.new(seed), onlooker = Onlooker {}, rng = random.new(seed)
+  for _ in 0..150 { onlooker.watch(edit game, careless_line(game, edit rng)) }
+
+  passed = onlooker.trains_passed
+  for _ in 0..200 {
+    if onlooker.trains_passed > passed { break }
+    onlooker.watch(edit game, contrite_line(game))
+  }
+
+  expect onlooker.trains_passed > passed
+}
+
+test "every job that nobody takes is explained, for each of the eight arms" {
+  seed = each(0..10)
+  var session = Session.new(seed), rng = random.new(seed), explained = 0
+  for _ in 0..200 {
+    line = careless_line(session.game, edit rng)
+    refusals = count_refusals(session.game, line)
+    lines = session.reply(line)
+    expect lines.all(printed => printed.size <= 78 and not printed.contains("$"))
+
+    explanations = lines.join("\n").split_text("\nNobody will ").list()[1..]
+    expect explanations.size == refusals
+    for explanation in explanations {
+      (reasons, some(_)) =
+        explanation.replace("\n", " ").cut_text(" reach ") else panic("{explanation}")
+      expect Arm.all.all(arm => reasons.contains(arm.label))
+    }
+
+    explained += refusals
+  }
+
+  expect explained > 0
+}
+
+fn count_refusals(take game: Game, line: Str) -> Int {
+  var trial = game, refusals = 0
+  for request in wishes.parse(line) catch e { panic("can't parse {line}: {e}") } {
+    :wish(wish) = request else continue
+    refusals += trial.grant(wish).count(event => match event {
+      :haggled(settlement) => settlement.auction.winner is none
+      :relief_sought(_, _, auction) => auction.winner is none
+      else => false
+    })
+  }
+
+  refusals
+}
