@@ -1,4 +1,5 @@
 // The cast: what each arm can reach, what it likes and what it's good at.
+import arrays
 import ./cabin { Chore, Place }
 
 // `zeal` is how willing the arm is before anything else counts, and `perch` is where it puts
@@ -26,10 +27,16 @@ pub table reaches(arm: Arm, place: Place) -> Bool {
   _        | _                                   => false
 }
 
+// Keep this a constant. With the search inside `can_meet`, an optimized build never finished.
+const meetings = arrays.map(Arm.all, one => {
+  arrays.map(
+    Arm.all,
+    other => Place.all.any(place => reaches(one, place) and reaches(other, place)),
+  )
+})
+
 // Two arms can pass something between them if there's a place that both reach.
-pub fn can_meet(one: Arm, other: Arm) -> Bool {
-  Place.all.any(place => reaches(one, place) and reaches(other, place))
-}
+pub fn can_meet(one: Arm, other: Arm) -> Bool { meetings[Int(one)][Int(other)] }
 
 pub type Liking = loves | indifferent | dislikes
 
