@@ -15,6 +15,7 @@ pub data Temper {
   tiredness: Tiredness = 0,
   memory: Memory = Memory.new(),
   promise: Promise? = none,
+  has_done_dirty_work: Bool = false,  // A chore that it dislikes, in this shift.
   turns_on_lever: Size = 0,
   apology_at: Int? = none,  // The turn of the last one that was accepted.
   deserves_thanks: Bool = false,
@@ -45,20 +46,21 @@ pub fn Body.work(edit self, arm: Arm, chore: Chore) {
   temper.jobs += 1
   temper.deserves_thanks = true
   temper.is_cheered = false
-  temper.tire(if skill(arm, chore) == :deft { 1 } else { 2 })
-  if liking(arm, chore) == :dislikes { temper.tire(1) }
+  temper.tire(if skill(arm, chore) == :deft { 2 } else { 3 })
+  if liking(arm, chore) == :dislikes { temper.has_done_dirty_work = true }
 }
 
 pub fn Body.sleep(edit self) {
   for edit temper in @tempers {
     temper.tiredness = 0
     temper.jobs = 0
+    temper.has_done_dirty_work = false
   }
 }
 
-test "work is more tiring for an arm that's no expert, or dislikes it" {
+test "work is more tiring for an arm that's no expert" {
   var body = Body.new()
   body.work(:eustace, :feed)
   body.work(:gus, :stoke)
-  expect body.temper(:eustace).tiredness == 1 and body.temper(:gus).tiredness == 3
+  expect body.temper(:eustace).tiredness == 2 and body.temper(:gus).tiredness == 3
 }

@@ -5,7 +5,7 @@ import ./body { Body, Promise }
 import ./memory { Wrong }
 
 // An arm that has done this many more jobs than another in a shift feels put upon.
-const unfair_lead = 5
+const unfair_lead = 4
 
 // Returns each arm that an auction wrongs, and how. `body` is as it was before the job.
 pub fn wrongs(body: Body, auction: Auction) -> List<(Arm, Wrong)> {
@@ -16,6 +16,10 @@ pub fn wrongs(body: Body, auction: Auction) -> List<(Arm, Wrong)> {
   var wrongs = List<(Arm, Wrong)>()
   if is_pressed(motives, auction.job.call?.tone == :ordered) {
     wrongs.push((winner, :pressed(chore)))
+  } else if motives.liking < 0
+      and body.temper(winner).has_done_dirty_work
+      and not has_own_reasons(motives) {
+    wrongs.push((winner, :lumbered(chore)))
   } else if not has_own_reasons(motives) and idler(body, auction, winner) is some(idler) {
     wrongs.push((winner, :overworked(chore, idler)))
   }

@@ -29,11 +29,21 @@ test "it's unfair to give away a job that an arm loves and would have had" {
 
 test "it's unfair to leave one arm to do it all, unless that arm loves it" {
   var body = Body.new()
-  body.temper(:beryl).jobs = 4
+  body.temper(:beryl).jobs = 3
   body.temper(:eustace).jobs = 1
   expect wrongs_of(body, :fill) == []
 
-  body.temper(:beryl).jobs = 5
+  body.temper(:beryl).jobs = 4
   expect wrongs_of(body, :fill) == [(:beryl, :overworked(:fill, :hilda))]
   expect wrongs_of(body, :brew) == []
+}
+
+test "it's unfair to be left with a second disliked job in one shift" {
+  var body = Body.new()
+  body.work(:beryl, :mop)
+  body.temper(:beryl).rest(3)
+  expect wrongs_of(body, :wash) == [(:beryl, :lumbered(:wash))]
+
+  body.sleep()
+  expect wrongs_of(body, :wash) == []
 }

@@ -267,7 +267,7 @@ fn Game.finish(edit self, arm: Arm, chore: Chore) {
   }
 
   @railway.finish(chore)
-  if @doorstep.finish(chore) is some(visitor) {
+  if @doorstep.finish(chore, @turn) is some(visitor) {
     @shrimps += visitor.shrimps
     @events.push(:visitor_pleased(visitor))
   }

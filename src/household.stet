@@ -2,9 +2,10 @@
 import ./cabin { Chore }
 import ./events { Event, Hitch }
 
-const coal_lasts = 20
+const coal_lasts = 14
+const roaring_above = 10
 const tea_lasts = 13
-const sardines_last = 27
+const sardines_last = 22
 
 pub type Household {
   pub readonly coal_left: Size = 11,
@@ -32,7 +33,7 @@ pub fn Household.needs(self) -> List<Chore> {
 
 pub fn Household.hitch(self, chore: Chore) -> Hitch? {
   match chore {
-    :stoke if @coal_left > coal_lasts / 2 => :stove_roaring
+    :stoke if @coal_left > roaring_above => :stove_roaring
     :fill if @is_kettle_full => :kettle_full
     :brew if @has_tea_in_pot and not @is_thirsty() => :tea_made
     :brew if @coal_left == 0 => :stove_out

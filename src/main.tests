@@ -26,7 +26,7 @@ test "why accounts for every arm" with scenarios {
     output = run_command("--seed 1", input: "make tea\nwhy\n").stdout
     expect output.contains("""
       Make tea:
-        Beryl     is the most willing at 8: zeal 5, loves it +3
+        Beryl     is the most willing at 7: zeal 5, loves it +3, tired -1
         Eustace   is willing at 1: zeal 3, dislikes it -2
         Gus       is willing at 2: zeal 2
       Admiral, Clive, Dot, Fenella and Hilda can't reach the stove.

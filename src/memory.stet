@@ -5,6 +5,7 @@ import ./shifts { When }
 
 pub type Wrong =
   | pressed(Chore)
+  | lumbered(Chore)
   | overworked(Chore, idler: Arm)
   | passed_over(Chore, favorite: Arm)
   | let_down(Chore, debtor: Arm)
@@ -13,7 +14,7 @@ pub type Wrong =
 // The arm that's blamed, or none if it's the head.
 pub fn Wrong.culprit(self) -> Arm? {
   match self {
-    :pressed(_) | :left_holding(_) => none
+    :pressed(_) | :lumbered(_) | :left_holding(_) => none
     :overworked(_, arm) | :passed_over(_, arm) | :let_down(_, arm) => arm
   }
 }

@@ -212,6 +212,7 @@ fn Narrator.react(edit self, edit page: Page, arm: Arm, reaction: Reaction) {
 fn complaint(wrong: Wrong) -> Text {
   match wrong {
     :pressed(chore) => "being made to {chore.wish}"
+    :lumbered(_) => "getting the dirty work again"
     :overworked(_, idler) => "doing so much more than {idler.label}"
     :let_down(chore, debtor) => "{debtor.label}'s broken promise about {chore.noun}"
     :left_holding(lever) => "being left so long on {lever.label}"

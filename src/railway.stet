@@ -125,5 +125,5 @@ pub fn Railway.move_train(
 
 fn Railway.clear_line(edit self, now: Int, edit rng: Rng) {
   @train = none
-  @next_offer = now + rng.between(2, 4)
+  @next_offer = now + rng.between(1, 3)
 }

@@ -160,6 +160,7 @@ fn grievances_of(edit page: Page, body: Body, arm: Arm) {
 pub fn recollection(grievance: Grievance) -> Text {
   "On {grievance.when.weekday()} at {grievance.when.clock()} " + match grievance.wrong {
     :pressed(chore) => "I was made to {chore.wish}"
+    :lumbered(chore) => "I got the dirty work again, and had to {chore.wish}"
     :overworked(chore, idler) => "I had to {chore.wish} while {idler.label} just lay there"
     :let_down(chore, debtor) => "I had to {chore.wish}, though {debtor.label} had promised to"
     :left_holding(lever) => "I had been left on {lever.label} for half an hour"

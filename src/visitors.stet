@@ -4,6 +4,7 @@ import ./cabin { Chore }
 import ./events { Event, Hitch }
 
 const patience = 5
+const turns_between_visits = 4
 
 pub table Visitor | label: Str               | wants: Chore | is_muddy: Bool = false | shrimps: Size = 0 {
   postwoman       | "the postwoman"          | :sign        | false                  | 2
@@ -33,17 +34,17 @@ pub fn Doorstep.hitch(self, chore: Chore) -> Hitch? {
 }
 
 // Returns the visitor, if this is the chore that they came for.
-pub fn Doorstep.finish(edit self, chore: Chore) -> Visitor? {
+pub fn Doorstep.finish(edit self, chore: Chore, now: Int) -> Visitor? {
   if @need() != chore { return none }
   visit = try @visit.take()
-  @next_knock = visit.leaves_at + 1
+  @next_knock = now + turns_between_visits
   visit.visitor
 }
 
 pub fn Doorstep.tick(edit self, now: Int, edit events: List<Event>) {
   if @visit is some(visit) and now >= visit.leaves_at {
     events.push(:visitor_gave_up(visit.visitor))
-    @next_knock = now + 2
+    @next_knock = now + turns_between_visits
     @visit = none
   }
 }
