@@ -30,6 +30,7 @@ pub fn Narrator.puzzle_over(edit self, edit page: Page, confusion: Confusion) {
     :unknown_words => "Not all of that made sense to the arms, so nothing is done. Try \"help\"."
     :negative => "You needn't wish for things not to be done. The arms manage that by themselves."
     :no_name => "Say which arm you mean. They won't share."
+    :meddling => "The arms fetch and carry for themselves. Just wish for the job."
     :too_many_names => "One arm to a wish, please, or they'll each leave it to the other."
   })
 }

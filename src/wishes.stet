@@ -21,7 +21,7 @@ pub type Question = help | look | cast | about(Arm) | grievances | why | who(Job
 
 pub type Request = wish(Wish) | question(Question) | quit
 
-pub type Confusion = unknown_words | negative | too_many_names | no_name
+pub type Confusion = unknown_words | negative | too_many_names | no_name | meddling
 
 type Words = List<Text>
 
@@ -99,6 +99,10 @@ fn parse_clause(words: Words) -> Request {
   if says(words, ["why", "explain"]) { return :question(:why) }
 
   names = words.filter_map(word => Arm.from_name(word))
+  if says(words, ["look", "where", "wheres", "examine"]) and names.is_empty() {
+    return :question(:look)
+  }
+
   if kindness_phrases.first_where(row => says(words, row.1)) is some((kindness, _)) {
     call = call_to(names, words) else fail Confusion.no_name
     return :wish(:be_kind(kindness, call.arm))
@@ -106,6 +110,10 @@ fn parse_clause(words: Words) -> Request {
 
   mentioned = chore_phrases.first_where(row => says(words, row.1)).map(row => row.0)
   if relief(words, names, mentioned?.lever()) is some(wish) { return :wish(wish) }
+  if says(words, ["pass", "fetch", "drop", "put down", "pick up"]) and not says(words, ["train"]) {
+    fail Confusion.meddling
+  }
+
   if mentioned is some(chore) {
     job = Job { chore, call: call_to(names, words) }
     return if says(words, ["who"]) { :question(:who(job)) } else { :wish(:job(job)) }
@@ -119,7 +127,7 @@ fn parse_clause(words: Words) -> Request {
   if says(words, ["quit", "exit", "bye", "goodbye"]) { return :quit }
   if says(words, ["help", "commands"]) { return :question(:help) }
   if names is [arm] and is_about(words) { return :question(:about(arm)) }
-  if says(words, ["look", "l", "cabin", "status"]) { return :question(:look) }
+  if says(words, ["l", "cabin", "status"]) { return :question(:look) }
   if says(words, ["wait", "z", "rest", "nothing"]) { return :wish(:wait) }
   if says(words, ["grievances", "grudges", "complaints"]) { return :question(:grievances) }
   if says(words, ["arms", "cast", "who"]) { return :question(:cast) }
@@ -132,7 +140,8 @@ fn relief(words: Words, names: [Arm], lever: Lever?) -> Wish? {
   if says(words, ["relieve", "over from"]) {
     verb = words.find_where(word => word is "relieve" | "from") else panic("it was just found")
     if words[verb..].any(word => Arm.from_name(word) is not none) { holder = others.pop() }
-  } else if says(words, ["let go", "hand over", "release"]) {
+  } else if says(words, ["let go", "hand over", "release", "drop lever"])
+      or (lever is not none and words.has("drop")) {
     is_first_the_taker =
       words.find("to") is some(to) and not words[..to].any(word => Arm.from_name(word) is not none)
     if not others.is_empty() and not is_first_the_taker { holder = others.remove(0) }

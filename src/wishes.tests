@@ -59,3 +59,10 @@ test "a lever's holder is told apart from its relief" {
     == [:wish(:relieve(:of(:gates), hilda))]
   expect parse("let go") == [:wish(:relieve(:longest_serving, none))]
 }
+
+test "naming a thing isn't always a wish for its chore" {
+  expect parse(each("where is the kettle?", "look at the stove")) == [:question(:look)]
+  expect parse(each("pass the kettle to Dot", "Beryl, put down the mop")) fails :meddling
+  expect parse("let the train pass") == [:wish(:set_road(none))]
+  expect parse("drop the signal") == [:wish(:relieve(:of(:signal), none))]
+}
