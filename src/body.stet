@@ -34,6 +34,10 @@ pub fn Body.new() -> Body { Body { tempers: arrays.map(Arm.all, _ => Temper {}) 
 
 pub fn Body.temper(self, arm: Arm) -> edit Temper { @tempers[Int(arm)] }
 
+pub fn Body.sulkers(self) -> List<Arm> {
+  Arm.all.filter(arm => not @temper(arm).memory.unforgiven().is_empty())
+}
+
 pub fn Body.feuds(self) -> List<Feud> {
   Arm.all.flat_map(sulker => {
     targets = @temper(sulker).memory.unforgiven().filter_map(grievance => grievance.wrong.culprit())

@@ -55,7 +55,7 @@ pub table Hitch   | reason: Str {
   bell_unanswered | "The frame stays locked until someone answers the bell."
   no_train        | "The frame stays locked while there's no train."
   lever_pulled    | "That's in hand already."
-  no_lever_held   | "There's no lever to hand over."
+  no_lever_held   | "Whoever you mean isn't holding a lever."
   points_unwanted | "This train goes straight on, and would like to keep it that way."
   signal_locked   | "The signal stays locked until the train's other levers are held."
   token_unwanted  | "There's no driver near enough who wants the token."

@@ -74,7 +74,7 @@ fn Narrator.narrate(edit self, edit page: Page, event: Event, body: Body) {
     :visitor_pleased(visitor) => page.prose(scenes.thanks(visitor))
     :visitor_gave_up(visitor) => page.prose(scenes.departure(visitor))
     :shift_ended(shift, weary) => reports.end_of_shift(edit page, shift, weary)
-    :idled => @say(edit page, Prompt { cue: :idle })
+    :idled => @fill_silence(edit page, body)
     :stove_went_out => page.prose("The stove ticks, sighs and goes out.")
     :got_thirsty => page.prose("Your beak is dry. No arm rests properly while you want your tea.")
     :cat_got_hungry => page.prose("The cat, who is hungry, sits down on the paperwork.")
@@ -125,6 +125,7 @@ fn Narrator.haggle(edit self, edit page: Page, task: Str, settlement: Settlement
     for arm in losers { @hold_back(edit page, auction, arm, body) }
     page.prose("Nobody will {task}:")
     reports.bids(edit page, auction)
+    page.prose(advice(auction))
     return
   }
 
@@ -139,7 +140,7 @@ fn Narrator.haggle(edit self, edit page: Page, task: Str, settlement: Settlement
   speaker = if named != winner and named != rival { named else @rng.choice(others) } else { none }
   if speaker is some(arm) { @hold_back(edit page, auction, arm, body) }
   @take_job(edit page, auction, winner)
-  if rival is some(arm) {
+  if rival is some(arm) and (arm == named or @rng.chance(0.6)) {
     @say(edit page, Prompt { cue: :pipped, arm }, [("$job", chore.noun), ("$other", winner.label)])
   }
 }
@@ -166,6 +167,14 @@ fn announcement(task: Str, call: Call?) -> Text {
   }
 }
 
+fn advice(auction: Auction) -> Str {
+  if auction.bids.any(bid => bid is :able(_)) {
+    "Rest or kindness might bring one round. So might an order, at a price."
+  } else {
+    "Try again when one of them is free."
+  }
+}
+
 fn is_keen(auction: Auction, arm: Arm) -> Bool {
   auction.bid(arm) is :able(motives) and motives.liking > 0 and motives.willingness() > 0
 }
@@ -185,6 +194,14 @@ fn Narrator.hold_back(edit self, edit page: Page, auction: Auction, arm: Arm, bo
     } else {
       @say(edit page, Prompt { cue: :offers, arm }, [("$job", chore.noun)])
     }
+  }
+}
+
+fn Narrator.fill_silence(edit self, edit page: Page, body: Body) {
+  if @rng.choice(body.sulkers()) is some(arm) and @rng.chance(0.3) {
+    @brood(edit page, arm, body)
+  } else {
+    @say(edit page, Prompt { cue: :idle })
   }
 }
 
@@ -239,26 +256,7 @@ fn Narrator.take_job(edit self, edit page: Page, auction: Auction, arm: Arm) {
 }
 
 fn Narrator.pass_along(edit self, edit page: Page, relay: Relay) {
-  first = relay.route[0].label
-  last = relay.route[relay.route.size - 1].label
-  var text = ""
-  if not relay.set_aside.is_empty() {
-    text =
-      listed(relay.set_aside.map(((arm, thing)) => "{arm.label} puts down {thing.label}")) + ". "
-  }
-
-  text.add(match relay.lifted_from {
-    some(place) if relay.route.size == 1 =>
-      "{first} takes {relay.thing.label} from beside {place.label}"
-    some(_) => "{first} finds {relay.thing.label} and passes it to {last}"
-    none => "{first} passes {relay.thing.label} to {last}"
-  })
-
-  if relay.route.size > 2 {
-    text.add(", by way of {listed(relay.route[1..relay.route.size - 1].map(arm => "{arm.label}"))}")
-  }
-
-  page.prose("{text}.")
+  page.prose(journey(relay))
   if relay.feud is some(Feud { sulker, target }) {
     page.prose(
       if relay.is_detour {
@@ -273,4 +271,31 @@ fn Narrator.pass_along(edit self, edit page: Page, relay: Relay) {
     blanks = [("$thing", relay.thing.label), ("$other", relay.route[at + 1].label)]
     @say(edit page, Prompt { cue: :passes, arm: relay.route[at] }, blanks)
   }
+}
+
+fn journey(relay: Relay) -> Text {
+  first = relay.route[0]
+  last = relay.route[relay.route.size - 1]
+  thing = relay.thing.label
+  var clearing = List<Text>(), steps = List<Text>()
+  for (arm, other) in relay.set_aside {
+    if arm == first {
+      steps.push("puts down {other.label}")
+    } else {
+      clearing.push("{arm.label} puts down {other.label}")
+    }
+  }
+
+  match relay.lifted_from {
+    some(place) if first == last => steps.push("takes {thing} from beside {place.label}")
+    some(_) => steps.append(["finds {thing}", "passes it to {last.label}"])
+    none => steps.push("passes {thing} to {last.label}")
+  }
+
+  var text = "{first.label} {listed(steps)}"
+  if relay.route.size > 2 {
+    text.add(", by way of {listed(relay.route[1..relay.route.size - 1].map(arm => "{arm.label}"))}")
+  }
+
+  if clearing.is_empty() { "{text}." } else { "{listed(clearing)}. {text}." }
 }

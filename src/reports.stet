@@ -35,7 +35,7 @@ pub fn prompt(edit page: Page, game: Game) {
     page.prose("{capitalized(visit.visitor.label)} will wait {turns_left}.")
   }
 
-  sulkers = Arm.all.filter(arm => not game.body.temper(arm).memory.unforgiven().is_empty())
+  sulkers = game.body.sulkers()
   if not sulkers.is_empty() {
     page.prose("Sulking: {listed(sulkers.map(arm => "{arm.label}"))}.")
   }
@@ -47,7 +47,7 @@ pub fn prompt(edit page: Page, game: Game) {
 fn progress(train: Train, game: Game) -> Text {
   turns_left = train.in_sight_at() - game.turn
   state: Text = if train.stage is :running(_) {
-    "is going by"
+    if train.lacks_token { "wants the token" } else { "is going by" }
   } else if game.hands.is_pulled(:signal) {
     "is on its way"
   } else if turns_left > 1 {

@@ -27,6 +27,8 @@ Admiral: Action stations! No, only me.
 Beryl: Give it here. It's quicker than watching.
 Beryl: I'll do it. No, don't anybody get up.
 Beryl: That'll be me, then.
+Beryl: Eight of us, and it's always the same one.
+Beryl: Shift over. No, the other over.
 Beryl: I'm halfway there already. I always am.
   Fenella: Hark at Saint Beryl.
 Clive: I shall attend to $job, in the correct order.
@@ -44,6 +46,8 @@ Gus: Yeah, all right. Most of me's over there anyway.
 Gus: I'll do it, but I'm not getting up.
 Hilda: Motion carried. I'll do it.
 Hilda: I'll take $job, and I want it minuted.
+Hilda: Right. Somebody's got to run this railway.
+Hilda: Seconded, by me. I'll do it.
 Hilda: Stand aside and let a worker through.
 
 [gives_in]
@@ -102,7 +106,14 @@ Eustace: The one thing I like. Well, that's about right.
 Fenella: $other? For that part? How brave.
 Fenella: Always the understudy.
 Fenella: I'm thrilled for you, $other. Look how thrilled.
+Fenella: They've gone with $other. They wanted someone plainer.
+Fenella: No, I'm glad. It frees me up for better things.
+Admiral: I shall be in my cabin. I am aware that this is the cabin.
+Dot: It's always $other. It was $other that other time as well.
+Clive: I shall be checking your work, $other. Recreationally.
+Eustace: Give her my regards, $other. She won't want them.
 Gus: I'd have done that. Funny feeling.
+Gus: Nearly volunteered there. Close one.
 Hilda: That's a demarcation issue, $other, and you know it.
 
 [tired]

@@ -6,7 +6,11 @@ Clive: The man at the junction says I have a lovely wrist.
 Clive: Regulation 4, "The bell shall be answered." Shall! What a word.
 Clive: That's my bell. I'd know it anywhere.
   Gus: It's the only bell.
+Clive: Ah. He's dragged the third beat. Trouble at home, I expect.
+Clive: One does not answer a bell. One replies to it.
 [loves log]
+Clive: I'm thinking of bringing these out as a book.
+  Eustace: It is a book.
 Clive: Until it's written down, it's only a rumour of a train.
 Clive: I shall rule a line first. You may all watch.
 Clive: A fresh column. Give me a moment.
@@ -19,6 +23,9 @@ Admiral: Stand by to make signal! England expects!
 Admiral: Just as I did at Jutland.
   Clive: We were hatched four years ago. Behind a pier.
 Admiral: Run up the colours!
+Admiral: Permission to proceed! I do love giving that.
+Admiral: Steady... steady... wait until you see the whites of their buffers.
+Fenella: Curtain up!
 Fenella: A whole train, waiting on my gesture. At last, a house.
 Fenella: I think I'll play it quite small, and then suddenly enormous.
 [loves token]
@@ -33,10 +40,13 @@ Gus: So I hold something still, and nobody can ask me to move? Go on, then.
 Gus: I'll take the gates. Wake me when it's gone.
   Hilda: You can't sleep on a lever.
   Gus: Not with that attitude.
+Gus: That's the baker I'm shutting out. He looks like he could do with a sit.
+Gus: Mine. It's got a dent that fits me.
 Gus: I like stopping traffic. It's other people not doing anything.
 [loves points]
 Hilda: Skilled work, that. I'll thank the unskilled grades to stand back.
 Hilda: One good heave, and four hundred tons goes to the left. There's a lesson there, comrades.
+Hilda: Nothing moves on this line without labour's consent. I consent.
 Hilda: Point of order.
   Clive: Yes?
   Hilda: No, that's it. I'm putting them in order.
@@ -67,6 +77,9 @@ Beryl: Three hearts we've got, and not one of them goes without tea.
 Beryl: One spoon for each arm and one for the pot.
   Eustace: That's why we twitch.
 Beryl: There's nothing the matter with this body that a strong cup won't hide.
+Beryl: Milk in first. I won't have that argument again.
+  Fenella: Milk in LAST.
+  Beryl: I said I won't have it.
 [loves feed]
 Eustace: I'll do it. She thinks I'm food too, but she's prepared to wait. I respect that.
 Eustace: She despises me. It's nice to be understood.
