@@ -7,7 +7,7 @@ import ./body { Body, Promise }
 import ./cabin { Chore, Lever }
 import ./events { Event, Hitch }
 import ./fairness
-import ./hands { Hands }
+import ./hands { Hands, keeps_levers }
 import ./household { Household }
 import ./memory { Grievance, Wrong }
 import ./railway { Railway }
@@ -48,6 +48,9 @@ pub fn Game.needs(self) -> List<Chore> {
 }
 
 pub fn Game.grant(edit self, wish: Wish) -> List<Event> {
+  // No wish makes the arms let go of a lever.
+  claim keeps_levers(old @hands, @hands)
+
   match wish {
     :job(job) => @attempt(job)
     :set_road(call) => @set_road(call)
@@ -83,6 +86,13 @@ fn Game.mark_busy(edit self) {
 
 // Ends a line of wishes. Time passes only if one of them came to something.
 pub fn Game.end_turn(edit self) -> List<Event> {
+  // Nor does the passing of time, until a train has gone by.
+  claim every lever: Lever {
+    if (old @hands).is_pulled(lever) {
+      @hands.is_pulled(lever) or @railway.passed > old @railway.passed
+    }
+  }
+
   if not @is_turn_used { return [] }
   @is_turn_used = false
   @has_been_kind = false
@@ -142,6 +152,8 @@ fn Game.hitch(self, chore: Chore) -> Hitch? {
 // Pulls each lever that the train wants, and stops at one that isn't pulled. An arm that's named
 // is named for the first.
 fn Game.set_road(edit self, call: Call?) {
+  claim keeps_levers(old @hands, @hands)
+
   levers = @railway.needs(@hands).filter_map(chore => chore.lever())
   if levers.is_empty() { @attempt(Job { chore: :signal }) }  // This reports the hitch.
   for at, lever in levers {
@@ -152,6 +164,8 @@ fn Game.set_road(edit self, call: Call?) {
 }
 
 fn Game.attempt(edit self, job: Job) {
+  claim keeps_levers(old @hands, @hands)
+
   if @hitch(job.chore) is some(hitch) {
     @events.push(:hitch(hitch))
     return
@@ -166,6 +180,8 @@ fn Game.attempt(edit self, job: Job) {
 }
 
 fn Game.assign(edit self, job: Job) {
+  claim keeps_levers(old @hands, @hands)
+
   settlement = trading.negotiate(@body, @hands, job)
   @events.push(:haggled(settlement))
   auction = settlement.auction
@@ -213,6 +229,8 @@ fn Game.aggrieve(edit self, arm: Arm, wrong: Wrong) {
 }
 
 fn Game.relieve(edit self, holder: Holder, call: Call?) {
+  claim keeps_levers(old @hands, @hands)
+
   found: Arm? = match holder {
     :named(arm) => arm
     :of(lever) => @hands.holder(:lever(lever))
@@ -234,6 +252,8 @@ fn Game.relieve(edit self, holder: Holder, call: Call?) {
 }
 
 fn Game.hand_over(edit self, lever: Lever, from: Arm, relief: Auction) {
+  claim keeps_levers(old @hands, @hands)
+
   to = relief.winner else panic("a lever is only handed over when an arm will take it")
   wrongs = fairness.wrongs(@body, relief)
   @equip(to, lever.chore())
@@ -246,6 +266,8 @@ fn Game.hand_over(edit self, lever: Lever, from: Arm, relief: Auction) {
 
 // Leaves the arm holding the chore's tool, or nothing if it has none.
 fn Game.equip(edit self, arm: Arm, chore: Chore) {
+  claim keeps_levers(old @hands, @hands)
+
   if chore.tool is some(tool) {
     if @hands.grip(arm) != :thing(tool) {
       @events.push(:fetched(relay.fetch(edit @hands, tool, arm, @body.feuds())))

@@ -17,11 +17,13 @@ pub type Hands { grips: [Grip; 8], rests: [Place; 9] }
     if @grips[Int(arm)] is :lever(_) { reaches(arm, :frame) }
   }
   // A lever that has been pulled is always in some arm, until the levers are put back.
-  claim every method except [put_levers_back] {
-    every lever: Lever {
-      if (old self).is_pulled(lever) { @is_pulled(lever) }
-    }
+  claim every method except [put_levers_back] { keeps_levers(old self, self) }
+
+pub spec fn keeps_levers(before: Hands, after: Hands) -> Bool {
+  every lever: Lever {
+    if before.is_pulled(lever) { after.is_pulled(lever) }
   }
+}
 
 pub fn Hands.new() -> Hands {
   Hands { grips: [Grip.empty; 8], rests: arrays.map(Thing.all, thing => thing.home) }

@@ -35,7 +35,8 @@ pub type Railway {
   pub readonly train: Train? = none,
   next_offer: Int = 1,
   offered: Size = 0,
-  pub readonly unlogged: Size = 0,
+  pub readonly passed: Size = 0,
+  logged: Size = 0,
 }
 
 pub fn Railway.new() -> Railway { Railway {} }
@@ -50,7 +51,7 @@ pub fn Railway.needs(self, hands: Hands) -> List<Chore> {
     }
   }
 
-  if @unlogged > 0 { needs.push(:log) }
+  if @logged < @passed { needs.push(:log) }
   needs
 }
 
@@ -61,7 +62,7 @@ pub fn Railway.hitch(self, hands: Hands, chore: Chore) -> Hitch? {
     :bell => :bell_silent
     :token => :token_unwanted
     :log => :log_complete
-    :show if @unlogged > 0 => :log_behind
+    :show if @logged < @passed => :log_behind
     else => none
   }
 }
@@ -76,7 +77,7 @@ fn Railway.lever_hitch(self, hands: Hands, lever: Lever) -> Hitch? {
 }
 
 pub fn Railway.finish(edit self, chore: Chore) {
-  if chore == :log { @unlogged = 0 }
+  if chore == :log { @logged = @passed }
   if edit @train is some(train) {
     if chore == :bell { train.stage = :accepted }
     if chore == :token { train.lacks_token = false }
@@ -100,6 +101,22 @@ pub fn Railway.move_train(
   edit rng: Rng,
   edit events: List<Event>,
 ) {
+  // A lever is let go of only as its train leaves the line.
+  claim every lever: Lever {
+    if (old hands).is_pulled(lever) and not hands.is_pulled(lever) {
+      @train is none and @passed == old @passed + 1
+    }
+  }
+
+  // No train goes by unless its levers are held, and it has its token.
+  claim if @passed != old @passed {
+    old @train is some(gone)
+      and not gone.lacks_token
+      and (old hands).is_pulled(:gates)
+      and (old hands).is_pulled(:signal)
+      and (not gone.service.uses_points or (old hands).is_pulled(:points))
+  }
+
   edit train = @train else return
   service = train.service
   is_road_set = train.levers_wanted(hands).is_empty()
@@ -115,7 +132,7 @@ pub fn Railway.move_train(
     :running(until) => if now >= until and is_road_set and not train.lacks_token {
       events.push(:train_passed(service, now - train.in_sight_at() - service.length))
       hands.put_levers_back()
-      @unlogged += 1
+      @passed += 1
       @clear_line(now, edit rng)
     } else if now >= until {
       events.push(:train_wants_token(service))

@@ -1,7 +1,7 @@
 // Getting a thing to the arm that needs it, from arm to arm if need be.
 import ./arms { Arm, can_meet, reaches }
 import ./cabin { Place, Thing }
-import ./hands { Hands }
+import ./hands { Hands, keeps_levers }
 
 // `sulker` has a grievance against `target`, and would rather not deal with it.
 pub data Feud { sulker: Arm, target: Arm }
@@ -18,6 +18,7 @@ pub data Relay {
 // Takes the shortest route that avoids every feud, or if there's none, the shortest of all.
 pub fn fetch(edit hands: Hands, thing: Thing, to: Arm, feuds: [Feud]) -> Relay {
   require hands.lever_of(to) is none
+  claim keeps_levers(old hands, hands)
 
   direct = shortest_route(hands, thing, to, [])
     else panic("the arms that can't hold a lever link every place where a thing may lie")
