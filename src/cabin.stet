@@ -13,16 +13,16 @@ pub table Place | label: Str {
 }
 
 // What can be carried about, and where it is when the game begins.
-pub table Thing | label: Str     | home: Place {
-  token         | "the token"    | :shelf
-  flag          | "the flag"     | :desk
-  pen           | "the pen"      | :desk
-  register      | "the register" | :desk
-  kettle        | "the kettle"   | :stove
-  mug           | "the mug"      | :desk
-  shovel        | "the shovel"   | :door
-  mop           | "the mop"      | :basket
-  sardines      | "the sardines" | :sink
+pub table Thing | label: Str        | home: Place {
+  token         | "the token"       | :shelf
+  flag          | "the flag"        | :desk
+  pen           | "the pen"         | :desk
+  register      | "the register"    | :desk
+  kettle        | "the kettle"      | :stove
+  mug           | "the mug"         | :desk
+  shovel        | "the shovel"      | :door
+  mop           | "the mop"         | :basket
+  sardines      | "the sardine tin" | :sink
 }
 
 // The levers are sprung, so one stays pulled only while an arm holds it.

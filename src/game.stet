@@ -283,6 +283,7 @@ fn Game.fumbles(edit self, arm: Arm, chore: Chore) -> Bool {
 }
 
 fn Game.finish(edit self, arm: Arm, chore: Chore) {
+  // allow(slow-guard): the check only looks through eight arms.
   if chore.lever() is some(lever) { @hands.pull(arm, lever) }
   if chore == :brew and @household.is_thirsty() {
     for edit temper in @body.tempers { temper.rest(tea_refreshes) }

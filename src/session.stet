@@ -36,7 +36,7 @@ pub fn Session.opening(self) -> List<Text> {
 }
 
 pub fn Session.reply(edit self, line: Str) -> List<Text> {
-  var page = Page.new(), auctions = List<Auction>()
+  var page = Page.new(), has_haggled = false
   requests = wishes.parse(line) catch confusion {
     page.gap()
     @narrator.puzzle_over(edit page, confusion)
@@ -50,8 +50,9 @@ pub fn Session.reply(edit self, line: Str) -> List<Text> {
         events = @game.grant(wish)
         for event in events {
           if event is :haggled(Settlement { auction, .. }) | :relief_sought(_, _, auction) {
-            auctions.push(auction)
-            @auctions = auctions
+            if not has_haggled { @auctions.clear() }
+            has_haggled = true
+            @auctions.push(auction)
           }
         }
 

@@ -2,5 +2,29 @@
 # Tries the built game, $PROGRAM. It runs in an empty folder.
 set -e
 
-"$PROGRAM" < /dev/null > out
-grep -q Admiral out
+# A seed gives the same game every time, and the first train can be got through on time.
+printf '%s\n' 'make tea' 'answer the bell' wait 'set the road' wait quit > wishes
+"$PROGRAM" --seed 1 < wishes > first
+"$PROGRAM" --seed 1 < wishes > second
+cmp first second
+grep -q 'The Atlantic express is through, on time' first
+
+# Bytes that aren't text only puzzle the arms.
+printf '\377\376\000\nmake tea\n' | "$PROGRAM" > out
+grep -q 'Not all of that made sense' out
+grep -q 'makes the tea' out
+
+# A very long game. Without the apologies, the arms would soon strike with a train on the line.
+apologies=$(printf 'sorry %s, ' Admiral Beryl Clive Dot Eustace Fenella Gus Hilda)
+yes "$apologies bell, set the road, token, log it, door, cat, stoke, tea, wait" \
+  | head -n 20000 | "$PROGRAM" --seed 2 > out
+test "$(grep -c '^END OF SHIFT' out)" -gt 100
+
+# A very long line, in which every arm that can reach the stove is soon busy.
+{
+  printf '%s\n' wait wait wait wait wait wait
+  printf 'Beryl must fill the kettle, Eustace must stoke, Gus must feed the cat, '
+  yes 'make tea,' | head -n 50000 | tr -d '\n'
+  echo
+} | "$PROGRAM" --seed 3 > out
+test "$(grep -c '^Nobody will make tea' out)" -eq 50000
