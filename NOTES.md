@@ -2,7 +2,8 @@
 
 ## Open questions
 - Does an arm on a needed lever count as one that "can reach" a job? Here it does if another arm
-  will take the lever over. Otherwise the job goes to the most willing of the rest.
+  will take the lever over. Otherwise the job goes to the most willing of the rest. An arm that has
+  already had a job in this turn is left out too.
 - May the head choose the arm? Here naming an arm only makes it more willing, so a keener arm can
   still take the job.
 - Should the arms remember from one run to the next? Here they remember from shift to shift, and
@@ -16,3 +17,31 @@
 5. An unfair assignment may be forgiven, but it's never forgotten.
 6. No train goes by unless its levers are held.
 7. However badly I've treated my arms, I can still get the train through.
+
+## Other rules
+- A line takes five minutes if any wish in it comes to something. One that's partly unclear does nothing.
+- An arm is willing above 0. A tie goes to the name that's first in the alphabet.
+- Willingness is zeal (2 to 5), +3 for a loved chore, -2 for a disliked one, -1 for each 2 of
+  tiredness, -2 for each open grievance, +2 if thanked, +5 if promised, +3 for a trade, and +4 if
+  asked or +10 if ordered.
+- A job adds 3 tiredness, or 2 for an expert, up to 12. So does taking over a lever. Holding one adds
+  1 a turn from the third turn.
+- Arms lose 1 tiredness every fourth turn unless the head is thirsty, 2 when a thirsty head gets tea,
+  and all of it overnight.
+- A job is botched two times in five by an arm that's bad at it, or at the door on a wet floor.
+- These are unfair:
+  - being named for a job that the arm was otherwise unwilling to do, or ordered to do a disliked one
+  - a second disliked job in a shift, or a job when 4 jobs ahead of an arm that could have done it,
+    unless the arm loves that job, promised it or traded for it
+  - losing a loved job to an arm that only won by being named
+  - doing a chore that another arm had promised to do instead
+  - being left on a lever for half an hour
+- An apology settles an arm's oldest open grievance, once an hour. A shrimp does so at any time, and
+  ends its tiredness. Thanks count once after each job. One kindness takes effect in a turn.
+- An arm that's tired of a job or dislikes it may trade it, unless it was named or already owes one.
+- Passing a thing isn't a job, so any arm that's not on a lever does it. Things go round a feud if they can.
+- "make tea" fills the kettle first. A name applies to the brewing, and in "set the road" to the first lever.
+- A lever is needed from when it's pulled until its train has gone by. The signal is pulled last.
+- A train whose bell is ignored for 40 minutes goes another way. One that's accepted waits for ever.
+- A visitor waits 25 minutes. The postwoman brings two shrimps, and Mrs Tench one.
+- A shift runs from 09:00 to noon, and on until the line and the doorstep are clear.
