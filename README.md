@@ -36,8 +36,9 @@ The dialogue is plain text, in src/script/.
   only if it can't reach, is busy, or has a lever that no other arm will take.
 - Nothing that can be done to an arm's memory drops or rewrites a grievance.
 
-**Checked as the game runs:** an arm takes hold of something only when it's empty, and only within
-its reach or from an arm that it can meet.
+**Checked as the game runs:** an arm takes hold of something only when it's empty, and either from
+an arm that it can meet, or within its reach when nobody else has it. The proofs about holding rely
+on these checks.
 
 **Only tested,** by examples and by whole games with a careless head
 - The chosen arm is the one that does the job, and willingness adds up as NOTES.md says.

@@ -1,5 +1,4 @@
 // The cast: what each arm can reach, what it likes and what it's good at.
-import arrays
 import ./cabin { Chore, Place }
 
 // `zeal` is how willing the arm is before anything else counts, and `perch` is where it puts
@@ -28,12 +27,19 @@ pub table reaches(arm: Arm, place: Place) -> Bool {
 }
 
 // Keep this a constant. With the search inside `can_meet`, an optimized build never finished.
-const meetings = arrays.map(Arm.all, one => {
-  arrays.map(
-    Arm.all,
-    other => Place.all.any(place => reaches(one, place) and reaches(other, place)),
-  )
-})
+const meetings = find_meetings()
+
+fn find_meetings() -> [[Bool; 8]; 8] {
+  var found = [[false; 8]; 8]
+  for one in Arm.all {
+    for other in Arm.all {
+      found[Int(one)][Int(other)] =
+        Place.all.any(place => reaches(one, place) and reaches(other, place))
+    }
+  }
+
+  found
+}
 
 // Two arms can pass something between them if there's a place that both reach.
 pub fn can_meet(one: Arm, other: Arm) -> Bool { meetings[Int(one)][Int(other)] }

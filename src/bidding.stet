@@ -1,6 +1,5 @@
 // Deciding who gets a job. Everything that sways an arm is one of its motives, so that the job
 // always goes to the most willing, and the player can be shown the sum.
-import arrays
 import ./arms { Arm, liking, reaches }
 import ./body { Body }
 import ./cabin { Chore, Lever }
@@ -72,6 +71,8 @@ pub fn auction(body: Body, hands: Hands, job: Job) -> Auction {
     is_on_hand(body, winner, job) and motives(body, winner, job).willingness() > 0
   }
 
+  claim if result.winner is some(winner) { result.bid(winner) is :able(_) }
+
   // No arm is left out, except for a reason that's true.
   claim every arm: Arm {
     match result.bid(arm) {
@@ -94,16 +95,8 @@ pub fn auction(body: Body, hands: Hands, job: Job) -> Auction {
     }
   }
 
-  bids = arrays.map(Arm.all, arm => {
-    bid = bid_as_things_stand(body, hands, arm, job)
-    if bid is :tied(lever)
-        and relief(body, hands, Job { chore: lever.chore() }).winner is not none {
-      Bid.able(motives(body, arm, job))
-    } else {
-      bid
-    }
-  })
-
+  var bids = [Bid.out_of_reach; 8]
+  for at, arm in Arm.all { bids[at] = bid_allowing_relief(body, hands, arm, job) }
   Auction { job, bids, winner: most_willing(bids) }
 }
 
@@ -125,8 +118,16 @@ pub fn relief(body: Body, hands: Hands, job: Job) -> Auction {
     }
   }
 
-  bids = arrays.map(Arm.all, arm => bid_as_things_stand(body, hands, arm, job))
+  var bids = [Bid.out_of_reach; 8]
+  for at, arm in Arm.all { bids[at] = bid_as_things_stand(body, hands, arm, job) }
   Auction { job, bids, winner: most_willing(bids) }
+}
+
+fn bid_allowing_relief(body: Body, hands: Hands, arm: Arm, job: Job) -> Bid {
+  bid = bid_as_things_stand(body, hands, arm, job)
+  :tied(lever) = bid else return bid
+  is_stuck = relief(body, hands, Job { chore: lever.chore() }).winner is none
+  if is_stuck { bid } else { :able(motives(body, arm, job)) }
 }
 
 fn bid_as_things_stand(body: Body, hands: Hands, arm: Arm, job: Job) -> Bid {

@@ -1,5 +1,4 @@
 // How each arm is feeling.
-import arrays
 import ./arms { Arm, liking, skill }
 import ./cabin { Chore }
 import ./memory { Memory }
@@ -30,7 +29,7 @@ pub fn Temper.rest(edit self, amount: Size) { @tiredness = max(@tiredness - amou
 
 pub data Body { tempers: [Temper; 8] }
 
-pub fn Body.new() -> Body { Body { tempers: arrays.map(Arm.all, _ => Temper {}) } }
+pub fn Body.new() -> Body { Body { tempers: [Temper {}; 8] } }
 
 pub fn Body.temper(self, arm: Arm) -> edit Temper { @tempers[Int(arm)] }
 

@@ -1,5 +1,4 @@
 // Who is holding what. Nothing is picked up, passed or let go of except through this module.
-import arrays
 import ./arms { Arm, can_meet, reaches }
 import ./cabin { Lever, Place, Thing }
 
@@ -26,7 +25,9 @@ pub spec fn keeps_levers(before: Hands, after: Hands) -> Bool {
 }
 
 pub fn Hands.new() -> Hands {
-  Hands { grips: [Grip.empty; 8], rests: arrays.map(Thing.all, thing => thing.home) }
+  var rests = [Place.frame; 9]
+  for at, thing in Thing.all { rests[at] = thing.home }
+  Hands { grips: [Grip.empty; 8], rests }
 }
 
 pub fn Hands.grip(self, arm: Arm) -> Grip { @grips[Int(arm)] }
