@@ -53,13 +53,52 @@ pub fn motives(body: Body, arm: Arm, job: Job) -> Motives {
 pub type Bid = out_of_reach | busy | tied(Lever) | able(Motives)
 
 // There's a bid for each arm, so with no winner, the bids say why not.
-pub data Auction { job: Job, bids: [Bid; 8], winner: Arm? }
+pub type Auction { pub readonly job: Job, pub readonly bids: [Bid; 8], pub readonly winner: Arm? }
+  claim is_best_of(@bids, @winner)
+
+// How willing a bid is. An arm that's out of the running counts as unwilling.
+pub spec fn keenness(bid: Bid) -> Int {
+  :able(offer) = bid else return 0
+  offer.zeal
+    + offer.liking
+    + offer.tiredness
+    + offer.grudges
+    + offer.cheer
+    + offer.promise
+    + offer.trade
+    + offer.call
+}
+
+// The winner is the first of the most willing, and there's none only if no arm is willing.
+pub spec fn is_best_of(bids: [Bid; 8], winner: Arm?) -> Bool {
+  best = winner else return every arm: Arm { keenness(bids[Int(arm)]) <= 0 }
+  top = keenness(bids[Int(best)])
+  top > 0 and every arm: Arm {
+    keenness(bids[Int(arm)]) < top or (keenness(bids[Int(arm)]) == top and Int(arm) >= Int(best))
+  }
+}
 
 pub fn Auction.bid(self, arm: Arm) -> Bid { @bids[Int(arm)] }
 
 // Whether an arm has the reach and the time for a job.
 spec fn is_on_hand(body: Body, arm: Arm, job: Job) -> Bool {
   reaches(arm, job.chore.place) and not body.tempers[Int(arm)].is_busy
+}
+
+// The lever that an arm has, if no other arm will take it over.
+spec fn stuck_on(body: Body, hands: Hands, arm: Arm) -> Lever? {
+  lever = try hands.lever_of(arm)
+  if relief(body, hands, Job { chore: lever.chore() }).winner is none { lever } else { none }
+}
+
+// Just one bid is true of an arm. `tie` is a lever that it can't leave for this job.
+spec fn is_true_bid(bid: Bid, body: Body, arm: Arm, job: Job, tie: Lever?) -> Bool {
+  match bid {
+    :out_of_reach => not reaches(arm, job.chore.place)
+    :busy => reaches(arm, job.chore.place) and body.tempers[Int(arm)].is_busy
+    :tied(lever) => is_on_hand(body, arm, job) and tie == lever
+    :able(offer) => is_on_hand(body, arm, job) and tie is none and offer == motives(body, arm, job)
+  }
 }
 
 // An arm on a lever may bid, as long as another will take the lever over.
@@ -71,17 +110,12 @@ pub fn auction(body: Body, hands: Hands, job: Job) -> Auction {
     is_on_hand(body, winner, job) and motives(body, winner, job).willingness() > 0
   }
 
-  claim if result.winner is some(winner) { result.bid(winner) is :able(_) }
+  // Nor does it go to an arm whose lever nobody will take over.
+  claim if result.winner is some(winner) { stuck_on(body, hands, winner) is none }
 
-  // No arm is left out, except for a reason that's true.
+  // An arm is in the running if it's on hand and not stuck. Otherwise its bid says which it isn't.
   claim every arm: Arm {
-    match result.bid(arm) {
-      :out_of_reach => not reaches(arm, job.chore.place)
-      :busy => body.tempers[Int(arm)].is_busy
-      :tied(lever) => hands.lever_of(arm) == lever
-        and relief(body, hands, Job { chore: lever.chore() }).winner is none
-      :able(offer) => offer == motives(body, arm, job)
-    }
+    is_true_bid(result.bid(arm), body, arm, job, stuck_on(body, hands, arm))
   }
 
   // Nobody who's in the running is more willing than the winner, or willing at all if nobody won.
@@ -102,6 +136,13 @@ pub fn auction(body: Body, hands: Hands, job: Job) -> Auction {
 
 // Taking a lever over is a job too, but not for an arm that already has one.
 pub fn relief(body: Body, hands: Hands, job: Job) -> Auction {
+  claim result.job == job
+
+  // These bids are what the head is shown when nobody takes a lever over.
+  claim every arm: Arm {
+    is_true_bid(result.bid(arm), body, arm, job, hands.lever_of(arm))
+  }
+
   claim if result.winner is some(winner) {
     is_on_hand(body, winner, job)
       and hands.lever_of(winner) is none
@@ -139,6 +180,8 @@ fn bid_as_things_stand(body: Body, hands: Hands, arm: Arm, job: Job) -> Bid {
 
 // A tie goes to the arm whose name comes first.
 pub fn most_willing(bids: [Bid; 8]) -> Arm? {
+  claim is_best_of(bids, result)
+
   var best: Arm? = none, to_beat = 0
   for arm in Arm.all {
     if bids[Int(arm)] is :able(offer) and offer.willingness() > to_beat {

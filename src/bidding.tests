@@ -39,3 +39,14 @@ test "nobody takes a job that nobody is willing to do" {
   for arm in Arm.all { body.temper(arm).tire(6) }
   expect winner(body, Hands.new(), :wash) is none
 }
+
+test "a tie goes to the name that's first in the alphabet" {
+  expect Arm.all.map(arm => "{arm.label}").is_sorted()
+  expect winner(Body.new(), Hands.new(), :wave) == :dot
+
+  var body = Body.new()
+  body.temper(:dot).tire(2)
+  expect winner(body, Hands.new(), :wave) == :dot
+  body.temper(:dot).tire(2)
+  expect winner(body, Hands.new(), :wave) == :fenella
+}
