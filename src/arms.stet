@@ -91,6 +91,8 @@ pub table skill(arm: Arm, chore: Chore) -> Skill {
 // An arm can put things down, and never at the frame, where they might be out of everyone's reach.
 claim every arm: Arm { reaches(arm, arm.perch) and arm.perch != :frame }
 
+claim every arm: Arm { 2 <= arm.zeal <= 5 }
+
 test "every chore has at least three arms to argue over it" {
   chore = each(Chore.all)
   expect Arm.all.count(arm => reaches(arm, chore.place)) >= 3

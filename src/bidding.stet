@@ -1,7 +1,7 @@
 // Deciding who gets a job. Everything that sways an arm is one of its motives, so that the job
 // always goes to the most willing, and the player can be shown the sum.
 import ./arms { Arm, liking, reaches }
-import ./body { Body }
+import ./body { Body, Temper }
 import ./cabin { Chore, Lever }
 import ./hands { Hands }
 
@@ -32,7 +32,23 @@ pub fn Motives.willingness(self) -> Int {
   @zeal + @liking + @tiredness + @grudges + @cheer + @promise + @trade + @call
 }
 
+// The sum in NOTES.md. It's kept apart from `motives`, so that one slip can't change both.
+spec fn willingness_by_the_notes(temper: Temper, arm: Arm, job: Job) -> Int {
+  var total = arm.zeal - temper.tiredness / 2
+  total -= 2 * (temper.memory.grievances.size - temper.memory.forgiven)
+  if liking(arm, job.chore) == :loves { total += 3 }
+  if liking(arm, job.chore) == :dislikes { total -= 2 }
+  if temper.is_cheered { total += 2 }
+  if temper.promise is some(promise) and promise.chore == job.chore { total += 5 }
+  if job.tempted == arm { total += 3 }
+  if job.call == Call { arm, tone: :asked } { total += 4 }
+  if job.call == Call { arm, tone: :ordered } { total += 10 }
+  total
+}
+
 pub fn motives(body: Body, arm: Arm, job: Job) -> Motives {
+  claim result.willingness() == willingness_by_the_notes(body.tempers[Int(arm)], arm, job)
+
   temper = body.temper(arm)
   Motives {
     zeal: arm.zeal,

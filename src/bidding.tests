@@ -1,3 +1,7 @@
+import ./body { Promise }
+import ./memory { Grievance }
+import ./shifts { When }
+
 fn winner(body: Body, hands: Hands, chore: Chore, call: Call? = none) -> Arm? {
   auction(body, hands, Job { chore, call }).winner
 }
@@ -49,4 +53,36 @@ test "a tie goes to the name that's first in the alphabet" {
   expect winner(body, Hands.new(), :wave) == :dot
   body.temper(:dot).tire(2)
   expect winner(body, Hands.new(), :wave) == :fenella
+}
+
+test "each motive counts for what NOTES.md says" {
+  var body = Body.new()
+  edit temper = body.temper(:gus)
+  temper.tire(7)
+  temper.is_cheered = true
+  temper.promise = Promise { chore: :feed, to: :clive }
+  for _ in 0..3 {
+    temper.memory.remember(Grievance { wrong: :pressed(:log), when: When {} })
+  }
+
+  _ = temper.memory.forgive()
+
+  mood = Motives {
+    zeal: 2,
+    liking: 0,
+    tiredness: -3,
+    grudges: -4,
+    cheer: 2,
+    promise: 0,
+    trade: 0,
+    call: 0,
+  }
+
+  ordered = Job { chore: :feed, call: Call { arm: :gus, tone: :ordered }, tempted: :gus }
+  asked = Job { chore: :log, call: Call { arm: :gus, tone: :asked } }
+  for_others = Job { chore: :bell, call: Call { arm: :clive, tone: :ordered }, tempted: :admiral }
+  expect motives(body, :gus, ordered)
+    == Motives { ..mood, liking: 3, promise: 5, trade: 3, call: 10 }
+  expect motives(body, :gus, asked) == Motives { ..mood, liking: -2, call: 4 }
+  expect motives(body, :gus, for_others) == mood
 }

@@ -45,6 +45,10 @@ pub fn Body.feuds(self) -> List<Feud> {
 }
 
 pub fn Body.work(edit self, arm: Arm, chore: Chore) {
+  // A job adds 3 tiredness, or 2 for an expert, up to 12.
+  spec effort = if skill(arm, chore) == :deft { 2 } else { 3 }
+  claim @tempers[Int(arm)].tiredness == min((old @tempers)[Int(arm)].tiredness + effort, 12)
+
   edit temper = @temper(arm)
   temper.jobs += 1
   temper.deserves_thanks = true

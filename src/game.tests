@@ -55,6 +55,37 @@ test "a clumsy arm sometimes botches a job, and it stays undone" {
   expect 10 <= botches <= 30
 }
 
+fn Game.tiredness(self) -> List<Int> { Arm.all.map(arm => Int(@body.temper(arm).tiredness)) }
+
+fn with_arms_tired(amount: Size) -> Game {
+  var game = Game.new(1)
+  for arm in Arm.all { game.body.temper(arm).tire(amount) }
+  game
+}
+
+test "tea refreshes every arm by 2, but only if the head was thirsty" {
+  var game = with_arms_tired(3)
+  _ = game.play("make tea")
+  expect game.tiredness() == [1, 5, 1, 1, 1, 1, 1, 1]
+
+  game.household.finish(:serve)
+  expect game.play("make tea").has(:done(:beryl, :brew))
+  expect game.body.temper(:clive).tiredness == 1
+}
+
+test "the arms rest every fourth turn, unless the head is thirsty" {
+  var game = with_arms_tired(8), tiredness = List<Int>()
+  game.household.finish(:brew)
+  for _ in 0..17 {
+    game.wait(1)
+    tiredness.push(game.body.temper(:clive).tiredness)
+  }
+
+  // The tea lasts for 13 turns, so there's no rest in the 16th.
+  expect tiredness == [8, 8, 8, 7, 7, 7, 7, 6, 6, 6, 6, 5, 5, 5, 5, 5, 5]
+  expect game.tiredness() == List.filled(8, 5)
+}
+
 // The first train, which is the express, has been accepted and is two turns from sight.
 fn with_express_accepted() -> Game {
   var game = Game.new(1)
