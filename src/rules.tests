@@ -7,6 +7,7 @@ import ./events { Event }
 import ./game { Game }
 import ./hands { Grip }
 import ./memory { Grievance }
+import ./model { Model }
 import ./session { Session }
 import ./wishes
 
@@ -16,6 +17,7 @@ type Onlooker {
   grievances: List<(Arm, Grievance)> = [],
   chosen: Arm? = none,
   trains_passed: Int = 0,
+  model: Model = Model.new(),
 }
 
 fn Onlooker.grasp(edit self, arm: Arm, grip: Grip) {
@@ -93,10 +95,15 @@ fn Onlooker.follow(edit self, events: [Event], game: Game) {
 
 fn Onlooker.watch(edit self, edit game: Game, line: Str) {
   for request in wishes.parse(line) catch e { panic("can't parse {line}: {e}") } {
-    if request is :wish(wish) { @follow(game.grant(wish), game) }
+    :wish(wish) = request else continue
+    events = game.grant(wish)
+    @follow(events, game)
+    @model.follow_wish(wish, events, game)
   }
 
-  @follow(game.end_turn(), game)
+  aftermath = game.end_turn()
+  @follow(aftermath, game)
+  @model.follow_turn(aftermath, game)
 }
 
 // A head that mostly wishes for what's needed, but bullies, meddles and dawdles.
@@ -129,6 +136,27 @@ fn contrite_line(game: Game) -> Text {
   }
 
   (line + ["wait"]).join(", ")
+}
+
+// A head that seldom names an arm and often makes amends, so that the arms go on working, trading
+// and relieving each other for shift after shift.
+fn easygoing_line(game: Game, edit rng: Rng) -> Text {
+  var line = List<Text>()
+  for chore in game.needs() {
+    if rng.chance(0.3) { continue }
+    line.push(
+      if rng.chance(0.2) { "{Arm.all[rng.below(8)].name} {chore.wish}" } else { chore.wish }
+    )
+  }
+
+  if rng.chance(0.3) { line.push("take over the {Lever.all[rng.below(3)].name}") }
+  if rng.choice(game.body.sulkers()) is some(arm) { line.push("sorry {arm.name}") }
+  (line + ["thank {Arm.all[rng.below(8)].name}", "wait"]).join(", ")
+}
+
+test "the rules hold under an easygoing head" (seed: u32) {
+  var game = Game.new(seed), onlooker = Onlooker {}, rng = random.new(seed)
+  for _ in 0..150 { onlooker.watch(edit game, easygoing_line(game, edit rng)) }
 }
 
 test "the rules hold under a careless head, who can always make up and run a train" (seed: u32) {

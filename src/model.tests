@@ -1,0 +1,262 @@
+// How the arms feel and bid, worked out from NOTES.md, the wishes and the events. It shares only
+// the tables in arms.stet and cabin.stet with the game, so that one slip can't be in both.
+import ./amends { Kindness, Reaction }
+import ./arms { Arm, liking, reaches, skill }
+import ./bidding { Auction, Bid, Call, Job, Motives }
+import ./body { Promise }
+import ./cabin { Chore, Lever }
+import ./events { Event }
+import ./game { Game }
+import ./memory { Grievance }
+import ./trading { Settlement }
+import ./wishes { Wish }
+
+type Mood {
+  tiredness: Int = 0,
+  grudges: List<Grievance> = [],  // The open ones, oldest first.
+  next_apology: Int = 0,
+  may_be_thanked: Bool = false,
+  is_thanked: Bool = false,
+  owes: Promise? = none,
+  jobs: Int = 0,
+  has_worked: Bool = false,  // In this turn.
+  is_busy: Bool = false,
+  lever: Lever? = none,
+  turns_on_lever: Int = 0,
+}
+
+fn Mood.tire(edit self, amount: Int) { @tiredness = (@tiredness + amount).clamp(0, 12) }
+
+pub type Model {
+  moods: List<Mood> = List.filled(8, Mood {}),
+  turn: Int = 0,
+  is_turn_used: Bool = false,
+  has_been_kind: Bool = false,
+  is_thirsty: Bool = true,
+  shrimps: Int = 2,
+  due: List<Event> = [],  // What has to happen before the next job, or the end of the wish or turn.
+}
+
+pub fn Model.new() -> Model { Model {} }
+
+fn Model.mood(self, arm: Arm) -> edit Mood { @moods[Int(arm)] }
+
+fn Model.motives(self, arm: Arm, job: Job) -> Motives {
+  mood = @mood(arm)
+  taste = liking(arm, job.chore)
+  Motives {
+    zeal: arm.zeal,
+    liking: if taste == :loves { 3 } else if taste == :dislikes { -2 } else { 0 },
+    tiredness: -(mood.tiredness / 2),
+    grudges: -2 * mood.grudges.size,
+    cheer: if mood.is_thanked { 2 } else { 0 },
+    promise: if mood.owes?.chore == job.chore { 5 } else { 0 },
+    trade: if job.tempted == arm { 3 } else { 0 },
+    call: if job.call?.arm != arm { 0 } else if job.call?.tone == :asked { 4 } else { 10 },
+  }
+}
+
+fn total(bid: Bid) -> Int {
+  :able(Motives { zeal, liking: taste, tiredness, grudges, cheer, promise, trade, call }) =
+    bid else return 0
+  zeal + taste + tiredness + grudges + cheer + promise + trade + call
+}
+
+fn Model.bid(self, arm: Arm, job: Job, is_relief: Bool) -> Bid {
+  if not reaches(arm, job.chore.place) { return :out_of_reach }
+  if @mood(arm).is_busy { return :busy }
+  if @mood(arm).lever is some(lever) and (is_relief or @relief(lever) is none) {
+    return :tied(lever)
+  }
+
+  :able(@motives(arm, job))
+}
+
+fn Model.winner(self, job: Job, is_relief: Bool) -> Arm? {
+  willing = Arm.all.filter(arm => total(@bid(arm, job, is_relief)) > 0)
+  willing.min_by(arm => (-total(@bid(arm, job, is_relief)), arm.label))
+}
+
+fn Model.relief(self, lever: Lever) -> Arm? {
+  @winner(Job { chore: lever.chore() }, is_relief: true)
+}
+
+fn Model.judge(self, auction: Auction, is_relief: Bool) {
+  for arm in Arm.all { expect auction.bid(arm) == @bid(arm, auction.job, is_relief) }
+  expect auction.winner == @winner(auction.job, is_relief)
+}
+
+fn Model.work(edit self, arm: Arm, chore: Chore) {
+  edit mood = @mood(arm)
+  mood.tire(if skill(arm, chore) == :deft { 2 } else { 3 })
+  mood.jobs += 1
+  mood.has_worked = true
+  mood.may_be_thanked = true
+  mood.is_thanked = false
+  if mood.owes is some(promise) and promise.chore == chore {
+    mood.owes = none
+    @due.push(:repaid(arm, promise.to))
+  }
+
+  for edit debtor in @moods {
+    if debtor.owes == Promise { chore, to: arm } { debtor.owes = none }
+  }
+
+  @is_turn_used = true
+}
+
+fn Model.hand_over(edit self, lever: Lever, from: Arm, to: Arm) {
+  expect @mood(from).lever.take() == lever
+  @mood(to).lever = lever
+  @mood(to).turns_on_lever = 0
+  @work(to, lever.chore())
+  @due.push(:handed_over(lever, from, to))
+}
+
+fn Model.settle(edit self, settlement: Settlement) {
+  job = settlement.auction.job
+  expect @due == []
+
+  // Filling the kettle and making the tea are one wish, but each lever of a road counts alone.
+  if job.chore != :brew { @end_wish() }
+  @judge(settlement.auction, is_relief: false)
+  expect job.tempted == settlement.trade?.taker
+  arm = settlement.auction.winner else return
+
+  if settlement.trade is some(trade) {
+    debtor = @mood(trade.debtor)
+    expect arm == trade.taker and @winner(Job { ..job, tempted: none }, false) == trade.debtor
+    expect debtor.tiredness >= 2 or liking(trade.debtor, job.chore) == :dislikes
+    expect job.call?.arm != trade.debtor and debtor.owes is none
+    expect reaches(trade.debtor, trade.in_return.place)
+  }
+
+  if @mood(arm).lever is some(lever) {
+    @hand_over(lever, arm, @relief(lever) else panic("it couldn't have bid"))
+  }
+
+  @work(arm, job.chore)
+  @due.push(:done(arm, job.chore))
+  if settlement.trade is some(trade) {
+    @mood(trade.debtor).owes = Promise { chore: trade.in_return, to: arm }
+  }
+}
+
+fn Model.forgive(edit self, arm: Arm) -> Grievance? {
+  if @mood(arm).grudges.is_empty() { none } else { @mood(arm).grudges.remove(0) }
+}
+
+fn Model.be_kind(edit self, kindness: Kindness, arm: Arm) -> Event {
+  if @has_been_kind { return :hitch(:beak_busy) }
+  reaction: Reaction = match kindness {
+    :apology => {
+      if @mood(arm).grudges.is_empty() { return :reacted(arm, :nothing_to_forgive) }
+      if @turn < @mood(arm).next_apology { return :reacted(arm, :too_soon) }
+      @mood(arm).next_apology = @turn + 12
+      :forgave(@mood(arm).grudges.remove(0))
+    }
+    :thanks => {
+      if not @mood(arm).may_be_thanked { return :reacted(arm, :suspicious) }
+      @mood(arm).may_be_thanked = false
+      @mood(arm).is_thanked = true
+      :cheered
+    }
+    :shrimp => {
+      if @shrimps == 0 { return :hitch(:no_shrimps) }
+      @shrimps -= 1
+      @mood(arm).tiredness = 0
+      :ate(@forgive(arm))
+    }
+  }
+
+  @has_been_kind = true
+  @is_turn_used = true
+  :reacted(arm, reaction)
+}
+
+fn Model.tick_off(edit self, event: Event) {
+  expect @due.has(event)
+  if @due.find(event) is some(at) { _ = @due.remove(at) }
+}
+
+fn Model.see(edit self, event: Event) {
+  match event {
+    :haggled(settlement) => @settle(settlement)
+    :relief_sought(holder, lever, auction) => {
+      expect @mood(holder).lever == lever and auction.job.chore == lever.chore()
+      @judge(auction, is_relief: true)
+      if auction.winner is some(arm) { @hand_over(lever, holder, arm) }
+    }
+    :done(arm, chore) => {
+      @tick_off(event)
+      @mood(arm).lever = chore.lever()
+      @mood(arm).turns_on_lever = 0
+      if chore == :brew and replace(edit @is_thirsty, false) {
+        for edit mood in @moods { mood.tire(-2) }
+      }
+    }
+    :botched(arm, chore) => @tick_off(:done(arm, chore))
+    :handed_over(_, _, _) | :repaid(_, _) | :ached(_, _) => @tick_off(event)
+    :wronged(arm, grievance) => @mood(arm).grudges.push(grievance)
+    :idled => @is_turn_used = true
+    :got_thirsty => @is_thirsty = true
+    :visitor_pleased(:postwoman) => @shrimps += 2
+    :visitor_pleased(:neighbor) => @shrimps += 1
+    :shift_ended(_, _) => for edit mood in @moods {
+      mood.tiredness = 0
+      mood.jobs = 0
+    }
+    else => {}
+  }
+}
+
+fn Model.end_wish(edit self) {
+  for edit mood in @moods { mood.is_busy = mood.has_worked }
+}
+
+fn Model.compare(self, game: Game) {
+  expect @due == []
+  expect game.turn == @turn and game.shrimps == @shrimps
+  for arm in Arm.all {
+    temper = game.body.temper(arm)
+    mood = @mood(arm)
+    expect temper.tiredness == mood.tiredness and temper.jobs == mood.jobs
+    expect temper.memory.unforgiven() == mood.grudges and temper.promise == mood.owes
+  }
+}
+
+// `game` is as the wish left it.
+pub fn Model.follow_wish(edit self, wish: Wish, events: [Event], game: Game) {
+  if wish is :be_kind(kindness, arm) { expect events == [@be_kind(kindness, arm)] }
+  for event in events { @see(event) }
+  @end_wish()
+  @compare(game)
+}
+
+pub fn Model.follow_turn(edit self, events: [Event], game: Game) {
+  if replace(edit @is_turn_used, false) {
+    @pass_time(has_train_passed: events.any(event => event is :train_passed(_, _)))
+  } else {
+    expect events.is_empty()
+  }
+
+  for event in events { @see(event) }
+  @compare(game)
+}
+
+fn Model.pass_time(edit self, has_train_passed: Bool) {
+  @turn += 1
+  @has_been_kind = false
+  for at, arm in Arm.all {
+    edit mood = @moods[at]
+    mood.has_worked = false
+    mood.is_busy = false
+    if @turn % 4 == 0 and not @is_thirsty { mood.tire(-1) }
+    if has_train_passed { mood.lever = none }
+
+    lever = mood.lever else continue
+    mood.turns_on_lever += 1
+    if mood.turns_on_lever >= 3 { mood.tire(1) }
+    if mood.turns_on_lever == 3 { @due.push(:ached(arm, lever)) }
+  }
+}
