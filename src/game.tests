@@ -126,6 +126,18 @@ test "an arm hands its lever over before it does anything else" {
   expect game.hands.lever_of(:hilda) == :gates
 }
 
+test "a lever that's taken over unfairly is remembered, whether or not the head asked for it" {
+  var game = with_express_accepted()
+  _ = game.play("close the gates")
+  game.body.temper(:hilda).jobs = 4
+  happened = game.play(each("Gus must stoke the stove", "relieve Gus"))
+
+  grievance = Grievance { wrong: :overworked(:gates, :admiral), when: When { turn: 3 } }
+  expect happened.has(:handed_over(:gates, :gus, :hilda))
+    and happened.has(:wronged(:hilda, grievance))
+  expect game.body.temper(:hilda).memory.grievances == [grievance]
+}
+
 test "a train whose bell is ignored goes another way" {
   var game = Game.new(1)
   game.wait(8)

@@ -1,5 +1,6 @@
-// How the arms feel and bid, worked out from NOTES.md, the wishes and the events. It shares only
-// the tables in arms.stet and cabin.stet with the game, so that one slip can't be in both.
+// How the arms feel and bid, and what they find unfair, worked out from NOTES.md, the wishes and
+// the events. It shares only the tables in arms.stet and cabin.stet with the game, so that one slip
+// can't be in both.
 import ./amends { Kindness, Reaction }
 import ./arms { Arm, liking, reaches, skill }
 import ./bidding { Auction, Bid, Call, Job, Motives }
@@ -7,7 +8,8 @@ import ./body { Promise }
 import ./cabin { Chore, Lever }
 import ./events { Event }
 import ./game { Game }
-import ./memory { Grievance }
+import ./memory { Grievance, Wrong }
+import ./shifts { When }
 import ./trading { Settlement }
 import ./wishes { Wish }
 
@@ -19,6 +21,7 @@ type Mood {
   is_thanked: Bool = false,
   owes: Promise? = none,
   jobs: Int = 0,
+  disliked_jobs: Int = 0,
   has_worked: Bool = false,  // In this turn.
   is_busy: Bool = false,
   lever: Lever? = none,
@@ -30,6 +33,7 @@ fn Mood.tire(edit self, amount: Int) { @tiredness = (@tiredness + amount).clamp(
 pub type Model {
   moods: List<Mood> = List.filled(8, Mood {}),
   turn: Int = 0,
+  now: When = When {},
   is_turn_used: Bool = false,
   has_been_kind: Bool = false,
   is_thirsty: Bool = true,
@@ -86,10 +90,55 @@ fn Model.judge(self, auction: Auction, is_relief: Bool) {
   expect auction.winner == @winner(auction.job, is_relief)
 }
 
+// What's unfair to the winner about a job. Only the first reason that applies counts.
+fn Model.imposition(self, winner: Arm, job: Job, is_relief: Bool) -> Wrong? {
+  mood = @mood(winner)
+  chore = job.chore
+  is_disliked = liking(winner, chore) == :dislikes
+  if job.call is some(call) and call.arm == winner {
+    if total(@bid(winner, Job { ..job, call: none }, is_relief)) <= 0 { return :pressed(chore) }
+    if call.tone == :ordered and is_disliked { return :pressed(chore) }
+  }
+
+  if liking(winner, chore) == :loves or mood.owes?.chore == chore or job.tempted == winner {
+    return none
+  }
+
+  if is_disliked and mood.disliked_jobs > 0 { return :lumbered(chore) }
+  idlers = Arm.all.filter(
+    arm => @bid(arm, job, is_relief) is :able(_) and @mood(arm).jobs + 4 <= mood.jobs
+  )
+  idlers.min_by(arm => @mood(arm).jobs).map(idler => Wrong.overworked(chore, idler))
+}
+
+fn Model.wrongs(self, job: Job, is_relief: Bool) -> List<(Arm, Wrong)> {
+  winner = @winner(job, is_relief) else return []
+  var found = List<(Arm, Wrong)>()
+  if @imposition(winner, job, is_relief) is some(wrong) { found.push((winner, wrong)) }
+
+  would_have_won = @winner(Job { ..job, call: none }, is_relief)
+  for arm in Arm.all {
+    if arm == would_have_won and arm != winner and liking(arm, job.chore) == :loves {
+      found.push((arm, :passed_over(job.chore, winner)))
+    }
+
+    if @mood(arm).owes == Promise { chore: job.chore, to: winner } {
+      found.push((winner, :let_down(job.chore, arm)))
+    }
+  }
+
+  found
+}
+
+fn Model.expect_grievances(edit self, wrongs: [(Arm, Wrong)]) {
+  for (arm, wrong) in wrongs { @due.push(:wronged(arm, Grievance { wrong, when: @now })) }
+}
+
 fn Model.work(edit self, arm: Arm, chore: Chore) {
   edit mood = @mood(arm)
   mood.tire(if skill(arm, chore) == :deft { 2 } else { 3 })
   mood.jobs += 1
+  if liking(arm, chore) == :dislikes { mood.disliked_jobs += 1 }
   mood.has_worked = true
   mood.may_be_thanked = true
   mood.is_thanked = false
@@ -105,7 +154,9 @@ fn Model.work(edit self, arm: Arm, chore: Chore) {
   @is_turn_used = true
 }
 
-fn Model.hand_over(edit self, lever: Lever, from: Arm, to: Arm) {
+fn Model.hand_over(edit self, lever: Lever, from: Arm, job: Job) {
+  to = @winner(job, is_relief: true) else panic("nobody would take {lever} from {from}")
+  @expect_grievances(@wrongs(job, is_relief: true))
   expect @mood(from).lever.take() == lever
   @mood(to).lever = lever
   @mood(to).turns_on_lever = 0
@@ -131,10 +182,8 @@ fn Model.settle(edit self, settlement: Settlement) {
     expect reaches(trade.debtor, trade.in_return.place)
   }
 
-  if @mood(arm).lever is some(lever) {
-    @hand_over(lever, arm, @relief(lever) else panic("it couldn't have bid"))
-  }
-
+  @expect_grievances(@wrongs(job, is_relief: false))
+  if @mood(arm).lever is some(lever) { @hand_over(lever, arm, Job { chore: lever.chore() }) }
   @work(arm, job.chore)
   @due.push(:done(arm, job.chore))
   if settlement.trade is some(trade) {
@@ -185,7 +234,7 @@ fn Model.see(edit self, event: Event) {
     :relief_sought(holder, lever, auction) => {
       expect @mood(holder).lever == lever and auction.job.chore == lever.chore()
       @judge(auction, is_relief: true)
-      if auction.winner is some(arm) { @hand_over(lever, holder, arm) }
+      if auction.winner is not none { @hand_over(lever, holder, auction.job) }
     }
     :done(arm, chore) => {
       @tick_off(event)
@@ -197,14 +246,20 @@ fn Model.see(edit self, event: Event) {
     }
     :botched(arm, chore) => @tick_off(:done(arm, chore))
     :handed_over(_, _, _) | :repaid(_, _) | :ached(_, _) => @tick_off(event)
-    :wronged(arm, grievance) => @mood(arm).grudges.push(grievance)
+    :wronged(arm, grievance) => {
+      @tick_off(event)
+      @mood(arm).grudges.push(grievance)
+    }
     :idled => @is_turn_used = true
     :got_thirsty => @is_thirsty = true
     :visitor_pleased(:postwoman) => @shrimps += 2
     :visitor_pleased(:neighbor) => @shrimps += 1
-    :shift_ended(_, _) => for edit mood in @moods {
-      mood.tiredness = 0
-      mood.jobs = 0
+    :shift_ended(_, _) => {
+      expect @now.turn >= 36
+      @now = When { day: @now.day + 1 }
+      for edit mood in @moods {
+        mood = Mood { ..mood, tiredness: 0, jobs: 0, disliked_jobs: 0 }
+      }
     }
     else => {}
   }
@@ -246,6 +301,7 @@ pub fn Model.follow_turn(edit self, events: [Event], game: Game) {
 
 fn Model.pass_time(edit self, has_train_passed: Bool) {
   @turn += 1
+  @now.turn += 1
   @has_been_kind = false
   for at, arm in Arm.all {
     edit mood = @moods[at]
@@ -258,5 +314,6 @@ fn Model.pass_time(edit self, has_train_passed: Bool) {
     mood.turns_on_lever += 1
     if mood.turns_on_lever >= 3 { mood.tire(1) }
     if mood.turns_on_lever == 3 { @due.push(:ached(arm, lever)) }
+    if mood.turns_on_lever == 6 { @expect_grievances([(arm, :left_holding(lever))]) }
   }
 }

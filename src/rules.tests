@@ -159,6 +159,19 @@ test "the rules hold under an easygoing head" (seed: u32) {
   for _ in 0..150 { onlooker.watch(edit game, easygoing_line(game, edit rng)) }
 }
 
+// The model says nothing about a kind of grievance that the games never give cause for.
+test "the games that are watched raise every kind of grievance" {
+  var kinds = Set<Text>()
+  for seed in 0..10 {
+    var game = Game.new(seed), onlooker = Onlooker {}, rng = random.new(seed)
+    for _ in 0..100 { onlooker.watch(edit game, easygoing_line(game, edit rng)) }
+    for _ in 0..50 { onlooker.watch(edit game, careless_line(game, edit rng)) }
+    for (_, grievance) in onlooker.grievances { kinds.add("{grievance.wrong}".cut('(').0) }
+  }
+
+  expect kinds.size == 6
+}
+
 test "the rules hold under a careless head, who can always make up and run a train" (seed: u32) {
   var game = Game.new(seed), onlooker = Onlooker {}, rng = random.new(seed)
   for _ in 0..150 { onlooker.watch(edit game, careless_line(game, edit rng)) }
