@@ -1,6 +1,6 @@
 // Plain facts for the head: the answers to its questions.
 import ./arms { Arm, liking, reaches, skill }
-import ./bidding { Auction, Motives }
+import ./bidding { Auction, Motives, keenness }
 import ./body { Body }
 import ./cabin { Chore, Lever, Place, Thing }
 import ./game { Game }
@@ -178,15 +178,7 @@ pub fn bids(edit page: Page, auction: Auction) {
       :tied(lever) => page.entry(arm.label, "can't let go of {lever.label}")
       :able(motives) => {
         total = motives.willingness()
-        verdict: Str = if auction.winner == arm {
-          "is the most willing"
-        } else if total > 0 {
-          "is willing"
-        } else {
-          "is unwilling"
-        }
-
-        page.entry(arm.label, "{verdict} at {total}: {itemized(motives)}")
+        page.entry(arm.label, "{verdict(auction, arm, total)} at {total}: {itemized(motives)}")
       }
     }
   }
@@ -194,8 +186,28 @@ pub fn bids(edit page: Page, auction: Auction) {
   page.prose("{listed(too_far)} can't reach {auction.job.chore.place.label}.")
 }
 
-fn itemized(motives: Motives) -> Text {
-  parts: List<(Str, Int)> = [
+fn verdict(auction: Auction, arm: Arm, total: Int) -> Str {
+  proved require total == keenness(auction.bid(arm))
+
+  // When nobody takes a job, no arm is called willing.
+  claim if auction.winner is none { result == "is unwilling" }
+  claim (result == "is unwilling") == (total <= 0)
+  claim (result == "is the most willing") == (auction.winner == arm)
+
+  if auction.winner == arm {
+    "is the most willing"
+  } else if total > 0 {
+    "is willing"
+  } else {
+    "is unwilling"
+  }
+}
+
+// The motives besides zeal, each with its label.
+fn parts(motives: Motives) -> List<(Str, Int)> {
+  claim motives.zeal + result.sum(part => part.1) == keenness(:able(motives))
+
+  [
     (if motives.liking > 0 { "loves it" } else { "dislikes it" }, motives.liking),
     ("tired", motives.tiredness),
     ("grudges", motives.grudges),
@@ -204,9 +216,11 @@ fn itemized(motives: Motives) -> Text {
     ("offered a trade", motives.trade),
     ("named by you", motives.call),
   ]
+}
 
+fn itemized(motives: Motives) -> Text {
   var text = "zeal {motives.zeal}"
-  for (label, weight) in parts {
+  for (label, weight) in parts(motives) {
     if weight != 0 {
       text.add(", {label} {if weight > 0 { "+" } else { "" }}{weight}")
     }

@@ -8,6 +8,7 @@ import ./game { Game }
 import ./hands { Grip }
 import ./memory { Grievance }
 import ./model { Model }
+import ./page { capitalized, listed }
 import ./session { Session }
 import ./wishes
 
@@ -15,6 +16,7 @@ import ./wishes
 type Onlooker {
   holding: Map<Arm, Grip> = Map(),
   grievances: List<(Arm, Grievance)> = [],
+  auctions: List<Auction> = [],
   chosen: Arm? = none,
   trains_passed: Int = 0,
   model: Model = Model.new(),
@@ -28,6 +30,7 @@ fn Onlooker.grasp(edit self, arm: Arm, grip: Grip) {
 fn Onlooker.release(edit self, arm: Arm, grip: Grip) { expect @holding.swap_remove(arm) == grip }
 
 fn Onlooker.judge(edit self, auction: Auction) {
+  @auctions.push(auction)
   @chosen = auction.winner
   var best = 0
   for arm in Arm.all {
@@ -185,39 +188,70 @@ test "the rules hold under a careless head, who can always make up and run a tra
   expect onlooker.trains_passed > passed
 }
 
-test "every job that nobody takes is explained, for each of the eight arms" {
+test "every job that nobody takes is explained truly, and \"why\" explains the rest" {
   seed = each(0..10)
   var session = Session.new(seed), rng = random.new(seed), explained = 0
+  var onlooker = Onlooker {}, latest = List<Auction>()
   for _ in 0..200 {
     line = careless_line(session.game, edit rng)
-    refusals = count_refusals(session.game, line)
+    var trial = copy session.game
+    onlooker.watch(edit trial, line)
+    auctions = replace(edit onlooker.auctions, [])
+    if not auctions.is_empty() { latest = auctions }
+
     lines = session.reply(line)
     expect lines.all(printed => printed.size <= 78 and not printed.contains("$"))
-
+    refused = auctions.filter(auction => auction.winner is none)
     explanations = lines.join("\n").split_text("\nNobody will ").list()[1..]
-    expect explanations.size == refusals
-    for explanation in explanations {
-      (reasons, some(_)) =
-        explanation.replace("\n", " ").cut_text(" reach ") else panic("{explanation}")
-      expect Arm.all.all(arm => reasons.contains(arm.label))
+    expect explanations.size == refused.size
+    for at, auction in refused {
+      (_, some(reasons)) = explanations[at].cut_text(":\n") else panic("{explanations[at]}")
+      expect unwrapped(reasons).starts_with(true_account(auction))
     }
 
-    explained += refusals
+    accounts =
+      latest.map(auction => "{capitalized(auction.job.chore.wish)}: {true_account(auction)}")
+    expect unwrapped(session.reply("why").join("\n")).starts_with(accounts.join(" "))
+    explained += refused.size
   }
 
   expect explained > 0
 }
 
-fn count_refusals(take game: Game, line: Str) -> Int {
-  var trial = game, refusals = 0
-  for request in wishes.parse(line) catch e { panic("can't parse {line}: {e}") } {
-    :wish(wish) = request else continue
-    refusals += trial.grant(wish).count(event => match event {
-      :haggled(settlement) => settlement.auction.winner is none
-      :relief_sought(_, _, auction) => auction.winner is none
-      else => false
-    })
+fn unwrapped(text: Str) -> Text { text.words().list().join(" ") }
+
+// What the head should be told of an auction, on one line.
+fn true_account(auction: Auction) -> Text {
+  var sentences =
+    Arm.all.filter_map(arm => true_reason(auction, arm).map(why => "{arm.label} {why}"))
+  too_far = Arm.all.filter(arm => not reaches(arm, auction.job.chore.place))
+  sentences.push(listed(too_far.map(arm => "{arm.label}")))
+  "{sentences.join(" ")} can't reach {auction.job.chore.place.label}."
+}
+
+fn true_reason(auction: Auction, arm: Arm) -> Text? {
+  motives = match auction.bid(arm) {
+    :out_of_reach => return none
+    :busy => return "is busy with another job until the next turn"
+    :tied(lever) => return "can't let go of {lever.label}"
+    :able(offer) => offer
   }
 
-  refusals
+  var total = motives.zeal, sum = "zeal {motives.zeal}"
+  for (label, weight) in [
+    ("loves it +", max(motives.liking, 0)),
+    ("dislikes it ", min(motives.liking, 0)),
+    ("tired ", motives.tiredness),
+    ("grudges ", motives.grudges),
+    ("thanked +", motives.cheer),
+    ("promised +", motives.promise),
+    ("offered a trade +", motives.trade),
+    ("named by you +", motives.call),
+  ] {
+    total += weight
+    if weight != 0 { sum.add(", {label}{weight}") }
+  }
+
+  if total <= 0 { return "is unwilling at {total}: {sum}" }
+  "is {if auction.winner == arm { "the most " } else { "" }}willing at {total}: {sum}"
 }

@@ -1,0 +1,51 @@
+import ./bidding { Call, Job }
+import ./body { Promise }
+import ./hands { Hands }
+import ./shifts { When }
+
+fn printed_bids(auction: Auction) -> Text {
+  var page = Page.new()
+  bids(edit page, auction)
+  page.lines.join("\n")
+}
+
+fn Body.aggrieve(edit self, arm: Arm, times: Int) {
+  for _ in 0..times {
+    @temper(arm).memory.remember(Grievance { wrong: :pressed(:mop), when: When {} })
+  }
+}
+
+test "a job that nobody takes is put down to the true reason for each arm" {
+  var body = Body.new(), hands = Hands.new()
+  hands.pull(:fenella, :gates)
+  for arm in [Arm.admiral, :gus] { body.temper(arm).tire(12) }
+  body.temper(:hilda).is_busy = true
+  body.temper(:beryl).tire(6)
+  body.aggrieve(:dot, 2)
+
+  expect printed_bids(bidding.auction(body, hands, Job { chore: :mop })) == """
+      Beryl     is unwilling at 0: zeal 5, dislikes it -2, tired -3
+      Dot       is unwilling at -1: zeal 5, dislikes it -2, grudges -4
+      Fenella   can't let go of the gate lever
+      Hilda     is busy with another job until the next turn
+    Admiral, Clive, Eustace and Gus can't reach the door.
+    """
+}
+
+test "every motive is shown under its own name" {
+  var body = Body.new()
+  body.aggrieve(:gus, 3)
+  body.temper(:gus).tire(2)
+  body.temper(:gus).is_cheered = true
+  body.temper(:gus).promise = Promise { chore: :feed, to: :clive }
+  body.temper(:clive).tire(2)
+  job = Job { chore: :feed, call: Call { arm: :gus, tone: :ordered }, tempted: :gus }
+
+  expect printed_bids(bidding.auction(body, Hands.new(), job)) == """
+      Clive     is willing at 1: zeal 4, dislikes it -2, tired -1
+      Eustace   is willing at 6: zeal 3, loves it +3
+      Gus       is the most willing at 18: zeal 2, loves it +3, tired -1, grudges
+                -6, thanked +2, promised +5, offered a trade +3, named by you +10
+    Admiral, Beryl, Dot, Fenella and Hilda can't reach the cat's basket.
+    """
+}
