@@ -20,7 +20,21 @@ pub type Narrator { rng: Rng, prompter: Prompter = Prompter.new() }
 
 pub fn Narrator.new(seed: Int) -> Narrator { Narrator { rng: random.new(~seed) } }
 
+// The auction that an event reports, if nobody took the job.
+spec fn refusal_in(event: Event) -> Auction? {
+  match event {
+    :haggled(Settlement { auction, .. }) | :relief_sought(_, _, auction)
+      if auction.winner is none => auction
+    else => none
+  }
+}
+
 pub fn Narrator.tell(edit self, edit page: Page, events: [Event], body: Body) {
+  // Whenever nobody takes a job or a lever, the bids are reported.
+  claim every event in events {
+    if refusal_in(event) is some(refused) { reports.bids(auction: refused) called }
+  }
+
   for event in events { @narrate(edit page, event, body) }
 }
 
@@ -36,6 +50,8 @@ pub fn Narrator.puzzle_over(edit self, edit page: Page, confusion: Confusion) {
 }
 
 fn Narrator.narrate(edit self, edit page: Page, event: Event, body: Body) {
+  claim if refusal_in(event) is some(refused) { reports.bids(auction: refused) called }
+
   match event {
     :hitch(hitch) => page.prose(hitch.reason)
     :haggled(settlement) => @haggle(edit page, settlement.auction.job.chore.wish, settlement, body)
@@ -112,6 +128,8 @@ fn Narrator.say(edit self, edit page: Page, prompt: Prompt, blanks: [(Str, Str)]
 
 // Only a few arms speak up about a job that's taken. All that can reach it do if it's not.
 fn Narrator.haggle(edit self, edit page: Page, task: Str, settlement: Settlement, body: Body) {
+  claim if settlement.auction.winner is none { reports.bids(auction: settlement.auction) called }
+
   auction = settlement.auction
   chore = auction.job.chore
   page.gap()
