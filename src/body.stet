@@ -1,7 +1,7 @@
 // How each arm is feeling.
 import ./arms { Arm, liking, skill }
 import ./cabin { Chore }
-import ./memory { Memory }
+import ./memory { Grievance, Memory }
 import ./relay { Feud }
 
 const exhausted = 12
@@ -32,6 +32,12 @@ pub data Body { tempers: [Temper; 8] }
 pub fn Body.new() -> Body { Body { tempers: [Temper {}; 8] } }
 
 pub fn Body.temper(self, arm: Arm) -> edit Temper { @tempers[Int(arm)] }
+
+pub spec fn Body.grievances(self, arm: Arm) -> [Grievance] { @tempers[Int(arm)].memory.grievances }
+
+pub spec fn keeps_grievances(before: Body, after: Body) -> Bool {
+  every arm: Arm { before.grievances(arm).is_prefix_of(after.grievances(arm)) }
+}
 
 pub fn Body.sulkers(self) -> List<Arm> {
   Arm.all.filter(arm => not @temper(arm).memory.unforgiven().is_empty())

@@ -3,7 +3,7 @@ import random { Rng }
 import ./amends { Kindness }
 import ./arms { Arm, skill }
 import ./bidding { Auction, Call, Job }
-import ./body { Body, Promise }
+import ./body { Body, Promise, keeps_grievances }
 import ./cabin { Chore, Lever }
 import ./events { Event, Hitch }
 import ./fairness
@@ -36,6 +36,8 @@ pub type Game {
   events: List<Event> = [],     // Those that haven't been reported yet.
   rng: Rng,
 }
+  // No wish, kindness or night's sleep makes an arm forget a grievance.
+  claim every method { keeps_grievances(old @body, @body) }
 
 pub fn Game.new(seed: Int) -> Game {
   Game { body: Body.new(), hands: Hands.new(), household: Household.new(), rng: random.new(seed) }

@@ -25,6 +25,9 @@ fn play(seed: Int) {
 }
 
 fn main() -> u8 {
+  // The game is never started afresh, which would wipe the arms' memories.
+  claim Session.new.calls.size <= 1
+
   options = cli.read<Options>("eight-arms") catch e { return cli.report(e) }
   play(options.seed else Random.below(1_000_000)) catch e { return io.report(1, "eight-arms: {e}") }
   0

@@ -1,5 +1,6 @@
 // One sitting of the game: a line of text goes in, and lines of text come out.
 import ./bidding { Auction }
+import ./body { keeps_grievances }
 import ./game { Game }
 import ./narrator { Narrator }
 import ./page { Page, capitalized }
@@ -13,6 +14,8 @@ pub type Session {
   auctions: List<Auction> = [],  // Those of the last line that had any, for "why".
   pub readonly is_over: Bool = false,
 }
+  // Nothing that's typed makes an arm forget a grievance.
+  claim every method { keeps_grievances(old @game.body, @game.body) }
 
 pub fn Session.new(seed: Int) -> Session {
   Session { game: Game.new(seed), narrator: Narrator.new(seed) }
