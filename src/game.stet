@@ -38,6 +38,7 @@ pub type Game {
 }
   // No wish, kindness or night's sleep makes an arm forget a grievance.
   claim every method { keeps_grievances(old @body, @body) }
+  claim every method except [end_turn] { @shift.now == old @shift.now }
 
 pub fn Game.new(seed: Int) -> Game {
   Game { body: Body.new(), hands: Hands.new(), household: Household.new(), rng: random.new(seed) }
@@ -124,6 +125,13 @@ pub fn Game.end_turn(edit self) -> List<Event> {
 }
 
 fn Game.strain_on_levers(edit self) {
+  // An arm remembers its sixth turn on a lever, which makes half an hour.
+  claim every arm: Arm {
+    if @hands.lever_of(arm) is some(lever) and (old @body).tempers[Int(arm)].turns_on_lever == 5 {
+      @remembers([(arm, :left_holding(lever))])
+    }
+  }
+
   for arm in Arm.all {
     edit temper = @body.temper(arm)
     lever = @hands.lever_of(arm) else {
@@ -181,8 +189,27 @@ fn Game.attempt(edit self, job: Job) {
   @assign(job)
 }
 
+// The auction for the lever of a job's winner, if it has one to hand over.
+spec fn relief_for(body: Body, hands: Hands, auction: Auction) -> Auction? {
+  lever = try hands.lever_of(try auction.winner)
+  bidding.relief(body, hands, Job { chore: lever.chore() })
+}
+
+spec fn Game.remembers(self, wrongs: [(Arm, Wrong)]) -> Bool {
+  every (victim, wrong) in wrongs {
+    @body.grievances(victim).has(Grievance { wrong, when: @shift.now })
+  }
+}
+
 fn Game.assign(edit self, job: Job) {
+  spec settled = trading.negotiate(old @body, old @hands, job)
+  spec handover = relief_for(old @body, old @hands, settled.auction)
+
   claim keeps_levers(old @hands, @hands)
+
+  // Whatever is unfair about the job, or about the handover that it takes, is remembered.
+  claim @remembers(fairness.wrongs(old @body, settled.auction))
+  claim if handover is some(relief) { @remembers(fairness.wrongs(old @body, relief)) }
 
   settlement = trading.negotiate(@body, @hands, job)
   @events.push(:haggled(settlement))
@@ -195,21 +222,26 @@ fn Game.assign(edit self, job: Job) {
     @hand_over(lever, arm, bidding.relief(@body, @hands, Job { chore: lever.chore() }))
   }
 
-  @equip(arm, job.chore)
-  @work(arm, job.chore)
+  @carry_out(arm, job.chore)
   if settlement.trade is some(trade) {
     @body.temper(trade.debtor).promise = Promise { chore: trade.in_return, to: trade.taker }
   }
 
-  if @fumbles(arm, job.chore) {
-    @events.push(:botched(arm, job.chore))
-    if job.chore is :brew | :serve { @household.wet_floor() }
-  } else {
-    @events.push(:done(arm, job.chore))
-    @finish(arm, job.chore)
-  }
+  @aggrieve_all(wrongs)
+}
 
-  for (victim, wrong) in wrongs { @aggrieve(victim, wrong) }
+fn Game.carry_out(edit self, arm: Arm, chore: Chore) {
+  claim keeps_levers(old @hands, @hands)
+
+  @equip(arm, chore)
+  @work(arm, chore)
+  if @fumbles(arm, chore) {
+    @events.push(:botched(arm, chore))
+    if chore is :brew | :serve { @household.wet_floor() }
+  } else {
+    @events.push(:done(arm, chore))
+    @finish(arm, chore)
+  }
 }
 
 // A promise is over once its chore is taken on, by the arm that made it or the one that it was
@@ -222,6 +254,13 @@ fn Game.work(edit self, arm: Arm, chore: Chore) {
     if arm == debtor { @events.push(:repaid(debtor, promise.to)) }
     @body.temper(debtor).promise = none
   }
+}
+
+fn Game.aggrieve_all(edit self, wrongs: [(Arm, Wrong)]) {
+  claim @remembers(wrongs)
+  claim @hands == old @hands
+
+  for (victim, wrong) in wrongs { @aggrieve(victim, wrong) }
 }
 
 fn Game.aggrieve(edit self, arm: Arm, wrong: Wrong) {
@@ -255,6 +294,7 @@ fn Game.relieve(edit self, holder: Holder, call: Call?) {
 
 fn Game.hand_over(edit self, lever: Lever, from: Arm, relief: Auction) {
   claim keeps_levers(old @hands, @hands)
+  claim @remembers(fairness.wrongs(old @body, relief))
 
   to = relief.winner else panic("a lever is only handed over when an arm will take it")
   wrongs = fairness.wrongs(@body, relief)
@@ -263,7 +303,7 @@ fn Game.hand_over(edit self, lever: Lever, from: Arm, relief: Auction) {
   @body.temper(from).turns_on_lever = 0
   @work(to, lever.chore())
   @events.push(:handed_over(lever, from, to))
-  for (victim, wrong) in wrongs { @aggrieve(victim, wrong) }
+  @aggrieve_all(wrongs)
 }
 
 // Leaves the arm holding the chore's tool, or nothing if it has none.
