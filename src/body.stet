@@ -39,6 +39,13 @@ pub spec fn keeps_grievances(before: Body, after: Body) -> Bool {
   every arm: Arm { before.grievances(arm).is_prefix_of(after.grievances(arm)) }
 }
 
+// Each of these arms has done one more job, and no other arm has.
+pub spec fn gives_jobs(before: Body, after: Body, workers: [Arm?]) -> Bool {
+  every arm: Arm {
+    after.tempers[Int(arm)].jobs == before.tempers[Int(arm)].jobs + workers.count_of(arm)
+  }
+}
+
 pub fn Body.sulkers(self) -> List<Arm> {
   Arm.all.filter(arm => not @temper(arm).memory.unforgiven().is_empty())
 }

@@ -3,7 +3,7 @@ import random { Rng }
 import ./amends { Kindness }
 import ./arms { Arm, skill }
 import ./bidding { Auction, Call, Job }
-import ./body { Body, Promise, keeps_grievances }
+import ./body { Body, Promise, gives_jobs, keeps_grievances }
 import ./cabin { Chore, Lever }
 import ./events { Event, Hitch }
 import ./fairness
@@ -38,6 +38,8 @@ pub type Game {
 }
   // No wish, kindness or night's sleep makes an arm forget a grievance.
   claim every method { keeps_grievances(old @body, @body) }
+  // Events are only added to, until they're reported.
+  claim every method except [grant, end_turn, take_events] { (old @events).is_prefix_of(@events) }
   claim every method except [end_turn] { @shift.now == old @shift.now }
 
 pub fn Game.new(seed: Int) -> Game {
@@ -201,11 +203,23 @@ spec fn Game.remembers(self, wrongs: [(Arm, Wrong)]) -> Bool {
   }
 }
 
+spec fn Game.has_tried(self, arm: Arm, chore: Chore) -> Bool {
+  @events.has(:done(arm, chore)) or @events.has(:botched(arm, chore))
+}
+
 fn Game.assign(edit self, job: Job) {
   spec settled = trading.negotiate(old @body, old @hands, job)
   spec handover = relief_for(old @body, old @hands, settled.auction)
 
   claim keeps_levers(old @hands, @hands)
+
+  // The auction is held on the arms as they are, and it's the one that's reported.
+  claim @events.get(old @events.size) == :haggled(settled)
+
+  // Its winner does the job, and the winner of the relief takes any lever. No other arm works.
+  claim gives_jobs(old @body, @body, [settled.auction.winner, handover?.winner])
+  claim if settled.auction.winner is some(arm) { @has_tried(arm, job.chore) }
+  claim before Game.finish(_, arm, chore) { arm == settled.auction.winner and chore == job.chore }
 
   // Whatever is unfair about the job, or about the handover that it takes, is remembered.
   claim @remembers(fairness.wrongs(old @body, settled.auction))
@@ -232,6 +246,7 @@ fn Game.assign(edit self, job: Job) {
 
 fn Game.carry_out(edit self, arm: Arm, chore: Chore) {
   claim keeps_levers(old @hands, @hands)
+  claim gives_jobs(old @body, @body, [arm]) and @has_tried(arm, chore)
 
   @equip(arm, chore)
   @work(arm, chore)
@@ -247,6 +262,8 @@ fn Game.carry_out(edit self, arm: Arm, chore: Chore) {
 // A promise is over once its chore is taken on, by the arm that made it or the one that it was
 // made to.
 fn Game.work(edit self, arm: Arm, chore: Chore) {
+  claim gives_jobs(old @body, @body, [arm])
+
   @body.work(arm, chore)
   for debtor in Arm.all {
     promise = @body.temper(debtor).promise else continue
@@ -258,7 +275,7 @@ fn Game.work(edit self, arm: Arm, chore: Chore) {
 
 fn Game.aggrieve_all(edit self, wrongs: [(Arm, Wrong)]) {
   claim @remembers(wrongs)
-  claim @hands == old @hands
+  claim @hands == old @hands and gives_jobs(old @body, @body, [])
 
   for (victim, wrong) in wrongs { @aggrieve(victim, wrong) }
 }
@@ -293,7 +310,15 @@ fn Game.relieve(edit self, holder: Holder, call: Call?) {
 }
 
 fn Game.hand_over(edit self, lever: Lever, from: Arm, relief: Auction) {
+  proved require @hands.lever_of(from) == lever
+  proved require relief == bidding.relief(@body, @hands, relief.job)
+    and relief.job.chore == lever.chore()
+  proved require relief.winner is not none
+
   claim keeps_levers(old @hands, @hands)
+  claim @hands.grip(from) == :empty
+  claim relief.winner is some(taker) and @hands.lever_of(taker) == lever
+  claim gives_jobs(old @body, @body, [relief.winner])
   claim @remembers(fairness.wrongs(old @body, relief))
 
   to = relief.winner else panic("a lever is only handed over when an arm will take it")

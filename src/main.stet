@@ -3,6 +3,12 @@ import cli
 import clock
 import io
 import ./session { Session }
+import ./body
+import ./game
+
+// Every job goes through one of these two, whose claims say who gets it.
+claim never uses body.Body.work except [game.Game.assign, game.Game.hand_over]
+claim never uses game.Game.finish except [game.Game.assign]
 
 // Be the head of an octopus signalman. Type wishes, and your arms will argue over them.
 data Options {
