@@ -52,9 +52,17 @@ pub fn Game.needs(self) -> List<Chore> {
   needs + @household.needs()
 }
 
+spec fn has_every_haggle(events: [Event]) -> Bool {
+  every trading.negotiate returned settled { events.has(:haggled(settled)) }
+}
+
 pub fn Game.grant(edit self, wish: Wish) -> List<Event> {
   // No wish makes the arms let go of a lever.
   claim keeps_levers(old @hands, @hands)
+
+  // Every job that's put to the arms is reported, and so is every call for a relief.
+  claim has_every_haggle(result)
+  claim every Game.relieve(relieved) returned _ { relieved.events.is_prefix_of(result) }
 
   match wish {
     :job(job) => @attempt(job)
@@ -76,12 +84,16 @@ pub fn Game.grant(edit self, wish: Wish) -> List<Event> {
 }
 
 fn Game.take_events(edit self) -> List<Event> {
+  claim result == old @events
+
   for event in @events { @shift.record(event) }
   replace(edit @events, [])
 }
 
 // This is left until a wish is over, so that one arm may both fill the kettle and make the tea.
 fn Game.mark_busy(edit self) {
+  claim @events == old @events
+
   for event in @events {
     if event is :done(arm, _) | :botched(arm, _) | :handed_over(_, _, arm) {
       @body.temper(arm).is_busy = true
@@ -165,10 +177,13 @@ fn Game.hitch(self, chore: Chore) -> Hitch? {
 // is named for the first.
 fn Game.set_road(edit self, call: Call?) {
   claim keeps_levers(old @hands, @hands)
+  claim has_every_haggle(@events)
 
   levers = @railway.needs(@hands).filter_map(chore => chore.lever())
   if levers.is_empty() { @attempt(Job { chore: :signal }) }  // This reports the hitch.
   for at, lever in levers {
+    invariant has_every_haggle(@events)
+
     @attempt(Job { chore: lever.chore(), call: if at == 0 { call } else { none } })
     if not @hands.is_pulled(lever) { return }
     @mark_busy()
@@ -177,6 +192,7 @@ fn Game.set_road(edit self, call: Call?) {
 
 fn Game.attempt(edit self, job: Job) {
   claim keeps_levers(old @hands, @hands)
+  claim has_every_haggle(@events)
 
   if @hitch(job.chore) is some(hitch) {
     @events.push(:hitch(hitch))
@@ -215,6 +231,7 @@ fn Game.assign(edit self, job: Job) {
 
   // The auction is held on the arms as they are, and it's the one that's reported.
   claim @events.get(old @events.size) == :haggled(settled)
+  claim has_every_haggle(@events)
 
   // Its winner does the job, and the winner of the relief takes any lever. No other arm works.
   claim gives_jobs(old @body, @body, [settled.auction.winner, handover?.winner])
@@ -288,6 +305,13 @@ fn Game.aggrieve(edit self, arm: Arm, wrong: Wrong) {
 
 fn Game.relieve(edit self, holder: Holder, call: Call?) {
   claim keeps_levers(old @hands, @hands)
+
+  // The auction is reported, and its winner ends up with the lever.
+  claim every bidding.relief returned relief {
+    @events.get(old @events.size) is some(:relief_sought(_, lever, reported))
+      and reported == relief
+      and (relief.winner is none or @hands.holder(:lever(lever)) == relief.winner)
+  }
 
   found: Arm? = match holder {
     :named(arm) => arm
