@@ -38,6 +38,10 @@ pub type Game {
 }
   // No wish, kindness or night's sleep makes an arm forget a grievance.
   claim every method { keeps_grievances(old @body, @body) }
+  // No wish makes the arms let go of a lever, or lets a train by.
+  claim every method except [end_turn] {
+    keeps_levers(old @hands, @hands) and @railway.passed == old @railway.passed
+  }
   // Events are only added to, until they're reported.
   claim every method except [grant, end_turn, take_events] { (old @events).is_prefix_of(@events) }
   claim every method except [end_turn] { @shift.now == old @shift.now }
@@ -57,9 +61,6 @@ spec fn has_every_haggle(events: [Event]) -> Bool {
 }
 
 pub fn Game.grant(edit self, wish: Wish) -> List<Event> {
-  // No wish makes the arms let go of a lever.
-  claim keeps_levers(old @hands, @hands)
-
   // Every job that's put to the arms is reported, and so is every call for a relief.
   claim has_every_haggle(result)
   claim every Game.relieve(relieved) returned _ { relieved.events.is_prefix_of(result) }
@@ -103,11 +104,16 @@ fn Game.mark_busy(edit self) {
 
 // Ends a line of wishes. Time passes only if one of them came to something.
 pub fn Game.end_turn(edit self) -> List<Event> {
-  // Nor does the passing of time, until a train has gone by.
+  // Time doesn't make the arms let go of a lever, until a train has gone by.
   claim every lever: Lever {
     if (old @hands).is_pulled(lever) {
       @hands.is_pulled(lever) or @railway.passed > old @railway.passed
     }
+  }
+
+  // No train goes by unless its levers are held, and it has its token.
+  claim if @railway.passed != old @railway.passed {
+    old @railway.train is some(gone) and gone.has_clear_road(old @hands)
   }
 
   if not @is_turn_used { return [] }
@@ -176,7 +182,6 @@ fn Game.hitch(self, chore: Chore) -> Hitch? {
 // Pulls each lever that the train wants, and stops at one that isn't pulled. An arm that's named
 // is named for the first.
 fn Game.set_road(edit self, call: Call?) {
-  claim keeps_levers(old @hands, @hands)
   claim has_every_haggle(@events)
 
   levers = @railway.needs(@hands).filter_map(chore => chore.lever())
@@ -191,7 +196,6 @@ fn Game.set_road(edit self, call: Call?) {
 }
 
 fn Game.attempt(edit self, job: Job) {
-  claim keeps_levers(old @hands, @hands)
   claim has_every_haggle(@events)
 
   if @hitch(job.chore) is some(hitch) {
@@ -227,8 +231,6 @@ fn Game.assign(edit self, job: Job) {
   spec settled = trading.negotiate(old @body, old @hands, job)
   spec handover = relief_for(old @body, old @hands, settled.auction)
 
-  claim keeps_levers(old @hands, @hands)
-
   // The auction is held on the arms as they are, and it's the one that's reported.
   claim @events.get(old @events.size) == :haggled(settled)
   claim has_every_haggle(@events)
@@ -262,7 +264,6 @@ fn Game.assign(edit self, job: Job) {
 }
 
 fn Game.carry_out(edit self, arm: Arm, chore: Chore) {
-  claim keeps_levers(old @hands, @hands)
   claim gives_jobs(old @body, @body, [arm]) and @has_tried(arm, chore)
 
   @equip(arm, chore)
@@ -304,8 +305,6 @@ fn Game.aggrieve(edit self, arm: Arm, wrong: Wrong) {
 }
 
 fn Game.relieve(edit self, holder: Holder, call: Call?) {
-  claim keeps_levers(old @hands, @hands)
-
   // The auction is reported, and its winner ends up with the lever.
   claim every bidding.relief returned relief {
     @events.get(old @events.size) is some(:relief_sought(_, lever, reported))
@@ -339,7 +338,6 @@ fn Game.hand_over(edit self, lever: Lever, from: Arm, relief: Auction) {
     and relief.job.chore == lever.chore()
   proved require relief.winner is not none
 
-  claim keeps_levers(old @hands, @hands)
   claim @hands.grip(from) == :empty
   claim relief.winner is some(taker) and @hands.lever_of(taker) == lever
   claim gives_jobs(old @body, @body, [relief.winner])
@@ -357,8 +355,6 @@ fn Game.hand_over(edit self, lever: Lever, from: Arm, relief: Auction) {
 
 // Leaves the arm holding the chore's tool, or nothing if it has none.
 fn Game.equip(edit self, arm: Arm, chore: Chore) {
-  claim keeps_levers(old @hands, @hands)
-
   if chore.tool is some(tool) {
     if @hands.grip(arm) != :thing(tool) {
       @events.push(:fetched(relay.fetch(edit @hands, tool, arm, @body.feuds())))

@@ -25,6 +25,13 @@ pub data Train { service: Service, stage: Stage, offered_at: Int, lacks_token: B
 // The train keeps time if its levers are all held by this turn.
 pub fn Train.in_sight_at(self) -> Int { @offered_at + warning }
 
+pub spec fn Train.has_clear_road(self, hands: Hands) -> Bool {
+  not @lacks_token
+    and hands.is_pulled(:gates)
+    and hands.is_pulled(:signal)
+    and (not @service.uses_points or hands.is_pulled(:points))
+}
+
 // The levers that are still to pull, in the order that the frame allows.
 fn Train.levers_wanted(self, hands: Hands) -> List<Lever> {
   Lever.all.filter(lever => @service.uses(lever) and not hands.is_pulled(lever))
@@ -38,6 +45,15 @@ pub type Railway {
   pub readonly passed: Size = 0,
   logged: Size = 0,
 }
+  // A train that needs a token comes without one, and gets it only by the chore.
+  claim every method except [finish] {
+    if @train is some(train) {
+      match old @train {
+        some(was) => train.service == was.service and train.lacks_token == was.lacks_token
+        none => train.lacks_token == train.service.needs_token
+      }
+    }
+  }
 
 pub fn Railway.new() -> Railway { Railway {} }
 
@@ -77,6 +93,9 @@ fn Railway.lever_hitch(self, hands: Hands, lever: Lever) -> Hitch? {
 }
 
 pub fn Railway.finish(edit self, chore: Chore) {
+  claim @train?.service == (old @train)?.service
+  claim if chore != :token { @train?.lacks_token == (old @train)?.lacks_token }
+
   if chore == :log { @logged = @passed }
   if edit @train is some(train) {
     if chore == :bell { train.stage = :accepted }
@@ -94,6 +113,8 @@ pub fn Railway.offer_train(edit self, now: Int, edit rng: Rng, edit events: List
   events.push(:train_offered(service))
 }
 
+spec fn passings_in(events: [Event]) -> Int { events.count(event => event is :train_passed(_, _)) }
+
 pub fn Railway.move_train(
   edit self,
   now: Int,
@@ -109,12 +130,14 @@ pub fn Railway.move_train(
   }
 
   // No train goes by unless its levers are held, and it has its token.
-  claim if @passed != old @passed {
-    old @train is some(gone)
-      and not gone.lacks_token
-      and (old hands).is_pulled(:gates)
-      and (old hands).is_pulled(:signal)
-      and (not gone.service.uses_points or (old hands).is_pulled(:points))
+  claim if @passed != old @passed { old @train is some(gone) and gone.has_clear_road(old hands) }
+
+  // The head hears of a train going by just when one has.
+  claim passings_in(events) == passings_in(old events) + @passed - old @passed
+
+  // A train that has been accepted leaves the line in no other way.
+  claim if old @train is some(was) and was.stage != :offered and @passed == old @passed {
+    @train is not none
   }
 
   edit train = @train else return

@@ -18,6 +18,7 @@ type Onlooker {
   grievances: List<(Arm, Grievance)> = [],
   auctions: List<Auction> = [],
   chosen: Arm? = none,
+  has_given_token: Bool = false,
   trains_passed: Int = 0,
   model: Model = Model.new(),
 }
@@ -74,11 +75,13 @@ fn Onlooker.see(edit self, event: Event) {
     :done(arm, chore) | :botched(arm, chore) => {
       expect arm == @chosen and @holding.get(arm) == chore.tool.map(tool => Grip.thing(tool))
       if event is :done(_, _) and chore.lever() is some(lever) { @grasp(arm, :lever(lever)) }
+      if event == :done(arm, :token) { @has_given_token = true }
     }
     :train_passed(service, turns_late) => {
       held = @holding.values()
       expect held.has(:lever(:gates)) and held.has(:lever(:signal)) and turns_late >= 0
       expect held.has(:lever(:points)) == service.uses_points
+      expect replace(edit @has_given_token, false) == service.needs_token
       @holding.retain((_, grip) => grip is not :lever(_))
       @trains_passed += 1
     }
