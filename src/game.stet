@@ -1,13 +1,13 @@
 // The cabin as a whole: granting wishes, and letting time pass.
 import random { Rng }
 import ./amends { Kindness }
-import ./arms { Arm, skill }
+import ./arms { Arm, reaches, skill }
 import ./bidding { Auction, Call, Job }
 import ./body { Body, Promise, gives_jobs, keeps_grievances }
 import ./cabin { Chore, Lever }
 import ./events { Event, Hitch }
 import ./fairness
-import ./hands { Hands, keeps_levers }
+import ./hands { Hands, has_same_levers, keeps_levers }
 import ./household { Household }
 import ./memory { Grievance, Wrong }
 import ./railway { Railway }
@@ -223,6 +223,12 @@ spec fn Game.remembers(self, wrongs: [(Arm, Wrong)]) -> Bool {
   }
 }
 
+// It isn't the pulling of a lever that's held already.
+spec fn is_left_to_do(chore: Chore, hands: Hands) -> Bool {
+  lever = chore.lever() else return true
+  not hands.is_pulled(lever)
+}
+
 spec fn Game.has_tried(self, arm: Arm, chore: Chore) -> Bool {
   @events.has(:done(arm, chore)) or @events.has(:botched(arm, chore))
 }
@@ -230,6 +236,7 @@ spec fn Game.has_tried(self, arm: Arm, chore: Chore) -> Bool {
 fn Game.assign(edit self, job: Job) {
   spec settled = trading.negotiate(old @body, old @hands, job)
   spec handover = relief_for(old @body, old @hands, settled.auction)
+  proved require is_left_to_do(job.chore, @hands)
 
   // The auction is held on the arms as they are, and it's the one that's reported.
   claim @events.get(old @events.size) == :haggled(settled)
@@ -264,6 +271,8 @@ fn Game.assign(edit self, job: Job) {
 }
 
 fn Game.carry_out(edit self, arm: Arm, chore: Chore) {
+  proved require reaches(arm, chore.place) and is_left_to_do(chore, @hands)
+  proved require @hands.lever_of(arm) is none
   claim gives_jobs(old @body, @body, [arm]) and @has_tried(arm, chore)
 
   @equip(arm, chore)
@@ -280,7 +289,7 @@ fn Game.carry_out(edit self, arm: Arm, chore: Chore) {
 // A promise is over once its chore is taken on, by the arm that made it or the one that it was
 // made to.
 fn Game.work(edit self, arm: Arm, chore: Chore) {
-  claim gives_jobs(old @body, @body, [arm])
+  claim @hands == old @hands and gives_jobs(old @body, @body, [arm])
 
   @body.work(arm, chore)
   for debtor in Arm.all {
@@ -338,7 +347,7 @@ fn Game.hand_over(edit self, lever: Lever, from: Arm, relief: Auction) {
     and relief.job.chore == lever.chore()
   proved require relief.winner is not none
 
-  claim @hands.grip(from) == :empty
+  claim @hands.grip(from) == :empty and keeps_levers(@hands, old @hands)
   claim relief.winner is some(taker) and @hands.lever_of(taker) == lever
   claim gives_jobs(old @body, @body, [relief.winner])
   claim @remembers(fairness.wrongs(old @body, relief))
@@ -355,6 +364,13 @@ fn Game.hand_over(edit self, lever: Lever, from: Arm, relief: Auction) {
 
 // Leaves the arm holding the chore's tool, or nothing if it has none.
 fn Game.equip(edit self, arm: Arm, chore: Chore) {
+  proved require @hands.lever_of(arm) is none
+  claim has_same_levers(old @hands, @hands) and keeps_levers(@hands, old @hands)
+  claim match chore.tool {
+    some(tool) => @hands.grip(arm) == :thing(tool)
+    none => @hands.grip(arm) == :empty
+  }
+
   if chore.tool is some(tool) {
     if @hands.grip(arm) != :thing(tool) {
       @events.push(:fetched(relay.fetch(edit @hands, tool, arm, @body.feuds())))
@@ -370,7 +386,9 @@ fn Game.fumbles(edit self, arm: Arm, chore: Chore) -> Bool {
 }
 
 fn Game.finish(edit self, arm: Arm, chore: Chore) {
-  // allow(slow-guard): the check only looks through eight arms.
+  proved require reaches(arm, chore.place) and is_left_to_do(chore, @hands)
+  proved require chore.lever() is none or @hands.grip(arm) == :empty
+
   if chore.lever() is some(lever) { @hands.pull(arm, lever) }
   if chore == :brew and @household.is_thirsty() {
     for edit temper in @body.tempers { temper.rest(tea_refreshes) }

@@ -24,6 +24,11 @@ pub spec fn keeps_levers(before: Hands, after: Hands) -> Bool {
   }
 }
 
+// Each arm has the lever that it had, if any.
+pub spec fn has_same_levers(before: Hands, after: Hands) -> Bool {
+  every arm: Arm { after.lever_of(arm) == before.lever_of(arm) }
+}
+
 pub fn Hands.new() -> Hands {
   var rests = [Place.frame; 9]
   for at, thing in Thing.all { rests[at] = thing.home }
@@ -51,8 +56,8 @@ pub fn Hands.put_down(edit self, arm: Arm) -> Thing? {
 }
 
 pub fn Hands.pick_up(edit self, arm: Arm, thing: Thing) {
-  require @grip(arm) == :empty, @holder(:thing(thing)) is none
-  require reaches(arm, @resting_place(thing))
+  proved require @grip(arm) == :empty, @holder(:thing(thing)) is none
+  proved require reaches(arm, @resting_place(thing))
   claim @grip(arm) == :thing(thing)
 
   @grips[Int(arm)] = :thing(thing)
@@ -60,16 +65,17 @@ pub fn Hands.pick_up(edit self, arm: Arm, thing: Thing) {
 
 // Passes a thing, or hands a lever over.
 pub fn Hands.pass(edit self, from: Arm, to: Arm) {
-  require @grip(from) != :empty, @grip(to) == :empty, can_meet(from, to)
-  require @lever_of(from) is none or reaches(to, :frame)
+  proved require @grip(from) != :empty, @grip(to) == :empty, can_meet(from, to)
+  proved require @lever_of(from) is none or reaches(to, :frame)
   claim @grip(to) == (old self).grip(from) and @grip(from) == :empty
+  claim keeps_levers(self, old self)  // It pulls no lever.
 
   @grips[Int(to)] = @grips[Int(from)]
   @grips[Int(from)] = :empty
 }
 
 pub fn Hands.pull(edit self, arm: Arm, lever: Lever) {
-  require @grip(arm) == :empty, not @is_pulled(lever), reaches(arm, :frame)
+  proved require @grip(arm) == :empty, not @is_pulled(lever), reaches(arm, :frame)
   claim @grip(arm) == :lever(lever)
 
   @grips[Int(arm)] = :lever(lever)

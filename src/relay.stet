@@ -1,7 +1,7 @@
 // Getting a thing to the arm that needs it, from arm to arm if need be.
 import ./arms { Arm, can_meet, reaches }
 import ./cabin { Place, Thing }
-import ./hands { Hands, keeps_levers }
+import ./hands { Hands, has_same_levers, keeps_levers }
 
 // `sulker` has a grievance against `target`, and would rather not deal with it.
 pub data Feud { sulker: Arm, target: Arm }
@@ -17,8 +17,9 @@ pub data Relay {
 
 // Takes the shortest route that avoids every feud, or if there's none, the shortest of all.
 pub fn fetch(edit hands: Hands, thing: Thing, to: Arm, feuds: [Feud]) -> Relay {
-  require hands.lever_of(to) is none
-  claim keeps_levers(old hands, hands)
+  proved require hands.lever_of(to) is none
+  claim keeps_levers(old hands, hands) and has_same_levers(old hands, hands)
+  claim hands.grip(to) == :thing(thing)
 
   direct = shortest_route(hands, thing, to, [])
     else panic("the arms that can't hold a lever link every place where a thing may lie")
@@ -31,10 +32,11 @@ pub fn fetch(edit hands: Hands, thing: Thing, to: Arm, feuds: [Feud]) -> Relay {
   lifted_from: Place? = if is_held { none } else { hands.resting_place(thing) }
   var set_aside = List<(Arm, Thing)>()
   for at, arm in route {
+    invariant has_same_levers(old hands, hands)
+    invariant if at == 0 { hands == old hands } else { hands.grip(route[at - 1]) == :thing(thing) }
+
     if at == 0 and is_held { continue }
     if hands.put_down(arm) is some(other) { set_aside.push((arm, other)) }
-
-    // allow(slow-guard): the checks only look through eight arms.
     if at == 0 { hands.pick_up(arm, thing) } else { hands.pass(route[at - 1], arm) }
   }
 
@@ -60,15 +62,39 @@ fn can_start(hands: Hands, thing: Thing, arm: Arm) -> Bool {
   reaches(arm, hands.resting_place(thing))
 }
 
+// Each arm can meet the next, none has a lever, and the last is `to`.
+spec fn is_chain(route: [Arm], hands: Hands, to: Arm) -> Bool {
+  route.last() == to
+    and (every arm in route { hands.lever_of(arm) is none })
+    and every at in 1..route.size {
+      route[at - 1] != route[at] and can_meet(route[at - 1], route[at])
+    }
+}
+
 // Searches breadth first, back from `to`. Arms that hold levers take no part.
 fn shortest_route(hands: Hands, thing: Thing, to: Arm, feuds: [Feud]) -> List<Arm>? {
+  proved require hands.lever_of(to) is none
+  claim if result is some(route) {
+    is_chain(route, hands, to) and can_start(hands, thing, route[0])
+  }
+
   var routes = Deque<List<Arm>>(), seen = Set.of([to])
   routes.push_back([to])
   while routes.pop_front() is some(route) {
+    invariant every waiting in routes.items() {
+      is_chain(waiting, hands, to) and seen.has(waiting[0])
+    }
+
     nearest = route[0]
     if can_start(hands, thing, nearest) { return route }
 
     for arm in Arm.all {
+      invariant every waiting in routes.items() {
+        is_chain(waiting, hands, to) and seen.has(waiting[0])
+      }
+
+      invariant seen.has(nearest)
+
       if seen.has(arm) or hands.lever_of(arm) is not none or not can_meet(arm, nearest) { continue }
       if feud_between(arm, nearest, feuds) is not none { continue }
       seen.add(arm)
