@@ -18,6 +18,13 @@ pub type Reaction =
 pub fn Reaction.took_effect(self) -> Bool { self is :forgave(_) | :cheered | :ate(_) }
 
 pub fn receive(edit temper: Temper, kindness: Kindness, now: Int) -> Reaction {
+  // No grievance is beyond an apology, if an hour has passed since the last.
+  spec open = (old temper).memory.unforgiven().size
+  spec is_hour_up = (old temper).apology_at.map(then => now - then >= 12) else true
+  claim if kindness == :apology and open > 0 and is_hour_up {
+    temper.memory.unforgiven().size == open - 1
+  }
+
   match kindness {
     :apology => {
       if temper.memory.unforgiven().is_empty() { return :nothing_to_forgive }

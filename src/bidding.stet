@@ -97,7 +97,7 @@ pub spec fn is_best_of(bids: [Bid; 8], winner: Arm?) -> Bool {
 pub fn Auction.bid(self, arm: Arm) -> Bid { @bids[Int(arm)] }
 
 // Whether an arm has the reach and the time for a job.
-spec fn is_on_hand(body: Body, arm: Arm, job: Job) -> Bool {
+pub spec fn is_on_hand(body: Body, arm: Arm, job: Job) -> Bool {
   reaches(arm, job.chore.place) and not body.tempers[Int(arm)].is_busy
 }
 

@@ -1,3 +1,4 @@
+import ./railway { Service }
 import ./shifts { When }
 import ./wishes
 
@@ -277,4 +278,41 @@ test "a promise that's broken becomes a feud" {
   _ = game.play("Eustace, fill the kettle")
   expect game.body.temper(:beryl).promise is none
   expect game.body.feuds() == [relay.Feud { sulker: :eustace, target: :beryl }]
+}
+
+// The train has been accepted, the jar is empty, and every arm is worn out and on strike.
+fn with_general_strike(service: Service) -> Game {
+  var game = Game.new(1)
+  while game.railway.train?.service != service { game.wait(1) }
+  expect game.play("answer the bell").has(:done(:clive, :bell))
+
+  game.shrimps = 0
+  for arm in Arm.all {
+    game.body.temper(arm).tire(12)
+    for _ in 0..20 {
+      game.aggrieve(arm, :overworked(:mop, Arm.all[(Int(arm) + 1) % 8]))
+    }
+  }
+
+  game
+}
+
+test "apologies and orders get any train through the worst of strikes" {
+  var game = with_general_strike(each(Service.all))
+  _ = game.play(Arm.all.map(arm => "{arm.name} must close the gates").join(", "))
+  expect not game.hands.is_pulled(:gates)
+
+  apologies = Arm.all.map(arm => "sorry {arm.name}").join(", ")
+  for _ in 0..400 {
+    if game.railway.passed > 0 { break }
+    var line = "{apologies}, wait"
+    if game.body.sulkers().is_empty() and game.railway.needs(game.hands).first() is some(chore) {
+      free = Arm.all.filter(arm => reaches(arm, chore.place) and game.hands.lever_of(arm) is none)
+      line.add(", {free[0].name} must {chore.wish}")
+    }
+
+    _ = game.play(line)
+  }
+
+  expect game.railway.passed == 1
 }

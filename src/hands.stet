@@ -86,3 +86,8 @@ pub fn Hands.put_levers_back(edit self) {
     if grip is :lever(_) { grip = :empty }
   }
 }
+
+// The levers never tie up every arm that can reach a place.
+pub proof fn leaves_an_arm_for(hands: Hands, place: Place) {
+  claim any arm: Arm { reaches(arm, place) and hands.lever_of(arm) is none }
+}

@@ -1,6 +1,6 @@
 // Swapping chores. A trade doesn't overrule the auction: it makes another arm more willing.
 import ./arms { Arm, liking, reaches }
-import ./bidding { Auction, Job }
+import ./bidding { Auction, Call, Job, is_on_hand }
 import ./body { Body }
 import ./cabin { Chore }
 import ./hands { Hands }
@@ -18,6 +18,15 @@ pub fn negotiate(body: Body, hands: Hands, job: Job) -> Settlement {
     hands,
     if result.trade is some(trade) { Job { ..job, tempted: trade.taker } } else { job },
   )
+
+  // However tired the arms are, a job is taken if a free arm with no open grievance is ordered to
+  // it.
+  claim if job.call is some(Call { arm, tone: :ordered })
+      and is_on_hand(body, arm, job)
+      and hands.lever_of(arm) is none
+      and body.temper(arm).memory.unforgiven().is_empty() {
+    result.auction.winner is not none
+  }
 
   first = bidding.auction(body, hands, job)
   if first.winner is some(debtor) and wants_out(body, first, debtor) {

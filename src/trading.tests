@@ -1,4 +1,3 @@
-import ./bidding { Call }
 import ./body { Promise }
 
 test "an arm that dislikes its job trades it for one that it doesn't mind" {
