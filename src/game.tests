@@ -280,6 +280,63 @@ test "a promise that's broken becomes a feud" {
   expect game.body.feuds() == [relay.Feud { sulker: :eustace, target: :beryl }]
 }
 
+// The jobs that were put to the arms, leaving out any offer of a trade.
+fn jobs_in(events: [Event]) -> List<Job> {
+  events.filter_map(event => match event {
+    :haggled(settlement) => Job { ..settlement.auction.job, tempted: none }
+    :relief_sought(_, _, auction) => auction.job
+    else => none
+  })
+}
+
+test "a name applies to the brewing, the first lever of a road, a relief and the door" {
+  call = Call { arm: :hilda, tone: :asked }
+  expect jobs_in(Game.new(1).play("Hilda, make tea"))
+    == [Job { chore: :fill }, Job { chore: :brew, call }]
+
+  var game = with_express_accepted()
+  expect jobs_in(game.play("Hilda, set the road"))
+    == [Job { chore: :gates, call }, Job { chore: :signal }]
+  expect jobs_in(game.play("Hilda, take over the signal")) == [Job { chore: :signal, call }]
+
+  _ = game.play("log the train and make tea")
+  game.wait(1)
+  chore = game.doorstep.need() else panic("the first visitor comes at half past nine")
+  expect jobs_in(game.play("Hilda, answer the door")) == [Job { chore, call }]
+}
+
+test "a wish in several steps stops at the one that nobody takes" {
+  var game = with_express_accepted()
+  for arm in Arm.all { game.body.temper(arm).tire(12) }
+  [:haggled(gates)] = game.play("set the road") else panic("the signal isn't tried")
+  [:haggled(kettle)] = game.play("make tea") else panic("the brewing isn't tried")
+  expect gates.auction.job.chore == :gates and kettle.auction.job.chore == :fill
+}
+
+test "a relief is for the arm that has held on longest, unless the head says which" {
+  (line, holder) = each(
+    ("let go", Arm.gus),
+    ("take over the gates", Arm.gus),
+    ("take over the signal", Arm.admiral),
+  )
+  var game = with_express_accepted()
+  _ = game.play("close the gates")
+  _ = game.play("pull the signal")
+  expect game.play(line)[0] is :relief_sought(relieved, _, _) and relieved == holder
+}
+
+test "things go round a feud until it's forgiven" {
+  var game = Game.new(1)
+  game.household.finish(:serve)
+  game.aggrieve(:beryl, :let_down(:fill, :eustace))
+  is_forgiven = each(false, true)
+  if is_forgiven { _ = game.play("sorry, Beryl") }
+
+  route: List<Arm> = [if is_forgiven { :eustace } else { :gus }, :beryl]
+  expect game.play("Beryl must wash the mug")
+    .any(event => event is :fetched(passed) and passed.route == route)
+}
+
 // The train has been accepted, the jar is empty, and every arm is worn out and on strike.
 fn with_general_strike(service: Service) -> Game {
   var game = Game.new(1)

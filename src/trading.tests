@@ -15,3 +15,15 @@ test "there's no trade for a job that's liked, by an arm that's named, or on cre
   body.temper(:beryl).promise = Promise { chore: :serve, to: :hilda }
   expect negotiate(body, Hands.new(), Job { chore: :stoke }).trade is none
 }
+
+test "an arm that's tired of a job trades it, unless it loves it" {
+  var body = Body.new()
+  body.temper(:beryl).tire(4)
+  body.temper(:hilda).is_busy = true
+  expect negotiate(body, Hands.new(), Job { chore: :fill }).trade
+    == Trade { debtor: :beryl, taker: :eustace, in_return: :brew }
+
+  body.temper(:beryl).tire(6)
+  tea = negotiate(body, Hands.new(), Job { chore: :brew })
+  expect tea.auction.winner == :beryl and tea.trade is none
+}
