@@ -56,6 +56,25 @@ test "a clumsy arm sometimes botches a job, and it stays undone" {
   expect 10 <= botches <= 30
 }
 
+// How many of 2,000 tries an arm botches.
+fn botches(arm: Arm, chore: Chore, is_floor_wet: Bool) -> Int {
+  var game = Game.new(1), count = 0
+  if is_floor_wet { game.household.wet_floor() }
+  for _ in 0..2000 {
+    if game.fumbles(arm, chore) { count += 1 }
+  }
+
+  count
+}
+
+test "two jobs in five are botched by a clumsy arm, or at a wet door unless it's the mopping" {
+  expect 740 <= botches(:clive, :feed, is_floor_wet: false) <= 860
+  expect 740 <= botches(:fenella, :chat, is_floor_wet: true) <= 860
+  expect botches(:fenella, :chat, is_floor_wet: false) == 0
+  expect botches(:beryl, :mop, is_floor_wet: true) == 0
+  expect botches(:gus, :stoke, is_floor_wet: true) == 0
+}
+
 fn Game.tiredness(self) -> List<Int> { Arm.all.map(arm => Int(@body.temper(arm).tiredness)) }
 
 fn with_arms_tired(amount: Size) -> Game {
@@ -158,6 +177,24 @@ test "a visitor is pleased by the right chore, and no other" {
   is_done = happened.any(event => event is :done(_, chore) and chore == visitor.wants)
   expect happened.has(:visitor_pleased(visitor)) == is_done
   expect (game.doorstep.visit is none) == is_done
+}
+
+test "a muddy visitor wets the floor" {
+  var game = Game.new(each(0..20))
+  game.wait(6)
+  expect game.household.is_floor_wet == (game.doorstep.visit?.visitor is some(:ganger | :farmer))
+}
+
+test "a train has to be logged before the register is shown, and the cat fed before that" {
+  var game = with_express_accepted()
+  _ = game.play("set the road")
+  game.wait(13)
+  expect game.railway.hitch(game.hands, :show) == :log_behind
+  expect game.play("log the train") == [:hitch(:cat_on_desk)]
+
+  expect game.play("feed the cat and log the train").has(:done(:clive, :log))
+  expect game.railway.hitch(game.hands, :show) is none
+  expect not game.needs().has(:feed) and not game.needs().has(:log)
 }
 
 test "a visitor who's ignored goes away" {

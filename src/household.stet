@@ -81,3 +81,12 @@ fn count_down(edit turns: Size) -> Bool {
   turns -= 1
   turns == 0
 }
+
+test "tea is served from a full pot, in a clean mug" {
+  var household = Household.new()
+  expect household.hitch(:serve) == :pot_empty
+  for chore in [Chore.brew, :serve, :brew] { household.finish(chore) }
+  expect household.hitch(:serve) == :mug_dirty and household.needs() == [:wash]
+  household.finish(:wash)
+  expect household.hitch(:serve) is none
+}

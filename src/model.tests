@@ -45,6 +45,8 @@ pub fn Model.new() -> Model { Model {} }
 
 fn Model.mood(self, arm: Arm) -> edit Mood { @moods[Int(arm)] }
 
+fn Model.is_past_noon(self) -> Bool { @now.turn * 5 >= 3 * 60 }
+
 fn Model.motives(self, arm: Arm, job: Job) -> Motives {
   mood = @mood(arm)
   taste = liking(arm, job.chore)
@@ -254,8 +256,8 @@ fn Model.see(edit self, event: Event) {
     :got_thirsty => @is_thirsty = true
     :visitor_pleased(:postwoman) => @shrimps += 2
     :visitor_pleased(:neighbor) => @shrimps += 1
+    :train_offered(_) | :visitor_arrived(_) => { expect not @is_past_noon() }
     :shift_ended(_, _) => {
-      expect @now.turn >= 36
       @now = When { day: @now.day + 1 }
       for edit mood in @moods {
         mood = Mood { ..mood, tiredness: 0, jobs: 0, disliked_jobs: 0 }
@@ -295,6 +297,8 @@ pub fn Model.follow_turn(edit self, events: [Event], game: Game) {
     expect events.is_empty()
   }
 
+  is_clear = game.railway.train is none and game.doorstep.visit is none
+  expect events.any(event => event is :shift_ended(_, _)) == (@is_past_noon() and is_clear)
   for event in events { @see(event) }
   @compare(game)
 }

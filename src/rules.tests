@@ -10,6 +10,7 @@ import ./memory { Grievance }
 import ./model { Model }
 import ./page { capitalized, listed }
 import ./session { Session }
+import ./shifts { Shift }
 import ./wishes
 
 // An onlooker's own account of the cabin, kept from nothing but the events.
@@ -20,6 +21,7 @@ type Onlooker {
   chosen: Arm? = none,
   has_given_token: Bool = false,
   trains_passed: Int = 0,
+  record: Shift = Shift {},
   model: Model = Model.new(),
 }
 
@@ -84,6 +86,14 @@ fn Onlooker.see(edit self, event: Event) {
       expect replace(edit @has_given_token, false) == service.needs_token
       @holding.retain((_, grip) => grip is not :lever(_))
       @trains_passed += 1
+      if turns_late == 0 { @record.punctual_trains += 1 } else { @record.late_trains += 1 }
+    }
+    :train_diverted(_) => @record.diverted_trains += 1
+    :visitor_pleased(_) => @record.pleased_visitors += 1
+    :visitor_gave_up(_) => @record.lost_visitors += 1
+    :shift_ended(shift, _) => {
+      expect shift == Shift { ..@record, now: shift.now }
+      @record = Shift {}
     }
     :wronged(arm, grievance) => @grievances.push((arm, grievance))
     else => {}
