@@ -1,0 +1,54 @@
+import ./bidding { Job }
+import ./hands { Hands }
+
+// The text with its layout taken out, and the cues that the arms were given.
+fn narration(event: Event, body: Body) -> (Text, List<Prompt>) {
+  var narrator = Narrator.new(1), page = Page.new()
+  narrator.tell(edit page, [event], body)
+  (page.lines.join(" ").words().list().join(" "), narrator.prompter.next.keys())
+}
+
+fn haggling(body: Body, hands: Hands, job: Job) -> (Text, List<Prompt>) {
+  narration(:haggled(trading.negotiate(body, hands, job)), body)
+}
+
+fn with_gus_stuck_on_the_gates() -> (Body, Hands) {
+  var body = Body.new(), hands = Hands.new()
+  for arm in Arm.all { body.temper(arm).tire(12) }
+  hands.pull(:gus, :gates)
+  (body, hands)
+}
+
+test "it's the winner that speaks up for a job, and not its rival" {
+  (_, cues) = haggling(Body.new(), Hands.new(), Job { chore: :signal })
+  expect cues.filter(prompt => prompt.cue == :loves)
+    == [Prompt { cue: :loves, arm: :admiral, topic: "signal" }]
+}
+
+test "each arm that turns a job down gives its own reason, and the advice fits" {
+  (tired, hands) = with_gus_stuck_on_the_gates()
+  var body = tired
+  body.temper(:beryl).is_busy = true
+  job = Job { chore: :stoke, call: Call { arm: :dot, tone: :asked } }
+
+  (text, cues) = haggling(body, hands, job)
+  expect text.contains("Nobody will stoke the stove: Beryl is busy")
+  expect text.contains("Rest or kindness might bring one round.")
+  expect cues == [
+    Prompt { cue: :busy, arm: :beryl },
+    Prompt { cue: :too_far, arm: :dot },
+    Prompt { cue: :tired, arm: :eustace },
+    Prompt { cue: :tied, arm: :gus },
+  ]
+
+  body.temper(:eustace).is_busy = true
+  expect haggling(body, hands, job).0.ends_with("Try again when one of them is free.")
+}
+
+test "a lever that nobody takes over stays where it is" {
+  (body, hands) = with_gus_stuck_on_the_gates()
+  relief = bidding.relief(body, hands, Job { chore: :gates })
+  (text, _) = narration(:relief_sought(:gus, :gates, relief), body)
+  expect text.contains("Nobody will take the gate lever from Gus: Admiral is unwilling at -4")
+  expect text.ends_with("Gus keeps hold.")
+}
