@@ -321,6 +321,8 @@ fn Game.relieve(edit self, holder: Holder, call: Call?) {
       and (relief.winner is none or @hands.holder(:lever(lever)) == relief.winner)
   }
 
+  claim every bidding.relief returned relief { @remembers(fairness.wrongs(old @body, relief)) }
+
   found: Arm? = match holder {
     :named(arm) => arm
     :of(lever) => @hands.holder(:lever(lever))

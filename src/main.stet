@@ -5,10 +5,14 @@ import io
 import ./session { Session }
 import ./body
 import ./game
+import ./railway
 
 // Every job goes through one of these two, whose claims say who gets it.
 claim never uses body.Body.work except [game.Game.assign, game.Game.hand_over]
 claim never uses game.Game.finish except [game.Game.assign]
+
+// A train gets its token only when an arm has done that job.
+claim never uses railway.Railway.finish except [game.Game.finish]
 
 // Be the head of an octopus signalman. Type wishes, and your arms will argue over them.
 data Options {

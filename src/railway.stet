@@ -132,7 +132,7 @@ pub fn Railway.move_train(
   // No train goes by unless its levers are held, and it has its token.
   claim if @passed != old @passed { old @train is some(gone) and gone.has_clear_road(old hands) }
 
-  // The head hears of a train going by just when one has.
+  // This reports a train as having gone by just when it has.
   claim passings_in(events) == passings_in(old events) + @passed - old @passed
 
   // A train that has been accepted leaves the line in no other way.
