@@ -44,6 +44,7 @@ pub type Game {
   }
   // Events are only added to, until they're reported.
   claim every method except [grant, end_turn, take_events] { (old @events).is_prefix_of(@events) }
+  // The clock moves only at the end of a turn.
   claim every method except [end_turn] { @shift.now == old @shift.now }
 
 pub fn Game.new(seed: Int) -> Game {
@@ -56,6 +57,7 @@ pub fn Game.needs(self) -> List<Chore> {
   needs + @household.needs()
 }
 
+// Each job that has been negotiated so far in this call is among the events.
 spec fn has_every_haggle(events: [Event]) -> Bool {
   every trading.negotiate returned settled { events.has(:haggled(settled)) }
 }
@@ -321,6 +323,7 @@ fn Game.relieve(edit self, holder: Holder, call: Call?) {
       and (relief.winner is none or @hands.holder(:lever(lever)) == relief.winner)
   }
 
+  // Whatever is unfair about that is remembered.
   claim every bidding.relief returned relief { @remembers(fairness.wrongs(old @body, relief)) }
 
   found: Arm? = match holder {

@@ -2,10 +2,10 @@
 import cli
 import clock
 import io
-import ./session { Session }
 import ./body
 import ./game
 import ./railway
+import ./session { Session }
 
 // Every job goes through one of these two, whose claims say who gets it.
 claim never uses body.Body.work except [game.Game.assign, game.Game.hand_over]

@@ -81,6 +81,7 @@ fn shortest_route(hands: Hands, thing: Thing, to: Arm, feuds: [Feud]) -> List<Ar
   var routes = Deque<List<Arm>>(), seen = Set.of([to])
   routes.push_back([to])
   while routes.pop_front() is some(route) {
+    // Every route in the queue is a chain already, so whichever is returned is one.
     invariant every waiting in routes.items() {
       is_chain(waiting, hands, to) and seen.has(waiting[0])
     }
