@@ -8,6 +8,8 @@
   still take the job.
 - Should the arms remember from one run to the next? Here they remember from shift to shift, and
   nothing is saved.
+- Should `why` show who bid for a lever that was handed over on the way to another job? Here it
+  shows only a relief that the head asked for, under the name of that lever's chore.
 
 ## What must always hold
 1. An arm holds one thing at a time, and nothing is in two arms at once.
@@ -28,19 +30,22 @@
   1 a turn from the third turn.
 - Arms lose 1 tiredness every fourth turn unless the head is thirsty, 2 when a thirsty head gets tea,
   and all of it overnight.
-- A job is botched two times in five by an arm that's bad at it, or at the door on a wet floor.
-- These are unfair:
+- A job is botched two times in five by an arm that's bad at it, or at the door on a wet floor,
+  unless it's the mopping. Taking over a lever is never botched.
+- These are unfair, in taking over a lever as in any job. A job raises only the first that applies
+  of being named, a second disliked job and being 4 jobs ahead.
   - being named for a job that the arm was otherwise unwilling to do, or ordered to do a disliked one
   - a second disliked job in a shift, or a job when 4 jobs ahead of an arm that could have done it,
     unless the arm loves that job, promised it or traded for it
-  - losing a loved job to an arm that only won by being named
-  - doing a chore that another arm had promised to do instead
+  - losing a loved job that it would have had, to an arm that only won by being named
+  - doing a chore that another arm had promised to do for it
   - being left on a lever for half an hour
 - An apology settles an arm's oldest open grievance, once an hour. A shrimp does so at any time, and
   ends its tiredness. Thanks count once after each job. One kindness takes effect in a turn.
-- An arm that's tired of a job or dislikes it may trade it, unless it was named or already owes one.
+- An arm that's tired or dislikes a job may trade it, unless it loves it, was named or already owes one.
 - Passing a thing isn't a job, so any arm that's not on a lever does it. Things go round a feud if they can.
 - "make tea" fills the kettle first. A name applies to the brewing, and in "set the road" to the first lever.
+- A relief that names no holder or lever is for the arm that has held on longest.
 - A lever is needed from when it's pulled until its train has gone by. The signal is pulled last.
 - A train whose bell is ignored for 40 minutes goes another way. One that's accepted waits for ever.
 - A visitor waits 25 minutes. The postwoman brings two shrimps, and Mrs Tench one.

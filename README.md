@@ -27,22 +27,48 @@ it likes and what it holds against you.
 The dialogue is plain text, in src/script/.
 
 ## How sure the rules are
-**Proved**
-- An arm holds one thing at a time, and nothing is in two arms at once.
-- No wish leaves a pulled lever unheld, and nor does time, until a train has gone by.
-- A train goes by only while its levers are held, and once it has any token that it needs.
-- The arm that's chosen for a job can reach it, is free, and is willing. No arm in the running is
-  more willing, and nobody is chosen only if none of them is willing. An arm is out of the running
-  only if it can't reach, is busy, or has a lever that no other arm will take.
-- Nothing that can be done to an arm's memory drops or rewrites a grievance.
+Each rule is proved as far as it says here, and the rest of it is only tested. That the game acts
+on a wish at all, and takes it for the right job, is only tested.
 
-**Checked as the game runs:** an arm takes hold of something only when it's empty, and either from
-an arm that it can meet, or within its reach when nobody else has it. The proofs about holding rely
-on these checks.
+**Holding things**
+- Proved: an arm holds one thing at a time, and nothing is in two arms at once. An arm takes hold
+  only when it's empty, and either from an arm that it can meet, or within its reach when nobody
+  else has the thing.
+- Only tested: there's always a route by which to pass a thing, and it goes round a feud.
 
-**Only tested,** by examples and by whole games with a careless head
-- The chosen arm is the one that does the job, and willingness adds up as NOTES.md says.
-- When nobody takes a job, the printed reason accounts for all eight arms.
-- Which assignments count as unfair, and that the game keeps each one from shift to shift.
-- After any mistreatment, apologies and orders get a train through.
-- Reading wishes, relays, trades, visitors and the dialogue.
+**Levers and trains**
+- Proved: no wish leaves a pulled lever unheld, and nor does time, until a train has gone by. A
+  handover is begun only if an arm will take the lever, and ends with the lever in that arm.
+- Proved: a train goes by only while its levers are held, and once it has any token that it needs.
+- Only tested: a train does go by then, and how late it is.
+
+**Who gets a job**
+- Proved: a job that's put to the arms is done or botched by the most willing arm in the running,
+  and by nobody only if none of them is willing. An arm is out of the running just when it can't
+  reach, is busy, or has a lever that no other arm will take. A lever is taken over in the same way,
+  among the arms that have none.
+- Proved: willingness adds up as NOTES.md says, given how the arm feels.
+- Only tested: when an arm becomes busy, tired, rested or cheered, and when a trade is offered or a
+  promise made.
+
+**Being told why**
+- Proved: when nobody takes a job or a lever, the report of the bids is called for, and each of the
+  eight bids is the true one for its arm.
+- Only tested: the words that are printed for those bids, and the answers to `why` and the other
+  questions.
+
+**Grievances**
+- Proved: nothing that's typed drops or rewrites a grievance, for as long as the program runs.
+  Whatever the arms find unfair about a job or a handover is remembered.
+- Only tested: which assignments they find unfair, and that half an hour on a lever is counted.
+
+**Getting the train through**
+- Proved: an apology settles an open grievance if an hour has passed since the last. However tired
+  the arms are, a job is taken if it's ordered of an arm that can reach it, isn't busy, and has no
+  lever and no open grievance. The levers never tie up every arm that can reach a place.
+- Only tested: these are enough to get each kind of train through a general strike.
+
+The tests play whole games with a careless head and an easygoing one. After each wish they compare
+the bids, tiredness, promises and grievances with src/model.tests, which works them out from
+NOTES.md. Reading wishes, botching, visitors, housekeeping and the dialogue are only tested too. No
+rule relies on a check as the game runs, but it isn't proved that the game never panics.
