@@ -255,6 +255,15 @@ test "an apology settles one grievance in an hour, and erases none" {
   expect game.body.temper(:gus).memory.grievances == grievances
 }
 
+test "an apology at the end of a shift doesn't spoil one the next morning" {
+  var game = Game.new(1)
+  for _ in 0..2 { game.aggrieve(:gus, :pressed(:stoke)) }
+  while game.shift.now.clock() != "11:55" { game.wait(1) }
+  expect game.play("sorry Gus")[0] is :reacted(:gus, :forgave(_))
+  while game.shift.now.day == 0 { game.wait(1) }
+  expect game.play("sorry Gus")[0] is :reacted(:gus, :forgave(_))
+}
+
 test "shrimps work at once, one to a turn, while they last" {
   var game = with_gus_wronged()
   expect game.play("shrimp for Gus and shrimp for Gus").has(:hitch(:beak_busy))
