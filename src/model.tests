@@ -16,7 +16,7 @@ import ./wishes { Wish }
 type Mood {
   tiredness: Int = 0,
   grudges: List<Grievance> = [],  // The open ones, oldest first.
-  next_apology: Int = 0,
+  next_apology: When = When {},   // By the cabin's clock.
   may_be_thanked: Bool = false,
   is_thanked: Bool = false,
   owes: Promise? = none,
@@ -202,8 +202,9 @@ fn Model.be_kind(edit self, kindness: Kindness, arm: Arm) -> Event {
   reaction: Reaction = match kindness {
     :apology => {
       if @mood(arm).grudges.is_empty() { return :reacted(arm, :nothing_to_forgive) }
-      if @turn < @mood(arm).next_apology { return :reacted(arm, :too_soon) }
-      @mood(arm).next_apology = @turn + 12
+      next = @mood(arm).next_apology
+      if (@now.day, @now.turn) < (next.day, next.turn) { return :reacted(arm, :too_soon) }
+      @mood(arm).next_apology = When { ..@now, turn: @now.turn + 12 }
       :forgave(@mood(arm).grudges.remove(0))
     }
     :thanks => {
