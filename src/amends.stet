@@ -1,8 +1,7 @@
 // What the head can do to win an arm round.
 import ./body { Temper }
 import ./memory { Grievance }
-
-const turns_between_apologies = 12
+import ./shifts { When }
 
 pub type Kindness = apology | thanks | shrimp
 
@@ -17,20 +16,22 @@ pub type Reaction =
 // A kindness that falls flat takes no time.
 pub fn Reaction.took_effect(self) -> Bool { self is :forgave(_) | :cheered | :ate(_) }
 
-pub fn receive(edit temper: Temper, kindness: Kindness, now: Int) -> Reaction {
-  // No grievance is beyond an apology, if an hour has passed since the last.
-  spec open = (old temper).memory.unforgiven().size
-  spec is_hour_up = (old temper).apology_at.map(then => now - then >= 12) else true
-  claim if kindness == :apology and open > 0 and is_hour_up {
-    temper.memory.unforgiven().size == open - 1
-  }
+// The arm has an open grievance, and has accepted no apology in the last hour of the same day.
+pub spec fn is_ready_to_forgive(temper: Temper, now: When) -> Bool {
+  is_hour_up = temper.apology_at.map(then => now.day > then.day or now.turn >= then.turn + 12)
+  temper.memory.forgiven < temper.memory.grievances.size and (is_hour_up else true)
+}
+
+pub fn receive(edit temper: Temper, kindness: Kindness, now: When) -> Reaction {
+  // No grievance is beyond an apology, and only one that's accepted starts the hour again.
+  spec is_accepted = kindness == :apology and is_ready_to_forgive(old temper, now)
+  claim if is_accepted { temper.memory.forgiven == (old temper).memory.forgiven + 1 }
+  claim temper.apology_at == if is_accepted { now } else { (old temper).apology_at }
 
   match kindness {
     :apology => {
       if temper.memory.unforgiven().is_empty() { return :nothing_to_forgive }
-      if temper.apology_at is some(then) and now - then < turns_between_apologies {
-        return :too_soon
-      }
+      if temper.apology_at is some(then) and not now.is_an_hour_after(then) { return :too_soon }
 
       temper.apology_at = now
       :forgave(temper.memory.forgive())

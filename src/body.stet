@@ -3,6 +3,7 @@ import ./arms { Arm, liking, skill }
 import ./cabin { Chore }
 import ./memory { Grievance, Memory }
 import ./relay { Feud }
+import ./shifts { When }
 
 const exhausted = 12
 
@@ -16,7 +17,7 @@ pub data Temper {
   promise: Promise? = none,
   has_done_dirty_work: Bool = false,  // A chore that it dislikes, in this shift.
   turns_on_lever: Size = 0,
-  apology_at: Int? = none,  // The turn of the last one that was accepted.
+  apology_at: When? = none,  // The last one that was accepted.
   deserves_thanks: Bool = false,
   is_cheered: Bool = false,  // This lasts until its next job.
   jobs: Size = 0,            // This counts the current shift's.

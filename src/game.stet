@@ -1,6 +1,6 @@
 // The cabin as a whole: granting wishes, and letting time pass.
 import random { Rng }
-import ./amends { Kindness }
+import ./amends { Kindness, is_ready_to_forgive }
 import ./arms { Arm, reaches, skill }
 import ./bidding { Auction, Call, Job }
 import ./body { Body, Promise, gives_jobs, keeps_grievances }
@@ -409,13 +409,21 @@ fn Game.finish(edit self, arm: Arm, chore: Chore) {
 }
 
 fn Game.be_kind(edit self, kindness: Kindness, arm: Arm) {
+  // As the turn's one kindness, an apology works if an hour has passed by the cabin's clock.
+  spec was = (old @body).tempers[Int(arm)]
+  claim if kindness == :apology
+      and not old @has_been_kind
+      and is_ready_to_forgive(was, @shift.now) {
+    @body.tempers[Int(arm)].memory.forgiven == was.memory.forgiven + 1
+  }
+
   if @has_been_kind or (kindness == :shrimp and @shrimps == 0) {
     @events.push(:hitch(if @has_been_kind { :beak_busy } else { :no_shrimps }))
     return
   }
 
   if kindness == :shrimp { @shrimps -= 1 }
-  reaction = amends.receive(edit @body.temper(arm), kindness, @turn)
+  reaction = amends.receive(edit @body.temper(arm), kindness, @shift.now)
   @events.push(:reacted(arm, reaction))
   if reaction.took_effect() {
     @has_been_kind = true

@@ -18,6 +18,10 @@ pub fn When.clock(self) -> Text {
   "{(minutes / 60 % 24).zero_pad(2)}:{(minutes % 60).zero_pad(2)}"
 }
 
+pub fn When.is_an_hour_after(self, then: When) -> Bool {
+  @day > then.day or @turn - then.turn >= 60 / minutes_per_turn
+}
+
 pub data Shift {
   now: When = When {},
   punctual_trains: Size = 0,
