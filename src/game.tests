@@ -146,6 +146,15 @@ test "an arm hands its lever over before it does anything else" {
   expect game.hands.lever_of(:hilda) == :gates
 }
 
+test "an arm that takes a lever over so that the kettle can be filled is too busy to brew" {
+  var game = with_express_accepted()
+  _ = game.play("Hilda must close the gates")
+  _ = game.play("thank Hilda")
+  happened = game.play("Beryl must stoke the stove, Gus must make tea")
+  expect happened.has(:handed_over(:gates, :hilda, :gus)) and happened.has(:done(:hilda, :fill))
+  expect game.body.temper(:gus).jobs == 1 and game.hands.lever_of(:gus) == :gates
+}
+
 test "a lever that's taken over unfairly is remembered, whether or not the head asked for it" {
   var game = with_express_accepted()
   _ = game.play("close the gates")
