@@ -22,7 +22,7 @@ type Mood {
   owes: Promise? = none,
   jobs: Int = 0,
   disliked_jobs: Int = 0,
-  has_worked: Bool = false,  // In this turn.
+  chores: List<Chore> = [],  // In this turn.
   is_busy: Bool = false,
   lever: Lever? = none,
   turns_on_lever: Int = 0,
@@ -141,7 +141,8 @@ fn Model.work(edit self, arm: Arm, chore: Chore) {
   mood.tire(if skill(arm, chore) == :deft { 2 } else { 3 })
   mood.jobs += 1
   if liking(arm, chore) == :dislikes { mood.disliked_jobs += 1 }
-  mood.has_worked = true
+  mood.chores.push(chore)
+  expect mood.chores.size == 1 or mood.chores == [:fill, :brew]  // No other two fit in a turn.
   mood.may_be_thanked = true
   mood.is_thanked = false
   if mood.owes is some(promise) and promise.chore == chore {
@@ -170,8 +171,12 @@ fn Model.settle(edit self, settlement: Settlement) {
   job = settlement.auction.job
   expect @due == []
 
-  // Filling the kettle and making the tea are one wish, but each lever of a road counts alone.
-  if job.chore != :brew { @end_wish() }
+  // An arm that has filled the kettle for this wish may go on to make the tea.
+  for at, mood in copy @moods {
+    may_brew = mood.chores == [:fill] and reaches(Arm.all[at], :stove)
+    if not mood.chores.is_empty() and not may_brew { @moods[at].is_busy = true }
+  }
+
   @judge(settlement.auction, is_relief: false)
   expect job.tempted == settlement.trade?.taker
   arm = settlement.auction.winner else return
@@ -269,7 +274,7 @@ fn Model.see(edit self, event: Event) {
 }
 
 fn Model.end_wish(edit self) {
-  for edit mood in @moods { mood.is_busy = mood.has_worked }
+  for edit mood in @moods { mood.is_busy = not mood.chores.is_empty() }
 }
 
 fn Model.compare(self, game: Game) {
@@ -310,7 +315,7 @@ fn Model.pass_time(edit self, has_train_passed: Bool) {
   @has_been_kind = false
   for at, arm in Arm.all {
     edit mood = @moods[at]
-    mood.has_worked = false
+    mood.chores.clear()
     mood.is_busy = false
     if @turn % 4 == 0 and not @is_thirsty { mood.tire(-1) }
     if has_train_passed { mood.lever = none }
