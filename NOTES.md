@@ -44,7 +44,8 @@
   ends its tiredness. Thanks count once after each job. One kindness takes effect in a turn.
 - An arm that's tired or dislikes a job may trade it, unless it loves it, was named or already owes one.
 - Passing a thing isn't a job, so any arm that's not on a lever does it. Things go round a feud if they can.
-- "make tea" fills the kettle first. A name applies to the brewing, and in "set the road" to the first lever.
+- "make tea" fills the kettle first, and one arm may do both. No other two jobs fit in an arm's turn.
+- A name applies to the brewing, and in "set the road" to the first lever.
 - A relief that names no holder or lever is for the arm that has held on longest.
 - A lever is needed from when it's pulled until its train has gone by. The signal is pulled last.
 - A train whose bell is ignored for 40 minutes goes another way. One that's accepted waits for ever.

@@ -93,12 +93,12 @@ fn Game.take_events(edit self) -> List<Event> {
   replace(edit @events, [])
 }
 
-// This is left until a wish is over, so that one arm may both fill the kettle and make the tea.
-fn Game.mark_busy(edit self) {
+// Each arm that has worked for this wish is done for the turn.
+fn Game.mark_busy(edit self, apart_from: Arm? = none) {
   claim @events == old @events
 
   for event in @events {
-    if event is :done(arm, _) | :botched(arm, _) | :handed_over(_, _, arm) {
+    if event is :done(arm, _) | :botched(arm, _) | :handed_over(_, _, arm) and arm != apart_from {
       @body.temper(arm).is_busy = true
     }
   }
@@ -208,6 +208,10 @@ fn Game.attempt(edit self, job: Job) {
   if job.chore == :brew and not @household.is_kettle_full {
     @assign(Job { chore: :fill })
     if not @household.is_kettle_full { return }
+
+    // The arm that filled the kettle may go on to make the tea, but to nothing else.
+    filler = @hands.holder(:thing(:kettle)) else panic("the kettle has just been filled")
+    @mark_busy(apart_from: if reaches(filler, :stove) { filler } else { none })
   }
 
   @assign(job)
