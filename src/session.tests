@@ -59,3 +59,13 @@ test "questions are answered truly, and change nothing" {
   expect session.hear(question).contains(answer)
   expect session.game.body == before.body and session.game.turn == before.turn
 }
+
+test "asking about a thing doesn't get it done" {
+  var session = with_gus_on_the_gates()
+  before = copy session.game
+  _ = session.reply(
+    each("who would set the road?", "who would relieve Gus?", "is the stove lit?", "how do I quit?")
+  )
+  expect session.game.body == before.body and session.game.turn == before.turn
+  expect not session.is_over
+}
