@@ -66,3 +66,56 @@ test "naming a thing isn't always a wish for its chore" {
   expect parse("let the train pass") == [:wish(:set_road(none))]
   expect parse("drop the signal") == [:wish(:relieve(:of(:signal), none))]
 }
+
+// A way of putting each kind of request that changes something.
+fn deeds() -> List<Text> {
+  others: List<Text> = [
+    "set the road",
+    "answer the door",
+    "relieve Gus",
+    "take over the gates",
+    "let go",
+    "thank Beryl",
+    "give Dot a shrimp",
+    "apologise to Gus",
+    "wait",
+    "quit",
+  ]
+  Chore.all.map(chore => "{chore.wish}") + others
+}
+
+// Whether a line would change anything. One that's refused doesn't.
+fn is_acted_on(line: Str) -> Bool {
+  requests = parse(line) catch _ { return false }
+  requests.any(request => request is not :question(_))
+}
+
+test "whatever can be asked for politely can be asked about, and then it isn't done" {
+  deed = each(deeds())
+  for opening in ["", "please", "could somebody", "would you", "how about we"] {
+    expect is_acted_on("{opening} {deed}?")
+  }
+
+  for address in ["", "Oh, ", "Hilda, "] {
+    for opening in [
+      "who would",
+      "who's going to",
+      "tell me who would",
+      "which arm would",
+      "what if we",
+      "when do we",
+      "where do I",
+      "how do I",
+      "is it time to",
+      "are we to",
+      "does anyone",
+      "did anybody",
+      "should I",
+      "do we need to",
+      "have I got to",
+      "can anyone reach to",
+    ] {
+      expect not is_acted_on("{address}{opening} {deed}?")
+    }
+  }
+}
