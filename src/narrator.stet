@@ -45,6 +45,7 @@ pub fn Narrator.puzzle_over(edit self, edit page: Page, confusion: Confusion) {
     :negative => "You needn't wish for things not to be done. The arms manage that by themselves."
     :no_name => "Say which arm you mean. They won't share."
     :meddling => "The arms fetch and carry for themselves. Just wish for the job."
+    :unanswerable => "The arms can't tell you that, and nothing is done. \"help\" has what to ask."
     :too_many_names => "One arm to a wish, please, or they'll each leave it to the other."
   })
 }

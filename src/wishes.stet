@@ -21,7 +21,7 @@ pub type Question = help | look | cast | about(Arm) | grievances | why | who(Job
 
 pub type Request = wish(Wish) | question(Question) | quit
 
-pub type Confusion = unknown_words | negative | too_many_names | no_name | meddling
+pub type Confusion = unknown_words | negative | too_many_names | no_name | meddling | unanswerable
 
 type Words = List<Text>
 
@@ -57,7 +57,27 @@ const visitor_words: List<Text> = [
 ]
 
 // A line may hold several requests. If any part of it is unclear, none of it is acted on.
-pub fn parse(line: Str) -> List<Request> { clauses(line).map(words => parse_clause(words)) }
+pub fn parse(line: Str) -> List<Request> {
+  clauses(line).map(words => {
+    request = parse_clause(words)
+    if is_question(words) and request is not :question(_) { fail Confusion.unanswerable }
+    request
+  })
+}
+
+// "Could somebody make tea?" and "how about tea?" are wishes, so a question mark proves nothing.
+fn is_question(words: Words) -> Bool {
+  if says(words, ["who", "whos", "can reach"]) { return true }
+  start = words.find_where(word => not is_address(word)) else return false
+  next: Str = words.get(start + 1) else ""
+  match words[start] {
+    "what" | "how" => next != "about"
+    "do" | "have" => next is "i" | "we"
+    "whats" | "hows" | "when" | "where" | "wheres" | "which" | "should" => true
+    "is" | "are" | "was" | "were" | "does" | "did" | "has" => true
+    else => false
+  }
+}
 
 // Splits a line at each "and", "then" and punctuation mark. A piece that only addresses an arm, as
 // in "Beryl, make tea" or "make tea, Beryl", is joined to its neighbor.
