@@ -33,6 +33,12 @@ test "an unclear line is refused whole" {
   expect parse("Beryl and Gus, make tea") fails :too_many_names
 }
 
+test "a job that's forbidden isn't wished for" {
+  expect parse(
+    each("Gus mustn't stoke the stove", "ignore the bell", "anyone but Gus stoke")
+  ) fails :negative
+}
+
 expect parse(" , ") == []
 expect parse("who would make tea?") == [:question(:who(Job { chore: :brew }))]
 
