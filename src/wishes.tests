@@ -125,3 +125,18 @@ test "whatever can be asked for politely can be asked about, and then it isn't d
     }
   }
 }
+
+test "nothing is done that's wished not to be, however that's put" {
+  deed = each(deeds())
+  for verb in "do must should need could would ca wo sha".words() {
+    for ending in ["n't", "n’t", "nt", " not"] {
+      expect not is_acted_on("you {verb}{ending} {deed}")
+    }
+  }
+
+  for opening in "never stop no nobody cannot ignore forget skip without except".words() {
+    expect not is_acted_on("{opening} {deed}")
+  }
+
+  expect not is_acted_on("anybody but Hilda {deed}")
+}
