@@ -22,7 +22,8 @@
 
 ## Other rules
 - A line takes five minutes if any wish in it comes to something. One that's partly unclear does nothing.
-- A question is never carried out. If the game has no answer to it, it counts as unclear.
+- A question is never carried out. If the game has no answer to it, it counts as unclear. So does
+  a wish for something not to be done.
 - An arm is willing above 0. A tie goes to the name that's first in the alphabet.
 - Willingness is zeal (2 to 5), +3 for a loved chore, -2 for a disliked one, -1 for each 2 of
   tiredness, -2 for each open grievance, +2 if thanked, +5 if promised, +3 for a trade, and +4 if

@@ -114,8 +114,21 @@ fn says(words: Words, phrases: [Text]) -> Bool {
   phrases.any(phrase => phrase.words().all(word => words.has(word)))
 }
 
+fn is_negative(words: Words) -> Bool {
+  says(words, ["not", "no", "never", "nobody", "cannot", "stop", "ignore", "forget", "skip"])
+    or says(words, ["without", "except", "anyone but", "anybody but"])
+    or words.any(word => is_contracted_negative(word))
+}
+
+// Apostrophes have been dropped by now, so the stem is what tells "cant" from "want".
+fn is_contracted_negative(word: Str) -> Bool {
+  stem = word.strip_suffix("nt") else return false
+  stem is "do" | "does" | "did" | "is" | "are" | "was" | "were" | "has" | "have"
+    or stem is "must" | "should" | "need" | "could" | "would" | "ca" | "wo" | "sha"
+}
+
 fn parse_clause(words: Words) -> Request {
-  if says(words, ["dont", "not", "never", "stop"]) { fail Confusion.negative }
+  if is_negative(words) { fail Confusion.negative }
   if says(words, ["why", "explain"]) { return :question(:why) }
 
   names = words.filter_map(word => Arm.from_name(word))
