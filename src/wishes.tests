@@ -22,6 +22,12 @@ test "an arm can be named before or after its job" {
   expect parse("bell, and Beryl, tea") == [job(:bell), job(:brew, beryl)]
 }
 
+test "a name at the end of one sentence doesn't go to the next" {
+  expect parse("Stoke the stove, Gus, now! Make tea.")
+    == [job(:stoke, Call { arm: :gus, tone: :ordered }), job(:brew)]
+  expect parse("sorry, Gus and make tea") == [:wish(:be_kind(:apology, :gus)), job(:brew)]
+}
+
 test "an arm can be ordered" {
   expect parse(each("Gus must stoke the stove", "Gus, coal, now!", "Gus, stoke it. I insist."))
     == [job(:stoke, Call { arm: :gus, tone: :ordered })]
