@@ -146,3 +146,24 @@ test "nothing is done that's wished not to be, however that's put" {
 
   expect not is_acted_on("anybody but Hilda {deed}")
 }
+
+test "wishes mean the same when they're joined as they do alone" {
+  sentences = [
+    "make tea",
+    "Beryl, make tea",
+    "Gus! Stoke the stove",
+    "answer the bell, Admiral",
+    "mop the floor, Dot, please",
+    "Gus, coal, now",
+    "Gus, stoke it. I insist",
+    "Hilda must set the road",
+    "sorry, Gus",
+    "please, wait",
+  ]
+  first = each(sentences)
+  for second in sentences {
+    for joint in [" and ", ", and ", ", then ", " & ", "; ", ". ", "! ", "? "] {
+      expect parse("{first}{joint}{second}") == parse(first) + parse(second)
+    }
+  }
+}
