@@ -47,6 +47,8 @@
 - An arm that's tired or dislikes a job may trade it, unless it loves it, was named or already owes one.
 - Passing a thing isn't a job, so any arm that's not on a lever does it. Things go round a feud if they can.
 - "make tea" fills the kettle first, and one arm may do both. No other two jobs fit in an arm's turn.
+- A name between two wishes goes with the one in its own sentence, where "and" and "then" end one
+  too. Between two commas, it goes with the second.
 - A name applies to the brewing, and in "set the road" to the first lever.
 - A relief that names no holder or lever is for the arm that has held on longest.
 - A lever is needed from when it's pulled until its train has gone by. The signal is pulled last.

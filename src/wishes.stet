@@ -80,14 +80,21 @@ fn is_question(words: Words) -> Bool {
 }
 
 // Splits a line at each "and", "then" and punctuation mark. A piece that only addresses an arm, as
-// in "Beryl, make tea" or "make tea, Beryl", is joined to its neighbor.
+// in "Beryl, make tea" or "make tea, Beryl", is joined to a neighbor, in its own sentence if it
+// can.
 fn clauses(line: Str) -> List<Words> {
   var joined = List<Words>(), address = Words()
-  for piece in line.lower_ascii().split_in(ascii_set(",;.!?:&")) {
-    for words in words_of(piece).split_where(word => word is "and" | "then") {
-      if words.is_empty() { continue }
+  for sentence in sentences(line) {
+    earlier = joined.size
+    for words in sentence.split_where(word => word == ",") {
       address.extend(words)
       if not words.all(word => is_address(word)) { joined.push(replace(edit address, [])) }
+    }
+
+    // "Gus!" by itself leads into the next sentence, but "I insist." belongs to the last.
+    leads_on = joined.size == earlier and address.any(word => Arm.from_name(word) is not none)
+    if not leads_on and not joined.is_empty() {
+      joined[joined.size - 1].append(replace(edit address, []))
     }
   }
 
@@ -95,6 +102,17 @@ fn clauses(line: Str) -> List<Words> {
   if joined.is_empty() { return [address] }
   joined[joined.size - 1].append(address)
   joined
+}
+
+// "And" and "then" end a sentence too. A comma is kept, as a word.
+fn sentences(line: Str) -> List<Words> {
+  var found = List<Words>()
+  spaced = line.lower_ascii().replace(":", ",").replace(",", " , ")
+  for piece in spaced.split_in(ascii_set(";.!?&")) {
+    for words in words_of(piece).split_where(word => word is "and" | "then") { found.push(words) }
+  }
+
+  found
 }
 
 fn words_of(piece: Str) -> Words {
