@@ -69,6 +69,8 @@ test "a lever's holder is told apart from its relief" {
     == [:wish(:relieve(:named(:gus), hilda))]
   expect parse(each("Hilda, take over the gates", "hand the gates over to Hilda"))
     == [:wish(:relieve(:of(:gates), hilda))]
+  expect parse(each("relieve Gus, Hilda", "hand over from Gus to Hilda"))
+    == [:wish(:relieve(:named(:gus), hilda))]
   expect parse("let go") == [:wish(:relieve(:longest_serving, none))]
 }
 
