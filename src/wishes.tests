@@ -169,3 +169,26 @@ test "wishes mean the same when they're joined as they do alone" {
     }
   }
 }
+
+test "a relief means the same wherever the arm is addressed" {
+  (holder, taker) = each((Arm.gus, Arm.hilda), (Arm.hilda, Arm.gus))
+  from = holder.label
+  to = taker.label
+  call = Call { arm: taker, tone: :asked }
+  by_name = Wish.relieve(:named(holder), call)
+  for (addressed, words, wish) in [
+    (to, "relieve {from}", by_name),
+    (to, "take over from {from}", by_name),
+    (to, "take the gate lever from {from}", by_name),  // This is how the game itself puts it.
+    (from, "hand over to {to}", by_name),
+    (from, "hand the gates over to {to}", by_name),
+    (to, "take over the gates", Wish.relieve(:of(:gates), call)),
+    (to, "relieve the gates", Wish.relieve(:of(:gates), call)),
+    (from, "let go", Wish.relieve(:named(holder), none)),
+    (from, "try to let go", Wish.relieve(:named(holder), none)),
+  ] {
+    for line in ["{addressed}, {words}", "{words}, {addressed}", "ask {addressed} to {words}"] {
+      expect parse(line) == [:wish(wish)]
+    }
+  }
+}
