@@ -132,6 +132,10 @@ fn says(words: Words, phrases: [Text]) -> Bool {
   phrases.any(phrase => phrase.words().all(word => words.has(word)))
 }
 
+fn chore_in(words: Words) -> Chore? {
+  chore_phrases.first_where(row => says(words, row.1)).map(row => row.0)
+}
+
 fn is_negative(words: Words) -> Bool {
   says(words, ["not", "no", "never", "nobody", "cannot", "stop", "ignore", "forget", "skip"])
     or says(words, ["without", "except", "anyone but", "anybody but"])
@@ -159,7 +163,7 @@ fn parse_clause(words: Words) -> Request {
     return :wish(:be_kind(kindness, call.arm))
   }
 
-  mentioned = chore_phrases.first_where(row => says(words, row.1)).map(row => row.0)
+  mentioned = chore_in(words)
   if relief(words, names, mentioned?.lever()) is some(wish) { return :wish(wish) }
   if says(words, ["pass", "fetch", "drop", "put down", "pick up"]) and not says(words, ["train"]) {
     fail Confusion.meddling
@@ -185,17 +189,17 @@ fn parse_clause(words: Words) -> Request {
   fail Confusion.unknown_words
 }
 
-// In "Hilda, relieve Gus" the holder comes last, and in "Gus, hand over to Hilda" it comes first.
+// The holder follows "relieve" or "from". In a handover it's the arm that doesn't follow "to".
 fn relief(words: Words, names: [Arm], lever: Lever?) -> Wish? {
-  var holder: Arm? = none, others = copy names
-  if says(words, ["relieve", "over from"]) {
-    verb = words.find_where(word => word is "relieve" | "from") else panic("it was just found")
-    if words[verb..].any(word => Arm.from_name(word) is not none) { holder = others.pop() }
+  var holder: Arm? = none
+  if says(words, ["relieve", "over from"]) or (lever is not none and says(words, ["take from"])) {
+    holder = arm_after(words, ["relieve", "from"])
   } else if says(words, ["let go", "hand over", "release", "drop lever"])
       or (lever is not none and words.has("drop")) {
-    is_first_the_taker =
-      words.find("to") is some(to) and not words[..to].any(word => Arm.from_name(word) is not none)
-    if not others.is_empty() and not is_first_the_taker { holder = others.remove(0) }
+    verb = words.find_where(word => word is "go" | "hand" | "release" | "drop")
+      else panic("it was just found")
+    taker = arm_after(words[verb..], ["to"])
+    holder = names.first_where(arm => arm != taker)
   } else if not says(words, ["take over"]) {
     return none
   }
@@ -206,7 +210,18 @@ fn relief(words: Words, names: [Arm], lever: Lever?) -> Wish? {
     (none, none) => :longest_serving
   }
 
-  :relieve(whom, call_to(others, words))
+  :relieve(whom, call_to(names.filter(arm => arm != holder), words))
+}
+
+// The next arm after the first of these words, unless a lever is named sooner.
+fn arm_after(words: [Text], markers: [Text]) -> Arm? {
+  at = try words.find_where(word => markers.has(word))
+  for word in words[at..] {
+    if chore_in([word])?.lever() is not none { return none }
+    if Arm.from_name(word) is some(arm) { return arm }
+  }
+
+  none
 }
 
 fn is_about(words: Words) -> Bool {
