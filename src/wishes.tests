@@ -192,3 +192,8 @@ test "a relief means the same wherever the arm is addressed" {
     }
   }
 }
+
+test "handing over the token and letting the train go aren't reliefs" {
+  expect parse("hand over the token") == [job(:token)]
+  expect parse("let the train go") == [:wish(:set_road(none))]
+}
