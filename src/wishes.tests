@@ -1,3 +1,5 @@
+import ./cabin { Thing }
+
 fn job(chore: Chore, call: Call? = none) -> Request { :wish(:job(Job { chore, call })) }
 
 test "every chore can be wished for in the game's own words" {
@@ -196,4 +198,24 @@ test "a relief means the same wherever the arm is addressed" {
 test "handing over the token and letting the train go aren't reliefs" {
   expect parse("hand over the token") == [job(:token)]
   expect parse("let the train go") == [:wish(:set_road(none))]
+}
+
+test "a lever changes hands only if nothing else is the thing to be handed over" {
+  (start, end) = each(
+    ("hand over", ""),
+    ("hand", "over"),
+    ("let go of", ""),
+    ("let", "go"),
+    ("release", ""),
+    ("take over", ""),
+  )
+  for lever in Lever.all {
+    expect parse("{start} {lever.label} {end} before tea") == [:wish(:relieve(:of(lever), none))]
+  }
+
+  others: List<Text> = ["the train", "the vicar", "the cat", "the tea", "the parcel"]
+  for other in others + Thing.all.map(thing => "{thing.label}") {
+    requests = parse("{start} {other} {end}") catch _ { [] }
+    expect not requests.any(request => request is :wish(:relieve(_, _)))
+  }
 }
