@@ -50,7 +50,8 @@
 - A name between two wishes goes with the one in its own sentence, where "and" and "then" end one
   too. Between two commas, it goes with the second.
 - A name applies to the brewing, and in "set the road" to the first lever.
-- A relief that names no holder or lever is for the arm that has held on longest.
+- A relief that names no holder or lever is for the arm that has held on longest. One that names both
+  goes by the holder.
 - A lever is needed from when it's pulled until its train has gone by. The signal is pulled last.
 - A train whose bell is ignored for 40 minutes goes another way. One that's accepted waits for ever.
 - A visitor waits 25 minutes. The postwoman brings two shrimps, and Mrs Tench one.

@@ -2,7 +2,7 @@
 import ./amends { Kindness }
 import ./arms { Arm }
 import ./bidding { Call, Job, Tone }
-import ./cabin { Chore, Lever }
+import ./cabin { Chore, Lever, Thing }
 
 // A wish is for the arms to act on, and may take time.
 pub type Wish =
@@ -55,6 +55,8 @@ const kindness_phrases: List<(Kindness, List<Text>)> = [
 const visitor_words: List<Text> = [
   "door", "visitor", "postwoman", "vicar", "tench", "boy", "ganger", "inspector", "farmer",
 ]
+
+const letting_go: List<Text> = ["let go", "hand over", "release"]
 
 // A line may hold several requests. If any part of it is unclear, none of it is acted on.
 pub fn parse(line: Str) -> List<Request> {
@@ -136,6 +138,14 @@ fn chore_in(words: Words) -> Chore? {
   chore_phrases.first_where(row => says(words, row.1)).map(row => row.0)
 }
 
+fn lever_named(word: Str) -> Lever? { chore_in([word])?.lever() }
+
+fn names_something(words: Words) -> Bool {
+  chore_in(words) is not none
+    or words.any(word => word == "train" or Thing.from_name(word) is not none)
+    or says(words, visitor_words + ["tin"])
+}
+
 fn is_negative(words: Words) -> Bool {
   says(words, ["not", "no", "never", "nobody", "cannot", "stop", "ignore", "forget", "skip"])
     or says(words, ["without", "except", "anyone but", "anybody but"])
@@ -164,10 +174,10 @@ fn parse_clause(words: Words) -> Request {
   }
 
   mentioned = chore_in(words)
-  if relief(words, names, mentioned?.lever()) is some(wish) { return :wish(wish) }
-  if says(words, ["pass", "fetch", "drop", "put down", "pick up"]) and not says(words, ["train"]) {
-    fail Confusion.meddling
-  }
+  if relief(words, names) is some(wish) { return :wish(wish) }
+  is_carrying = says(words, ["pass", "fetch", "drop", "put down", "pick up"])
+    or (says(words, letting_go) and mentioned != :token)
+  if is_carrying and not says(words, ["train"]) { fail Confusion.meddling }
 
   if mentioned is some(chore) {
     job = Job { chore, call: call_to(names, words) }
@@ -190,12 +200,15 @@ fn parse_clause(words: Words) -> Request {
 }
 
 // The holder follows "relieve" or "from". In a handover it's the arm that doesn't follow "to".
-fn relief(words: Words, names: [Arm], lever: Lever?) -> Wish? {
+fn relief(words: Words, names: [Arm]) -> Wish? {
+  lever = words.filter_map(word => lever_named(word)).first()
+  is_of_lever = lever is not none or says(words, ["lever", "levers", "relieve"])
+  if not is_of_lever and names_something(words) { return none }
+
   var holder: Arm? = none
   if says(words, ["relieve", "over from"]) or (lever is not none and says(words, ["take from"])) {
     holder = arm_after(words, ["relieve", "from"])
-  } else if says(words, ["let go", "hand over", "release", "drop lever"])
-      or (lever is not none and words.has("drop")) {
+  } else if says(words, letting_go) or (is_of_lever and words.has("drop")) {
     verb = words.find_where(word => word is "go" | "hand" | "release" | "drop")
       else panic("it was just found")
     taker = arm_after(words[verb..], ["to"])
@@ -217,7 +230,7 @@ fn relief(words: Words, names: [Arm], lever: Lever?) -> Wish? {
 fn arm_after(words: [Text], markers: [Text]) -> Arm? {
   at = try words.find_where(word => markers.has(word))
   for word in words[at..] {
-    if chore_in([word])?.lever() is not none { return none }
+    if lever_named(word) is not none { return none }
     if Arm.from_name(word) is some(arm) { return arm }
   }
 
