@@ -219,3 +219,5 @@ test "a lever changes hands only if nothing else is the thing to be handed over"
     expect not requests.any(request => request is :wish(:relieve(_, _)))
   }
 }
+
+expect parse("wait for the train") == [:wish(:wait)]
