@@ -221,3 +221,11 @@ test "a lever changes hands only if nothing else is the thing to be handed over"
 }
 
 expect parse("wait for the train") == [:wish(:wait)]
+
+test "what's waited for isn't wished for" {
+  deed = each(deeds())
+  for waiting in ["wait for", "wait until", "wait till"] {
+    expect parse("let's {waiting} they {deed}") == [:wish(:wait)]
+    expect parse("{deed} while we {waiting} the train") == parse(deed)
+  }
+}
