@@ -61,10 +61,19 @@ const letting_go: List<Text> = ["let go", "hand over", "release"]
 // A line may hold several requests. If any part of it is unclear, none of it is acted on.
 pub fn parse(line: Str) -> List<Request> {
   clauses(line).map(words => {
-    request = parse_clause(words)
+    request = parse_clause(without_awaited(words))
     if is_question(words) and request is not :question(_) { fail Confusion.unanswerable }
     request
   })
+}
+
+// What's waited for, as in "wait for the train", isn't wished for.
+fn without_awaited(words: Words) -> Words {
+  for at in 1..words.size {
+    if words[at - 1] == "wait" and words[at] is "for" | "until" | "till" { return words[..at] }
+  }
+
+  words
 }
 
 // "Could somebody make tea?" and "how about tea?" are wishes, so a question mark proves nothing.
