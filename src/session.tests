@@ -69,3 +69,9 @@ test "asking about a thing doesn't get it done" {
   expect session.game.body == before.body and session.game.turn == before.turn
   expect not session.is_over
 }
+
+test "why shows who bid to take a lever over, whether or not the head asked for it" {
+  var session = with_gus_on_the_gates()
+  _ = session.reply(each("Gus must stoke the stove", "relieve Gus"))
+  expect session.hear("why").contains("Take the gate lever from Gus: Admiral is willing at 2")
+}
