@@ -207,7 +207,8 @@ test "every job that nobody takes is explained truly, and \"why\" explains the r
   var onlooker = Onlooker {}, latest = List<Auction>()
   for _ in 0..200 {
     line = careless_line(session.game, edit rng)
-    var trial = copy session.game
+    before = copy session.game
+    var trial = copy before
     onlooker.watch(edit trial, line)
     auctions = replace(edit onlooker.auctions, [])
     if not auctions.is_empty() { latest = auctions }
@@ -226,6 +227,15 @@ test "every job that nobody takes is explained truly, and \"why\" explains the r
       latest.map(auction => "{capitalized(auction.job.chore.wish)}: {true_account(auction)}")
     expect unwrapped(session.reply("why").join("\n")).starts_with(accounts.join(" "))
     explained += refused.size
+
+    // Each job that an arm was given in this turn has its account, whatever it came from.
+    if session.game.shift.now.day == before.shift.now.day and not auctions.is_empty() {
+      why = unwrapped(session.reply("why").join("\n"))
+      for arm in Arm.all {
+        jobs = session.game.body.temper(arm).jobs - before.body.temper(arm).jobs
+        expect why.count("{arm.label} is the most willing") == jobs
+      }
+    }
   }
 
   expect explained > 0
