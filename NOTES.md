@@ -8,8 +8,6 @@
   still take the job.
 - Should the arms remember from one run to the next? Here they remember from shift to shift, and
   nothing is saved.
-- Should `why` show who bid for a lever that was handed over on the way to another job? Here it
-  shows only a relief that the head asked for, under the name of that lever's chore.
 
 ## What must always hold
 1. An arm holds one thing at a time, and nothing is in two arms at once.

@@ -16,6 +16,7 @@ pub type Event =
   | haggled(Settlement)
   | handed_over(Lever, from: Arm, to: Arm)
   | relief_sought(Arm, Lever, Auction)
+  | relief_found(Arm, Lever, Auction)  // The arm needed one to do another job.
   | ached(Arm, Lever)
   | repaid(debtor: Arm, creditor: Arm)
   | put_down(Arm, Thing)

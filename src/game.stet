@@ -248,6 +248,13 @@ fn Game.assign(edit self, job: Job) {
   claim @events.get(old @events.size) == :haggled(settled)
   claim has_every_haggle(@events)
 
+  // So is the auction for any lever that its winner has to leave.
+  claim if handover is some(relief) {
+    settled.auction.winner is some(arm)
+      and (old @hands).lever_of(arm) is some(lever)
+      and @events.has(:relief_found(arm, lever, relief))
+  }
+
   // Its winner does the job, and the winner of the relief takes any lever. No other arm works.
   claim gives_jobs(old @body, @body, [settled.auction.winner, handover?.winner])
   claim if settled.auction.winner is some(arm) { @has_tried(arm, job.chore) }
@@ -265,7 +272,9 @@ fn Game.assign(edit self, job: Job) {
   wrongs = fairness.wrongs(@body, auction)
   @is_turn_used = true
   if @hands.lever_of(arm) is some(lever) {
-    @hand_over(lever, arm, bidding.relief(@body, @hands, Job { chore: lever.chore() }))
+    relief = bidding.relief(@body, @hands, Job { chore: lever.chore() })
+    @events.push(:relief_found(arm, lever, relief))
+    @hand_over(lever, arm, relief)
   }
 
   @carry_out(arm, job.chore)

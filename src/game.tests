@@ -142,7 +142,8 @@ test "an arm hands its lever over before it does anything else" {
   var game = with_express_accepted()
   _ = game.play("close the gates")
   happened = game.play("Gus must stoke the stove")
-  expect happened[1] == :handed_over(:gates, :gus, :hilda) and happened.has(:done(:gus, :stoke))
+  expect happened[1] is :relief_found(:gus, :gates, relief) and relief.winner == :hilda
+  expect happened[2] == :handed_over(:gates, :gus, :hilda) and happened.has(:done(:gus, :stoke))
   expect game.hands.lever_of(:hilda) == :gates
 }
 

@@ -61,12 +61,13 @@ fn Narrator.narrate(edit self, edit page: Page, event: Event, body: Body) {
     :relief_sought(holder, lever, auction) => {
       @haggle(
         edit page,
-        "take {lever.label} from {holder.label}",
+        reports.relief_task(holder, lever),
         Settlement { auction, trade: none },
         body,
       )
       if auction.winner is none { page.prose("{holder.label} keeps hold.") }
     }
+    :relief_found(_, _, _) => {}  // These bids are kept for "why".
     :ached(arm, lever) => @say(edit page, Prompt { cue: :aches, arm }, [("$thing", lever.label)])
     :handed_over(lever, from, to) => {
       @say(edit page, Prompt { cue: :hands_over, arm: from }, [

@@ -168,6 +168,8 @@ pub fn recollection(grievance: Grievance) -> Text {
   }
 }
 
+pub fn relief_task(holder: Arm, lever: Lever) -> Text { "take {lever.label} from {holder.label}" }
+
 // Accounts for all eight arms.
 pub fn bids(edit page: Page, auction: Auction) {
   var too_far = List<Text>()

@@ -17,7 +17,7 @@ import ./wishes
 type Onlooker {
   holding: Map<Arm, Grip> = Map(),
   grievances: List<(Arm, Grievance)> = [],
-  auctions: List<Auction> = [],
+  auctions: List<(Text, Auction)> = [],  // Each has its heading.
   chosen: Arm? = none,
   has_given_token: Bool = false,
   trains_passed: Int = 0,
@@ -32,9 +32,8 @@ fn Onlooker.grasp(edit self, arm: Arm, grip: Grip) {
 
 fn Onlooker.release(edit self, arm: Arm, grip: Grip) { expect @holding.swap_remove(arm) == grip }
 
-fn Onlooker.judge(edit self, auction: Auction) {
-  @auctions.push(auction)
-  @chosen = auction.winner
+fn Onlooker.judge(edit self, heading: Str, auction: Auction) {
+  @auctions.push((heading, auction))
   var best = 0
   for arm in Arm.all {
     bid = auction.bid(arm)
@@ -53,8 +52,18 @@ fn Onlooker.judge(edit self, auction: Auction) {
 
 fn Onlooker.see(edit self, event: Event) {
   match event {
-    :haggled(settlement) => @judge(settlement.auction)
-    :relief_sought(_, _, auction) => @judge(auction)
+    :haggled(settlement) => {
+      @judge(capitalized(settlement.auction.job.chore.wish), settlement.auction)
+      @chosen = settlement.auction.winner
+    }
+    :relief_sought(holder, lever, auction) => {
+      @judge("Take {lever.label} from {holder.label}", auction)
+      @chosen = auction.winner
+    }
+    :relief_found(holder, lever, auction) => {
+      @judge("Take {lever.label} from {holder.label}", auction)
+      expect holder == @chosen and @holding.get(holder) == :lever(lever)
+    }
     :put_down(arm, thing) => @release(arm, :thing(thing))
     :fetched(relay) => {
       for (arm, thing) in relay.set_aside { @release(arm, :thing(thing)) }
@@ -204,7 +213,7 @@ test "the rules hold under a careless head, who can always make up and run a tra
 test "every job that nobody takes is explained truly, and \"why\" explains the rest" {
   seed = each(0..10)
   var session = Session.new(seed), rng = random.new(seed), explained = 0
-  var onlooker = Onlooker {}, latest = List<Auction>()
+  var onlooker = Onlooker {}, latest = List<(Text, Auction)>()
   for _ in 0..200 {
     line = careless_line(session.game, edit rng)
     before = copy session.game
@@ -215,7 +224,7 @@ test "every job that nobody takes is explained truly, and \"why\" explains the r
 
     lines = session.reply(line)
     expect lines.all(printed => printed.size <= 78 and not printed.contains("$"))
-    refused = auctions.filter(auction => auction.winner is none)
+    refused = auctions.map(held => held.1).filter(auction => auction.winner is none)
     explanations = lines.join("\n").split_text("\nNobody will ").list()[1..]
     expect explanations.size == refused.size
     for at, auction in refused {
@@ -223,14 +232,13 @@ test "every job that nobody takes is explained truly, and \"why\" explains the r
       expect unwrapped(reasons).starts_with(true_account(auction))
     }
 
-    accounts =
-      latest.map(auction => "{capitalized(auction.job.chore.wish)}: {true_account(auction)}")
-    expect unwrapped(session.reply("why").join("\n")).starts_with(accounts.join(" "))
+    accounts = latest.map(((heading, auction)) => "{heading}: {true_account(auction)}")
+    why = unwrapped(session.reply("why").join("\n"))
+    expect why.starts_with(accounts.join(" "))
     explained += refused.size
 
     // Each job that an arm was given in this turn has its account, whatever it came from.
     if session.game.shift.now.day == before.shift.now.day and not auctions.is_empty() {
-      why = unwrapped(session.reply("why").join("\n"))
       for arm in Arm.all {
         jobs = session.game.body.temper(arm).jobs - before.body.temper(arm).jobs
         expect why.count("{arm.label} is the most willing") == jobs

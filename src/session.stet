@@ -1,6 +1,7 @@
 // One sitting of the game: a line of text goes in, and lines of text come out.
 import ./bidding { Auction }
 import ./body { keeps_grievances }
+import ./events { Event }
 import ./game { Game }
 import ./narrator { Narrator }
 import ./page { Page, capitalized }
@@ -11,7 +12,7 @@ import ./wishes { Question }
 pub type Session {
   game: Game,
   narrator: Narrator,
-  auctions: List<Auction> = [],  // Those of the last line that had any, for "why".
+  auctions: List<(Text, Auction)> = [],  // Those of the last line that had any, for "why".
   pub readonly is_over: Bool = false,
 }
   // Nothing that's typed makes an arm forget a grievance.
@@ -54,12 +55,10 @@ pub fn Session.reply(edit self, line: Str) -> List<Text> {
     match request {
       :wish(wish) => {
         events = @game.grant(wish)
-        for event in events {
-          if event is :haggled(Settlement { auction, .. }) | :relief_sought(_, _, auction) {
-            if not has_haggled { @auctions.clear() }
-            has_haggled = true
-            @auctions.push(auction)
-          }
+        for held in events.filter_map(event => auction_in(event)) {
+          if not has_haggled { @auctions.clear() }
+          has_haggled = true
+          @auctions.push(held)
         }
 
         @narrator.tell(edit page, events, @game.body)
@@ -80,6 +79,16 @@ pub fn Session.reply(edit self, line: Str) -> List<Text> {
   page.lines
 }
 
+// The auction that an event reports, and the task that it was for.
+fn auction_in(event: Event) -> (Text, Auction)? {
+  match event {
+    :haggled(Settlement { auction, .. }) => (auction.job.chore.wish, auction)
+    :relief_sought(holder, lever, auction) | :relief_found(holder, lever, auction) =>
+      (reports.relief_task(holder, lever), auction)
+    else => none
+  }
+}
+
 fn Session.answer(self, edit page: Page, question: Question) {
   match question {
     :help => reports.help(edit page)
@@ -89,9 +98,9 @@ fn Session.answer(self, edit page: Page, question: Question) {
     :about(arm) => reports.about(edit page, @game, arm)
     :why => {
       if @auctions.is_empty() { page.prose("There's been nothing to argue about yet.") }
-      for auction in @auctions {
+      for (task, auction) in @auctions {
         page.gap()
-        page.prose("{capitalized(auction.job.chore.wish)}:")
+        page.prose("{capitalized(task)}:")
         reports.bids(edit page, auction)
       }
     }
