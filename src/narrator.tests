@@ -25,6 +25,11 @@ test "it's the winner that speaks up for a job, and not its rival" {
     == [Prompt { cue: :loves, arm: :admiral, topic: "signal" }]
 }
 
+test "Beryl isn't the only arm with something to say about the tea" {
+  (_, cues) = haggling(Body.new(), Hands.new(), Job { chore: :brew })
+  expect cues.any(prompt => prompt.arm != :beryl)
+}
+
 test "each arm that turns a job down gives its own reason, and the advice fits" {
   (tired, hands) = with_gus_stuck_on_the_gates()
   var body = tired
