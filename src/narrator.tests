@@ -1,4 +1,5 @@
 import ./bidding { Job }
+import ./cabin { Chore }
 import ./hands { Hands }
 
 // The text with its layout taken out, and the cues that the arms were given.
@@ -28,6 +29,11 @@ test "it's the winner that speaks up for a job, and not its rival" {
 test "Beryl isn't the only arm with something to say about the tea" {
   (_, cues) = haggling(Body.new(), Hands.new(), Job { chore: :brew })
   expect cues.any(prompt => prompt.arm != :beryl)
+}
+
+test "a job that's open to all is talked over by more than one arm" {
+  (_, cues) = haggling(Body.new(), Hands.new(), Job { chore: each(Chore.all) })
+  expect Set.of(cues.map(prompt => prompt.arm)).size >= 2
 }
 
 test "each arm that turns a job down gives its own reason, and the advice fits" {
