@@ -157,7 +157,11 @@ fn Narrator.haggle(edit self, edit page: Page, task: Str, settlement: Settlement
 
   rival = losers.first_where(arm => is_keen(auction, arm))
   others = losers.filter(arm => not is_keen(auction, arm) and auction.bid(arm) != :busy)
-  speaker = if named != winner and named != rival { named else @rng.choice(others) } else { none }
+  speaker = match named {
+    some(arm) => if arm == winner or arm == rival { none } else { named }
+    none => @rng.choice(others)
+  }
+
   if speaker is some(arm) { @hold_back(edit page, auction, arm, body) }
   @take_job(edit page, auction, winner)
   if rival is some(arm) and (arm == named or @rng.chance(0.6)) {
