@@ -75,3 +75,15 @@ test "why shows who bid to take a lever over, whether or not the head asked for 
   _ = session.reply(each("Gus must stoke the stove", "relieve Gus"))
   expect session.hear("why").contains("Take the gate lever from Gus: Admiral is willing at 2")
 }
+
+test "Eustace doesn't complain about the tea while the kettle is still being filled" {
+  var session = Session.new(each(0..10))
+  waiting = List.filled(7, "wait")
+  for line in ["Eustace must make tea"] + waiting + ["Beryl, stoke", "wait", "wait", "wait"] {
+    _ = session.reply(line)
+  }
+
+  _ = session.reply("shrimp for Beryl")
+  reply = session.hear("Eustace must make tea")
+  expect reply.contains("Eustace will remember") and not reply.contains("On Monday at 10:05")
+}
