@@ -1,6 +1,8 @@
 import ./bidding { Job }
 import ./cabin { Chore }
 import ./hands { Hands }
+import ./memory { Grievance }
+import ./shifts { When }
 
 // The text with its layout taken out, and the cues that the arms were given.
 fn narration(event: Event, body: Body) -> (Text, List<Prompt>) {
@@ -62,4 +64,25 @@ test "a lever that nobody takes over stays where it is" {
   (text, _) = narration(:relief_sought(:gus, :gates, relief), body)
   expect text.contains("Nobody will take the gate lever from Gus: Admiral is unwilling at -4")
   expect text.ends_with("Gus keeps hold.")
+}
+
+test "an arm that holds back quotes only a grievance that was open when it bid" {
+  var body = Body.new()
+  for edit temper in body.tempers {
+    temper.tire(12)
+    for day in 0..3 {
+      temper.memory.remember(Grievance { wrong: :pressed(:mop), when: When { day } })
+    }
+
+    _ = temper.memory.forgive()
+  }
+
+  settlement = trading.negotiate(body, Hands.new(), Job { chore: each(Chore.all) })
+  for edit temper in body.tempers {
+    temper.memory.remember(Grievance { wrong: :pressed(:mop), when: When { day: 3 } })
+  }
+
+  (text, _) = narration(:haggled(settlement), body)
+  expect text.contains("On Tuesday") or text.contains("On Wednesday")
+  expect not text.contains("On Monday") and not text.contains("On Thursday")
 }
