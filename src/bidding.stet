@@ -5,6 +5,8 @@ import ./body { Body, Temper }
 import ./cabin { Chore, Lever }
 import ./hands { Hands }
 
+const grudge_weight = -2
+
 pub table Tone | weight: Int {
   asked        | 4
   ordered      | 10
@@ -32,6 +34,8 @@ pub fn Motives.willingness(self) -> Int {
   @zeal + @liking + @tiredness + @grudges + @cheer + @promise + @trade + @call
 }
 
+pub fn Motives.open_grievances(self) -> Int { @grudges / grudge_weight }
+
 // The sum in NOTES.md. It's kept apart from `motives`, so that one slip can't change both.
 spec fn willingness_by_the_notes(temper: Temper, arm: Arm, job: Job) -> Int {
   var total = arm.zeal - temper.tiredness / 2
@@ -48,6 +52,7 @@ spec fn willingness_by_the_notes(temper: Temper, arm: Arm, job: Job) -> Int {
 
 pub fn motives(body: Body, arm: Arm, job: Job) -> Motives {
   claim result.willingness() == willingness_by_the_notes(body.tempers[Int(arm)], arm, job)
+  claim result.open_grievances() == body.tempers[Int(arm)].memory.unforgiven().size
 
   temper = body.temper(arm)
   Motives {
@@ -58,7 +63,7 @@ pub fn motives(body: Body, arm: Arm, job: Job) -> Motives {
       :dislikes => -2
     },
     tiredness: -(temper.tiredness / 2),
-    grudges: -2 * temper.memory.unforgiven().size,
+    grudges: grudge_weight * temper.memory.unforgiven().size,
     cheer: if temper.is_cheered { 2 } else { 0 },
     promise: if temper.promise?.chore == job.chore { 5 } else { 0 },
     trade: if job.tempted == arm { 3 } else { 0 },

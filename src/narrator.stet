@@ -5,7 +5,7 @@ import ./arms { Arm }
 import ./bidding { Auction, Call }
 import ./body { Body }
 import ./events { Event }
-import ./memory { Wrong }
+import ./memory { Grievance, Wrong }
 import ./page { Page, capitalized, listed }
 import ./relay { Feud, Relay }
 import ./reports
@@ -210,7 +210,8 @@ fn Narrator.hold_back(edit self, edit page: Page, auction: Auction, arm: Arm, bo
     :busy => @say(edit page, Prompt { cue: :busy, arm })
     :tied(lever) => @say(edit page, Prompt { cue: :tied, arm }, [("$thing", lever.label)])
     :able(motives) => if motives.grudges < 0 {
-      @brood(edit page, arm, body)
+      // `body` is as the whole wish left it, so it may have grievances that came after this bid.
+      @brood(edit page, arm, body.temper(arm).memory.unforgiven()[..motives.open_grievances()])
     } else if motives.liking < 0 {
       @say(edit page, Prompt { cue: :dislikes, arm, topic: chore.name })
     } else if motives.tiredness <= -2 {
@@ -223,14 +224,14 @@ fn Narrator.hold_back(edit self, edit page: Page, auction: Auction, arm: Arm, bo
 
 fn Narrator.fill_silence(edit self, edit page: Page, body: Body) {
   if @rng.choice(body.sulkers()) is some(arm) and @rng.chance(0.3) {
-    @brood(edit page, arm, body)
+    @brood(edit page, arm, body.temper(arm).memory.unforgiven())
   } else {
     @say(edit page, Prompt { cue: :idle })
   }
 }
 
-fn Narrator.brood(edit self, edit page: Page, arm: Arm, body: Body) {
-  if @rng.choice(body.temper(arm).memory.unforgiven()) is some(grievance) {
+fn Narrator.brood(edit self, edit page: Page, arm: Arm, grievances: [Grievance]) {
+  if @rng.choice(grievances) is some(grievance) {
     @say(edit page, Prompt { cue: :resents, arm }, [("$thing", reports.recollection(grievance))])
   }
 }
