@@ -229,3 +229,5 @@ test "what's waited for isn't wished for" {
     expect parse("{deed} while we {waiting} the train") == parse(deed)
   }
 }
+
+expect parse("why not?") == [:question(:why)]
