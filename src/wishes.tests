@@ -231,3 +231,12 @@ test "what's waited for isn't wished for" {
 }
 
 expect parse("why not?") == [:question(:why)]
+
+test "a question is answered with a negative in it as it is without" {
+  deed = each(deeds())
+  for negative in ["won't", "can't", "doesn't", "will not"] {
+    expect parse("why {negative} anyone {deed}?") == [:question(:why)]
+    expect not is_acted_on("who {negative} {deed}?")
+    expect parse("who {negative} make tea?") == parse("who would make tea?")
+  }
+}
