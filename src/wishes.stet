@@ -169,8 +169,8 @@ fn is_contracted_negative(word: Str) -> Bool {
 }
 
 fn parse_clause(words: Words) -> Request {
-  if is_negative(words) { fail Confusion.negative }
   if says(words, ["why", "explain"]) { return :question(:why) }
+  if is_negative(words) and not is_question(words) { fail Confusion.negative }
 
   names = words.filter_map(word => Arm.from_name(word))
   if says(words, ["look", "where", "wheres", "examine"]) and names.is_empty() {
