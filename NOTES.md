@@ -8,6 +8,9 @@
   still take the job.
 - Should the arms remember from one run to the next? Here they remember from shift to shift, and
   nothing is saved.
+- Should "Beryl must make tea" order her to fill the kettle too? Here it doesn't, so tired arms may
+  refuse the filling, and the head, who has just given an order, is advised to try one.
+- Should "Gus, let go of the signal" be refused if Gus has the gates? Here he hands over the gates.
 
 ## What must always hold
 1. An arm holds one thing at a time, and nothing is in two arms at once.
@@ -20,6 +23,8 @@
 
 ## Other rules
 - A line takes five minutes if any wish in it comes to something. One that's partly unclear does nothing.
+- Each part of a line is one wish, found by its key words, and other words are passed over. "Must",
+  "insist", "order", "force" and "now" make a name an order.
 - A question is never carried out. If the game has no answer to it, it counts as unclear. So does
   a wish for something not to be done.
 - An arm is willing above 0. A tie goes to the name that's first in the alphabet.
@@ -31,7 +36,8 @@
 - Arms lose 1 tiredness every fourth turn unless the head is thirsty, 2 when a thirsty head gets tea,
   and all of it overnight.
 - A job is botched two times in five by an arm that's bad at it, or at the door on a wet floor,
-  unless it's the mopping. Taking over a lever is never botched.
+  unless it's the mopping. Taking over a lever is never botched. Botched tea wets the floor, but
+  leaves the kettle and the pot as they were.
 - These are unfair, in taking over a lever as in any job. A job raises only the first that applies
   of being named, a second disliked job and being 4 jobs ahead.
   - being named for a job that the arm was otherwise unwilling to do, or ordered to do a disliked one
@@ -40,17 +46,18 @@
   - losing a loved job that it would have had, to an arm that only won by being named
   - doing a chore that another arm had promised to do for it
   - being left on a lever for half an hour
-- An apology settles an arm's oldest open grievance, once an hour. A shrimp does so at any time, and
-  ends its tiredness. Thanks count once after each job. One kindness takes effect in a turn.
+- An apology settles an arm's oldest open grievance, once an hour by the cabin's clock. A shrimp does
+  so at any time, and ends its tiredness. Thanks count once after each job. One kindness takes effect
+  in a turn.
 - An arm that's tired or dislikes a job may trade it, unless it loves it, was named or already owes one.
 - Passing a thing isn't a job, so any arm that's not on a lever does it. Things go round a feud if they can.
 - "make tea" fills the kettle first, and one arm may do both. No other two jobs fit in an arm's turn.
 - A name between two wishes goes with the one in its own sentence, where "and" and "then" end one
   too. Between two commas, it goes with the second.
 - A name applies to the brewing, and in "set the road" to the first lever.
-- A relief that names no holder or lever is for the arm that has held on longest. One that names both
-  goes by the holder.
+- A relief that names no holder or lever is for the arm that has held on longest.
 - A lever is needed from when it's pulled until its train has gone by. The signal is pulled last.
 - A train whose bell is ignored for 40 minutes goes another way. One that's accepted waits for ever.
 - A visitor waits 25 minutes. The postwoman brings two shrimps, and Mrs Tench one.
-- A shift runs from 09:00 to noon, and on until the line and the doorstep are clear.
+- A shift runs from 09:00 to noon, and on until the line and the doorstep are clear. It keeps its
+  weekday even past midnight. The stove, the tea and the cat stand still overnight.

@@ -9,7 +9,8 @@ until you quit.
     stet build
     tmp/main             # add --seed 1 for a game that you can repeat
 
-Each turn ends with a list of what needs doing. Type any of it, in those words or your own:
+Each turn ends with a list of what needs doing. Type any of it, in those words or your own. The arms
+go by key words, so keep each wish short:
 
     make tea
     answer the bell and feed the cat
@@ -60,12 +61,16 @@ on a wish at all, and takes it for the right job, is only tested.
 **Grievances**
 - Proved: nothing that's typed drops or rewrites a grievance, for as long as the program runs.
   Whatever the arms find unfair about a job or a handover is remembered.
-- Only tested: which assignments they find unfair, and that half an hour on a lever is counted.
+- Only tested: which assignments they find unfair, that half an hour on a lever is counted, and
+  that a grievance stays open until you make amends.
 
 **Getting the train through**
-- Proved: an apology settles an open grievance if an hour has passed since the last. However tired
-  the arms are, a job is taken if it's ordered of an arm that can reach it, isn't busy, and has no
-  lever and no open grievance. The levers never tie up every arm that can reach a place.
+- Proved: as a turn's one kindness, an apology settles an open grievance if an hour or a night has
+  passed since that arm accepted the last.
+- Proved: however tired the arms are, a job that's put to them is taken if it's ordered of an arm
+  that can reach it, isn't busy, and has no lever and no open grievance. An order to make tea
+  doesn't cover filling the kettle, and one to set the road covers only the first lever.
+- Proved: the levers never tie up every arm that can reach a place.
 - Only tested: these are enough to get each kind of train through a general strike.
 
 The tests play whole games with a careless head and an easygoing one. After each wish they compare
