@@ -10,6 +10,9 @@
   nothing is saved.
 - Should "Beryl must make tea" order her to fill the kettle too? Here it doesn't, so tired arms may
   refuse the filling, and the head, who has just given an order, is advised to try one.
+- Should waiting always mend things in the end? Here nobody rests while the head is thirsty, so arms
+  that are too tired for the tea and the levers stay so, with a train waiting, until the head names
+  one or is kind to one.
 - Should "Gus, let go of the signal" be refused if Gus has the gates? Here he hands over the gates.
 
 ## What must always hold

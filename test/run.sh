@@ -15,10 +15,12 @@ grep -q 'Not all of that made sense' out
 grep -q 'makes the tea' out
 
 # A very long game. Without the apologies, the arms would soon strike with a train on the line.
+# Without the orders, they'd sooner or later be too tired for it, and to make the tea that rests them.
 apologies=$(printf 'sorry %s, ' Admiral Beryl Clive Dot Eustace Fenella Gus Hilda)
-yes "$apologies bell, set the road, token, log it, door, cat, stoke, tea, wait" \
+orders="$(printf '%s must set the road, ' Admiral Fenella Gus Hilda) Dot must hold out the token"
+yes "$apologies bell, set the road, token, log it, door, cat, stoke, tea, wait, $orders" \
   | head -n 20000 | "$PROGRAM" --seed 2 > out
-test "$(grep -c '^END OF SHIFT' out)" -gt 100
+test "$(grep -c '^END OF SHIFT' out)" -gt 500
 
 # A very long line, in which every arm that can reach the stove is soon busy.
 {
