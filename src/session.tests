@@ -87,3 +87,52 @@ test "Eustace doesn't complain about the tea while the kettle is still being fil
   reply = session.hear("Eustace must make tea")
   expect reply.contains("Eustace will remember") and not reply.contains("On Monday at 10:05")
 }
+
+fn with_lines_played(lines: [Str]) -> Session {
+  var session = Session.new(1)
+  for line in lines { _ = session.reply(line) }
+  session
+}
+
+// It's 09:35, the head is thirsty, and Beryl, Eustace and Hilda each bid 0 to fill the kettle.
+fn with_sour_opening() -> Session {
+  with_lines_played([
+    "wait",
+    "Beryl must stoke the stove",
+    "wait",
+    "wait",
+    "feed the cat",
+    "wait",
+    "Beryl must answer the door",
+  ])
+}
+
+test "a name for the tea counts for the kettle too, when nobody would fill it unasked" {
+  (line, haggling, bid) = each(
+    ("Beryl must make tea", "You Beryl! Fill the kettle. At once.", 10),
+    ("Beryl, make tea", "You Beryl, would you fill the kettle?", 4),
+  )
+  var session = with_sour_opening()
+  reply = session.hear(line)
+  expect reply.starts_with(haggling) and not reply.contains("Somebody fill the kettle")
+  expect not reply.contains("Nobody will") and reply.contains("[Monday 09:40]")
+
+  why = session.hear("why")
+  expect why.starts_with("Fill the kettle: Beryl is the most willing at {bid}:")
+  expect why.contains("Make tea: Beryl is the most willing at {bid}:")
+  expect why.count("Fill the kettle:") == 1
+
+  grudges = session.hear("grudges")
+  expect grudges.contains("Beryl On Monday at 09:35 I was made to fill the kettle.")
+  expect grudges.contains("Beryl On Monday at 09:35 I was made to make tea.")
+}
+
+test "a name for the tea counts only for the brewing, when some arm would fill the kettle" {
+  var session = Session.new(1)
+  expect session.hear("Eustace must make tea").starts_with("You Somebody fill the kettle.")
+  why = session.hear("why")
+  expect why.starts_with("Fill the kettle: Beryl is the most willing at 5:")
+  expect why.contains("Eustace is the most willing at 11:")
+  expect session.game.body.sulkers() == [:beryl, :eustace]
+  expect session.game.body.temper(:eustace).memory.grievances.size == 1
+}
