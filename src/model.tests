@@ -288,9 +288,26 @@ fn Model.compare(self, game: Game) {
   }
 }
 
+// The job that was wished for has the head's name on it. The kettle comes before the tea, just
+// once, and has that name only if no arm would fill it unasked.
+fn Model.check_names(self, wished: Job, events: [Event]) {
+  var steps = events.filter_map(event => match event {
+    :haggled(settlement) => Job { ..settlement.auction.job, tempted: none }
+    else => none
+  })
+
+  if wished.chore == :brew and steps.first()?.chore == :fill {
+    has_volunteer = @winner(Job { chore: :fill }, is_relief: false) is not none
+    expect steps.remove(0).call == if has_volunteer { none } else { wished.call }
+  }
+
+  expect steps.is_empty() or steps == [wished]
+}
+
 // `game` is as the wish left it.
 pub fn Model.follow_wish(edit self, wish: Wish, events: [Event], game: Game) {
   if wish is :be_kind(kindness, arm) { expect events == [@be_kind(kindness, arm)] }
+  if wish is :job(job) { @check_names(job, events) }
   for event in events { @see(event) }
   @end_wish()
   @compare(game)
