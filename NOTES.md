@@ -8,8 +8,6 @@
   still take the job.
 - Should the arms remember from one run to the next? Here they remember from shift to shift, and
   nothing is saved.
-- Should "Beryl must make tea" order her to fill the kettle too? Here it doesn't, so tired arms may
-  refuse the filling, and the head, who has just given an order, is advised to try one.
 - Should waiting always mend things in the end? Here nobody rests while the head is thirsty, so arms
   that are too tired for the tea and the levers stay so, with a train waiting, until the head names
   one or is kind to one.
@@ -57,7 +55,8 @@
 - "make tea" fills the kettle first, and one arm may do both. No other two jobs fit in an arm's turn.
 - A name between two wishes goes with the one in its own sentence, where "and" and "then" end one
   too. Between two commas, it goes with the second.
-- A name applies to the brewing, and in "set the road" to the first lever.
+- In "make tea", a name applies to the brewing, and to the filling too if no arm would fill the
+  kettle unasked. Each step is fair or unfair by itself. In "set the road", it's for the first lever.
 - A relief that names no holder or lever is for the arm that has held on longest.
 - A lever is needed from when it's pulled until its train has gone by. The signal is pulled last.
 - A train whose bell is ignored for 40 minutes goes another way. One that's accepted waits for ever.

@@ -68,8 +68,9 @@ on a wish at all, and takes it for the right job, is only tested.
 - Proved: as a turn's one kindness, an apology settles an open grievance if an hour or a night has
   passed since that arm accepted the last.
 - Proved: however tired the arms are, a job that's put to them is taken if it's ordered of an arm
-  that can reach it, isn't busy, and has no lever and no open grievance. An order to make tea
-  doesn't cover filling the kettle, and one to set the road covers only the first lever.
+  that can reach it, isn't busy, and has no lever and no open grievance. An order to set the
+  road covers only the first lever.
+- Only tested: an order to make tea covers filling the kettle, when no arm would fill it unasked.
 - Proved: the levers never tie up every arm that can reach a place.
 - Only tested: these are enough to get each kind of train through a general strike.
 

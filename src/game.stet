@@ -206,7 +206,8 @@ fn Game.attempt(edit self, job: Job) {
   }
 
   if job.chore == :brew and not @household.is_kettle_full {
-    @assign(Job { chore: :fill })
+    has_volunteer = bidding.auction(@body, @hands, Job { chore: :fill }).winner is not none
+    @assign(Job { chore: :fill, call: if has_volunteer { none } else { job.call } })
     if not @household.is_kettle_full { return }
 
     // The arm that filled the kettle may go on to make the tea, but to nothing else.
