@@ -58,6 +58,25 @@ test "each arm that turns a job down gives its own reason, and the advice fits" 
   expect haggling(body, hands, job).0.ends_with("Try again when one of them is free.")
 }
 
+test "no order is advised when every arm in the running is at -10 or below" {
+  (tiredness, advice) = each(
+    (2, `You can type "Hilda must fill the kettle", at the price of a grudge.`),
+    (4, "No order would do. You must make amends first."),
+  )
+  var body = Body.new()
+  for (arm, grievances) in [(Arm.beryl, 8), (Arm.eustace, 6), (Arm.hilda, 5)] {
+    for _ in 0..grievances {
+      body.temper(arm).memory.remember(Grievance { wrong: :pressed(:mop), when: When {} })
+    }
+  }
+
+  // With nobody named, Beryl and Eustace are at -11, and Hilda is at -9 or -10.
+  body.temper(:hilda).tire(tiredness)
+  call: Call? = each(none, Call { arm: :hilda, tone: :asked }, Call { arm: :beryl, tone: :ordered })
+  (text, _) = haggling(body, Hands.new(), Job { chore: :fill, call })
+  expect text.ends_with("the sink. Beryl, Eustace and Hilda are owed an apology. {advice}")
+}
+
 test "a lever that nobody takes over stays where it is" {
   (body, hands) = with_gus_stuck_on_the_gates()
   relief = bidding.relief(body, hands, Job { chore: :gates })

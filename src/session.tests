@@ -136,3 +136,46 @@ test "a name for the tea counts only for the brewing, when some arm would fill t
   expect session.game.body.sulkers() == [:beryl, :eustace]
   expect session.game.body.temper(:eustace).memory.grievances.size == 1
 }
+
+// Types a line that ends in a refusal, and returns the paragraphs that follow the bids.
+fn Session.advice_on(edit self, line: Str) -> Text {
+  (_, some(refusal)) = @reply(line).join("\n").cut_text("\nNobody will ") else panic("it was taken")
+  text = refusal.cut_text("\n\n").0.words().list().join(" ")
+  (_, some(place)) = text.cut_text(" can't reach ") else panic("the bids end with that: {text}")
+  place.cut_text(". ").1 else panic("there's no advice: {text}")
+}
+
+test "a thirsty head isn't advised to wait" {
+  var session = with_sour_opening()
+  expect session.advice_on(each("Gus must make tea", "make tea"))
+    == "Tiredness is in the way, but no arm rests until you've had your tea. "
+      + "Beryl and Hilda are owed an apology. "
+      + `You can type "Beryl must fill the kettle", at the price of a grudge.`
+  expect session.game.shift.now.clock() == "09:35"
+  expect session.hear("why").starts_with("Fill the kettle:")
+
+  _ = session.reply("Beryl must fill the kettle")
+  expect session.game.household.is_kettle_full
+  expect session.hear("why").starts_with("Fill the kettle: Beryl is the most willing")
+}
+
+test "the order that's advised is for the arm that's nearest to willing, by the alphabet in a tie" {
+  var session = with_lines_played([
+    "make tea",
+    "Beryl must stoke the stove",
+    "wait",
+    "answer the bell",
+    "Eustace must fill the kettle",
+  ])
+  expect session.advice_on("stoke the stove")
+    == `Tiredness is in the way, so "wait" may help. `
+      + "Beryl and Eustace are owed an apology. "
+      + `You can type "Eustace must stoke the stove", at the price of a grudge.`
+
+  why = session.hear("why")
+  for bid in ["Beryl is unwilling at -1", "Eustace is unwilling at 0", "Gus is unwilling at 0"] {
+    expect why.contains(bid)
+  }
+
+  expect session.hear("Eustace must stoke the stove").contains("Eustace shovels on coal")
+}
