@@ -1,7 +1,7 @@
 // Whole games, with the rules in NOTES.md checked after every wish.
 import random { Rng }
 import ./arms { Arm, can_meet, reaches }
-import ./bidding { Auction }
+import ./bidding { Auction, Motives }
 import ./cabin { Chore, Lever }
 import ./events { Event }
 import ./game { Game }
@@ -247,6 +247,107 @@ test "every job that nobody takes is explained truly, and \"why\" explains the r
   }
 
   expect explained > 0
+}
+
+// Whether an order is taken by its arm, which then has a grievance to show for it.
+fn is_obeyed(game: Game, arm: Arm, order: Str) -> Bool {
+  [:wish(wish)] = wishes.parse(order) catch _ { [] } else panic("{order} isn't one wish")
+  var trial = copy game
+  trial.grant(wish)
+    .any(event => event is :wronged(victim, Grievance { wrong: :pressed(_), .. }) and victim == arm)
+}
+
+// What the head should be advised, on one line, after a refusal that left `game` as it is. Which
+// orders would do is found by typing each of them.
+fn true_advice(game: Game, task: Str, auction: Auction) -> Text {
+  var running = List<Arm>(), would_rest_help = false, unnamed = Map<Arm, Int>()
+  for arm in Arm.all {
+    :able(motives) = auction.bid(arm) else continue
+    running.push(arm)
+    unnamed[arm] = motives.willingness() - motives.call
+    if Motives { ..motives, tiredness: 0 }.willingness() > 0 { would_rest_help = true }
+  }
+
+  if running.is_empty() { return "Try again when one of them is free." }
+  var sentences = List<Text>()
+  if would_rest_help {
+    sentences.push(
+      if game.household.is_thirsty() {
+        "Tiredness is in the way, but no arm rests until you've had your tea."
+      } else {
+        `Tiredness is in the way, so "wait" may help.`
+      }
+    )
+  }
+
+  owed = game.body.sulkers().filter(arm => running.has(arm)).map(arm => "{arm.label}")
+  if not owed.is_empty() {
+    sentences.push("{listed(owed)} {if owed.size == 1 { "is" } else { "are" }} owed an apology.")
+  }
+
+  obedient = Arm.all.filter(arm => is_obeyed(game, arm, "{arm.label} must {task}"))
+  sentences.push(match obedient.min_by(arm => (-unnamed[arm], arm.label)) {
+    some(arm) => "You can type \"{arm.label} must {task}\", at the price of a grudge."
+    none => "No order would do. You must make amends first."
+  })
+
+  sentences.join(" ")
+}
+
+// Wishes for each job and relief in a copy of the session, and checks the advice after any refusal.
+// Returns that advice.
+fn check_advice(session: Session, edit rng: Rng) -> List<Text> {
+  tasks = Chore.all.map(chore => "{chore.wish}") + Lever.all.map(lever => "take over {lever.label}")
+  var given = List<Text>()
+  for task in tasks {
+    arm = Arm.all[rng.below(8)].name
+    var trial = copy session
+    reply = trial.reply(["{task}", "{arm} {task}", "{arm} must {task}"][rng.below(3)]).join("\n")
+    (_, some(refusal)) = reply.cut_text("\nNobody will ") else continue
+    if trial.game.turn != session.game.turn { continue }  // Things have changed since.
+
+    some((refused, auction)) = trial.auctions.last() else panic("a refusal has its bids")
+    advice = true_advice(trial.game, refused, auction)
+    told = unwrapped(refusal.cut_text("\n\n").0)
+    ending: Text = match refused.cut_text(" from ") {
+      (_, some(holder)) => " {holder} keeps hold."
+      (_, none) => ""
+    }
+
+    expect told == "{refused}: {true_account(auction)} {advice}{ending}"
+    given.push("{advice}{ending}")
+  }
+
+  given
+}
+
+// Returns all the advice that was checked, in a game whose head starts out easygoing.
+fn check_advice_in_game(seed: Int) -> List<Text> {
+  var session = Session.new(seed), rng = random.new(seed), given = List<Text>()
+  for turn in 0..60 {
+    _ = session.reply(
+      if turn >= 20 {
+        careless_line(session.game, edit rng)
+      } else {
+        easygoing_line(session.game, edit rng)
+      }
+    )
+    given.append(check_advice(session, edit rng))
+  }
+
+  given
+}
+
+test "the advice after a refusal offers all that can help, and nothing else" (seed: u32) {
+  _ = check_advice_in_game(seed)
+}
+
+test "the games that are watched call for every kind of advice" {
+  var given = List<Text>()
+  for seed in 0..10 { given.append(check_advice_in_game(seed)) }
+  for words in ["wait", "your tea", "is owed", "are owed", "must take", "amends", "Try again"] {
+    expect given.any(advice => advice.contains(words))
+  }
 }
 
 fn unwrapped(text: Str) -> Text { text.words().list().join(" ") }
