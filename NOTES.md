@@ -8,9 +8,6 @@
   still take the job.
 - Should the arms remember from one run to the next? Here they remember from shift to shift, and
   nothing is saved.
-- Should waiting always mend things in the end? Here nobody rests while the head is thirsty, so arms
-  that are too tired for the tea and the levers stay so, with a train waiting, until the head names
-  one or is kind to one.
 - Should "Gus, let go of the signal" be refused if Gus has the gates? Here he hands over the gates.
 
 ## What must always hold
@@ -21,6 +18,8 @@
 5. An unfair assignment may be forgiven, but it's never forgotten.
 6. No train goes by unless its levers are held.
 7. However badly I've treated my arms, I can still get the train through.
+8. If the advice gives me an order to type, and nothing has changed since, typing it gets the job
+   taken.
 
 ## Other rules
 - A line takes five minutes if any wish in it comes to something. One that's partly unclear does nothing.
@@ -35,7 +34,14 @@
 - A job adds 3 tiredness, or 2 for an expert, up to 12. So does taking over a lever. Holding one adds
   1 a turn from the third turn.
 - Arms lose 1 tiredness every fourth turn unless the head is thirsty, 2 when a thirsty head gets tea,
-  and all of it overnight.
+  and all of it overnight. So waiting needn't mend everything.
+- When no arm is in the running for a refused job or relief, the advice is to try again when one is
+  free. Otherwise it goes by those that are, as they were when they bid:
+  - If one would be willing without its tiredness, it suggests "wait", or tells a thirsty head that
+    no arm rests until it has had its tea. A name that was in the bid counts here.
+  - It names those with an open grievance as owed an apology.
+  - It gives the words of an order for the one that's nearest to willing when nobody is named, with
+    a tie going by the alphabet, and warns of the grudge. If no order would do, it says to make amends.
 - A job is botched two times in five by an arm that's bad at it, or at the door on a wet floor,
   unless it's the mopping. Taking over a lever is never botched. Botched tea wets the floor, but
   leaves the kettle and the pot as they were.

@@ -1,5 +1,6 @@
 // Puts events into words.
 import random { Rng }
+import ./advice
 import ./amends { Reaction }
 import ./arms { Arm }
 import ./bidding { Auction, Call }
@@ -29,13 +30,13 @@ spec fn refusal_in(event: Event) -> Auction? {
   }
 }
 
-pub fn Narrator.tell(edit self, edit page: Page, events: [Event], body: Body) {
+pub fn Narrator.tell(edit self, edit page: Page, events: [Event], body: Body, is_thirsty: Bool) {
   // Whenever nobody takes a job or a lever, the bids are reported.
   claim every event in events {
     if refusal_in(event) is some(refused) { reports.bids(auction: refused) called }
   }
 
-  for event in events { @narrate(edit page, event, body) }
+  for event in events { @narrate(edit page, event, body, is_thirsty) }
 }
 
 pub fn Narrator.puzzle_over(edit self, edit page: Page, confusion: Confusion) {
@@ -50,12 +51,13 @@ pub fn Narrator.puzzle_over(edit self, edit page: Page, confusion: Confusion) {
   })
 }
 
-fn Narrator.narrate(edit self, edit page: Page, event: Event, body: Body) {
+fn Narrator.narrate(edit self, edit page: Page, event: Event, body: Body, is_thirsty: Bool) {
   claim if refusal_in(event) is some(refused) { reports.bids(auction: refused) called }
 
   match event {
     :hitch(hitch) => page.prose(hitch.reason)
-    :haggled(settlement) => @haggle(edit page, settlement.auction.job.chore.wish, settlement, body)
+    :haggled(settlement) =>
+      @haggle(edit page, settlement.auction.job.chore.wish, settlement, body, is_thirsty)
     :repaid(arm, creditor) =>
       @say(edit page, Prompt { cue: :repays, arm }, [("$other", creditor.label)])
     :relief_sought(holder, lever, auction) => {
@@ -64,6 +66,7 @@ fn Narrator.narrate(edit self, edit page: Page, event: Event, body: Body) {
         reports.relief_task(holder, lever),
         Settlement { auction, trade: none },
         body,
+        is_thirsty,
       )
       if auction.winner is none { page.prose("{holder.label} keeps hold.") }
     }
@@ -129,7 +132,14 @@ fn Narrator.say(edit self, edit page: Page, prompt: Prompt, blanks: [(Str, Str)]
 }
 
 // Only a few arms speak up about a job that's taken. All that can reach it do if it's not.
-fn Narrator.haggle(edit self, edit page: Page, task: Str, settlement: Settlement, body: Body) {
+fn Narrator.haggle(
+  edit self,
+  edit page: Page,
+  task: Str,
+  settlement: Settlement,
+  body: Body,
+  is_thirsty: Bool,
+) {
   claim if settlement.auction.winner is none { reports.bids(auction: settlement.auction) called }
 
   auction = settlement.auction
@@ -145,7 +155,7 @@ fn Narrator.haggle(edit self, edit page: Page, task: Str, settlement: Settlement
     for arm in losers { @hold_back(edit page, auction, arm, body) }
     page.prose("Nobody will {task}:")
     reports.bids(edit page, auction)
-    page.prose(advice(auction))
+    advice.give(edit page, task, auction, is_thirsty)
     return
   }
 
@@ -188,14 +198,6 @@ fn announcement(task: Str, call: Call?) -> Text {
     some(Call { arm, tone: :asked }) => "{arm.label}, would you {task}?"
     some(Call { arm, tone: :ordered }) => "{arm.label}! {capitalized(task)}. At once."
     none => "Somebody {task}."
-  }
-}
-
-fn advice(auction: Auction) -> Str {
-  if auction.bids.any(bid => bid is :able(_)) {
-    "Rest or kindness might bring one round. So might an order, at a price."
-  } else {
-    "Try again when one of them is free."
   }
 }
 

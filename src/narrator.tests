@@ -7,7 +7,7 @@ import ./shifts { When }
 // The text with its layout taken out, and the cues that the arms were given.
 fn narration(event: Event, body: Body) -> (Text, List<Prompt>) {
   var narrator = Narrator.new(1), page = Page.new()
-  narrator.tell(edit page, [event], body)
+  narrator.tell(edit page, [event], body, is_thirsty: false)
   (page.lines.join(" ").words().list().join(" "), narrator.prompter.next.keys())
 }
 
@@ -46,7 +46,10 @@ test "each arm that turns a job down gives its own reason, and the advice fits" 
 
   (text, cues) = haggling(body, hands, job)
   expect text.contains("Nobody will stoke the stove: Beryl is busy")
-  expect text.contains("Rest or kindness might bring one round.")
+  expect text.ends_with(
+    `the stove. Tiredness is in the way, so "wait" may help. `
+      + `You can type "Eustace must stoke the stove", at the price of a grudge.`
+  )
   expect cues == [
     Prompt { cue: :busy, arm: :beryl },
     Prompt { cue: :too_far, arm: :dot },

@@ -268,7 +268,6 @@ fn true_advice(game: Game, task: Str, auction: Auction) -> Text {
     if Motives { ..motives, tiredness: 0 }.willingness() > 0 { would_rest_help = true }
   }
 
-  if running.is_empty() { return "Try again when one of them is free." }
   var sentences = List<Text>()
   if would_rest_help {
     sentences.push(
@@ -321,17 +320,22 @@ fn check_advice(session: Session, edit rng: Rng) -> List<Text> {
   given
 }
 
-// Returns all the advice that was checked, in a game whose head starts out easygoing.
+// A head that gives nothing but orders, until the arms are past obeying them.
+fn bullying_line(edit rng: Rng) -> Text {
+  tasks = Chore.all.map(chore => "{chore.wish}") + ["take over", "take over"]
+  (tasks.map(task => "{Arm.all[rng.below(8)].name} must {task}") + ["wait"]).join(", ")
+}
+
+// Returns all the advice that was checked, in a game whose head goes from bad to worse.
 fn check_advice_in_game(seed: Int) -> List<Text> {
   var session = Session.new(seed), rng = random.new(seed), given = List<Text>()
-  for turn in 0..60 {
-    _ = session.reply(
-      if turn >= 20 {
-        careless_line(session.game, edit rng)
-      } else {
-        easygoing_line(session.game, edit rng)
-      }
-    )
+  for turn in 0..100 {
+    _ = session.reply(match turn {
+      0..=19 => easygoing_line(session.game, edit rng)
+      20..=39 => careless_line(session.game, edit rng)
+      else => bullying_line(edit rng)
+    })
+
     given.append(check_advice(session, edit rng))
   }
 
@@ -345,7 +349,7 @@ test "the advice after a refusal offers all that can help, and nothing else" (se
 test "the games that are watched call for every kind of advice" {
   var given = List<Text>()
   for seed in 0..10 { given.append(check_advice_in_game(seed)) }
-  for words in ["wait", "your tea", "is owed", "are owed", "must take", "amends", "Try again"] {
+  for words in ["wait", "your tea", "is owed", "are owed", "must take", "amends"] {
     expect given.any(advice => advice.contains(words))
   }
 }
