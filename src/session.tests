@@ -179,3 +179,37 @@ test "the order that's advised is for the arm that's nearest to willing, by the 
 
   expect session.hear("Eustace must stoke the stove").contains("Eustace shovels on coal")
 }
+
+// It's 09:15, Gus has the gates, and Admiral has the signal.
+fn with_road_set() -> Session {
+  with_lines_played(["make tea", "answer the bell", "set the road"])
+}
+
+test "a relief is refused if its holder hasn't its lever" {
+  (line, facts) = each(
+    ("Gus, let go of the signal", "Gus has the gates and Admiral has the signal"),
+    ("take the signal from Gus", "Gus has the gates and Admiral has the signal"),
+    ("Hilda, take over the signal from Gus", "Gus has the gates and Admiral has the signal"),
+    ("relieve Gus of the points", "Gus has the gates and nobody has the points"),
+    ("Hilda, let go of the gates", "Hilda has no lever and Gus has the gates"),
+  )
+  var session = with_road_set()
+  before = copy session.game
+  reply = session.hear(line)
+  expect reply.starts_with("{facts}, so nothing is handed over.")
+  expect reply.contains("[Monday 09:15]")
+  expect session.game.hands == before.hands and session.game.body == before.body
+}
+
+test "the rest of a line goes ahead when its relief is refused" {
+  var session = with_road_set()
+  reply = session.hear("Gus, let go of the signal and stoke the stove")
+  expect reply.starts_with("Gus has the gates and Admiral has the signal, so")
+  expect reply.contains("shovels on coal") and reply.contains("[Monday 09:20]")
+}
+
+test "a relief goes ahead if it names the holder's own lever, or none" {
+  var session = with_road_set()
+  expect session.hear(each("Gus, let go of the gates", "Gus, let go", "relieve Gus"))
+    .contains("Hilda takes hold of the gate lever, and only then does Gus let go.")
+}
