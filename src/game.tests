@@ -381,6 +381,56 @@ test "a relief is for the arm that has held on longest, unless the head says whi
   expect game.play(line)[0] is :relief_sought(relieved, _, _) and relieved == holder
 }
 
+// Ways of naming both a holder and a lever.
+fn reliefs(holder: Str, lever: Str, taker: Str) -> List<Text> {
+  [
+    "{holder}, let go of {lever}",
+    "let {lever} go, {holder}",
+    "{holder} must release {lever}",
+    "{holder}, drop {lever}",
+    "{holder}, hand {lever} over to {taker}",
+    "hand over {lever} from {holder} to {taker}",
+    "take {lever} from {holder}",
+    "{taker} must take {lever} from {holder}",
+    "{taker}, take over {lever} from {holder}",
+    "take over from {holder} on {lever}",
+    "take over {holder}'s {lever.trim_prefix("the ")}",
+    "relieve {holder} of {lever}",
+    "relieve {holder} from {lever}",
+    "{taker}, relieve {lever} from {holder}",
+  ]
+}
+
+test "a relief moves the lever that's named from the arm that's named, or else nothing at all" {
+  var before = Game.new(1)
+  for (arm, lever) in [
+    (Arm.gus, Lever.gates),
+    (Arm.admiral, Lever.signal),
+    (Arm.hilda, Lever.points),
+  ] {
+    if each(true, false) { before.hands.pull(arm, lever) }
+  }
+
+  for holder in Arm.all {
+    taker = if holder == :fenella { "Hilda" } else { "Fenella" }
+    for lever in Lever.all {
+      for line in reliefs(holder.label, lever.label, taker)
+          + reliefs(holder.label, "the {lever.name}", taker) {
+        var game = copy before
+        _ = game.play(line)
+        moved = Lever.all.filter(
+          one => game.hands.holder(:lever(one)) != before.hands.holder(:lever(one))
+        )
+        if before.hands.lever_of(holder) == lever {
+          expect moved == [lever]
+        } else {
+          expect moved == [] and game.turn == 0 and game.body == before.body
+        }
+      }
+    }
+  }
+}
+
 test "things go round a feud until it's forgiven" {
   var game = Game.new(1)
   game.household.finish(:serve)
