@@ -8,7 +8,6 @@
   still take the job.
 - Should the arms remember from one run to the next? Here they remember from shift to shift, and
   nothing is saved.
-- Should "Gus, let go of the signal" be refused if Gus has the gates? Here he hands over the gates.
 
 ## What must always hold
 1. An arm holds one thing at a time, and nothing is in two arms at once.
@@ -20,6 +19,7 @@
 7. However badly I've treated my arms, I can still get the train through.
 8. If the advice gives me an order to type, and nothing has changed since, typing it gets the job
    taken.
+9. A relief never moves any lever but the one that I named.
 
 ## Other rules
 - A line takes five minutes if any wish in it comes to something. One that's partly unclear does nothing.
@@ -64,6 +64,9 @@
 - In "make tea", a name applies to the brewing, and to the filling too if no arm would fill the
   kettle unasked. Each step is fair or unfair by itself. In "set the road", it's for the first lever.
 - A relief that names no holder or lever is for the arm that has held on longest.
+- A relief that names both, as "take the signal from Gus" and "take over Gus's signal" do, is refused
+  if that arm hasn't that lever. It takes no time, and the head is told which lever the arm has and
+  who has the one that was named. The line's other wishes go ahead.
 - A lever is needed from when it's pulled until its train has gone by. The signal is pulled last.
 - A train whose bell is ignored for 40 minutes goes another way. One that's accepted waits for ever.
 - A visitor waits 25 minutes. The postwoman brings two shrimps, and Mrs Tench one.

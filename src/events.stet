@@ -17,6 +17,7 @@ pub type Event =
   | handed_over(Lever, from: Arm, to: Arm)
   | relief_sought(Arm, Lever, Auction)
   | relief_found(Arm, Lever, Auction)  // The arm needed one to do another job.
+  | wrong_lever(Arm, has: Lever?, named: Lever, its_holder: Arm?)  // A relief was refused.
   | ached(Arm, Lever)
   | repaid(debtor: Arm, creditor: Arm)
   | put_down(Arm, Thing)

@@ -340,8 +340,13 @@ fn Game.relieve(edit self, holder: Holder, call: Call?) {
   // Whatever is unfair about that is remembered.
   claim every bidding.relief returned relief { @remembers(fairness.wrongs(old @body, relief)) }
 
+  if holder is :named_on(arm, lever) and @hands.lever_of(arm) != lever {
+    @events.push(:wrong_lever(arm, @hands.lever_of(arm), lever, @hands.holder(:lever(lever))))
+    return
+  }
+
   found: Arm? = match holder {
-    :named(arm) => arm
+    :named(arm) | :named_on(arm, _) => arm
     :of(lever) => @hands.holder(:lever(lever))
     :longest_serving => Arm.all
       .filter(arm => @hands.lever_of(arm) is not none)

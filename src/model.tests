@@ -304,10 +304,21 @@ fn Model.check_names(self, wished: Job, events: [Event]) {
   expect steps.is_empty() or steps == [wished]
 }
 
+// A relief is for the lever that was named, and is refused if the arm that was named hasn't it.
+fn Model.check_lever(self, arm: Arm, lever: Lever, events: [Event]) {
+  if @mood(arm).lever == lever {
+    expect events[0] is :relief_sought(holder, sought, _) and holder == arm and sought == lever
+  } else {
+    holder = Arm.all.first_where(other => @mood(other).lever == lever)
+    expect events == [:wrong_lever(arm, @mood(arm).lever, lever, holder)]
+  }
+}
+
 // `game` is as the wish left it.
 pub fn Model.follow_wish(edit self, wish: Wish, events: [Event], game: Game) {
   if wish is :be_kind(kindness, arm) { expect events == [@be_kind(kindness, arm)] }
   if wish is :job(job) { @check_names(job, events) }
+  if wish is :relieve(:named_on(arm, lever), _) { @check_lever(arm, lever, events) }
   for event in events { @see(event) }
   @end_wish()
   @compare(game)

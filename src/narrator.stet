@@ -71,6 +71,13 @@ fn Narrator.narrate(edit self, edit page: Page, event: Event, body: Body, is_thi
       if auction.winner is none { page.prose("{holder.label} keeps hold.") }
     }
     :relief_found(_, _, _) => {}  // These bids are kept for "why".
+    :wrong_lever(arm, has, named, its_holder) => {
+      held = has.map(lever => "the {lever.name}") else "no lever"
+      page.prose(
+        "{arm.label} has {held} and {its_holder?.label else "nobody"} has the {named.name}, "
+          + "so nothing is handed over."
+      )
+    }
     :ached(arm, lever) => @say(edit page, Prompt { cue: :aches, arm }, [("$thing", lever.label)])
     :handed_over(lever, from, to) => {
       @say(edit page, Prompt { cue: :hands_over, arm: from }, [

@@ -137,7 +137,7 @@ fn careless_line(game: Game, edit rng: Rng) -> Text {
   for _ in 0..rng.between(1, 5) {
     arm = Arm.all[rng.below(8)].name
     chore = (rng.choice(game.needs()) else Chore.all[rng.below(Chore.all.size)]).wish
-    line.push(match rng.below(16) {
+    line.push(match rng.below(17) {
       0..=3 => "{chore}"
       4..=5 => "{arm} {chore}"
       6..=9 => "{arm} must {chore}"
@@ -146,6 +146,7 @@ fn careless_line(game: Game, edit rng: Rng) -> Text {
       12 => "relieve {arm}"
       13 => "{arm} must take over"
       14 => "{["sorry", "thank", "shrimp for"][rng.below(3)]} {arm}"
+      15 => "take the {Lever.all[rng.below(3)].name} from {arm}"
       else => "wait"
     })
   }

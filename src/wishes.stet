@@ -14,7 +14,7 @@ pub type Wish =
   | wait
 
 // Which arm is to be relieved of its lever.
-pub type Holder = named(Arm) | of(Lever) | longest_serving
+pub type Holder = named(Arm) | of(Lever) | named_on(Arm, Lever) | longest_serving
 
 // A question is answered at once.
 pub type Question = help | look | cast | about(Arm) | grievances | why | who(Job)
@@ -209,6 +209,7 @@ fn parse_clause(words: Words) -> Request {
 }
 
 // The holder follows "relieve" or "from". In a handover it's the arm that doesn't follow "to".
+// Failing that, it's the arm whose lever this is said to be.
 fn relief(words: Words, names: [Arm]) -> Wish? {
   lever = words.filter_map(word => lever_named(word)).first()
   is_of_lever = lever is not none or says(words, ["lever", "levers", "relieve"])
@@ -216,7 +217,7 @@ fn relief(words: Words, names: [Arm]) -> Wish? {
 
   var holder: Arm? = none
   if says(words, ["relieve", "over from"]) or (lever is not none and says(words, ["take from"])) {
-    holder = arm_after(words, ["relieve", "from"])
+    holder = arm_after(words, ["relieve", "from"]) else arm_after(words, ["from"])
   } else if says(words, letting_go) or (is_of_lever and words.has("drop")) {
     verb = words.find_where(word => word is "go" | "hand" | "release" | "drop")
       else panic("it was just found")
@@ -226,8 +227,9 @@ fn relief(words: Words, names: [Arm]) -> Wish? {
     return none
   }
 
-  whom: Holder = match (holder, lever) {
-    (some(arm), _) => :named(arm)
+  whom: Holder = match (holder else owner_of_lever(words), lever) {
+    (some(arm), some(held)) => :named_on(arm, held)
+    (some(arm), none) => :named(arm)
     (none, some(held)) => :of(held)
     (none, none) => :longest_serving
   }
@@ -244,6 +246,13 @@ fn arm_after(words: [Text], markers: [Text]) -> Arm? {
   }
 
   none
+}
+
+// The arm in "Gus's signal" or "Gus's lever", whose apostrophe has been dropped by now.
+fn owner_of_lever(words: Words) -> Arm? {
+  at = try words.find_where(word => word == "lever" or lever_named(word) is not none)
+  owner = try words[..at].last()
+  Arm.from_name(try owner.strip_suffix("s"))
 }
 
 fn is_about(words: Words) -> Bool {

@@ -178,12 +178,16 @@ test "a relief means the same wherever the arm is addressed" {
   to = taker.label
   call = Call { arm: taker, tone: :asked }
   by_name = Wish.relieve(:named(holder), call)
+  by_both = Wish.relieve(:named_on(holder, :gates), call)
   for (addressed, words, wish) in [
     (to, "relieve {from}", by_name),
     (to, "take over from {from}", by_name),
-    (to, "take the gate lever from {from}", by_name),  // This is how the game itself puts it.
+    (to, "take the gate lever from {from}", by_both),  // This is how the game itself puts it.
+    (to, "relieve the gates from {from}", by_both),
+    (to, "take over {from}'s gates", by_both),
+    (to, "take over {from}'s lever", by_name),
     (from, "hand over to {to}", by_name),
-    (from, "hand the gates over to {to}", by_name),
+    (from, "hand the gates over to {to}", by_both),
     (to, "take over the gates", Wish.relieve(:of(:gates), call)),
     (to, "relieve the gates", Wish.relieve(:of(:gates), call)),
     (from, "let go", Wish.relieve(:named(holder), none)),
