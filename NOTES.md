@@ -20,6 +20,7 @@
 8. If the advice gives me an order to type, and nothing has changed since, typing it gets the job
    taken.
 9. A relief never moves any lever but the one that I named.
+10. An accepted apology leaves that arm with one fewer open grievance.
 
 ## Other rules
 - A line takes five minutes if any wish in it comes to something. One that's partly unclear does nothing.

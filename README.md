@@ -65,8 +65,8 @@ on a wish at all, and takes it for the right job, is only tested.
   that a grievance stays open until you make amends.
 
 **Getting the train through**
-- Proved: as a turn's one kindness, an apology settles an open grievance if an hour or a night has
-  passed since that arm accepted the last.
+- Proved: as a turn's one kindness, an apology leaves an arm that has open grievances with one
+  fewer, if an hour or a night has passed since that arm accepted the last.
 - Proved: however tired the arms are, a job that's put to them is taken if it's ordered of an arm
   that can reach it, isn't busy, and has no lever and no open grievance. An order to set the
   road covers only the first lever.

@@ -28,6 +28,11 @@ pub fn receive(edit temper: Temper, kindness: Kindness, now: When) -> Reaction {
   claim if is_accepted { temper.memory.forgiven == (old temper).memory.forgiven + 1 }
   claim temper.apology_at == if is_accepted { now } else { (old temper).apology_at }
 
+  // One that's accepted leaves one fewer grievance open, and the head is told so only then.
+  spec open = (old temper).memory.unforgiven().size
+  claim if is_accepted { temper.memory.unforgiven().size == open - 1 }
+  claim (result is :forgave(_)) == is_accepted
+
   match kindness {
     :apology => {
       if temper.memory.unforgiven().is_empty() { return :nothing_to_forgive }

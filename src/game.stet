@@ -434,6 +434,7 @@ fn Game.be_kind(edit self, kindness: Kindness, arm: Arm) {
       and not old @has_been_kind
       and is_ready_to_forgive(was, @shift.now) {
     @body.tempers[Int(arm)].memory.forgiven == was.memory.forgiven + 1
+      and @body.tempers[Int(arm)].memory.unforgiven().size == was.memory.unforgiven().size - 1
   }
 
   if @has_been_kind or (kindness == :shrimp and @shrimps == 0) {

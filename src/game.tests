@@ -265,6 +265,14 @@ test "an apology settles one grievance in an hour, and erases none" {
   expect game.body.temper(:gus).memory.grievances == grievances
 }
 
+test "an apology leaves one fewer grievance open, however many there are" {
+  var game = Game.new(1)
+  for _ in 0..42 { game.aggrieve(:gus, :pressed(:stoke)) }
+  _ = game.play("sorry Gus")
+  memory = game.body.temper(:gus).memory
+  expect memory.unforgiven().size == 41 and memory.grievances.size == 42
+}
+
 test "an apology at the end of a shift doesn't spoil one the next morning" {
   var game = Game.new(1)
   for _ in 0..2 { game.aggrieve(:gus, :pressed(:stoke)) }
