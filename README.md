@@ -41,7 +41,10 @@ on a wish at all, and takes it for the right job, is only tested.
 - Proved: no wish leaves a pulled lever unheld, and nor does time, until a train has gone by. A
   handover is begun only if an arm will take the lever, and ends with the lever in that arm.
 - Proved: a train goes by only while its levers are held, and once it has any token that it needs.
-- Only tested: a train does go by then, and how late it is.
+- Proved: a relief that names a lever moves no other. If it also names an arm that hasn't that
+  lever, it moves nothing and takes no time.
+- Only tested: a train does go by once its road is clear, and how late it is. So is finding the
+  holder and the lever in your words, and what you're told when they don't match.
 
 **Who gets a job**
 - Proved: a job that's put to the arms is done or botched by the most willing arm in the running,
@@ -55,8 +58,11 @@ on a wish at all, and takes it for the right job, is only tested.
 **Being told why**
 - Proved: when nobody takes a job or a lever, the report of the bids is called for, and each of the
   eight bids is the true one for its arm.
-- Only tested: the words that are printed for those bids, and the answers to `why` and the other
-  questions.
+- Proved: the arm that the advice picks for an order is the nearest to willing with nobody named,
+  and it takes the job or the lever if that order is put to the arms as they were. The advice picks
+  none only if no order would be taken.
+- Only tested: the words that are printed for those bids and that order, that typing them gives the
+  order, the advice on rest and apologies, and the answers to `why` and the other questions.
 
 **Grievances**
 - Proved: nothing that's typed drops or rewrites a grievance, for as long as the program runs.
@@ -70,7 +76,8 @@ on a wish at all, and takes it for the right job, is only tested.
 - Proved: however tired the arms are, a job that's put to them is taken if it's ordered of an arm
   that can reach it, isn't busy, and has no lever and no open grievance. An order to set the
   road covers only the first lever.
-- Only tested: an order to make tea covers filling the kettle, when no arm would fill it unasked.
+- Proved: when tea can be made but the kettle is empty, the filling is put to the arms first. A name
+  counts for it just when no arm would fill it unasked.
 - Proved: the levers never tie up every arm that can reach a place.
 - Only tested: these are enough to get each kind of train through a general strike.
 

@@ -7,7 +7,7 @@ import ./body { Body, Promise, gives_jobs, keeps_grievances }
 import ./cabin { Chore, Lever }
 import ./events { Event, Hitch }
 import ./fairness
-import ./hands { Hands, has_same_levers, keeps_levers }
+import ./hands { Hands, has_same_levers, keeps_levers, moves_only }
 import ./household { Household }
 import ./memory { Grievance, Wrong }
 import ./railway { Railway }
@@ -66,6 +66,16 @@ pub fn Game.grant(edit self, wish: Wish) -> List<Event> {
   // Every job that's put to the arms is reported, and so is every call for a relief.
   claim has_every_haggle(result)
   claim every Game.relieve(relieved) returned _ { relieved.events.is_prefix_of(result) }
+
+  // A relief never moves any lever but the one that was named.
+  claim if wish is :relieve(:of(named) | :named_on(_, named), _) {
+    moves_only(old @hands, @hands, named)
+  }
+
+  // If the arm that was named hasn't that lever, nothing is moved, no arm works and no time passes.
+  claim if wish is :relieve(:named_on(arm, named), _) and (old @hands).lever_of(arm) != named {
+    @hands == old @hands and gives_jobs(old @body, @body, []) and @is_turn_used == old @is_turn_used
+  }
 
   match wish {
     :job(job) => @attempt(job)
@@ -200,6 +210,19 @@ fn Game.set_road(edit self, call: Call?) {
 fn Game.attempt(edit self, job: Job) {
   claim has_every_haggle(@events)
 
+  // Tea begins with the kettle, for which a name counts just when no arm would fill it unasked.
+  spec unasked = trading.negotiate(old @body, old @hands, Job { chore: :fill })
+  spec filling = Job {
+    chore: :fill,
+    call: if unasked.auction.winner is none { job.call } else { none },
+  }
+
+  claim if job.chore == :brew
+      and (old self).hitch(:brew) is none
+      and not (old @household).is_kettle_full {
+    @events.get(old @events.size) == :haggled(trading.negotiate(old @body, old @hands, filling))
+  }
+
   if @hitch(job.chore) is some(hitch) {
     @events.push(:hitch(hitch))
     return
@@ -207,6 +230,7 @@ fn Game.attempt(edit self, job: Job) {
 
   if job.chore == :brew and not @household.is_kettle_full {
     has_volunteer = bidding.auction(@body, @hands, Job { chore: :fill }).winner is not none
+    prove has_volunteer == (unasked.auction.winner is not none)
     @assign(Job { chore: :fill, call: if has_volunteer { none } else { job.call } })
     if not @household.is_kettle_full { return }
 
@@ -372,6 +396,7 @@ fn Game.hand_over(edit self, lever: Lever, from: Arm, relief: Auction) {
   proved require relief.winner is not none
 
   claim @hands.grip(from) == :empty and keeps_levers(@hands, old @hands)
+  claim moves_only(old @hands, @hands, lever)
   claim relief.winner is some(taker) and @hands.lever_of(taker) == lever
   claim gives_jobs(old @body, @body, [relief.winner])
   claim @remembers(fairness.wrongs(old @body, relief))

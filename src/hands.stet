@@ -29,6 +29,15 @@ pub spec fn has_same_levers(before: Hands, after: Hands) -> Bool {
   every arm: Arm { after.lever_of(arm) == before.lever_of(arm) }
 }
 
+// Every other lever is with the arm that had it, if any.
+pub spec fn moves_only(before: Hands, after: Hands, moved: Lever) -> Bool {
+  every arm: Arm, lever: Lever {
+    if lever != moved {
+      (after.lever_of(arm) == lever) == (before.lever_of(arm) == lever)
+    }
+  }
+}
+
 pub fn Hands.new() -> Hands {
   var rests = [Place.frame; 9]
   for at, thing in Thing.all { rests[at] = thing.home }

@@ -19,6 +19,13 @@ pub fn negotiate(body: Body, hands: Hands, job: Job) -> Settlement {
     if result.trade is some(trade) { Job { ..job, tempted: trade.taker } } else { job },
   )
 
+  // A job that's taken without a trade is taken with one, and an arm that's named keeps its job.
+  spec untraded = bidding.auction(body, hands, job)
+  claim (result.auction.winner is none) == (untraded.winner is none)
+  claim if untraded.winner is none or untraded.winner == job.call?.arm {
+    result.auction == untraded
+  }
+
   // However tired the arms are, a job is taken if a free arm with no open grievance is ordered to
   // it.
   claim if job.call is some(Call { arm, tone: :ordered })
