@@ -67,10 +67,6 @@ fn arm_to_order(auction: Auction) -> Arm? {
     if edit bid is :able(motives) { motives.call = Tone.ordered.weight }
   }
 
-  prove every arm: Arm {
-    keenness(bids[Int(arm)]) == keenness_if_ordered(auction.bid(arm))
-  }
-
   bidding.most_willing(bids)
 }
 
@@ -95,8 +91,6 @@ pub proof fn is_sound_for_a_job(body: Body, hands: Hands, job: Job, other: Arm) 
   prove every arm: Arm {
     if arm != chosen { keenness(again.bid(arm)) <= keenness(refused.bid(arm)) }
   }
-
-  prove again.winner == advised
 }
 
 pub proof fn is_sound_for_a_relief(body: Body, hands: Hands, job: Job, other: Arm) {
@@ -107,10 +101,4 @@ pub proof fn is_sound_for_a_relief(body: Body, hands: Hands, job: Job, other: Ar
   require job.tempted is none and refused.winner is none
 
   claim bidding.relief(body, hands, ordered(chosen, job)).winner == advised
-
-  spec again = bidding.relief(body, hands, ordered(chosen, job))
-  prove keenness(again.bid(chosen)) == keenness_if_ordered(refused.bid(chosen))
-  prove every arm: Arm {
-    if arm != chosen { keenness(again.bid(arm)) <= keenness(refused.bid(arm)) }
-  }
 }

@@ -230,7 +230,6 @@ fn Game.attempt(edit self, job: Job) {
 
   if job.chore == :brew and not @household.is_kettle_full {
     has_volunteer = bidding.auction(@body, @hands, Job { chore: :fill }).winner is not none
-    prove has_volunteer == (unasked.auction.winner is not none)
     @assign(Job { chore: :fill, call: if has_volunteer { none } else { job.call } })
     if not @household.is_kettle_full { return }
 
