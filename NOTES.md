@@ -1,13 +1,11 @@
 # Notes
 
 ## Open questions
-- Does an arm on a needed lever count as one that "can reach" a job? Here it does if another arm
-  will take the lever over. Otherwise the job goes to the most willing of the rest. An arm that has
-  already had a job in this turn is left out too.
-- May the head choose the arm? Here naming an arm only makes it more willing, so a keener arm can
-  still take the job.
-- Should the arms remember from one run to the next? Here they remember from shift to shift, and
-  nothing is saved.
+- Should the advice suggest "wait" when the only arm that rest would bring round is on a lever?
+  Here it does, since that arm would be willing without its tiredness. But holding on tires it faster
+  than it rests, so waiting helps only once it's relieved or the train has gone by.
+- Does a name count toward "would be willing without its tiredness"? Here it does. So after an order
+  is refused, the advice may suggest "wait", and also say that no order would do as things stand.
 
 ## What must always hold
 1. An arm holds one thing at a time, and nothing is in two arms at once.
@@ -28,6 +26,9 @@
   "insist", "order", "force" and "now" make a name an order.
 - A question is never carried out. If the game has no answer to it, it counts as unclear. So does
   a wish for something not to be done.
+- An arm is out of the running if it's busy, or has a lever that no other arm will take.
+- Naming an arm sways it, and doesn't choose it, so a keener arm can still take the job.
+- The arms remember from shift to shift. Nothing is saved from one run to the next.
 - An arm is willing above 0. A tie goes to the name that's first in the alphabet.
 - Willingness is zeal (2 to 5), +3 for a loved chore, -2 for a disliked one, -1 for each 2 of
   tiredness, -2 for each open grievance, +2 if thanked, +5 if promised, +3 for a trade, and +4 if
@@ -39,7 +40,7 @@
 - When no arm is in the running for a refused job or relief, the advice is to try again when one is
   free. Otherwise it goes by those that are, as they were when they bid:
   - If one would be willing without its tiredness, it suggests "wait", or tells a thirsty head that
-    no arm rests until it has had its tea. A name that was in the bid counts here.
+    no arm rests until it has had its tea.
   - It names those with an open grievance as owed an apology.
   - It gives the words of an order for the one that's nearest to willing when nobody is named, with
     a tie going by the alphabet, and warns of the grudge. If no order would do, it says to make amends.
