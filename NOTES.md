@@ -1,11 +1,7 @@
 # Notes
 
 ## Open questions
-- Should the advice suggest "wait" when the only arm that rest would bring round is on a lever?
-  Here it does, since that arm would be willing without its tiredness. But holding on tires it faster
-  than it rests, so waiting helps only once it's relieved or the train has gone by.
-- Does a name count toward "would be willing without its tiredness"? Here it does. So after an order
-  is refused, the advice may suggest "wait", and also say that no order would do as things stand.
+None.
 
 ## What must always hold
 1. An arm holds one thing at a time, and nothing is in two arms at once.
@@ -14,11 +10,14 @@
 4. When nobody takes a job, I'm told why.
 5. An unfair assignment may be forgiven, but it's never forgotten.
 6. No train goes by unless its levers are held.
-7. However badly I've treated my arms, I can still get the train through.
+7. On every day, however badly I've treated my arms, I can still get the train through.
 8. If the advice gives me an order to type, and nothing has changed since, typing it gets the job
    taken.
 9. A relief never moves any lever but the one that I named.
 10. An accepted apology leaves that arm with one fewer open grievance.
+11. Each week is judged exactly once, on that week's marks and the arms' true grievances, by the same
+    reckoning that `week` shows.
+12. A day's trouble applies on that day alone.
 
 ## Other rules
 - A line takes five minutes if any wish in it comes to something. One that's partly unclear does nothing.
@@ -39,8 +38,8 @@
   and all of it overnight. So waiting needn't mend everything.
 - When no arm is in the running for a refused job or relief, the advice is to try again when one is
   free. Otherwise it goes by those that are, as they were when they bid:
-  - If one would be willing without its tiredness, it suggests "wait", or tells a thirsty head that
-    no arm rests until it has had its tea.
+  - If one that isn't on a lever would be willing without its tiredness, it suggests "wait", or tells
+    a thirsty head that no arm rests until it has had its tea. A name counts toward that.
   - It names those with an open grievance as owed an apology.
   - It gives the words of an order for the one that's nearest to willing when nobody is named, with
     a tie going by the alphabet, and warns of the grudge. If no order would do, it says to make amends.
@@ -74,3 +73,32 @@
 - A visitor waits 25 minutes. The postwoman brings two shrimps, and Mrs Tench one.
 - A shift runs from 09:00 to noon, and on until the line and the doorstep are clear. It keeps its
   weekday even past midnight. The stove, the tea and the cat stand still overnight.
+
+## The week
+- A week runs from Monday to Saturday. The head needs 16 marks and the votes of six arms.
+- A shift earns 3 marks for EXEMPLARY, 2 for SATISFACTORY, 1 for COMPLAINTS and 0 for DISGRACEFUL.
+- An arm votes for the head just when it has no open grievance, and at most two that date from this
+  week, forgiven or not.
+- `week`, `marks` and `votes` ask how things stand, unless that part of the line is also a wish.
+- After Saturday's report the arms vote. One that's against recalls its oldest open grievance, or
+  with none open, its latest of the week.
+- The ending is CONFIRMED with enough marks and votes, RESPECTED BUT NOT LIKED with only the marks,
+  LIKED BUT NOT RESPECTED with only the votes, and NEITHER USE NOR ORNAMENT with neither. Another
+  week follows on the same terms, with no marks yet. Quitting sooner brings no ending.
+- Each day but Monday has a trouble, which is announced with its rule before the day's first prompt,
+  and lasts for that whole shift. It comes on top of the rules above.
+  - Tuesday, frost. A job on a lever, botched or not, or taking one over, adds 2 more tiredness,
+    still up to 12.
+  - Wednesday, market day. Once a visitor has gone, the next comes in 10 minutes, and not 20. A wait
+    that runs overnight goes by the new day's rule.
+  - Thursday, fog. Each train takes 20 minutes longer to go by, which isn't lateness. Its levers must
+    be held all that time.
+  - Friday, the branch meeting. Each arm is 1 less willing for each of its forgiven grievances that
+    date from this week, up to 3. Its bids show this as "old scores". It counts wherever willingness
+    does, but is no reason by itself to offer a trade.
+  - Saturday, the Royal Train. It's the first train offered at 11:00 or later, after the usual gap,
+    and works as the fish train does. It's offered even after noon, and the shift can't end before it
+    has gone by or gone another way. It counts in the telegram as any train does, and earns 2 more
+    marks if it's on time.
+- Each trouble has a story in six scenes, one each half hour from 09:00 to 11:30. They change
+  nothing, and are the same every week.
