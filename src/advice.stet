@@ -7,13 +7,13 @@ import ./page { Page, listed }
 import ./trading
 
 // `task` is in words that the head can type.
-pub fn give(edit page: Page, task: Str, auction: Auction, is_thirsty: Bool) {
+pub fn give(edit page: Page, task: Str, auction: Auction, hands: Hands, is_thirsty: Bool) {
   if not auction.bids.any(bid => bid is :able(_)) {
     page.prose("Try again when one of them is free.")
     return
   }
 
-  if would_rest_help(auction) {
+  if would_rest_help(auction, hands) {
     page.prose(
       if is_thirsty {
         "Tiredness is in the way, but no arm rests until you've had your tea."
@@ -35,8 +35,13 @@ pub fn give(edit page: Page, task: Str, auction: Auction, is_thirsty: Bool) {
   })
 }
 
-fn would_rest_help(auction: Auction) -> Bool {
-  auction.bids.any(bid => bid is :able(motives) and motives.willingness() - motives.tiredness > 0)
+// An arm on a lever doesn't count, since holding on tires it faster than it rests.
+fn would_rest_help(auction: Auction, hands: Hands) -> Bool {
+  Arm.all.any(arm => {
+    hands.lever_of(arm) is none
+      and auction.bid(arm) is :able(motives)
+      and motives.willingness() - motives.tiredness > 0
+  })
 }
 
 fn owed_an_apology(auction: Auction) -> List<Arm> {

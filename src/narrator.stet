@@ -6,6 +6,7 @@ import ./arms { Arm }
 import ./bidding { Auction, Call }
 import ./body { Body }
 import ./events { Event }
+import ./hands { Hands }
 import ./memory { Grievance, Wrong }
 import ./page { Page, capitalized, listed }
 import ./relay { Feud, Relay }
@@ -30,13 +31,20 @@ spec fn refusal_in(event: Event) -> Auction? {
   }
 }
 
-pub fn Narrator.tell(edit self, edit page: Page, events: [Event], body: Body, is_thirsty: Bool) {
+pub fn Narrator.tell(
+  edit self,
+  edit page: Page,
+  events: [Event],
+  body: Body,
+  hands: Hands,
+  is_thirsty: Bool,
+) {
   // Whenever nobody takes a job or a lever, the bids are reported.
   claim every event in events {
     if refusal_in(event) is some(refused) { reports.bids(auction: refused) called }
   }
 
-  for event in events { @narrate(edit page, event, body, is_thirsty) }
+  for event in events { @narrate(edit page, event, body, hands, is_thirsty) }
 }
 
 pub fn Narrator.puzzle_over(edit self, edit page: Page, confusion: Confusion) {
@@ -51,13 +59,20 @@ pub fn Narrator.puzzle_over(edit self, edit page: Page, confusion: Confusion) {
   })
 }
 
-fn Narrator.narrate(edit self, edit page: Page, event: Event, body: Body, is_thirsty: Bool) {
+fn Narrator.narrate(
+  edit self,
+  edit page: Page,
+  event: Event,
+  body: Body,
+  hands: Hands,
+  is_thirsty: Bool,
+) {
   claim if refusal_in(event) is some(refused) { reports.bids(auction: refused) called }
 
   match event {
     :hitch(hitch) => page.prose(hitch.reason)
     :haggled(settlement) =>
-      @haggle(edit page, settlement.auction.job.chore.wish, settlement, body, is_thirsty)
+      @haggle(edit page, settlement.auction.job.chore.wish, settlement, body, hands, is_thirsty)
     :repaid(arm, creditor) =>
       @say(edit page, Prompt { cue: :repays, arm }, [("$other", creditor.label)])
     :relief_sought(holder, lever, auction) => {
@@ -66,6 +81,7 @@ fn Narrator.narrate(edit self, edit page: Page, event: Event, body: Body, is_thi
         reports.relief_task(holder, lever),
         Settlement { auction, trade: none },
         body,
+        hands,
         is_thirsty,
       )
       if auction.winner is none { page.prose("{holder.label} keeps hold.") }
@@ -145,6 +161,7 @@ fn Narrator.haggle(
   task: Str,
   settlement: Settlement,
   body: Body,
+  hands: Hands,
   is_thirsty: Bool,
 ) {
   claim if settlement.auction.winner is none { reports.bids(auction: settlement.auction) called }
@@ -162,7 +179,7 @@ fn Narrator.haggle(
     for arm in losers { @hold_back(edit page, auction, arm, body) }
     page.prose("Nobody will {task}:")
     reports.bids(edit page, auction)
-    advice.give(edit page, task, auction, is_thirsty)
+    advice.give(edit page, task, auction, hands, is_thirsty)
     return
   }
 

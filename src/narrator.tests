@@ -1,18 +1,17 @@
 import ./bidding { Job }
 import ./cabin { Chore }
-import ./hands { Hands }
 import ./memory { Grievance }
 import ./shifts { When }
 
 // The text with its layout taken out, and the cues that the arms were given.
-fn narration(event: Event, body: Body) -> (Text, List<Prompt>) {
+fn narration(event: Event, body: Body, hands: Hands) -> (Text, List<Prompt>) {
   var narrator = Narrator.new(1), page = Page.new()
-  narrator.tell(edit page, [event], body, is_thirsty: false)
+  narrator.tell(edit page, [event], body, hands, is_thirsty: false)
   (page.lines.join(" ").words().list().join(" "), narrator.prompter.next.keys())
 }
 
 fn haggling(body: Body, hands: Hands, job: Job) -> (Text, List<Prompt>) {
-  narration(:haggled(trading.negotiate(body, hands, job)), body)
+  narration(:haggled(trading.negotiate(body, hands, job)), body, hands)
 }
 
 fn with_gus_stuck_on_the_gates() -> (Body, Hands) {
@@ -80,10 +79,22 @@ test "no order is advised when every arm in the running is at -10 or below" {
   expect text.ends_with("the sink. Beryl, Eustace and Hilda are owed an apology. {advice}")
 }
 
+test "rest isn't advised when it would bring round only an arm that's on a lever" {
+  is_on_lever = each(false, true)
+  var body = Body.new(), hands = Hands.new()
+  if is_on_lever { hands.pull(:gus, :gates) }
+  body.temper(:gus).tire(12)
+  for arm in [Arm.clive, :eustace] { body.temper(arm).is_busy = true }
+
+  (text, _) = haggling(body, hands, Job { chore: :feed })
+  expect text.contains("Gus is unwilling at -1")
+  expect text.contains("Tiredness is in the way") != is_on_lever
+}
+
 test "a lever that nobody takes over stays where it is" {
   (body, hands) = with_gus_stuck_on_the_gates()
   relief = bidding.relief(body, hands, Job { chore: :gates })
-  (text, _) = narration(:relief_sought(:gus, :gates, relief), body)
+  (text, _) = narration(:relief_sought(:gus, :gates, relief), body, hands)
   expect text.contains("Nobody will take the gate lever from Gus: Admiral is unwilling at -4")
   expect text.ends_with("Gus keeps hold.")
 }
@@ -104,7 +115,7 @@ test "an arm that holds back quotes only a grievance that was open when it bid" 
     temper.memory.remember(Grievance { wrong: :pressed(:mop), when: When { day: 3 } })
   }
 
-  (text, _) = narration(:haggled(settlement), body)
+  (text, _) = narration(:haggled(settlement), body, Hands.new())
   expect text.contains("On Tuesday") or text.contains("On Wednesday")
   expect not text.contains("On Monday") and not text.contains("On Thursday")
 }

@@ -266,6 +266,7 @@ fn true_advice(game: Game, task: Str, auction: Auction) -> Text {
     :able(motives) = auction.bid(arm) else continue
     running.push(arm)
     unnamed[arm] = motives.willingness() - motives.call
+    if game.hands.lever_of(arm) is not none { continue }
     if Motives { ..motives, tiredness: 0 }.willingness() > 0 { would_rest_help = true }
   }
 

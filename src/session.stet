@@ -61,7 +61,7 @@ pub fn Session.reply(edit self, line: Str) -> List<Text> {
           @auctions.push(held)
         }
 
-        @narrator.tell(edit page, events, @game.body, @game.household.is_thirsty())
+        @narrator.tell(edit page, events, @game.body, @game.hands, @game.household.is_thirsty())
       }
       :question(question) => @answer(edit page, question)
       :quit => {
@@ -73,7 +73,7 @@ pub fn Session.reply(edit self, line: Str) -> List<Text> {
 
   page.gap()
   aftermath = @game.end_turn()
-  @narrator.tell(edit page, aftermath, @game.body, @game.household.is_thirsty())
+  @narrator.tell(edit page, aftermath, @game.body, @game.hands, @game.household.is_thirsty())
   page.gap()
   reports.prompt(edit page, @game)
   page.lines
