@@ -39,7 +39,7 @@ pub type Event =
   | visitor_arrived(Visitor)
   | visitor_pleased(Visitor)
   | visitor_gave_up(Visitor)
-  | shift_ended(Shift, Body)
+  | shift_ended(Shift, Body, marks_this_week: Int)
 
 // Why a wish wasn't put to the arms at all.
 pub table Hitch   | reason: Str {

@@ -31,6 +31,7 @@ pub type Game {
   pub readonly shift: Shift = Shift {},
   pub readonly turn: Size = 0,  // This runs on from shift to shift.
   pub readonly shrimps: Size = 2,
+  marks: List<Size> = [],  // Those of each finished day of this week.
   is_turn_used: Bool = false,
   has_been_kind: Bool = false,  // In this turn.
   events: List<Event> = [],     // Those that haven't been reported yet.
@@ -45,7 +46,7 @@ pub type Game {
   // Events are only added to, until they're reported.
   claim every method except [grant, end_turn, take_events] { (old @events).is_prefix_of(@events) }
   // The clock moves only at the end of a turn.
-  claim every method except [end_turn] { @shift.now == old @shift.now }
+  claim every method except [end_turn, end_shift] { @shift.now == old @shift.now }
 
 pub fn Game.new(seed: Int) -> Game {
   Game { body: Body.new(), hands: Hands.new(), household: Household.new(), rng: random.new(seed) }
@@ -148,11 +149,19 @@ pub fn Game.end_turn(edit self) -> List<Event> {
 
   var happened = @take_events()
   if @shift.is_past_noon() and @railway.train is none and @doorstep.visit is none {
-    happened.push(:shift_ended(@shift, @body))
-    @shift = @shift.next()
-    @body.sleep()
+    happened.append(@end_shift())
   }
 
+  happened
+}
+
+fn Game.end_shift(edit self) -> List<Event> {
+  @marks.push(@shift.marks())
+  happened: List<Event> = [:shift_ended(@shift, @body, @marks.sum())]
+  if @shift.now.is_last_day_of_week() { @marks.clear() }
+
+  @shift = @shift.next()
+  @body.sleep()
   happened
 }
 

@@ -217,11 +217,11 @@ test "a shift ends after noon with its record, and the arms are rested for the n
   var game = Game.new(1), happened = game.play("make tea")
   while game.shift.now.day == 0 { happened.append(game.play("wait")) }
 
-  some(:shift_ended(shift, body)) = happened.last() else panic("the record comes last")
+  some(:shift_ended(shift, body, marks)) = happened.last() else panic("the record comes last")
   expect shift.now.turn >= 36 and body.temper(:beryl).jobs == 2
   expect shift.diverted_trains == happened.count(event => event is :train_diverted(_))
   expect shift.lost_visitors == happened.count(event => event is :visitor_gave_up(_))
-  expect shift.verdict().starts_with("DISGRACEFUL")
+  expect shift.verdict() == :disgraceful and marks == 0
   expect game.shift.now.clock() == "09:00" and game.body.temper(:beryl).jobs == 0
 }
 

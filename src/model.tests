@@ -263,7 +263,7 @@ fn Model.see(edit self, event: Event) {
     :visitor_pleased(:postwoman) => @shrimps += 2
     :visitor_pleased(:neighbor) => @shrimps += 1
     :train_offered(_) | :visitor_arrived(_) => { expect not @is_past_noon() }
-    :shift_ended(_, _) => {
+    :shift_ended(_, _, _) => {
       @now = When { day: @now.day + 1 }
       for edit mood in @moods {
         mood = Mood { ..mood, tiredness: 0, jobs: 0, disliked_jobs: 0 }
@@ -332,7 +332,7 @@ pub fn Model.follow_turn(edit self, events: [Event], game: Game) {
   }
 
   is_clear = game.railway.train is none and game.doorstep.visit is none
-  expect events.any(event => event is :shift_ended(_, _)) == (@is_past_noon() and is_clear)
+  expect events.any(event => event is :shift_ended(_, _, _)) == (@is_past_noon() and is_clear)
   for event in events { @see(event) }
   @compare(game)
 }

@@ -117,7 +117,7 @@ fn Narrator.narrate(
     :visitor_arrived(visitor) => page.prose(scenes.arrival(visitor))
     :visitor_pleased(visitor) => page.prose(scenes.thanks(visitor))
     :visitor_gave_up(visitor) => page.prose(scenes.departure(visitor))
-    :shift_ended(shift, weary) => reports.end_of_shift(edit page, shift, weary)
+    :shift_ended(shift, weary, marks) => reports.end_of_shift(edit page, shift, weary, marks)
     :idled => @fill_silence(edit page, body)
     :stove_went_out => page.prose("The stove ticks, sighs and goes out.")
     :got_thirsty => page.prose("Your beak is dry. No arm rests properly while you want your tea.")

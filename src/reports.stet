@@ -6,6 +6,7 @@ import ./cabin { Chore, Lever, Place, Thing }
 import ./game { Game }
 import ./memory { Grievance }
 import ./page { Page, capitalized, listed }
+import ./probation { marks_needed }
 import ./railway { Train }
 import ./shifts { Shift }
 
@@ -66,14 +67,15 @@ fn progress(train: Train, game: Game) -> Text {
     + if holders.is_empty() { "" } else { " {listed(holders)}." }
 }
 
-pub fn end_of_shift(edit page: Page, shift: Shift, body: Body) {
+pub fn end_of_shift(edit page: Page, shift: Shift, body: Body, marks_this_week: Int) {
   page.gap()
   page.prose("END OF SHIFT, {shift.now.weekday()} at {shift.now.clock()}")
   delays = "{shift.late_trains} late, {shift.diverted_trains} sent another way"
   page.entry("Trains", "{shift.punctual_trains} on time, {delays}")
   page.entry("Visitors", "{shift.pleased_visitors} pleased, {shift.lost_visitors} not")
   page.entry("Jobs", Arm.all.map(arm => "{arm.label} {body.temper(arm).jobs}").join(", "))
-  page.entry("Telegram", shift.verdict())
+  page.entry("Telegram", shift.verdict().telegram)
+  page.entry("Marks", "{shift.marks()} today, and {marks_this_week} of {marks_needed} this week")
   page.gap()
   page.prose(
     "You sleep in the water butt. By morning the arms are rested, and remember everything."

@@ -22,7 +22,13 @@ type Onlooker {
   has_given_token: Bool = false,
   trains_passed: Int = 0,
   record: Shift = Shift {},
+  marks: List<Size> = [],
   model: Model = Model.new(),
+}
+
+fn true_marks(record: Shift) -> Size {
+  faults = record.late_trains + 2 * record.diverted_trains + 2 * record.lost_visitors
+  [0, 2, 6].count(allowed => faults <= allowed)
 }
 
 fn Onlooker.grasp(edit self, arm: Arm, grip: Grip) {
@@ -100,8 +106,11 @@ fn Onlooker.see(edit self, event: Event) {
     :train_diverted(_) => @record.diverted_trains += 1
     :visitor_pleased(_) => @record.pleased_visitors += 1
     :visitor_gave_up(_) => @record.lost_visitors += 1
-    :shift_ended(shift, _) => {
+    :shift_ended(shift, _, marks_this_week) => {
       expect shift == Shift { ..@record, now: shift.now }
+      if shift.now.day % 6 == 0 { @marks.clear() }
+      @marks.push(true_marks(@record))
+      expect marks_this_week == @marks.sum()
       @record = Shift {}
     }
     :wronged(arm, grievance) => @grievances.push((arm, grievance))

@@ -213,3 +213,29 @@ test "a relief goes ahead if it names the holder's own lever, or none" {
   expect session.hear(each("Gus, let go of the gates", "Gus, let go", "relieve Gus"))
     .contains("Hilda takes hold of the gate lever, and only then does Gus let go.")
 }
+
+// A head that does the day's work, and keeps on the right side of its arms.
+fn Session.work_until(edit self, day: Int) -> Text {
+  var replies = List<Text>()
+  while @game.shift.now.day < day {
+    apologies = @game.body.sulkers().map(arm => "sorry {arm.name}")
+    needs = @game.needs().map(chore => "{chore.wish}")
+    replies.push(@hear((apologies + needs + ["set the road", "wait"]).join(", ")))
+  }
+
+  replies.join(" ")
+}
+
+test "each report gives the shift's marks and the week's total" {
+  var session = Session.new(each(0..5)), total = 0
+  for day in 1..=3 {
+    told = session.work_until(day)
+    headings = ["DISGRACEFUL", "COMPLAINTS", "SATISFACTORY", "EXEMPLARY"]
+    marks = headings.find_where(heading => told.contains("Telegram {heading}"))
+      else panic("there's no telegram")
+    total += marks
+    expect told.contains("Marks {marks} today, and {total} of 16 this week")
+  }
+
+  expect total > 0
+}

@@ -13,6 +13,8 @@ pub fn When.weekday(self) -> Text {
   if @day < weekdays.size { name } else { "{name} of week {@day / weekdays.size + 1}" }
 }
 
+pub fn When.is_last_day_of_week(self) -> Bool { @day % weekdays.size == weekdays.size - 1 }
+
 pub fn When.clock(self) -> Text {
   minutes = 9 * 60 + @turn * minutes_per_turn
   "{(minutes / 60 % 24).zero_pad(2)}:{(minutes % 60).zero_pad(2)}"
@@ -47,16 +49,25 @@ pub fn Shift.record(edit self, event: Event) {
 
 pub fn Shift.next(self) -> Shift { Shift { now: When { day: @now.day + 1 } } }
 
+pub table Verdict | marks: Size | telegram: Str {
+  exemplary       | 3           | "EXEMPLARY STOP DO NOT KNOW HOW ONE MAN MANAGES IT"
+  satisfactory    | 2           | "SATISFACTORY STOP YOU CLEARLY HAVE THINGS WELL IN HAND"
+  complaints      | 1           | "COMPLAINTS RECEIVED STOP KINDLY PULL YOURSELF TOGETHER"
+  disgraceful     | 0           | "DISGRACEFUL STOP DOES YOUR LEFT HAND KNOW WHAT YOUR RIGHT IS DOING"
+}
+
 // District Office's opinion. A late train counts as half a failure.
-pub fn Shift.verdict(self) -> Str {
+pub fn Shift.verdict(self) -> Verdict {
   half_failures = @late_trains + 2 * (@diverted_trains + @lost_visitors)
   match half_failures {
-    0 => "EXEMPLARY STOP DO NOT KNOW HOW ONE MAN MANAGES IT"
-    1..=2 => "SATISFACTORY STOP YOU CLEARLY HAVE THINGS WELL IN HAND"
-    3..=6 => "COMPLAINTS RECEIVED STOP KINDLY PULL YOURSELF TOGETHER"
-    else => "DISGRACEFUL STOP DOES YOUR LEFT HAND KNOW WHAT YOUR RIGHT IS DOING"
+    0 => :exemplary
+    1..=2 => :satisfactory
+    3..=6 => :complaints
+    else => :disgraceful
   }
 }
+
+pub fn Shift.marks(self) -> Size { @verdict().marks }
 
 expect When { turn: 13 }.clock() == "10:05" and When { turn: 181 }.clock() == "00:05"
 expect When { day: 5 }.weekday() == "Saturday" and When { day: 6 }.weekday() == "Monday of week 2"
