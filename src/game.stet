@@ -10,6 +10,7 @@ import ./fairness
 import ./hands { Hands, has_same_levers, keeps_levers, moves_only }
 import ./household { Household }
 import ./memory { Grievance, Wrong }
+import ./probation { Standing }
 import ./railway { Railway }
 import ./relay
 import ./shifts { Shift }
@@ -57,6 +58,8 @@ pub fn Game.needs(self) -> List<Chore> {
   if @doorstep.need() is some(chore) { needs.push(chore) }
   needs + @household.needs()
 }
+
+pub fn Game.standing(self) -> Standing { probation.reckon(@marks, @body, @shift.now.week()) }
 
 // Each job that has been negotiated so far in this call is among the events.
 spec fn has_every_haggle(events: [Event]) -> Bool {

@@ -6,9 +6,9 @@ import ./cabin { Chore, Lever, Place, Thing }
 import ./game { Game }
 import ./memory { Grievance }
 import ./page { Page, capitalized, listed }
-import ./probation { marks_needed }
+import ./probation { Objection, grievances_allowed, marks_needed, votes_needed }
 import ./railway { Train }
-import ./shifts { Shift }
+import ./shifts { Shift, weekdays }
 
 pub fn help(edit page: Page) {
   page.prose("Wish for things in your own words. Each line of wishes takes five minutes.")
@@ -19,6 +19,7 @@ pub fn help(edit page: Page) {
   page.entry("Order", "Gus must stoke the stove (sways him a lot)")
   page.entry("Be kind", "thank Beryl / sorry, Gus / give Dot a shrimp")
   page.prose("Questions take no time.")
+  page.entry("week", "(or marks, or votes) how your probation is going")
   page.entry("why", "how the last jobs were settled")
   page.entry("who", "who would make tea?")
   page.entry("arms", "all eight at a glance")
@@ -26,6 +27,44 @@ pub fn help(edit page: Page) {
   page.entry("grudges", "everything that the arms hold against you, or each other")
   page.entry("look", "where everything is")
   page.entry("quit", "go home")
+}
+
+pub fn aim(edit page: Page) {
+  page.prose("""
+    You are on probation until Saturday. You need {marks_needed} marks from District Office, which
+    gives up to 3 a shift for punctual trains and contented visitors. You also need the votes of six
+    arms. An arm votes for you if it has no open grievance, and has had at most two this week,
+    forgiven or not. "week" shows how you're doing.
+    """)
+}
+
+pub fn week(edit page: Page, game: Game) {
+  standing = game.standing()
+  for day, marks in standing.marks { page.entry(weekdays[day], marks.with_noun("mark", "marks")) }
+  marks = standing.total_marks().with_noun("mark", "marks")
+  page.prose("You have {marks} this week, and need {marks_needed}.")
+  for arm in Arm.all {
+    page.entry(arm.label, match standing.objection(arm) {
+      some(objection) => "would vote against you, for {grounds(objection)}"
+      none => "would vote for you"
+    })
+  }
+
+  votes = standing.votes().with_noun("vote", "votes")
+  page.prose("You would have {votes}, and need {votes_needed}.")
+}
+
+fn grounds(objection: Objection) -> Text {
+  var reasons = List<Text>()
+  if objection.open > 0 {
+    reasons.push(objection.open.with_noun("open grievance", "open grievances"))
+  }
+
+  if objection.this_week > grievances_allowed {
+    reasons.push("{objection.this_week} grievances this week, forgiven or not")
+  }
+
+  listed(reasons)
 }
 
 pub fn prompt(edit page: Page, game: Game) {

@@ -32,6 +32,16 @@ test "a job that nobody takes is put down to the true reason for each arm" {
     """
 }
 
+test grounds {
+  objection(1, 2) => "1 open grievance"
+  objection(0, 3) => "3 grievances this week, forgiven or not"
+  objection(2, 4) => "2 open grievances and 4 grievances this week, forgiven or not"
+}
+
+fn objection(open: Size, this_week: Size) -> Objection {
+  Objection { open, this_week, recalled: Grievance { wrong: :pressed(:mop), when: When {} } }
+}
+
 test "every motive is shown under its own name" {
   var body = Body.new()
   body.aggrieve(:gus, 3)

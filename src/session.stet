@@ -33,6 +33,8 @@ pub fn Session.opening(self) -> List<Text> {
   page.gap()
   reports.cast(edit page)
   page.gap()
+  reports.aim(edit page)
+  page.gap()
   page.prose("Type a wish, such as \"make tea\". \"help\" has the rest.")
   page.gap()
   reports.prompt(edit page, @game)
@@ -96,6 +98,7 @@ fn Session.answer(self, edit page: Page, question: Question) {
     :cast => reports.roll_call(edit page, @game)
     :grievances => reports.grievances(edit page, @game.body)
     :about(arm) => reports.about(edit page, @game, arm)
+    :week => reports.week(edit page, @game)
     :why => {
       if @auctions.is_empty() { page.prose("There's been nothing to argue about yet.") }
       for (task, auction) in @auctions {

@@ -1,4 +1,6 @@
 // What the head reads. These leave out the dialogue, which may be rewritten freely.
+import ./arms { Arm }
+import ./shifts { weekdays }
 
 // The reply to a line, with its layout taken out.
 fn Session.hear(edit self, line: Str) -> Text { @reply(line).join(" ").words().list().join(" ") }
@@ -50,7 +52,8 @@ test "questions are answered truly, and change nothing" {
       "who would mop?",
       "Hilda is the most willing at 5: zeal 4, dislikes it -2, offered a trade +3",
     ),
-    ("help", "Questions take no time."),
+    ("help", "Questions take no time. week (or marks, or votes)"),
+    ("votes", "You would have 8 votes, and need 6."),
     ("stoke the stove and juggle", "Not all of that made sense to the arms, so nothing is done."),
   )
   var session = with_gus_on_the_gates()
@@ -226,8 +229,8 @@ fn Session.work_until(edit self, day: Int) -> Text {
   replies.join(" ")
 }
 
-test "each report gives the shift's marks and the week's total" {
-  var session = Session.new(each(0..5)), total = 0
+test "each report gives the shift's marks and the week's total, and so does \"week\"" {
+  var session = Session.new(each(0..5)), total = 0, days = ""
   for day in 1..=3 {
     told = session.work_until(day)
     headings = ["DISGRACEFUL", "COMPLAINTS", "SATISFACTORY", "EXEMPLARY"]
@@ -235,7 +238,44 @@ test "each report gives the shift's marks and the week's total" {
       else panic("there's no telegram")
     total += marks
     expect told.contains("Marks {marks} today, and {total} of 16 this week")
+
+    days.add("{weekdays[day - 1]} {marks.with_noun("mark", "marks")} ")
+    expect session.hear("week").contains("{days}You have {total} mark")
   }
 
   expect total > 0
+}
+
+test "the opening gives the aim" {
+  opening = Session.new(1).opening().join(" ")
+  for words in [
+    "on probation until Saturday",
+    "16 marks from District Office",
+    "votes of six arms",
+  ] {
+    expect opening.contains(words)
+  }
+}
+
+// The arms that "week" says would vote for the head.
+fn Session.supporters(edit self) -> List<Arm> {
+  told = @hear("week")
+  Arm.all.filter(arm => told.contains("{arm.label} would vote for you"))
+}
+
+test "an arm would vote against the head until its grievance is settled" {
+  var session = Session.new(1)
+  told = session.hear("week")
+  expect told.contains("You have 0 marks this week, and need 16.")
+  expect told.contains("You would have 8 votes") and told.contains("[Monday 09:00]")
+  expect session.supporters() == Arm.all
+
+  _ = session.reply("Eustace must make tea")
+  for name in ["Beryl", "Eustace"] {
+    expect session.hear("week").contains("{name} would vote against you, for 1 open grievance ")
+  }
+
+  expect session.supporters().size == 6
+  _ = session.reply("sorry, Eustace")
+  expect session.supporters() == Arm.all.filter(arm => arm != :beryl)
 }

@@ -3,14 +3,16 @@ import ./events { Event }
 
 pub const minutes_per_turn = 5
 const turns_per_shift = 36
-const weekdays: [Str; _] = ["Monday", "Tuesday", "Wednesday", "Thursday", "Friday", "Saturday"]
+pub const weekdays: [Str; _] = ["Monday", "Tuesday", "Wednesday", "Thursday", "Friday", "Saturday"]
 
 // Both count from 0, and `turn` starts again with each shift.
 pub data When { day: Size = 0, turn: Size = 0 }
 
+pub fn When.week(self) -> Int { @day / weekdays.size }  // This counts from 0 too.
+
 pub fn When.weekday(self) -> Text {
   name = weekdays[@day % weekdays.size]
-  if @day < weekdays.size { name } else { "{name} of week {@day / weekdays.size + 1}" }
+  if @day < weekdays.size { name } else { "{name} of week {@week() + 1}" }
 }
 
 pub fn When.is_last_day_of_week(self) -> Bool { @day % weekdays.size == weekdays.size - 1 }

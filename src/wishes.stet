@@ -17,7 +17,7 @@ pub type Wish =
 pub type Holder = named(Arm) | of(Lever) | named_on(Arm, Lever) | longest_serving
 
 // A question is answered at once.
-pub type Question = help | look | cast | about(Arm) | grievances | why | who(Job)
+pub type Question = help | look | cast | about(Arm) | grievances | why | who(Job) | week
 
 pub type Request = wish(Wish) | question(Question) | quit
 
@@ -204,6 +204,7 @@ fn parse_clause(words: Words) -> Request {
   if says(words, ["l", "cabin", "status"]) { return :question(:look) }
   if says(words, ["wait", "z", "rest", "nothing"]) { return :wish(:wait) }
   if says(words, ["grievances", "grudges", "complaints"]) { return :question(:grievances) }
+  if says(words, ["week", "marks", "votes", "vote"]) { return :question(:week) }
   if says(words, ["arms", "cast", "who"]) { return :question(:cast) }
   fail Confusion.unknown_words
 }

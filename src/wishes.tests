@@ -244,3 +244,9 @@ test "a question is answered with a negative in it as it is without" {
     expect parse("who {negative} make tea?") == parse("who would make tea?")
   }
 }
+
+test "the week can be asked about, but doesn't get in the way of a wish" {
+  expect parse(each("week", "marks", "votes", "how many marks have I?", "how will the arms vote?"))
+    == [:question(:week)]
+  expect parse("make tea for the week") == [job(:brew)] and parse("wait a week") == [:wish(:wait)]
+}
