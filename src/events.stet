@@ -5,9 +5,10 @@ import ./bidding { Auction }
 import ./body { Body }
 import ./cabin { Chore, Lever, Thing }
 import ./memory { Grievance }
+import ./probation { Standing }
 import ./railway { Service }
 import ./relay { Relay }
-import ./shifts { Shift }
+import ./shifts { Shift, When }
 import ./trading { Settlement }
 import ./visitors { Visitor }
 
@@ -40,6 +41,8 @@ pub type Event =
   | visitor_pleased(Visitor)
   | visitor_gave_up(Visitor)
   | shift_ended(Shift, Body, marks_this_week: Int)
+  | week_ended(Standing)
+  | day_began(When)
 
 // Why a wish wasn't put to the arms at all.
 pub table Hitch   | reason: Str {

@@ -160,11 +160,15 @@ pub fn Game.end_turn(edit self) -> List<Event> {
 
 fn Game.end_shift(edit self) -> List<Event> {
   @marks.push(@shift.marks())
-  happened: List<Event> = [:shift_ended(@shift, @body, @marks.sum())]
-  if @shift.now.is_last_day_of_week() { @marks.clear() }
+  var happened: List<Event> = [:shift_ended(@shift, @body, @marks.sum())]
+  if @shift.now.is_last_day_of_week() {
+    happened.push(:week_ended(@standing()))
+    @marks.clear()
+  }
 
   @shift = @shift.next()
   @body.sleep()
+  happened.push(:day_began(@shift.now))
   happened
 }
 

@@ -1,4 +1,6 @@
+import ./page { Page }
 import ./railway { Service }
+import ./reports
 import ./shifts { When }
 import ./wishes
 
@@ -217,7 +219,8 @@ test "a shift ends after noon with its record, and the arms are rested for the n
   var game = Game.new(1), happened = game.play("make tea")
   while game.shift.now.day == 0 { happened.append(game.play("wait")) }
 
-  some(:shift_ended(shift, body, marks)) = happened.last() else panic("the record comes last")
+  [:shift_ended(shift, body, marks), :day_began(When { day: 1, turn: 0 })] =
+    happened.last_items(2) else panic("the record is the last thing before the morning")
   expect shift.now.turn >= 36 and body.temper(:beryl).jobs == 2
   expect shift.diverted_trains == happened.count(event => event is :train_diverted(_))
   expect shift.lost_visitors == happened.count(event => event is :visitor_gave_up(_))
@@ -486,4 +489,41 @@ test "apologies and orders get any train through the worst of strikes" {
   }
 
   expect game.railway.passed == 1
+}
+
+// Waits for a day's first prompt, and returns all that happened. Idling wrongs no arm.
+fn Game.wait_for_day(edit self, day: Int) -> List<Event> {
+  var happened = List<Event>()
+  while @shift.now.day < day { happened.append(@play("wait")) }
+  happened
+}
+
+fn Game.give_grievances(edit self, arm: Arm, forgiven: Int = 0, open: Int = 0) {
+  for _ in 0..forgiven + open { @aggrieve(arm, :pressed(:mop)) }
+  for _ in 0..forgiven { _ = @body.temper(arm).memory.forgive() }
+  _ = @take_events()
+}
+
+fn printed(report: fn(edit Page)) -> Text {
+  var page = Page.new()
+  report(edit page)
+  page.lines.join(" ").words().list().join(" ")
+}
+
+test "forgiven grievances cost a vote for their own week, and an open one until it's settled" {
+  var game = Game.new(1)
+  game.give_grievances(:clive, forgiven: 2)
+  game.give_grievances(:dot, forgiven: 2)
+  _ = game.wait_for_day(5)
+  game.give_grievances(:dot, forgiven: 1)
+  game.give_grievances(:gus, open: 1)
+
+  [:week_ended(standing)] = game.wait_for_day(6).filter(event => event is :week_ended(_))
+    else panic("the week is judged once")
+  expect Arm.all.filter(arm => standing.objection(arm) is not none) == [:dot, :gus]
+
+  week = printed((edit page) => reports.week(edit page, game))
+  expect week.contains("You have 0 marks") and week.contains("Gus would vote against you")
+  expect week.contains("Clive would vote for you Dot would vote for you")
+  expect printed((edit page) => reports.grievances(edit page, game.body)).count("On ") == 6
 }

@@ -45,6 +45,8 @@ pub fn Model.new() -> Model { Model {} }
 
 fn Model.mood(self, arm: Arm) -> edit Mood { @moods[Int(arm)] }
 
+pub fn Model.open_grievances(self, arm: Arm) -> List<Grievance> { @mood(arm).grudges }
+
 fn Model.is_past_noon(self) -> Bool { @now.turn * 5 >= 3 * 60 }
 
 fn Model.motives(self, arm: Arm, job: Job) -> Motives {

@@ -9,6 +9,7 @@ import ./events { Event }
 import ./hands { Hands }
 import ./memory { Grievance, Wrong }
 import ./page { Page, capitalized, listed }
+import ./probation { Standing }
 import ./relay { Feud, Relay }
 import ./reports
 import ./scenes
@@ -118,6 +119,8 @@ fn Narrator.narrate(
     :visitor_pleased(visitor) => page.prose(scenes.thanks(visitor))
     :visitor_gave_up(visitor) => page.prose(scenes.departure(visitor))
     :shift_ended(shift, weary, marks) => reports.end_of_shift(edit page, shift, weary, marks)
+    :week_ended(standing) => @judge_week(edit page, standing)
+    :day_began(now) => reports.morning(edit page, now)
     :idled => @fill_silence(edit page, body)
     :stove_went_out => page.prose("The stove ticks, sighs and goes out.")
     :got_thirsty => page.prose("Your beak is dry. No arm rests properly while you want your tea.")
@@ -260,6 +263,29 @@ fn Narrator.brood(edit self, edit page: Page, arm: Arm, grievances: [Grievance])
   if @rng.choice(grievances) is some(grievance) {
     @say(edit page, Prompt { cue: :resents, arm }, [("$thing", reports.recollection(grievance))])
   }
+}
+
+fn Narrator.judge_week(edit self, edit page: Page, standing: Standing) {
+  page.gap()
+  page.prose("END OF THE WEEK. The arms draw up round the stove to vote.")
+  for arm in Arm.all {
+    if standing.objection(arm) is some(objection) {
+      cue: Cue = if objection.open > 0 { :votes_unappeased } else { :votes_fed_up }
+      @say(edit page, Prompt { cue, arm }, [("$thing", reports.recollection(objection.recalled))])
+      page.prose("{arm.label} votes against you.")
+    } else {
+      @say(edit page, Prompt { cue: :votes_for, arm })
+      page.prose("{arm.label} votes for you.")
+    }
+  }
+
+  page.gap()
+  reports.totals(edit page, standing)
+  page.gap()
+  ending = standing.ending()
+  page.prose(ending.heading)
+  page.prose(scenes.closing(ending))
+  @say(edit page, Prompt { cue: :ending, topic: ending.name })
 }
 
 fn Narrator.react(edit self, edit page: Page, arm: Arm, reaction: Reaction) {

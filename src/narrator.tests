@@ -1,6 +1,7 @@
 import ./bidding { Job }
 import ./cabin { Chore }
 import ./memory { Grievance }
+import ./probation
 import ./shifts { When }
 
 // The text with its layout taken out, and the cues that the arms were given.
@@ -118,4 +119,47 @@ test "an arm that holds back quotes only a grievance that was open when it bid" 
   (text, _) = narration(:haggled(settlement), body, Hands.new())
   expect text.contains("On Tuesday") or text.contains("On Wednesday")
   expect not text.contains("On Monday") and not text.contains("On Thursday")
+}
+
+fn ending_for(marks: List<Size>, body: Body) -> (Text, List<Prompt>) {
+  narration(:week_ended(probation.reckon(marks, body, week: 0)), body, Hands.new())
+}
+
+test "the ending goes by 16 marks and six votes, and each has its own scene" {
+  (saturday, votes, heading, topic) = each(
+    (4, 6, "CONFIRMED", "confirmed"),
+    (4, 5, "RESPECTED BUT NOT LIKED", "respected"),
+    (2, 6, "LIKED BUT NOT RESPECTED", "liked"),
+    (3, 8, "LIKED BUT NOT RESPECTED", "liked"),
+    (2, 5, "NEITHER USE NOR ORNAMENT", "neither"),
+  )
+  var body = Body.new()
+  for arm in Arm.all[votes..] {
+    body.temper(arm).memory.remember(Grievance { wrong: :pressed(:mop), when: When {} })
+  }
+
+  (text, cues) = ending_for([3, 2, 2, 3, 2, saturday], body)
+  expect text.count("votes for you.") == votes and text.count("votes against you.") == 8 - votes
+  expect text.contains(
+    "Marks {12 + saturday}, and you needed 16 Votes {votes}, and you needed 6 {heading} "
+  )
+  expect cues.map(prompt => prompt.arm)[..8] == Arm.all.map(arm => some(arm))
+  expect cues[8..] == [Prompt { cue: :ending, topic }]
+}
+
+test "an arm that votes against the head recalls a grievance that lost its vote" {
+  arm = each(Arm.all)
+  (forgiven, cue, day) =
+    each((1, Cue.votes_unappeased, "Tuesday"), (3, Cue.votes_fed_up, "Wednesday"))
+  var body = Body.new()
+  edit memory = body.temper(arm).memory
+  for on in 0..3 {
+    memory.remember(Grievance { wrong: :pressed(:mop), when: When { day: on } })
+  }
+
+  for _ in 0..forgiven { _ = memory.forgive() }
+
+  (text, cues) = ending_for([], body)
+  expect text.contains("{arm.label} On {day} at 09:00 I was made to mop the floor")
+  expect text.contains("{arm.label} votes against you.") and cues.has(Prompt { cue, arm })
 }

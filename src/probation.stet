@@ -19,6 +19,22 @@ pub fn Standing.total_marks(self) -> Int { @marks.sum() }
 
 pub fn Standing.votes(self) -> Int { @objections.count(objection => objection is none) }
 
+pub table Ending | heading: Str {
+  confirmed      | "CONFIRMED"
+  respected      | "RESPECTED BUT NOT LIKED"
+  liked          | "LIKED BUT NOT RESPECTED"
+  neither        | "NEITHER USE NOR ORNAMENT"
+}
+
+pub fn Standing.ending(self) -> Ending {
+  match (@total_marks() >= marks_needed, @votes() >= votes_needed) {
+    (true, true) => :confirmed
+    (true, false) => :respected
+    (false, true) => :liked
+    (false, false) => :neither
+  }
+}
+
 pub fn reckon(marks: [Size], body: Body, week: Int) -> Standing {
   var objections: [Objection?; 8] = [none; 8]
   for at, temper in body.tempers { objections[at] = objection(temper.memory, week) }

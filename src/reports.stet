@@ -6,9 +6,9 @@ import ./cabin { Chore, Lever, Place, Thing }
 import ./game { Game }
 import ./memory { Grievance }
 import ./page { Page, capitalized, listed }
-import ./probation { Objection, grievances_allowed, marks_needed, votes_needed }
+import ./probation { Objection, Standing, grievances_allowed, marks_needed, votes_needed }
 import ./railway { Train }
-import ./shifts { Shift, weekdays }
+import ./shifts { Shift, When, weekdays }
 
 pub fn help(edit page: Page) {
   page.prose("Wish for things in your own words. Each line of wishes takes five minutes.")
@@ -115,10 +115,24 @@ pub fn end_of_shift(edit page: Page, shift: Shift, body: Body, marks_this_week: 
   page.entry("Jobs", Arm.all.map(arm => "{arm.label} {body.temper(arm).jobs}").join(", "))
   page.entry("Telegram", shift.verdict().telegram)
   page.entry("Marks", "{shift.marks()} today, and {marks_this_week} of {marks_needed} this week")
+}
+
+pub fn morning(edit page: Page, now: When) {
   page.gap()
   page.prose(
     "You sleep in the water butt. By morning the arms are rested, and remember everything."
   )
+  if now.day % weekdays.size == 0 {
+    page.prose(
+      "District Office has mislaid your file, so you are on probation for another week,"
+        + " on the same terms and with no marks yet."
+    )
+  }
+}
+
+pub fn totals(edit page: Page, standing: Standing) {
+  page.entry("Marks", "{standing.total_marks()}, and you needed {marks_needed}")
+  page.entry("Votes", "{standing.votes()}, and you needed {votes_needed}")
 }
 
 pub fn look(edit page: Page, game: Game) {

@@ -9,6 +9,7 @@ import ./hands { Grip }
 import ./memory { Grievance }
 import ./model { Model }
 import ./page { capitalized, listed }
+import ./probation { Standing }
 import ./session { Session }
 import ./shifts { Shift }
 import ./wishes
@@ -23,6 +24,7 @@ type Onlooker {
   trains_passed: Int = 0,
   record: Shift = Shift {},
   marks: List<Size> = [],
+  weeks_judged: Int = 0,
   model: Model = Model.new(),
 }
 
@@ -108,13 +110,35 @@ fn Onlooker.see(edit self, event: Event) {
     :visitor_gave_up(_) => @record.lost_visitors += 1
     :shift_ended(shift, _, marks_this_week) => {
       expect shift == Shift { ..@record, now: shift.now }
-      if shift.now.day % 6 == 0 { @marks.clear() }
       @marks.push(true_marks(@record))
       expect marks_this_week == @marks.sum()
       @record = Shift {}
     }
+    :week_ended(standing) => {
+      expect @marks.size == 6
+      @check_standing(standing)
+      @marks.clear()
+      @weeks_judged += 1
+    }
+    :day_began(now) => {
+      expect now.day == 6 * @weeks_judged + @marks.size and @marks.size < 6
+    }
     :wronged(arm, grievance) => @grievances.push((arm, grievance))
     else => {}
+  }
+}
+
+fn Onlooker.check_standing(self, standing: Standing) {
+  expect standing.marks == @marks
+  for arm in Arm.all {
+    open = @model.open_grievances(arm)
+    recent = @grievances
+      .filter(each => each.0 == arm and each.1.when.day >= 6 * @weeks_judged)
+      .map(each => each.1)
+    expect (standing.objection(arm) is none) == (open.is_empty() and recent.size <= 2)
+    objection = standing.objection(arm) else continue
+    expect objection.open == open.size and objection.this_week == recent.size
+    expect objection.recalled == (open.first() else recent.last())
   }
 }
 
@@ -138,6 +162,7 @@ fn Onlooker.watch(edit self, edit game: Game, line: Str) {
   aftermath = game.end_turn()
   @follow(aftermath, game)
   @model.follow_turn(aftermath, game)
+  @check_standing(game.standing())
 }
 
 // A head that mostly wishes for what's needed, but bullies, meddles and dawdles.
@@ -192,6 +217,21 @@ fn easygoing_line(game: Game, edit rng: Rng) -> Text {
 test "the rules hold under an easygoing head" (seed: u32) {
   var game = Game.new(seed), onlooker = Onlooker {}, rng = random.new(seed)
   for _ in 0..150 { onlooker.watch(edit game, easygoing_line(game, edit rng)) }
+}
+
+test "the rules hold for a fortnight, and each of its weeks is judged once" {
+  seed = each(0..4)
+  var game = Game.new(seed), onlooker = Onlooker {}, rng = random.new(seed)
+  for _ in 0..1000 {
+    if game.shift.now.day == 12 { break }
+    is_stuck = game.shift.is_past_noon()
+    onlooker.watch(
+      edit game,
+      if is_stuck { contrite_line(game) } else { easygoing_line(game, edit rng) },
+    )
+  }
+
+  expect onlooker.weeks_judged == 2
 }
 
 // The model says nothing about a kind of grievance that the games never give cause for.

@@ -1,5 +1,6 @@
-// What there is to see when a chore is done, and when visitors come and go.
+// What there is to see when a chore is done, when visitors come and go, and when a week ends.
 import ./cabin { Chore }
+import ./probation { Ending }
 import ./visitors { Visitor }
 
 // These follow an arm's name.
@@ -69,4 +70,11 @@ pub table departure(visitor: Visitor) -> Str {
   :ganger    => "The ganger leaves without his tea, and without saying \"Ar.\""
   :inspector => "The Inspector writes something down, underlines it twice, and descends."
   :farmer    => "Farmer Gudgeon leaves. You will be hearing from the cow's solicitor."
+}
+
+pub table closing(ending: Ending) -> Str {
+  :confirmed => "The post is yours. District Office sends down a signalman's cap, and eight arms put it on you, with hardly any pushing."
+  :respected => "District Office sends a letter of commendation and a seed cake. Nobody will open the letter."
+  :liked     => "District Office regrets. The arms read the telegram, use it to light the stove, and gather round."
+  :neither   => "District Office sends a telegram that says only STOP. The cat moves in with Mrs Tench."
 }

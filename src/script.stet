@@ -36,6 +36,10 @@ pub table Cue | is_open: Bool = false {
   thanked
   suspicious
   eats
+  votes_for
+  votes_unappeased    // The arm has an open grievance.
+  votes_fed_up        // It has forgiven too many this week.
+  ending      | true  // Its topic is an ending.
   train       | true  // Its topic is a service.
   idle        | true
   puzzled     | true

@@ -1,5 +1,6 @@
 import ./arms { liking, reaches }
 import ./cabin { Chore }
+import ./probation { Ending }
 import ./railway { Service }
 
 // The topics on which the narrator may give this cue to this arm.
@@ -8,6 +9,7 @@ fn topics(cue: Cue, arm: Arm) -> List<Text> {
     :loves | :dislikes =>
       Chore.all.filter(chore => liking(arm, chore).name == cue.name).map(chore => "{chore.name}")
     :train => Service.all.map(service => "{service.name}")
+    :ending => Ending.all.map(ending => "{ending.name}")
     :tied | :hands_over | :aches if not reaches(arm, :frame) => []
     else => [""]
   }

@@ -279,3 +279,24 @@ test "an arm would vote against the head until its grievance is settled" {
   _ = session.reply("sorry, Eustace")
   expect session.supporters() == Arm.all.filter(arm => arm != :beryl)
 }
+
+// Lets the trains and the visitors go hang, which wrongs no arm. Returns the last reply.
+fn Session.idle_until(edit self, time: Str) -> Text {
+  var reply = ""
+  while "{@game.shift.now.weekday()} {@game.shift.now.clock()}" != time { reply = @hear("wait") }
+  reply
+}
+
+test "the ending follows Saturday's report, and another week follows that" {
+  var session = Session.new(1)
+  told = session.idle_until("Monday of week 2 09:00")
+  expect told.contains("Marks 0 today, and 0 of 16 this week END OF THE WEEK.")
+  expect told.contains("Votes 8, and you needed 6 LIKED BUT NOT RESPECTED")
+  expect told.contains("on probation for another week") and not session.is_over
+}
+
+test "quitting on Saturday brings no ending" {
+  var session = Session.new(1)
+  _ = session.idle_until("Saturday 11:55")
+  expect session.hear("quit") == "" and session.is_over
+}
