@@ -4,8 +4,10 @@ import ./cabin { Chore }
 import ./memory { Grievance, Memory }
 import ./relay { Feud }
 import ./shifts { When }
+import ./troubles { trouble_on }
 
 const exhausted = 12
+const frost_adds = 2
 
 pub type Tiredness = Int where 0 <= it <= exhausted
 
@@ -28,7 +30,8 @@ pub fn Temper.tire(edit self, amount: Size) { @tiredness = min(@tiredness + amou
 
 pub fn Temper.rest(edit self, amount: Size) { @tiredness = max(@tiredness - amount, 0) }
 
-pub data Body { tempers: [Temper; 8] }
+// The arms know what day it is, since its trouble can change how they tire and how they bid.
+pub data Body { tempers: [Temper; 8], day: Size = 0 }
 
 pub fn Body.new() -> Body { Body { tempers: [Temper {}; 8] } }
 
@@ -59,19 +62,23 @@ pub fn Body.feuds(self) -> List<Feud> {
 }
 
 pub fn Body.work(edit self, arm: Arm, chore: Chore) {
-  // A job adds 3 tiredness, or 2 for an expert, up to 12.
-  spec effort = if skill(arm, chore) == :deft { 2 } else { 3 }
+  // A job adds 3 tiredness, or 2 for an expert, and 2 more on a lever on Tuesday, up to 12.
+  spec frost = if (old @day) % 6 == 1 and chore is :gates | :points | :signal { 2 } else { 0 }
+  spec effort = frost + if skill(arm, chore) == :deft { 2 } else { 3 }
   claim @tempers[Int(arm)].tiredness == min((old @tempers)[Int(arm)].tiredness + effort, 12)
 
+  is_frozen = trouble_on(@day) == :frost and chore.lever() is not none
   edit temper = @temper(arm)
   temper.jobs += 1
   temper.deserves_thanks = true
   temper.is_cheered = false
   temper.tire(if skill(arm, chore) == :deft { 2 } else { 3 })
+  if is_frozen { temper.tire(frost_adds) }
   if liking(arm, chore) == :dislikes { temper.has_done_dirty_work = true }
 }
 
 pub fn Body.sleep(edit self) {
+  @day += 1
   for edit temper in @tempers {
     temper.tiredness = 0
     temper.jobs = 0

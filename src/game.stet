@@ -38,6 +38,8 @@ pub type Game {
   events: List<Event> = [],     // Those that haven't been reported yet.
   rng: Rng,
 }
+  // The arms go by the cabin's calendar.
+  claim @body.day == @shift.now.day
   // No wish, kindness or night's sleep makes an arm forget a grievance.
   claim every method { keeps_grievances(old @body, @body) }
   // No wish makes the arms let go of a lever, or lets a train by.

@@ -527,3 +527,37 @@ test "forgiven grievances cost a vote for their own week, and an open one until 
   expect week.contains("Clive would vote for you Dot would vote for you")
   expect printed((edit page) => reports.grievances(edit page, game.body)).count("On ") == 6
 }
+
+// A game that's as new, except that it begins on this day.
+fn starting_on(day: Size) -> Game {
+  var game = Game.new(1)
+  game.shift.now.day = day
+  game.body.day = day
+  game.marks = List.filled(day % 6, 0)
+  game
+}
+
+// It's 09:10, and the express, which was offered at 09:05, has been accepted.
+fn with_express_accepted_on(day: Size) -> Game {
+  var game = starting_on(day)
+  expect game.play("wait").has(:train_offered(:express))
+  expect game.play("answer the bell").has(:done(:clive, :bell))
+  game
+}
+
+test "Tuesday's frost adds 2 to the tiredness from a lever, and to nothing else" {
+  day = each(0..12)
+  frost = if day is 1 | 7 { 2 } else { 0 }
+  var game = with_express_accepted_on(day)
+  expect game.play("close the gates").has(:done(:gus, :gates))
+  expect game.play("relieve Gus").has(:handed_over(:gates, :gus, :hilda))
+  expect game.body.temper(:gus).tiredness == 2 + frost
+  expect game.body.temper(:hilda).tiredness == 3 + frost
+
+  game.body.temper(:admiral).tire(9)
+  expect game.play("Admiral must pull the signal").has(:done(:admiral, :signal))
+  expect game.body.temper(:admiral).tiredness == if frost > 0 { 12 } else { 11 }
+
+  game.body.work(:eustace, :feed)
+  expect game.body.temper(:eustace).tiredness == 2
+}

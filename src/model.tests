@@ -47,6 +47,8 @@ fn Model.mood(self, arm: Arm) -> edit Mood { @moods[Int(arm)] }
 
 pub fn Model.open_grievances(self, arm: Arm) -> List<Grievance> { @mood(arm).grudges }
 
+fn Model.is_today(self, weekday: Str) -> Bool { @now.weekday().starts_with(weekday) }
+
 fn Model.is_past_noon(self) -> Bool { @now.turn * 5 >= 3 * 60 }
 
 fn Model.motives(self, arm: Arm, job: Job) -> Motives {
@@ -139,8 +141,9 @@ fn Model.expect_grievances(edit self, wrongs: [(Arm, Wrong)]) {
 }
 
 fn Model.work(edit self, arm: Arm, chore: Chore) {
+  frost = if @is_today("Tuesday") and chore.place == :frame { 2 } else { 0 }
   edit mood = @mood(arm)
-  mood.tire(if skill(arm, chore) == :deft { 2 } else { 3 })
+  mood.tire(frost + if skill(arm, chore) == :deft { 2 } else { 3 })
   mood.jobs += 1
   if liking(arm, chore) == :dislikes { mood.disliked_jobs += 1 }
   mood.chores.push(chore)

@@ -9,6 +9,7 @@ import ./page { Page, capitalized, listed }
 import ./probation { Objection, Standing, grievances_allowed, marks_needed, votes_needed }
 import ./railway { Train }
 import ./shifts { Shift, When, weekdays }
+import ./troubles { trouble_on }
 
 pub fn help(edit page: Page) {
   page.prose("Wish for things in your own words. Each line of wishes takes five minutes.")
@@ -39,6 +40,7 @@ pub fn aim(edit page: Page) {
 }
 
 pub fn week(edit page: Page, game: Game) {
+  trouble(edit page, game.shift.now)
   standing = game.standing()
   for day, marks in standing.marks { page.entry(weekdays[day], marks.with_noun("mark", "marks")) }
   marks = standing.total_marks().with_noun("mark", "marks")
@@ -128,6 +130,17 @@ pub fn morning(edit page: Page, now: When) {
         + " on the same terms and with no marks yet."
     )
   }
+
+  page.gap()
+  trouble(edit page, now)
+}
+
+fn trouble(edit page: Page, now: When) {
+  weekday = weekdays[now.day % weekdays.size]
+  page.prose(match trouble_on(now.day) {
+    some(today) => "{weekday}'s trouble is {today.label}. {today.rule}"
+    none => "{weekday} has no trouble but the usual."
+  })
 }
 
 pub fn totals(edit page: Page, standing: Standing) {

@@ -300,3 +300,17 @@ test "quitting on Saturday brings no ending" {
   _ = session.idle_until("Saturday 11:55")
   expect session.hear("quit") == "" and session.is_over
 }
+
+test "a day's trouble is announced with its rule before its first prompt, and is in \"week\"" {
+  troubles: List<(Text, Text, Text)> = [("Tuesday", "frost", "adds 2 more tiredness")]
+  (day, trouble, rule) = each(troubles)
+  var session = Session.new(1)
+  for week in ["", " of week 2"] {
+    _ = session.idle_until("Monday{week} 09:00")
+    expect session.hear("week").starts_with("Monday has no trouble")
+    morning = session.idle_until("{day}{week} 09:00").cut_text("[{day}").0
+    for told in [morning, session.hear("week")] {
+      expect told.contains("{day}'s trouble is {trouble}.") and told.contains(rule)
+    }
+  }
+}

@@ -1,0 +1,11 @@
+// What's wrong with each day but Monday. Each rule is applied in the module that it's about.
+import ./shifts { weekdays }
+
+// `weekday` counts from 0 for Monday, and `rule` is as the head is told it.
+pub table Trouble | weekday: Size | label: Str | rule: Str {
+  frost           | 1             | "frost"    | "The levers are frozen stiff. A job on a lever, or taking one over, adds 2 more tiredness, still up to 12."
+}
+
+pub fn trouble_on(day: Size) -> Trouble? {
+  Trouble.all.first_where(trouble => trouble.weekday == day % weekdays.size)
+}
