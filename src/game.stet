@@ -15,6 +15,7 @@ import ./railway { Railway }
 import ./relay
 import ./shifts { Shift }
 import ./trading
+import ./troubles { Trouble, trouble_on }
 import ./visitors { Doorstep }
 import ./wishes { Holder, Wish }
 
@@ -60,6 +61,8 @@ pub fn Game.needs(self) -> List<Chore> {
   if @doorstep.need() is some(chore) { needs.push(chore) }
   needs + @household.needs()
 }
+
+fn Game.trouble(self) -> Trouble? { trouble_on(@shift.now.day) }
 
 pub fn Game.standing(self) -> Standing { probation.reckon(@marks, @body, @shift.now.week()) }
 
@@ -199,7 +202,7 @@ fn Game.strain_on_levers(edit self) {
 
 fn Game.bring_new_needs(edit self) {
   @railway.offer_train(@turn, edit @rng, edit @events)
-  if @doorstep.admit(@turn, edit @rng) is some(visitor) {
+  if @doorstep.admit(@turn, @trouble(), edit @rng) is some(visitor) {
     @events.push(:visitor_arrived(visitor))
     if visitor.is_muddy { @household.wet_floor() }
   }

@@ -561,3 +561,32 @@ test "Tuesday's frost adds 2 to the tiredness from a lever, and to nothing else"
   game.body.work(:eustace, :feed)
   expect game.body.temper(:eustace).tiredness == 2
 }
+
+fn Game.wait_for_visitor(edit self) {
+  while @doorstep.visit is none { @wait(1) }
+}
+
+test "the next visitor comes after 10 minutes on Wednesday, and after 20 on other days" {
+  day = each(0..12)
+  var game = starting_on(day)
+  game.shift.now.turn = 6
+  game.wait_for_visitor()
+  expect game.shift.now.clock() == "10:00" and game.doorstep.visit?.visitor == :inspector
+  expect game.play("answer the door").has(:visitor_pleased(:inspector))
+
+  game.wait_for_visitor()
+  expect game.shift.now.clock() == if day is 2 | 8 { "10:10" } else { "10:20" }
+}
+
+test "the wait for a morning's first visitor goes by that day's rule, and not the last's" {
+  (day, first_knock) = each((1, "09:10"), (2, "09:20"))
+  var game = starting_on(day)
+  game.wait_for_visitor()
+  game.railway = Railway.new()
+  game.shift.now.turn = 36
+
+  // The shift ends as the visitor gives up.
+  expect game.wait_for_day(day + 1).has(:visitor_gave_up(:inspector))
+  game.wait_for_visitor()
+  expect game.shift.now.clock() == first_knock
+}

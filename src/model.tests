@@ -38,6 +38,8 @@ pub type Model {
   has_been_kind: Bool = false,
   is_thirsty: Bool = true,
   shrimps: Int = 2,
+  visitor_left_at: Int? = none,
+  has_visitor: Bool = false,
   due: List<Event> = [],  // What has to happen before the next job, or the end of the wish or turn.
 }
 
@@ -265,9 +267,14 @@ fn Model.see(edit self, event: Event) {
     }
     :idled => @is_turn_used = true
     :got_thirsty => @is_thirsty = true
-    :visitor_pleased(:postwoman) => @shrimps += 2
-    :visitor_pleased(:neighbor) => @shrimps += 1
-    :train_offered(_) | :visitor_arrived(_) => { expect not @is_past_noon() }
+    :visitor_pleased(_) | :visitor_gave_up(_) => {
+      if event == :visitor_pleased(:postwoman) { @shrimps += 2 }
+      if event == :visitor_pleased(:neighbor) { @shrimps += 1 }
+      @visitor_left_at = @turn
+      @has_visitor = false
+    }
+    :visitor_arrived(_) => @has_visitor = true
+    :train_offered(_) => { expect not @is_past_noon() }
     :shift_ended(_, _, _) => {
       @now = When { day: @now.day + 1 }
       for edit mood in @moods {
@@ -332,6 +339,7 @@ pub fn Model.follow_wish(edit self, wish: Wish, events: [Event], game: Game) {
 pub fn Model.follow_turn(edit self, events: [Event], game: Game) {
   if replace(edit @is_turn_used, false) {
     @pass_time(has_train_passed: events.any(event => event is :train_passed(_, _)))
+    expect events.any(event => event is :visitor_arrived(_)) == @is_visitor_due()
   } else {
     expect events.is_empty()
   }
@@ -340,6 +348,12 @@ pub fn Model.follow_turn(edit self, events: [Event], game: Game) {
   expect events.any(event => event is :shift_ended(_, _, _)) == (@is_past_noon() and is_clear)
   for event in events { @see(event) }
   @compare(game)
+}
+
+fn Model.is_visitor_due(self) -> Bool {
+  if @has_visitor or @is_past_noon() { return false }
+  left_at = @visitor_left_at else return @now.clock() == "09:30"
+  (@turn - left_at) * 5 >= if @is_today("Wednesday") { 10 } else { 20 }
 }
 
 fn Model.pass_time(edit self, has_train_passed: Bool) {

@@ -302,7 +302,10 @@ test "quitting on Saturday brings no ending" {
 }
 
 test "a day's trouble is announced with its rule before its first prompt, and is in \"week\"" {
-  troubles: List<(Text, Text, Text)> = [("Tuesday", "frost", "adds 2 more tiredness")]
+  troubles: List<(Text, Text, Text)> = [
+    ("Tuesday", "frost", "adds 2 more tiredness"),
+    ("Wednesday", "market day", "the next comes in 10 minutes, and not 20"),
+  ]
   (day, trouble, rule) = each(troubles)
   var session = Session.new(1)
   for week in ["", " of week 2"] {

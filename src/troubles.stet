@@ -2,8 +2,9 @@
 import ./shifts { weekdays }
 
 // `weekday` counts from 0 for Monday, and `rule` is as the head is told it.
-pub table Trouble | weekday: Size | label: Str | rule: Str {
-  frost           | 1             | "frost"    | "The levers are frozen stiff. A job on a lever, or taking one over, adds 2 more tiredness, still up to 12."
+pub table Trouble | weekday: Size | label: Str   | rule: Str {
+  frost           | 1             | "frost"      | "The levers are frozen stiff. A job on a lever, or taking one over, adds 2 more tiredness, still up to 12."
+  market          | 2             | "market day" | "The whole county is going past your door. Once a visitor has gone, the next comes in 10 minutes, and not 20."
 }
 
 pub fn trouble_on(day: Size) -> Trouble? {

@@ -2,9 +2,12 @@
 import random { Rng }
 import ./cabin { Chore }
 import ./events { Event, Hitch }
+import ./troubles { Trouble }
 
 const patience = 5
+const first_knock = 6
 const turns_between_visits = 4
+const turns_between_visits_on_market_day = 2
 
 pub table Visitor | label: Str               | wants: Chore | is_muddy: Bool = false | shrimps: Size = 0 {
   postwoman       | "the postwoman"          | :sign        | false                  | 2
@@ -20,7 +23,7 @@ pub data Visit { visitor: Visitor, leaves_at: Int }
 
 pub type Doorstep {
   pub readonly visit: Visit? = none,
-  next_knock: Int = 6,
+  last_left_at: Int? = none,
   expected: List<Visitor> = [],  // Everyone calls once before anyone calls again.
 }
 
@@ -37,21 +40,28 @@ pub fn Doorstep.hitch(self, chore: Chore) -> Hitch? {
 pub fn Doorstep.finish(edit self, chore: Chore, now: Int) -> Visitor? {
   if @need() != chore { return none }
   visit = try @visit.take()
-  @next_knock = now + turns_between_visits
+  @last_left_at = now
   visit.visitor
 }
 
 pub fn Doorstep.tick(edit self, now: Int, edit events: List<Event>) {
   if @visit is some(visit) and now >= visit.leaves_at {
     events.push(:visitor_gave_up(visit.visitor))
-    @next_knock = now + turns_between_visits
+    @last_left_at = now
     @visit = none
   }
 }
 
+// This is worked out afresh each turn, so that market day doesn't spill into the next morning.
+fn Doorstep.next_knock(self, trouble: Trouble?) -> Int {
+  left_at = @last_left_at else return first_knock
+  left_at
+    + if trouble == :market { turns_between_visits_on_market_day } else { turns_between_visits }
+}
+
 // Returns whoever has just arrived.
-pub fn Doorstep.admit(edit self, now: Int, edit rng: Rng) -> Visitor? {
-  if @visit is not none or now < @next_knock { return none }
+pub fn Doorstep.admit(edit self, now: Int, trouble: Trouble?, edit rng: Rng) -> Visitor? {
+  if @visit is not none or now < @next_knock(trouble) { return none }
   if @expected.is_empty() {
     @expected.extend(Visitor.all)
     rng.shuffle(edit @expected)
