@@ -149,7 +149,7 @@ pub fn Game.end_turn(edit self) -> List<Event> {
     temper.is_busy = false
   }
 
-  @railway.move_train(@turn, edit @hands, edit @rng, edit @events)
+  @railway.move_train(@turn, @trouble(), edit @hands, edit @rng, edit @events)
   @strain_on_levers()
   @doorstep.tick(@turn, edit @events)
   @household.tick(edit @events)

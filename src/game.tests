@@ -590,3 +590,36 @@ test "the wait for a morning's first visitor goes by that day's rule, and not th
   game.wait_for_visitor()
   expect game.shift.now.clock() == first_knock
 }
+
+// Plays a line and then waits for the train to go by. Returns each event with the time after it.
+fn Game.see_train_through(edit self, line: Str) -> List<(Text, Event)> {
+  var seen = List<(Text, Event)>(), next: Text = line
+  while @railway.train is not none {
+    for event in @play(replace(edit next, "wait")) { seen.push((@shift.now.clock(), event)) }
+  }
+
+  seen
+}
+
+test "a train takes 20 minutes longer in Thursday's fog, and isn't late for that" {
+  day = each(0..12)
+  is_foggy = day is 3 | 9
+  is_set_early = each(true, false)
+  var game = with_express_accepted_on(day)
+  if not is_set_early { game.wait(1) }
+
+  seen = game.see_train_through("set the road")
+  expect seen.has(("09:20", :train_in_sight(:express)))
+  expect seen.has((if is_foggy { "09:45" } else { "09:25" }, :train_passed(:express, 0)))
+
+  // Half an hour on a lever is unfair, even in fog.
+  wronged = seen.filter(each => each.1 is :wronged(_, _)).map(each => each.0)
+  expect wronged == if is_foggy and is_set_early { ["09:40", "09:40"] } else { [] }
+  expect game.body.sulkers() == if wronged.is_empty() { [] } else { [:admiral, :gus] }
+}
+
+test "a train that's kept waiting in fog is late by just as long as it waited" {
+  var game = with_express_accepted_on(3)
+  game.wait(3)
+  expect game.see_train_through("set the road").has(("09:55", :train_passed(:express, 2)))
+}

@@ -1,5 +1,5 @@
 // How the arms feel and bid, and what they find unfair, worked out from NOTES.md, the wishes and
-// the events. It shares only the tables in arms.stet and cabin.stet with the game, so that one slip
+// the events. It shares only the tables of arms, chores and trains with the game, so that one slip
 // can't be in both.
 import ./amends { Kindness, Reaction }
 import ./arms { Arm, liking, reaches, skill }
@@ -40,6 +40,8 @@ pub type Model {
   shrimps: Int = 2,
   visitor_left_at: Int? = none,
   has_visitor: Bool = false,
+  train_offered_at: Int = 0,
+  train_in_sight_at: Int = 0,
   due: List<Event> = [],  // What has to happen before the next job, or the end of the wish or turn.
 }
 
@@ -274,7 +276,17 @@ fn Model.see(edit self, event: Event) {
       @has_visitor = false
     }
     :visitor_arrived(_) => @has_visitor = true
-    :train_offered(_) => { expect not @is_past_noon() }
+    :train_offered(_) => {
+      expect not @is_past_noon()
+      @train_offered_at = @turn
+    }
+    :train_in_sight(_) => @train_in_sight_at = @turn
+    :train_passed(service, turns_late) => {
+      length = service.length + if @is_today("Thursday") { 20 / 5 } else { 0 }
+      expect @turn - @train_in_sight_at == length
+        or (service.needs_token and @turn - @train_in_sight_at > length)
+      expect turns_late == @turn - (@train_offered_at + 3 + length)
+    }
     :shift_ended(_, _, _) => {
       @now = When { day: @now.day + 1 }
       for edit mood in @moods {

@@ -3,11 +3,13 @@ import random { Rng }
 import ./cabin { Chore, Lever }
 import ./events { Event, Hitch }
 import ./hands { Hands }
+import ./troubles { Trouble }
 
 const warning = 3  // From the first bell until the train is in sight.
 const offer_lasts = 8
+const fog_adds = 4
 
-// `length` is how long the train takes to go by.
+// `length` is how long the train takes to go by on a clear day.
 pub table Service | label: Str                   | length: Size | uses_points: Bool | needs_token: Bool {
   express         | "the Atlantic express"       | 1            | false             | false
   stopper         | "the Little Dunking stopper" | 1            | false             | true
@@ -118,6 +120,7 @@ spec fn passings_in(events: [Event]) -> Int { events.count(event => event is :tr
 pub fn Railway.move_train(
   edit self,
   now: Int,
+  trouble: Trouble?,
   edit hands: Hands,
   edit rng: Rng,
   edit events: List<Event>,
@@ -142,6 +145,7 @@ pub fn Railway.move_train(
 
   edit train = @train else return
   service = train.service
+  length = service.length + if trouble == :fog { fog_adds } else { 0 }
   is_road_set = train.levers_wanted(hands).is_empty()
   match train.stage {
     :offered => if now >= train.offered_at + offer_lasts {
@@ -149,11 +153,11 @@ pub fn Railway.move_train(
       @clear_line(now, edit rng)
     }
     :accepted => if now >= train.in_sight_at() {
-      if is_road_set { train.stage = :running(now + service.length) }
+      if is_road_set { train.stage = :running(now + length) }
       events.push(if is_road_set { :train_in_sight(service) } else { :train_held_up(service) })
     }
     :running(until) => if now >= until and is_road_set and not train.lacks_token {
-      events.push(:train_passed(service, now - train.in_sight_at() - service.length))
+      events.push(:train_passed(service, now - train.in_sight_at() - length))
       hands.put_levers_back()
       @passed += 1
       @clear_line(now, edit rng)

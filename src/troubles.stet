@@ -5,6 +5,7 @@ import ./shifts { weekdays }
 pub table Trouble | weekday: Size | label: Str   | rule: Str {
   frost           | 1             | "frost"      | "The levers are frozen stiff. A job on a lever, or taking one over, adds 2 more tiredness, still up to 12."
   market          | 2             | "market day" | "The whole county is going past your door. Once a visitor has gone, the next comes in 10 minutes, and not 20."
+  fog             | 3             | "fog"        | "The drivers are feeling their way. Each train takes 20 minutes longer to go by, which isn't lateness. Its levers must be held all that time."
 }
 
 pub fn trouble_on(day: Size) -> Trouble? {
