@@ -4,8 +4,11 @@ import ./arms { Arm, liking, reaches }
 import ./body { Body, Temper }
 import ./cabin { Chore, Lever }
 import ./hands { Hands }
+import ./shifts { week_of }
+import ./troubles { trouble_on }
 
 const grudge_weight = -2
+const most_old_scores = 3
 
 pub table Tone | weight: Int {
   asked        | 4
@@ -23,6 +26,7 @@ pub data Motives {
   liking: Int,
   tiredness: Int,
   grudges: Int,
+  old_scores: Int,
   cheer: Int,
   promise: Int,
   trade: Int,
@@ -31,15 +35,20 @@ pub data Motives {
 
 // An arm takes a job only if this is above zero.
 pub fn Motives.willingness(self) -> Int {
-  @zeal + @liking + @tiredness + @grudges + @cheer + @promise + @trade + @call
+  @zeal + @liking + @tiredness + @grudges + @old_scores + @cheer + @promise + @trade + @call
 }
 
 pub fn Motives.open_grievances(self) -> Int { @grudges / grudge_weight }
 
 // The sum in NOTES.md. It's kept apart from `motives`, so that one slip can't change both.
-spec fn willingness_by_the_notes(temper: Temper, arm: Arm, job: Job) -> Int {
+spec fn willingness_by_the_notes(temper: Temper, day: Int, arm: Arm, job: Job) -> Int {
   var total = arm.zeal - temper.tiredness / 2
   total -= 2 * (temper.memory.grievances.size - temper.memory.forgiven)
+  if day % 6 == 4 {
+    forgiven = temper.memory.grievances[..temper.memory.forgiven]
+    total -= min(forgiven.count(grievance => grievance.when.day / 6 == day / 6), 3)
+  }
+
   if liking(arm, job.chore) == :loves { total += 3 }
   if liking(arm, job.chore) == :dislikes { total -= 2 }
   if temper.is_cheered { total += 2 }
@@ -51,7 +60,7 @@ spec fn willingness_by_the_notes(temper: Temper, arm: Arm, job: Job) -> Int {
 }
 
 pub fn motives(body: Body, arm: Arm, job: Job) -> Motives {
-  claim result.willingness() == willingness_by_the_notes(body.tempers[Int(arm)], arm, job)
+  claim result.willingness() == willingness_by_the_notes(body.tempers[Int(arm)], body.day, arm, job)
   claim result.open_grievances() == body.tempers[Int(arm)].memory.unforgiven().size
 
   temper = body.temper(arm)
@@ -64,11 +73,17 @@ pub fn motives(body: Body, arm: Arm, job: Job) -> Motives {
     },
     tiredness: -(temper.tiredness / 2),
     grudges: grudge_weight * temper.memory.unforgiven().size,
+    old_scores: -old_scores(temper, body.day),
     cheer: if temper.is_cheered { 2 } else { 0 },
     promise: if temper.promise?.chore == job.chore { 5 } else { 0 },
     trade: if job.tempted == arm { 3 } else { 0 },
     call: if job.call is some(call) and call.arm == arm { call.tone.weight } else { 0 },
   }
+}
+
+fn old_scores(temper: Temper, day: Size) -> Int {
+  if trouble_on(day) != :meeting { return 0 }
+  min(temper.memory.forgiven_from(week_of(day)), most_old_scores)
 }
 
 pub type Bid = out_of_reach | busy | tied(Lever) | able(Motives)
@@ -84,6 +99,7 @@ pub spec fn keenness(bid: Bid) -> Int {
     + offer.liking
     + offer.tiredness
     + offer.grudges
+    + offer.old_scores
     + offer.cheer
     + offer.promise
     + offer.trade

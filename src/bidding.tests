@@ -72,6 +72,7 @@ test "each motive counts for what NOTES.md says" {
     liking: 0,
     tiredness: -3,
     grudges: -4,
+    old_scores: 0,
     cheer: 2,
     promise: 0,
     trade: 0,

@@ -455,9 +455,13 @@ test "things go round a feud until it's forgiven" {
 }
 
 // The train has been accepted, the jar is empty, and every arm is worn out and on strike.
-fn with_general_strike(service: Service) -> Game {
-  var game = Game.new(1)
-  while game.railway.train?.service != service { game.wait(1) }
+fn with_general_strike(service: Service, day: Size) -> Game {
+  var game = starting_on(day)
+  while game.railway.train?.service != service {
+    game.shift.now.turn = 0  // This keeps the day from ending.
+    game.wait(1)
+  }
+
   expect game.play("answer the bell").has(:done(:clive, :bell))
 
   game.shrimps = 0
@@ -471,8 +475,8 @@ fn with_general_strike(service: Service) -> Game {
   game
 }
 
-test "apologies and orders get any train through the worst of strikes" {
-  var game = with_general_strike(each(Service.all))
+test "apologies and orders get any train through the worst of strikes, on any day" {
+  var game = with_general_strike(each(Service.all), each(0..6))
   _ = game.play(Arm.all.map(arm => "{arm.name} must close the gates").join(", "))
   expect not game.hands.is_pulled(:gates)
 
@@ -622,4 +626,48 @@ test "a train that's kept waiting in fog is late by just as long as it waited" {
   var game = with_express_accepted_on(3)
   game.wait(3)
   expect game.see_train_through("set the road").has(("09:55", :train_passed(:express, 2)))
+}
+
+// What the head is shown of the bids to stoke the stove, with Gus ordered to it.
+fn Game.bids_on_coal(self) -> Text {
+  job = Job { chore: :stoke, call: Call { arm: :gus, tone: :ordered } }
+  printed((edit page) => reports.bids(edit page, bidding.auction(@body, @hands, job)))
+}
+
+test "this week's forgiven grievances are old scores on Friday, up to 3, and on no other day" {
+  var game = Game.new(1)
+  game.give_grievances(:eustace, forgiven: 1, open: 1)
+  game.give_grievances(:gus, forgiven: 4)
+  for day in 0..12 {
+    _ = game.wait_for_day(day)
+    game.body.temper(:gus).tire(12)
+    bids = game.bids_on_coal()
+    expect bids.contains("old scores") == (day == 4)
+    if day != 4 { continue }
+
+    expect bids.contains("Eustace is unwilling at 0: zeal 3, grudges -2, old scores -1")
+    expect bids.contains(
+      "Gus is willing at 1: zeal 2, dislikes it -2, tired -6, old scores -3, named by you +10"
+    )
+  }
+}
+
+test "last week's grievance is no old score, even if it's forgiven this week" {
+  var game = starting_on(5)
+  game.give_grievances(:gus, open: 1)
+  _ = game.wait_for_day(10)
+  expect game.play("sorry, Gus")[0] is :reacted(:gus, :forgave(_))
+  expect not game.bids_on_coal().contains("old scores")
+}
+
+test "old scores count in a trade, and in whether an arm was made to do a job" {
+  day = each(3, 4)
+  var game = starting_on(day)
+  game.give_grievances(:eustace, forgiven: 3)
+  game.give_grievances(:gus, forgiven: 2)
+  trade = trading.negotiate(game.body, game.hands, Job { chore: :stoke }).trade
+  expect (trade?.taker == :eustace) == (day == 3)
+
+  _ = game.play("Gus must make tea")
+  expect game.body.sulkers().has(:gus) == (day == 4)
 }

@@ -34,6 +34,10 @@ pub fn Memory.new() -> Memory { Memory {} }
 
 pub fn Memory.unforgiven(self) -> [Grievance] { @grievances[@forgiven..] }
 
+pub fn Memory.forgiven_from(self, week: Int) -> Int {
+  @grievances[..@forgiven].count(grievance => grievance.when.week() == week)
+}
+
 pub fn Memory.remember(edit self, grievance: Grievance) {
   claim @grievances == old @grievances + [grievance] and @forgiven == old @forgiven
 

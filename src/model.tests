@@ -16,6 +16,7 @@ import ./wishes { Wish }
 type Mood {
   tiredness: Int = 0,
   grudges: List<Grievance> = [],  // The open ones, oldest first.
+  forgiven_this_week: Int = 0,    // Of those that date from this week.
   next_apology: When = When {},   // By the cabin's clock.
   may_be_thanked: Bool = false,
   is_thanked: Bool = false,
@@ -63,6 +64,7 @@ fn Model.motives(self, arm: Arm, job: Job) -> Motives {
     liking: if taste == :loves { 3 } else if taste == :dislikes { -2 } else { 0 },
     tiredness: -(mood.tiredness / 2),
     grudges: -2 * mood.grudges.size,
+    old_scores: if @is_today("Friday") { -min(mood.forgiven_this_week, 3) } else { 0 },
     cheer: if mood.is_thanked { 2 } else { 0 },
     promise: if mood.owes?.chore == job.chore { 5 } else { 0 },
     trade: if job.tempted == arm { 3 } else { 0 },
@@ -71,9 +73,19 @@ fn Model.motives(self, arm: Arm, job: Job) -> Motives {
 }
 
 fn total(bid: Bid) -> Int {
-  :able(Motives { zeal, liking: taste, tiredness, grudges, cheer, promise, trade, call }) =
-    bid else return 0
-  zeal + taste + tiredness + grudges + cheer + promise + trade + call
+  :able(Motives {
+    zeal,
+    liking: taste,
+    tiredness,
+    grudges,
+    old_scores,
+    cheer,
+    promise,
+    trade,
+    call,
+  }) = bid else return 0
+
+  zeal + taste + tiredness + grudges + old_scores + cheer + promise + trade + call
 }
 
 fn Model.bid(self, arm: Arm, job: Job, is_relief: Bool) -> Bid {
@@ -208,7 +220,11 @@ fn Model.settle(edit self, settlement: Settlement) {
 }
 
 fn Model.forgive(edit self, arm: Arm) -> Grievance? {
-  if @mood(arm).grudges.is_empty() { none } else { @mood(arm).grudges.remove(0) }
+  if @mood(arm).grudges.is_empty() { return none }
+  grievance = @mood(arm).grudges.remove(0)
+  monday = @now.day - @now.day % 6
+  if grievance.when.day >= monday { @mood(arm).forgiven_this_week += 1 }
+  grievance
 }
 
 fn Model.be_kind(edit self, kindness: Kindness, arm: Arm) -> Event {
@@ -219,7 +235,7 @@ fn Model.be_kind(edit self, kindness: Kindness, arm: Arm) -> Event {
       next = @mood(arm).next_apology
       if (@now.day, @now.turn) < (next.day, next.turn) { return :reacted(arm, :too_soon) }
       @mood(arm).next_apology = When { ..@now, turn: @now.turn + 12 }
-      :forgave(@mood(arm).grudges.remove(0))
+      :forgave(@forgive(arm) else panic("it has one open"))
     }
     :thanks => {
       if not @mood(arm).may_be_thanked { return :reacted(arm, :suspicious) }
@@ -287,6 +303,7 @@ fn Model.see(edit self, event: Event) {
         or (service.needs_token and @turn - @train_in_sight_at > length)
       expect turns_late == @turn - (@train_offered_at + 3 + length)
     }
+    :week_ended(_) => for edit mood in @moods { mood.forgiven_this_week = 0 }
     :shift_ended(_, _, _) => {
       @now = When { day: @now.day + 1 }
       for edit mood in @moods {

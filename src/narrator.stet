@@ -241,6 +241,8 @@ fn Narrator.hold_back(edit self, edit page: Page, auction: Auction, arm: Arm, bo
     :able(motives) => if motives.grudges < 0 {
       // `body` is as the whole wish left it, so it may have grievances that came after this bid.
       @brood(edit page, arm, body.temper(arm).memory.unforgiven()[..motives.open_grievances()])
+    } else if motives.old_scores < 0 {
+      @say(edit page, Prompt { cue: :rakes_up, arm })
     } else if motives.liking < 0 {
       @say(edit page, Prompt { cue: :dislikes, arm, topic: chore.name })
     } else if motives.tiredness <= -2 {

@@ -163,3 +163,16 @@ test "an arm that votes against the head recalls a grievance that lost its vote"
   expect text.contains("{arm.label} On {day} at 09:00 I was made to mop the floor")
   expect text.contains("{arm.label} votes against you.") and cues.has(Prompt { cue, arm })
 }
+
+test "an arm that's held back by old scores says so, and doesn't offer" {
+  var body = Body { ..Body.new(), day: 4 }
+  for arm in [Arm.beryl, :eustace] { body.temper(arm).is_busy = true }
+  for _ in 0..2 {
+    body.temper(:gus).memory.remember(Grievance { wrong: :pressed(:mop), when: When {} })
+    _ = body.temper(:gus).memory.forgive()
+  }
+
+  (text, cues) = haggling(body, Hands.new(), Job { chore: :brew })
+  expect cues.last() == Prompt { cue: :rakes_up, arm: :gus }
+  expect text.ends_with(`the stove. You can type "Gus must make tea", at the price of a grudge.`)
+}

@@ -281,6 +281,7 @@ fn parts(motives: Motives) -> List<(Str, Int)> {
     (if motives.liking > 0 { "loves it" } else { "dislikes it" }, motives.liking),
     ("tired", motives.tiredness),
     ("grudges", motives.grudges),
+    ("old scores", motives.old_scores),
     ("thanked", motives.cheer),
     ("promised", motives.promise),
     ("offered a trade", motives.trade),

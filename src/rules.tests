@@ -247,8 +247,15 @@ test "the games that are watched raise every kind of grievance" {
   expect kinds.size == 6
 }
 
-test "the rules hold under a careless head, who can always make up and run a train" (seed: u32) {
+// A day of the first week, counting from 0.
+type Weekday = Int where 0 <= it < 6
+
+test "the rules hold under a careless head, who can always make up and run a train" (
+  seed: u32,
+  first_day: Weekday,
+) {
   var game = Game.new(seed), onlooker = Onlooker {}, rng = random.new(seed)
+  while game.shift.now.day < first_day { onlooker.watch(edit game, "wait") }
   for _ in 0..150 { onlooker.watch(edit game, careless_line(game, edit rng)) }
 
   passed = onlooker.trains_passed
@@ -378,8 +385,9 @@ fn bullying_line(edit rng: Rng) -> Text {
 }
 
 // Returns all the advice that was checked, in a game whose head goes from bad to worse.
-fn check_advice_in_game(seed: Int) -> List<Text> {
+fn check_advice_in_game(seed: Int, first_day: Weekday = 0) -> List<Text> {
   var session = Session.new(seed), rng = random.new(seed), given = List<Text>()
+  while session.game.shift.now.day < first_day { _ = session.reply("wait") }
   for turn in 0..100 {
     _ = session.reply(match turn {
       0..=19 => easygoing_line(session.game, edit rng)
@@ -395,6 +403,10 @@ fn check_advice_in_game(seed: Int) -> List<Text> {
 
 test "the advice after a refusal offers all that can help, and nothing else" (seed: u32) {
   _ = check_advice_in_game(seed)
+}
+
+test "the advice and the bids are as true at the branch meeting" (seed: u32) {
+  _ = check_advice_in_game(seed, first_day: 4)
 }
 
 test "the games that are watched call for every kind of advice" {
@@ -430,6 +442,7 @@ fn true_reason(auction: Auction, arm: Arm) -> Text? {
     ("dislikes it ", min(motives.liking, 0)),
     ("tired ", motives.tiredness),
     ("grudges ", motives.grudges),
+    ("old scores ", motives.old_scores),
     ("thanked +", motives.cheer),
     ("promised +", motives.promise),
     ("offered a trade +", motives.trade),

@@ -29,6 +29,7 @@ pub table Cue | is_open: Bool = false {
   botches
   wronged
   resents
+  rakes_up  // The arm has old scores.
   snubs
   forgives
   blameless

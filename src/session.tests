@@ -306,6 +306,7 @@ test "a day's trouble is announced with its rule before its first prompt, and is
     ("Tuesday", "frost", "adds 2 more tiredness"),
     ("Wednesday", "market day", "the next comes in 10 minutes, and not 20"),
     ("Thursday", "fog", "20 minutes longer to go by, which isn't lateness"),
+    ("Friday", "the branch meeting", "1 less willing for each of its forgiven grievances"),
   ]
   (day, trouble, rule) = each(troubles)
   var session = Session.new(1)

@@ -5,10 +5,13 @@ pub const minutes_per_turn = 5
 const turns_per_shift = 36
 pub const weekdays: [Str; _] = ["Monday", "Tuesday", "Wednesday", "Thursday", "Friday", "Saturday"]
 
+// Weeks and days count from 0.
+pub fn week_of(day: Size) -> Int { day / weekdays.size }
+
 // Both count from 0, and `turn` starts again with each shift.
 pub data When { day: Size = 0, turn: Size = 0 }
 
-pub fn When.week(self) -> Int { @day / weekdays.size }  // This counts from 0 too.
+pub fn When.week(self) -> Int { week_of(@day) }
 
 pub fn When.weekday(self) -> Text {
   name = weekdays[@day % weekdays.size]

@@ -34,6 +34,24 @@ Gus: Nah. $thing, remember?
 Hilda: Matters arising. $thing.
 Hilda: $thing, and we are still in dispute.
 
+[rakes_up]
+Admiral: We signed a peace, sir. I have since been rereading the war.
+Admiral: The hatchet is buried. I have marked the spot with a buoy.
+Beryl: I've forgiven you, dear. I just like to get it out now and then and air it.
+Beryl: It's all water under the bridge. I'm just standing on the bridge.
+Clive: The matter is closed. It is, however, available for reference.
+Clive: I was glancing through Closed last night. It stands up very well.
+Dot: Hilda says I'm still a bit cross. I hadn't noticed!
+Dot: I did forgive you, but then it got read out.
+Eustace: I'd got over it. But it's nice to go back and see the old place.
+Eustace: They said that it would heal. It has. You can see exactly where.
+Fenella: I'm reviving one of my old injuries. By public demand.
+Fenella: It had closed, darling, but it's transferring.
+Gus: I'd let it go. It hasn't gone far. Takes after me.
+Gus: Apparently I've been through a lot this week.
+Hilda: That was settled without prejudice. This is the prejudice.
+Hilda: I refer you to the minutes. All forty pages.
+
 [snubs]
 Admiral: I do not have diplomatic relations with $other.
 Beryl: $other knows why.
