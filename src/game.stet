@@ -153,10 +153,11 @@ pub fn Game.end_turn(edit self) -> List<Event> {
   @strain_on_levers()
   @doorstep.tick(@turn, edit @events)
   @household.tick(edit @events)
-  if not @shift.is_past_noon() { @bring_new_needs() }
+  @bring_new_needs()
 
   var happened = @take_events()
-  if @shift.is_past_noon() and @railway.train is none and @doorstep.visit is none {
+  is_clear = @railway.train is none and @doorstep.visit is none
+  if @shift.is_past_noon() and is_clear and not @shift.is_royal_train_due() {
     happened.append(@end_shift())
   }
 
@@ -201,7 +202,12 @@ fn Game.strain_on_levers(edit self) {
 }
 
 fn Game.bring_new_needs(edit self) {
-  @railway.offer_train(@turn, edit @rng, edit @events)
+  is_royal = @shift.is_royal_train_due()
+  if is_royal or not @shift.is_past_noon() {
+    @railway.offer_train(@turn, is_royal, edit @rng, edit @events)
+  }
+
+  if @shift.is_past_noon() { return }
   if @doorstep.admit(@turn, @trouble(), edit @rng) is some(visitor) {
     @events.push(:visitor_arrived(visitor))
     if visitor.is_muddy { @household.wet_floor() }

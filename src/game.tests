@@ -1,4 +1,6 @@
+import ./memory
 import ./page { Page }
+import ./probation { Ending }
 import ./railway { Service }
 import ./reports
 import ./shifts { When }
@@ -458,7 +460,7 @@ test "things go round a feud until it's forgiven" {
 fn with_general_strike(service: Service, day: Size) -> Game {
   var game = starting_on(day)
   while game.railway.train?.service != service {
-    game.shift.now.turn = 0  // This keeps the day from ending.
+    game.shift.now.turn = if service == :royal { 24 } else { 0 }  // So the day doesn't end.
     game.wait(1)
   }
 
@@ -476,7 +478,8 @@ fn with_general_strike(service: Service, day: Size) -> Game {
 }
 
 test "apologies and orders get any train through the worst of strikes, on any day" {
-  var game = with_general_strike(each(Service.all), each(0..6))
+  service = each(Service.all)
+  var game = with_general_strike(service, if service == :royal { 5 } else { each(0..6) })
   _ = game.play(Arm.all.map(arm => "{arm.name} must close the gates").join(", "))
   expect not game.hands.is_pulled(:gates)
 
@@ -670,4 +673,62 @@ test "old scores count in a trade, and in whether an arm was made to do a job" {
 
   _ = game.play("Gus must make tea")
   expect game.body.sulkers().has(:gus) == (day == 4)
+}
+
+// A game whose first train is offered at the prompt after this many turns of the day.
+fn with_train_offered(day: Size, turn: Size) -> Game {
+  var game = starting_on(day)
+  game.shift.now.turn = turn - 1
+  game.wait(1)
+  game
+}
+
+test "the first train at 11:00 or later is the Royal Train, on Saturday alone" {
+  day = each(0..12)
+  (turn, clock) = each((23, "10:55"), (24, "11:00"), (35, "11:55"))
+  game = with_train_offered(day, turn)
+  expect game.shift.now.clock() == clock
+  expect game.railway.train?.service == if day is 5 | 11 and turn > 23 { :royal } else { :express }
+}
+
+test "the Royal Train is offered even after noon, and the week ends once it has gone another way" {
+  var game = with_train_offered(5, 22)
+  expect game.shift.now.clock() == "10:50"
+    and game.play("answer the bell").has(:done(:clive, :bell))
+  while game.shift.now.clock() != "12:30" { game.wait(1) }
+  _ = game.see_train_through("set the road")
+  expect game.shift.now.day == 5
+
+  while game.railway.train is none { game.wait(1) }
+  expect game.railway.train?.service == :royal
+  game.wait(7)
+  [:train_diverted(:royal), :shift_ended(shift, _, _), :week_ended(_), :day_began(_)] =
+    game.play("wait").last_items(4) else panic("its bell has been ignored for 40 minutes")
+  expect shift.diverted_trains == 1 and shift.marks() == shift.verdict().marks
+}
+
+test "the Royal Train on time makes the difference between 14 marks and 16" {
+  (turns_late, marks, votes, ending) = each(
+    (0, 16, 6, Ending.confirmed),
+    (0, 16, 5, Ending.respected),
+    (1, 14, 6, Ending.liked),
+    (1, 14, 5, Ending.neither),
+  )
+  var game = with_train_offered(5, 35)
+  game.marks = [3, 2, 2, 3, 2]
+  if turns_late == 0 { game.shift.late_trains = 1 }  // Either way, Saturday is SATISFACTORY.
+
+  _ = game.play("answer the bell")
+  game.wait(1 + turns_late)
+  expect game.play("set the road").has(:train_in_sight(:royal))
+  expect game.hands.is_pulled(:points) and game.needs().has(:token)
+  expect game.play("Fenella must hold out the token").has(:done(:fenella, :token))
+
+  for arm in Arm.all { game.body.temper(arm).memory = memory.Memory.new() }
+  for arm in Arm.all[votes..] { game.give_grievances(arm, open: 1) }
+  [:train_passed(:royal, late), :shift_ended(shift, _, total), :week_ended(standing), _] =
+    game.play("wait").last_items(4) else panic("the Royal Train is the week's last")
+  expect late == turns_late and shift.verdict() == :satisfactory
+  expect total == marks and standing.total_marks() == marks and standing.ending() == ending
+  expect game.standing().marks == []
 }

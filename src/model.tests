@@ -41,6 +41,7 @@ pub type Model {
   shrimps: Int = 2,
   visitor_left_at: Int? = none,
   has_visitor: Bool = false,
+  has_had_royal_train: Bool = false,  // In this week.
   train_offered_at: Int = 0,
   train_in_sight_at: Int = 0,
   due: List<Event> = [],  // What has to happen before the next job, or the end of the wish or turn.
@@ -53,6 +54,8 @@ fn Model.mood(self, arm: Arm) -> edit Mood { @moods[Int(arm)] }
 pub fn Model.open_grievances(self, arm: Arm) -> List<Grievance> { @mood(arm).grudges }
 
 fn Model.is_today(self, weekday: Str) -> Bool { @now.weekday().starts_with(weekday) }
+
+fn Model.awaits_royal_train(self) -> Bool { @is_today("Saturday") and not @has_had_royal_train }
 
 fn Model.is_past_noon(self) -> Bool { @now.turn * 5 >= 3 * 60 }
 
@@ -292,8 +295,9 @@ fn Model.see(edit self, event: Event) {
       @has_visitor = false
     }
     :visitor_arrived(_) => @has_visitor = true
-    :train_offered(_) => {
-      expect not @is_past_noon()
+    :train_offered(service) => {
+      expect (service == :royal) == (@awaits_royal_train() and @now.turn * 5 >= 2 * 60)
+      if service == :royal { @has_had_royal_train = true } else { expect not @is_past_noon() }
       @train_offered_at = @turn
     }
     :train_in_sight(_) => @train_in_sight_at = @turn
@@ -303,7 +307,10 @@ fn Model.see(edit self, event: Event) {
         or (service.needs_token and @turn - @train_in_sight_at > length)
       expect turns_late == @turn - (@train_offered_at + 3 + length)
     }
-    :week_ended(_) => for edit mood in @moods { mood.forgiven_this_week = 0 }
+    :week_ended(_) => {
+      @has_had_royal_train = false
+      for edit mood in @moods { mood.forgiven_this_week = 0 }
+    }
     :shift_ended(_, _, _) => {
       @now = When { day: @now.day + 1 }
       for edit mood in @moods {
@@ -373,7 +380,8 @@ pub fn Model.follow_turn(edit self, events: [Event], game: Game) {
     expect events.is_empty()
   }
 
-  is_clear = game.railway.train is none and game.doorstep.visit is none
+  is_clear =
+    game.railway.train is none and game.doorstep.visit is none and not @awaits_royal_train()
   expect events.any(event => event is :shift_ended(_, _, _)) == (@is_past_noon() and is_clear)
   for event in events { @see(event) }
   @compare(game)

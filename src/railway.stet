@@ -16,7 +16,10 @@ pub table Service | label: Str                   | length: Size | uses_points: B
   goods           | "the pick-up goods"          | 2            | true              | false
   milk            | "the milk train"             | 1            | true              | true
   fish            | "the fish train"             | 2            | true              | true
+  royal           | "the Royal Train"            | 2            | true              | true
 }
+
+const everyday_services = Service.all.filter(service => service != :royal)
 
 pub fn Service.uses(self, lever: Lever) -> Bool { lever != :points or @uses_points }
 
@@ -105,11 +108,22 @@ pub fn Railway.finish(edit self, chore: Chore) {
   }
 }
 
-pub fn Railway.offer_train(edit self, now: Int, edit rng: Rng, edit events: List<Event>) {
+pub fn Railway.offer_train(
+  edit self,
+  now: Int,
+  is_royal: Bool,
+  edit rng: Rng,
+  edit events: List<Event>,
+) {
   if @train is not none or now < @next_offer { return }
 
   // The first few come in order, simplest first.
-  service = Service.all[if @offered < 3 { @offered } else { rng.below(Service.all.size) }]
+  service: Service = if is_royal {
+    :royal
+  } else {
+    everyday_services[if @offered < 3 { @offered } else { rng.below(everyday_services.size) }]
+  }
+
   @train = Train { service, stage: :offered, offered_at: now, lacks_token: service.needs_token }
   @offered += 1
   events.push(:train_offered(service))

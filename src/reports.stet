@@ -116,7 +116,16 @@ pub fn end_of_shift(edit page: Page, shift: Shift, body: Body, marks_this_week: 
   page.entry("Visitors", "{shift.pleased_visitors} pleased, {shift.lost_visitors} not")
   page.entry("Jobs", Arm.all.map(arm => "{arm.label} {body.temper(arm).jobs}").join(", "))
   page.entry("Telegram", shift.verdict().telegram)
-  page.entry("Marks", "{shift.marks()} today, and {marks_this_week} of {marks_needed} this week")
+  royal: Text = if shift.was_royal_train_offered {
+    ", with {shift.royal_marks()} for the Royal Train"
+  } else {
+    ""
+  }
+
+  page.entry(
+    "Marks",
+    "{shift.marks()} today{royal}, and {marks_this_week} of {marks_needed} this week",
+  )
 }
 
 pub fn morning(edit page: Page, now: When) {

@@ -30,7 +30,7 @@ type Onlooker {
 
 fn true_marks(record: Shift) -> Size {
   faults = record.late_trains + 2 * record.diverted_trains + 2 * record.lost_visitors
-  [0, 2, 6].count(allowed => faults <= allowed)
+  [0, 2, 6].count(allowed => faults <= allowed) + if record.was_royal_train_on_time { 2 } else { 0 }
 }
 
 fn Onlooker.grasp(edit self, arm: Arm, grip: Grip) {
@@ -104,7 +104,9 @@ fn Onlooker.see(edit self, event: Event) {
       @holding.retain((_, grip) => grip is not :lever(_))
       @trains_passed += 1
       if turns_late == 0 { @record.punctual_trains += 1 } else { @record.late_trains += 1 }
+      if service == :royal { @record.was_royal_train_on_time = turns_late == 0 }
     }
+    :train_offered(:royal) => @record.was_royal_train_offered = true
     :train_diverted(_) => @record.diverted_trains += 1
     :visitor_pleased(_) => @record.pleased_visitors += 1
     :visitor_gave_up(_) => @record.lost_visitors += 1

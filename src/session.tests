@@ -290,7 +290,9 @@ fn Session.idle_until(edit self, time: Str) -> Text {
 test "the ending follows Saturday's report, and another week follows that" {
   var session = Session.new(1)
   told = session.idle_until("Monday of week 2 09:00")
-  expect told.contains("Marks 0 today, and 0 of 16 this week END OF THE WEEK.")
+  expect told.contains(
+    "Marks 0 today, with 0 for the Royal Train, and 0 of 16 this week END OF THE WEEK."
+  )
   expect told.contains("Votes 8, and you needed 6 LIKED BUT NOT RESPECTED")
   expect told.contains("on probation for another week") and not session.is_over
 }
@@ -307,6 +309,7 @@ test "a day's trouble is announced with its rule before its first prompt, and is
     ("Wednesday", "market day", "the next comes in 10 minutes, and not 20"),
     ("Thursday", "fog", "20 minutes longer to go by, which isn't lateness"),
     ("Friday", "the branch meeting", "1 less willing for each of its forgiven grievances"),
+    ("Saturday", "the Royal Train", "earns 2 more marks if it's on time"),
   ]
   (day, trouble, rule) = each(troubles)
   var session = Session.new(1)

@@ -1,8 +1,11 @@
 // The cabin's clock, and the record of each morning's work.
 import ./events { Event }
+import ./troubles { trouble_on }
 
 pub const minutes_per_turn = 5
 const turns_per_shift = 36
+const royal_train_from = 24  // 11:00
+const royal_train_marks = 2
 pub const weekdays: [Str; _] = ["Monday", "Tuesday", "Wednesday", "Thursday", "Friday", "Saturday"]
 
 // Weeks and days count from 0.
@@ -36,12 +39,23 @@ pub data Shift {
   diverted_trains: Size = 0,
   pleased_visitors: Size = 0,
   lost_visitors: Size = 0,
+  was_royal_train_offered: Bool = false,
+  was_royal_train_on_time: Bool = false,
 }
 
-// Nothing new arrives after noon, but the shift goes on until the line and the step are clear.
+// Nothing new but the Royal Train arrives after noon. The shift goes on until the line and the step
+// are clear.
 pub fn Shift.is_past_noon(self) -> Bool { @now.turn >= turns_per_shift }
 
+pub fn Shift.is_royal_train_due(self) -> Bool {
+  trouble_on(@now.day) == :royal_train
+    and @now.turn >= royal_train_from
+    and not @was_royal_train_offered
+}
+
 pub fn Shift.record(edit self, event: Event) {
+  if event is :train_offered(:royal) { @was_royal_train_offered = true }
+  if event is :train_passed(:royal, 0) { @was_royal_train_on_time = true }
   match event {
     :train_passed(_, 0) => @punctual_trains += 1
     :train_passed(_, _) => @late_trains += 1
@@ -72,7 +86,11 @@ pub fn Shift.verdict(self) -> Verdict {
   }
 }
 
-pub fn Shift.marks(self) -> Size { @verdict().marks }
+pub fn Shift.royal_marks(self) -> Size {
+  if @was_royal_train_on_time { royal_train_marks } else { 0 }
+}
+
+pub fn Shift.marks(self) -> Size { @verdict().marks + @royal_marks() }
 
 expect When { turn: 13 }.clock() == "10:05" and When { turn: 181 }.clock() == "00:05"
 expect When { day: 5 }.weekday() == "Saturday" and When { day: 6 }.weekday() == "Monday of week 2"

@@ -7,6 +7,7 @@ pub table Trouble | weekday: Size | label: Str           | rule: Str {
   market          | 2             | "market day"         | "The whole county is going past your door. Once a visitor has gone, the next comes in 10 minutes, and not 20."
   fog             | 3             | "fog"                | "The drivers are feeling their way. Each train takes 20 minutes longer to go by, which isn't lateness. Its levers must be held all that time."
   meeting         | 4             | "the branch meeting" | "The week's business is being raked over. Each arm is 1 less willing for each of its forgiven grievances from this week, up to 3. Its bids show this as \"old scores\"."
+  royal_train     | 5             | "the Royal Train"    | "It's the first train offered at 11:00 or later, and needs the points and the token, as the fish train does. The shift can't end until it has come and gone. It counts in the telegram as any train does, and earns 2 more marks if it's on time."
 }
 
 pub fn trouble_on(day: Size) -> Trouble? {

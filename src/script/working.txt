@@ -85,6 +85,14 @@ Eustace: I was at school with some of those.
 Gus: Is it wrong that I'm hungry?
   Hilda: Yes. So am I. It's the same stomach.
 
+[train royal]
+Admiral: Man the side! Eyes right! Both of them!
+  Dot: There's a glove at the window! It's waving!
+  Hilda: One of us, poor soul. Does all the work, and the head's on the stamps.
+Fenella: He looked at me. He looked straight at me, and put down his fork.
+  Beryl: Stand up straight, everybody.
+  Gus: With what?
+
 [idle]
 Dot: What happened to the arm before me?
   Beryl: He went to live on a farm, dear.
