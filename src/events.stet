@@ -10,6 +10,7 @@ import ./railway { Service }
 import ./relay { Relay }
 import ./shifts { Shift, When }
 import ./trading { Settlement }
+import ./troubles { Trouble }
 import ./visitors { Visitor }
 
 pub type Event =
@@ -43,6 +44,7 @@ pub type Event =
   | shift_ended(Shift, Body, marks_this_week: Int)
   | week_ended(Standing)
   | day_began(When)
+  | story_went_on(Trouble, When)
 
 // Why a wish wasn't put to the arms at all.
 pub table Hitch   | reason: Str {

@@ -161,6 +161,10 @@ pub fn Game.end_turn(edit self) -> List<Event> {
     happened.append(@end_shift())
   }
 
+  if @trouble() is some(trouble) and @shift.is_time_for_scene() {
+    happened.push(:story_went_on(trouble, @shift.now))
+  }
+
   happened
 }
 

@@ -221,8 +221,8 @@ test "a shift ends after noon with its record, and the arms are rested for the n
   var game = Game.new(1), happened = game.play("make tea")
   while game.shift.now.day == 0 { happened.append(game.play("wait")) }
 
-  [:shift_ended(shift, body, marks), :day_began(When { day: 1, turn: 0 })] =
-    happened.last_items(2) else panic("the record is the last thing before the morning")
+  [:shift_ended(shift, body, marks), :day_began(When { day: 1, turn: 0 }), _] =
+    happened.last_items(3) else panic("the record is the last thing before the morning")
   expect shift.now.turn >= 36 and body.temper(:beryl).jobs == 2
   expect shift.diverted_trains == happened.count(event => event is :train_diverted(_))
   expect shift.lost_visitors == happened.count(event => event is :visitor_gave_up(_))

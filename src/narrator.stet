@@ -121,6 +121,10 @@ fn Narrator.narrate(
     :shift_ended(shift, weary, marks) => reports.end_of_shift(edit page, shift, weary, marks)
     :week_ended(standing) => @judge_week(edit page, standing)
     :day_began(now) => reports.morning(edit page, now)
+    :story_went_on(trouble, now) => {
+      page.gap()
+      @say(edit page, Prompt { cue: :story, topic: "{trouble.name} {now.clock()}" })
+    }
     :idled => @fill_silence(edit page, body)
     :stove_went_out => page.prose("The stove ticks, sighs and goes out.")
     :got_thirsty => page.prose("Your beak is dry. No arm rests properly while you want your tea.")

@@ -41,6 +41,7 @@ pub table Cue | is_open: Bool = false {
   votes_unappeased    // The arm has an open grievance.
   votes_fed_up        // It has forgiven too many this week.
   ending      | true  // Its topic is an ending.
+  story       | true  // Its topic is a trouble and the time.
   train       | true  // Its topic is a service.
   idle        | true
   puzzled     | true

@@ -2,6 +2,9 @@ import ./arms { liking, reaches }
 import ./cabin { Chore }
 import ./probation { Ending }
 import ./railway { Service }
+import ./troubles { Trouble }
+
+const half_hours = ["09:00", "09:30", "10:00", "10:30", "11:00", "11:30"]
 
 // The topics on which the narrator may give this cue to this arm.
 fn topics(cue: Cue, arm: Arm) -> List<Text> {
@@ -10,6 +13,7 @@ fn topics(cue: Cue, arm: Arm) -> List<Text> {
       Chore.all.filter(chore => liking(arm, chore).name == cue.name).map(chore => "{chore.name}")
     :train => Service.all.map(service => "{service.name}")
     :ending => Ending.all.map(ending => "{ending.name}")
+    :story => Trouble.all.flat_map(trouble => half_hours.map(time => "{trouble.name} {time}"))
     :tied | :hands_over | :aches if not reaches(arm, :frame) => []
     else => [""]
   }
@@ -34,4 +38,10 @@ test "an arm goes through its lines before it repeats one" {
   prompt = Prompt { cue: :accepts, arm: :gus }
   dealt = exchanges[prompt].map(_ => prompter.deal(prompt, edit rng))
   expect exchanges[prompt].all(exchange => dealt.has(exchange))
+}
+
+test "each scene of a story has one telling, of at least three lines" {
+  for topic in topics(:story, :gus) {
+    expect exchanges[Prompt { cue: :story, topic }] is [scene] and scene.size >= 3
+  }
 }

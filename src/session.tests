@@ -1,5 +1,7 @@
 // What the head reads. These leave out the dialogue, which may be rewritten freely.
+import random
 import ./arms { Arm }
+import ./script { Prompt, Prompter }
 import ./shifts { weekdays }
 
 // The reply to a line, with its layout taken out.
@@ -319,6 +321,28 @@ test "a day's trouble is announced with its rule before its first prompt, and is
     morning = session.idle_until("{day}{week} 09:00").cut_text("[{day}").0
     for told in [morning, session.hear("week")] {
       expect told.contains("{day}'s trouble is {trouble}.") and told.contains(rule)
+    }
+  }
+}
+
+// A scene's words, as they'd be heard.
+fn scene(topic: Text) -> Text {
+  var prompter = Prompter.new(), rng = random.new(1)
+  speeches = prompter.deal(Prompt { cue: :story, topic }, edit rng)
+  speeches.map(speech => "{speech.speaker.label} {speech.words}").join(" ")
+}
+
+test "each day's story is told once, a scene before each half hour's prompt from 09:00 to 11:30" {
+  var session = Session.new(1), told = ""
+  while session.game.shift.now.day < 12 {
+    for line in ["week", "wait"] { told.add(" {session.hear(line)}") }
+  }
+
+  for day, trouble in ["frost", "market", "fog", "meeting", "royal_train"] {
+    for time in ["09:00", "09:30", "10:00", "10:30", "11:00", "11:30"] {
+      afterward = told.split_text(scene("{trouble} {time}")).list()[1..]
+      prompts = afterward.map(text => text.cut(']').0.cut('[').1 else "")
+      expect prompts == ["{weekdays[day + 1]} {time}", "{weekdays[day + 1]} of week 2 {time}"]
     }
   }
 }

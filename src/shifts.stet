@@ -4,6 +4,7 @@ import ./troubles { trouble_on }
 
 pub const minutes_per_turn = 5
 const turns_per_shift = 36
+const turns_between_scenes = 6
 const royal_train_from = 24  // 11:00
 const royal_train_marks = 2
 pub const weekdays: [Str; _] = ["Monday", "Tuesday", "Wednesday", "Thursday", "Friday", "Saturday"]
@@ -46,6 +47,11 @@ pub data Shift {
 // Nothing new but the Royal Train arrives after noon. The shift goes on until the line and the step
 // are clear.
 pub fn Shift.is_past_noon(self) -> Bool { @now.turn >= turns_per_shift }
+
+// A day's story has a scene each half hour until noon.
+pub fn Shift.is_time_for_scene(self) -> Bool {
+  @now.turn % turns_between_scenes == 0 and not @is_past_noon()
+}
 
 pub fn Shift.is_royal_train_due(self) -> Bool {
   trouble_on(@now.day) == :royal_train
