@@ -1,17 +1,19 @@
 // Whole games, with the rules in NOTES.md checked after every wish.
 import random { Rng }
-import ./arms { Arm, can_meet, reaches }
-import ./bidding { Auction, Motives }
+import ./arms { Arm, can_meet, reaches, skill }
+import ./bidding { Auction, Call, Job, Motives, Tone }
 import ./cabin { Chore, Lever }
 import ./events { Event }
+import ./fairness
 import ./game { Game }
 import ./hands { Grip }
 import ./memory { Grievance }
 import ./model { Model }
 import ./page { capitalized, listed }
-import ./probation { Standing }
+import ./probation { Ending, Standing }
 import ./session { Session }
 import ./shifts { Shift }
+import ./trading
 import ./wishes
 
 // An onlooker's own account of the cabin, kept from nothing but the events.
@@ -456,4 +458,57 @@ fn true_reason(auction: Auction, arm: Arm) -> Text? {
 
   if total <= 0 { return "is unwilling at {total}: {sum}" }
   "is {if auction.winner == arm { "the most " } else { "" }}willing at {total}: {sum}"
+}
+
+// Whether a job would be taken by an arm that won't botch it, with no arm wronged.
+fn goes_smoothly(game: Game, job: Job) -> Bool {
+  auction = trading.negotiate(game.body, game.hands, job).auction
+  auction.winner is some(arm)
+    and skill(arm, job.chore) != :clumsy
+    and fairness.wrongs(game.body, auction).is_empty()
+}
+
+// Names an arm only if that makes the job go smoothly, or gets it taken when it's gone 13:00.
+fn tactful_wish(game: Game, chore: Chore) -> Job {
+  calls = [Tone.asked, :ordered].flat_map(tone => Arm.all.map(arm => Call { arm, tone }))
+  jobs = [Job { chore }] + calls.map(call => Job { chore, call })
+  if jobs.first_where(job => goes_smoothly(game, job)) is some(job) { return job }
+
+  is_overdue = game.shift.now.turn >= 48
+  taken = jobs.first_where(
+    job => trading.negotiate(game.body, game.hands, job).auction.winner is not none
+  )
+  if is_overdue and taken is some(job) { job } else { Job { chore } }
+}
+
+// A head that knows its arms, but not the dice. It sets the road no sooner than it has to.
+fn play_tactfully(edit game: Game) -> List<Event> {
+  is_early = game.railway.train is some(train) and train.in_sight_at() - game.turn > 1
+  for arm in game.body.sulkers() { _ = game.grant(:be_kind(:apology, arm)) }
+  if Arm.all.first_where(arm => game.body.temper(arm).tiredness >= 8) is some(arm) {
+    _ = game.grant(:be_kind(:shrimp, arm))
+  }
+
+  var chores = game.needs().filter(chore => not (is_early and chore.lever() is not none))
+  if not game.household.has_tea_in_pot { chores.push_unique(:brew) }
+  for chore in chores { _ = game.grant(:job(tactful_wish(game, chore))) }
+  _ = game.grant(:wait)
+  game.end_turn()
+}
+
+test "a tactful head finishes every week, and can be confirmed, but isn't always" {
+  var endings = List<Ending>()
+  for seed in 0..20 {
+    var game = Game.new(seed)
+    for _ in 0..400 {
+      for event in play_tactfully(edit game) {
+        if event is :week_ended(standing) { endings.push(standing.ending()) }
+      }
+
+      if game.shift.now.day == 6 { break }
+    }
+  }
+
+  expect endings.size == 20
+  expect endings.has(:confirmed) and endings.has(:respected) and endings.has(:liked)
 }

@@ -22,6 +22,11 @@ yes "$apologies bell, set the road, token, log it, door, cat, stoke, tea, wait, 
   | head -n 20000 | "$PROGRAM" --seed 2 > out
 test "$(grep -c '^END OF SHIFT' out)" -gt 500
 
+# Each of its Saturdays has a Royal Train and an ending.
+saturdays=$(grep -c '^END OF SHIFT, Saturday' out)
+test "$(grep -c '^END OF THE WEEK' out)" -eq "$saturdays"
+test "$(grep -c 'for the Royal Train, and' out)" -eq "$saturdays"
+
 # A very long line, in which every arm that can reach the stove is soon busy.
 {
   printf '%s\n' wait wait wait wait wait wait
