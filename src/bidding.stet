@@ -82,8 +82,24 @@ pub fn motives(body: Body, arm: Arm, job: Job) -> Motives {
 }
 
 fn old_scores(temper: Temper, day: Size) -> Int {
+  claim never panics
+  claim terminates
+  claim 0 <= result <= 3
+
   if trouble_on(day) != :meeting { return 0 }
   min(temper.memory.forgiven_from(week_of(day)), most_old_scores)
+}
+
+// Forgiving a grievance makes an arm more willing, even when that makes it an old score.
+pub proof fn amends_always_help(before: Body, after: Body, arm: Arm, job: Job) {
+  spec was = before.tempers[Int(arm)]
+  spec now = after.tempers[Int(arm)]
+
+  require after.day == before.day and now == Temper { ..was, memory: now.memory }
+  require now.memory.grievances == was.memory.grievances
+  require now.memory.forgiven == was.memory.forgiven + 1
+
+  claim motives(after, arm, job).willingness() > motives(before, arm, job).willingness()
 }
 
 pub type Bid = out_of_reach | busy | tied(Lever) | able(Motives)

@@ -41,6 +41,11 @@ pub type Game {
 }
   // The arms go by the cabin's calendar.
   claim @body.day == @shift.now.day
+  // There are marks for just the finished days of this week, and no wish changes them.
+  claim @marks.size == @shift.now.day % 6
+  claim every method except [end_turn, end_shift] { @marks == old @marks }
+  // Nothing but the end of a shift judges a week.
+  claim judgments_in(@events) == 0
   // No wish, kindness or night's sleep makes an arm forget a grievance.
   claim every method { keeps_grievances(old @body, @body) }
   // No wish makes the arms let go of a lever, or lets a train by.
@@ -64,7 +69,11 @@ pub fn Game.needs(self) -> List<Chore> {
 
 fn Game.trouble(self) -> Trouble? { trouble_on(@shift.now.day) }
 
-pub fn Game.standing(self) -> Standing { probation.reckon(@marks, @body, @shift.now.week()) }
+pub fn Game.standing(self) -> Standing {
+  claim result.marks == @marks and result.has_true_votes(@body, @shift.now.day / 6)
+
+  probation.reckon(@marks, @body, @shift.now.week())
+}
 
 // Each job that has been negotiated so far in this call is among the events.
 spec fn has_every_haggle(events: [Event]) -> Bool {
@@ -137,6 +146,22 @@ pub fn Game.end_turn(edit self) -> List<Event> {
     old @railway.train is some(gone) and gone.has_clear_road(old @hands)
   }
 
+  // A week is judged once, as it ends, and no week is skipped.
+  claim @shift.now.day - (old @shift).now.day is 0 | 1
+  claim judgments_in(result) == @shift.now.day / 6 - (old @shift).now.day / 6
+  claim every Game.end_shift returned ended {
+    every event in ended { result.has(event) }
+  }
+
+  // Until then, the week keeps its marks.
+  claim if judgments_in(result) == 0 { (old @marks).is_prefix_of(@marks) }
+  claim before Game.end_shift(weary) { weary.marks == old @marks }
+
+  // The trains and the visitors go by today's trouble.
+  spec today = (old @shift).now.day % 6
+  claim before Railway.move_train(trouble: trouble) { (trouble == :fog) == (today == 3) }
+  claim before Doorstep.admit(trouble: trouble) { (trouble == :market) == (today == 2) }
+
   if not @is_turn_used { return [] }
   @is_turn_used = false
   @has_been_kind = false
@@ -168,12 +193,34 @@ pub fn Game.end_turn(edit self) -> List<Event> {
   happened
 }
 
+spec fn judgments_in(events: [Event]) -> Int { events.count(event => event is :week_ended(_)) }
+
 fn Game.end_shift(edit self) -> List<Event> {
-  @marks.push(@shift.marks())
-  var happened: List<Event> = [:shift_ended(@shift, @body, @marks.sum())]
+  // Saturday's shift doesn't end until the Royal Train has come and gone.
+  proved require @railway.train is none
+  proved require @shift.now.day % 6 != 5 or @shift.was_royal_train_offered
+
+  // The shift's marks count once, in their own week.
+  spec today = (old @shift).now.day
+  spec earned = old @marks + [(old @shift).marks()]
+  claim @shift.now.day == today + 1 and @marks == if today % 6 == 5 { [] } else { earned }
+
+  // Saturday alone brings a judgment, on those marks and the arms' true grievances.
+  claim judgments_in(result) == if today % 6 == 5 { 1 } else { 0 }
+  claim every event in result {
+    if event is :week_ended(judged) {
+      judged.marks == earned and judged.has_true_votes(old @body, today / 6)
+    }
+  }
+
+  var standing = @standing()
+  standing.marks.push(@shift.marks())
+  var happened: List<Event> = [:shift_ended(@shift, @body, standing.total_marks())]
   if @shift.now.is_last_day_of_week() {
-    happened.push(:week_ended(@standing()))
+    happened.push(:week_ended(standing))
     @marks.clear()
+  } else {
+    @marks = standing.marks
   }
 
   @shift = @shift.next()
@@ -206,6 +253,12 @@ fn Game.strain_on_levers(edit self) {
 }
 
 fn Game.bring_new_needs(edit self) {
+  // A train is the Royal Train just when it's Saturday's first at 11:00 or later.
+  claim if (old @railway).train is none and @railway.train is some(train) {
+    (train.service == :royal)
+      == (@shift.now.day % 6 == 5 and @shift.now.turn >= 24 and not @shift.was_royal_train_offered)
+  }
+
   is_royal = @shift.is_royal_train_due()
   if is_royal or not @shift.is_past_noon() {
     @railway.offer_train(@turn, is_royal, edit @rng, edit @events)
@@ -329,15 +382,26 @@ fn Game.assign(edit self, job: Job) {
   if @hands.lever_of(arm) is some(lever) {
     relief = bidding.relief(@body, @hands, Job { chore: lever.chore() })
     @events.push(:relief_found(arm, lever, relief))
+    prove handover == relief
     @hand_over(lever, arm, relief)
   }
 
+  spec handover_wrongs = if handover is some(relief) {
+    fairness.wrongs(old @body, relief)
+  } else {
+    []
+  }
+
+  prove @remembers(handover_wrongs)
   @carry_out(arm, job.chore)
+  prove @remembers(handover_wrongs)
   if settlement.trade is some(trade) {
     @body.temper(trade.debtor).promise = Promise { chore: trade.in_return, to: trade.taker }
   }
 
+  prove @remembers(handover_wrongs)
   @aggrieve_all(wrongs)
+  prove @remembers(handover_wrongs)
 }
 
 fn Game.carry_out(edit self, arm: Arm, chore: Chore) {
@@ -393,6 +457,9 @@ fn Game.relieve(edit self, holder: Holder, call: Call?) {
 
   // Whatever is unfair about that is remembered.
   claim every bidding.relief returned relief { @remembers(fairness.wrongs(old @body, relief)) }
+
+  // No lever moves but the one that was named.
+  claim if holder is :of(named) | :named_on(_, named) { moves_only(old @hands, @hands, named) }
 
   if holder is :named_on(arm, lever) and @hands.lever_of(arm) != lever {
     @events.push(:wrong_lever(arm, @hands.lever_of(arm), lever, @hands.holder(:lever(lever))))

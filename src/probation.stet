@@ -27,6 +27,10 @@ pub table Ending | heading: Str {
 }
 
 pub fn Standing.ending(self) -> Ending {
+  spec votes = Arm.all.count(arm => @objections[Int(arm)] is none)
+  claim (result is :confirmed | :respected) == (@marks.sum() >= 16)
+  claim (result is :confirmed | :liked) == (votes >= 6)
+
   match (@total_marks() >= marks_needed, @votes() >= votes_needed) {
     (true, true) => :confirmed
     (true, false) => :respected
@@ -35,13 +39,41 @@ pub fn Standing.ending(self) -> Ending {
   }
 }
 
+// The rule in NOTES.md. It's kept apart from `objection`, so that one slip can't change both.
+spec fn is_true_vote(objection: Objection?, memory: Memory, week: Int) -> Bool {
+  open = memory.grievances[memory.forgiven..]
+  this_week = memory.grievances.count(grievance => grievance.when.day / 6 == week)
+  against = objection else return open.size == 0 and this_week <= 2
+
+  // An arm that's against gives true figures, and recalls a grievance that lost its vote.
+  against.open == open.size
+    and against.this_week == this_week
+    and if open.size > 0 {
+      open.has(against.recalled)
+    } else {
+      this_week > 2
+        and memory.grievances.has(against.recalled)
+        and against.recalled.when.day / 6 == week
+    }
+}
+
+pub spec fn Standing.has_true_votes(self, body: Body, week: Int) -> Bool {
+  every arm: Arm {
+    is_true_vote(@objections[Int(arm)], body.tempers[Int(arm)].memory, week)
+  }
+}
+
 pub fn reckon(marks: [Size], body: Body, week: Int) -> Standing {
+  claim result.marks == marks and result.has_true_votes(body, week)
+
   var objections: [Objection?; 8] = [none; 8]
   for at, temper in body.tempers { objections[at] = objection(temper.memory, week) }
   Standing { marks, objections }
 }
 
 fn objection(memory: Memory, week: Int) -> Objection? {
+  claim is_true_vote(result, memory, week)
+
   open = memory.unforgiven()
   recent = memory.grievances.filter(grievance => grievance.when.week() == week)
   if open.is_empty() and recent.size <= grievances_allowed { return none }

@@ -157,6 +157,21 @@ pub fn Railway.move_train(
     @train is not none
   }
 
+  // In fog a train takes 20 minutes longer, which isn't lateness.
+  spec fog = if trouble == :fog { 4 } else { 0 }
+  claim if old @train is some(was)
+      and was.stage == :accepted
+      and @train?.stage is some(:running(until)) {
+    until == now + was.service.length + fog
+  }
+
+  claim if old @train is some(was) and @passed != old @passed {
+    was.stage is :running(until)
+      and now >= until
+      and events.last() is some(:train_passed(_, turns_late))
+      and turns_late == now - was.in_sight_at() - was.service.length - fog
+  }
+
   edit train = @train else return
   service = train.service
   length = service.length + if trouble == :fog { fog_adds } else { 0 }

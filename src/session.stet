@@ -42,8 +42,9 @@ pub fn Session.opening(self) -> List<Text> {
 }
 
 pub fn Session.reply(edit self, line: Str) -> List<Text> {
-  // All that comes of a wish is narrated.
+  // All that comes of a wish, or of time passing, is narrated.
   claim after Game.grant returned happened { Narrator.tell(events: happened) called }
+  claim after Game.end_turn returned happened { Narrator.tell(events: happened) called }
 
   var page = Page.new(), has_haggled = false
   requests = wishes.parse(line) catch confusion {

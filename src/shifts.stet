@@ -96,7 +96,16 @@ pub fn Shift.royal_marks(self) -> Size {
   if @was_royal_train_on_time { royal_train_marks } else { 0 }
 }
 
-pub fn Shift.marks(self) -> Size { @verdict().marks + @royal_marks() }
+pub fn Shift.marks(self) -> Size {
+  claim result - (if @was_royal_train_on_time { 2 } else { 0 }) == match @verdict() {
+    :exemplary => 3
+    :satisfactory => 2
+    :complaints => 1
+    :disgraceful => 0
+  }
+
+  @verdict().marks + @royal_marks()
+}
 
 expect When { turn: 13 }.clock() == "10:05" and When { turn: 181 }.clock() == "00:05"
 expect When { day: 5 }.weekday() == "Saturday" and When { day: 6 }.weekday() == "Monday of week 2"

@@ -26,8 +26,8 @@ pub fn negotiate(body: Body, hands: Hands, job: Job) -> Settlement {
     result.auction == untraded
   }
 
-  // However tired the arms are, a job is taken if a free arm with no open grievance is ordered to
-  // it.
+  // However tired the arms are, and whatever their old scores, a job is taken if a free arm with no
+  // open grievance is ordered to it.
   claim if job.call is some(Call { arm, tone: :ordered })
       and is_on_hand(body, arm, job)
       and hands.lever_of(arm) is none

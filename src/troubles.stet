@@ -11,5 +11,14 @@ pub table Trouble | weekday: Size | label: Str           | rule: Str {
 }
 
 pub fn trouble_on(day: Size) -> Trouble? {
+  claim result == match day % 6 {
+    1 => some(Trouble.frost)
+    2 => some(Trouble.market)
+    3 => some(Trouble.fog)
+    4 => some(Trouble.meeting)
+    5 => some(Trouble.royal_train)
+    else => none
+  }
+
   Trouble.all.first_where(trouble => trouble.weekday == day % weekdays.size)
 }
