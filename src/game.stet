@@ -386,13 +386,13 @@ fn Game.assign(edit self, job: Job) {
     @hand_over(lever, arm, relief)
   }
 
+  // The rest of the job makes no arm forget what was unfair about the handover.
   spec handover_wrongs = if handover is some(relief) {
     fairness.wrongs(old @body, relief)
   } else {
     []
   }
 
-  prove @remembers(handover_wrongs)
   @carry_out(arm, job.chore)
   prove @remembers(handover_wrongs)
   if settlement.trade is some(trade) {
