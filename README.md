@@ -2,8 +2,11 @@
 
 You are the head of an octopus who runs a country signal cabin. Type what needs doing, and your
 eight arms argue over who does it. They volunteer, pass things along, trade chores and complain,
-and they remember every unfair assignment. Trains and visitors keep coming, shift after shift,
-until you quit.
+and they remember every unfair assignment.
+
+You're on probation until Saturday, and need 16 marks from District Office and the votes of six
+arms. Each day after Monday has its own trouble: frost, market day, fog, the branch meeting and the
+Royal Train. The week has one of four endings, and then another week follows, until you quit.
 
 ## Playing
     stet build
@@ -19,11 +22,13 @@ go by key words, so keep each wish short:
     why
     sorry, Gus
     Dot
+    week
     help
 
 The keenest arm isn't always any good at the job, and an order gets results at the price of a
 grudge. `why` shows how the last jobs were settled, and an arm's name shows what it can reach, what
-it likes and what it holds against you.
+it likes and what it holds against you. `week` shows today's trouble, your marks and how each arm
+would vote.
 
 The dialogue is plain text, in src/script/.
 
@@ -73,15 +78,38 @@ on a wish at all, and takes it for the right job, is only tested.
 **Getting the train through**
 - Proved: as a turn's one kindness, an apology leaves an arm that has open grievances with one
   fewer, if an hour or a night has passed since that arm accepted the last.
-- Proved: however tired the arms are, a job that's put to them is taken if it's ordered of an arm
-  that can reach it, isn't busy, and has no lever and no open grievance. An order to set the
-  road covers only the first lever.
+- Proved: on any day, however tired the arms are and whatever their old scores, a job that's put to
+  them is taken if it's ordered of an arm that can reach it, isn't busy, and has no lever and no
+  open grievance. An order to set the road covers only the first lever.
+- Proved: forgiving a grievance makes an arm more willing, even on Friday.
 - Proved: when tea can be made but the kettle is empty, the filling is put to the arms first. A name
   counts for it just when no arm would fill it unasked.
 - Proved: the levers never tie up every arm that can reach a place.
-- Only tested: these are enough to get each kind of train through a general strike.
+- Only tested: these are enough to get each kind of train through a general strike, on each day.
+
+**The week**
+- Proved: each week is judged exactly once, as Saturday's shift ends, on the marks of its own six
+  shifts. A shift's marks follow from its telegram, and from whether its record has the Royal Train
+  on time.
+- Proved: in that judgment, and in the reckoning that `week` reads, an arm is for you just when its
+  grievances allow. The grievance that's picked for one that's against did lose you its vote.
+- Proved: the ending that's picked goes by 16 marks and six votes.
+- Only tested: a shift's record and its telegram, the words that are printed for the marks, the
+  votes and the ending, and that a week can be won.
+
+**Each day's trouble**
+- Proved: a job on a lever adds 2 more tiredness on Tuesday alone, and old scores count on Friday
+  alone.
+- Proved: on Thursday alone, a train that's in sight needs 20 more minutes, which aren't counted as
+  lateness. On Wednesday alone, the gap that's left between visitors is 10 minutes and not 20.
+- Proved: a train that's offered is the Royal Train just when it's Saturday, 11:00 or later, and the
+  shift's record has no Royal Train yet. Saturday's shift doesn't end until it has one and the line
+  is clear.
+- Only tested: noting when a visitor left, that the Royal Train does come and is recorded, the
+  announcements and the stories.
 
 The tests play whole games with a careless head and an easygoing one. After each wish they compare
-the bids, tiredness, promises and grievances with src/model.tests, which works them out from
-NOTES.md. Reading wishes, botching, visitors, housekeeping and the dialogue are only tested too. No
-rule relies on a check as the game runs, but it isn't proved that the game never panics.
+the bids, tiredness, promises, grievances and timings with src/model.tests, which works them out
+from NOTES.md. Reading wishes, botching, what visitors want, housekeeping and the dialogue are only
+tested too. No rule relies on a check as the game runs, but it isn't proved that the game never
+panics.
