@@ -1,7 +1,10 @@
 # Notes
 
 ## Open questions
-None.
+- Should an arm on a lever be able to nap? The ticket has it put down whatever it's holding, which
+  would break rule 2. For now it hands the lever over first, and stays awake if nobody will take it.
+- Should "let Gus go to sleep" be a nap? It has "let go" in it, and words that asked for a relief
+  still do, so for now it's a relief.
 
 ## What must always hold
 1. An arm holds one thing at a time, and nothing is in two arms at once.
@@ -18,6 +21,8 @@ None.
 11. Each week is judged exactly once, on that week's marks and the arms' true grievances, by the same
     reckoning that `week` shows.
 12. A day's trouble applies on that day alone.
+13. A sleeping arm does no job, and is never left holding anything.
+14. At most one arm is asleep, and no nap lasts more than half an hour.
 
 ## Other rules
 - A line takes five minutes if any wish in it comes to something. One that's partly unclear does nothing.
@@ -25,7 +30,7 @@ None.
   "insist", "order", "force" and "now" make a name an order.
 - A question is never carried out. If the game has no answer to it, it counts as unclear. So does
   a wish for something not to be done.
-- An arm is out of the running if it's busy, or has a lever that no other arm will take.
+- An arm is out of the running if it's asleep or busy, or has a lever that no other arm will take.
 - Naming an arm sways it, and doesn't choose it, so a keener arm can still take the job.
 - The arms remember from shift to shift. Nothing is saved from one run to the next.
 - An arm is willing above 0. A tie goes to the name that's first in the alphabet.
@@ -39,7 +44,8 @@ None.
 - When no arm is in the running for a refused job or relief, the advice is to try again when one is
   free. Otherwise it goes by those that are, as they were when they bid:
   - If one that isn't on a lever would be willing without its tiredness, it suggests "wait", or tells
-    a thirsty head that no arm rests until it has had its tea. A name counts toward that.
+    a thirsty head that no arm rests until it has had its tea. A name counts toward that. If no arm is
+    asleep, it also suggests a nap for the one of those that would be most willing.
   - It names those with an open grievance as owed an apology.
   - It gives the words of an order for the one that's nearest to willing when nobody is named, with
     a tie going by the alphabet, and warns of the grudge. If no order would do, it says to make amends.
@@ -73,6 +79,23 @@ None.
 - A visitor waits 25 minutes. The postwoman brings two shrimps, and Mrs Tench one.
 - A shift runs from 09:00 to noon, and on until the line and the doorstep are clear. It keeps its
   weekday even past midnight. The stove, the tea and the cat stand still overnight.
+
+## Naps
+- "Rest", "nap" or "sleep" with an arm's name sends it for a nap, unless that part of the line is a
+  question, or asks for a job, a relief or a kindness. With two names it's unclear. With none, "rest"
+  means "wait", and "nap" or "sleep" asks which arm.
+- The arm puts down what it's holding, and drops off at once, even if it's busy or fresh. That takes
+  the line's five minutes. It isn't a job or a kindness, and is never unfair to the sleeper.
+- An arm on a lever is relieved first, with nobody named. That's a job for the arm that takes over,
+  and may be unfair to it. If none will, the nap is refused and takes no time, and the head is told why.
+- The arm wakes half an hour after it was sent, or as the shift ends if that's sooner. It then has no
+  tiredness, even if the head is thirsty.
+- It keeps its grievances and any promise. Sleep is no excuse, so the promise is still broken if the
+  arm that it was made to does the chore.
+- A sleeping arm still talks, passes things along and takes kindnesses. `arms` and each prompt say
+  that it's asleep. So does its bid, for any job that it can reach.
+- While an arm is asleep, a wish for a nap is refused and takes no time, and the head is told who's
+  asleep. The line's other wishes go ahead.
 
 ## The week
 - A week runs from Monday to Saturday. The head needs 16 marks and the votes of six arms.
