@@ -102,7 +102,7 @@ pub proof fn amends_always_help(before: Body, after: Body, arm: Arm, job: Job) {
   claim motives(after, arm, job).willingness() > motives(before, arm, job).willingness()
 }
 
-pub type Bid = out_of_reach | busy | tied(Lever) | able(Motives)
+pub type Bid = out_of_reach | asleep | busy | tied(Lever) | able(Motives)
 
 // There's a bid for each arm, so with no winner, the bids say why not.
 pub type Auction { pub readonly job: Job, pub readonly bids: [Bid; 8], pub readonly winner: Arm? }
@@ -133,9 +133,9 @@ pub spec fn is_best_of(bids: [Bid; 8], winner: Arm?) -> Bool {
 
 pub fn Auction.bid(self, arm: Arm) -> Bid { @bids[Int(arm)] }
 
-// Whether an arm has the reach and the time for a job.
+// Whether an arm is awake, and has the reach and the time for a job.
 pub spec fn is_on_hand(body: Body, arm: Arm, job: Job) -> Bool {
-  reaches(arm, job.chore.place) and not body.tempers[Int(arm)].is_busy
+  reaches(arm, job.chore.place) and body.nap?.arm != arm and not body.tempers[Int(arm)].is_busy
 }
 
 // The lever that an arm has, if no other arm will take it over.
@@ -148,7 +148,9 @@ spec fn stuck_on(body: Body, hands: Hands, arm: Arm) -> Lever? {
 spec fn is_true_bid(bid: Bid, body: Body, arm: Arm, job: Job, tie: Lever?) -> Bool {
   match bid {
     :out_of_reach => not reaches(arm, job.chore.place)
-    :busy => reaches(arm, job.chore.place) and body.tempers[Int(arm)].is_busy
+    :asleep => reaches(arm, job.chore.place) and body.nap?.arm == arm
+    :busy =>
+      reaches(arm, job.chore.place) and body.nap?.arm != arm and body.tempers[Int(arm)].is_busy
     :tied(lever) => is_on_hand(body, arm, job) and tie == lever
     :able(offer) => is_on_hand(body, arm, job) and tie is none and offer == motives(body, arm, job)
   }
@@ -158,7 +160,7 @@ spec fn is_true_bid(bid: Bid, body: Body, arm: Arm, job: Job, tie: Lever?) -> Bo
 pub fn auction(body: Body, hands: Hands, job: Job) -> Auction {
   claim result.job == job
 
-  // No job goes to an arm that can't reach it, is busy or is unwilling.
+  // No job goes to an arm that can't reach it, or is asleep, busy or unwilling.
   claim if result.winner is some(winner) {
     is_on_hand(body, winner, job) and motives(body, winner, job).willingness() > 0
   }
@@ -226,6 +228,7 @@ fn bid_allowing_relief(body: Body, hands: Hands, arm: Arm, job: Job) -> Bid {
 
 fn bid_as_things_stand(body: Body, hands: Hands, arm: Arm, job: Job) -> Bid {
   if not reaches(arm, job.chore.place) { return :out_of_reach }
+  if body.is_asleep(arm) { return :asleep }
   if body.temper(arm).is_busy { return :busy }
   if hands.lever_of(arm) is some(lever) { return :tied(lever) }
   :able(motives(body, arm, job))

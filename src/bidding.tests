@@ -1,4 +1,4 @@
-import ./body { Promise }
+import ./body { Nap, Promise }
 import ./memory { Grievance }
 import ./shifts { When }
 
@@ -86,4 +86,15 @@ test "each motive counts for what NOTES.md says" {
     == Motives { ..mood, liking: 3, promise: 5, trade: 3, call: 10 }
   expect motives(body, :gus, asked) == Motives { ..mood, liking: -2, call: 4 }
   expect motives(body, :gus, for_others) == mood
+}
+
+test "a sleeping arm is out of the running for a job or a lever, even if it's ordered" {
+  var body = Body { ..Body.new(), nap: Nap { arm: :gus, until: When { turn: 6 } } }
+  body.temper(:gus).is_busy = each(false, true)
+  job = Job { chore: :gates, call: Call { arm: :gus, tone: :ordered } }
+  for held in [auction(body, Hands.new(), job), relief(body, Hands.new(), job)] {
+    expect held.bid(:gus) == :asleep and held.winner == :hilda
+  }
+
+  expect auction(body, Hands.new(), Job { chore: :mop }).bid(:gus) == :out_of_reach
 }

@@ -30,12 +30,20 @@ pub fn Temper.tire(edit self, amount: Size) { @tiredness = min(@tiredness + amou
 
 pub fn Temper.rest(edit self, amount: Size) { @tiredness = max(@tiredness - amount, 0) }
 
+pub data Nap { arm: Arm, until: When }
+
 // The arms know what day it is, since its trouble can change how they tire and how they bid.
-pub data Body { tempers: [Temper; 8], day: Size = 0 }
+pub data Body {
+  tempers: [Temper; 8],
+  day: Size = 0,
+  nap: Nap? = none,  // Only one arm sleeps at a time.
+}
 
 pub fn Body.new() -> Body { Body { tempers: [Temper {}; 8] } }
 
 pub fn Body.temper(self, arm: Arm) -> edit Temper { @tempers[Int(arm)] }
+
+pub fn Body.is_asleep(self, arm: Arm) -> Bool { @nap?.arm == arm }
 
 pub spec fn Body.grievances(self, arm: Arm) -> [Grievance] { @tempers[Int(arm)].memory.grievances }
 

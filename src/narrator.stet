@@ -240,6 +240,7 @@ fn Narrator.hold_back(edit self, edit page: Page, auction: Auction, arm: Arm, bo
   chore = auction.job.chore
   match auction.bid(arm) {
     :out_of_reach => @say(edit page, Prompt { cue: :too_far, arm })
+    :asleep => @say(edit page, Prompt { cue: :asleep, arm })
     :busy => @say(edit page, Prompt { cue: :busy, arm })
     :tied(lever) => @say(edit page, Prompt { cue: :tied, arm }, [("$thing", lever.label)])
     :able(motives) => if motives.grudges < 0 {

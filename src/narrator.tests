@@ -1,4 +1,5 @@
 import ./bidding { Job }
+import ./body { Nap }
 import ./cabin { Chore }
 import ./memory { Grievance }
 import ./probation
@@ -175,4 +176,13 @@ test "an arm that's held back by old scores says so, and doesn't offer" {
   (text, cues) = haggling(body, Hands.new(), Job { chore: :brew })
   expect cues.last() == Prompt { cue: :rakes_up, arm: :gus }
   expect text.ends_with(`the stove. You can type "Gus must make tea", at the price of a grudge.`)
+}
+
+test "a sleeping arm answers in its sleep, and its bid says why" {
+  var body = Body { ..Body.new(), nap: Nap { arm: :gus, until: When { turn: 6 } } }
+  for arm in [Arm.beryl, :eustace] { body.temper(arm).is_busy = true }
+
+  (text, cues) = haggling(body, Hands.new(), Job { chore: :brew })
+  expect cues.last() == Prompt { cue: :asleep, arm: :gus }
+  expect text.contains("Gus is asleep") and text.ends_with("Try again when one of them is free.")
 }

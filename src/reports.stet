@@ -253,6 +253,7 @@ pub fn bids(edit page: Page, auction: Auction) {
   for arm in Arm.all {
     match auction.bid(arm) {
       :out_of_reach => too_far.push(arm.label)
+      :asleep => page.entry(arm.label, "is asleep")
       :busy => page.entry(arm.label, "is busy with another job until the next turn")
       :tied(lever) => page.entry(arm.label, "can't let go of {lever.label}")
       :able(motives) => {

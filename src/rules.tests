@@ -435,6 +435,7 @@ fn true_account(auction: Auction) -> Text {
 fn true_reason(auction: Auction, arm: Arm) -> Text? {
   motives = match auction.bid(arm) {
     :out_of_reach => return none
+    :asleep => return "is asleep"
     :busy => return "is busy with another job until the next turn"
     :tied(lever) => return "can't let go of {lever.label}"
     :able(offer) => offer

@@ -18,6 +18,7 @@ pub table Cue | is_open: Bool = false {
   pipped
   tired
   too_far
+  asleep
   busy
   tied
   passes
