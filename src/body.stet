@@ -85,6 +85,13 @@ pub fn Body.work(edit self, arm: Arm, chore: Chore) {
   if liking(arm, chore) == :dislikes { temper.has_done_dirty_work = true }
 }
 
+// Ends any nap, and returns the arm that woke.
+pub fn Body.wake(edit self) -> Arm? {
+  nap = try @nap.take()
+  @temper(nap.arm).tiredness = 0
+  nap.arm
+}
+
 pub fn Body.sleep(edit self) {
   @day += 1
   for edit temper in @tempers {

@@ -2,7 +2,7 @@
 import ./amends { Reaction }
 import ./arms { Arm }
 import ./bidding { Auction }
-import ./body { Body }
+import ./body { Body, Nap }
 import ./cabin { Chore, Lever, Thing }
 import ./memory { Grievance }
 import ./probation { Standing }
@@ -28,6 +28,9 @@ pub type Event =
   | botched(Arm, Chore)
   | wronged(Arm, Grievance)
   | reacted(Arm, Reaction)
+  | dropped_off(Arm)
+  | nap_refused(under_way: Nap)
+  | woke(Arm)
   | idled
   | stove_went_out
   | got_thirsty
@@ -63,6 +66,7 @@ pub table Hitch   | reason: Str {
   no_train        | "The frame stays locked while there's no train."
   lever_pulled    | "That's in hand already."
   no_lever_held   | "Whoever you mean isn't holding a lever."
+  nap_on_lever    | "No arm naps until another has taken over its lever."
   points_unwanted | "This train goes straight on, and would like to keep it that way."
   signal_locked   | "The signal stays locked until the train's other levers are held."
   token_unwanted  | "There's no driver near enough who wants the token."

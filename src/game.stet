@@ -3,7 +3,7 @@ import random { Rng }
 import ./amends { Kindness, is_ready_to_forgive }
 import ./arms { Arm, reaches, skill }
 import ./bidding { Auction, Call, Job }
-import ./body { Body, Promise, gives_jobs, keeps_grievances }
+import ./body { Body, Nap, Promise, gives_jobs, keeps_grievances }
 import ./cabin { Chore, Lever }
 import ./events { Event, Hitch }
 import ./fairness
@@ -13,7 +13,7 @@ import ./memory { Grievance, Wrong }
 import ./probation { Standing }
 import ./railway { Railway }
 import ./relay
-import ./shifts { Shift }
+import ./shifts { Shift, When }
 import ./trading
 import ./troubles { Trouble, trouble_on }
 import ./visitors { Doorstep }
@@ -22,6 +22,7 @@ import ./wishes { Holder, Wish }
 const turns_between_rests = 4
 const turns_until_ache = 3
 const turns_until_unfair = 6
+const turns_per_nap = 6
 const tea_refreshes = 2
 
 pub type Game {
@@ -104,6 +105,7 @@ pub fn Game.grant(edit self, wish: Wish) -> List<Event> {
     }
     :be_kind(kindness, arm) => @be_kind(kindness, arm)
     :relieve(holder, call) => @relieve(holder, call)
+    :nap(arm) => @send_for_nap(arm)
     :wait => {
       @is_turn_used = true
       @events.push(:idled)
@@ -167,6 +169,7 @@ pub fn Game.end_turn(edit self) -> List<Event> {
   @has_been_kind = false
   @turn += 1
   @shift.now.turn += 1
+  if @body.nap?.until == @shift.now and @body.wake() is some(arm) { @events.push(:woke(arm)) }
 
   is_rest_due = @turn % turns_between_rests == 0 and not @household.is_thirsty()
   for edit temper in @body.tempers {
@@ -215,7 +218,9 @@ fn Game.end_shift(edit self) -> List<Event> {
 
   var standing = @standing()
   standing.marks.push(@shift.marks())
-  var happened: List<Event> = [:shift_ended(@shift, @body, standing.total_marks())]
+  var happened = List<Event>()
+  if @body.wake() is some(arm) { happened.push(:woke(arm)) }
+  happened.push(:shift_ended(@shift, @body, standing.total_marks()))
   if @shift.now.is_last_day_of_week() {
     happened.push(:week_ended(standing))
     @marks.clear()
@@ -547,6 +552,26 @@ fn Game.finish(edit self, arm: Arm, chore: Chore) {
   }
 
   @household.finish(chore)
+}
+
+fn Game.send_for_nap(edit self, arm: Arm) {
+  if @body.nap is some(nap) {
+    @events.push(:nap_refused(nap))
+    return
+  }
+
+  if @hands.lever_of(arm) is not none {
+    @relieve(:named(arm), none)
+    if @hands.lever_of(arm) is not none {
+      @events.push(:hitch(:nap_on_lever))
+      return
+    }
+  }
+
+  if @hands.put_down(arm) is some(thing) { @events.push(:put_down(arm, thing)) }
+  @body.nap = Nap { arm, until: When { ..@shift.now, turn: @shift.now.turn + turns_per_nap } }
+  @is_turn_used = true
+  @events.push(:dropped_off(arm))
 }
 
 fn Game.be_kind(edit self, kindness: Kindness, arm: Arm) {

@@ -115,6 +115,15 @@ fn Narrator.narrate(
       @say(edit page, Prompt { cue: :wronged, arm })
     }
     :reacted(arm, reaction) => @react(edit page, arm, reaction)
+    :dropped_off(arm) => {
+      @say(edit page, Prompt { cue: :drops_off, arm })
+      page.prose("{arm.label} curls up and drops off.")
+    }
+    :nap_refused(nap) => page.prose("Only one arm sleeps at a time, and {reports.sleeper(nap)}.")
+    :woke(arm) => {
+      page.prose("{arm.label} wakes up, as good as new.")
+      @say(edit page, Prompt { cue: :wakes, arm })
+    }
     :visitor_arrived(visitor) => page.prose(scenes.arrival(visitor))
     :visitor_pleased(visitor) => page.prose(scenes.thanks(visitor))
     :visitor_gave_up(visitor) => page.prose(scenes.departure(visitor))

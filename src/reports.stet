@@ -1,7 +1,7 @@
 // Plain facts for the head: the answers to its questions.
 import ./arms { Arm, liking, reaches, skill }
 import ./bidding { Auction, Motives, keenness }
-import ./body { Body }
+import ./body { Body, Nap }
 import ./cabin { Chore, Lever, Place, Thing }
 import ./game { Game }
 import ./memory { Grievance }
@@ -19,6 +19,7 @@ pub fn help(edit page: Page) {
   page.entry("Ask", "Beryl, make tea (sways her a little)")
   page.entry("Order", "Gus must stoke the stove (sways him a lot)")
   page.entry("Be kind", "thank Beryl / sorry, Gus / give Dot a shrimp")
+  page.entry("Nap", "Gus, rest (or nap, or sleep: half an hour, one arm at a time)")
   page.prose("Questions take no time.")
   page.entry("week", "(or marks, or votes) how your probation is going")
   page.entry("why", "how the last jobs were settled")
@@ -77,6 +78,7 @@ pub fn prompt(edit page: Page, game: Game) {
     page.prose("{capitalized(visit.visitor.label)} will wait {turns_left}.")
   }
 
+  if game.body.nap is some(nap) { page.prose("{sleeper(nap)}.") }
   sulkers = game.body.sulkers()
   if not sulkers.is_empty() {
     page.prose("Sulking: {listed(sulkers.map(arm => "{arm.label}"))}.")
@@ -85,6 +87,8 @@ pub fn prompt(edit page: Page, game: Game) {
   agenda = if needs.is_empty() { "Nothing to do but wait." } else { "To do: {needs.join("; ")}." }
   page.prose("[{game.shift.now.weekday()} {game.shift.now.clock()}] {agenda}")
 }
+
+pub fn sleeper(nap: Nap) -> Text { "{nap.arm.label} is asleep until {nap.until.clock()}" }
 
 fn progress(train: Train, game: Game) -> Text {
   turns_left = train.in_sight_at() - game.turn
@@ -193,7 +197,7 @@ fn condition(game: Game, arm: Arm) -> Text {
 
   if temper.promise is some(promise) { text.add(", owing {promise.to.label} {promise.chore.noun}") }
   text + match game.hands.grip(arm) {
-    :empty => "."
+    :empty => if game.body.is_asleep(arm) { ", asleep." } else { "." }
     :thing(thing) => ", holding {thing.label}."
     :lever(lever) => ", holding {lever.label}."
   }

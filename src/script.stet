@@ -38,6 +38,8 @@ pub table Cue | is_open: Bool = false {
   thanked
   suspicious
   eats
+  drops_off
+  wakes
   votes_for
   votes_unappeased    // The arm has an open grievance.
   votes_fed_up        // It has forgiven too many this week.

@@ -346,3 +346,63 @@ test "each day's story is told once, a scene before each half hour's prompt from
     }
   }
 }
+
+test "an arm puts down what it's holding, sleeps for half an hour and wakes fresh" {
+  var session = with_lines_played(["make tea"])
+  reply = session.hear("Beryl, take a nap")
+  expect reply.starts_with("Beryl leaves the kettle by the sink.")
+  expect reply.contains("Beryl is asleep until 09:35. [Monday 09:10]")
+  for time in ["09:15", "09:20", "09:25", "09:30"] {
+    expect session.hear("wait").contains("Beryl is asleep until 09:35. [Monday {time}]")
+  }
+
+  expect session.hear("arms").contains("Beryl Fresh, 2 jobs this shift, asleep.")
+  waking = session.hear("wait")
+  expect waking.contains("Beryl wakes up") and waking.contains("[Monday 09:35]")
+  expect not session.hear("arms").contains("asleep")
+  beryl = session.game.body.temper(:beryl)
+  expect beryl.tiredness == 0 and beryl.memory.grievances.is_empty() and beryl.jobs == 2
+}
+
+test "an order to a sleeping arm leaves the job to another, and wrongs nobody" {
+  var session = with_lines_played(["Clive, rest"])
+  expect session.hear("Clive must answer the bell").contains("Admiral taps out the reply")
+  expect session.hear("why")
+    .contains("Admiral is the most willing at 4: zeal 4 Clive is asleep Gus")
+  expect session.hear("grudges").starts_with("Nobody has a grievance.")
+}
+
+test "only one arm sleeps at a time, and the rest of a refused line goes ahead" {
+  var session = with_lines_played(["let Gus sleep"])
+  refusal = "Only one arm sleeps at a time, and Gus is asleep until 09:30."
+  for line in ["Dot, nap", "Gus, nap"] {
+    told = session.hear(line)
+    expect told.starts_with(refusal) and told.contains("[Monday 09:05]")
+  }
+
+  reply = session.hear("Dot, nap; answer the bell")
+  expect reply.starts_with(refusal) and reply.contains("Clive taps out the reply")
+  expect session.idle_until("Monday 09:30").contains("Gus wakes up")
+  expect session.hear("Dot, nap").contains("Dot is asleep until 10:00.")
+}
+
+test "a nap begins at once, after whatever came earlier in its line" {
+  early = with_lines_played(["Beryl, rest; make tea"]).game
+  expect early.body.temper(:beryl).jobs == 0 and early.body.tempers.sum(each => each.jobs) == 2
+
+  var session = Session.new(1)
+  reply = session.hear("make tea; thank Beryl; Beryl, rest")
+  for words in ["fills the kettle", "makes the tea", "will be keener", "is asleep until 09:30"] {
+    expect reply.contains("Beryl {words}")
+  }
+}
+
+test "words that only sound like a nap send nobody for one" {
+  var session = Session.new(1)
+  expect session.hear("nap").contains("Say which arm you mean.")
+  washing = session.hear("Gus, do the rest of the washing")
+  expect washing.starts_with("The mug is as clean") and washing.contains("[Monday 09:00]")
+  expect session.hear("rest").contains("[Monday 09:05]") and session.game.body.nap is none
+}
+
+expect Session.new(1).hear("help").contains("Nap Gus, rest (or nap, or sleep")

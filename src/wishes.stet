@@ -11,6 +11,7 @@ pub type Wish =
   | relieve(Holder, Call?)
   | answer_door(Call?)
   | be_kind(Kindness, Arm)
+  | nap(Arm)
   | wait
 
 // Which arm is to be relieved of its lever.
@@ -184,9 +185,11 @@ fn parse_clause(words: Words) -> Request {
 
   mentioned = chore_in(words)
   if relief(words, names) is some(wish) { return :wish(wish) }
+  is_nap = says(words, ["rest", "nap", "sleep"]) and not names.is_empty() and not is_question(words)
   is_carrying = says(words, ["pass", "fetch", "drop", "put down", "pick up"])
     or (says(words, letting_go) and mentioned != :token)
-  if is_carrying and not says(words, ["train"]) { fail Confusion.meddling }
+  is_dropping_off = is_nap and says(words, ["drop off"]) and not names_something(words)
+  if is_carrying and not is_dropping_off and not says(words, ["train"]) { fail Confusion.meddling }
 
   if mentioned is some(chore) {
     job = Job { chore, call: call_to(names, words) }
@@ -198,11 +201,13 @@ fn parse_clause(words: Words) -> Request {
   }
 
   if says(words, visitor_words) { return :wish(:answer_door(call_to(names, words))) }
+  if is_nap and call_to(names, words) is some(call) { return :wish(:nap(call.arm)) }
   if says(words, ["quit", "exit", "bye", "goodbye"]) { return :quit }
   if says(words, ["help", "commands"]) { return :question(:help) }
   if names is [arm] and is_about(words) { return :question(:about(arm)) }
   if says(words, ["l", "cabin", "status"]) { return :question(:look) }
   if says(words, ["wait", "z", "rest", "nothing"]) { return :wish(:wait) }
+  if says(words, ["nap", "sleep"]) and not is_question(words) { fail Confusion.no_name }
   if says(words, ["grievances", "grudges", "complaints"]) { return :question(:grievances) }
   if says(words, ["week", "marks", "votes", "vote"]) { return :question(:week) }
   if says(words, ["arms", "cast", "who"]) { return :question(:cast) }

@@ -94,6 +94,7 @@ fn deeds() -> List<Text> {
     "thank Beryl",
     "give Dot a shrimp",
     "apologise to Gus",
+    "let Gus sleep",
     "wait",
     "quit",
   ]
@@ -162,6 +163,7 @@ test "wishes mean the same when they're joined as they do alone" {
     "Gus, stoke it. I insist",
     "Hilda must set the road",
     "sorry, Gus",
+    "Dot, nap",
     "please, wait",
   ]
   first = each(sentences)
@@ -249,4 +251,36 @@ test "the week can be asked about, but doesn't get in the way of a wish" {
   expect parse(each("week", "marks", "votes", "how many marks have I?", "how will the arms vote?"))
     == [:question(:week)]
   expect parse("make tea for the week") == [job(:brew)] and parse("wait a week") == [:wish(:wait)]
+}
+
+test "rest, nap or sleep is a nap when it has one arm's name" {
+  word = each("rest", "nap", "sleep")
+  for line in [
+    "Gus, {word}",
+    "{word}, Gus",
+    "let Gus {word}",
+    "help Gus {word}",
+    "Gus must {word} now",
+    "Gus, how about a {word}?",
+    "Gus, drop off for a {word}",
+  ] {
+    expect parse(line) == [:wish(:nap(:gus))]
+  }
+
+  expect parse("Gus and Dot, {word}") fails :too_many_names
+}
+
+test "with no name, rest is a wait, and a nap needs one" {
+  expect parse(each("rest", "have a rest", "wait for Gus to sleep")) == [:wish(:wait)]
+  expect parse(each("nap", "sleep", "let the arms sleep")) fails :no_name
+}
+
+test "a job, a relief, a kindness or a question isn't taken for a nap" {
+  word = each("rest", "nap", "sleep")
+  others: List<Text> = ["set the road", "answer the door", "let go", "thanks", "how are you"]
+  for words in Chore.all.map(chore => "{chore.wish}") + others {
+    expect parse("Gus, {words} after your {word}") == parse("Gus, {words}")
+  }
+
+  expect parse("Gus, drop off the rest of the coal") fails :meddling
 }
