@@ -7,13 +7,20 @@ import ./page { Page, listed }
 import ./trading
 
 // `task` is in words that the head can type.
-pub fn give(edit page: Page, task: Str, auction: Auction, hands: Hands, is_thirsty: Bool) {
+pub fn give(
+  edit page: Page,
+  task: Str,
+  auction: Auction,
+  body: Body,
+  hands: Hands,
+  is_thirsty: Bool,
+) {
   if not auction.bids.any(bid => bid is :able(_)) {
     page.prose("Try again when one of them is free.")
     return
   }
 
-  if would_rest_help(auction, hands) {
+  if arm_to_rest(auction, hands) is some(arm) {
     page.prose(
       if is_thirsty {
         "Tiredness is in the way, but no arm rests until you've had your tea."
@@ -21,6 +28,7 @@ pub fn give(edit page: Page, task: Str, auction: Auction, hands: Hands, is_thirs
         `Tiredness is in the way, so "wait" may help.`
       }
     )
+    if body.nap is none { page.prose("A nap may help: try \"{arm.label}, nap\".") }
   }
 
   owed = owed_an_apology(auction).map(arm => "{arm.label}")
@@ -35,13 +43,15 @@ pub fn give(edit page: Page, task: Str, auction: Auction, hands: Hands, is_thirs
   })
 }
 
-// An arm on a lever doesn't count, since holding on tires it faster than it rests.
-fn would_rest_help(auction: Auction, hands: Hands) -> Bool {
-  Arm.all.any(arm => {
-    hands.lever_of(arm) is none
-      and auction.bid(arm) is :able(motives)
-      and motives.willingness() - motives.tiredness > 0
-  })
+// The arm that would be most willing without its tiredness, if any would be willing. One on a lever
+// doesn't count, since holding on tires it faster than it rests.
+fn arm_to_rest(auction: Auction, hands: Hands) -> Arm? {
+  var bids = auction.bids
+  for at, arm in Arm.all {
+    if hands.lever_of(arm) is none and edit bids[at] is :able(motives) { motives.tiredness = 0 }
+  }
+
+  bidding.most_willing(bids)
 }
 
 fn owed_an_apology(auction: Auction) -> List<Arm> {

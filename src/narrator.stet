@@ -195,7 +195,7 @@ fn Narrator.haggle(
     for arm in losers { @hold_back(edit page, auction, arm, body) }
     page.prose("Nobody will {task}:")
     reports.bids(edit page, auction)
-    advice.give(edit page, task, auction, hands, is_thirsty)
+    advice.give(edit page, task, auction, body, hands, is_thirsty)
     return
   }
 

@@ -49,6 +49,7 @@ test "each arm that turns a job down gives its own reason, and the advice fits" 
   expect text.contains("Nobody will stoke the stove: Beryl is busy")
   expect text.ends_with(
     `the stove. Tiredness is in the way, so "wait" may help. `
+      + `A nap may help: try "Eustace, nap". `
       + `You can type "Eustace must stoke the stove", at the price of a grudge.`
   )
   expect cues == [
@@ -91,6 +92,7 @@ test "rest isn't advised when it would bring round only an arm that's on a lever
   (text, _) = haggling(body, hands, Job { chore: :feed })
   expect text.contains("Gus is unwilling at -1")
   expect text.contains("Tiredness is in the way") != is_on_lever
+  expect text.contains("A nap may help") != is_on_lever
 }
 
 test "a lever that nobody takes over stays where it is" {

@@ -321,17 +321,18 @@ fn is_obeyed(game: Game, arm: Arm, order: Str) -> Bool {
 // What the head should be advised, on one line, after a refusal that left `game` as it is. Which
 // orders would do is found by typing each of them.
 fn true_advice(game: Game, task: Str, auction: Auction) -> Text {
-  var running = List<Arm>(), would_rest_help = false, unnamed = Map<Arm, Int>()
+  var running = List<Arm>(), rested = List<(Arm, Int)>(), unnamed = Map<Arm, Int>()
   for arm in Arm.all {
     :able(motives) = auction.bid(arm) else continue
     running.push(arm)
     unnamed[arm] = motives.willingness() - motives.call
     if game.hands.lever_of(arm) is not none { continue }
-    if Motives { ..motives, tiredness: 0 }.willingness() > 0 { would_rest_help = true }
+    fresh = Motives { ..motives, tiredness: 0 }.willingness()
+    if fresh > 0 { rested.push((arm, fresh)) }
   }
 
   var sentences = List<Text>()
-  if would_rest_help {
+  if rested.min_by(((arm, fresh)) => (-fresh, arm.label)) is some((keenest, _)) {
     sentences.push(
       if game.household.is_thirsty() {
         "Tiredness is in the way, but no arm rests until you've had your tea."
@@ -339,6 +340,9 @@ fn true_advice(game: Game, task: Str, auction: Auction) -> Text {
         `Tiredness is in the way, so "wait" may help.`
       }
     )
+    if game.body.nap is none {
+      sentences.push("A nap may help: try \"{keenest.label}, nap\".")
+    }
   }
 
   owed = game.body.sulkers().filter(arm => running.has(arm)).map(arm => "{arm.label}")
@@ -416,7 +420,7 @@ test "the advice and the bids are as true at the branch meeting" (seed: u32) {
 test "the games that are watched call for every kind of advice" {
   var given = List<Text>()
   for seed in 0..10 { given.append(check_advice_in_game(seed)) }
-  for words in ["wait", "your tea", "is owed", "are owed", "must take", "amends"] {
+  for words in ["wait", "your tea", "nap", "is owed", "are owed", "must take", "amends"] {
     expect given.any(advice => advice.contains(words))
   }
 }

@@ -154,6 +154,7 @@ test "a thirsty head isn't advised to wait" {
   var session = with_sour_opening()
   expect session.advice_on(each("Gus must make tea", "make tea"))
     == "Tiredness is in the way, but no arm rests until you've had your tea. "
+      + `A nap may help: try "Beryl, nap". `
       + "Beryl and Hilda are owed an apology. "
       + `You can type "Beryl must fill the kettle", at the price of a grudge.`
   expect session.game.shift.now.clock() == "09:35"
@@ -174,6 +175,7 @@ test "the order that's advised is for the arm that's nearest to willing, by the 
   ])
   expect session.advice_on("stoke the stove")
     == `Tiredness is in the way, so "wait" may help. `
+      + `A nap may help: try "Beryl, nap". `
       + "Beryl and Eustace are owed an apology. "
       + `You can type "Eustace must stoke the stove", at the price of a grudge.`
 
@@ -406,3 +408,17 @@ test "words that only sound like a nap send nobody for one" {
 }
 
 expect Session.new(1).hear("help").contains("Nap Gus, rest (or nap, or sleep")
+
+test "the nap that's advised gets a thirsty head its kettle filled, with no shrimp or order" {
+  var session = with_sour_opening()
+  expect session.advice_on("fill the kettle").contains(`"Beryl, nap"`)
+  _ = session.reply("Beryl, nap")
+  _ = session.idle_until("Monday 10:05")
+  expect session.hear("fill the kettle").contains("Beryl fills the kettle")
+}
+
+test "no nap is advised while an arm is asleep" {
+  var session = with_sour_opening()
+  advice = session.advice_on("Dot, nap; make tea")
+  expect advice.starts_with("Tiredness is in the way") and not advice.contains("nap")
+}
