@@ -4,7 +4,7 @@
 import ./amends { Kindness, Reaction }
 import ./arms { Arm, liking, reaches, skill }
 import ./bidding { Auction, Bid, Call, Job, Motives }
-import ./body { Promise }
+import ./body { Nap, Promise }
 import ./cabin { Chore, Lever }
 import ./events { Event }
 import ./game { Game }
@@ -27,6 +27,7 @@ type Mood {
   is_busy: Bool = false,
   lever: Lever? = none,
   turns_on_lever: Int = 0,
+  minutes_to_sleep: Int = 0,
 }
 
 fn Mood.tire(edit self, amount: Int) { @tiredness = (@tiredness + amount).clamp(0, 12) }
@@ -93,6 +94,7 @@ fn total(bid: Bid) -> Int {
 
 fn Model.bid(self, arm: Arm, job: Job, is_relief: Bool) -> Bid {
   if not reaches(arm, job.chore.place) { return :out_of_reach }
+  if @mood(arm).minutes_to_sleep > 0 { return :asleep }
   if @mood(arm).is_busy { return :busy }
   if @mood(arm).lever is some(lever) and (is_relief or @relief(lever) is none) {
     return :tied(lever)
@@ -164,6 +166,7 @@ fn Model.work(edit self, arm: Arm, chore: Chore) {
   edit mood = @mood(arm)
   mood.tire(frost + if skill(arm, chore) == :deft { 2 } else { 3 })
   mood.jobs += 1
+  expect mood.minutes_to_sleep == 0
   if liking(arm, chore) == :dislikes { mood.disliked_jobs += 1 }
   mood.chores.push(chore)
   expect mood.chores.size == 1 or mood.chores == [:fill, :brew]  // No other two fit in a turn.
@@ -281,7 +284,7 @@ fn Model.see(edit self, event: Event) {
       }
     }
     :botched(arm, chore) => @tick_off(:done(arm, chore))
-    :handed_over(_, _, _) | :repaid(_, _) | :ached(_, _) => @tick_off(event)
+    :handed_over(_, _, _) | :repaid(_, _) | :ached(_, _) | :woke(_) => @tick_off(event)
     :wronged(arm, grievance) => {
       @tick_off(event)
       @mood(arm).grudges.push(grievance)
@@ -333,6 +336,8 @@ fn Model.compare(self, game: Game) {
     mood = @mood(arm)
     expect temper.tiredness == mood.tiredness and temper.jobs == mood.jobs
     expect temper.memory.unforgiven() == mood.grudges and temper.promise == mood.owes
+    expect game.body.is_asleep(arm) == (mood.minutes_to_sleep > 0)
+    if mood.minutes_to_sleep > 0 { expect game.hands.grip(arm) == :empty }
   }
 }
 
@@ -362,12 +367,45 @@ fn Model.check_lever(self, arm: Arm, lever: Lever, events: [Event]) {
   }
 }
 
+fn Model.sleeper(self) -> Arm? { Arm.all.first_where(arm => @mood(arm).minutes_to_sleep > 0) }
+
+// A nap is refused just when an arm is asleep, or nobody will take over this one's lever.
+fn Model.follow_nap(edit self, arm: Arm, events: [Event]) {
+  if @sleeper() is some(sleeper) {
+    until = When { ..@now, turn: @now.turn + @mood(sleeper).minutes_to_sleep / 5 }
+    expect events == [:nap_refused(Nap { arm: sleeper, until })]
+    return
+  }
+
+  is_stuck = @mood(arm).lever is some(lever) and @relief(lever) is none
+  for event in events { @see(event) }
+  expect not events.any(event => event is :wronged(victim, _) and victim == arm)
+  if is_stuck {
+    expect events is [:relief_sought(_, _, _), :hitch(:nap_on_lever)]
+  } else {
+    expect events.last() == :dropped_off(arm)
+    @mood(arm).minutes_to_sleep = 30
+    @is_turn_used = true
+  }
+}
+
+fn Model.wake(edit self, arm: Arm) {
+  @mood(arm).minutes_to_sleep = 0
+  @mood(arm).tiredness = 0
+  @due.push(:woke(arm))
+}
+
 // `game` is as the wish left it.
 pub fn Model.follow_wish(edit self, wish: Wish, events: [Event], game: Game) {
   if wish is :be_kind(kindness, arm) { expect events == [@be_kind(kindness, arm)] }
   if wish is :job(job) { @check_names(job, events) }
   if wish is :relieve(:named_on(arm, lever), _) { @check_lever(arm, lever, events) }
-  for event in events { @see(event) }
+  if wish is :nap(arm) {
+    @follow_nap(arm, events)
+  } else {
+    for event in events { @see(event) }
+  }
+
   @end_wish()
   @compare(game)
 }
@@ -383,6 +421,7 @@ pub fn Model.follow_turn(edit self, events: [Event], game: Game) {
   is_clear =
     game.railway.train is none and game.doorstep.visit is none and not @awaits_royal_train()
   expect events.any(event => event is :shift_ended(_, _, _)) == (@is_past_noon() and is_clear)
+  if @is_past_noon() and is_clear and @sleeper() is some(arm) { @wake(arm) }
   for event in events { @see(event) }
   @compare(game)
 }
@@ -397,6 +436,11 @@ fn Model.pass_time(edit self, has_train_passed: Bool) {
   @turn += 1
   @now.turn += 1
   @has_been_kind = false
+  if @sleeper() is some(arm) {
+    @mood(arm).minutes_to_sleep -= 5
+    if @mood(arm).minutes_to_sleep == 0 { @wake(arm) }
+  }
+
   for at, arm in Arm.all {
     edit mood = @moods[at]
     mood.chores.clear()

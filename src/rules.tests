@@ -175,7 +175,7 @@ fn careless_line(game: Game, edit rng: Rng) -> Text {
   for _ in 0..rng.between(1, 5) {
     arm = Arm.all[rng.below(8)].name
     chore = (rng.choice(game.needs()) else Chore.all[rng.below(Chore.all.size)]).wish
-    line.push(match rng.below(17) {
+    line.push(match rng.below(18) {
       0..=3 => "{chore}"
       4..=5 => "{arm} {chore}"
       6..=9 => "{arm} must {chore}"
@@ -185,6 +185,7 @@ fn careless_line(game: Game, edit rng: Rng) -> Text {
       13 => "{arm} must take over"
       14 => "{["sorry", "thank", "shrimp for"][rng.below(3)]} {arm}"
       15 => "take the {Lever.all[rng.below(3)].name} from {arm}"
+      16 => "{arm} nap"
       else => "wait"
     })
   }
@@ -271,6 +272,19 @@ test "the rules hold under a careless head, who can always make up and run a tra
   expect onlooker.trains_passed > passed
 }
 
+// An easygoing head that also wishes for a nap in every line, often for an arm on a lever.
+fn drowsy_line(game: Game, edit rng: Rng) -> Text {
+  holder = game.hands.holder(:lever(Lever.all[rng.below(3)]))
+  nap = "{(holder else Arm.all[rng.below(8)]).name} nap"
+  others = easygoing_line(game, edit rng)
+  if rng.chance(0.5) { "{nap}, {others}" } else { "{others}, {nap}" }
+}
+
+test "the rules hold when some arm is nearly always asleep" (seed: u32) {
+  var game = Game.new(seed), onlooker = Onlooker {}, rng = random.new(seed)
+  for _ in 0..150 { onlooker.watch(edit game, drowsy_line(game, edit rng)) }
+}
+
 test "every job that nobody takes is explained truly, and \"why\" explains the rest" {
   seed = each(0..10)
   var session = Session.new(seed), rng = random.new(seed), explained = 0
@@ -331,6 +345,7 @@ fn true_advice(game: Game, task: Str, auction: Auction) -> Text {
     if fresh > 0 { rested.push((arm, fresh)) }
   }
 
+  if running.is_empty() { return "Try again when one of them is free." }
   var sentences = List<Text>()
   if rested.min_by(((arm, fresh)) => (-fresh, arm.label)) is some((keenest, _)) {
     sentences.push(
@@ -420,7 +435,9 @@ test "the advice and the bids are as true at the branch meeting" (seed: u32) {
 test "the games that are watched call for every kind of advice" {
   var given = List<Text>()
   for seed in 0..10 { given.append(check_advice_in_game(seed)) }
-  for words in ["wait", "your tea", "nap", "is owed", "are owed", "must take", "amends"] {
+  for words in [
+    "wait", "your tea", "nap", "is owed", "are owed", "must take", "amends", "is free",
+  ] {
     expect given.any(advice => advice.contains(words))
   }
 }
