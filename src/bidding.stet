@@ -139,7 +139,7 @@ pub spec fn is_on_hand(body: Body, arm: Arm, job: Job) -> Bool {
 }
 
 // The lever that an arm has, if no other arm will take it over.
-spec fn stuck_on(body: Body, hands: Hands, arm: Arm) -> Lever? {
+pub spec fn stuck_on(body: Body, hands: Hands, arm: Arm) -> Lever? {
   lever = try hands.lever_of(arm)
   if relief(body, hands, Job { chore: lever.chore() }).winner is none { lever } else { none }
 }

@@ -70,6 +70,8 @@ pub fn Body.feuds(self) -> List<Feud> {
 }
 
 pub fn Body.work(edit self, arm: Arm, chore: Chore) {
+  proved require not @is_asleep(arm)
+
   // A job adds 3 tiredness, or 2 for an expert, and 2 more on a lever on Tuesday, up to 12.
   spec frost = if (old @day) % 6 == 1 and chore is :gates | :points | :signal { 2 } else { 0 }
   spec effort = frost + if skill(arm, chore) == :deft { 2 } else { 3 }

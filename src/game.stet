@@ -57,6 +57,15 @@ pub type Game {
   claim every method except [grant, end_turn, take_events] { (old @events).is_prefix_of(@events) }
   // The clock moves only at the end of a turn.
   claim every method except [end_turn, end_shift] { @shift.now == old @shift.now }
+  // A sleeping arm is never left holding anything.
+  claim if @body.nap is some(nap) { @hands.grip(nap.arm) == :empty }
+  // It's due to wake within half an hour, on the same day, and no wish changes when.
+  claim if @body.nap is some(nap) {
+    nap.until.day == @shift.now.day and 0 < 5 * (nap.until.turn - @shift.now.turn) <= 30
+  }
+  claim every method except [end_turn, end_shift] {
+    old @body.nap is none or @body.nap == old @body.nap
+  }
 
 pub fn Game.new(seed: Int) -> Game {
   Game { body: Body.new(), hands: Hands.new(), household: Household.new(), rng: random.new(seed) }
@@ -95,6 +104,9 @@ pub fn Game.grant(edit self, wish: Wish) -> List<Event> {
   claim if wish is :relieve(:named_on(arm, named), _) and (old @hands).lever_of(arm) != named {
     @hands == old @hands and gives_jobs(old @body, @body, []) and @is_turn_used == old @is_turn_used
   }
+
+  // No arm drops off unless it's sent.
+  claim if @body.nap is some(nap) and old @body.nap is none { wish == :nap(nap.arm) }
 
   match wish {
     :job(job) => @attempt(job)
@@ -164,6 +176,13 @@ pub fn Game.end_turn(edit self) -> List<Event> {
   claim before Railway.move_train(trouble: trouble) { (trouble == :fog) == (today == 3) }
   claim before Doorstep.admit(trouble: trouble) { (trouble == :market) == (today == 2) }
 
+  // A nap ends just when its time is up or the shift ends, and leaves the arm with no tiredness.
+  claim match old @body.nap {
+    some(nap) if @shift.now == nap.until or @shift.now.day > nap.until.day =>
+      @body.nap is none and @body.tempers[Int(nap.arm)].tiredness == 0
+    else => @body.nap == old @body.nap
+  }
+
   if not @is_turn_used { return [] }
   @is_turn_used = false
   @has_been_kind = false
@@ -216,6 +235,9 @@ fn Game.end_shift(edit self) -> List<Event> {
     }
   }
 
+  // Every arm begins the next shift awake, with no tiredness.
+  claim @body.nap is none and every temper in @body.tempers { temper.tiredness == 0 }
+
   var standing = @standing()
   standing.marks.push(@shift.marks())
   var happened = List<Event>()
@@ -239,6 +261,13 @@ fn Game.strain_on_levers(edit self) {
   claim every arm: Arm {
     if @hands.lever_of(arm) is some(lever) and (old @body).tempers[Int(arm)].turns_on_lever == 5 {
       @remembers([(arm, :left_holding(lever))])
+    }
+  }
+
+  // Only an arm on a lever tires.
+  claim every arm: Arm {
+    if @hands.lever_of(arm) is none {
+      @body.tempers[Int(arm)].tiredness == (old @body).tempers[Int(arm)].tiredness
     }
   }
 
@@ -411,7 +440,7 @@ fn Game.assign(edit self, job: Job) {
 
 fn Game.carry_out(edit self, arm: Arm, chore: Chore) {
   proved require reaches(arm, chore.place) and is_left_to_do(chore, @hands)
-  proved require @hands.lever_of(arm) is none
+  proved require @hands.lever_of(arm) is none and not @body.is_asleep(arm)
   claim gives_jobs(old @body, @body, [arm]) and @has_tried(arm, chore)
 
   @equip(arm, chore)
@@ -428,6 +457,7 @@ fn Game.carry_out(edit self, arm: Arm, chore: Chore) {
 // A promise is over once its chore is taken on, by the arm that made it or the one that it was
 // made to.
 fn Game.work(edit self, arm: Arm, chore: Chore) {
+  proved require not @body.is_asleep(arm)
   claim @hands == old @hands and gives_jobs(old @body, @body, [arm])
 
   @body.work(arm, chore)
@@ -515,7 +545,7 @@ fn Game.hand_over(edit self, lever: Lever, from: Arm, relief: Auction) {
 
 // Leaves the arm holding the chore's tool, or nothing if it has none.
 fn Game.equip(edit self, arm: Arm, chore: Chore) {
-  proved require @hands.lever_of(arm) is none
+  proved require @hands.lever_of(arm) is none and not @body.is_asleep(arm)
   claim has_same_levers(old @hands, @hands) and keeps_levers(@hands, old @hands)
   claim match chore.tool {
     some(tool) => @hands.grip(arm) == :thing(tool)
@@ -539,6 +569,7 @@ fn Game.fumbles(edit self, arm: Arm, chore: Chore) -> Bool {
 fn Game.finish(edit self, arm: Arm, chore: Chore) {
   proved require reaches(arm, chore.place) and is_left_to_do(chore, @hands)
   proved require chore.lever() is none or @hands.grip(arm) == :empty
+  proved require not @body.is_asleep(arm)
 
   if chore.lever() is some(lever) { @hands.pull(arm, lever) }
   if chore == :brew and @household.is_thirsty() {
@@ -555,6 +586,17 @@ fn Game.finish(edit self, arm: Arm, chore: Chore) {
 }
 
 fn Game.send_for_nap(edit self, arm: Arm) {
+  // The arm drops off for half an hour, unless one is asleep or nobody will take over its lever.
+  // Otherwise nothing is moved, and no time passes.
+  claim if old @body.nap is none and bidding.stuck_on(old @body, old @hands, arm) is none {
+    @body.nap is some(nap)
+      and nap.arm == arm
+      and 5 * (nap.until.turn - @shift.now.turn) == 30
+      and @is_turn_used
+  } else {
+    @body.nap == old @body.nap and @hands == old @hands and @is_turn_used == old @is_turn_used
+  }
+
   if @body.nap is some(nap) {
     @events.push(:nap_refused(nap))
     return

@@ -21,6 +21,11 @@ pub fn fetch(edit hands: Hands, thing: Thing, to: Arm, feuds: [Feud]) -> Relay {
   claim keeps_levers(old hands, hands) and has_same_levers(old hands, hands)
   claim hands.grip(to) == :thing(thing)
 
+  // The arms that pass it along aren't left holding it.
+  claim every arm: Arm {
+    if arm != to and (old hands).grip(arm) == :empty { hands.grip(arm) == :empty }
+  }
+
   direct = shortest_route(hands, thing, to, [])
     else panic("the arms that can't hold a lever link every place where a thing may lie")
   feud = feud_along(direct, feuds)
@@ -34,6 +39,11 @@ pub fn fetch(edit hands: Hands, thing: Thing, to: Arm, feuds: [Feud]) -> Relay {
   for at, arm in route {
     invariant has_same_levers(old hands, hands)
     invariant if at == 0 { hands == old hands } else { hands.grip(route[at - 1]) == :thing(thing) }
+    invariant every other: Arm {
+      if at > 0 and other != route[at - 1] and (old hands).grip(other) == :empty {
+        hands.grip(other) == :empty
+      }
+    }
 
     if at == 0 and is_held { continue }
     if hands.put_down(arm) is some(other) { set_aside.push((arm, other)) }
