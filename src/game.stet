@@ -428,7 +428,6 @@ fn Game.assign(edit self, job: Job) {
   }
 
   @carry_out(arm, job.chore)
-  prove @remembers(handover_wrongs)
   if settlement.trade is some(trade) {
     @body.temper(trade.debtor).promise = Promise { chore: trade.in_return, to: trade.taker }
   }
