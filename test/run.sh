@@ -27,6 +27,17 @@ saturdays=$(grep -c '^END OF SHIFT, Saturday' out)
 test "$(grep -c '^END OF THE WEEK' out)" -eq "$saturdays"
 test "$(grep -c 'for the Royal Train, and' out)" -eq "$saturdays"
 
+# The same game goes on with Gus asleep as often as he can be, and he wakes from each nap.
+{
+  yes "$apologies bell, set the road, token, log it, door, cat, stoke, tea, wait, $orders, Gus nap" \
+    | head -n 20000
+  printf '%s\n' wait wait wait wait wait
+} | "$PROGRAM" --seed 2 > out
+naps=$(grep -c '^Gus curls up' out)
+test "$(grep -c '^END OF SHIFT' out)" -gt 400
+test "$naps" -gt 2000
+test "$(grep -c '^Gus wakes up' out)" -eq "$naps"
+
 # A very long line, in which every arm that can reach the stove is soon busy.
 {
   printf '%s\n' wait wait wait wait wait wait
