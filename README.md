@@ -21,6 +21,7 @@ go by key words, so keep each wish short:
     Gus must stoke the stove
     why
     sorry, Gus
+    Gus, rest
     Dot
     week
     help
@@ -29,6 +30,10 @@ The keenest arm isn't always any good at the job, and an order gets results at t
 grudge. `why` shows how the last jobs were settled, and an arm's name shows what it can reach, what
 it likes and what it holds against you. `week` shows today's trouble, your marks and how each arm
 would vote.
+
+"Rest", "nap" or "sleep" with a name sends that arm for a nap. It does no job for half an hour, and
+then wakes with no tiredness, even if you've had no tea. Only one arm sleeps at a time, and one
+that's on a lever has to hand it over first.
 
 The dialogue is plain text, in src/script/.
 
@@ -54,11 +59,11 @@ on a wish at all, and takes it for the right job, is only tested.
 **Who gets a job**
 - Proved: a job that's put to the arms is done or botched by the most willing arm in the running,
   and by nobody only if none of them is willing. An arm is out of the running just when it can't
-  reach, is busy, or has a lever that no other arm will take. A lever is taken over in the same way,
-  among the arms that have none.
+  reach, is asleep or busy, or has a lever that no other arm will take. A lever is taken over in the
+  same way, among the arms that have none.
 - Proved: willingness adds up as NOTES.md says, given how the arm feels.
-- Only tested: when an arm becomes busy, tired, rested or cheered, and when a trade is offered or a
-  promise made.
+- Only tested: when an arm becomes busy, tired, cheered or rested without sleeping, and when a trade
+  is offered or a promise made.
 
 **Being told why**
 - Proved: when nobody takes a job or a lever, the report of the bids is called for, and each of the
@@ -67,7 +72,7 @@ on a wish at all, and takes it for the right job, is only tested.
   and it takes the job or the lever if that order is put to the arms as they were. The advice picks
   none only if no order would be taken.
 - Only tested: the words that are printed for those bids and that order, that typing them gives the
-  order, the advice on rest and apologies, and the answers to `why` and the other questions.
+  order, the advice on rest, naps and apologies, and the answers to `why` and the other questions.
 
 **Grievances**
 - Proved: nothing that's typed drops or rewrites a grievance, for as long as the program runs.
@@ -79,13 +84,25 @@ on a wish at all, and takes it for the right job, is only tested.
 - Proved: as a turn's one kindness, an apology leaves an arm that has open grievances with one
   fewer, if an hour or a night has passed since that arm accepted the last.
 - Proved: on any day, however tired the arms are and whatever their old scores, a job that's put to
-  them is taken if it's ordered of an arm that can reach it, isn't busy, and has no lever and no
-  open grievance. An order to set the road covers only the first lever.
+  them is taken if it's ordered of an arm that can reach it, isn't asleep or busy, and has no lever
+  and no open grievance. An order to set the road covers only the first lever.
 - Proved: forgiving a grievance makes an arm more willing, even on Friday.
 - Proved: when tea can be made but the kettle is empty, the filling is put to the arms first. A name
   counts for it just when no arm would fill it unasked.
-- Proved: the levers never tie up every arm that can reach a place.
+- Proved: the levers never tie up every arm that can reach a place, though the one that's left may
+  be asleep.
 - Only tested: these are enough to get each kind of train through a general strike, on each day.
+
+**Naps**
+- Proved: a sleeping arm does no job, takes over no lever, and is never left holding anything. The
+  game has room for just one nap, so two arms can't be asleep.
+- Proved: an arm drops off only if it's sent. One that's sent does so unless an arm is asleep or
+  nobody will take over its lever, and then nothing is moved and the wish takes no time.
+- Proved: a nap ends after half an hour, or with the shift if that's sooner, and at no other time.
+  The arm then has no tiredness.
+- Only tested: a nap isn't a job or a kindness, isn't unfair to the sleeper, and leaves its promise
+  and its open grievances alone. So are passing things and taking kindnesses while asleep, and what
+  you're told about a nap.
 
 **The week**
 - Proved: each week is judged exactly once, as Saturday's shift ends, on the marks of its own six
@@ -108,8 +125,8 @@ on a wish at all, and takes it for the right job, is only tested.
 - Only tested: noting when a visitor left, that the Royal Train does come and is recorded, the
   announcements and the stories.
 
-The tests play whole games with a careless head and an easygoing one. After each wish they compare
-the bids, tiredness, promises, grievances and timings with src/model.tests, which works them out
+The tests play whole games with careless, easygoing and drowsy heads. After each wish they compare
+the bids, tiredness, naps, promises, grievances and timings with src/model.tests, which works them out
 from NOTES.md. Reading wishes, botching, what visitors want, housekeeping and the dialogue are only
 tested too. No rule relies on a check as the game runs, but it isn't proved that the game never
 panics.
