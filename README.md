@@ -38,8 +38,13 @@ that's on a lever has to hand it over first.
 The dialogue is plain text, in src/script/.
 
 ## How sure the rules are
-Each rule is proved as far as it says here, and the rest of it is only tested. That the game acts
-on a wish at all, and takes it for the right job, is only tested.
+Each rule is proved as far as it says here, and the rest of it is only tested. In every rule, these
+parts are only tested:
+- Understanding your line: whether it's a wish, a question or `quit`, and which job, arm and lever
+  it names. REVIEWS.md lists lines that are misread.
+- Putting your wish to the arms, with the name or the order that you gave. A job that can't be done
+  now, such as tea on a cold stove, is never put to them, and the rules below leave it out.
+- The words that are printed, and the clock. The proofs count turns, and take each as five minutes.
 
 **Holding things**
 - Proved: an arm holds one thing at a time, and nothing is in two arms at once. An arm takes hold
@@ -48,85 +53,84 @@ on a wish at all, and takes it for the right job, is only tested.
 - Only tested: there's always a route by which to pass a thing, and it goes round a feud.
 
 **Levers and trains**
-- Proved: no wish leaves a pulled lever unheld, and nor does time, until a train has gone by. A
-  handover is begun only if an arm will take the lever, and ends with the lever in that arm.
+- Proved: once a lever is pulled, some arm holds it until a train has gone by. A handover is begun
+  only if an arm will take the lever, and ends with the lever in that arm.
 - Proved: a train goes by only while its levers are held, and once it has any token that it needs.
-- Proved: a relief that names a lever moves no other. If it also names an arm that hasn't that
+- Proved: a relief that names a lever moves no other. If it also names a holder that hasn't that
   lever, it moves nothing and takes no time.
-- Only tested: a train does go by once its road is clear, and how late it is. So is finding the
-  holder and the lever in your words, and what you're told when they don't match.
+- Only tested: a relief that names just the holder moves that arm's lever, a train does go by once
+  its road is clear, and how late it is.
 
 **Who gets a job**
-- Proved: a job that's put to the arms is done or botched by the most willing arm in the running,
-  and by nobody only if none of them is willing. An arm is out of the running just when it can't
-  reach, is asleep or busy, or has a lever that no other arm will take. A lever is taken over in the
-  same way, among the arms that have none.
+- Proved: the most willing arm in the running takes the job, though it may botch it. The job is
+  refused only if none of them is willing. A lever is taken over in the same way, by an arm that has
+  none.
+- Proved: an arm is out of the running just when it can't reach, is asleep or busy, or has a lever
+  that no other arm will take.
 - Proved: willingness adds up as NOTES.md says, given how the arm feels.
 - Only tested: when an arm becomes busy, tired, cheered or rested without sleeping, and when a trade
   is offered or a promise made.
 
 **Being told why**
-- Proved: when nobody takes a job or a lever, the report of the bids is called for, and each of the
-  eight bids is the true one for its arm.
-- Proved: the arm that the advice picks for an order is the nearest to willing with nobody named,
-  and it takes the job or the lever if that order is put to the arms as they were. The advice picks
-  none only if no order would be taken.
-- Only tested: the words that are printed for those bids and that order, that typing them gives the
-  order, the advice on rest, naps and apologies, and the answers to `why` and the other questions.
+- Proved: when nobody takes a job or a lever, the game reports each arm's true bid: how willing it
+  is, or why it's out of the running.
+- Proved: the advice picks the arm that's nearest to willing with nobody named, and that arm obeys
+  an order if nothing has changed since. It picks no arm only if no order would work.
+- Only tested: that typing the advised words gives that order, the advice on rest, naps and
+  apologies, and the answers to `why` and the other questions.
 
 **Grievances**
 - Proved: nothing that's typed drops or rewrites a grievance, for as long as the program runs.
   Whatever the arms find unfair about a job or a handover is remembered.
-- Only tested: which assignments they find unfair, that half an hour on a lever is counted, and
-  that a grievance stays open until you make amends.
+- Only tested: which assignments they find unfair, that half an hour on a lever is counted, that no
+  grievance arises without cause, and that each stays open until you make amends.
 
 **Getting the train through**
-- Proved: as a turn's one kindness, an apology leaves an arm that has open grievances with one
-  fewer, if an hour or a night has passed since that arm accepted the last.
-- Proved: on any day, however tired the arms are and whatever their old scores, a job that's put to
-  them is taken if it's ordered of an arm that can reach it, isn't asleep or busy, and has no lever
-  and no open grievance. An order to set the road covers only the first lever.
+- Proved: an apology leaves a sulking arm with one fewer open grievance, unless the turn's one
+  kindness is used up, or the arm accepted an apology less than an hour ago.
+- Proved: some arm takes the job if you order one that can reach it, is awake and not busy, and has
+  no lever and no open grievance. That holds on any day, whatever its tiredness and old scores. An
+  order to set the road covers only the first lever.
 - Proved: forgiving a grievance makes an arm more willing, even on Friday.
 - Proved: when tea can be made but the kettle is empty, the filling is put to the arms first. A name
   counts for it just when no arm would fill it unasked.
 - Proved: the levers never tie up every arm that can reach a place, though the one that's left may
   be asleep.
-- Only tested: these are enough to get each kind of train through a general strike, on each day.
+- Only tested: each turn allows a new kindness, and all this is enough to get each kind of train
+  through a general strike, on each day.
 
 **Naps**
 - Proved: a sleeping arm does no job, takes over no lever, and is never left holding anything. The
   game has room for just one nap, so two arms can't be asleep.
-- Proved: an arm drops off only if it's sent. One that's sent does so unless an arm is asleep or
-  nobody will take over its lever, and then nothing is moved and the wish takes no time.
+- Proved: an arm drops off only if it's sent. A nap is refused just when an arm is asleep already,
+  or nobody will take over this one's lever. A refusal moves nothing and takes no time.
 - Proved: a nap ends after half an hour, or with the shift if that's sooner, and at no other time.
   The arm then has no tiredness.
 - Only tested: a nap isn't a job or a kindness, isn't unfair to the sleeper, and leaves its promise
-  and its open grievances alone. So are passing things and taking kindnesses while asleep, and what
-  you're told about a nap.
+  and its open grievances alone. So are passing things and taking kindnesses while asleep.
 
 **The week**
 - Proved: each week is judged exactly once, as Saturday's shift ends, on the marks of its own six
   shifts. A shift's marks follow from its telegram, and from whether its record has the Royal Train
   on time.
-- Proved: in that judgment, and in the reckoning that `week` reads, an arm is for you just when its
-  grievances allow. The grievance that's picked for one that's against did lose you its vote.
-- Proved: the ending that's picked goes by 16 marks and six votes.
-- Only tested: a shift's record and its telegram, the words that are printed for the marks, the
-  votes and the ending, and that a week can be won.
+- Proved: on Saturday and in `week`, an arm is for you just when it has no open grievance, and at
+  most two from this week. One that's against recalls a grievance that did lose you its vote.
+- Proved: the ending goes by whether you have 16 marks, and whether you have six votes.
+- Only tested: a shift's record of trains and visitors, which telegram that earns, and that a week
+  can be won.
 
 **Each day's trouble**
-- Proved: a job on a lever adds 2 more tiredness on Tuesday alone, and old scores count on Friday
-  alone.
+- Proved: a job that's counted as lever work adds 2 more tiredness on Tuesday alone, still up to 12.
+  Old scores count on Friday alone.
 - Proved: on Thursday alone, a train that's in sight needs 20 more minutes, which aren't counted as
-  lateness. On Wednesday alone, the gap that's left between visitors is 10 minutes and not 20.
+  lateness. On Wednesday alone, the gap between visitors is set at 10 minutes and not 20.
 - Proved: a train that's offered is the Royal Train just when it's Saturday, 11:00 or later, and the
   shift's record has no Royal Train yet. Saturday's shift doesn't end until it has one and the line
   is clear.
-- Only tested: noting when a visitor left, that the Royal Train does come and is recorded, the
-  announcements and the stories.
+- Only tested: pulling a lever or taking one over is counted as lever work, the next visitor does
+  come after that gap, the Royal Train does come and is recorded, and the stories are told.
 
 The tests play whole games with careless, easygoing and drowsy heads. After each wish they compare
-the bids, tiredness, naps, promises, grievances and timings with src/model.tests, which works them out
-from NOTES.md. Reading wishes, botching, what visitors want, housekeeping and the dialogue are only
-tested too. No rule relies on a check as the game runs, but it isn't proved that the game never
-panics.
+the bids, tiredness, naps, promises, grievances and timings with src/model.tests, which works them
+out from NOTES.md. Botching, what visitors want and housekeeping are only tested too. No rule relies
+on a check as the game runs, but it isn't proved that the game never panics.
