@@ -77,3 +77,67 @@ These follow the rules as they're written, but could hurt a player. I saw each o
 
 I don't count this as a bug, since no player would type it: one line of `I insist. ` 200,000 times
 over takes 74 s, and 20,000 times takes 0.9 s. The other long lines took under a second.
+
+## 2027-01-09, a second look, of 65a1065
+The code is the same as in the review above, so its four bugs stand. I looked where it didn't:
+- 1,200 games (840,000 lines, 1,900 weeks), each line chosen in answer to the prompt. From the
+  printed text alone, I checked apologies, thanks, the shrimp jar, half an hour on a lever, the
+  visitors' times, each shift's record, marks, votes and endings. After each line I checked `week`,
+  `arms`, `look` and the sums in `why`. Nothing was wrong, and nothing panicked. None of these weeks
+  had six votes. A week of `wait` gave LIKED BUT NOT RESPECTED, but I never saw CONFIRMED.
+- about 60 lines, mostly of kindnesses, and of which arm a name is taken for
+- a real terminal, Ctrl-D, bytes that aren't text, and input that's closed or a folder
+
+These bugs too are in how a line is understood. Each input is for `--seed 1`, and " / " separates
+its lines.
+
+### Bugs, worst first
+1. **Of two arms that are thanked, the second is given the next job instead.**
+   - Input: `wait` / `answer the bell` / `thank Clive and Gus, then stoke the stove`. The last line
+     can also be `Thank you, Clive and Gus. Stoke the stove.` or
+     `sorry, Clive and Gus; stoke the stove`.
+   - Right: Gus wasn't named for the stove, so he isn't asked. With its wishes the other way round,
+     the line gets "One arm to a wish, please", and nothing is done.
+   - Did: printed "Gus, would you stoke the stove?" He stoked it and got a grievance, which loses
+     his vote until it's settled. He had no thanks or apology.
+
+2. **A relief that says just "the lever" pulls another lever.**
+   - Input: `make tea` / `answer the bell` / `close the gates`, so that Gus has the gates. Then
+     `take the lever from Gus`, or `take Gus's lever`.
+   - Right: Gus is relieved, as he is by `take the gate lever from Gus` and `take over Gus's lever`,
+     or else the line is unclear. By rule 9, a relief never moves any lever but the one named.
+   - Did: Admiral pulled the signal, Gus kept the gates, and five minutes went.
+     `somebody must take the lever from Gus` orders Gus on to the signal, and gives Admiral a
+     grievance. If the road is set already, `take the lever from Gus` gets "That's in hand already",
+     which sounds like a yes, and Gus stays on.
+
+3. **An arm that's ruled out is the one that's asked.**
+   - Input: `wait` / `someone other than Gus stoke the stove`. The last line can also be
+     `someone but Gus stoke the stove` or `someone stoke the stove instead of Gus`.
+   - Right: it's unclear and nothing is done, as with `anyone but Gus stoke the stove`, or at least
+     Gus isn't asked.
+   - Did: printed "Gus, would you stoke the stove?" He stoked it and got a grievance.
+
+### More inputs for the first review's bugs
+- Its bug 1: `help quit` ends the game.
+- Its bug 2: after `wait`, `tell me about the stove` gets it stoked. After six waits,
+  `show me the week` shows the Inspector the register.
+- Its bug 3: `make tea` / `answer the bell` / `close the gates` / `pull the signal` /
+  `take over Admiral's job` relieves Gus, and not Admiral.
+- Its bug 4: after `wait`, `do nothing about the bell` answers it, and `put the fire out` stokes it.
+
+### For the owner to decide
+These follow the rules as they're written, but could hurt a player. I saw each of them.
+- Should "now" make an order wherever it comes? After `wait`,
+  `Now, Beryl, would you please stoke the stove?` is an order, and gives her a grievance. Without
+  "Now," she does it and has none. Neither `help` nor README.md says that "now" does this.
+- Should a key word for a kindness win over one for a job, without a word?
+  - After five waits, `Eustace, give the cat a treat` has Eustace eat one of the two shrimps.
+  - After `wait` / `Gus must stoke the stove`, `sorry Gus but you must answer the bell` and
+    `bribe Gus to answer the bell` take the turn for the kindness, and the bell isn't answered.
+- Should a misspelt name be unclear? `Eustice must stoke the stove` is put to the arms with no name
+  and no order. With Gus on the gates longer than Admiral on the signal, `relieve Admrial` relieves
+  Gus.
+- Should "let" and "go" make a relief when it's the train that's to go? With just the gates held,
+  `pull the signal to let the train go` gets "Whoever you mean isn't holding a lever." With the road
+  set, `let the train go past the signal` has Fenella take the signal from Admiral.
