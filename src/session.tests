@@ -422,3 +422,33 @@ test "no nap is advised while an arm is asleep" {
   advice = session.advice_on("Dot, nap; make tea")
   expect advice.starts_with("Tiredness is in the way") and not advice.contains("nap")
 }
+
+// Types a line that must leave the cabin as it was, and returns the reply.
+fn Session.hear_to_no_effect(edit self, line: Str) -> Text {
+  before = copy @game
+  reply = @hear(line)
+  expect not @is_over and @game.turn == before.turn
+  expect @game.body == before.body and @game.hands == before.hands
+  expect @game.household == before.household and @game.railway == before.railway
+  reply
+}
+
+test "a line that only mentions quitting does nothing, and says how to quit" {
+  line = each(
+    "Will I lose my marks if I quit?",
+    "Can I save before I quit?",
+    "So what happens if I quit?",
+    "Gus, quit sulking",
+    "say goodbye to the driver",
+    "help quit",
+    "quit?",
+    "make tea and quit",
+  )
+  var session = Session.new(1)
+  expect session.hear_to_no_effect(line).contains(`type "quit" by itself`)
+}
+
+test "one word ends the game" {
+  var session = Session.new(1)
+  expect session.hear(each("quit", "Quit.", "bye!")) == "" and session.is_over
+}
