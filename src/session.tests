@@ -452,3 +452,19 @@ test "one word ends the game" {
   var session = Session.new(1)
   expect session.hear(each("quit", "Quit.", "bye!")) == "" and session.is_over
 }
+
+test "the game ends just when the whole line is a word for quitting, whatever is around it" {
+  word = each("quit", "exit", "bye", "goodbye", "QUIT", "GoodBye")
+  blanks: List<Text> = ["", " ", "\t "]
+  stops = blanks + [".", "!", " ! "]
+  joined = ["make tea", "wait", "help", "week", "Gus", "please", "quit"].flat_map(
+    other => [" ", ", ", " and ", "; ", ". ", "? "].map(joint => (other, joint))
+  )
+  for before in blanks + ["I ", ".", "\""] + joined.map(each => "{each.0}{each.1}") {
+    for after in stops + ["?", "?!", ",", ";", "..."] + joined.map(each => "{each.1}{each.0}") {
+      var session = Session.new(1)
+      _ = session.reply("{before}{word}{after}")
+      expect session.is_over == (blanks.has(before) and stops.has(after))
+    }
+  }
+}
