@@ -23,6 +23,7 @@
 12. A day's trouble applies on that day alone.
 13. A sleeping arm does no job, and is never left holding anything.
 14. At most one arm is asleep, and no nap lasts more than half an hour.
+15. The game ends only when I quit in one word, or the input ends.
 
 ## Other rules
 - A line takes five minutes if any wish in it comes to something. One that's partly unclear does nothing.
@@ -30,6 +31,8 @@
   "insist", "order", "force" and "now" make a name an order.
 - A question is never carried out. If the game has no answer to it, it counts as unclear. So does
   a wish for something not to be done.
+- A longer line that mentions quitting does nothing, and the head is told to type `quit` by itself.
+  A goodbye in a job, a relief, a kindness or a nap, as in "wave goodbye", is passed over.
 - An arm is out of the running if it's asleep or busy, or has a lever that no other arm will take.
 - Naming an arm sways it, and doesn't choose it, so a keener arm can still take the job.
 - The arms remember from shift to shift. Nothing is saved from one run to the next.

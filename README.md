@@ -35,6 +35,9 @@ would vote.
 then wakes with no tiredness, even if you've had no tea. Only one arm sleeps at a time, and one
 that's on a lever has to hand it over first.
 
+To stop, type `quit`, `exit`, `bye` or `goodbye` on a line by itself. Capitals, spaces and a closing
+full stop or exclamation mark make no difference. Nothing is saved.
+
 The dialogue is plain text, in src/script/.
 
 ## How sure the rules are

@@ -57,6 +57,7 @@ pub fn Narrator.puzzle_over(edit self, edit page: Page, confusion: Confusion) {
     :meddling => "The arms fetch and carry for themselves. Just wish for the job."
     :unanswerable => "The arms can't tell you that, and nothing is done. \"help\" has what to ask."
     :too_many_names => "One arm to a wish, please, or they'll each leave it to the other."
+    :mentions_quitting => "Nothing is done. To end the game, type \"quit\" by itself."
   })
 }
 

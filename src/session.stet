@@ -46,6 +46,14 @@ pub fn Session.reply(edit self, line: Str) -> List<Text> {
   claim after Game.grant returned happened { Narrator.tell(events: happened) called }
   claim after Game.end_turn returned happened { Narrator.tell(events: happened) called }
 
+  // Nothing else in a line ends the game, and nor does anything that comes of it.
+  claim @is_over == (old @is_over or wishes.is_quit(line))
+
+  if wishes.is_quit(line) {
+    @is_over = true
+    return [""]
+  }
+
   var page = Page.new(), has_haggled = false
   requests = wishes.parse(line) catch confusion {
     page.gap()
@@ -67,10 +75,6 @@ pub fn Session.reply(edit self, line: Str) -> List<Text> {
         @narrator.tell(edit page, events, @game.body, @game.hands, @game.household.is_thirsty())
       }
       :question(question) => @answer(edit page, question)
-      :quit => {
-        @is_over = true
-        return page.lines
-      }
     }
   }
 

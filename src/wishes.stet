@@ -20,9 +20,16 @@ pub type Holder = named(Arm) | of(Lever) | named_on(Arm, Lever) | longest_servin
 // A question is answered at once.
 pub type Question = help | look | cast | about(Arm) | grievances | why | who(Job) | week
 
-pub type Request = wish(Wish) | question(Question) | quit
+pub type Request = wish(Wish) | question(Question)
 
-pub type Confusion = unknown_words | negative | too_many_names | no_name | meddling | unanswerable
+pub type Confusion =
+  | unknown_words
+  | negative
+  | too_many_names
+  | no_name
+  | meddling
+  | unanswerable
+  | mentions_quitting
 
 type Words = List<Text>
 
@@ -57,16 +64,33 @@ const visitor_words: List<Text> = [
   "door", "visitor", "postwoman", "vicar", "tench", "boy", "ganger", "inspector", "farmer",
 ]
 
+const road_words: List<Text> = ["road", "lever", "levers", "train"]
 const letting_go: List<Text> = ["let go", "hand over", "release"]
+const farewells: List<Text> = ["quit", "exit", "bye", "goodbye"]
+
+// Nothing is saved, so quitting takes a line to itself.
+pub fn is_quit(line: Str) -> Bool {
+  typed = line.trim().lower_ascii()
+  word = typed.strip_suffix(".") else typed.trim_suffix("!")
+  farewells.has(word.trim())
+}
 
 // A line may hold several requests. If any part of it is unclear, none of it is acted on.
 pub fn parse(line: Str) -> List<Request> {
-  clauses(line).map(words => {
+  parts = clauses(line)
+  parts.map(words => {
     request = parse_clause(without_awaited(words))
     if is_question(words) and request is not :question(_) { fail Confusion.unanswerable }
     request
-  })
+  }) catch confusion {
+    // Whatever else is unclear, a head that may want to go home is told how.
+    is_leaving = parts.any(words => mentions_quitting(without_awaited(words)))
+    fail if is_leaving { Confusion.mentions_quitting } else { confusion }
+  }
 }
+
+// "Wave goodbye" and "quit stoking the stove" are about jobs, and not about the game.
+fn mentions_quitting(words: Words) -> Bool { says(words, farewells) and not names_a_job(words) }
 
 // What's waited for, as in "wait for the train", isn't wished for.
 fn without_awaited(words: Words) -> Words {
@@ -150,6 +174,10 @@ fn chore_in(words: Words) -> Chore? {
 
 fn lever_named(word: Str) -> Lever? { chore_in([word])?.lever() }
 
+fn names_a_job(words: Words) -> Bool {
+  chore_in(words) is not none or says(words, road_words) or says(words, visitor_words)
+}
+
 fn names_something(words: Words) -> Bool {
   chore_in(words) is not none
     or words.any(word => word == "train" or Thing.from_name(word) is not none)
@@ -196,13 +224,10 @@ fn parse_clause(words: Words) -> Request {
     return if says(words, ["who"]) { :question(:who(job)) } else { :wish(:job(job)) }
   }
 
-  if says(words, ["road", "lever", "levers", "train"]) {
-    return :wish(:set_road(call_to(names, words)))
-  }
-
+  if says(words, road_words) { return :wish(:set_road(call_to(names, words))) }
   if says(words, visitor_words) { return :wish(:answer_door(call_to(names, words))) }
   if is_nap and call_to(names, words) is some(call) { return :wish(:nap(call.arm)) }
-  if says(words, ["quit", "exit", "bye", "goodbye"]) { return :quit }
+  if mentions_quitting(words) { fail Confusion.mentions_quitting }
   if says(words, ["help", "commands"]) { return :question(:help) }
   if names is [arm] and is_about(words) { return :question(:about(arm)) }
   if says(words, ["l", "cabin", "status"]) { return :question(:look) }

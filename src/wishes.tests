@@ -96,7 +96,6 @@ fn deeds() -> List<Text> {
     "apologise to Gus",
     "let Gus sleep",
     "wait",
-    "quit",
   ]
   Chore.all.map(chore => "{chore.wish}") + others
 }
@@ -283,4 +282,15 @@ test "a job, a relief, a kindness or a question isn't taken for a nap" {
   }
 
   expect parse("Gus, drop off the rest of the coal") fails :meddling
+}
+
+test "a head that mentions quitting is told how, whatever else is unclear" {
+  expect parse(
+    each("juggle and exit", "bye. Don't stoke", "how do I quit?")
+  ) fails :mentions_quitting
+}
+
+test "a goodbye that's part of a wish isn't about quitting" {
+  expect parse("wave goodbye to the train") == [job(:wave)]
+  expect parse("say goodbye to the vicar") == [:wish(:answer_door(none))]
 }
