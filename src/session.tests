@@ -468,3 +468,47 @@ test "the game ends just when the whole line is a word for quitting, whatever is
     }
   }
 }
+
+test "a question isn't carried out" {
+  line = each(
+    "Gus, have you stoked the stove?",
+    "Gus, do you like stoking the stove",
+    "Am I meant to answer the bell?",
+    "Have you had a nap, Gus?",
+    "who would answer the bell and make tea?",
+    "why did Beryl fill the kettle and make the tea",
+    "tell me about the stove",
+  )
+  var session = with_lines_played(["wait"])
+  expect session.hear_to_no_effect(line).contains("[Monday 09:05]")
+}
+
+test "asking about the train pulls no lever" {
+  var session = with_lines_played(["wait", "answer the bell"])
+  _ = session.hear_to_no_effect("Will the train be late?")
+}
+
+test "\"show me\" isn't a wish to show the register" {
+  var session = with_lines_played(List.filled(6, "wait"))
+  reply = session.hear_to_no_effect("show me the week")
+  expect reply.contains("You have 0 marks") and reply.contains("[Monday 09:30]")
+}
+
+test "a request is carried out though it has a question mark" {
+  (line, outcome) = each(
+    ("Could somebody answer the bell?", "Clive taps out the reply"),
+    ("Gus, would you stoke the stove?", "Gus shovels on coal"),
+    ("Can I have some tea?", "Beryl makes the tea"),
+    ("Gus, how about a nap?", "Gus is asleep until 09:35"),
+  )
+  var session = with_lines_played(["wait"])
+  expect session.hear(line).contains(outcome)
+}
+
+test "a question is answered, and a wish in the next sentence goes ahead" {
+  var session = with_lines_played(["wait"])
+  expect session.hear_to_no_effect("tell me about Gus").starts_with("Gus is the longest arm")
+  reply = session.hear("Who would make tea? Answer the bell.")
+  expect reply.starts_with("If you wished to make tea:")
+    and reply.contains("Clive taps out the reply")
+}
