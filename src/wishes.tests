@@ -136,6 +136,67 @@ test "whatever can be asked for politely can be asked about, and then it isn't d
   }
 }
 
+const addresses: List<Text> = ["", "Oh, ", "Hilda, ", "Now Hilda ", "Hilda! ", "And "]
+
+test "a question mark makes a question of any sentence but a request" {
+  deed = each(deeds())
+  for address in addresses {
+    for opening in ["", "will they", "can I", "could we", "would it", "shall I", "so you", "why,"] {
+      for mark in ["?", " ?", "?!", "!?", "...?", ", please?", ", would you?", " and why?"] {
+        expect not is_acted_on("{address}{opening} {deed}{mark}")
+      }
+    }
+  }
+}
+
+test "a question needs no mark, and runs to the end of its sentence" {
+  deed = each(deeds())
+  for address in addresses + ["Please, ", "Could you please "] {
+    for opening in ["have you", "do you", "am I to", "tell me to", "show me how to", "why", "is"] {
+      expect not is_acted_on("{address}{opening} {deed}")
+    }
+  }
+
+  for question in [
+    "why", "who would make tea", "where is the mop", "tell me about Gus", "how is Dot",
+  ] {
+    for joint in [" and ", " then ", ", and then ", ", ", " & ", ": ", " and why and "] {
+      expect not is_acted_on("{question}{joint}{deed}")
+      expect not is_acted_on("Look. {question}{joint}{deed}. Look.")
+    }
+
+    for stop in ["? ", ". ", "! ", "; "] {
+      expect parse("{question}{stop}{deed}") == parse(question) + parse(deed)
+      expect parse("{deed}. {question}{stop}") == parse(deed) + parse(question)
+    }
+
+    expect parse("{deed} and {question}") == parse(deed) + parse(question)
+  }
+}
+
+test "a request means the same with a question mark as without" {
+  chore = each(Chore.all)
+  var openings: List<Text> = ["please", "please,", "how about we", "what about if we"]
+  for verb in "can could would will".words() {
+    for subject in ["you", "someone", "somebody", "anyone", "anybody", "I have you"] {
+      openings.push("{verb} {subject}")
+    }
+
+    expect parse("{verb} Gus {chore.wish}?") == [job(chore, Call { arm: :gus, tone: :asked })]
+  }
+
+  for address in addresses {
+    for opening in openings {
+      expect parse("{address}{opening} {chore.wish} and wait?")
+        == parse("{address}{chore.wish} and wait")
+    }
+  }
+}
+
+test "an arm that's named in a question isn't given the next job" {
+  expect parse("Why did you pick Clive and Gus? Stoke the stove.") == [:question(:why), job(:stoke)]
+}
+
 test "nothing is done that's wished not to be, however that's put" {
   deed = each(deeds())
   for verb in "do must should need could would ca wo sha".words() {
