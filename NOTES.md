@@ -1,6 +1,8 @@
 # Notes
 
 ## Open questions
+- Does a question run on past a semicolon? The ticket only says that it runs past "and" and "then".
+  For now a semicolon ends a sentence, so `answer the bell; who would make tea?` does both.
 - Should an arm on a lever be able to nap? The ticket has it put down whatever it's holding, which
   would break rule 2. For now it hands the lever over first, and stays awake if nobody will take it.
 - Should "let Gus go to sleep" be a nap? It has "let go" in it, and words that asked for a relief
@@ -24,13 +26,16 @@
 13. A sleeping arm does no job, and is never left holding anything.
 14. At most one arm is asleep, and no nap lasts more than half an hour.
 15. The game ends only when I quit in one word, or the input ends.
+16. A question is never carried out, and nor is a line that's unclear.
 
 ## Other rules
 - A line takes five minutes if any wish in it comes to something. One that's partly unclear does nothing.
 - Each part of a line is one wish, found by its key words, and other words are passed over. "Must",
   "insist", "order", "force" and "now" make a name an order.
-- A question is never carried out. If the game has no answer to it, it counts as unclear. So does
-  a wish for something not to be done.
+- A wish for something not to be done counts as unclear.
+- A question that opens in the middle of a sentence, as in "make tea and who would mop", is just
+  that part of it, unless the sentence is a question by its mark.
+- "Could you tell me" and "could you show me" open questions, as "tell me" and "show me" do.
 - A longer line that mentions quitting does nothing, and the head is told to type `quit` by itself.
   A goodbye in a job, a relief, a kindness or a nap, as in "wave goodbye", is passed over.
 - An arm is out of the running if it's asleep or busy, or has a lever that no other arm will take.
@@ -70,7 +75,7 @@
 - Passing a thing isn't a job, so any arm that's not on a lever does it. Things go round a feud if they can.
 - "make tea" fills the kettle first, and one arm may do both. No other two jobs fit in an arm's turn.
 - A name between two wishes goes with the one in its own sentence, where "and" and "then" end one
-  too. Between two commas, it goes with the second.
+  too. Between two commas, it goes with the second. A name in a question stays with that question.
 - In "make tea", a name applies to the brewing, and to the filling too if no arm would fill the
   kettle unasked. Each step is fair or unfair by itself. In "set the road", it's for the first lever.
 - A relief that names no holder or lever is for the arm that has held on longest.

@@ -35,6 +35,16 @@ would vote.
 then wakes with no tiredness, even if you've had no tea. Only one arm sleeps at a time, and one
 that's on a lever has to hand it over first.
 
+A question takes no time and is never carried out: it's answered, or else the line is unclear. A
+sentence is a question, past any "and" or "then", if it ends in a question mark or opens with:
+- who, why, explain, what, how, when, where or which, apart from "what about" and "how about"
+- is, are, was, were, does, did, has or should
+- "do" or "have" and then I, we or you, or "am I", "tell me" or "show me"
+
+A question mark alone doesn't make a question of a request, such as `Gus, would you stoke the stove?`
+After any form of address, a request opens with "please", "how about" or "what about", or with can,
+could, would or will and then you, someone, somebody, anyone, anybody, "I have" or a name.
+
 To stop, type `quit`, `exit`, `bye` or `goodbye` on a line by itself. Capitals, spaces and a closing
 full stop or exclamation mark make no difference. Nothing is saved.
 

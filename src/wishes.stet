@@ -32,6 +32,10 @@ pub type Confusion =
   | mentions_quitting
 
 type Words = List<Text>
+type Sentence { words: Words, has_question_mark: Bool = false }
+
+// A part of a line, which is taken as one request.
+type Clause { words: Words, is_question: Bool }
 
 // The first row with a matching phrase wins. A phrase matches if all of its words were typed.
 const chore_phrases: List<(Chore, List<Text>)> = [
@@ -67,6 +71,8 @@ const visitor_words: List<Text> = [
 const road_words: List<Text> = ["road", "lever", "levers", "train"]
 const letting_go: List<Text> = ["let go", "hand over", "release"]
 const farewells: List<Text> = ["quit", "exit", "bye", "goodbye"]
+const modals: List<Text> = ["can", "could", "would", "will"]
+const anyone: List<Text> = ["you", "someone", "somebody", "anyone", "anybody"]
 
 // Nothing is saved, so quitting takes a line to itself.
 pub fn is_quit(line: Str) -> Bool {
@@ -77,16 +83,26 @@ pub fn is_quit(line: Str) -> Bool {
 
 // A line may hold several requests. If any part of it is unclear, none of it is acted on.
 pub fn parse(line: Str) -> List<Request> {
-  parts = clauses(line)
-  parts.map(words => {
-    request = parse_clause(without_awaited(words))
-    if is_question(words) and request is not :question(_) { fail Confusion.unanswerable }
-    request
-  }) catch confusion {
+  parts = clauses(sentences(line))
+  parts.map(part => understand(part)) catch confusion {
     // Whatever else is unclear, a head that may want to go home is told how.
-    is_leaving = parts.any(words => mentions_quitting(without_awaited(words)))
+    is_leaving = parts.any(part => mentions_quitting(without_awaited(part.words)))
     fail if is_leaving { Confusion.mentions_quitting } else { confusion }
   }
+}
+
+fn understand(part: Clause) -> Request {
+  // A question is never taken for a wish.
+  claim if succeeds and part.is_question { result is :question(_) }
+
+  var words = without_awaited(part.words)
+  if part.is_question and find_phrase(words, "show me") is some(at) {
+    words.remove(at)  // This isn't the "show" of "show the register".
+  }
+
+  request = parse_clause(words, part.is_question)
+  if part.is_question and request is not :question(_) { fail Confusion.unanswerable }
+  request
 }
 
 // "Wave goodbye" and "quit stoking the stove" are about jobs, and not about the game.
@@ -101,51 +117,90 @@ fn without_awaited(words: Words) -> Words {
   words
 }
 
-// "Could somebody make tea?" and "how about tea?" are wishes, so a question mark proves nothing.
-fn is_question(words: Words) -> Bool {
-  if says(words, ["who", "whos", "can reach"]) { return true }
-  start = words.find_where(word => not is_address(word)) else return false
-  next: Str = words.get(start + 1) else ""
-  match words[start] {
-    "what" | "how" => next != "about"
-    "do" | "have" => next is "i" | "we"
-    "whats" | "hows" | "when" | "where" | "wheres" | "which" | "should" => true
-    "is" | "are" | "was" | "were" | "does" | "did" | "has" => true
+fn Sentence.is_question(self) -> Bool {
+  phrases = @words.split_where(word => is_joint(word))
+  first = phrases.first_where(words => not words.all(word => is_address(word))) else return false
+  opens_question(first)
+    or (@has_question_mark and not opens_request(@words.filter(word => not is_joint(word))))
+}
+
+fn opens_question(words: [Text]) -> Bool {
+  if says(words, ["who", "whos", "why", "explain", "can reach"]) { return true }
+
+  // "Could you tell me" asks for no more than "tell me" does.
+  bare = skipping(words, word => is_address(word) or modals.has(word) or anyone.has(word))
+  if bare is ["tell" | "show", "me", ..] { return true }
+
+  match skipping(words, word => is_address(word)) {
+    ["what" | "how", "about", ..] => false
+    ["do" | "have", "i" | "we" | "you", ..] | ["am", "i", ..] => true
+    ["what" | "whats" | "how" | "hows" | "when" | "where" | "wheres" | "which", ..] => true
+    ["should" | "is" | "are" | "was" | "were" | "does" | "did" | "has", ..] => true
     else => false
   }
 }
 
-// Splits a line at each "and", "then" and punctuation mark. A piece that only addresses an arm, as
-// in "Beryl, make tea" or "make tea, Beryl", is joined to a neighbor, in its own sentence if it
-// can.
-fn clauses(line: Str) -> List<Words> {
-  var joined = List<Words>(), address = Words()
-  for sentence in sentences(line) {
-    earlier = joined.size
-    for words in sentence.split_where(word => word == ",") {
-      address.extend(words)
-      if not words.all(word => is_address(word)) { joined.push(replace(edit address, [])) }
+// "Could somebody make tea?" and "how about tea?" are wishes, in spite of their question marks.
+fn opens_request(words: [Text]) -> Bool {
+  match skipping(words, word => is_address(word) and word != "please") {
+    ["please", ..] | ["how" | "what", "about", ..] => true
+    [verb, "i", "have", ..] => modals.has(verb)
+    [verb, subject, ..] =>
+      modals.has(verb) and (anyone.has(subject) or Arm.from_name(subject) is not none)
+    else => false
+  }
+}
+
+fn skipping(words: [Text], is_skipped: fn(Str) -> Bool) -> [Text] {
+  start = words.find_where(word => not is_skipped(word)) else words.size
+  words[start..]
+}
+
+// Splits each sentence at every "and", "then" and comma. A piece that only addresses an arm, as in
+// "Beryl, make tea" or "make tea, Beryl", is joined to a neighbor, with no "and", "then" or stop
+// between them if it can.
+fn clauses(sentences: [Sentence]) -> List<Clause> {
+  var joined = List<Clause>(), address = Words()
+  for sentence in sentences {
+    is_question = sentence.is_question()
+    for stretch in sentence.words.split_where(word => word is "and" | "then") {
+      earlier = joined.size
+      for words in stretch.split_where(word => word == ",") {
+        address.extend(words)
+        if words.all(word => is_address(word)) { continue }
+        joined.push(Clause {
+          words: replace(edit address, []),
+          is_question: is_question or opens_question(words),
+        })
+      }
+
+      // "Gus!" by itself leads into what comes next, but "I insist." belongs to what came before.
+      leads_on = joined.size == earlier and address.any(word => Arm.from_name(word) is not none)
+      if not leads_on and edit joined.last() is some(last) {
+        last.words.append(replace(edit address, []))
+      }
     }
 
-    // "Gus!" by itself leads into the next sentence, but "I insist." belongs to the last.
-    leads_on = joined.size == earlier and address.any(word => Arm.from_name(word) is not none)
-    if not leads_on and not joined.is_empty() {
-      joined[joined.size - 1].append(replace(edit address, []))
+    // No name leads on from a question into the next sentence.
+    if is_question and edit joined.last() is some(last) {
+      last.words.append(replace(edit address, []))
     }
   }
 
   if address.is_empty() { return joined }
-  if joined.is_empty() { return [address] }
-  joined[joined.size - 1].append(address)
+  edit last = joined.last() else return [Clause { words: address, is_question: false }]
+  last.words.append(address)
   joined
 }
 
-// "And" and "then" end a sentence too. A comma is kept, as a word.
-fn sentences(line: Str) -> List<Words> {
-  var found = List<Words>()
-  spaced = line.lower_ascii().replace(":", ",").replace(",", " , ")
-  for piece in spaced.split_in(ascii_set(";.!?&")) {
-    for words in words_of(piece).split_where(word => word is "and" | "then") { found.push(words) }
+// A semicolon ends a sentence too. A comma is kept, as a word.
+fn sentences(line: Str) -> List<Sentence> {
+  var found = List<Sentence>()
+  spaced = line.lower_ascii().replace(":", ",").replace(",", " , ").replace("&", " and ")
+  for piece in spaced.replace("?", "?.").split_in(ascii_set(";.!")) {
+    words = words_of(piece.trim_suffix("?"))
+    if not words.is_empty() { found.push(Sentence { words }) }
+    if piece.ends_with("?") and edit found.last() is some(last) { last.has_question_mark = true }
   }
 
   found
@@ -160,12 +215,24 @@ fn words_of(piece: Str) -> Words {
   words
 }
 
+fn is_joint(word: Str) -> Bool { word is "and" | "then" | "," }
+
 fn is_address(word: Str) -> Bool {
   Arm.from_name(word) is not none or word is "please" | "now" | "oh" | "i" | "insist" | "the"
 }
 
-fn says(words: Words, phrases: [Text]) -> Bool {
+fn says(words: [Text], phrases: [Text]) -> Bool {
   phrases.any(phrase => phrase.words().all(word => words.has(word)))
+}
+
+// Where the words of a phrase first come together, in their order.
+fn find_phrase(words: [Text], phrase: Str) -> Int? {
+  wanted: Words = phrase.words().map(word => "{word}")
+  for at in 0..words.size {
+    if words[at..].starts_with(wanted) { return at }
+  }
+
+  none
 }
 
 fn chore_in(words: Words) -> Chore? {
@@ -197,9 +264,9 @@ fn is_contracted_negative(word: Str) -> Bool {
     or stem is "must" | "should" | "need" | "could" | "would" | "ca" | "wo" | "sha"
 }
 
-fn parse_clause(words: Words) -> Request {
+fn parse_clause(words: Words, is_question: Bool) -> Request {
   if says(words, ["why", "explain"]) { return :question(:why) }
-  if is_negative(words) and not is_question(words) { fail Confusion.negative }
+  if is_negative(words) and not is_question { fail Confusion.negative }
 
   names = words.filter_map(word => Arm.from_name(word))
   if says(words, ["look", "where", "wheres", "examine"]) and names.is_empty() {
@@ -213,7 +280,7 @@ fn parse_clause(words: Words) -> Request {
 
   mentioned = chore_in(words)
   if relief(words, names) is some(wish) { return :wish(wish) }
-  is_nap = says(words, ["rest", "nap", "sleep"]) and not names.is_empty() and not is_question(words)
+  is_nap = says(words, ["rest", "nap", "sleep"]) and not names.is_empty() and not is_question
   is_carrying = says(words, ["pass", "fetch", "drop", "put down", "pick up"])
     or (says(words, letting_go) and mentioned != :token)
   is_dropping_off = is_nap and says(words, ["drop off"]) and not names_something(words)
@@ -232,7 +299,7 @@ fn parse_clause(words: Words) -> Request {
   if names is [arm] and is_about(words) { return :question(:about(arm)) }
   if says(words, ["l", "cabin", "status"]) { return :question(:look) }
   if says(words, ["wait", "z", "rest", "nothing"]) { return :wish(:wait) }
-  if says(words, ["nap", "sleep"]) and not is_question(words) { fail Confusion.no_name }
+  if says(words, ["nap", "sleep"]) and not is_question { fail Confusion.no_name }
   if says(words, ["grievances", "grudges", "complaints"]) { return :question(:grievances) }
   if says(words, ["week", "marks", "votes", "vote"]) { return :question(:week) }
   if says(words, ["arms", "cast", "who"]) { return :question(:cast) }

@@ -108,7 +108,8 @@ fn is_acted_on(line: Str) -> Bool {
 
 test "whatever can be asked for politely can be asked about, and then it isn't done" {
   deed = each(deeds())
-  for opening in ["", "please", "could somebody", "would you", "how about we"] {
+  expect is_acted_on(deed)
+  for opening in ["please", "could somebody", "would you", "how about we"] {
     expect is_acted_on("{opening} {deed}?")
   }
 
@@ -141,7 +142,9 @@ const addresses: List<Text> = ["", "Oh, ", "Hilda, ", "Now Hilda ", "Hilda! ", "
 test "a question mark makes a question of any sentence but a request" {
   deed = each(deeds())
   for address in addresses {
-    for opening in ["", "will they", "can I", "could we", "would it", "shall I", "so you", "why,"] {
+    for opening in [
+      "", "will they", "can I just", "could we", "would it", "shall I", "so you", "why,",
+    ] {
       for mark in ["?", " ?", "?!", "!?", "...?", ", please?", ", would you?", " and why?"] {
         expect not is_acted_on("{address}{opening} {deed}{mark}")
       }
@@ -151,10 +154,14 @@ test "a question mark makes a question of any sentence but a request" {
 
 test "a question needs no mark, and runs to the end of its sentence" {
   deed = each(deeds())
-  for address in addresses + ["Please, ", "Could you please "] {
+  for address in addresses + ["Please, "] {
     for opening in ["have you", "do you", "am I to", "tell me to", "show me how to", "why", "is"] {
       expect not is_acted_on("{address}{opening} {deed}")
     }
+  }
+
+  for opening in ["Could you tell me", "Gus, would you please show me"] {
+    expect not is_acted_on("{opening} how to {deed}?")
   }
 
   for question in [
@@ -228,7 +235,7 @@ test "wishes mean the same when they're joined as they do alone" {
   ]
   first = each(sentences)
   for second in sentences {
-    for joint in [" and ", ", and ", ", then ", " & ", "; ", ". ", "! ", "? "] {
+    for joint in [" and ", ", and ", ", then ", " & ", "; ", ". ", "! "] {
       expect parse("{first}{joint}{second}") == parse(first) + parse(second)
     }
   }
