@@ -512,3 +512,31 @@ test "a question is answered, and a wish in the next sentence goes ahead" {
   expect reply.starts_with("If you wished to make tea:")
     and reply.contains("Clive taps out the reply")
 }
+
+test "a relief is for the arm that's named as the holder" {
+  var session = with_road_set()
+  expect session.hear(each("take over Gus' lever", "take over for Gus", "take the lever from Gus"))
+    .contains("Hilda has the gates and Admiral has the signal.")
+}
+
+test "a holder with a bare apostrophe has to have the lever that's named" {
+  var session = with_road_set()
+  reply = session.hear_to_no_effect("take over Gus' signal")
+  expect reply.contains("nothing is handed over") and reply.contains("[Monday 09:15]")
+}
+
+test "taking over an arm's job relieves that arm, and not the one that has held on longest" {
+  var session =
+    with_lines_played(["make tea", "answer the bell", "close the gates", "pull the signal"])
+  reply = session.hear("take over Admiral's job")
+  expect reply.contains("only then does Admiral let go") and reply.contains("Gus has the gates")
+}
+
+test "taking an arm's lever pulls no other" {
+  var session = with_lines_played(["make tea", "answer the bell", "close the gates"])
+  reply = session.hear(
+    each("take the lever from Gus", "take Gus's lever", "somebody must take the lever from Gus")
+  )
+  expect reply.contains("Hilda has the gates. [Monday 09:20]")
+  expect not session.game.hands.is_pulled(:signal) and session.game.body.sulkers().is_empty()
+}
