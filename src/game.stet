@@ -7,7 +7,7 @@ import ./body { Body, Nap, Promise, gives_jobs, keeps_grievances }
 import ./cabin { Chore, Lever }
 import ./events { Event, Hitch }
 import ./fairness
-import ./hands { Hands, has_same_levers, keeps_levers, moves_only }
+import ./hands { Hands, has_same_levers, keeps_levers, moves_only, moves_only_that_of }
 import ./household { Household }
 import ./memory { Grievance, Wrong }
 import ./probation { Standing }
@@ -99,6 +99,9 @@ pub fn Game.grant(edit self, wish: Wish) -> List<Event> {
   claim if wish is :relieve(:of(named) | :named_on(_, named), _) {
     moves_only(old @hands, @hands, named)
   }
+
+  // One that names just the holder moves no lever but that arm's.
+  claim if wish is :relieve(:named(arm), _) { moves_only_that_of(old @hands, @hands, arm) }
 
   // If the arm that was named hasn't that lever, nothing is moved, no arm works and no time passes.
   claim if wish is :relieve(:named_on(arm, named), _) and (old @hands).lever_of(arm) != named {
@@ -494,6 +497,7 @@ fn Game.relieve(edit self, holder: Holder, call: Call?) {
 
   // No lever moves but the one that was named.
   claim if holder is :of(named) | :named_on(_, named) { moves_only(old @hands, @hands, named) }
+  claim if holder is :named(arm) { moves_only_that_of(old @hands, @hands, arm) }
 
   if holder is :named_on(arm, lever) and @hands.lever_of(arm) != lever {
     @events.push(:wrong_lever(arm, @hands.lever_of(arm), lever, @hands.holder(:lever(lever))))

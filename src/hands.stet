@@ -38,6 +38,14 @@ pub spec fn moves_only(before: Hands, after: Hands, moved: Lever) -> Bool {
   }
 }
 
+// No lever has moved, apart from any that the holder had.
+pub spec fn moves_only_that_of(before: Hands, after: Hands, holder: Arm) -> Bool {
+  match before.lever_of(holder) {
+    some(lever) => moves_only(before, after, lever)
+    none => has_same_levers(before, after)
+  }
+}
+
 pub fn Hands.new() -> Hands {
   var rests = [Place.frame; 9]
   for at, thing in Thing.all { rests[at] = thing.home }

@@ -268,6 +268,59 @@ test "a relief means the same wherever the arm is addressed" {
   }
 }
 
+// Each way of saying that an arm has a lever, which `lever` is the words for.
+fn as_held_by(arm: Arm, lever: Str) -> List<Text> {
+  owned = ["'s", "'", "’s", "’"].map(ending => "{arm.label}{ending} {lever}")
+  owned + ["from", "for", "from the", "for poor"].map(word => "the {lever} {word} {arm.label}")
+}
+
+// Expects these words to be just that relief, whoever is asked to take over and wherever.
+fn expect_relief(words: Str, holder: Holder, taker: Arm) {
+  expect parse(words) == [:wish(:relieve(holder, none))]
+  to = taker.label
+  for line in ["{to}, {words}", "{words}, {to}", "{words} for a bit, {to}", "ask {to} to {words}"] {
+    expect parse(line) == [:wish(:relieve(holder, Call { arm: taker, tone: :asked }))]
+  }
+}
+
+test "however a relief marks its holder, it's for that arm and for any lever that it names" {
+  holder = each(Arm.all)
+  taker = Arm.all[(Int(holder) + 1) % Arm.all.size]
+  for verb in ["take", "take over", "relieve", "hand over", "release", "let go of"] {
+    for held in as_held_by(holder, "lever") {
+      expect_relief("{verb} {held}", :named(holder), taker)
+    }
+
+    for lever in Lever.all {
+      for held in as_held_by(holder, lever.name) + as_held_by(holder, "{lever.name} lever") {
+        expect_relief("{verb} {held}", :named_on(holder, lever), taker)
+      }
+    }
+  }
+
+  for held in as_held_by(holder, "job") + ["from {holder.label}", "for {holder.label}"] {
+    for ending in ["", " before the train comes"] {
+      expect_relief("take over {held}{ending}", :named(holder), taker)
+    }
+  }
+}
+
+test "a relief with two holders is unclear" {
+  expect parse(
+    each("take over Gus' lever from Admiral", "relieve Gus for Admiral")
+  ) fails :too_many_names
+}
+
+test "an arm that's only asked isn't taken for the holder" {
+  hilda = Call { arm: :hilda, tone: :asked }
+  expect parse(
+    each("take over for ten minutes, Hilda", "take over for me Hilda", "'Hilda' take over")
+  ) == [:wish(:relieve(:longest_serving, hilda))]
+  expect parse(each("Gus, hand over for a bit to Hilda", "relieve Gus from duty, Hilda"))
+    == [:wish(:relieve(:named(:gus), hilda))]
+  expect parse("Hilda, take the signal") == [job(:signal, hilda)]
+}
+
 test "handing over the token and letting the train go aren't reliefs" {
   expect parse("hand over the token") == [job(:token)]
   expect parse("let the train go") == [:wish(:set_road(none))]
