@@ -18,7 +18,7 @@
 7. On every day, however badly I've treated my arms, I can still get the train through.
 8. If the advice gives me an order to type, and nothing has changed since, typing it gets the job
    taken.
-9. A relief never moves any lever but the one that I named.
+9. A relief that names a lever, or its holder, never moves any other lever.
 10. An accepted apology leaves that arm with one fewer open grievance.
 11. Each week is judged exactly once, on that week's marks and the arms' true grievances, by the same
     reckoning that `week` shows.
@@ -78,6 +78,10 @@
   too. Between two commas, it goes with the second. A name in a question stays with that question.
 - In "make tea", a name applies to the brewing, and to the filling too if no arm would fill the
   kettle unasked. Each step is fair or unfair by itself. In "set the road", it's for the first lever.
+- In a relief, an arm is the holder if it follows "from", "for" or "relieve", or its name has an
+  apostrophe, with or without an s. It needn't follow at once, as in "for poor Gus", but the arm in
+  "take over for a bit, Hilda" is only asked. A relief with two holders gets "One arm to a wish".
+- "Take" with such a holder, and "lever" or a lever's name, is a relief.
 - A relief that names no holder or lever is for the arm that has held on longest.
 - A relief that names both, as "take the signal from Gus" and "take over Gus's signal" do, is refused
   if that arm hasn't that lever. It takes no time, and the head is told which lever the arm has and

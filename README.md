@@ -69,10 +69,10 @@ parts are only tested:
 - Proved: once a lever is pulled, some arm holds it until a train has gone by. A handover is begun
   only if an arm will take the lever, and ends with the lever in that arm.
 - Proved: a train goes by only while its levers are held, and once it has any token that it needs.
-- Proved: a relief that names a lever moves no other. If it also names a holder that hasn't that
-  lever, it moves nothing and takes no time.
-- Only tested: a relief that names just the holder moves that arm's lever, a train does go by once
-  its road is clear, and how late it is.
+- Proved: a relief that names a lever, or its holder, moves no other lever. If it names both, and
+  that arm hasn't that lever, it moves nothing and takes no time.
+- Only tested: a relief does ask for the lever that it names, a train does go by once its road is
+  clear, and how late it is.
 
 **Who gets a job**
 - Proved: the most willing arm in the running takes the job, though it may botch it. The job is

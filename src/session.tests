@@ -529,7 +529,7 @@ test "taking over an arm's job relieves that arm, and not the one that has held 
   var session =
     with_lines_played(["make tea", "answer the bell", "close the gates", "pull the signal"])
   reply = session.hear("take over Admiral's job")
-  expect reply.contains("only then does Admiral let go") and reply.contains("Gus has the gates")
+  expect reply.contains("only then does Admiral let go") and not reply.contains("does Gus let go")
 }
 
 test "taking an arm's lever pulls no other" {

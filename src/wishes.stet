@@ -74,6 +74,9 @@ const farewells: List<Text> = ["quit", "exit", "bye", "goodbye"]
 const modals: List<Text> = ["can", "could", "would", "will"]
 const anyone: List<Text> = ["you", "someone", "somebody", "anyone", "anybody"]
 
+// A name that comes after one of these doesn't belong to an earlier "from" or "for".
+const phrase_ends: List<Text> = [",", "to", "me", "now", "bit", "while", "moment", "minutes"]
+
 // Nothing is saved, so quitting takes a line to itself.
 pub fn is_quit(line: Str) -> Bool {
   typed = line.trim().lower_ascii()
@@ -166,7 +169,7 @@ fn clauses(sentences: [Sentence]) -> List<Clause> {
     for stretch in sentence.words.split_where(word => word is "and" | "then") {
       earlier = joined.size
       for words in stretch.split_where(word => word == ",") {
-        address.extend(words)
+        if not words.is_empty() { address.append(words + [","]) }
         if words.all(word => is_address(word)) { continue }
         joined.push(Clause {
           words: replace(edit address, []),
@@ -175,7 +178,7 @@ fn clauses(sentences: [Sentence]) -> List<Clause> {
       }
 
       // "Gus!" by itself leads into what comes next, but "I insist." belongs to what came before.
-      leads_on = joined.size == earlier and address.any(word => Arm.from_name(word) is not none)
+      leads_on = joined.size == earlier and address.any(word => arm_named(word) is not none)
       if not leads_on and edit joined.last() is some(last) {
         last.words.append(replace(edit address, []))
       }
@@ -206,19 +209,29 @@ fn sentences(line: Str) -> List<Sentence> {
   found
 }
 
+// Apostrophes are dropped, except from a name.
 fn words_of(piece: Str) -> Words {
   var words = Words()
-  for word in piece.replace("'", "").replace("’", "").split_in(ascii_set(" \t-\"()")) {
+  for typed in piece.replace("’", "'").split_in(ascii_set(" \t-\"()")) {
+    word: Text = if owner_named(typed) is none { typed.replace("'", "") } else { typed }
     if not word.is_empty() { words.push(word) }
   }
 
   words
 }
 
+// A bare apostrophe may be a closing quotation mark, so "Gus'" counts as a name.
+fn arm_named(word: Str) -> Arm? { Arm.from_name(word.trim_suffix("'")) }
+
+// The arm in "Gus's" or "Gus'".
+fn owner_named(word: Str) -> Arm? {
+  Arm.from_name(try (word.strip_suffix("'s") else word.strip_suffix("'")))
+}
+
 fn is_joint(word: Str) -> Bool { word is "and" | "then" | "," }
 
 fn is_address(word: Str) -> Bool {
-  Arm.from_name(word) is not none or word is "please" | "now" | "oh" | "i" | "insist" | "the"
+  arm_named(word) is not none or word is "please" | "now" | "oh" | "i" | "insist" | "the" | ","
 }
 
 fn says(words: [Text], phrases: [Text]) -> Bool {
@@ -268,7 +281,7 @@ fn parse_clause(words: Words, is_question: Bool) -> Request {
   if says(words, ["why", "explain"]) { return :question(:why) }
   if is_negative(words) and not is_question { fail Confusion.negative }
 
-  names = words.filter_map(word => Arm.from_name(word))
+  names = words.filter_map(word => arm_named(word))
   if says(words, ["look", "where", "wheres", "examine"]) and names.is_empty() {
     return :question(:look)
   }
@@ -306,26 +319,36 @@ fn parse_clause(words: Words, is_question: Bool) -> Request {
   fail Confusion.unknown_words
 }
 
-// The holder follows "relieve" or "from". In a handover it's the arm that doesn't follow "to".
-// Failing that, it's the arm whose lever this is said to be.
+// The holder is any arm that's marked as one, or that follows "relieve". Failing that, in a
+// handover it's the arm that doesn't follow "to".
 fn relief(words: Words, names: [Arm]) -> Wish? {
   lever = words.filter_map(word => lever_named(word)).first()
   is_of_lever = lever is not none or says(words, ["lever", "levers", "relieve"])
-  if not is_of_lever and names_something(words) { return none }
+  var holders = marked_holders(words)
 
-  var holder: Arm? = none
+  // In "take over from Gus before the train comes", it isn't the train that's taken over.
+  is_from_holder = words.has("over") and not holders.is_empty()
+  others = words.filter(word => word != "train" or not is_from_holder)
+  if not is_of_lever and names_something(others) { return none }
+
   if says(words, ["relieve", "over from"]) or (lever is not none and says(words, ["take from"])) {
-    holder = arm_after(words, ["relieve", "from"]) else arm_after(words, ["from"])
+    relieved = arm_after(words, ["relieve", "from"]) else arm_after(words, ["from"])
+    if relieved is some(arm) { holders.push_unique(arm) }
   } else if says(words, letting_go) or (is_of_lever and words.has("drop")) {
     verb = words.find_where(word => word is "go" | "hand" | "release" | "drop")
       else panic("it was just found")
     taker = arm_after(words[verb..], ["to"])
-    holder = names.first_where(arm => arm != taker)
-  } else if not says(words, ["take over"]) {
-    return none
+    if holders.is_empty() and names.first_where(arm => arm != taker) is some(arm) {
+      holders.push(arm)
+    }
+  } else {
+    takes_lever = words.has("take") and is_of_lever and not holders.is_empty()
+    if not takes_lever and not says(words, ["take over"]) { return none }
   }
 
-  whom: Holder = match (holder else owner_of_lever(words), lever) {
+  if holders.size > 1 { fail Confusion.too_many_names }
+  holder = holders.first()
+  whom: Holder = match (holder, lever) {
     (some(arm), some(held)) => :named_on(arm, held)
     (some(arm), none) => :named(arm)
     (none, some(held)) => :of(held)
@@ -335,18 +358,32 @@ fn relief(words: Words, names: [Arm]) -> Wish? {
   :relieve(whom, call_to(names.filter(arm => arm != holder), words))
 }
 
+// The arms in "from Gus", "for poor Gus" and "Gus's lever", but not in "for a bit, Gus".
+fn marked_holders(words: Words) -> List<Arm> {
+  var holders = List<Arm>(), is_due = false
+  for word in words {
+    holder = owner_named(word) else if is_due { arm_named(word) } else { none }
+    if holder is some(arm) { holders.push_unique(arm) }
+    is_due = word is "from" | "for"
+      or (is_due and holder is none and lever_named(word) is none and not phrase_ends.has(word))
+  }
+
+  if owner_of_lever(words) is some(arm) { holders.push_unique(arm) }
+  holders
+}
+
 // The next arm after the first of these words, unless a lever is named sooner.
 fn arm_after(words: [Text], markers: [Text]) -> Arm? {
   at = try words.find_where(word => markers.has(word))
   for word in words[at..] {
     if lever_named(word) is not none { return none }
-    if Arm.from_name(word) is some(arm) { return arm }
+    if (arm_named(word) else owner_named(word)) is some(arm) { return arm }
   }
 
   none
 }
 
-// The arm in "Gus's signal" or "Gus's lever", whose apostrophe has been dropped by now.
+// The arm in "Admirals signal" or "Admirals lever", where the apostrophe is left out.
 fn owner_of_lever(words: Words) -> Arm? {
   at = try words.find_where(word => word == "lever" or lever_named(word) is not none)
   owner = try words[..at].last()
