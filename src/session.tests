@@ -540,3 +540,31 @@ test "taking an arm's lever pulls no other" {
   expect reply.contains("Hilda has the gates. [Monday 09:20]")
   expect not session.game.hands.is_pulled(:signal) and session.game.body.sulkers().is_empty()
 }
+
+test "what's ruled out isn't done" {
+  line = each(
+    "Gus, leave the stove alone",
+    "Gus, quit stoking the stove",
+    "avoid the bell",
+    "do nothing about the bell",
+    "put the fire out",
+    "someone other than Gus stoke the stove",
+    "someone but Gus stoke the stove",
+    "someone stoke the stove instead of Gus",
+  )
+  var session = with_lines_played(["wait"])
+  expect session.hear_to_no_effect(line).contains("You needn't wish for things not to be done.")
+}
+
+test "opening the gates doesn't close them" {
+  var session = with_lines_played(["wait", "answer the bell"])
+  _ = session.hear_to_no_effect("open the gates")
+}
+
+test "\"nothing\", \"instead\" and \"open\" rule nothing out by themselves" {
+  var session = with_lines_played(["wait"])
+  expect session.hear("Gus, stoke the stove instead").contains("Gus shovels on coal")
+  expect session.hear("do nothing").contains("[Monday 09:15]")
+  _ = session.idle_until("Monday 09:30")
+  expect session.hear("open the door").contains("Somebody show the register.")
+}
