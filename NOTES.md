@@ -32,7 +32,9 @@
 - A line takes five minutes if any wish in it comes to something. One that's partly unclear does nothing.
 - Each part of a line is one wish, found by its key words, and other words are passed over. "Must",
   "insist", "order", "force" and "now" make a name an order.
-- A wish for something not to be done counts as unclear.
+- A wish for something not to be done counts as unclear. That includes "leave … alone", "avoid",
+  "quit", "nothing about", "other than", "instead of", "someone but", "somebody but", opening the
+  gates, and putting out the fire or stove.
 - A question that opens in the middle of a sentence, as in "make tea and who would mop", is just
   that part of it, unless the sentence is a question by its mark.
 - "Could you tell me" and "could you show me" open questions, as "tell me" and "show me" do.

@@ -86,12 +86,23 @@ pub fn is_quit(line: Str) -> Bool {
 
 // A line may hold several requests. If any part of it is unclear, none of it is acted on.
 pub fn parse(line: Str) -> List<Request> {
-  parts = clauses(sentences(line))
-  parts.map(part => understand(part)) catch confusion {
+  typed = sentences(line)
+  parts = clauses(typed)
+  {
+    for sentence in typed { check_across_clauses(sentence) }
+    parts.map(part => understand(part))
+  } catch confusion {
     // Whatever else is unclear, a head that may want to go home is told how.
     is_leaving = parts.any(part => mentions_quitting(without_awaited(part.words)))
     fail if is_leaving { Confusion.mentions_quitting } else { confusion }
   }
+}
+
+// Refuses what would be misread a clause at a time.
+fn check_across_clauses(sentence: Sentence) {
+  if sentence.is_question() { return }
+  words = sentence.words
+  if words.find("leave") is some(at) and words[at..].has("alone") { fail Confusion.negative }
 }
 
 fn understand(part: Clause) -> Request {
@@ -265,8 +276,13 @@ fn names_something(words: Words) -> Bool {
 }
 
 fn is_negative(words: Words) -> Bool {
+  // These phrases count only with their words together, since "a cup of tea instead" is a wish.
+  bare = words.filter(word => word is not "else" | "more" | "at" | "all")
+  rulings = ["nothing about", "instead of", "someone but", "somebody but"]
   says(words, ["not", "no", "never", "nobody", "cannot", "stop", "ignore", "forget", "skip"])
     or says(words, ["without", "except", "anyone but", "anybody but"])
+    or says(words, ["avoid", "quit", "other than"])
+    or rulings.any(phrase => find_phrase(bare, phrase) is not none)
     or words.any(word => is_contracted_negative(word))
 }
 
@@ -275,6 +291,19 @@ fn is_contracted_negative(word: Str) -> Bool {
   stem = word.strip_suffix("nt") else return false
   stem is "do" | "does" | "did" | "is" | "are" | "was" | "were" | "has" | "have"
     or stem is "must" | "should" | "need" | "could" | "would" | "ca" | "wo" | "sha"
+}
+
+// Opening the gates and putting out the fire have the key words of the jobs that they undo.
+fn undoes_a_job(words: Words) -> Bool {
+  verb = words.first_where(word => word is "open" | "opening" | "reopen" | "close" | "shut")
+  opens = verb is some("open" | "opening" | "reopen")
+  puts_out = says(words, ["douse", "extinguish"])
+    or (says(words, ["put", "putting"])
+      and ["put out", "putting out", "fire out", "stove out"].any(
+        phrase => find_phrase(words, phrase) is not none
+      ))
+  (opens and words.any(word => lever_named(word) == :gates))
+    or (puts_out and says(words, ["fire", "stove"]))
 }
 
 fn parse_clause(words: Words, is_question: Bool) -> Request {
@@ -300,6 +329,7 @@ fn parse_clause(words: Words, is_question: Bool) -> Request {
   if is_carrying and not is_dropping_off and not says(words, ["train"]) { fail Confusion.meddling }
 
   if mentioned is some(chore) {
+    if undoes_a_job(words) and not is_question { fail Confusion.negative }
     job = Job { chore, call: call_to(names, words) }
     return if says(words, ["who"]) { :question(:who(job)) } else { :wish(:job(job)) }
   }
