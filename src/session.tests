@@ -568,3 +568,22 @@ test "\"nothing\", \"instead\" and \"open\" rule nothing out by themselves" {
   _ = session.idle_until("Monday 09:30")
   expect session.hear("open the door").contains("Somebody show the register.")
 }
+
+test "the second of two arms that are thanked isn't given the next job" {
+  line = each(
+    "thank Clive and Gus, then stoke the stove",
+    "Thank you, Clive and Gus. Stoke the stove.",
+    "sorry, Clive and Gus; stoke the stove",
+    "relieve Gus and Admiral",
+  )
+  var session = with_lines_played(["wait", "answer the bell"])
+  reply = session.hear_to_no_effect(line)
+  expect reply.contains("One arm to a wish") and reply.contains("[Monday 09:10]")
+}
+
+test "a name after \"and\" goes with a wish of its own" {
+  var session = with_lines_played(["wait", "answer the bell"])
+  reply = session.hear("thank Clive and Gus, stoke the stove")
+  expect reply.contains("Clive will be keener")
+    and reply.contains("Gus, would you stoke the stove?")
+}
