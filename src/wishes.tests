@@ -300,6 +300,32 @@ test "wishes mean the same when they're joined as they do alone" {
   }
 }
 
+test "a name that's added to a wish's own is one too many, unless it has a wish of its own" {
+  others: List<Text> = ["thank", "sorry,", "a shrimp for", "relieve", "take over from", "nap,"]
+  start = each(others + Chore.all.map(chore => "{chore.wish},"))
+  for joint in [" and ", ", and ", " & ", " please and ", " and then "] {
+    for added in [
+      "Gus", "the Admiral", "Gus, please", "Gus too", "Gus for the tea", "Gus and Dot",
+    ] {
+      for next in ["", ", then stoke", " and stoke", "; stoke", ". Stoke", "! Gus, stoke"] {
+        expect parse("{start} Clive{joint}{added}{next}") fails :too_many_names
+      }
+    }
+
+    for own in ["Gus, stoke", "Gus must stoke", "Gus, nap", "thank Gus", "Gus, how are you"] {
+      expect parse("{start} Clive{joint}{own}") == parse("{start} Clive") + parse(own)
+    }
+  }
+}
+
+test "a name still leads into the next wish if it isn't added to another" {
+  expect parse(each("thank Clive. Gus! Stoke", "thank Clive. And Gus! Stoke"))
+    == parse("thank Clive") + parse("Gus, stoke")
+  expect parse("make tea and Gus! Stoke") == parse("make tea") + parse("Gus, stoke")
+}
+
+expect parse("take over Gus's and Admiral's levers") fails :too_many_names
+
 test "a relief means the same wherever the arm is addressed" {
   (holder, taker) = each((Arm.gus, Arm.hilda), (Arm.hilda, Arm.gus))
   from = holder.label
