@@ -78,6 +78,9 @@
 - "make tea" fills the kettle first, and one arm may do both. No other two jobs fit in an arm's turn.
 - A name between two wishes goes with the one in its own sentence, where "and" and "then" end one
   too. Between two commas, it goes with the second. A name in a question stays with that question.
+- When a wish ends in a name, and "and" adds another that has no wish of its own before the next
+  "and", "then", semicolon or end of sentence, the head is told "One arm to a wish". "For the tea"
+  isn't a wish of its own, in "thank Clive and Gus for the tea".
 - In "make tea", a name applies to the brewing, and to the filling too if no arm would fill the
   kettle unasked. Each step is fair or unfair by itself. In "set the road", it's for the first lever.
 - In a relief, an arm is the holder if it follows "from", "for" or "relieve", or its name has an

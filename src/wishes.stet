@@ -103,7 +103,28 @@ fn check_across_clauses(sentence: Sentence) {
   if sentence.is_question() { return }
   words = sentence.words
   if words.find("leave") is some(at) and words[at..].has("alone") { fail Confusion.negative }
+
+  pieces = words.filter(word => word != ",").split_where(word => word == "and")
+  for at in 1..pieces.size {
+    added = pieces[at].split_where(word => word == "then").first_where(next => not next.is_empty())
+    if added is some(next) and adds_a_name(pieces[at - 1], next) { fail Confusion.too_many_names }
+  }
 }
+
+// Whether what follows an "and" is only a second arm for the wish before it. That's so in "thank
+// Clive and Gus", "thank Clive and Gus for the tea" and "take over Gus's and Admiral's levers".
+fn adds_a_name(wish: [Text], added: [Text]) -> Bool {
+  if wish is [.., last] and added is [first, ..] and owner_named(last) is not none {
+    if owner_named(first) is not none { return true }
+  }
+
+  address = added[..(added.find_where(word => not is_address(word)) else added.size)]
+  ending = wish[(wish.find_last_where(word => not is_address(word)) else 0)..]
+  is_wishless = added[address.size..] is [] | ["too"] | ["as", "well"] | ["for", ..]
+  has_name(ending) and has_name(address) and is_wishless
+}
+
+fn has_name(words: [Text]) -> Bool { words.any(word => arm_named(word) is not none) }
 
 fn understand(part: Clause) -> Request {
   // A question is never taken for a wish.
@@ -189,7 +210,7 @@ fn clauses(sentences: [Sentence]) -> List<Clause> {
       }
 
       // "Gus!" by itself leads into what comes next, but "I insist." belongs to what came before.
-      leads_on = joined.size == earlier and address.any(word => arm_named(word) is not none)
+      leads_on = joined.size == earlier and has_name(address)
       if not leads_on and edit joined.last() is some(last) {
         last.words.append(replace(edit address, []))
       }

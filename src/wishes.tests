@@ -295,7 +295,13 @@ test "wishes mean the same when they're joined as they do alone" {
   first = each(sentences)
   for second in sentences {
     for joint in [" and ", ", and ", ", then ", " & ", "; ", ". ", "! "] {
-      expect parse("{first}{joint}{second}") == parse(first) + parse(second)
+      line = "{first}{joint}{second}"
+      ends_in_name = ["Admiral", "Dot, please", "Gus"].any(name => first.ends_with(name))
+      if ends_in_name and joint is " and " | ", and " | " & " and second.starts_with("Gus!") {
+        expect parse(line) fails :too_many_names
+      } else {
+        expect parse(line) == parse(first) + parse(second)
+      }
     }
   }
 }
@@ -305,7 +311,7 @@ test "a name that's added to a wish's own is one too many, unless it has a wish 
   start = each(others + Chore.all.map(chore => "{chore.wish},"))
   for joint in [" and ", ", and ", " & ", " please and ", " and then "] {
     for added in [
-      "Gus", "the Admiral", "Gus, please", "Gus too", "Gus for the tea", "Gus and Dot",
+      "Gus", "the Admiral", "Gus, please", "Gus as well", "Gus for the tea", "Gus and Dot",
     ] {
       for next in ["", ", then stoke", " and stoke", "; stoke", ". Stoke", "! Gus, stoke"] {
         expect parse("{start} Clive{joint}{added}{next}") fails :too_many_names
