@@ -3,10 +3,6 @@
 ## Open questions
 - Does a question run on past a semicolon? The ticket only says that it runs past "and" and "then".
   For now a semicolon ends a sentence, so `answer the bell; who would make tea?` does both.
-- Should an arm on a lever be able to nap? The ticket has it put down whatever it's holding, which
-  would break rule 2. For now it hands the lever over first, and stays awake if nobody will take it.
-- Should "let Gus go to sleep" be a nap? It has "let go" in it, and words that asked for a relief
-  still do, so for now it's a relief.
 
 ## What must always hold
 1. An arm holds one thing at a time, and nothing is in two arms at once.
@@ -101,6 +97,7 @@
 - "Rest", "nap" or "sleep" with an arm's name sends it for a nap, unless that part of the line is a
   question, or asks for a job, a relief or a kindness. With two names it's unclear. With none, "rest"
   means "wait", and "nap" or "sleep" asks which arm.
+- "Let Gus go to sleep" and "let Gus go for a nap" are naps, and not reliefs.
 - The arm puts down what it's holding, and drops off at once, even if it's busy or fresh. That takes
   the line's five minutes. It isn't a job or a kindness, and is never unfair to the sleeper.
 - An arm on a lever is relieved first, with nobody named. That's a job for the arm that takes over,

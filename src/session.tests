@@ -587,3 +587,12 @@ test "a name after \"and\" goes with a wish of its own" {
   expect reply.contains("Clive will be keener")
     and reply.contains("Gus, would you stoke the stove?")
 }
+
+test "\"let Gus go to sleep\" is a nap, before which he hands over any lever" {
+  var session = Session.new(1)
+  expect session.hear("let Gus go to sleep").contains("Gus is asleep until 09:30.")
+
+  session = with_road_set()
+  expect session.hear("let Gus go to sleep")
+    .contains("Hilda has the gates and Admiral has the signal. Gus is asleep until 09:45.")
+}

@@ -342,10 +342,10 @@ fn parse_clause(words: Words, is_question: Bool) -> Request {
   }
 
   mentioned = chore_in(words)
-  if relief(words, names) is some(wish) { return :wish(wish) }
+  if not goes_to_sleep(words) and relief(words, names) is some(wish) { return :wish(wish) }
   is_nap = says(words, ["rest", "nap", "sleep"]) and not names.is_empty() and not is_question
   is_carrying = says(words, ["pass", "fetch", "drop", "put down", "pick up"])
-    or (says(words, letting_go) and mentioned != :token)
+    or (says(words, letting_go) and mentioned != :token and not goes_to_sleep(words))
   is_dropping_off = is_nap and says(words, ["drop off"]) and not names_something(words)
   if is_carrying and not is_dropping_off and not says(words, ["train"]) { fail Confusion.meddling }
 
@@ -368,6 +368,15 @@ fn parse_clause(words: Words, is_question: Bool) -> Request {
   if says(words, ["week", "marks", "votes", "vote"]) { return :question(:week) }
   if says(words, ["arms", "cast", "who"]) { return :question(:cast) }
   fail Confusion.unknown_words
+}
+
+// "Let Gus go to sleep" has the key words of "let go", but it's only about where Gus is going.
+fn goes_to_sleep(words: Words) -> Bool {
+  at = words.find("go") else return false
+  bound_for = skipping(words[at + 1..], word => word is "to" | "for" | "a" | "back" | "off")
+  words.has("let")
+    and find_phrase(words, "let go") is none
+    and bound_for is ["rest" | "nap" | "sleep", ..]
 }
 
 // The holder is any arm that's marked as one, or that follows "relieve". Failing that, in a

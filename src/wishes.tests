@@ -506,3 +506,13 @@ test "a goodbye that's part of a wish isn't about quitting" {
   expect parse("wave goodbye to the train") == [job(:wave)]
   expect parse("say goodbye to the vicar") == [:wish(:answer_door(none))]
 }
+
+test "letting an arm go to sleep is a nap, but letting go of a lever is still a relief" {
+  going = each("go to sleep", "go back to sleep", "go for a nap", "go rest")
+  expect parse("let Gus {going}") == [:wish(:nap(:gus))]
+  for line in ["let Gus go", "Gus, let go for a rest", "relieve Gus so he can {going}"] {
+    expect parse(line) == [:wish(:relieve(:named(:gus), none))]
+  }
+}
+
+expect parse("let the arms go to sleep") fails :no_name
