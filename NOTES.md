@@ -95,8 +95,9 @@
 
 ## Naps
 - "Rest", "nap" or "sleep" with an arm's name sends it for a nap, unless that part of the line is a
-  question, or asks for a job, a relief or a kindness. With two names it's unclear. With none, "rest"
-  means "wait", and "nap" or "sleep" asks which arm.
+  question, or asks for a relief or a kindness. With two names it's unclear. With none, "rest" means
+  "wait", and "nap" or "sleep" asks which arm. "The rest" is never a nap or a wait.
+- A part of a line that asks for both a nap and a job is unclear.
 - "Let Gus go to sleep" and "let Gus go for a nap" are naps, and not reliefs.
 - The arm puts down what it's holding, and drops off at once, even if it's busy or fresh. That takes
   the line's five minutes. It isn't a job or a kindness, and is never unfair to the sleeper.

@@ -596,3 +596,15 @@ test "\"let Gus go to sleep\" is a nap, before which he hands over any lever" {
   expect session.hear("let Gus go to sleep")
     .contains("Hilda has the gates and Admiral has the signal. Gus is asleep until 09:45.")
 }
+
+test "\"the rest\", or a nap with a job in it, does nothing" {
+  line = each(
+    "Gus, do the rest",
+    "Beryl, make tea and let Gus do the rest",
+    "Gus, take a cat nap",
+    "Gus, sleep by the stove",
+    "Gus, rest until the train comes",
+  )
+  var session = Session.new(1)
+  expect session.hear_to_no_effect(line).contains("Not all of that made sense")
+}

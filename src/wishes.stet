@@ -343,11 +343,14 @@ fn parse_clause(words: Words, is_question: Bool) -> Request {
 
   mentioned = chore_in(words)
   if not goes_to_sleep(words) and relief(words, names) is some(wish) { return :wish(wish) }
-  is_nap = says(words, ["rest", "nap", "sleep"]) and not names.is_empty() and not is_question
+  asks_for_nap = not is_question
+    and (says(words, ["nap", "sleep"]) or (speaks_of_resting(words) and not names.is_empty()))
+  is_nap = asks_for_nap and not names.is_empty()
   is_carrying = says(words, ["pass", "fetch", "drop", "put down", "pick up"])
     or (says(words, letting_go) and mentioned != :token and not goes_to_sleep(words))
   is_dropping_off = is_nap and says(words, ["drop off"]) and not names_something(words)
   if is_carrying and not is_dropping_off and not says(words, ["train"]) { fail Confusion.meddling }
+  if asks_for_nap and names_a_job(words) { fail Confusion.unknown_words }
 
   if mentioned is some(chore) {
     if undoes_a_job(words) and not is_question { fail Confusion.negative }
@@ -362,12 +365,21 @@ fn parse_clause(words: Words, is_question: Bool) -> Request {
   if says(words, ["help", "commands"]) { return :question(:help) }
   if names is [arm] and is_about(words) { return :question(:about(arm)) }
   if says(words, ["l", "cabin", "status"]) { return :question(:look) }
-  if says(words, ["wait", "z", "rest", "nothing"]) { return :wish(:wait) }
-  if says(words, ["nap", "sleep"]) and not is_question { fail Confusion.no_name }
+  if says(words, ["wait", "z", "nothing"]) or speaks_of_resting(words) { return :wish(:wait) }
+  if asks_for_nap { fail Confusion.no_name }
   if says(words, ["grievances", "grudges", "complaints"]) { return :question(:grievances) }
   if says(words, ["week", "marks", "votes", "vote"]) { return :question(:week) }
   if says(words, ["arms", "cast", "who"]) { return :question(:cast) }
   fail Confusion.unknown_words
+}
+
+// "The rest" is what's left over.
+fn speaks_of_resting(words: Words) -> Bool {
+  for at, word in words {
+    if word == "rest" and words[..at].last() != "the" { return true }
+  }
+
+  false
 }
 
 // "Let Gus go to sleep" has the key words of "let go", but it's only about where Gus is going.

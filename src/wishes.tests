@@ -486,10 +486,28 @@ test "with no name, rest is a wait, and a nap needs one" {
   expect parse(each("nap", "sleep", "let the arms sleep")) fails :no_name
 }
 
-test "a job, a relief, a kindness or a question isn't taken for a nap" {
+test "a part of a line that asks for both a nap and a job is unclear" {
   word = each("rest", "nap", "sleep")
-  others: List<Text> = ["set the road", "answer the door", "let go", "thanks", "how are you"]
+  others: List<Text> = ["set the road", "answer the door"]
   for words in Chore.all.map(chore => "{chore.wish}") + others {
+    expect parse("Gus, {words} after your {word}") fails :unknown_words
+    expect parse("Gus, {word} and {words}") == parse("Gus, {word}") + parse(words)
+  }
+
+  expect parse(each("take a cat nap", "let Gus go to sleep on the gates")) fails :unknown_words
+}
+
+test "\"the rest\" is never a nap or a wait" {
+  expect parse(each("do the rest", "the rest", "Gus, the rest")) fails :unknown_words
+  expect parse("Gus, rest for the rest of the morning") == [:wish(:nap(:gus))]
+  for chore in Chore.all {
+    expect parse("Gus, {chore.wish} for the rest of us") == parse("Gus, {chore.wish}")
+  }
+}
+
+test "a relief, a kindness or a question isn't taken for a nap" {
+  word = each("rest", "nap", "sleep")
+  for words in ["let go", "thanks", "how are you", "who would make tea"] {
     expect parse("Gus, {words} after your {word}") == parse("Gus, {words}")
   }
 
