@@ -54,10 +54,16 @@ The dialogue is plain text, in src/script/.
 Each rule is proved as far as it says here, and the rest of it is only tested. In every rule, these
 parts are only tested:
 - Understanding your line: whether it's a wish, a question or `quit`, and which job, arm and lever
-  it names. REVIEWS.md lists lines that are misread.
+  it names.
 - Putting your wish to the arms, with the name or the order that you gave. A job that can't be done
   now, such as tea on a cold stove, is never put to them, and the rules below leave it out.
 - The words that are printed, and the clock. The proofs count turns, and take each as five minutes.
+
+**Quitting, questions and unclear lines**
+- Proved: no line ends the game unless it's read as a one-word quit, whatever comes of it.
+- Proved: a part of a line that's read as a question is never taken for a wish. A line that's read
+  as unclear, or as nothing but questions, changes nothing in the cabin and takes no time.
+- Only tested: which lines are read in those ways, and that the game stops with the input.
 
 **Holding things**
 - Proved: an arm holds one thing at a time, and nothing is in two arms at once. An arm takes hold

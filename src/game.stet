@@ -35,7 +35,7 @@ pub type Game {
   pub readonly turn: Size = 0,  // This runs on from shift to shift.
   pub readonly shrimps: Size = 2,
   marks: List<Size> = [],  // Those of each finished day of this week.
-  is_turn_used: Bool = false,
+  pub readonly is_turn_used: Bool = false,
   has_been_kind: Bool = false,  // In this turn.
   events: List<Event> = [],     // Those that haven't been reported yet.
   rng: Rng,
@@ -185,6 +185,10 @@ pub fn Game.end_turn(edit self) -> List<Event> {
       @body.nap is none and @body.tempers[Int(nap.arm)].tiredness == 0
     else => @body.nap == old @body.nap
   }
+
+  // With no wish that came to something, nothing changes.
+  claim not @is_turn_used
+  claim if not old @is_turn_used { identical(self, old self) }
 
   if not @is_turn_used { return [] }
   @is_turn_used = false

@@ -17,6 +17,8 @@ pub type Session {
 }
   // Nothing that's typed makes an arm forget a grievance.
   claim every method { keeps_grievances(old @game.body, @game.body) }
+  // Each line's turn is over before the next line is read.
+  claim not @game.is_turn_used
 
 pub fn Session.new(seed: Int) -> Session {
   Session { game: Game.new(seed), narrator: Narrator.new(seed) }
@@ -46,6 +48,13 @@ pub fn Session.reply(edit self, line: Str) -> List<Text> {
   claim after Game.grant returned happened { Narrator.tell(events: happened) called }
   claim after Game.end_turn returned happened { Narrator.tell(events: happened) called }
 
+  // The arms are only given a line's wishes. One that's unclear or all questions changes nothing.
+  claim before Game.grant(_, wish) {
+    any wishes.parse returned asked { asked.has(:wish(wish)) }
+  }
+
+  claim if Game.grant never called { identical(@game, old @game) }
+
   // Nothing else in a line ends the game, and nor does anything that comes of it.
   claim @is_over == (old @is_over or wishes.is_quit(line))
 
@@ -74,7 +83,7 @@ pub fn Session.reply(edit self, line: Str) -> List<Text> {
 
         @narrator.tell(edit page, events, @game.body, @game.hands, @game.household.is_thirsty())
       }
-      :question(question) => @answer(edit page, question)
+      :question(question) => answer(edit page, question, @game, @auctions)
     }
   }
 
@@ -96,17 +105,17 @@ fn auction_in(event: Event) -> (Text, Auction)? {
   }
 }
 
-fn Session.answer(self, edit page: Page, question: Question) {
+fn answer(edit page: Page, question: Question, game: Game, auctions: [(Text, Auction)]) {
   match question {
     :help => reports.help(edit page)
-    :look => reports.look(edit page, @game)
-    :cast => reports.roll_call(edit page, @game)
-    :grievances => reports.grievances(edit page, @game.body)
-    :about(arm) => reports.about(edit page, @game, arm)
-    :week => reports.week(edit page, @game)
+    :look => reports.look(edit page, game)
+    :cast => reports.roll_call(edit page, game)
+    :grievances => reports.grievances(edit page, game.body)
+    :about(arm) => reports.about(edit page, game, arm)
+    :week => reports.week(edit page, game)
     :why => {
-      if @auctions.is_empty() { page.prose("There's been nothing to argue about yet.") }
-      for (task, auction) in @auctions {
+      if auctions.is_empty() { page.prose("There's been nothing to argue about yet.") }
+      for (task, auction) in auctions {
         page.gap()
         page.prose("{capitalized(task)}:")
         reports.bids(edit page, auction)
@@ -114,7 +123,7 @@ fn Session.answer(self, edit page: Page, question: Question) {
     }
     :who(job) => {
       page.prose("If you wished to {job.chore.wish}:")
-      reports.bids(edit page, trading.negotiate(@game.body, @game.hands, job).auction)
+      reports.bids(edit page, trading.negotiate(game.body, game.hands, job).auction)
     }
   }
 }
