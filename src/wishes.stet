@@ -135,9 +135,19 @@ fn understand(part: Clause) -> Request {
     words.remove(at)  // This isn't the "show" of "show the register".
   }
 
+  if find_going_to_sleep(words) is some(at) { words[at] = "nap" }
+
   request = parse_clause(words, part.is_question)
   if part.is_question and request is not :question(_) { fail Confusion.unanswerable }
   request
+}
+
+// Finds the "go" of "let Gus go to sleep", which isn't that of "let go".
+fn find_going_to_sleep(words: Words) -> Int? {
+  if not words.has("let") or find_phrase(words, "let go") is not none { return none }
+  at = try words.find("go")
+  bound_for = skipping(words[at + 1..], word => word is "to" | "for" | "a" | "back" | "off")
+  if bound_for is ["rest" | "nap" | "sleep", ..] { at } else { none }
 }
 
 // "Wave goodbye" and "quit stoking the stove" are about jobs, and not about the game.
@@ -342,12 +352,12 @@ fn parse_clause(words: Words, is_question: Bool) -> Request {
   }
 
   mentioned = chore_in(words)
-  if not goes_to_sleep(words) and relief(words, names) is some(wish) { return :wish(wish) }
+  if relief(words, names) is some(wish) { return :wish(wish) }
   asks_for_nap = not is_question
     and (says(words, ["nap", "sleep"]) or (speaks_of_resting(words) and not names.is_empty()))
   is_nap = asks_for_nap and not names.is_empty()
   is_carrying = says(words, ["pass", "fetch", "drop", "put down", "pick up"])
-    or (says(words, letting_go) and mentioned != :token and not goes_to_sleep(words))
+    or (says(words, letting_go) and mentioned != :token)
   is_dropping_off = is_nap and says(words, ["drop off"]) and not names_something(words)
   if is_carrying and not is_dropping_off and not says(words, ["train"]) { fail Confusion.meddling }
   if asks_for_nap and names_a_job(words) { fail Confusion.unknown_words }
@@ -380,15 +390,6 @@ fn speaks_of_resting(words: Words) -> Bool {
   }
 
   false
-}
-
-// "Let Gus go to sleep" has the key words of "let go", but it's only about where Gus is going.
-fn goes_to_sleep(words: Words) -> Bool {
-  at = words.find("go") else return false
-  bound_for = skipping(words[at + 1..], word => word is "to" | "for" | "a" | "back" | "off")
-  words.has("let")
-    and find_phrase(words, "let go") is none
-    and bound_for is ["rest" | "nap" | "sleep", ..]
 }
 
 // The holder is any arm that's marked as one, or that follows "relieve". Failing that, in a

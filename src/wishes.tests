@@ -494,7 +494,9 @@ test "a part of a line that asks for both a nap and a job is unclear" {
     expect parse("Gus, {word} and {words}") == parse("Gus, {word}") + parse(words)
   }
 
-  expect parse(each("take a cat nap", "let Gus go to sleep on the gates")) fails :unknown_words
+  expect parse(
+    each("take a cat nap", "let Gus go to sleep on the gates", "let him go rest by the stove")
+  ) fails :unknown_words
 }
 
 test "\"the rest\" is never a nap or a wait" {
@@ -528,7 +530,7 @@ test "a goodbye that's part of a wish isn't about quitting" {
 test "letting an arm go to sleep is a nap, but letting go of a lever is still a relief" {
   going = each("go to sleep", "go back to sleep", "go for a nap", "go rest")
   expect parse("let Gus {going}") == [:wish(:nap(:gus))]
-  for line in ["let Gus go", "Gus, let go for a rest", "relieve Gus so he can {going}"] {
+  for line in ["let Gus go", "Gus, let go for a rest", "relieve Gus to let him {going}"] {
     expect parse(line) == [:wish(:relieve(:named(:gus), none))]
   }
 }
