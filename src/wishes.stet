@@ -114,8 +114,8 @@ fn check_across_clauses(sentence: Sentence) {
 // Whether what follows an "and" is only a second arm for the wish before it. That's so in "thank
 // Clive and Gus", "thank Clive and Gus for the tea" and "take over Gus's and Admiral's levers".
 fn adds_a_name(wish: [Text], added: [Text]) -> Bool {
-  if wish is [.., last] and added is [first, ..] and owner_named(last) is not none {
-    if owner_named(first) is not none { return true }
+  if wish is [.., last] and added is [first, ..] and is_owner(last) and is_owner(first) {
+    return true
   }
 
   address = added[..(added.find_where(word => not is_address(word)) else added.size)]
@@ -123,8 +123,6 @@ fn adds_a_name(wish: [Text], added: [Text]) -> Bool {
   is_wishless = added[address.size..] is [] | ["too"] | ["as", "well"] | ["for", ..]
   has_name(ending) and has_name(address) and is_wishless
 }
-
-fn has_name(words: [Text]) -> Bool { words.any(word => arm_named(word) is not none) }
 
 fn understand(part: Clause) -> Request {
   // A question is never taken for a wish.
@@ -220,7 +218,7 @@ fn clauses(sentences: [Sentence]) -> List<Clause> {
       }
 
       // "Gus!" by itself leads into what comes next, but "I insist." belongs to what came before.
-      leads_on = joined.size == earlier and has_name(address)
+      leads_on = joined.is_empty() or (joined.size == earlier and has_name(address))
       if not leads_on and edit joined.last() is some(last) {
         last.words.append(replace(edit address, []))
       }
@@ -255,7 +253,7 @@ fn sentences(line: Str) -> List<Sentence> {
 fn words_of(piece: Str) -> Words {
   var words = Words()
   for typed in piece.replace("’", "'").split_in(ascii_set(" \t-\"()")) {
-    word: Text = if owner_named(typed) is none { typed.replace("'", "") } else { typed }
+    word: Text = if is_owner(typed) { typed } else { typed.replace("'", "") }
     if not word.is_empty() { words.push(word) }
   }
 
@@ -270,6 +268,10 @@ fn owner_named(word: Str) -> Arm? {
   Arm.from_name(try (word.strip_suffix("'s") else word.strip_suffix("'")))
 }
 
+fn has_name(words: [Text]) -> Bool { words.any(word => arm_named(word) is not none) }
+
+fn is_owner(word: Str) -> Bool { owner_named(word) is not none }
+
 fn is_joint(word: Str) -> Bool { word is "and" | "then" | "," }
 
 fn is_address(word: Str) -> Bool {
@@ -280,11 +282,11 @@ fn says(words: [Text], phrases: [Text]) -> Bool {
   phrases.any(phrase => phrase.words().all(word => words.has(word)))
 }
 
-// Where the words of a phrase first come together, in their order.
+// Where the two words of a phrase first come together, in their order.
 fn find_phrase(words: [Text], phrase: Str) -> Int? {
-  wanted: Words = phrase.words().map(word => "{word}")
-  for at in 0..words.size {
-    if words[at..].starts_with(wanted) { return at }
+  (first, second) = phrase.cut(' ')
+  for at in 1..words.size {
+    if words[at - 1] == first and second == words[at][..] { return at - 1 }
   }
 
   none
@@ -401,8 +403,10 @@ fn relief(words: Words, names: [Arm]) -> Wish? {
 
   // In "take over from Gus before the train comes", it isn't the train that's taken over.
   is_from_holder = words.has("over") and not holders.is_empty()
-  others = words.filter(word => word != "train" or not is_from_holder)
-  if not is_of_lever and names_something(others) { return none }
+  if not is_of_lever
+      and names_something(words.filter(word => word != "train" or not is_from_holder)) {
+    return none
+  }
 
   if says(words, ["relieve", "over from"]) or (lever is not none and says(words, ["take from"])) {
     relieved = arm_after(words, ["relieve", "from"]) else arm_after(words, ["from"])

@@ -46,3 +46,19 @@ test "$(grep -c '^Gus wakes up' out)" -eq "$naps"
   echo
 } | "$PROGRAM" --seed 3 > out
 test "$(grep -c '^Nobody will make tea' out)" -eq 50000
+
+# Very long lines that mustn't be carried out, and then the one that ends the game.
+{
+  yes 'who would make tea and' | head -n 50000 | tr '\n' ' '
+  echo 'stoke the stove'
+  yes 'I insist.' | head -n 200000 | tr '\n' ' '
+  echo 'Quit.'
+  yes 'make tea and' | head -n 50000 | tr '\n' ' '
+  echo 'thank Clive and Gus'
+  printf '%s\n' 'Bye!' 'make tea'
+} | "$PROGRAM" --seed 1 > out
+grep -q "The arms can't tell you that" out
+grep -q 'type "quit" by itself' out
+grep -q 'One arm to a wish' out
+test "$(grep -c '^\[Monday' out)" -eq 4
+test "$(grep -c '^\[Monday 09:00\]' out)" -eq 4
