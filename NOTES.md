@@ -3,6 +3,8 @@
 ## Open questions
 - Does a question run on past a semicolon? The ticket only says that it runs past "and" and "then".
   For now a semicolon ends a sentence, so `answer the bell; who would make tea?` does both.
+- Should "rest" with no name, and a job's key word, be unclear? The ticket says that of a nap, and
+  with no name "rest" isn't one. For now `rest until the train comes` is a wish to set the road.
 
 ## What must always hold
 1. An arm holds one thing at a time, and nothing is in two arms at once.

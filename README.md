@@ -26,6 +26,11 @@ go by key words, so keep each wish short:
     week
     help
 
+They don't understand every wording. Other words, misspelt names among them, are passed over. Each
+part of a line, between one "and", "then" or punctuation mark and the next, is taken as just one
+wish. "Now" makes a name an order, as "must" does. If any part of a line is unclear, none of it is
+done.
+
 The keenest arm isn't always any good at the job, and an order gets results at the price of a
 grudge. `why` shows how the last jobs were settled, and an arm's name shows what it can reach, what
 it likes and what it holds against you. `week` shows today's trouble, your marks and how each arm
@@ -33,7 +38,7 @@ would vote.
 
 "Rest", "nap" or "sleep" with a name sends that arm for a nap. It does no job for half an hour, and
 then wakes with no tiredness, even if you've had no tea. Only one arm sleeps at a time, and one
-that's on a lever has to hand it over first.
+that's on a lever has to hand it over first. A nap and a job in one part of a line are unclear.
 
 A question takes no time and is never carried out: it's answered, or else the line is unclear. A
 sentence is a question, past any "and" or "then", if it ends in a question mark or opens with:

@@ -1,4 +1,6 @@
 # Reviews
+The bugs in both of these reviews are fixed, and the owner has settled their questions. NOTES.md has
+the rules as they are today.
 
 ## 2027-01-09, of e9aef12
 I read the code and the claims, and then tried the built game:
