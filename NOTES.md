@@ -27,9 +27,8 @@
 16. A question is never carried out, and nor is a line that's unclear.
 
 ## Other rules
-- A line takes five minutes if any wish in it comes to something. One that's partly unclear does nothing.
-- Each part of a line is one wish, found by its key words, and other words are passed over. "Must",
-  "insist", "order", "force" and "now" make a name an order.
+- A line takes five minutes if any wish in it comes to something.
+- "Insist", "order" and "force" make a name an order, as "must" and "now" do.
 - A wish for something not to be done counts as unclear. That includes "leave … alone", "avoid",
   "quit", "nothing about", "other than", "instead of", "someone but", "somebody but", opening the
   gates, and putting out the fire or stove.
@@ -99,7 +98,6 @@
 - "Rest", "nap" or "sleep" with an arm's name sends it for a nap, unless that part of the line is a
   question, or asks for a relief or a kindness. With two names it's unclear. With none, "rest" means
   "wait", and "nap" or "sleep" asks which arm. "The rest" is never a nap or a wait.
-- A part of a line that asks for both a nap and a job is unclear.
 - "Let Gus go to sleep" and "let Gus go for a nap" are naps, and not reliefs.
 - The arm puts down what it's holding, and drops off at once, even if it's busy or fresh. That takes
   the line's five minutes. It isn't a job or a kindness, and is never unfair to the sleeper.
