@@ -1,11 +1,5 @@
 # Notes
 
-## Open questions
-- Does a question run on past a semicolon? The ticket only says that it runs past "and" and "then".
-  For now a semicolon ends a sentence, so `answer the bell; who would make tea?` does both.
-- Should "rest" with no name, and a job's key word, be unclear? The ticket says that of a nap, and
-  with no name "rest" isn't one. For now `rest until the train comes` is a wish to set the road.
-
 ## What must always hold
 1. An arm holds one thing at a time, and nothing is in two arms at once.
 2. An arm never lets go of a needed lever without handing it over.
@@ -27,27 +21,46 @@
 16. A question is never carried out, and nor is a line that's unclear.
 
 ## Other rules
-- A line takes five minutes if any wish in it comes to something.
-- "Insist", "order" and "force" make a name an order, as "must" and "now" do.
-- A wish for something not to be done counts as unclear. That includes "leave … alone", "avoid",
-  "quit", "nothing about", "other than", "instead of", "someone but", "somebody but", opening the
-  gates, and putting out the fire or stove.
+These are the ones that neither SPEC.md nor README.md gives.
+
+### Reading a line
+- A semicolon ends a sentence, so `answer the bell; who would make tea?` does both.
 - A question that opens in the middle of a sentence, as in "make tea and who would mop", is just
   that part of it, unless the sentence is a question by its mark.
 - "Could you tell me" and "could you show me" open questions, as "tell me" and "show me" do.
+- A part with the key words of several wishes is a kindness before it's a relief, and a relief
+  before it's a nap or a job. Of two jobs only one is done, so "fill in the register" fills the kettle.
+- `l`, `status` and `cabin` mean `look`, `x Gus` means `Gus`, `commands` means `help` and `z` means
+  `wait`. `week`, `marks` and `votes` ask how things stand. Each gives way to a job in the same part.
+- A wish for something not to be done is unclear. That includes "leave … alone", "avoid", "quit",
+  "nothing about", "other than", "instead of", "someone but", "somebody but", opening the gates, and
+  putting out the fire or stove.
+- A wish to pass, fetch or put down a thing is unclear, since the arms do that for themselves.
 - A longer line that mentions quitting does nothing, and the head is told to type `quit` by itself.
   A goodbye in a job, a relief, a kindness or a nap, as in "wave goodbye", is passed over.
-- An arm is out of the running if it's asleep or busy, or has a lever that no other arm will take.
+- With no name, "rest" means "wait", and "nap" or "sleep" asks which arm. Beside a job's key word,
+  "rest" with no name is a wish for that job, so `rest until the train comes` sets the road.
+- "Let Gus go to sleep" and "let Gus go for a nap" are naps, and not reliefs. "The rest" is never a
+  nap or a wait.
+
+### Naming an arm
 - Naming an arm sways it, and doesn't choose it, so a keener arm can still take the job.
-- The arms remember from shift to shift. Nothing is saved from one run to the next.
-- An arm is willing above 0. A tie goes to the name that's first in the alphabet.
+- "Insist", "order" and "force" make a name an order, as "must" and "now" do.
+- A name between two wishes goes with the one in its own sentence, where "and" and "then" end one
+  too. Between two commas, it goes with the second. A name in a question stays with that question.
+- The head is told "One arm to a wish" for two names in a job, a kindness or a nap, and for a relief
+  with two holders. So it is when a wish ends in a name, and "and" adds another that has no wish of
+  its own before the next "and", "then" or end of sentence. "For the tea" isn't a wish of its own,
+  in "thank Clive and Gus for the tea".
+- In "make tea", a name applies to the brewing, and to the filling too if no arm would fill the
+  kettle unasked. Each step is fair or unfair by itself. In "set the road", it's for the first lever.
+
+### Bidding
 - Willingness is zeal (2 to 5), +3 for a loved chore, -2 for a disliked one, -1 for each 2 of
   tiredness, -2 for each open grievance, +2 if thanked, +5 if promised, +3 for a trade, and +4 if
   asked or +10 if ordered.
-- A job adds 3 tiredness, or 2 for an expert, up to 12. So does taking over a lever. Holding one adds
-  1 a turn from the third turn.
-- Arms lose 1 tiredness every fourth turn unless the head is thirsty, 2 when a thirsty head gets tea,
-  and all of it overnight. So waiting needn't mend everything.
+- An arm is willing above 0. A tie goes to the name that's first in the alphabet.
+- An arm that's tired or dislikes a job may trade it, unless it loves it, was named or already owes one.
 - When no arm is in the running for a refused job or relief, the advice is to try again when one is
   free. Otherwise it goes by those that are, as they were when they bid:
   - If one that isn't on a lever would be willing without its tiredness, it suggests "wait", or tells
@@ -56,87 +69,80 @@
   - It names those with an open grievance as owed an apology.
   - It gives the words of an order for the one that's nearest to willing when nobody is named, with
     a tie going by the alphabet, and warns of the grudge. If no order would do, it says to make amends.
+
+### Work and tiredness
+- "Make tea" fills the kettle first, and one arm may do both. No other two jobs fit in an arm's turn.
+- Passing a thing isn't a job, so any arm that's not on a lever does it. Things go round a feud if they can.
 - A job is botched two times in five by an arm that's bad at it, or at the door on a wet floor,
   unless it's the mopping. Taking over a lever is never botched. Botched tea wets the floor, but
   leaves the kettle and the pot as they were.
+- A job adds 3 tiredness, or 2 for an expert, up to 12. So does taking over a lever. Holding one adds
+  1 a turn from the third turn.
+- Arms lose 1 tiredness every fourth turn unless the head is thirsty, 2 when a thirsty head gets tea,
+  and all of it overnight.
+
+### Grievances and kindnesses
 - These are unfair, in taking over a lever as in any job. A job raises only the first that applies
   of being named, a second disliked job and being 4 jobs ahead.
   - being named for a job that the arm was otherwise unwilling to do, or ordered to do a disliked one
   - a second disliked job in a shift, or a job when 4 jobs ahead of an arm that could have done it,
     unless the arm loves that job, promised it or traded for it
   - losing a loved job that it would have had, to an arm that only won by being named
-  - doing a chore that another arm had promised to do for it
+  - doing a chore that another arm had promised to do for it, even if that arm is asleep
   - being left on a lever for half an hour
 - An apology settles an arm's oldest open grievance, once an hour by the cabin's clock. A shrimp does
   so at any time, and ends its tiredness. Thanks count once after each job. One kindness takes effect
   in a turn.
-- An arm that's tired or dislikes a job may trade it, unless it loves it, was named or already owes one.
-- Passing a thing isn't a job, so any arm that's not on a lever does it. Things go round a feud if they can.
-- "make tea" fills the kettle first, and one arm may do both. No other two jobs fit in an arm's turn.
-- A name between two wishes goes with the one in its own sentence, where "and" and "then" end one
-  too. Between two commas, it goes with the second. A name in a question stays with that question.
-- When a wish ends in a name, and "and" adds another that has no wish of its own before the next
-  "and", "then", semicolon or end of sentence, the head is told "One arm to a wish". "For the tea"
-  isn't a wish of its own, in "thank Clive and Gus for the tea".
-- In "make tea", a name applies to the brewing, and to the filling too if no arm would fill the
-  kettle unasked. Each step is fair or unfair by itself. In "set the road", it's for the first lever.
+
+### Levers and reliefs
+- A lever is needed from when it's pulled until its train has gone by. The signal is pulled last.
 - In a relief, an arm is the holder if it follows "from", "for" or "relieve", or its name has an
   apostrophe, with or without an s. It needn't follow at once, as in "for poor Gus", but the arm in
-  "take over for a bit, Hilda" is only asked. A relief with two holders gets "One arm to a wish".
-- "Take" with such a holder, and "lever" or a lever's name, is a relief.
+  "take over for a bit, Hilda" is only asked. Just before the lever, as in "Admirals signal", the
+  apostrophe may be left out. "Take" with such a holder, and "lever" or a lever's name, is a relief.
 - A relief that names no holder or lever is for the arm that has held on longest.
-- A relief that names both, as "take the signal from Gus" and "take over Gus's signal" do, is refused
-  if that arm hasn't that lever. It takes no time, and the head is told which lever the arm has and
-  who has the one that was named. The line's other wishes go ahead.
-- A lever is needed from when it's pulled until its train has gone by. The signal is pulled last.
-- A train whose bell is ignored for 40 minutes goes another way. One that's accepted waits for ever.
-- A visitor waits 25 minutes. The postwoman brings two shrimps, and Mrs Tench one.
-- A shift runs from 09:00 to noon, and on until the line and the doorstep are clear. It keeps its
-  weekday even past midnight. The stove, the tea and the cat stand still overnight.
+- When a relief is refused because its holder hasn't its lever, the head is told which lever that arm
+  has, and who has the one that was named. The line's other wishes go ahead.
 
-## Naps
-- "Rest", "nap" or "sleep" with an arm's name sends it for a nap, unless that part of the line is a
-  question, or asks for a relief or a kindness. With two names it's unclear. With none, "rest" means
-  "wait", and "nap" or "sleep" asks which arm. "The rest" is never a nap or a wait.
-- "Let Gus go to sleep" and "let Gus go for a nap" are naps, and not reliefs.
+### Naps
 - The arm puts down what it's holding, and drops off at once, even if it's busy or fresh. That takes
   the line's five minutes. It isn't a job or a kindness, and is never unfair to the sleeper.
-- An arm on a lever is relieved first, with nobody named. That's a job for the arm that takes over,
-  and may be unfair to it. If none will, the nap is refused and takes no time, and the head is told why.
-- The arm wakes half an hour after it was sent, or as the shift ends if that's sooner. It then has no
-  tiredness, even if the head is thirsty.
-- It keeps its grievances and any promise. Sleep is no excuse, so the promise is still broken if the
-  arm that it was made to does the chore.
+- An arm on a lever is relieved with nobody named. That's a job for the arm that takes over, and may
+  be unfair to it.
+- When a nap is refused, the head is told who's asleep, or why nobody will take the lever. The line's
+  other wishes go ahead.
 - A sleeping arm still talks, passes things along and takes kindnesses. `arms` and each prompt say
   that it's asleep. So does its bid, for any job that it can reach.
-- While an arm is asleep, a wish for a nap is refused and takes no time, and the head is told who's
-  asleep. The line's other wishes go ahead.
 
-## The week
-- A week runs from Monday to Saturday. The head needs 16 marks and the votes of six arms.
+### The timetable
+- A line takes five minutes if any wish in it comes to something.
+- A shift runs from 09:00 to noon, and on until the line and the doorstep are clear. It keeps its
+  weekday even past midnight. The stove, the tea and the cat stand still overnight.
+- A train whose bell is ignored for 40 minutes goes another way. One that's accepted waits for ever.
+- A visitor waits 25 minutes, and the next comes 20 minutes after it has gone. The postwoman brings
+  two shrimps, and Mrs Tench one.
+
+### Each day's trouble
+- A trouble is announced with its rule before the day's first prompt, and lasts for that whole shift.
+  It has a story in six scenes, one each half hour from 09:00 to 11:30. They change nothing, and are
+  the same every week.
+- Tuesday, frost. A job on a lever, botched or not, or taking one over, adds 2 more tiredness, still
+  up to 12.
+- Wednesday, market day. Once a visitor has gone, the next comes in 10 minutes. A wait that runs
+  overnight goes by the new day's rule.
+- Thursday, fog. Each train takes 20 minutes longer to go by, which isn't lateness. Its levers must
+  be held all that time.
+- Friday, the branch meeting. Each arm is 1 less willing for each of its forgiven grievances that
+  date from this week, up to 3. Its bids show this as "old scores". It counts wherever willingness
+  does, but is no reason by itself to offer a trade.
+- Saturday, the Royal Train. It's the first train offered at 11:00 or later, after the usual gap, and
+  works as the fish train does. It's offered even after noon, and the shift can't end before it has
+  gone by or gone another way. It counts in the telegram, and earns 2 more marks if it's on time.
+
+### The end of the week
 - A shift earns 3 marks for EXEMPLARY, 2 for SATISFACTORY, 1 for COMPLAINTS and 0 for DISGRACEFUL.
-- An arm votes for the head just when it has no open grievance, and at most two that date from this
-  week, forgiven or not.
-- `week`, `marks` and `votes` ask how things stand, unless that part of the line is also a wish.
 - After Saturday's report the arms vote. One that's against recalls its oldest open grievance, or
   with none open, its latest of the week.
 - The ending is CONFIRMED with enough marks and votes, RESPECTED BUT NOT LIKED with only the marks,
-  LIKED BUT NOT RESPECTED with only the votes, and NEITHER USE NOR ORNAMENT with neither. Another
-  week follows on the same terms, with no marks yet. Quitting sooner brings no ending.
-- Each day but Monday has a trouble, which is announced with its rule before the day's first prompt,
-  and lasts for that whole shift. It comes on top of the rules above.
-  - Tuesday, frost. A job on a lever, botched or not, or taking one over, adds 2 more tiredness,
-    still up to 12.
-  - Wednesday, market day. Once a visitor has gone, the next comes in 10 minutes, and not 20. A wait
-    that runs overnight goes by the new day's rule.
-  - Thursday, fog. Each train takes 20 minutes longer to go by, which isn't lateness. Its levers must
-    be held all that time.
-  - Friday, the branch meeting. Each arm is 1 less willing for each of its forgiven grievances that
-    date from this week, up to 3. Its bids show this as "old scores". It counts wherever willingness
-    does, but is no reason by itself to offer a trade.
-  - Saturday, the Royal Train. It's the first train offered at 11:00 or later, after the usual gap,
-    and works as the fish train does. It's offered even after noon, and the shift can't end before it
-    has gone by or gone another way. It counts in the telegram as any train does, and earns 2 more
-    marks if it's on time.
-- Each trouble has a story in six scenes, one each half hour from 09:00 to 11:30. They change
-  nothing, and are the same every week.
+  LIKED BUT NOT RESPECTED with only the votes, and NEITHER USE NOR ORNAMENT with neither. The next
+  week is on the same terms, with no marks yet. Quitting sooner brings no ending.
