@@ -608,3 +608,128 @@ test "\"the rest\", or a nap with a job in it, does nothing" {
   var session = Session.new(1)
   expect session.hear_to_no_effect(line).contains("Not all of that made sense")
 }
+
+test "a short form prints what its long one does, and takes no time" {
+  (short, long) = each(
+    ("l", "look"),
+    ("status", "look"),
+    ("cabin", "look"),
+    ("x Gus", "Gus"),
+    ("commands", "help"),
+  )
+  expect Session.new(1).reply(short) == Session.new(1).reply(long)
+  expect Session.new(1).hear_to_no_effect(short).contains("[Monday 09:00]")
+}
+
+test "\"z\" is a wait" {
+  expect Session.new(1).reply("z") == Session.new(1).reply("wait")
+  expect Session.new(1).hear("z").contains("[Monday 09:05]")
+}
+
+test "why has nothing to show at first, and keeps the last bids through a wait" {
+  expect Session.new(1).hear("why").starts_with("There's been nothing to argue about yet.")
+
+  why = with_lines_played(["make tea", "wait"]).hear("why")
+  expect why.starts_with("Fill the kettle: Beryl is the most willing at 5")
+  expect why.contains("Make tea: Beryl is the most willing at 7")
+}
+
+test "an empty line prints just the prompt again" {
+  expect with_lines_played(["wait"]).hear_to_no_effect("")
+    == "The Atlantic express needs its levers held within 3 turns. "
+      + "[Monday 09:05] To do: answer the bell; make tea."
+}
+
+test "\"order\" and \"force\" make a name an order" {
+  var session = with_lines_played(["wait"])
+  expect session.hear(each("order Gus to stoke the stove", "force Gus to stoke the stove"))
+    .starts_with("You Gus! Stoke the stove. At once.")
+}
+
+test "\"now\" makes an order even of a polite request" {
+  (opening, announcement, sulkers): (Str, Str, List<Arm>) = each(
+    ("Now, ", "You Beryl! Stoke the stove. At once.", [:beryl]),
+    ("", "You Beryl, would you stoke the stove?", []),
+  )
+  var session = with_lines_played(["wait"])
+  reply = session.hear("{opening}Beryl, would you please stoke the stove?")
+  expect reply.starts_with(announcement) and reply.contains("Beryl shovels on coal")
+  expect session.game.body.sulkers() == sulkers
+}
+
+test "a misspelt name is passed over" {
+  var session = with_lines_played(["wait"])
+  expect session.hear("Eustice must stoke the stove").starts_with("You Somebody stoke the stove.")
+}
+
+test "a part of a line with the key words of two wishes is just one of them" {
+  (line, plain, outcome) = each(
+    ("fill in the register", "fill the kettle", "Beryl fills the kettle."),
+    ("Eustace, give the cat a treat", "give Eustace a shrimp", "Eustace is as good as new."),
+  )
+  reply = with_lines_played(["wait"]).hear(line)
+  expect reply.contains(outcome) and reply == with_lines_played(["wait"]).hear(plain)
+}
+
+test "\"rest\" with no name, beside a job's key word, is a wish for that job" {
+  var session = with_lines_played(["wait", "answer the bell"])
+  reply = session.hear("rest until the train comes")
+  expect reply.contains("Gus heaves the gates shut") and reply.contains("Admiral pulls the signal")
+}
+
+test "a holder's apostrophe may be left out just before its lever" {
+  expect with_road_set()
+    .hear(each("take over Admirals signal", "take over Admirals lever"))
+    .contains("Fenella takes hold of the signal lever, and only then does Admiral let go.")
+
+  reply = with_road_set().hear_to_no_effect("take over Admirals gates")
+  expect reply.starts_with(
+    "Admiral has the signal and Gus has the gates, so nothing is handed over."
+  )
+  expect reply.contains("[Monday 09:15]")
+}
+
+test "each kind of line that's refused gets its own answer, and takes no time" {
+  (line, answer) = each(
+    ("extinguish the stove", "You needn't wish for things not to be done."),
+    ("reopen the gates", "You needn't wish for things not to be done."),
+    ("pass the kettle to Dot", "The arms fetch and carry for themselves."),
+    ("quit!!", `type "quit" by itself`),
+  )
+  reply = with_lines_played(["wait", "answer the bell"]).hear_to_no_effect(line)
+  expect reply.contains(answer) and reply.contains("[Monday 09:10]")
+}
+
+test "the prompt counts down to the train" {
+  var session = Session.new(1)
+  for (line, state) in [
+    ("wait", "needs its levers held within 3 turns"),
+    ("answer the bell", "needs its levers held within 2 turns"),
+    ("close the gates", "needs its levers held this turn"),
+    ("wait", "is being kept waiting"),
+  ] {
+    expect session.hear(line).contains("The Atlantic express {state}.")
+  }
+
+  expect with_lines_played(["wait", "answer the bell"])
+    .hear("set the road")
+    .contains("The Atlantic express is on its way.")
+}
+
+test "the prompt counts down a visitor's patience" {
+  (waits, patience) = each((6, "5 more turns"), (10, "1 more turn"))
+  expect with_lines_played(List.filled(waits - 1, "wait"))
+    .hear("wait")
+    .contains("The District Inspector will wait {patience}.")
+}
+
+test "\"arms\" shows what each arm owes, and how many grudges it's nursing" {
+  expect with_lines_played(["wait", "stoke the stove"])
+    .hear("arms")
+    .contains("Beryl Fresh, 0 jobs this shift, owing Eustace the kettle.")
+
+  var session = with_lines_played(["wait", "Gus must stoke the stove", "Gus must answer the bell"])
+  arms = session.hear("arms")
+  expect arms.contains("Gus Tired, 2 jobs this shift, nursing 2 grudges.")
+  expect arms.contains("Clive Fresh, 0 jobs this shift, nursing 1 grudge.")
+}
