@@ -4,6 +4,8 @@ import ./arms { Arm }
 import ./bidding { Call, Job, Tone }
 import ./cabin { Chore, Lever, Thing }
 
+part wishes/words, wishes/sentences, wishes/questions
+
 // A wish is for the arms to act on, and may take time.
 pub type Wish =
   | job(Job)
@@ -30,12 +32,6 @@ pub type Confusion =
   | meddling
   | unanswerable
   | mentions_quitting
-
-type Words = List<Text>
-type Sentence { words: Words, has_question_mark: Bool = false }
-
-// A part of a line, which is taken as one request.
-type Clause { words: Words, is_question: Bool }
 
 // The first row with a matching phrase wins. A phrase matches if all of its words were typed.
 const chore_phrases: List<(Chore, List<Text>)> = [
@@ -71,8 +67,6 @@ const visitor_words: List<Text> = [
 const road_words: List<Text> = ["road", "lever", "levers", "train"]
 const letting_go: List<Text> = ["let go", "hand over", "release"]
 const farewells: List<Text> = ["quit", "exit", "bye", "goodbye"]
-const modals: List<Text> = ["can", "could", "would", "will"]
-const anyone: List<Text> = ["you", "someone", "somebody", "anyone", "anybody"]
 
 // A name that comes after one of these doesn't belong to an earlier "from" or "for".
 const phrase_ends: List<Text> = [",", "to", "me", "now", "bit", "while", "moment", "minutes"]
@@ -111,19 +105,6 @@ fn check_across_clauses(sentence: Sentence) {
   }
 }
 
-// Whether what follows an "and" is only a second arm for the wish before it. That's so in "thank
-// Clive and Gus", "thank Clive and Gus for the tea" and "take over Gus's and Admiral's levers".
-fn adds_a_name(wish: [Text], added: [Text]) -> Bool {
-  if wish is [.., last] and added is [first, ..] and is_owner(last) and is_owner(first) {
-    return true
-  }
-
-  address = added[..(added.find_where(word => not is_address(word)) else added.size)]
-  ending = wish[(wish.find_last_where(word => not is_address(word)) else 0)..]
-  is_wishless = added[address.size..] is [] | ["too"] | ["as", "well"] | ["for", ..]
-  has_name(ending) and has_name(address) and is_wishless
-}
-
 fn understand(part: Clause) -> Request {
   // A question is never taken for a wish.
   claim if succeeds and part.is_question { result is :question(_) }
@@ -158,138 +139,6 @@ fn without_awaited(words: Words) -> Words {
   }
 
   words
-}
-
-fn Sentence.is_question(self) -> Bool {
-  phrases = @words.split_where(word => is_joint(word))
-  first = phrases.first_where(words => not words.all(word => is_address(word))) else return false
-  opens_question(first)
-    or (@has_question_mark and not opens_request(@words.filter(word => not is_joint(word))))
-}
-
-fn opens_question(words: [Text]) -> Bool {
-  if says(words, ["who", "whos", "why", "explain", "can reach"]) { return true }
-
-  // "Could you tell me" asks for no more than "tell me" does.
-  bare = skipping(words, word => is_address(word) or modals.has(word) or anyone.has(word))
-  if bare is ["tell" | "show", "me", ..] { return true }
-
-  match skipping(words, word => is_address(word)) {
-    ["what" | "how", "about", ..] => false
-    ["do" | "have", "i" | "we" | "you", ..] | ["am", "i", ..] => true
-    ["what" | "whats" | "how" | "hows" | "when" | "where" | "wheres" | "which", ..] => true
-    ["should" | "is" | "are" | "was" | "were" | "does" | "did" | "has", ..] => true
-    else => false
-  }
-}
-
-// "Could somebody make tea?" and "how about tea?" are wishes, in spite of their question marks.
-fn opens_request(words: [Text]) -> Bool {
-  match skipping(words, word => is_address(word) and word != "please") {
-    ["please", ..] | ["how" | "what", "about", ..] => true
-    [verb, "i", "have", ..] => modals.has(verb)
-    [verb, subject, ..] =>
-      modals.has(verb) and (anyone.has(subject) or Arm.from_name(subject) is not none)
-    else => false
-  }
-}
-
-fn skipping(words: [Text], is_skipped: fn(Str) -> Bool) -> [Text] {
-  start = words.find_where(word => not is_skipped(word)) else words.size
-  words[start..]
-}
-
-// Splits each sentence at every "and", "then" and comma. A piece that only addresses an arm, as in
-// "Beryl, make tea" or "make tea, Beryl", is joined to a neighbor, with no "and", "then" or stop
-// between them if it can.
-fn clauses(sentences: [Sentence]) -> List<Clause> {
-  var joined = List<Clause>(), address = Words()
-  for sentence in sentences {
-    is_question = sentence.is_question()
-    for stretch in sentence.words.split_where(word => word is "and" | "then") {
-      earlier = joined.size
-      for words in stretch.split_where(word => word == ",") {
-        if not words.is_empty() { address.append(words + [","]) }
-        if words.all(word => is_address(word)) { continue }
-        joined.push(Clause {
-          words: replace(edit address, []),
-          is_question: is_question or opens_question(words),
-        })
-      }
-
-      // "Gus!" by itself leads into what comes next, but "I insist." belongs to what came before.
-      leads_on = joined.is_empty() or (joined.size == earlier and has_name(address))
-      if not leads_on and edit joined.last() is some(last) {
-        last.words.append(replace(edit address, []))
-      }
-    }
-
-    // No name leads on from a question into the next sentence.
-    if is_question and edit joined.last() is some(last) {
-      last.words.append(replace(edit address, []))
-    }
-  }
-
-  if address.is_empty() { return joined }
-  edit last = joined.last() else return [Clause { words: address, is_question: false }]
-  last.words.append(address)
-  joined
-}
-
-// A semicolon ends a sentence too. A comma is kept, as a word.
-fn sentences(line: Str) -> List<Sentence> {
-  var found = List<Sentence>()
-  spaced = line.lower_ascii().replace(":", ",").replace(",", " , ").replace("&", " and ")
-  for piece in spaced.replace("?", "?.").split_in(ascii_set(";.!")) {
-    words = words_of(piece.trim_suffix("?"))
-    if not words.is_empty() { found.push(Sentence { words }) }
-    if piece.ends_with("?") and edit found.last() is some(last) { last.has_question_mark = true }
-  }
-
-  found
-}
-
-// Apostrophes are dropped, except from a name.
-fn words_of(piece: Str) -> Words {
-  var words = Words()
-  for typed in piece.replace("’", "'").split_in(ascii_set(" \t-\"()")) {
-    word: Text = if is_owner(typed) { typed } else { typed.replace("'", "") }
-    if not word.is_empty() { words.push(word) }
-  }
-
-  words
-}
-
-// A bare apostrophe may be a closing quotation mark, so "Gus'" counts as a name.
-fn arm_named(word: Str) -> Arm? { Arm.from_name(word.trim_suffix("'")) }
-
-// The arm in "Gus's" or "Gus'".
-fn owner_named(word: Str) -> Arm? {
-  Arm.from_name(try (word.strip_suffix("'s") else word.strip_suffix("'")))
-}
-
-fn has_name(words: [Text]) -> Bool { words.any(word => arm_named(word) is not none) }
-
-fn is_owner(word: Str) -> Bool { owner_named(word) is not none }
-
-fn is_joint(word: Str) -> Bool { word is "and" | "then" | "," }
-
-fn is_address(word: Str) -> Bool {
-  arm_named(word) is not none or word is "please" | "now" | "oh" | "i" | "insist" | "the" | ","
-}
-
-fn says(words: [Text], phrases: [Text]) -> Bool {
-  phrases.any(phrase => phrase.words().all(word => words.has(word)))
-}
-
-// Where the two words of a phrase first come together, in their order.
-fn find_phrase(words: [Text], phrase: Str) -> Int? {
-  (first, second) = phrase.cut(' ')
-  for at in 1..words.size {
-    if words[at - 1] == first and second == words[at][..] { return at - 1 }
-  }
-
-  none
 }
 
 fn chore_in(words: Words) -> Chore? {
