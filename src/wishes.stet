@@ -4,7 +4,7 @@ import ./arms { Arm }
 import ./bidding { Call, Job, Tone }
 import ./cabin { Chore, Lever, Thing }
 
-part wishes/words, wishes/sentences, wishes/questions
+part wishes/words, wishes/sentences, wishes/questions, wishes/ruling_out
 
 // A wish is for the arms to act on, and may take time.
 pub type Wish =
@@ -33,7 +33,7 @@ pub type Confusion =
   | unanswerable
   | mentions_quitting
 
-// The first row with a matching phrase wins. A phrase matches if all of its words were typed.
+// The first row with a matching phrase wins. A phrase's words may come in any order.
 const chore_phrases: List<(Chore, List<Text>)> = [
   (:wash, ["wash", "washing", "rinse", "clean mug", "clean cup", "dishes"]),
   (:fill, ["fill", "refill", "water"]),
@@ -95,14 +95,8 @@ pub fn parse(line: Str) -> List<Request> {
 // Refuses what would be misread a clause at a time.
 fn check_across_clauses(sentence: Sentence) {
   if sentence.is_question() { return }
-  words = sentence.words
-  if words.find("leave") is some(at) and words[at..].has("alone") { fail Confusion.negative }
-
-  pieces = words.filter(word => word != ",").split_where(word => word == "and")
-  for at in 1..pieces.size {
-    added = pieces[at].split_where(word => word == "then").first_where(next => not next.is_empty())
-    if added is some(next) and adds_a_name(pieces[at - 1], next) { fail Confusion.too_many_names }
-  }
+  if sentence.leaves_alone() { fail Confusion.negative }
+  if sentence.has_added_name() { fail Confusion.too_many_names }
 }
 
 fn understand(part: Clause) -> Request {
@@ -110,7 +104,7 @@ fn understand(part: Clause) -> Request {
   claim if succeeds and part.is_question { result is :question(_) }
 
   var words = without_awaited(part.words)
-  if part.is_question and find_phrase(words, "show me") is some(at) {
+  if part.is_question and find_side_by_side(words, "show me") is some(at) {
     words.remove(at)  // This isn't the "show" of "show the register".
   }
 
@@ -123,14 +117,16 @@ fn understand(part: Clause) -> Request {
 
 // Finds the "go" of "let Gus go to sleep", which isn't that of "let go".
 fn find_going_to_sleep(words: Words) -> Int? {
-  if not words.has("let") or find_phrase(words, "let go") is not none { return none }
+  if not words.has("let") or has_phrase_side_by_side(words, ["let go"]) { return none }
   at = try words.find("go")
   bound_for = skipping(words[at + 1..], word => word is "to" | "for" | "a" | "back" | "off")
   if bound_for is ["rest" | "nap" | "sleep", ..] { at } else { none }
 }
 
 // "Wave goodbye" and "quit stoking the stove" are about jobs, and not about the game.
-fn mentions_quitting(words: Words) -> Bool { says(words, farewells) and not names_a_job(words) }
+fn mentions_quitting(words: Words) -> Bool {
+  has_any_word(words, farewells) and not names_a_job(words)
+}
 
 // What's waited for, as in "wait for the train", isn't wished for.
 fn without_awaited(words: Words) -> Words {
@@ -142,62 +138,34 @@ fn without_awaited(words: Words) -> Words {
 }
 
 fn chore_in(words: Words) -> Chore? {
-  chore_phrases.first_where(row => says(words, row.1)).map(row => row.0)
+  chore_phrases.first_where(row => has_phrase_in_any_order(words, row.1)).map(row => row.0)
 }
 
 fn lever_named(word: Str) -> Lever? { chore_in([word])?.lever() }
 
 fn names_a_job(words: Words) -> Bool {
-  chore_in(words) is not none or says(words, road_words) or says(words, visitor_words)
+  chore_in(words) is not none
+    or has_any_word(words, road_words)
+    or has_any_word(words, visitor_words)
 }
 
 fn names_something(words: Words) -> Bool {
   chore_in(words) is not none
     or words.any(word => word == "train" or Thing.from_name(word) is not none)
-    or says(words, visitor_words + ["tin"])
-}
-
-fn is_negative(words: Words) -> Bool {
-  // These phrases count only with their words together, since "a cup of tea instead" is a wish.
-  bare = words.filter(word => word is not "else" | "more" | "at" | "all")
-  rulings = ["nothing about", "instead of", "someone but", "somebody but"]
-  says(words, ["not", "no", "never", "nobody", "cannot", "stop", "ignore", "forget", "skip"])
-    or says(words, ["without", "except", "anyone but", "anybody but"])
-    or says(words, ["avoid", "quit", "other than"])
-    or rulings.any(phrase => find_phrase(bare, phrase) is not none)
-    or words.any(word => is_contracted_negative(word))
-}
-
-// Apostrophes have been dropped by now, so the stem is what tells "cant" from "want".
-fn is_contracted_negative(word: Str) -> Bool {
-  stem = word.strip_suffix("nt") else return false
-  stem is "do" | "does" | "did" | "is" | "are" | "was" | "were" | "has" | "have"
-    or stem is "must" | "should" | "need" | "could" | "would" | "ca" | "wo" | "sha"
-}
-
-// Opening the gates and putting out the fire have the key words of the jobs that they undo.
-fn undoes_a_job(words: Words) -> Bool {
-  verb = words.first_where(word => word is "open" | "opening" | "reopen" | "close" | "shut")
-  opens = verb is some("open" | "opening" | "reopen")
-  puts_out = says(words, ["douse", "extinguish"])
-    or (says(words, ["put", "putting"])
-      and ["put out", "putting out", "fire out", "stove out"].any(
-        phrase => find_phrase(words, phrase) is not none
-      ))
-  (opens and words.any(word => lever_named(word) == :gates))
-    or (puts_out and says(words, ["fire", "stove"]))
+    or has_any_word(words, visitor_words + ["tin"])
 }
 
 fn parse_clause(words: Words, is_question: Bool) -> Request {
-  if says(words, ["why", "explain"]) { return :question(:why) }
+  if has_any_word(words, ["why", "explain"]) { return :question(:why) }
   if is_negative(words) and not is_question { fail Confusion.negative }
 
   names = words.filter_map(word => arm_named(word))
-  if says(words, ["look", "where", "wheres", "examine"]) and names.is_empty() {
+  if has_any_word(words, ["look", "where", "wheres", "examine"]) and names.is_empty() {
     return :question(:look)
   }
 
-  if kindness_phrases.first_where(row => says(words, row.1)) is some((kindness, _)) {
+  if kindness_phrases.first_where(row => has_phrase_in_any_order(words, row.1))
+      is some((kindness, _)) {
     call = call_to(names, words) else fail Confusion.no_name
     return :wish(:be_kind(kindness, call.arm))
   }
@@ -205,32 +173,37 @@ fn parse_clause(words: Words, is_question: Bool) -> Request {
   mentioned = chore_in(words)
   if relief(words, names) is some(wish) { return :wish(wish) }
   asks_for_nap = not is_question
-    and (says(words, ["nap", "sleep"]) or (speaks_of_resting(words) and not names.is_empty()))
+    and (has_any_word(words, ["nap", "sleep"])
+      or (speaks_of_resting(words) and not names.is_empty()))
   is_nap = asks_for_nap and not names.is_empty()
-  is_carrying = says(words, ["pass", "fetch", "drop", "put down", "pick up"])
-    or (says(words, letting_go) and mentioned != :token)
-  is_dropping_off = is_nap and says(words, ["drop off"]) and not names_something(words)
-  if is_carrying and not is_dropping_off and not says(words, ["train"]) { fail Confusion.meddling }
+  is_carrying = has_phrase_in_any_order(words, ["pass", "fetch", "drop", "put down", "pick up"])
+    or (has_phrase_in_any_order(words, letting_go) and mentioned != :token)
+  is_dropping_off =
+    is_nap and has_phrase_in_any_order(words, ["drop off"]) and not names_something(words)
+  if is_carrying and not is_dropping_off and not words.has("train") { fail Confusion.meddling }
   if asks_for_nap and names_a_job(words) { fail Confusion.unknown_words }
 
   if mentioned is some(chore) {
     if undoes_a_job(words) and not is_question { fail Confusion.negative }
     job = Job { chore, call: call_to(names, words) }
-    return if says(words, ["who"]) { :question(:who(job)) } else { :wish(:job(job)) }
+    return if words.has("who") { :question(:who(job)) } else { :wish(:job(job)) }
   }
 
-  if says(words, road_words) { return :wish(:set_road(call_to(names, words))) }
-  if says(words, visitor_words) { return :wish(:answer_door(call_to(names, words))) }
+  if has_any_word(words, road_words) { return :wish(:set_road(call_to(names, words))) }
+  if has_any_word(words, visitor_words) { return :wish(:answer_door(call_to(names, words))) }
   if is_nap and call_to(names, words) is some(call) { return :wish(:nap(call.arm)) }
   if mentions_quitting(words) { fail Confusion.mentions_quitting }
-  if says(words, ["help", "commands"]) { return :question(:help) }
+  if has_any_word(words, ["help", "commands"]) { return :question(:help) }
   if names is [arm] and is_about(words) { return :question(:about(arm)) }
-  if says(words, ["l", "cabin", "status"]) { return :question(:look) }
-  if says(words, ["wait", "z", "nothing"]) or speaks_of_resting(words) { return :wish(:wait) }
+  if has_any_word(words, ["l", "cabin", "status"]) { return :question(:look) }
+  if has_any_word(words, ["wait", "z", "nothing"]) or speaks_of_resting(words) {
+    return :wish(:wait)
+  }
+
   if asks_for_nap { fail Confusion.no_name }
-  if says(words, ["grievances", "grudges", "complaints"]) { return :question(:grievances) }
-  if says(words, ["week", "marks", "votes", "vote"]) { return :question(:week) }
-  if says(words, ["arms", "cast", "who"]) { return :question(:cast) }
+  if has_any_word(words, ["grievances", "grudges", "complaints"]) { return :question(:grievances) }
+  if has_any_word(words, ["week", "marks", "votes", "vote"]) { return :question(:week) }
+  if has_any_word(words, ["arms", "cast", "who"]) { return :question(:cast) }
   fail Confusion.unknown_words
 }
 
@@ -247,7 +220,7 @@ fn speaks_of_resting(words: Words) -> Bool {
 // handover it's the arm that doesn't follow "to".
 fn relief(words: Words, names: [Arm]) -> Wish? {
   lever = words.filter_map(word => lever_named(word)).first()
-  is_of_lever = lever is not none or says(words, ["lever", "levers", "relieve"])
+  is_of_lever = lever is not none or has_any_word(words, ["lever", "levers", "relieve"])
   var holders = marked_holders(words)
 
   // In "take over from Gus before the train comes", it isn't the train that's taken over.
@@ -257,10 +230,11 @@ fn relief(words: Words, names: [Arm]) -> Wish? {
     return none
   }
 
-  if says(words, ["relieve", "over from"]) or (lever is not none and says(words, ["take from"])) {
+  if has_phrase_in_any_order(words, ["relieve", "over from"])
+      or (lever is not none and has_phrase_in_any_order(words, ["take from"])) {
     relieved = arm_after(words, ["relieve", "from"]) else arm_after(words, ["from"])
     if relieved is some(arm) { holders.push_unique(arm) }
-  } else if says(words, letting_go) or (is_of_lever and words.has("drop")) {
+  } else if has_phrase_in_any_order(words, letting_go) or (is_of_lever and words.has("drop")) {
     verb = words.find_where(word => word is "go" | "hand" | "release" | "drop")
       else panic("it was just found")
     taker = arm_after(words[verb..], ["to"])
@@ -269,7 +243,7 @@ fn relief(words: Words, names: [Arm]) -> Wish? {
     }
   } else {
     takes_lever = words.has("take") and is_of_lever and not holders.is_empty()
-    if not takes_lever and not says(words, ["take over"]) { return none }
+    if not takes_lever and not has_phrase_in_any_order(words, ["take over"]) { return none }
   }
 
   if holders.size > 1 { fail Confusion.too_many_names }
@@ -318,11 +292,11 @@ fn owner_of_lever(words: Words) -> Arm? {
 
 fn is_about(words: Words) -> Bool {
   words.all(word => is_address(word))
-    or says(words, ["about", "who", "how", "look", "examine", "x", "grudges", "grievances"])
+    or has_any_word(words, ["about", "who", "how", "look", "examine", "x", "grudges", "grievances"])
 }
 
 fn call_to(names: [Arm], words: Words) -> Call? {
   if names.size > 1 { fail Confusion.too_many_names }
-  is_order = says(words, ["must", "insist", "order", "force", "now"])
+  is_order = has_any_word(words, ["must", "insist", "order", "force", "now"])
   Call { arm: try names.first(), tone: if is_order { Tone.ordered } else { Tone.asked } }
 }

@@ -12,7 +12,7 @@ fn Sentence.is_question(self) -> Bool {
 }
 
 fn opens_question(words: [Text]) -> Bool {
-  if says(words, ["who", "whos", "why", "explain", "can reach"]) { return true }
+  if has_phrase_in_any_order(words, ["who", "whos", "why", "explain", "can reach"]) { return true }
 
   // "Could you tell me" asks for no more than "tell me" does.
   bare = skipping(words, word => is_address(word) or modals.has(word) or anyone.has(word))

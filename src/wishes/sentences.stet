@@ -58,6 +58,17 @@ fn clauses(sentences: [Sentence]) -> List<Clause> {
 
 fn is_joint(word: Str) -> Bool { word is "and" | "then" | "," }
 
+// Whether an "and" gives a wish a second arm, which `clauses` would hand to the next wish.
+fn Sentence.has_added_name(self) -> Bool {
+  pieces = @words.filter(word => word != ",").split_where(word => word == "and")
+  for at in 1..pieces.size {
+    added = pieces[at].split_where(word => word == "then").first_where(next => not next.is_empty())
+    if added is some(next) and adds_a_name(pieces[at - 1], next) { return true }
+  }
+
+  false
+}
+
 // Whether what follows an "and" is only a second arm for the wish before it. That's so in "thank
 // Clive and Gus", "thank Clive and Gus for the tea" and "take over Gus's and Admiral's levers".
 fn adds_a_name(wish: [Text], added: [Text]) -> Bool {

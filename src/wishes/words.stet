@@ -14,12 +14,19 @@ fn words_of(piece: Str) -> Words {
   words
 }
 
-fn says(words: [Text], phrases: [Text]) -> Bool {
+fn has_any_word(words: [Text], keys: [Text]) -> Bool { keys.any(key => words.has(key)) }
+
+// Whether all the words of any of these phrases are there, as "put down" is in "put the mop down".
+fn has_phrase_in_any_order(words: [Text], phrases: [Text]) -> Bool {
   phrases.any(phrase => phrase.words().all(word => words.has(word)))
 }
 
+fn has_phrase_side_by_side(words: [Text], phrases: [Text]) -> Bool {
+  phrases.any(phrase => find_side_by_side(words, phrase) is not none)
+}
+
 // Where the two words of a phrase first come together, in their order.
-fn find_phrase(words: [Text], phrase: Str) -> Int? {
+fn find_side_by_side(words: [Text], phrase: Str) -> Int? {
   (first, second) = phrase.cut(' ')
   for at in 1..words.size {
     if words[at - 1] == first and second == words[at][..] { return at - 1 }
