@@ -4,7 +4,7 @@ import ./arms { Arm }
 import ./bidding { Call, Job, Tone }
 import ./cabin { Chore, Lever, Thing }
 
-part wishes/words, wishes/sentences, wishes/questions, wishes/ruling_out
+part wishes/words, wishes/sentences, wishes/questions, wishes/ruling_out, wishes/reliefs
 
 // A wish is for the arms to act on, and may take time.
 pub type Wish =
@@ -67,9 +67,6 @@ const visitor_words: List<Text> = [
 const road_words: List<Text> = ["road", "lever", "levers", "train"]
 const letting_go: List<Text> = ["let go", "hand over", "release"]
 const farewells: List<Text> = ["quit", "exit", "bye", "goodbye"]
-
-// A name that comes after one of these doesn't belong to an earlier "from" or "for".
-const phrase_ends: List<Text> = [",", "to", "me", "now", "bit", "while", "moment", "minutes"]
 
 // Nothing is saved, so quitting takes a line to itself.
 pub fn is_quit(line: Str) -> Bool {
@@ -159,7 +156,7 @@ fn parse_clause(words: Words, is_question: Bool) -> Request {
   if has_any_word(words, ["why", "explain"]) { return :question(:why) }
   if is_negative(words) and not is_question { fail Confusion.negative }
 
-  names = words.filter_map(word => arm_named(word))
+  names = names_in(words)
   if has_any_word(words, ["look", "where", "wheres", "examine"]) and names.is_empty() {
     return :question(:look)
   }
@@ -171,7 +168,7 @@ fn parse_clause(words: Words, is_question: Bool) -> Request {
   }
 
   mentioned = chore_in(words)
-  if relief(words, names) is some(wish) { return :wish(wish) }
+  if relief_in(words) is some(wish) { return :wish(wish) }
   asks_for_nap = not is_question
     and (has_any_word(words, ["nap", "sleep"])
       or (speaks_of_resting(words) and not names.is_empty()))
@@ -214,80 +211,6 @@ fn speaks_of_resting(words: Words) -> Bool {
   }
 
   false
-}
-
-// The holder is any arm that's marked as one, or that follows "relieve". Failing that, in a
-// handover it's the arm that doesn't follow "to".
-fn relief(words: Words, names: [Arm]) -> Wish? {
-  lever = words.filter_map(word => lever_named(word)).first()
-  is_of_lever = lever is not none or has_any_word(words, ["lever", "levers", "relieve"])
-  var holders = marked_holders(words)
-
-  // In "take over from Gus before the train comes", it isn't the train that's taken over.
-  is_from_holder = words.has("over") and not holders.is_empty()
-  if not is_of_lever
-      and names_something(words.filter(word => word != "train" or not is_from_holder)) {
-    return none
-  }
-
-  if has_phrase_in_any_order(words, ["relieve", "over from"])
-      or (lever is not none and has_phrase_in_any_order(words, ["take from"])) {
-    relieved = arm_after(words, ["relieve", "from"]) else arm_after(words, ["from"])
-    if relieved is some(arm) { holders.push_unique(arm) }
-  } else if has_phrase_in_any_order(words, letting_go) or (is_of_lever and words.has("drop")) {
-    verb = words.find_where(word => word is "go" | "hand" | "release" | "drop")
-      else panic("it was just found")
-    taker = arm_after(words[verb..], ["to"])
-    if holders.is_empty() and names.first_where(arm => arm != taker) is some(arm) {
-      holders.push(arm)
-    }
-  } else {
-    takes_lever = words.has("take") and is_of_lever and not holders.is_empty()
-    if not takes_lever and not has_phrase_in_any_order(words, ["take over"]) { return none }
-  }
-
-  if holders.size > 1 { fail Confusion.too_many_names }
-  holder = holders.first()
-  whom: Holder = match (holder, lever) {
-    (some(arm), some(held)) => :named_on(arm, held)
-    (some(arm), none) => :named(arm)
-    (none, some(held)) => :of(held)
-    (none, none) => :longest_serving
-  }
-
-  :relieve(whom, call_to(names.filter(arm => arm != holder), words))
-}
-
-// The arms in "from Gus", "for poor Gus" and "Gus's lever", but not in "for a bit, Gus".
-fn marked_holders(words: Words) -> List<Arm> {
-  var holders = List<Arm>(), is_due = false
-  for word in words {
-    holder = owner_named(word) else if is_due { arm_named(word) } else { none }
-    if holder is some(arm) { holders.push_unique(arm) }
-    is_due = word is "from" | "for"
-      or (is_due and holder is none and lever_named(word) is none and not phrase_ends.has(word))
-  }
-
-  if owner_of_lever(words) is some(arm) { holders.push_unique(arm) }
-  holders
-}
-
-// The next arm after the first of these words, unless a lever is named sooner.
-fn arm_after(words: [Text], markers: [Text]) -> Arm? {
-  at = try words.find_where(word => markers.has(word))
-  for word in words[at..] {
-    if lever_named(word) is not none { return none }
-    if (arm_named(word) else owner_named(word)) is some(arm) { return arm }
-  }
-
-  none
-}
-
-// The arm in "Admirals signal" or "Admirals lever", where the apostrophe is left out.
-fn owner_of_lever(words: Words) -> Arm? {
-  at = try words.find_where(word => word == "lever" or lever_named(word) is not none)
-  owner = try words[..at].last()
-  Arm.from_name(try owner.strip_suffix("s"))
 }
 
 fn is_about(words: Words) -> Bool {

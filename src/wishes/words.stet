@@ -48,6 +48,8 @@ fn owner_named(word: Str) -> Arm? {
   Arm.from_name(try (word.strip_suffix("'s") else word.strip_suffix("'")))
 }
 
+fn names_in(words: [Text]) -> List<Arm> { words.filter_map(word => arm_named(word)) }
+
 fn has_name(words: [Text]) -> Bool { words.any(word => arm_named(word) is not none) }
 
 fn is_owner(word: Str) -> Bool { owner_named(word) is not none }
