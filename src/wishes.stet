@@ -4,7 +4,12 @@ import ./arms { Arm }
 import ./bidding { Call, Job, Tone }
 import ./cabin { Chore, Lever, Thing }
 
-part wishes/words, wishes/sentences, wishes/questions, wishes/ruling_out, wishes/reliefs
+part wishes/words
+part wishes/sentences
+part wishes/questions
+part wishes/ruling_out
+part wishes/reliefs
+part wishes/naps
 
 // A wish is for the arms to act on, and may take time.
 pub type Wish =
@@ -65,7 +70,6 @@ const visitor_words: List<Text> = [
 ]
 
 const road_words: List<Text> = ["road", "lever", "levers", "train"]
-const letting_go: List<Text> = ["let go", "hand over", "release"]
 const farewells: List<Text> = ["quit", "exit", "bye", "goodbye"]
 
 // Nothing is saved, so quitting takes a line to itself.
@@ -105,19 +109,9 @@ fn understand(part: Clause) -> Request {
     words.remove(at)  // This isn't the "show" of "show the register".
   }
 
-  if find_going_to_sleep(words) is some(at) { words[at] = "nap" }
-
-  request = parse_clause(words, part.is_question)
+  request = parse_clause(Clause { words, is_question: part.is_question })
   if part.is_question and request is not :question(_) { fail Confusion.unanswerable }
   request
-}
-
-// Finds the "go" of "let Gus go to sleep", which isn't that of "let go".
-fn find_going_to_sleep(words: Words) -> Int? {
-  if not words.has("let") or has_phrase_side_by_side(words, ["let go"]) { return none }
-  at = try words.find("go")
-  bound_for = skipping(words[at + 1..], word => word is "to" | "for" | "a" | "back" | "off")
-  if bound_for is ["rest" | "nap" | "sleep", ..] { at } else { none }
 }
 
 // "Wave goodbye" and "quit stoking the stove" are about jobs, and not about the game.
@@ -152,7 +146,8 @@ fn names_something(words: Words) -> Bool {
     or has_any_word(words, visitor_words + ["tin"])
 }
 
-fn parse_clause(words: Words, is_question: Bool) -> Request {
+fn parse_clause(clause: Clause) -> Request {
+  Clause { words, is_question } = clause
   if has_any_word(words, ["why", "explain"]) { return :question(:why) }
   if is_negative(words) and not is_question { fail Confusion.negative }
 
@@ -169,16 +164,8 @@ fn parse_clause(words: Words, is_question: Bool) -> Request {
 
   mentioned = chore_in(words)
   if relief_in(words) is some(wish) { return :wish(wish) }
-  asks_for_nap = not is_question
-    and (has_any_word(words, ["nap", "sleep"])
-      or (speaks_of_resting(words) and not names.is_empty()))
-  is_nap = asks_for_nap and not names.is_empty()
-  is_carrying = has_phrase_in_any_order(words, ["pass", "fetch", "drop", "put down", "pick up"])
-    or (has_phrase_in_any_order(words, letting_go) and mentioned != :token)
-  is_dropping_off =
-    is_nap and has_phrase_in_any_order(words, ["drop off"]) and not names_something(words)
-  if is_carrying and not is_dropping_off and not words.has("train") { fail Confusion.meddling }
-  if asks_for_nap and names_a_job(words) { fail Confusion.unknown_words }
+  if nap_in(clause) is some(wish) { return :wish(wish) }
+  if is_meddling(words) { fail Confusion.meddling }
 
   if mentioned is some(chore) {
     if undoes_a_job(words) and not is_question { fail Confusion.negative }
@@ -188,29 +175,32 @@ fn parse_clause(words: Words, is_question: Bool) -> Request {
 
   if has_any_word(words, road_words) { return :wish(:set_road(call_to(names, words))) }
   if has_any_word(words, visitor_words) { return :wish(:answer_door(call_to(names, words))) }
-  if is_nap and call_to(names, words) is some(call) { return :wish(:nap(call.arm)) }
   if mentions_quitting(words) { fail Confusion.mentions_quitting }
-  if has_any_word(words, ["help", "commands"]) { return :question(:help) }
-  if names is [arm] and is_about(words) { return :question(:about(arm)) }
-  if has_any_word(words, ["l", "cabin", "status"]) { return :question(:look) }
-  if has_any_word(words, ["wait", "z", "nothing"]) or speaks_of_resting(words) {
-    return :wish(:wait)
-  }
-
-  if asks_for_nap { fail Confusion.no_name }
+  if command_in(words) is some(request) { return request }
   if has_any_word(words, ["grievances", "grudges", "complaints"]) { return :question(:grievances) }
   if has_any_word(words, ["week", "marks", "votes", "vote"]) { return :question(:week) }
   if has_any_word(words, ["arms", "cast", "who"]) { return :question(:cast) }
   fail Confusion.unknown_words
 }
 
-// "The rest" is what's left over.
-fn speaks_of_resting(words: Words) -> Bool {
-  for at, word in words {
-    if word == "rest" and words[..at].last() != "the" { return true }
+// Whether the head is telling the arms to carry or let go of a thing, which they see to themselves.
+// The token is handed over as a job, and it's the train that does the passing in "let the train
+// pass".
+fn is_meddling(words: Words) -> Bool {
+  is_carrying = has_phrase_in_any_order(words, ["pass", "fetch", "drop", "put down", "pick up"])
+    or (is_letting_go(words) and chore_in(words) != :token)
+  is_carrying and not words.has("train")
+}
+
+fn command_in(words: Words) -> Request? {
+  if has_any_word(words, ["help", "commands"]) { return :question(:help) }
+  if names_in(words) is [arm] and is_about(words) { return :question(:about(arm)) }
+  if has_any_word(words, ["l", "cabin", "status"]) { return :question(:look) }
+  if has_any_word(words, ["wait", "z", "nothing"]) or speaks_of_resting(words) {
+    return :wish(:wait)
   }
 
-  false
+  none
 }
 
 fn is_about(words: Words) -> Bool {

@@ -43,13 +43,24 @@ fn wording_of(words: Words, lever: Lever?, is_of_lever: Bool) -> Wording? {
   takes_from = lever is not none and has_phrase_in_any_order(words, ["take from"])
   if takes_from or has_phrase_in_any_order(words, ["relieve", "over from"]) { return :relieve }
 
-  if has_phrase_in_any_order(words, letting_go) or (is_of_lever and words.has("drop")) {
-    verb = words.find_where(word => word is "go" | "hand" | "release" | "drop")
-    return :hand_over(verb else panic("it was just found"))
+  if is_letting_go(words) or (is_of_lever and words.has("drop")) {
+    verbs = [find_go(words), words.find_where(word => word is "hand" | "release" | "drop")]
+    return :hand_over(verbs.filter_map(at => at).min() else panic("a verb was just found"))
   }
 
   if has_phrase_in_any_order(words, ["take over"]) { return :take_over }
   if is_of_lever and words.has("take") { :take } else { none }
+}
+
+fn is_letting_go(words: Words) -> Bool {
+  (words.has("let") and find_go(words) is not none)
+    or has_phrase_in_any_order(words, ["hand over", "release"])
+}
+
+// Finds the first "go" that could be that of "let go", which one in "go to sleep" can't.
+fn find_go(words: Words) -> Int? {
+  start = find_going_to_sleep(words).map(at => at + 1) else 0
+  words[start..].find("go").map(at => start + at)
 }
 
 // "Hand over the token" isn't a relief. "Take over from Gus before the train comes" is one, since
