@@ -536,3 +536,35 @@ test "letting an arm go to sleep is a nap, but letting go of a lever is still a 
 }
 
 expect parse("let the arms go to sleep") fails :no_name
+
+// Each row has words for one reading, and then words for a later one.
+test "a clause that fits two readings gets the earlier" {
+  (earlier, later) = each(
+    ("why", "never"),
+    ("never", "look"),
+    ("look", "thanks"),
+    ("thanks", "relieve"),
+    ("relieve Gus", "nap"),
+    ("Gus nap", "help"),
+    ("fetch", "tea"),
+    ("tea", "road"),
+    ("road", "door"),
+    ("door", "exit"),
+    ("exit", "help"),
+    ("help", "status"),
+    ("status", "wait"),
+    ("wait", "grudges"),
+    ("grudges", "week"),
+    ("week", "arms"),
+  )
+  expect reading_of(earlier) != reading_of(later)
+  for line in ["{earlier} {later}", "{later} {earlier}"] {
+    expect reading_of(line) == reading_of(earlier)
+  }
+}
+
+// The requests in a line, or why it's refused.
+fn reading_of(line: Str) -> Text {
+  requests = parse(line) catch confusion { return "{confusion}" }
+  "{requests}"
+}

@@ -7,7 +7,7 @@ fn nap_in(clause: Clause) -> Wish? {
   if clause.is_question or not asks_for_nap(words) { return none }
   if is_meddling(words) and not is_dropping_off(words) { return none }
   if names_a_job(words) { fail Confusion.unknown_words }
-  if call_to(names_in(words), words) is some(call) { return :nap(call.arm) }
+  if call_in(words) is some(call) { return :nap(call.arm) }
 
   // With no name, "help me sleep" is still "help".
   if mentions_quitting(words) or command_in(words) is not none { return none }

@@ -35,7 +35,7 @@ fn relief_in(words: Words) -> Wish? {
     (none, none) => :longest_serving
   }
 
-  :relieve(whom, call_to(names_in(words).filter(arm => arm != holder), words))
+  :relieve(whom, call_in(words, holder))
 }
 
 // The first wording that fits wins.

@@ -57,3 +57,12 @@ fn is_owner(word: Str) -> Bool { owner_named(word) is not none }
 fn is_address(word: Str) -> Bool {
   arm_named(word) is not none or word is "please" | "now" | "oh" | "i" | "insist" | "the" | ","
 }
+
+// The arm that's asked or ordered, if any. In a relief, that's never the holder.
+fn call_in(words: [Text], holder: Arm? = none) -> Call? {
+  names = names_in(words).filter(arm => arm != holder)
+  if names.size > 1 { fail Confusion.too_many_names }
+  arm = try names.first()
+  is_order = has_any_word(words, ["must", "insist", "order", "force", "now"])
+  Call { arm, tone: if is_order { Tone.ordered } else { Tone.asked } }
+}
