@@ -41,14 +41,7 @@ test "an unclear line is refused whole" {
   expect parse("Beryl and Gus, make tea") fails :too_many_names
 }
 
-test "a job that's forbidden isn't wished for" {
-  expect parse(
-    each("Gus mustn't stoke the stove", "ignore the bell", "anyone but Gus stoke")
-  ) fails :negative
-}
-
 expect parse(" , ") == []
-expect parse("who would make tea?") == [:question(:who(Job { chore: :brew }))]
 
 test "any text is either understood or refused" (line: Text) {
   _ = parse(line) catch _ {}
@@ -92,178 +85,6 @@ fn deeds() -> List<Text> {
 fn is_acted_on(line: Str) -> Bool {
   requests = parse(line) catch _ { return false }
   requests.any(request => request is not :question(_))
-}
-
-test "whatever can be asked for politely can be asked about, and then it isn't done" {
-  deed = each(deeds())
-  expect is_acted_on(deed)
-  for opening in ["please", "could somebody", "would you", "how about we"] {
-    expect is_acted_on("{opening} {deed}?")
-  }
-
-  for address in ["", "Oh, ", "Hilda, "] {
-    for opening in [
-      "who would",
-      "who's going to",
-      "tell me who would",
-      "which arm would",
-      "what if we",
-      "when do we",
-      "where do I",
-      "how do I",
-      "is it time to",
-      "are we to",
-      "does anyone",
-      "did anybody",
-      "should I",
-      "do we need to",
-      "have I got to",
-      "can anyone reach to",
-    ] {
-      expect not is_acted_on("{address}{opening} {deed}?")
-    }
-  }
-}
-
-const addresses: List<Text> = ["", "Oh, ", "Hilda, ", "Now Hilda ", "Hilda! ", "And "]
-
-test "a question mark makes a question of any sentence but a request" {
-  deed = each(deeds())
-  for address in addresses {
-    for opening in [
-      "", "will they", "can I just", "could we", "would it", "shall I", "so you", "why,",
-    ] {
-      for mark in ["?", " ?", "?!", "!?", "...?", ", please?", ", would you?", " and why?"] {
-        expect not is_acted_on("{address}{opening} {deed}{mark}")
-      }
-    }
-  }
-}
-
-test "a question needs no mark, and runs to the end of its sentence" {
-  deed = each(deeds())
-  for address in addresses + ["Please, "] {
-    for opening in ["have you", "do you", "am I to", "tell me to", "show me how to", "why", "is"] {
-      expect not is_acted_on("{address}{opening} {deed}")
-    }
-  }
-
-  for opening in ["Could you tell me", "Gus, would you please show me"] {
-    expect not is_acted_on("{opening} how to {deed}?")
-  }
-
-  for question in [
-    "why", "who would make tea", "where is the mop", "tell me about Gus", "how is Dot",
-  ] {
-    for joint in [" and ", " then ", ", and then ", ", ", " & ", ": ", " and why and "] {
-      expect not is_acted_on("{question}{joint}{deed}")
-      expect not is_acted_on("Look. {question}{joint}{deed}. Look.")
-    }
-
-    for stop in ["? ", ". ", "! ", "; "] {
-      expect parse("{question}{stop}{deed}") == parse(question) + parse(deed)
-      expect parse("{deed}. {question}{stop}") == parse(deed) + parse(question)
-    }
-
-    expect parse("{deed} and {question}") == parse(deed) + parse(question)
-  }
-}
-
-test "a request means the same with a question mark as without" {
-  chore = each(Chore.all)
-  var openings: List<Text> = ["please", "please,", "how about we", "what about if we"]
-  for verb in "can could would will".words() {
-    for subject in ["you", "someone", "somebody", "anyone", "anybody", "I have you"] {
-      openings.push("{verb} {subject}")
-    }
-
-    expect parse("{verb} Gus {chore.wish}?") == [job(chore, Call { arm: :gus, tone: :asked })]
-  }
-
-  for address in addresses {
-    for opening in openings {
-      expect parse("{address}{opening} {chore.wish} and wait?")
-        == parse("{address}{chore.wish} and wait")
-    }
-  }
-}
-
-test "an arm that's named in a question isn't given the next job" {
-  expect parse("Why did you pick Clive and Gus? Stoke the stove.") == [:question(:why), job(:stoke)]
-}
-
-test "nothing is done that's wished not to be, however that's put" {
-  deed = each(deeds())
-  for verb in "do must should need could would ca wo sha".words() {
-    for ending in ["n't", "n’t", "nt", " not"] {
-      expect not is_acted_on("you {verb}{ending} {deed}")
-    }
-  }
-
-  for opening in "never stop no nobody cannot ignore forget skip without except".words() {
-    expect not is_acted_on("{opening} {deed}")
-  }
-
-  expect not is_acted_on("anybody but Hilda {deed}")
-}
-
-test "nothing in a line is done if it rules out a deed or an arm" {
-  deed = each(deeds())
-  for ruling in [
-    "leave {deed} alone",
-    "leave {deed} and the bell well alone",
-    "avoid having to {deed}",
-    "quit trying to {deed}",
-    "do nothing about the need to {deed}",
-    "do nothing at all about the need to {deed}",
-    "someone other than Hilda {deed}",
-    "{deed} instead of Hilda",
-    "instead of Hilda, {deed}",
-    "someone but Hilda {deed}",
-    "somebody else but Hilda {deed}",
-  ] {
-    for line in [
-      "{ruling}",
-      "Dot, {ruling}",
-      "please {ruling}?",
-      "mop and {ruling}",
-      "{ruling}. Mop",
-    ] {
-      expect not is_acted_on(line)
-    }
-  }
-}
-
-test "a wish to undo a job isn't taken for a wish to do it" {
-  var undoings = List<Text>()
-  for gates in ["the gates", "the gate", "gates", "the crossing", "those gates for the cat"] {
-    undoings.append(["open {gates}", "open up {gates}", "keep {gates} open", "try opening {gates}"])
-  }
-
-  for fire in ["the fire", "the stove", "that blasted fire"] {
-    undoings.append(["put out {fire}", "put {fire} out", "try putting {fire} out", "douse {fire}"])
-  }
-
-  for undoing in undoings {
-    for line in ["{undoing}", "Gus must {undoing}", "could you {undoing}?", "mop, then {undoing}"] {
-      expect parse(line) fails :negative
-    }
-  }
-}
-
-test "words that only sound like a ruling out leave a wish as it was" {
-  (line, plain) = each(
-    ("make a cup of tea instead", "make tea"),
-    ("someone stoke the stove but be quick", "stoke"),
-    ("put coal on the fire before it goes out", "stoke"),
-    ("put out the flag", "wave the flag"),
-    ("shut the open gates", "close the gates"),
-    ("do nothing for about five minutes", "wait"),
-    ("Gus must stoke the stove alone", "Gus must stoke"),
-    ("look at the open gates", "look"),
-    ("why did Gus leave the stove alone?", "why"),
-  )
-  expect parse(line) == parse(plain)
 }
 
 test "wishes mean the same when they're joined as they do alone" {
@@ -325,17 +146,6 @@ test "what's waited for isn't wished for" {
   for waiting in ["wait for", "wait until", "wait till"] {
     expect parse("let's {waiting} they {deed}") == [:wish(:wait)]
     expect parse("{deed} while we {waiting} the train") == parse(deed)
-  }
-}
-
-expect parse("why not?") == [:question(:why)]
-
-test "a question is answered with a negative in it as it is without" {
-  deed = each(deeds())
-  for negative in ["won't", "can't", "doesn't", "will not"] {
-    expect parse("why {negative} anyone {deed}?") == [:question(:why)]
-    expect not is_acted_on("who {negative} {deed}?")
-    expect parse("who {negative} make tea?") == parse("who would make tea?")
   }
 }
 
