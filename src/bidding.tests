@@ -1,5 +1,5 @@
 import ./body { Nap, Promise }
-import ./memory { Grievance }
+import ./helpers { give_grievances }
 import ./shifts { When }
 
 fn winner(body: Body, hands: Hands, chore: Chore, call: Call? = none) -> Arm? {
@@ -61,11 +61,7 @@ test "each motive counts for what NOTES.md says" {
   temper.tire(7)
   temper.is_cheered = true
   temper.promise = Promise { chore: :feed, to: :clive }
-  for _ in 0..3 {
-    temper.memory.remember(Grievance { wrong: :pressed(:log), when: When {} })
-  }
-
-  _ = temper.memory.forgive()
+  give_grievances(edit body, :gus, forgiven: 1, open: 2)
 
   mood = Motives {
     zeal: 2,

@@ -1,3 +1,4 @@
+import ./helpers { give_grievances, unwrapped }
 import ./memory
 import ./page { Page }
 import ./probation { Ending }
@@ -110,11 +111,12 @@ test "the arms rest every fourth turn, unless the head is thirsty" {
   expect game.tiredness() == List.filled(8, 5)
 }
 
-// The first train, which is the express, has been accepted and is two turns from sight.
-fn with_express_accepted() -> Game {
-  var game = Game.new(1)
-  game.wait(1)
-  _ = game.play("answer the bell")
+// It's 09:10, and the express, which was offered at 09:05, has been accepted. It's two turns from
+// sight.
+fn with_express_accepted(day: Size = 0) -> Game {
+  var game = starting_on(day)
+  expect game.play("wait").has(:train_offered(:express))
+  expect game.play("answer the bell").has(:done(:clive, :bell))
   game
 }
 
@@ -272,7 +274,7 @@ test "an apology settles one grievance in an hour, and erases none" {
 
 test "an apology leaves one fewer grievance open, however many there are" {
   var game = Game.new(1)
-  for _ in 0..42 { game.aggrieve(:gus, :pressed(:stoke)) }
+  give_grievances(edit game.body, :gus, open: 42)
   _ = game.play("sorry Gus")
   memory = game.body.temper(:gus).memory
   expect memory.unforgiven().size == 41 and memory.grievances.size == 42
@@ -280,7 +282,7 @@ test "an apology leaves one fewer grievance open, however many there are" {
 
 test "an apology at the end of a shift doesn't spoil one the next morning" {
   var game = Game.new(1)
-  for _ in 0..2 { game.aggrieve(:gus, :pressed(:stoke)) }
+  give_grievances(edit game.body, :gus, open: 2)
   while game.shift.now.clock() != "11:55" { game.wait(1) }
   expect game.play("sorry Gus")[0] is :reacted(:gus, :forgave(_))
   while game.shift.now.day == 0 { game.wait(1) }
@@ -505,25 +507,19 @@ fn Game.wait_for_day(edit self, day: Int) -> List<Event> {
   happened
 }
 
-fn Game.give_grievances(edit self, arm: Arm, forgiven: Int = 0, open: Int = 0) {
-  for _ in 0..forgiven + open { @aggrieve(arm, :pressed(:mop)) }
-  for _ in 0..forgiven { _ = @body.temper(arm).memory.forgive() }
-  _ = @take_events()
-}
-
 fn printed(report: fn(edit Page)) -> Text {
   var page = Page.new()
   report(edit page)
-  page.lines.join(" ").words().list().join(" ")
+  unwrapped(page.lines)
 }
 
 test "forgiven grievances cost a vote for their own week, and an open one until it's settled" {
   var game = Game.new(1)
-  game.give_grievances(:clive, forgiven: 2)
-  game.give_grievances(:dot, forgiven: 2)
+  give_grievances(edit game.body, :clive, forgiven: 2)
+  give_grievances(edit game.body, :dot, forgiven: 2)
   _ = game.wait_for_day(5)
-  game.give_grievances(:dot, forgiven: 1)
-  game.give_grievances(:gus, open: 1)
+  give_grievances(edit game.body, :dot, forgiven: 1, when: game.shift.now)
+  give_grievances(edit game.body, :gus, open: 1, when: game.shift.now)
 
   [:week_ended(standing)] = game.wait_for_day(6).filter(event => event is :week_ended(_))
     else panic("the week is judged once")
@@ -544,18 +540,10 @@ fn starting_on(day: Size) -> Game {
   game
 }
 
-// It's 09:10, and the express, which was offered at 09:05, has been accepted.
-fn with_express_accepted_on(day: Size) -> Game {
-  var game = starting_on(day)
-  expect game.play("wait").has(:train_offered(:express))
-  expect game.play("answer the bell").has(:done(:clive, :bell))
-  game
-}
-
 test "Tuesday's frost adds 2 to the tiredness from a lever, and to nothing else" {
   day = each(0..12)
   frost = if day is 1 | 7 { 2 } else { 0 }
-  var game = with_express_accepted_on(day)
+  var game = with_express_accepted(day)
   expect game.play("close the gates").has(:done(:gus, :gates))
   expect game.play("relieve Gus").has(:handed_over(:gates, :gus, :hilda))
   expect game.body.temper(:gus).tiredness == 2 + frost
@@ -612,7 +600,7 @@ test "a train takes 20 minutes longer in Thursday's fog, and isn't late for that
   day = each(0..12)
   is_foggy = day is 3 | 9
   is_set_early = each(true, false)
-  var game = with_express_accepted_on(day)
+  var game = with_express_accepted(day)
   if not is_set_early { game.wait(1) }
 
   seen = game.see_train_through("set the road")
@@ -626,7 +614,7 @@ test "a train takes 20 minutes longer in Thursday's fog, and isn't late for that
 }
 
 test "a train that's kept waiting in fog is late by just as long as it waited" {
-  var game = with_express_accepted_on(3)
+  var game = with_express_accepted(day: 3)
   game.wait(3)
   expect game.see_train_through("set the road").has(("09:55", :train_passed(:express, 2)))
 }
@@ -639,8 +627,8 @@ fn Game.bids_on_coal(self) -> Text {
 
 test "this week's forgiven grievances are old scores on Friday, up to 3, and on no other day" {
   var game = Game.new(1)
-  game.give_grievances(:eustace, forgiven: 1, open: 1)
-  game.give_grievances(:gus, forgiven: 4)
+  give_grievances(edit game.body, :eustace, forgiven: 1, open: 1)
+  give_grievances(edit game.body, :gus, forgiven: 4)
   for day in 0..12 {
     _ = game.wait_for_day(day)
     game.body.temper(:gus).tire(12)
@@ -657,7 +645,7 @@ test "this week's forgiven grievances are old scores on Friday, up to 3, and on 
 
 test "last week's grievance is no old score, even if it's forgiven this week" {
   var game = starting_on(5)
-  game.give_grievances(:gus, open: 1)
+  give_grievances(edit game.body, :gus, open: 1, when: game.shift.now)
   _ = game.wait_for_day(10)
   expect game.play("sorry, Gus")[0] is :reacted(:gus, :forgave(_))
   expect not game.bids_on_coal().contains("old scores")
@@ -666,8 +654,8 @@ test "last week's grievance is no old score, even if it's forgiven this week" {
 test "old scores count in a trade, and in whether an arm was made to do a job" {
   day = each(3, 4)
   var game = starting_on(day)
-  game.give_grievances(:eustace, forgiven: 3)
-  game.give_grievances(:gus, forgiven: 2)
+  give_grievances(edit game.body, :eustace, forgiven: 3, when: game.shift.now)
+  give_grievances(edit game.body, :gus, forgiven: 2, when: game.shift.now)
   trade = trading.negotiate(game.body, game.hands, Job { chore: :stoke }).trade
   expect (trade?.taker == :eustace) == (day == 3)
 
@@ -725,7 +713,10 @@ test "the Royal Train on time makes the difference between 14 marks and 16" {
   expect game.play("Fenella must hold out the token").has(:done(:fenella, :token))
 
   for arm in Arm.all { game.body.temper(arm).memory = memory.Memory.new() }
-  for arm in Arm.all[votes..] { game.give_grievances(arm, open: 1) }
+  for arm in Arm.all[votes..] {
+    give_grievances(edit game.body, arm, open: 1, when: game.shift.now)
+  }
+
   [:train_passed(:royal, late), :shift_ended(shift, _, total), :week_ended(standing), _] =
     game.play("wait").last_items(4) else panic("the Royal Train is the week's last")
   expect late == turns_late and shift.verdict() == :satisfactory
@@ -737,7 +728,7 @@ test "a sleeping arm takes an apology, and wakes fresh though the head is thirst
   var game = Game.new(1)
   game.wait(12)
   game.body.temper(:eustace).tire(12)
-  game.give_grievances(:eustace, open: 2)
+  give_grievances(edit game.body, :eustace, open: 2, when: game.shift.now)
   expect game.shift.now.clock() == "10:00" and game.play("Eustace, nap").has(:dropped_off(:eustace))
   game.wait(1)
   expect game.play("sorry, Eustace")[0] is :reacted(:eustace, :forgave(_))

@@ -1,7 +1,7 @@
 import ./bidding { Job }
 import ./body { Nap }
 import ./cabin { Chore }
-import ./memory { Grievance }
+import ./helpers { give_grievances, unwrapped }
 import ./probation
 import ./shifts { When }
 
@@ -9,7 +9,7 @@ import ./shifts { When }
 fn narration(event: Event, body: Body, hands: Hands) -> (Text, List<Prompt>) {
   var narrator = Narrator.new(1), page = Page.new()
   narrator.tell(edit page, [event], body, hands, is_thirsty: false)
-  (page.lines.join(" ").words().list().join(" "), narrator.prompter.next.keys())
+  (unwrapped(page.lines), narrator.prompter.next.keys())
 }
 
 fn haggling(body: Body, hands: Hands, job: Job) -> (Text, List<Prompt>) {
@@ -69,10 +69,8 @@ test "no order is advised when every arm in the running is at -10 or below" {
     (4, "No order would do. You must make amends first."),
   )
   var body = Body.new()
-  for (arm, grievances) in [(Arm.beryl, 8), (Arm.eustace, 6), (Arm.hilda, 5)] {
-    for _ in 0..grievances {
-      body.temper(arm).memory.remember(Grievance { wrong: :pressed(:mop), when: When {} })
-    }
+  for (arm, open) in [(Arm.beryl, 8), (Arm.eustace, 6), (Arm.hilda, 5)] {
+    give_grievances(edit body, arm, open: open)
   }
 
   // With nobody named, Beryl and Eustace are at -11, and Hilda is at -9 or -10.
@@ -105,18 +103,15 @@ test "a lever that nobody takes over stays where it is" {
 
 test "an arm that holds back quotes only a grievance that was open when it bid" {
   var body = Body.new()
-  for edit temper in body.tempers {
-    temper.tire(12)
-    for day in 0..3 {
-      temper.memory.remember(Grievance { wrong: :pressed(:mop), when: When { day } })
-    }
-
-    _ = temper.memory.forgive()
+  for arm in Arm.all {
+    body.temper(arm).tire(12)
+    give_grievances(edit body, arm, forgiven: 1)
+    for day in 1..3 { give_grievances(edit body, arm, open: 1, when: When { day }) }
   }
 
   settlement = trading.negotiate(body, Hands.new(), Job { chore: each(Chore.all) })
-  for edit temper in body.tempers {
-    temper.memory.remember(Grievance { wrong: :pressed(:mop), when: When { day: 3 } })
+  for arm in Arm.all {
+    give_grievances(edit body, arm, open: 1, when: When { day: 3 })
   }
 
   (text, _) = narration(:haggled(settlement), body, Hands.new())
@@ -137,9 +132,7 @@ test "the ending goes by 16 marks and six votes, and each has its own scene" {
     (2, 5, "NEITHER USE NOR ORNAMENT", "neither"),
   )
   var body = Body.new()
-  for arm in Arm.all[votes..] {
-    body.temper(arm).memory.remember(Grievance { wrong: :pressed(:mop), when: When {} })
-  }
+  for arm in Arm.all[votes..] { give_grievances(edit body, arm, open: 1) }
 
   (text, cues) = ending_for([3, 2, 2, 3, 2, saturday], body)
   expect text.count("votes for you.") == votes and text.count("votes against you.") == 8 - votes
@@ -155,12 +148,11 @@ test "an arm that votes against the head recalls a grievance that lost its vote"
   (forgiven, cue, day) =
     each((1, Cue.votes_unappeased, "Tuesday"), (3, Cue.votes_fed_up, "Wednesday"))
   var body = Body.new()
-  edit memory = body.temper(arm).memory
   for on in 0..3 {
-    memory.remember(Grievance { wrong: :pressed(:mop), when: When { day: on } })
+    give_grievances(edit body, arm, open: 1, when: When { day: on })
   }
 
-  for _ in 0..forgiven { _ = memory.forgive() }
+  for _ in 0..forgiven { _ = body.temper(arm).memory.forgive() }
 
   (text, cues) = ending_for([], body)
   expect text.contains("{arm.label} On {day} at 09:00 I was made to mop the floor")
@@ -170,10 +162,7 @@ test "an arm that votes against the head recalls a grievance that lost its vote"
 test "an arm that's held back by old scores says so, and doesn't offer" {
   var body = Body { ..Body.new(), day: 4 }
   for arm in [Arm.beryl, :eustace] { body.temper(arm).is_busy = true }
-  for _ in 0..2 {
-    body.temper(:gus).memory.remember(Grievance { wrong: :pressed(:mop), when: When {} })
-    _ = body.temper(:gus).memory.forgive()
-  }
+  give_grievances(edit body, :gus, forgiven: 2)
 
   (text, cues) = haggling(body, Hands.new(), Job { chore: :brew })
   expect cues.last() == Prompt { cue: :rakes_up, arm: :gus }

@@ -1,6 +1,7 @@
 import ./bidding { Call, Job }
 import ./body { Promise }
 import ./hands { Hands }
+import ./helpers { give_grievances }
 import ./shifts { When }
 
 fn printed_bids(auction: Auction) -> Text {
@@ -9,19 +10,13 @@ fn printed_bids(auction: Auction) -> Text {
   page.lines.join("\n")
 }
 
-fn Body.aggrieve(edit self, arm: Arm, times: Int) {
-  for _ in 0..times {
-    @temper(arm).memory.remember(Grievance { wrong: :pressed(:mop), when: When {} })
-  }
-}
-
 test "a job that nobody takes is put down to the true reason for each arm" {
   var body = Body.new(), hands = Hands.new()
   hands.pull(:fenella, :gates)
   for arm in [Arm.admiral, :gus] { body.temper(arm).tire(12) }
   body.temper(:hilda).is_busy = true
   body.temper(:beryl).tire(6)
-  body.aggrieve(:dot, 2)
+  give_grievances(edit body, :dot, open: 2)
 
   expect printed_bids(bidding.auction(body, hands, Job { chore: :mop })) == """
       Beryl     is unwilling at 0: zeal 5, dislikes it -2, tired -3
@@ -44,7 +39,7 @@ fn objection(open: Size, this_week: Size) -> Objection {
 
 test "every motive is shown under its own name" {
   var body = Body.new()
-  body.aggrieve(:gus, 3)
+  give_grievances(edit body, :gus, open: 3)
   body.temper(:gus).tire(2)
   body.temper(:gus).is_cheered = true
   body.temper(:gus).promise = Promise { chore: :feed, to: :clive }

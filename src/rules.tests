@@ -7,6 +7,7 @@ import ./events { Event }
 import ./fairness
 import ./game { Game }
 import ./hands { Grip }
+import ./helpers { unwrapped }
 import ./memory { Grievance }
 import ./model { Model }
 import ./page { capitalized, listed }
@@ -304,11 +305,11 @@ test "every job that nobody takes is explained truly, and \"why\" explains the r
     expect explanations.size == refused.size
     for at, auction in refused {
       (_, some(reasons)) = explanations[at].cut_text(":\n") else panic("{explanations[at]}")
-      expect unwrapped(reasons).starts_with(true_account(auction))
+      expect unwrapped([reasons]).starts_with(true_account(auction))
     }
 
     accounts = latest.map(((heading, auction)) => "{heading}: {true_account(auction)}")
-    why = unwrapped(session.reply("why").join("\n"))
+    why = unwrapped(session.reply("why"))
     expect why.starts_with(accounts.join(" "))
     explained += refused.size
 
@@ -388,7 +389,7 @@ fn check_advice(session: Session, edit rng: Rng) -> List<Text> {
 
     some((refused, auction)) = trial.auctions.last() else panic("a refusal has its bids")
     advice = true_advice(trial.game, refused, auction)
-    told = unwrapped(refusal.cut_text("\n\n").0)
+    told = unwrapped([refusal.cut_text("\n\n").0])
     ending: Text = match refused.cut_text(" from ") {
       (_, some(holder)) => " {holder} keeps hold."
       (_, none) => ""
@@ -441,8 +442,6 @@ test "the games that are watched call for every kind of advice" {
     expect given.any(advice => advice.contains(words))
   }
 }
-
-fn unwrapped(text: Str) -> Text { text.words().list().join(" ") }
 
 // What the head should be told of an auction, on one line.
 fn true_account(auction: Auction) -> Text {

@@ -1,11 +1,12 @@
 // What the head reads. These leave out the dialogue, which may be rewritten freely.
 import random
 import ./arms { Arm }
+import ./helpers { unwrapped }
 import ./script { Prompt, Prompter }
 import ./shifts { weekdays }
 
 // The reply to a line, with its layout taken out.
-fn Session.hear(edit self, line: Str) -> Text { @reply(line).join(" ").words().list().join(" ") }
+fn Session.hear(edit self, line: Str) -> Text { unwrapped(@reply(line)) }
 
 fn with_gus_on_the_gates() -> Session {
   var session = Session.new(1)
@@ -145,7 +146,7 @@ test "a name for the tea counts only for the brewing, when some arm would fill t
 // Types a line that ends in a refusal, and returns the paragraphs that follow the bids.
 fn Session.advice_on(edit self, line: Str) -> Text {
   (_, some(refusal)) = @reply(line).join("\n").cut_text("\nNobody will ") else panic("it was taken")
-  text = refusal.cut_text("\n\n").0.words().list().join(" ")
+  text = unwrapped([refusal.cut_text("\n\n").0])
   (_, some(place)) = text.cut_text(" can't reach ") else panic("the bids end with that: {text}")
   place.cut_text(". ").1 else panic("there's no advice: {text}")
 }
