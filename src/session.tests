@@ -8,10 +8,9 @@ import ./shifts { weekdays }
 // The reply to a line, with its layout taken out.
 fn Session.hear(edit self, line: Str) -> Text { unwrapped(@reply(line)) }
 
+// It's 09:15, and the express still needs its signal.
 fn with_gus_on_the_gates() -> Session {
-  var session = Session.new(1)
-  for line in ["wait", "answer the bell", "close the gates"] { _ = session.reply(line) }
-  session
+  with_lines_played(["wait", "answer the bell", "close the gates"])
 }
 
 test "the head is told who hands over, who does the job, what's resented and what comes next" {
@@ -27,12 +26,16 @@ test "the head is told who hands over, who does the job, what's resented and wha
 }
 
 test "a forgiven grievance is still listed" {
-  var session = with_gus_on_the_gates()
-  expect session.hear("grudges").starts_with("Nobody has a grievance.")
-  for line in ["Gus must stoke the stove", "Gus must feed the cat", "sorry, Gus"] {
-    _ = session.reply(line)
-  }
+  expect with_gus_on_the_gates().hear("grudges").starts_with("Nobody has a grievance.")
 
+  var session = with_lines_played([
+    "wait",
+    "answer the bell",
+    "close the gates",
+    "Gus must stoke the stove",
+    "Gus must feed the cat",
+    "sorry, Gus",
+  ])
   forgiven = "Gus On Monday at 09:15 I was made to stoke the stove. (Forgiven, not forgotten.)"
   expect session.hear("grudges")
     .starts_with("Eustace On Monday at 09:20 you gave the cat's dinner to Gus. {forgiven}")
@@ -61,19 +64,14 @@ test "questions are answered truly, and change nothing" {
   )
   var session = with_gus_on_the_gates()
   _ = session.reply("fill the kettle")
-  before = copy session.game
-  expect session.hear(question).contains(answer)
-  expect session.game.body == before.body and session.game.turn == before.turn
+  expect session.hear_to_no_effect(question).contains(answer)
 }
 
 test "asking about a thing doesn't get it done" {
   var session = with_gus_on_the_gates()
-  before = copy session.game
-  _ = session.reply(
+  _ = session.hear_to_no_effect(
     each("who would set the road?", "who would relieve Gus?", "is the stove lit?", "how do I quit?")
   )
-  expect session.game.body == before.body and session.game.turn == before.turn
-  expect not session.is_over
 }
 
 test "why shows who bid to take a lever over, whether or not the head asked for it" {
@@ -83,19 +81,16 @@ test "why shows who bid to take a lever over, whether or not the head asked for 
 }
 
 test "Eustace doesn't complain about the tea while the kettle is still being filled" {
-  var session = Session.new(each(0..10))
-  waiting = List.filled(7, "wait")
-  for line in ["Eustace must make tea"] + waiting + ["Beryl, stoke", "wait", "wait", "wait"] {
-    _ = session.reply(line)
-  }
-
-  _ = session.reply("shrimp for Beryl")
+  lines = ["Eustace must make tea"]
+    + List.filled(7, "wait")
+    + ["Beryl, stoke", "wait", "wait", "wait", "shrimp for Beryl"]
+  var session = with_lines_played(lines, seed: each(0..10))
   reply = session.hear("Eustace must make tea")
   expect reply.contains("Eustace will remember") and not reply.contains("On Monday at 10:05")
 }
 
-fn with_lines_played(lines: [Str]) -> Session {
-  var session = Session.new(1)
+fn with_lines_played(lines: [Str], seed: Int = 1) -> Session {
+  var session = Session.new(seed)
   for line in lines { _ = session.reply(line) }
   session
 }
@@ -202,11 +197,9 @@ test "a relief is refused if its holder hasn't its lever" {
     ("Hilda, let go of the gates", "Hilda has no lever and Gus has the gates"),
   )
   var session = with_road_set()
-  before = copy session.game
-  reply = session.hear(line)
+  reply = session.hear_to_no_effect(line)
   expect reply.starts_with("{facts}, so nothing is handed over.")
   expect reply.contains("[Monday 09:15]")
-  expect session.game.hands == before.hands and session.game.body == before.body
 }
 
 test "the rest of a line goes ahead when its relief is refused" {
@@ -379,7 +372,7 @@ test "only one arm sleeps at a time, and the rest of a refused line goes ahead" 
   var session = with_lines_played(["let Gus sleep"])
   refusal = "Only one arm sleeps at a time, and Gus is asleep until 09:30."
   for line in ["Dot, nap", "Gus, nap"] {
-    told = session.hear(line)
+    told = session.hear_to_no_effect(line)
     expect told.starts_with(refusal) and told.contains("[Monday 09:05]")
   }
 
@@ -402,8 +395,8 @@ test "a nap begins at once, after whatever came earlier in its line" {
 
 test "words that only sound like a nap send nobody for one" {
   var session = Session.new(1)
-  expect session.hear("nap").contains("Say which arm you mean.")
-  washing = session.hear("Gus, do the rest of the washing")
+  expect session.hear_to_no_effect("nap").contains("Say which arm you mean.")
+  washing = session.hear_to_no_effect("Gus, do the rest of the washing")
   expect washing.starts_with("The mug is as clean") and washing.contains("[Monday 09:00]")
   expect session.hear("rest").contains("[Monday 09:05]") and session.game.body.nap is none
 }
