@@ -5,13 +5,58 @@ import ./helpers { unwrapped }
 import ./script { Prompt, Prompter }
 import ./shifts { weekdays }
 
+// ## Helpers
+
 // The reply to a line, with its layout taken out.
 fn Session.hear(edit self, line: Str) -> Text { unwrapped(@reply(line)) }
+
+// Types a line that must leave the cabin as it was, and returns the reply.
+fn Session.hear_to_no_effect(edit self, line: Str) -> Text {
+  before = copy @game
+  reply = @hear(line)
+  expect not @is_over and @game.turn == before.turn
+  expect @game.body == before.body and @game.hands == before.hands
+  expect @game.household == before.household and @game.railway == before.railway
+  reply
+}
+
+// Lets the trains and the visitors go hang, which wrongs no arm. Returns the last reply.
+fn Session.idle_until(edit self, time: Str) -> Text {
+  var reply = ""
+  while "{@game.shift.now.weekday()} {@game.shift.now.clock()}" != time { reply = @hear("wait") }
+  reply
+}
+
+fn with_lines_played(lines: [Str], seed: Int = 1) -> Session {
+  var session = Session.new(seed)
+  for line in lines { _ = session.reply(line) }
+  session
+}
 
 // It's 09:15, and the express still needs its signal.
 fn with_gus_on_the_gates() -> Session {
   with_lines_played(["wait", "answer the bell", "close the gates"])
 }
+
+// It's 09:15, Gus has the gates, and Admiral has the signal.
+fn with_road_set() -> Session {
+  with_lines_played(["make tea", "answer the bell", "set the road"])
+}
+
+// It's 09:35, the head is thirsty, and Beryl, Eustace and Hilda each bid 0 to fill the kettle.
+fn with_sour_opening() -> Session {
+  with_lines_played([
+    "wait",
+    "Beryl must stoke the stove",
+    "wait",
+    "wait",
+    "feed the cat",
+    "wait",
+    "Beryl must answer the door",
+  ])
+}
+
+// ## A turn and its prompt
 
 test "the head is told who hands over, who does the job, what's resented and what comes next" {
   var session = with_gus_on_the_gates()
@@ -24,6 +69,185 @@ test "the head is told who hands over, who does the job, what's resented and wha
     "Hilda has the gates. Sulking: Gus. [Monday 09:20] To do: pull the signal; make tea."
   )
 }
+
+test "Eustace doesn't complain about the tea while the kettle is still being filled" {
+  lines = ["Eustace must make tea"]
+    + List.filled(7, "wait")
+    + ["Beryl, stoke", "wait", "wait", "wait", "shrimp for Beryl"]
+  var session = with_lines_played(lines, seed: each(0..10))
+  reply = session.hear("Eustace must make tea")
+  expect reply.contains("Eustace will remember") and not reply.contains("On Monday at 10:05")
+}
+
+test "\"z\" is a wait" {
+  expect Session.new(1).reply("z") == Session.new(1).reply("wait")
+  expect Session.new(1).hear("z").contains("[Monday 09:05]")
+}
+
+test "an empty line prints just the prompt again" {
+  expect with_lines_played(["wait"]).hear_to_no_effect("")
+    == "The Atlantic express needs its levers held within 3 turns. "
+      + "[Monday 09:05] To do: answer the bell; make tea."
+}
+
+test "the prompt counts down to the train" {
+  var session = Session.new(1)
+  for (line, state) in [
+    ("wait", "needs its levers held within 3 turns"),
+    ("answer the bell", "needs its levers held within 2 turns"),
+    ("close the gates", "needs its levers held this turn"),
+    ("wait", "is being kept waiting"),
+  ] {
+    expect session.hear(line).contains("The Atlantic express {state}.")
+  }
+
+  expect with_lines_played(["wait", "answer the bell"])
+    .hear("set the road")
+    .contains("The Atlantic express is on its way.")
+}
+
+test "the prompt counts down a visitor's patience" {
+  (waits, patience) = each((6, "5 more turns"), (10, "1 more turn"))
+  expect with_lines_played(List.filled(waits - 1, "wait"))
+    .hear("wait")
+    .contains("The District Inspector will wait {patience}.")
+}
+
+// ## Names and orders
+
+test "\"order\" and \"force\" make a name an order" {
+  var session = with_lines_played(["wait"])
+  expect session.hear(each("order Gus to stoke the stove", "force Gus to stoke the stove"))
+    .starts_with("You Gus! Stoke the stove. At once.")
+}
+
+test "\"now\" makes an order even of a polite request" {
+  (opening, announcement, sulkers): (Str, Str, List<Arm>) = each(
+    ("Now, ", "You Beryl! Stoke the stove. At once.", [:beryl]),
+    ("", "You Beryl, would you stoke the stove?", []),
+  )
+  var session = with_lines_played(["wait"])
+  reply = session.hear("{opening}Beryl, would you please stoke the stove?")
+  expect reply.starts_with(announcement) and reply.contains("Beryl shovels on coal")
+  expect session.game.body.sulkers() == sulkers
+}
+
+test "a misspelt name is passed over" {
+  var session = with_lines_played(["wait"])
+  expect session.hear("Eustice must stoke the stove").starts_with("You Somebody stoke the stove.")
+}
+
+test "a name for the tea counts for the kettle too, when nobody would fill it unasked" {
+  (line, haggling, bid) = each(
+    ("Beryl must make tea", "You Beryl! Fill the kettle. At once.", 10),
+    ("Beryl, make tea", "You Beryl, would you fill the kettle?", 4),
+  )
+  var session = with_sour_opening()
+  reply = session.hear(line)
+  expect reply.starts_with(haggling) and not reply.contains("Somebody fill the kettle")
+  expect not reply.contains("Nobody will") and reply.contains("[Monday 09:40]")
+
+  why = session.hear("why")
+  expect why.starts_with("Fill the kettle: Beryl is the most willing at {bid}:")
+  expect why.contains("Make tea: Beryl is the most willing at {bid}:")
+  expect why.count("Fill the kettle:") == 1
+
+  grudges = session.hear("grudges")
+  expect grudges.contains("Beryl On Monday at 09:35 I was made to fill the kettle.")
+  expect grudges.contains("Beryl On Monday at 09:35 I was made to make tea.")
+}
+
+test "a name for the tea counts only for the brewing, when some arm would fill the kettle" {
+  var session = Session.new(1)
+  expect session.hear("Eustace must make tea").starts_with("You Somebody fill the kettle.")
+  why = session.hear("why")
+  expect why.starts_with("Fill the kettle: Beryl is the most willing at 5:")
+  expect why.contains("Eustace is the most willing at 11:")
+  expect session.game.body.sulkers() == [:beryl, :eustace]
+  expect session.game.body.temper(:eustace).memory.grievances.size == 1
+}
+
+test "the second of two arms that are thanked isn't given the next job" {
+  line = each(
+    "thank Clive and Gus, then stoke the stove",
+    "Thank you, Clive and Gus. Stoke the stove.",
+    "sorry, Clive and Gus; stoke the stove",
+    "relieve Gus and Admiral",
+  )
+  var session = with_lines_played(["wait", "answer the bell"])
+  reply = session.hear_to_no_effect(line)
+  expect reply.contains("One arm to a wish") and reply.contains("[Monday 09:10]")
+}
+
+test "a name after \"and\" goes with a wish of its own" {
+  var session = with_lines_played(["wait", "answer the bell"])
+  reply = session.hear("thank Clive and Gus, stoke the stove")
+  expect reply.contains("Clive will be keener")
+    and reply.contains("Gus, would you stoke the stove?")
+}
+
+// ## Advice
+
+// Types a line that ends in a refusal, and returns the paragraphs that follow the bids.
+fn Session.advice_on(edit self, line: Str) -> Text {
+  (_, some(refusal)) = @reply(line).join("\n").cut_text("\nNobody will ") else panic("it was taken")
+  text = unwrapped([refusal.cut_text("\n\n").0])
+  (_, some(place)) = text.cut_text(" can't reach ") else panic("the bids end with that: {text}")
+  place.cut_text(". ").1 else panic("there's no advice: {text}")
+}
+
+test "a thirsty head isn't advised to wait" {
+  var session = with_sour_opening()
+  expect session.advice_on(each("Gus must make tea", "make tea"))
+    == "Tiredness is in the way, but no arm rests until you've had your tea. "
+      + `A nap may help: try "Beryl, nap". `
+      + "Beryl and Hilda are owed an apology. "
+      + `You can type "Beryl must fill the kettle", at the price of a grudge.`
+  expect session.game.shift.now.clock() == "09:35"
+  expect session.hear("why").starts_with("Fill the kettle:")
+
+  _ = session.reply("Beryl must fill the kettle")
+  expect session.game.household.is_kettle_full
+  expect session.hear("why").starts_with("Fill the kettle: Beryl is the most willing")
+}
+
+test "the order that's advised is for the arm that's nearest to willing, by the alphabet in a tie" {
+  var session = with_lines_played([
+    "make tea",
+    "Beryl must stoke the stove",
+    "wait",
+    "answer the bell",
+    "Eustace must fill the kettle",
+  ])
+  expect session.advice_on("stoke the stove")
+    == `Tiredness is in the way, so "wait" may help. `
+      + `A nap may help: try "Beryl, nap". `
+      + "Beryl and Eustace are owed an apology. "
+      + `You can type "Eustace must stoke the stove", at the price of a grudge.`
+
+  why = session.hear("why")
+  for bid in ["Beryl is unwilling at -1", "Eustace is unwilling at 0", "Gus is unwilling at 0"] {
+    expect why.contains(bid)
+  }
+
+  expect session.hear("Eustace must stoke the stove").contains("Eustace shovels on coal")
+}
+
+test "the nap that's advised gets a thirsty head its kettle filled, with no shrimp or order" {
+  var session = with_sour_opening()
+  expect session.advice_on("fill the kettle").contains(`"Beryl, nap"`)
+  _ = session.reply("Beryl, nap")
+  _ = session.idle_until("Monday 10:05")
+  expect session.hear("fill the kettle").contains("Beryl fills the kettle")
+}
+
+test "no nap is advised while an arm is asleep" {
+  var session = with_sour_opening()
+  advice = session.advice_on("Dot, nap; make tea")
+  expect advice.starts_with("Tiredness is in the way") and not advice.contains("nap")
+}
+
+// ## Other tests
 
 test "a forgiven grievance is still listed" {
   expect with_gus_on_the_gates().hear("grudges").starts_with("Nobody has a grievance.")
@@ -78,114 +302,6 @@ test "why shows who bid to take a lever over, whether or not the head asked for 
   var session = with_gus_on_the_gates()
   _ = session.reply(each("Gus must stoke the stove", "relieve Gus"))
   expect session.hear("why").contains("Take the gate lever from Gus: Admiral is willing at 2")
-}
-
-test "Eustace doesn't complain about the tea while the kettle is still being filled" {
-  lines = ["Eustace must make tea"]
-    + List.filled(7, "wait")
-    + ["Beryl, stoke", "wait", "wait", "wait", "shrimp for Beryl"]
-  var session = with_lines_played(lines, seed: each(0..10))
-  reply = session.hear("Eustace must make tea")
-  expect reply.contains("Eustace will remember") and not reply.contains("On Monday at 10:05")
-}
-
-fn with_lines_played(lines: [Str], seed: Int = 1) -> Session {
-  var session = Session.new(seed)
-  for line in lines { _ = session.reply(line) }
-  session
-}
-
-// It's 09:35, the head is thirsty, and Beryl, Eustace and Hilda each bid 0 to fill the kettle.
-fn with_sour_opening() -> Session {
-  with_lines_played([
-    "wait",
-    "Beryl must stoke the stove",
-    "wait",
-    "wait",
-    "feed the cat",
-    "wait",
-    "Beryl must answer the door",
-  ])
-}
-
-test "a name for the tea counts for the kettle too, when nobody would fill it unasked" {
-  (line, haggling, bid) = each(
-    ("Beryl must make tea", "You Beryl! Fill the kettle. At once.", 10),
-    ("Beryl, make tea", "You Beryl, would you fill the kettle?", 4),
-  )
-  var session = with_sour_opening()
-  reply = session.hear(line)
-  expect reply.starts_with(haggling) and not reply.contains("Somebody fill the kettle")
-  expect not reply.contains("Nobody will") and reply.contains("[Monday 09:40]")
-
-  why = session.hear("why")
-  expect why.starts_with("Fill the kettle: Beryl is the most willing at {bid}:")
-  expect why.contains("Make tea: Beryl is the most willing at {bid}:")
-  expect why.count("Fill the kettle:") == 1
-
-  grudges = session.hear("grudges")
-  expect grudges.contains("Beryl On Monday at 09:35 I was made to fill the kettle.")
-  expect grudges.contains("Beryl On Monday at 09:35 I was made to make tea.")
-}
-
-test "a name for the tea counts only for the brewing, when some arm would fill the kettle" {
-  var session = Session.new(1)
-  expect session.hear("Eustace must make tea").starts_with("You Somebody fill the kettle.")
-  why = session.hear("why")
-  expect why.starts_with("Fill the kettle: Beryl is the most willing at 5:")
-  expect why.contains("Eustace is the most willing at 11:")
-  expect session.game.body.sulkers() == [:beryl, :eustace]
-  expect session.game.body.temper(:eustace).memory.grievances.size == 1
-}
-
-// Types a line that ends in a refusal, and returns the paragraphs that follow the bids.
-fn Session.advice_on(edit self, line: Str) -> Text {
-  (_, some(refusal)) = @reply(line).join("\n").cut_text("\nNobody will ") else panic("it was taken")
-  text = unwrapped([refusal.cut_text("\n\n").0])
-  (_, some(place)) = text.cut_text(" can't reach ") else panic("the bids end with that: {text}")
-  place.cut_text(". ").1 else panic("there's no advice: {text}")
-}
-
-test "a thirsty head isn't advised to wait" {
-  var session = with_sour_opening()
-  expect session.advice_on(each("Gus must make tea", "make tea"))
-    == "Tiredness is in the way, but no arm rests until you've had your tea. "
-      + `A nap may help: try "Beryl, nap". `
-      + "Beryl and Hilda are owed an apology. "
-      + `You can type "Beryl must fill the kettle", at the price of a grudge.`
-  expect session.game.shift.now.clock() == "09:35"
-  expect session.hear("why").starts_with("Fill the kettle:")
-
-  _ = session.reply("Beryl must fill the kettle")
-  expect session.game.household.is_kettle_full
-  expect session.hear("why").starts_with("Fill the kettle: Beryl is the most willing")
-}
-
-test "the order that's advised is for the arm that's nearest to willing, by the alphabet in a tie" {
-  var session = with_lines_played([
-    "make tea",
-    "Beryl must stoke the stove",
-    "wait",
-    "answer the bell",
-    "Eustace must fill the kettle",
-  ])
-  expect session.advice_on("stoke the stove")
-    == `Tiredness is in the way, so "wait" may help. `
-      + `A nap may help: try "Beryl, nap". `
-      + "Beryl and Eustace are owed an apology. "
-      + `You can type "Eustace must stoke the stove", at the price of a grudge.`
-
-  why = session.hear("why")
-  for bid in ["Beryl is unwilling at -1", "Eustace is unwilling at 0", "Gus is unwilling at 0"] {
-    expect why.contains(bid)
-  }
-
-  expect session.hear("Eustace must stoke the stove").contains("Eustace shovels on coal")
-}
-
-// It's 09:15, Gus has the gates, and Admiral has the signal.
-fn with_road_set() -> Session {
-  with_lines_played(["make tea", "answer the bell", "set the road"])
 }
 
 test "a relief is refused if its holder hasn't its lever" {
@@ -276,13 +392,6 @@ test "an arm would vote against the head until its grievance is settled" {
   expect session.supporters().size == 6
   _ = session.reply("sorry, Eustace")
   expect session.supporters() == Arm.all.filter(arm => arm != :beryl)
-}
-
-// Lets the trains and the visitors go hang, which wrongs no arm. Returns the last reply.
-fn Session.idle_until(edit self, time: Str) -> Text {
-  var reply = ""
-  while "{@game.shift.now.weekday()} {@game.shift.now.clock()}" != time { reply = @hear("wait") }
-  reply
 }
 
 test "the ending follows Saturday's report, and another week follows that" {
@@ -402,30 +511,6 @@ test "words that only sound like a nap send nobody for one" {
 }
 
 expect Session.new(1).hear("help").contains("Nap Gus, rest (or nap, or sleep")
-
-test "the nap that's advised gets a thirsty head its kettle filled, with no shrimp or order" {
-  var session = with_sour_opening()
-  expect session.advice_on("fill the kettle").contains(`"Beryl, nap"`)
-  _ = session.reply("Beryl, nap")
-  _ = session.idle_until("Monday 10:05")
-  expect session.hear("fill the kettle").contains("Beryl fills the kettle")
-}
-
-test "no nap is advised while an arm is asleep" {
-  var session = with_sour_opening()
-  advice = session.advice_on("Dot, nap; make tea")
-  expect advice.starts_with("Tiredness is in the way") and not advice.contains("nap")
-}
-
-// Types a line that must leave the cabin as it was, and returns the reply.
-fn Session.hear_to_no_effect(edit self, line: Str) -> Text {
-  before = copy @game
-  reply = @hear(line)
-  expect not @is_over and @game.turn == before.turn
-  expect @game.body == before.body and @game.hands == before.hands
-  expect @game.household == before.household and @game.railway == before.railway
-  reply
-}
 
 test "a line that only mentions quitting does nothing, and says how to quit" {
   line = each(
@@ -563,25 +648,6 @@ test "\"nothing\", \"instead\" and \"open\" rule nothing out by themselves" {
   expect session.hear("open the door").contains("Somebody show the register.")
 }
 
-test "the second of two arms that are thanked isn't given the next job" {
-  line = each(
-    "thank Clive and Gus, then stoke the stove",
-    "Thank you, Clive and Gus. Stoke the stove.",
-    "sorry, Clive and Gus; stoke the stove",
-    "relieve Gus and Admiral",
-  )
-  var session = with_lines_played(["wait", "answer the bell"])
-  reply = session.hear_to_no_effect(line)
-  expect reply.contains("One arm to a wish") and reply.contains("[Monday 09:10]")
-}
-
-test "a name after \"and\" goes with a wish of its own" {
-  var session = with_lines_played(["wait", "answer the bell"])
-  reply = session.hear("thank Clive and Gus, stoke the stove")
-  expect reply.contains("Clive will be keener")
-    and reply.contains("Gus, would you stoke the stove?")
-}
-
 test "\"let Gus go to sleep\" is a nap, before which he hands over any lever" {
   var session = Session.new(1)
   expect session.hear("let Gus go to sleep").contains("Gus is asleep until 09:30.")
@@ -615,45 +681,12 @@ test "a short form prints what its long one does, and takes no time" {
   expect Session.new(1).hear_to_no_effect(short).contains("[Monday 09:00]")
 }
 
-test "\"z\" is a wait" {
-  expect Session.new(1).reply("z") == Session.new(1).reply("wait")
-  expect Session.new(1).hear("z").contains("[Monday 09:05]")
-}
-
 test "why has nothing to show at first, and keeps the last bids through a wait" {
   expect Session.new(1).hear("why").starts_with("There's been nothing to argue about yet.")
 
   why = with_lines_played(["make tea", "wait"]).hear("why")
   expect why.starts_with("Fill the kettle: Beryl is the most willing at 5")
   expect why.contains("Make tea: Beryl is the most willing at 7")
-}
-
-test "an empty line prints just the prompt again" {
-  expect with_lines_played(["wait"]).hear_to_no_effect("")
-    == "The Atlantic express needs its levers held within 3 turns. "
-      + "[Monday 09:05] To do: answer the bell; make tea."
-}
-
-test "\"order\" and \"force\" make a name an order" {
-  var session = with_lines_played(["wait"])
-  expect session.hear(each("order Gus to stoke the stove", "force Gus to stoke the stove"))
-    .starts_with("You Gus! Stoke the stove. At once.")
-}
-
-test "\"now\" makes an order even of a polite request" {
-  (opening, announcement, sulkers): (Str, Str, List<Arm>) = each(
-    ("Now, ", "You Beryl! Stoke the stove. At once.", [:beryl]),
-    ("", "You Beryl, would you stoke the stove?", []),
-  )
-  var session = with_lines_played(["wait"])
-  reply = session.hear("{opening}Beryl, would you please stoke the stove?")
-  expect reply.starts_with(announcement) and reply.contains("Beryl shovels on coal")
-  expect session.game.body.sulkers() == sulkers
-}
-
-test "a misspelt name is passed over" {
-  var session = with_lines_played(["wait"])
-  expect session.hear("Eustice must stoke the stove").starts_with("You Somebody stoke the stove.")
 }
 
 test "a part of a line with the key words of two wishes is just one of them" {
@@ -692,29 +725,6 @@ test "each kind of line that's refused gets its own answer, and takes no time" {
   )
   reply = with_lines_played(["wait", "answer the bell"]).hear_to_no_effect(line)
   expect reply.contains(answer) and reply.contains("[Monday 09:10]")
-}
-
-test "the prompt counts down to the train" {
-  var session = Session.new(1)
-  for (line, state) in [
-    ("wait", "needs its levers held within 3 turns"),
-    ("answer the bell", "needs its levers held within 2 turns"),
-    ("close the gates", "needs its levers held this turn"),
-    ("wait", "is being kept waiting"),
-  ] {
-    expect session.hear(line).contains("The Atlantic express {state}.")
-  }
-
-  expect with_lines_played(["wait", "answer the bell"])
-    .hear("set the road")
-    .contains("The Atlantic express is on its way.")
-}
-
-test "the prompt counts down a visitor's patience" {
-  (waits, patience) = each((6, "5 more turns"), (10, "1 more turn"))
-  expect with_lines_played(List.filled(waits - 1, "wait"))
-    .hear("wait")
-    .contains("The District Inspector will wait {patience}.")
 }
 
 test "\"arms\" shows what each arm owes, and how many grudges it's nursing" {
