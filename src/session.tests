@@ -247,24 +247,7 @@ test "no nap is advised while an arm is asleep" {
   expect advice.starts_with("Tiredness is in the way") and not advice.contains("nap")
 }
 
-// ## Other tests
-
-test "a forgiven grievance is still listed" {
-  expect with_gus_on_the_gates().hear("grudges").starts_with("Nobody has a grievance.")
-
-  var session = with_lines_played([
-    "wait",
-    "answer the bell",
-    "close the gates",
-    "Gus must stoke the stove",
-    "Gus must feed the cat",
-    "sorry, Gus",
-  ])
-  forgiven = "Gus On Monday at 09:15 I was made to stoke the stove. (Forgiven, not forgotten.)"
-  expect session.hear("grudges")
-    .starts_with("Eustace On Monday at 09:20 you gave the cat's dinner to Gus. {forgiven}")
-  expect session.hear("Gus").contains(forgiven)
-}
+// ## Questions
 
 test "questions are answered truly, and change nothing" {
   (question, answer) = each(
@@ -291,11 +274,52 @@ test "questions are answered truly, and change nothing" {
   expect session.hear_to_no_effect(question).contains(answer)
 }
 
-test "asking about a thing doesn't get it done" {
-  var session = with_gus_on_the_gates()
-  _ = session.hear_to_no_effect(
-    each("who would set the road?", "who would relieve Gus?", "is the stove lit?", "how do I quit?")
+test "a short form prints what its long one does, and takes no time" {
+  (short, long) = each(
+    ("l", "look"),
+    ("status", "look"),
+    ("cabin", "look"),
+    ("x Gus", "Gus"),
+    ("commands", "help"),
   )
+  expect Session.new(1).reply(short) == Session.new(1).reply(long)
+  expect Session.new(1).hear_to_no_effect(short).contains("[Monday 09:00]")
+}
+
+test "\"arms\" shows what each arm owes, and how many grudges it's nursing" {
+  expect with_lines_played(["wait", "stoke the stove"])
+    .hear("arms")
+    .contains("Beryl Fresh, 0 jobs this shift, owing Eustace the kettle.")
+
+  var session = with_lines_played(["wait", "Gus must stoke the stove", "Gus must answer the bell"])
+  arms = session.hear("arms")
+  expect arms.contains("Gus Tired, 2 jobs this shift, nursing 2 grudges.")
+  expect arms.contains("Clive Fresh, 0 jobs this shift, nursing 1 grudge.")
+}
+
+test "a forgiven grievance is still listed" {
+  expect with_gus_on_the_gates().hear("grudges").starts_with("Nobody has a grievance.")
+
+  var session = with_lines_played([
+    "wait",
+    "answer the bell",
+    "close the gates",
+    "Gus must stoke the stove",
+    "Gus must feed the cat",
+    "sorry, Gus",
+  ])
+  forgiven = "Gus On Monday at 09:15 I was made to stoke the stove. (Forgiven, not forgotten.)"
+  expect session.hear("grudges")
+    .starts_with("Eustace On Monday at 09:20 you gave the cat's dinner to Gus. {forgiven}")
+  expect session.hear("Gus").contains(forgiven)
+}
+
+test "why has nothing to show at first, and keeps the last bids through a wait" {
+  expect Session.new(1).hear("why").starts_with("There's been nothing to argue about yet.")
+
+  why = with_lines_played(["make tea", "wait"]).hear("why")
+  expect why.starts_with("Fill the kettle: Beryl is the most willing at 5")
+  expect why.contains("Make tea: Beryl is the most willing at 7")
 }
 
 test "why shows who bid to take a lever over, whether or not the head asked for it" {
@@ -303,6 +327,109 @@ test "why shows who bid to take a lever over, whether or not the head asked for 
   _ = session.reply(each("Gus must stoke the stove", "relieve Gus"))
   expect session.hear("why").contains("Take the gate lever from Gus: Admiral is willing at 2")
 }
+
+test "asking about a thing doesn't get it done" {
+  var session = with_gus_on_the_gates()
+  _ = session.hear_to_no_effect(
+    each("who would set the road?", "who would relieve Gus?", "is the stove lit?", "how do I quit?")
+  )
+}
+
+test "a question isn't carried out" {
+  line = each(
+    "Gus, have you stoked the stove?",
+    "Gus, do you like stoking the stove",
+    "Am I meant to answer the bell?",
+    "Have you had a nap, Gus?",
+    "who would answer the bell and make tea?",
+    "why did Beryl fill the kettle and make the tea",
+    "tell me about the stove",
+  )
+  var session = with_lines_played(["wait"])
+  expect session.hear_to_no_effect(line).contains("[Monday 09:05]")
+}
+
+test "asking about the train pulls no lever" {
+  var session = with_lines_played(["wait", "answer the bell"])
+  _ = session.hear_to_no_effect("Will the train be late?")
+}
+
+test "\"show me\" isn't a wish to show the register" {
+  var session = with_lines_played(List.filled(6, "wait"))
+  reply = session.hear_to_no_effect("show me the week")
+  expect reply.contains("You have 0 marks") and reply.contains("[Monday 09:30]")
+}
+
+test "a request is carried out though it has a question mark" {
+  (line, outcome) = each(
+    ("Could somebody answer the bell?", "Clive taps out the reply"),
+    ("Gus, would you stoke the stove?", "Gus shovels on coal"),
+    ("Can I have some tea?", "Beryl makes the tea"),
+    ("Gus, how about a nap?", "Gus is asleep until 09:35"),
+  )
+  var session = with_lines_played(["wait"])
+  expect session.hear(line).contains(outcome)
+}
+
+test "a question is answered, and a wish in the next sentence goes ahead" {
+  var session = with_lines_played(["wait"])
+  expect session.hear_to_no_effect("tell me about Gus").starts_with("Gus is the longest arm")
+  reply = session.hear("Who would make tea? Answer the bell.")
+  expect reply.starts_with("If you wished to make tea:")
+    and reply.contains("Clive taps out the reply")
+}
+
+// ## Lines that are unclear, or could mean two things
+
+test "each kind of line that's refused gets its own answer, and takes no time" {
+  (line, answer) = each(
+    ("extinguish the stove", "You needn't wish for things not to be done."),
+    ("reopen the gates", "You needn't wish for things not to be done."),
+    ("pass the kettle to Dot", "The arms fetch and carry for themselves."),
+    ("quit!!", `type "quit" by itself`),
+  )
+  reply = with_lines_played(["wait", "answer the bell"]).hear_to_no_effect(line)
+  expect reply.contains(answer) and reply.contains("[Monday 09:10]")
+}
+
+test "what's ruled out isn't done" {
+  line = each(
+    "Gus, leave the stove alone",
+    "Gus, quit stoking the stove",
+    "avoid the bell",
+    "do nothing about the bell",
+    "put the fire out",
+    "someone other than Gus stoke the stove",
+    "someone but Gus stoke the stove",
+    "someone stoke the stove instead of Gus",
+  )
+  var session = with_lines_played(["wait"])
+  expect session.hear_to_no_effect(line).contains("You needn't wish for things not to be done.")
+}
+
+test "opening the gates doesn't close them" {
+  var session = with_lines_played(["wait", "answer the bell"])
+  _ = session.hear_to_no_effect("open the gates")
+}
+
+test "\"nothing\", \"instead\" and \"open\" rule nothing out by themselves" {
+  var session = with_lines_played(["wait"])
+  expect session.hear("Gus, stoke the stove instead").contains("Gus shovels on coal")
+  expect session.hear("do nothing").contains("[Monday 09:15]")
+  _ = session.idle_until("Monday 09:30")
+  expect session.hear("open the door").contains("Somebody show the register.")
+}
+
+test "a part of a line with the key words of two wishes is just one of them" {
+  (line, plain, outcome) = each(
+    ("fill in the register", "fill the kettle", "Beryl fills the kettle."),
+    ("Eustace, give the cat a treat", "give Eustace a shrimp", "Eustace is as good as new."),
+  )
+  reply = with_lines_played(["wait"]).hear(line)
+  expect reply.contains(outcome) and reply == with_lines_played(["wait"]).hear(plain)
+}
+
+// ## Other tests
 
 test "a relief is refused if its holder hasn't its lever" {
   (line, facts) = each(
@@ -548,50 +675,6 @@ test "the game ends just when the whole line is a word for quitting, whatever is
   }
 }
 
-test "a question isn't carried out" {
-  line = each(
-    "Gus, have you stoked the stove?",
-    "Gus, do you like stoking the stove",
-    "Am I meant to answer the bell?",
-    "Have you had a nap, Gus?",
-    "who would answer the bell and make tea?",
-    "why did Beryl fill the kettle and make the tea",
-    "tell me about the stove",
-  )
-  var session = with_lines_played(["wait"])
-  expect session.hear_to_no_effect(line).contains("[Monday 09:05]")
-}
-
-test "asking about the train pulls no lever" {
-  var session = with_lines_played(["wait", "answer the bell"])
-  _ = session.hear_to_no_effect("Will the train be late?")
-}
-
-test "\"show me\" isn't a wish to show the register" {
-  var session = with_lines_played(List.filled(6, "wait"))
-  reply = session.hear_to_no_effect("show me the week")
-  expect reply.contains("You have 0 marks") and reply.contains("[Monday 09:30]")
-}
-
-test "a request is carried out though it has a question mark" {
-  (line, outcome) = each(
-    ("Could somebody answer the bell?", "Clive taps out the reply"),
-    ("Gus, would you stoke the stove?", "Gus shovels on coal"),
-    ("Can I have some tea?", "Beryl makes the tea"),
-    ("Gus, how about a nap?", "Gus is asleep until 09:35"),
-  )
-  var session = with_lines_played(["wait"])
-  expect session.hear(line).contains(outcome)
-}
-
-test "a question is answered, and a wish in the next sentence goes ahead" {
-  var session = with_lines_played(["wait"])
-  expect session.hear_to_no_effect("tell me about Gus").starts_with("Gus is the longest arm")
-  reply = session.hear("Who would make tea? Answer the bell.")
-  expect reply.starts_with("If you wished to make tea:")
-    and reply.contains("Clive taps out the reply")
-}
-
 test "a relief is for the arm that's named as the holder" {
   var session = with_road_set()
   expect session.hear(each("take over Gus' lever", "take over for Gus", "take the lever from Gus"))
@@ -620,34 +703,6 @@ test "taking an arm's lever pulls no other" {
   expect not session.game.hands.is_pulled(:signal) and session.game.body.sulkers().is_empty()
 }
 
-test "what's ruled out isn't done" {
-  line = each(
-    "Gus, leave the stove alone",
-    "Gus, quit stoking the stove",
-    "avoid the bell",
-    "do nothing about the bell",
-    "put the fire out",
-    "someone other than Gus stoke the stove",
-    "someone but Gus stoke the stove",
-    "someone stoke the stove instead of Gus",
-  )
-  var session = with_lines_played(["wait"])
-  expect session.hear_to_no_effect(line).contains("You needn't wish for things not to be done.")
-}
-
-test "opening the gates doesn't close them" {
-  var session = with_lines_played(["wait", "answer the bell"])
-  _ = session.hear_to_no_effect("open the gates")
-}
-
-test "\"nothing\", \"instead\" and \"open\" rule nothing out by themselves" {
-  var session = with_lines_played(["wait"])
-  expect session.hear("Gus, stoke the stove instead").contains("Gus shovels on coal")
-  expect session.hear("do nothing").contains("[Monday 09:15]")
-  _ = session.idle_until("Monday 09:30")
-  expect session.hear("open the door").contains("Somebody show the register.")
-}
-
 test "\"let Gus go to sleep\" is a nap, before which he hands over any lever" {
   var session = Session.new(1)
   expect session.hear("let Gus go to sleep").contains("Gus is asleep until 09:30.")
@@ -669,35 +724,6 @@ test "\"the rest\", or a nap with a job in it, does nothing" {
   expect session.hear_to_no_effect(line).contains("Not all of that made sense")
 }
 
-test "a short form prints what its long one does, and takes no time" {
-  (short, long) = each(
-    ("l", "look"),
-    ("status", "look"),
-    ("cabin", "look"),
-    ("x Gus", "Gus"),
-    ("commands", "help"),
-  )
-  expect Session.new(1).reply(short) == Session.new(1).reply(long)
-  expect Session.new(1).hear_to_no_effect(short).contains("[Monday 09:00]")
-}
-
-test "why has nothing to show at first, and keeps the last bids through a wait" {
-  expect Session.new(1).hear("why").starts_with("There's been nothing to argue about yet.")
-
-  why = with_lines_played(["make tea", "wait"]).hear("why")
-  expect why.starts_with("Fill the kettle: Beryl is the most willing at 5")
-  expect why.contains("Make tea: Beryl is the most willing at 7")
-}
-
-test "a part of a line with the key words of two wishes is just one of them" {
-  (line, plain, outcome) = each(
-    ("fill in the register", "fill the kettle", "Beryl fills the kettle."),
-    ("Eustace, give the cat a treat", "give Eustace a shrimp", "Eustace is as good as new."),
-  )
-  reply = with_lines_played(["wait"]).hear(line)
-  expect reply.contains(outcome) and reply == with_lines_played(["wait"]).hear(plain)
-}
-
 test "\"rest\" with no name, beside a job's key word, is a wish for that job" {
   var session = with_lines_played(["wait", "answer the bell"])
   reply = session.hear("rest until the train comes")
@@ -714,26 +740,4 @@ test "a holder's apostrophe may be left out just before its lever" {
     "Admiral has the signal and Gus has the gates, so nothing is handed over."
   )
   expect reply.contains("[Monday 09:15]")
-}
-
-test "each kind of line that's refused gets its own answer, and takes no time" {
-  (line, answer) = each(
-    ("extinguish the stove", "You needn't wish for things not to be done."),
-    ("reopen the gates", "You needn't wish for things not to be done."),
-    ("pass the kettle to Dot", "The arms fetch and carry for themselves."),
-    ("quit!!", `type "quit" by itself`),
-  )
-  reply = with_lines_played(["wait", "answer the bell"]).hear_to_no_effect(line)
-  expect reply.contains(answer) and reply.contains("[Monday 09:10]")
-}
-
-test "\"arms\" shows what each arm owes, and how many grudges it's nursing" {
-  expect with_lines_played(["wait", "stoke the stove"])
-    .hear("arms")
-    .contains("Beryl Fresh, 0 jobs this shift, owing Eustace the kettle.")
-
-  var session = with_lines_played(["wait", "Gus must stoke the stove", "Gus must answer the bell"])
-  arms = session.hear("arms")
-  expect arms.contains("Gus Tired, 2 jobs this shift, nursing 2 grudges.")
-  expect arms.contains("Clive Fresh, 0 jobs this shift, nursing 1 grudge.")
 }
