@@ -429,7 +429,35 @@ test "a part of a line with the key words of two wishes is just one of them" {
   expect reply.contains(outcome) and reply == with_lines_played(["wait"]).hear(plain)
 }
 
-// ## Other tests
+// ## Reliefs
+
+test "a relief goes ahead if it names the holder's own lever, or none" {
+  var session = with_road_set()
+  expect session.hear(each("Gus, let go of the gates", "Gus, let go", "relieve Gus"))
+    .contains("Hilda takes hold of the gate lever, and only then does Gus let go.")
+}
+
+test "a relief is for the arm that's named as the holder" {
+  var session = with_road_set()
+  expect session.hear(each("take over Gus' lever", "take over for Gus", "take the lever from Gus"))
+    .contains("Hilda has the gates and Admiral has the signal.")
+}
+
+test "taking over an arm's job relieves that arm, and not the one that has held on longest" {
+  var session =
+    with_lines_played(["make tea", "answer the bell", "close the gates", "pull the signal"])
+  reply = session.hear("take over Admiral's job")
+  expect reply.contains("only then does Admiral let go") and not reply.contains("does Gus let go")
+}
+
+test "taking an arm's lever pulls no other" {
+  var session = with_lines_played(["make tea", "answer the bell", "close the gates"])
+  reply = session.hear(
+    each("take the lever from Gus", "take Gus's lever", "somebody must take the lever from Gus")
+  )
+  expect reply.contains("Hilda has the gates. [Monday 09:20]")
+  expect not session.game.hands.is_pulled(:signal) and session.game.body.sulkers().is_empty()
+}
 
 test "a relief is refused if its holder hasn't its lever" {
   (line, facts) = each(
@@ -452,132 +480,27 @@ test "the rest of a line goes ahead when its relief is refused" {
   expect reply.contains("shovels on coal") and reply.contains("[Monday 09:20]")
 }
 
-test "a relief goes ahead if it names the holder's own lever, or none" {
+test "a holder with a bare apostrophe has to have the lever that's named" {
   var session = with_road_set()
-  expect session.hear(each("Gus, let go of the gates", "Gus, let go", "relieve Gus"))
-    .contains("Hilda takes hold of the gate lever, and only then does Gus let go.")
+  reply = session.hear_to_no_effect("take over Gus' signal")
+  expect reply.contains("nothing is handed over") and reply.contains("[Monday 09:15]")
 }
 
-// A head that does the day's work, and keeps on the right side of its arms.
-fn Session.work_until(edit self, day: Int) -> Text {
-  var replies = List<Text>()
-  while @game.shift.now.day < day {
-    apologies = @game.body.sulkers().map(arm => "sorry {arm.name}")
-    needs = @game.needs().map(chore => "{chore.wish}")
-    replies.push(@hear((apologies + needs + ["set the road", "wait"]).join(", ")))
-  }
+test "a holder's apostrophe may be left out just before its lever" {
+  expect with_road_set()
+    .hear(each("take over Admirals signal", "take over Admirals lever"))
+    .contains("Fenella takes hold of the signal lever, and only then does Admiral let go.")
 
-  replies.join(" ")
-}
-
-test "each report gives the shift's marks and the week's total, and so does \"week\"" {
-  var session = Session.new(each(0..5)), total = 0, days = ""
-  for day in 1..=3 {
-    told = session.work_until(day)
-    headings = ["DISGRACEFUL", "COMPLAINTS", "SATISFACTORY", "EXEMPLARY"]
-    marks = headings.find_where(heading => told.contains("Telegram {heading}"))
-      else panic("there's no telegram")
-    total += marks
-    expect told.contains("Marks {marks} today, and {total} of 16 this week")
-
-    days.add("{weekdays[day - 1]} {marks.with_noun("mark", "marks")} ")
-    expect session.hear("week").contains("{days}You have {total} mark")
-  }
-
-  expect total > 0
-}
-
-test "the opening gives the aim" {
-  opening = Session.new(1).opening().join(" ")
-  for words in [
-    "on probation until Saturday",
-    "16 marks from District Office",
-    "votes of six arms",
-  ] {
-    expect opening.contains(words)
-  }
-}
-
-// The arms that "week" says would vote for the head.
-fn Session.supporters(edit self) -> List<Arm> {
-  told = @hear("week")
-  Arm.all.filter(arm => told.contains("{arm.label} would vote for you"))
-}
-
-test "an arm would vote against the head until its grievance is settled" {
-  var session = Session.new(1)
-  told = session.hear("week")
-  expect told.contains("You have 0 marks this week, and need 16.")
-  expect told.contains("You would have 8 votes") and told.contains("[Monday 09:00]")
-  expect session.supporters() == Arm.all
-
-  _ = session.reply("Eustace must make tea")
-  for name in ["Beryl", "Eustace"] {
-    expect session.hear("week").contains("{name} would vote against you, for 1 open grievance ")
-  }
-
-  expect session.supporters().size == 6
-  _ = session.reply("sorry, Eustace")
-  expect session.supporters() == Arm.all.filter(arm => arm != :beryl)
-}
-
-test "the ending follows Saturday's report, and another week follows that" {
-  var session = Session.new(1)
-  told = session.idle_until("Monday of week 2 09:00")
-  expect told.contains(
-    "Marks 0 today, with 0 for the Royal Train, and 0 of 16 this week END OF THE WEEK."
+  reply = with_road_set().hear_to_no_effect("take over Admirals gates")
+  expect reply.starts_with(
+    "Admiral has the signal and Gus has the gates, so nothing is handed over."
   )
-  expect told.contains("Votes 8, and you needed 6 LIKED BUT NOT RESPECTED")
-  expect told.contains("on probation for another week") and not session.is_over
+  expect reply.contains("[Monday 09:15]")
 }
 
-test "quitting on Saturday brings no ending" {
-  var session = Session.new(1)
-  _ = session.idle_until("Saturday 11:55")
-  expect session.hear("quit") == "" and session.is_over
-}
+// ## Naps
 
-test "a day's trouble is announced with its rule before its first prompt, and is in \"week\"" {
-  troubles: List<(Text, Text, Text)> = [
-    ("Tuesday", "frost", "adds 2 more tiredness"),
-    ("Wednesday", "market day", "the next comes in 10 minutes, and not 20"),
-    ("Thursday", "fog", "20 minutes longer to go by, which isn't lateness"),
-    ("Friday", "the branch meeting", "1 less willing for each of its forgiven grievances"),
-    ("Saturday", "the Royal Train", "earns 2 more marks if it's on time"),
-  ]
-  (day, trouble, rule) = each(troubles)
-  var session = Session.new(1)
-  for week in ["", " of week 2"] {
-    _ = session.idle_until("Monday{week} 09:00")
-    expect session.hear("week").starts_with("Monday has no trouble")
-    morning = session.idle_until("{day}{week} 09:00").cut_text("[{day}").0
-    for told in [morning, session.hear("week")] {
-      expect told.contains("{day}'s trouble is {trouble}.") and told.contains(rule)
-    }
-  }
-}
-
-// A scene's words, as they'd be heard.
-fn scene(topic: Text) -> Text {
-  var prompter = Prompter.new(), rng = random.new(1)
-  speeches = prompter.deal(Prompt { cue: :story, topic }, edit rng)
-  speeches.map(speech => "{speech.speaker.label} {speech.words}").join(" ")
-}
-
-test "each day's story is told once, a scene before each half hour's prompt from 09:00 to 11:30" {
-  var session = Session.new(1), told = ""
-  while session.game.shift.now.day < 12 {
-    for line in ["week", "wait"] { told.add(" {session.hear(line)}") }
-  }
-
-  for day, trouble in ["frost", "market", "fog", "meeting", "royal_train"] {
-    for time in ["09:00", "09:30", "10:00", "10:30", "11:00", "11:30"] {
-      afterward = told.split_text(scene("{trouble} {time}")).list()[1..]
-      prompts = afterward.map(text => text.cut(']').0.cut('[').1 else "")
-      expect prompts == ["{weekdays[day + 1]} {time}", "{weekdays[day + 1]} of week 2 {time}"]
-    }
-  }
-}
+expect Session.new(1).hear("help").contains("Nap Gus, rest (or nap, or sleep")
 
 test "an arm puts down what it's holding, sleeps for half an hour and wakes fresh" {
   var session = with_lines_played(["make tea"])
@@ -629,80 +552,6 @@ test "a nap begins at once, after whatever came earlier in its line" {
   }
 }
 
-test "words that only sound like a nap send nobody for one" {
-  var session = Session.new(1)
-  expect session.hear_to_no_effect("nap").contains("Say which arm you mean.")
-  washing = session.hear_to_no_effect("Gus, do the rest of the washing")
-  expect washing.starts_with("The mug is as clean") and washing.contains("[Monday 09:00]")
-  expect session.hear("rest").contains("[Monday 09:05]") and session.game.body.nap is none
-}
-
-expect Session.new(1).hear("help").contains("Nap Gus, rest (or nap, or sleep")
-
-test "a line that only mentions quitting does nothing, and says how to quit" {
-  line = each(
-    "Will I lose my marks if I quit?",
-    "Can I save before I quit?",
-    "So what happens if I quit?",
-    "Gus, quit sulking",
-    "say goodbye to the driver",
-    "help quit",
-    "quit?",
-    "make tea and quit",
-  )
-  var session = Session.new(1)
-  expect session.hear_to_no_effect(line).contains(`type "quit" by itself`)
-}
-
-test "one word ends the game" {
-  var session = Session.new(1)
-  expect session.hear(each("quit", "Quit.", "bye!")) == "" and session.is_over
-}
-
-test "the game ends just when the whole line is a word for quitting, whatever is around it" {
-  word = each("quit", "exit", "bye", "goodbye", "QUIT", "GoodBye")
-  blanks: List<Text> = ["", " ", "\t "]
-  stops = blanks + [".", "!", " ! "]
-  joined = ["make tea", "wait", "help", "week", "Gus", "please", "quit"].flat_map(
-    other => [" ", ", ", " and ", "; ", ". ", "? "].map(joint => (other, joint))
-  )
-  for before in blanks + ["I ", ".", "\""] + joined.map(each => "{each.0}{each.1}") {
-    for after in stops + ["?", "?!", ",", ";", "..."] + joined.map(each => "{each.1}{each.0}") {
-      var session = Session.new(1)
-      _ = session.reply("{before}{word}{after}")
-      expect session.is_over == (blanks.has(before) and stops.has(after))
-    }
-  }
-}
-
-test "a relief is for the arm that's named as the holder" {
-  var session = with_road_set()
-  expect session.hear(each("take over Gus' lever", "take over for Gus", "take the lever from Gus"))
-    .contains("Hilda has the gates and Admiral has the signal.")
-}
-
-test "a holder with a bare apostrophe has to have the lever that's named" {
-  var session = with_road_set()
-  reply = session.hear_to_no_effect("take over Gus' signal")
-  expect reply.contains("nothing is handed over") and reply.contains("[Monday 09:15]")
-}
-
-test "taking over an arm's job relieves that arm, and not the one that has held on longest" {
-  var session =
-    with_lines_played(["make tea", "answer the bell", "close the gates", "pull the signal"])
-  reply = session.hear("take over Admiral's job")
-  expect reply.contains("only then does Admiral let go") and not reply.contains("does Gus let go")
-}
-
-test "taking an arm's lever pulls no other" {
-  var session = with_lines_played(["make tea", "answer the bell", "close the gates"])
-  reply = session.hear(
-    each("take the lever from Gus", "take Gus's lever", "somebody must take the lever from Gus")
-  )
-  expect reply.contains("Hilda has the gates. [Monday 09:20]")
-  expect not session.game.hands.is_pulled(:signal) and session.game.body.sulkers().is_empty()
-}
-
 test "\"let Gus go to sleep\" is a nap, before which he hands over any lever" {
   var session = Session.new(1)
   expect session.hear("let Gus go to sleep").contains("Gus is asleep until 09:30.")
@@ -710,6 +559,14 @@ test "\"let Gus go to sleep\" is a nap, before which he hands over any lever" {
   session = with_road_set()
   expect session.hear("let Gus go to sleep")
     .contains("Hilda has the gates and Admiral has the signal. Gus is asleep until 09:45.")
+}
+
+test "words that only sound like a nap send nobody for one" {
+  var session = Session.new(1)
+  expect session.hear_to_no_effect("nap").contains("Say which arm you mean.")
+  washing = session.hear_to_no_effect("Gus, do the rest of the washing")
+  expect washing.starts_with("The mug is as clean") and washing.contains("[Monday 09:00]")
+  expect session.hear("rest").contains("[Monday 09:05]") and session.game.body.nap is none
 }
 
 test "\"the rest\", or a nap with a job in it, does nothing" {
@@ -730,14 +587,163 @@ test "\"rest\" with no name, beside a job's key word, is a wish for that job" {
   expect reply.contains("Gus heaves the gates shut") and reply.contains("Admiral pulls the signal")
 }
 
-test "a holder's apostrophe may be left out just before its lever" {
-  expect with_road_set()
-    .hear(each("take over Admirals signal", "take over Admirals lever"))
-    .contains("Fenella takes hold of the signal lever, and only then does Admiral let go.")
+// ## The week
 
-  reply = with_road_set().hear_to_no_effect("take over Admirals gates")
-  expect reply.starts_with(
-    "Admiral has the signal and Gus has the gates, so nothing is handed over."
+test "the opening gives the aim" {
+  opening = Session.new(1).opening().join(" ")
+  for words in [
+    "on probation until Saturday",
+    "16 marks from District Office",
+    "votes of six arms",
+  ] {
+    expect opening.contains(words)
+  }
+}
+
+// A head that does the day's work, and keeps on the right side of its arms.
+fn Session.work_until(edit self, day: Int) -> Text {
+  var replies = List<Text>()
+  while @game.shift.now.day < day {
+    apologies = @game.body.sulkers().map(arm => "sorry {arm.name}")
+    needs = @game.needs().map(chore => "{chore.wish}")
+    replies.push(@hear((apologies + needs + ["set the road", "wait"]).join(", ")))
+  }
+
+  replies.join(" ")
+}
+
+test "each report gives the shift's marks and the week's total, and so does \"week\"" {
+  var session = Session.new(each(0..5)), total = 0, days = ""
+  for day in 1..=3 {
+    told = session.work_until(day)
+    headings = ["DISGRACEFUL", "COMPLAINTS", "SATISFACTORY", "EXEMPLARY"]
+    marks = headings.find_where(heading => told.contains("Telegram {heading}"))
+      else panic("there's no telegram")
+    total += marks
+    expect told.contains("Marks {marks} today, and {total} of 16 this week")
+
+    days.add("{weekdays[day - 1]} {marks.with_noun("mark", "marks")} ")
+    expect session.hear("week").contains("{days}You have {total} mark")
+  }
+
+  expect total > 0
+}
+
+// The arms that "week" says would vote for the head.
+fn Session.supporters(edit self) -> List<Arm> {
+  told = @hear("week")
+  Arm.all.filter(arm => told.contains("{arm.label} would vote for you"))
+}
+
+test "an arm would vote against the head until its grievance is settled" {
+  var session = Session.new(1)
+  told = session.hear("week")
+  expect told.contains("You have 0 marks this week, and need 16.")
+  expect told.contains("You would have 8 votes") and told.contains("[Monday 09:00]")
+  expect session.supporters() == Arm.all
+
+  _ = session.reply("Eustace must make tea")
+  for name in ["Beryl", "Eustace"] {
+    expect session.hear("week").contains("{name} would vote against you, for 1 open grievance ")
+  }
+
+  expect session.supporters().size == 6
+  _ = session.reply("sorry, Eustace")
+  expect session.supporters() == Arm.all.filter(arm => arm != :beryl)
+}
+
+test "the ending follows Saturday's report, and another week follows that" {
+  var session = Session.new(1)
+  told = session.idle_until("Monday of week 2 09:00")
+  expect told.contains(
+    "Marks 0 today, with 0 for the Royal Train, and 0 of 16 this week END OF THE WEEK."
   )
-  expect reply.contains("[Monday 09:15]")
+  expect told.contains("Votes 8, and you needed 6 LIKED BUT NOT RESPECTED")
+  expect told.contains("on probation for another week") and not session.is_over
+}
+
+test "a day's trouble is announced with its rule before its first prompt, and is in \"week\"" {
+  troubles: List<(Text, Text, Text)> = [
+    ("Tuesday", "frost", "adds 2 more tiredness"),
+    ("Wednesday", "market day", "the next comes in 10 minutes, and not 20"),
+    ("Thursday", "fog", "20 minutes longer to go by, which isn't lateness"),
+    ("Friday", "the branch meeting", "1 less willing for each of its forgiven grievances"),
+    ("Saturday", "the Royal Train", "earns 2 more marks if it's on time"),
+  ]
+  (day, trouble, rule) = each(troubles)
+  var session = Session.new(1)
+  for week in ["", " of week 2"] {
+    _ = session.idle_until("Monday{week} 09:00")
+    expect session.hear("week").starts_with("Monday has no trouble")
+    morning = session.idle_until("{day}{week} 09:00").cut_text("[{day}").0
+    for told in [morning, session.hear("week")] {
+      expect told.contains("{day}'s trouble is {trouble}.") and told.contains(rule)
+    }
+  }
+}
+
+// A scene's words, as they'd be heard.
+fn scene(topic: Text) -> Text {
+  var prompter = Prompter.new(), rng = random.new(1)
+  speeches = prompter.deal(Prompt { cue: :story, topic }, edit rng)
+  speeches.map(speech => "{speech.speaker.label} {speech.words}").join(" ")
+}
+
+test "each day's story is told once, a scene before each half hour's prompt from 09:00 to 11:30" {
+  var session = Session.new(1), told = ""
+  while session.game.shift.now.day < 12 {
+    for line in ["week", "wait"] { told.add(" {session.hear(line)}") }
+  }
+
+  for day, trouble in ["frost", "market", "fog", "meeting", "royal_train"] {
+    for time in ["09:00", "09:30", "10:00", "10:30", "11:00", "11:30"] {
+      afterward = told.split_text(scene("{trouble} {time}")).list()[1..]
+      prompts = afterward.map(text => text.cut(']').0.cut('[').1 else "")
+      expect prompts == ["{weekdays[day + 1]} {time}", "{weekdays[day + 1]} of week 2 {time}"]
+    }
+  }
+}
+
+// ## Quitting
+
+test "one word ends the game" {
+  var session = Session.new(1)
+  expect session.hear(each("quit", "Quit.", "bye!")) == "" and session.is_over
+}
+
+test "a line that only mentions quitting does nothing, and says how to quit" {
+  line = each(
+    "Will I lose my marks if I quit?",
+    "Can I save before I quit?",
+    "So what happens if I quit?",
+    "Gus, quit sulking",
+    "say goodbye to the driver",
+    "help quit",
+    "quit?",
+    "make tea and quit",
+  )
+  var session = Session.new(1)
+  expect session.hear_to_no_effect(line).contains(`type "quit" by itself`)
+}
+
+test "the game ends just when the whole line is a word for quitting, whatever is around it" {
+  word = each("quit", "exit", "bye", "goodbye", "QUIT", "GoodBye")
+  blanks: List<Text> = ["", " ", "\t "]
+  stops = blanks + [".", "!", " ! "]
+  joined = ["make tea", "wait", "help", "week", "Gus", "please", "quit"].flat_map(
+    other => [" ", ", ", " and ", "; ", ". ", "? "].map(joint => (other, joint))
+  )
+  for before in blanks + ["I ", ".", "\""] + joined.map(each => "{each.0}{each.1}") {
+    for after in stops + ["?", "?!", ",", ";", "..."] + joined.map(each => "{each.1}{each.0}") {
+      var session = Session.new(1)
+      _ = session.reply("{before}{word}{after}")
+      expect session.is_over == (blanks.has(before) and stops.has(after))
+    }
+  }
+}
+
+test "quitting on Saturday brings no ending" {
+  var session = Session.new(1)
+  _ = session.idle_until("Saturday 11:55")
+  expect session.hear("quit") == "" and session.is_over
 }
