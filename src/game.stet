@@ -19,12 +19,11 @@ import ./troubles { Trouble, trouble_on }
 import ./visitors { Doorstep }
 import ./wishes { Holder, Wish }
 
-part game/jobs
+part game/jobs, game/reliefs, game/naps, game/grievances
 
 const turns_between_rests = 4
 const turns_until_ache = 3
 const turns_until_unfair = 6
-const turns_per_nap = 6
 
 pub type Game {
   pub readonly body: Body,
@@ -310,141 +309,5 @@ fn Game.bring_new_needs(edit self) {
   if @doorstep.admit(@turn, @trouble(), edit @rng) is some(visitor) {
     @events.push(:visitor_arrived(visitor))
     if visitor.is_muddy { @household.wet_floor() }
-  }
-}
-
-spec fn Game.remembers(self, wrongs: [(Arm, Wrong)]) -> Bool {
-  every (victim, wrong) in wrongs {
-    @body.grievances(victim).has(Grievance { wrong, when: @shift.now })
-  }
-}
-
-fn Game.aggrieve_all(edit self, wrongs: [(Arm, Wrong)]) {
-  claim @remembers(wrongs)
-  claim @hands == old @hands and gives_jobs(old @body, @body, [])
-
-  for (victim, wrong) in wrongs { @aggrieve(victim, wrong) }
-}
-
-fn Game.aggrieve(edit self, arm: Arm, wrong: Wrong) {
-  grievance = Grievance { wrong, when: @shift.now }
-  @body.temper(arm).memory.remember(grievance)
-  @events.push(:wronged(arm, grievance))
-}
-
-fn Game.relieve(edit self, holder: Holder, call: Call?) {
-  // The auction is reported, and its winner ends up with the lever.
-  claim every bidding.relief returned relief {
-    @events.get(old @events.size) is some(:relief_sought(_, lever, reported))
-      and reported == relief
-      and (relief.winner is none or @hands.holder(:lever(lever)) == relief.winner)
-  }
-
-  // Whatever is unfair about that is remembered.
-  claim every bidding.relief returned relief { @remembers(fairness.wrongs(old @body, relief)) }
-
-  // No lever moves but the one that was named.
-  claim if holder is :of(named) | :named_on(_, named) { moves_only(old @hands, @hands, named) }
-  claim if holder is :named(arm) { moves_only_that_of(old @hands, @hands, arm) }
-
-  if holder is :named_on(arm, lever) and @hands.lever_of(arm) != lever {
-    @events.push(:wrong_lever(arm, @hands.lever_of(arm), lever, @hands.holder(:lever(lever))))
-    return
-  }
-
-  found: Arm? = match holder {
-    :named(arm) | :named_on(arm, _) => arm
-    :of(lever) => @hands.holder(:lever(lever))
-    :longest_serving => Arm.all
-      .filter(arm => @hands.lever_of(arm) is not none)
-      .max_by(arm => @body.temper(arm).turns_on_lever)
-  }
-
-  if found is some(arm) and @hands.lever_of(arm) is some(lever) {
-    relief = bidding.relief(@body, @hands, Job { chore: lever.chore(), call })
-    @events.push(:relief_sought(arm, lever, relief))
-    if relief.winner is not none {
-      @is_turn_used = true
-      @hand_over(lever, arm, relief)
-    }
-  } else {
-    @events.push(:hitch(:no_lever_held))
-  }
-}
-
-fn Game.hand_over(edit self, lever: Lever, from: Arm, relief: Auction) {
-  proved require @hands.lever_of(from) == lever
-  proved require relief == bidding.relief(@body, @hands, relief.job)
-    and relief.job.chore == lever.chore()
-  proved require relief.winner is not none
-
-  claim @hands.grip(from) == :empty and keeps_levers(@hands, old @hands)
-  claim moves_only(old @hands, @hands, lever)
-  claim relief.winner is some(taker) and @hands.lever_of(taker) == lever
-  claim gives_jobs(old @body, @body, [relief.winner])
-  claim @remembers(fairness.wrongs(old @body, relief))
-
-  to = relief.winner else panic("a lever is only handed over when an arm will take it")
-  wrongs = fairness.wrongs(@body, relief)
-  @equip(to, lever.chore())
-  @hands.pass(from, to)
-  @body.temper(from).turns_on_lever = 0
-  @work(to, lever.chore())
-  @events.push(:handed_over(lever, from, to))
-  @aggrieve_all(wrongs)
-}
-
-fn Game.send_for_nap(edit self, arm: Arm) {
-  // The arm drops off for half an hour, unless one is asleep or nobody will take over its lever.
-  // Otherwise nothing is moved, and no time passes.
-  claim if old @body.nap is none and bidding.stuck_on(old @body, old @hands, arm) is none {
-    @body.nap is some(nap)
-      and nap.arm == arm
-      and 5 * (nap.until.turn - @shift.now.turn) == 30
-      and @is_turn_used
-  } else {
-    @body.nap == old @body.nap and @hands == old @hands and @is_turn_used == old @is_turn_used
-  }
-
-  if @body.nap is some(nap) {
-    @events.push(:nap_refused(nap))
-    return
-  }
-
-  if @hands.lever_of(arm) is not none {
-    @relieve(:named(arm), none)
-    if @hands.lever_of(arm) is not none {
-      @events.push(:hitch(:nap_on_lever))
-      return
-    }
-  }
-
-  if @hands.put_down(arm) is some(thing) { @events.push(:put_down(arm, thing)) }
-  @body.nap = Nap { arm, until: When { ..@shift.now, turn: @shift.now.turn + turns_per_nap } }
-  @is_turn_used = true
-  @events.push(:dropped_off(arm))
-}
-
-fn Game.be_kind(edit self, kindness: Kindness, arm: Arm) {
-  // As the turn's one kindness, an apology works if an hour has passed by the cabin's clock.
-  spec was = (old @body).tempers[Int(arm)]
-  claim if kindness == :apology
-      and not old @has_been_kind
-      and is_ready_to_forgive(was, @shift.now) {
-    @body.tempers[Int(arm)].memory.forgiven == was.memory.forgiven + 1
-      and @body.tempers[Int(arm)].memory.unforgiven().size == was.memory.unforgiven().size - 1
-  }
-
-  if @has_been_kind or (kindness == :shrimp and @shrimps == 0) {
-    @events.push(:hitch(if @has_been_kind { :beak_busy } else { :no_shrimps }))
-    return
-  }
-
-  if kindness == :shrimp { @shrimps -= 1 }
-  reaction = amends.receive(edit @body.temper(arm), kindness, @shift.now)
-  @events.push(:reacted(arm, reaction))
-  if reaction.took_effect() {
-    @has_been_kind = true
-    @is_turn_used = true
   }
 }
