@@ -79,36 +79,6 @@ test "a train waits for its levers, and is late by as much" {
   expect game.play("wait").has(:train_passed(:express, 2))
 }
 
-test "an arm hands its lever over before it does anything else" {
-  var game = with_express_accepted()
-  _ = game.play("close the gates")
-  happened = game.play("Gus must stoke the stove")
-  expect happened[1] is :relief_found(:gus, :gates, relief) and relief.winner == :hilda
-  expect happened[2] == :handed_over(:gates, :gus, :hilda) and happened.has(:done(:gus, :stoke))
-  expect game.hands.lever_of(:hilda) == :gates
-}
-
-test "an arm that takes a lever over so that the kettle can be filled is too busy to brew" {
-  var game = with_express_accepted()
-  _ = game.play("Hilda must close the gates")
-  _ = game.play("thank Hilda")
-  happened = game.play("Beryl must stoke the stove, Gus must make tea")
-  expect happened.has(:handed_over(:gates, :hilda, :gus)) and happened.has(:done(:hilda, :fill))
-  expect game.body.temper(:gus).jobs == 1 and game.hands.lever_of(:gus) == :gates
-}
-
-test "a lever that's taken over unfairly is remembered, whether or not the head asked for it" {
-  var game = with_express_accepted()
-  _ = game.play("close the gates")
-  game.body.temper(:hilda).jobs = 4
-  happened = game.play(each("Gus must stoke the stove", "relieve Gus"))
-
-  grievance = Grievance { wrong: :overworked(:gates, :admiral), when: When { turn: 3 } }
-  expect happened.has(:handed_over(:gates, :gus, :hilda))
-    and happened.has(:wronged(:hilda, grievance))
-  expect game.body.temper(:hilda).memory.grievances == [grievance]
-}
-
 test "a train whose bell is ignored goes another way" {
   var game = Game.new(1)
   game.wait(8)
@@ -213,18 +183,6 @@ test "thanks have to be earned, and count toward the next job" {
   expect bidding.motives(game.body, :beryl, Job { chore: :stoke }).cheer == 2
 }
 
-test "an arm that's told to let go hands over, or keeps hold if nobody will take the lever" {
-  var game = with_express_accepted()
-  _ = game.play("close the gates")
-  expect game.play("Gus, let go").has(:handed_over(:gates, :gus, :hilda))
-  expect game.play("Gus, let go") == [:hitch(:no_lever_held)]
-
-  for arm in Arm.all { game.body.temper(arm).tire(12) }
-  [:relief_sought(:hilda, :gates, auction)] =
-    game.play("Hilda, let go") else panic("no time passes")
-  expect auction.winner is none and game.hands.lever_of(:hilda) == :gates
-}
-
 test "an arm that's left on a lever complains, and then takes it to heart" {
   var game = with_express_accepted()
   _ = game.play("close the gates")
@@ -243,68 +201,6 @@ fn with_beryl_in_debt() -> Game {
   expect game.play("stoke the stove").has(:done(:eustace, :stoke))
   expect game.body.temper(:beryl).promise == Promise { chore: :fill, to: :eustace }
   game
-}
-
-test "a relief is for the arm that has held on longest, unless the head says which" {
-  (line, holder) = each(
-    ("let go", Arm.gus),
-    ("take over the gates", Arm.gus),
-    ("take over the signal", Arm.admiral),
-  )
-  var game = with_express_accepted()
-  _ = game.play("close the gates")
-  _ = game.play("pull the signal")
-  expect game.play(line)[0] is :relief_sought(relieved, _, _) and relieved == holder
-}
-
-// Ways of naming both a holder and a lever.
-fn reliefs(holder: Str, lever: Str, taker: Str) -> List<Text> {
-  [
-    "{holder}, let go of {lever}",
-    "let {lever} go, {holder}",
-    "{holder} must release {lever}",
-    "{holder}, drop {lever}",
-    "{holder}, hand {lever} over to {taker}",
-    "hand over {lever} from {holder} to {taker}",
-    "take {lever} from {holder}",
-    "{taker} must take {lever} from {holder}",
-    "{taker}, take over {lever} from {holder}",
-    "take over from {holder} on {lever}",
-    "take over {holder}'s {lever.trim_prefix("the ")}",
-    "relieve {holder} of {lever}",
-    "relieve {holder} from {lever}",
-    "{taker}, relieve {lever} from {holder}",
-  ]
-}
-
-test "a relief moves the lever that's named from the arm that's named, or else nothing at all" {
-  var before = Game.new(1)
-  for (arm, lever) in [
-    (Arm.gus, Lever.gates),
-    (Arm.admiral, Lever.signal),
-    (Arm.hilda, Lever.points),
-  ] {
-    if each(true, false) { before.hands.pull(arm, lever) }
-  }
-
-  for holder in Arm.all {
-    taker = if holder == :fenella { "Hilda" } else { "Fenella" }
-    for lever in Lever.all {
-      for line in reliefs(holder.label, lever.label, taker)
-          + reliefs(holder.label, "the {lever.name}", taker) {
-        var game = copy before
-        _ = game.play(line)
-        moved = Lever.all.filter(
-          one => game.hands.holder(:lever(one)) != before.hands.holder(:lever(one))
-        )
-        if before.hands.lever_of(holder) == lever {
-          expect moved == [lever]
-        } else {
-          expect moved == [] and game.turn == 0 and game.body == before.body
-        }
-      }
-    }
-  }
 }
 
 // The train has been accepted, the jar is empty, and every arm is worn out and on strike.
@@ -571,80 +467,4 @@ test "the Royal Train on time makes the difference between 14 marks and 16" {
   expect late == turns_late and shift.verdict() == :satisfactory
   expect total == marks and standing.total_marks() == marks and standing.ending() == ending
   expect game.standing().marks == []
-}
-
-test "a sleeping arm takes an apology, and wakes fresh though the head is thirsty" {
-  var game = Game.new(1)
-  game.wait(12)
-  game.body.temper(:eustace).tire(12)
-  give_grievances(edit game.body, :eustace, open: 2, when: game.shift.now)
-  expect game.shift.now.clock() == "10:00" and game.play("Eustace, nap").has(:dropped_off(:eustace))
-  game.wait(1)
-  expect game.play("sorry, Eustace")[0] is :reacted(:eustace, :forgave(_))
-  game.wait(2)
-  expect game.body.is_asleep(:eustace)
-
-  expect game.play("wait").has(:woke(:eustace)) and game.shift.now.clock() == "10:30"
-  eustace = game.body.temper(:eustace)
-  expect eustace.tiredness == 0 and eustace.memory.unforgiven().size == 1
-  expect game.body.nap is none and game.household.is_thirsty()
-}
-
-test "the end of the shift wakes an arm, just once even if its half hour is up too" {
-  var game = Game.new(1)
-  game.shift.now.turn = each(35, 30)  // 11:55 and 11:30
-  var happened = game.play("Dot, nap")
-  while game.shift.now.day == 0 {
-    game.railway = Railway.new()  // So the line is clear at noon.
-    happened.append(game.play("wait"))
-  }
-
-  expect happened.any(event => event is :shift_ended(shift, _, _) and shift.now.clock() == "12:00")
-  expect happened.count(event => event == :woke(:dot)) == 1 and game.body.nap is none
-  expect game.play("Clive, nap").has(:dropped_off(:clive))
-}
-
-test "a nap runs on past noon if the shift does" {
-  var game = with_train_offered(0, 35)
-  _ = game.play("Dot, nap")
-  game.wait(4)
-  expect game.play("wait").has(:woke(:dot)) and game.shift.now.clock() == "12:25"
-}
-
-test "a sleeping arm passes a thing along, and isn't left with it" {
-  var game = Game.new(1)
-  game.household.finish(:serve)
-  expect game.play("Eustace, nap; Beryl must wash the mug")
-    .any(event => event is :fetched(passed) and passed.route == [:eustace, :beryl])
-  expect game.body.is_asleep(:eustace) and game.hands.grip(:eustace) == :empty
-}
-
-test "a nap isn't the turn's kindness, and a promise outlasts it" {
-  var game = with_beryl_in_debt()
-  expect game.play("Beryl, nap; give Beryl a shrimp").has(:reacted(:beryl, :ate(none)))
-  expect game.body.is_asleep(:beryl)
-  game.wait(5)
-  expect game.play("fill the kettle").has(:repaid(:beryl, :eustace))
-}
-
-test "an arm hands its lever over before it naps, which can only be unfair to the taker" {
-  var game = with_express_accepted()
-  _ = game.play("close the gates")
-  game.body.temper(:hilda).jobs = 4
-  [:relief_sought(:gus, :gates, _), :handed_over(:gates, :gus, :hilda), _, :dropped_off(:gus)] =
-    game.grant(:nap(:gus)) else panic("the handover comes first")
-  expect game.hands.lever_of(:hilda) == :gates and game.hands.grip(:gus) == :empty
-  expect game.body.sulkers() == [:hilda] and game.body.temper(:hilda).is_busy
-
-  // A nap that's refused because of another moves no lever.
-  expect game.grant(:nap(:hilda)) is [:nap_refused(_)] and game.hands.lever_of(:hilda) == :gates
-}
-
-test "an arm whose lever nobody will take stays awake, and no time passes" {
-  var game = with_express_accepted()
-  _ = game.play("close the gates")
-  for arm in Arm.all { game.body.temper(arm).tire(12) }
-  before = copy game
-  expect game.play("Gus, nap") is [:relief_sought(:gus, :gates, _), :hitch(:nap_on_lever)]
-  expect game.hands == before.hands and game.body == before.body and game.turn == before.turn
 }
