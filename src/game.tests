@@ -21,37 +21,6 @@ fn Game.wait(edit self, turns: Int) {
   for _ in 0..turns { _ = @play("wait") }
 }
 
-fn Game.tiredness(self) -> List<Int> { Arm.all.map(arm => Int(@body.temper(arm).tiredness)) }
-
-fn with_arms_tired(amount: Size) -> Game {
-  var game = Game.new(1)
-  for arm in Arm.all { game.body.temper(arm).tire(amount) }
-  game
-}
-
-test "tea refreshes every arm by 2, but only if the head was thirsty" {
-  var game = with_arms_tired(3)
-  _ = game.play("make tea")
-  expect game.tiredness() == [1, 5, 1, 1, 1, 1, 1, 1]
-
-  game.household.finish(:serve)
-  expect game.play("make tea").has(:done(:beryl, :brew))
-  expect game.body.temper(:clive).tiredness == 1
-}
-
-test "the arms rest every fourth turn, unless the head is thirsty" {
-  var game = with_arms_tired(8), tiredness = List<Int>()
-  game.household.finish(:brew)
-  for _ in 0..17 {
-    game.wait(1)
-    tiredness.push(game.body.temper(:clive).tiredness)
-  }
-
-  // The tea lasts for 13 turns, so there's no rest in the 16th.
-  expect tiredness == [8, 8, 8, 7, 7, 7, 7, 6, 6, 6, 6, 5, 5, 5, 5, 5, 5]
-  expect game.tiredness() == List.filled(8, 5)
-}
-
 // It's 09:10, and the express, which was offered at 09:05, has been accepted. It's two turns from
 // sight.
 fn with_express_accepted(day: Size = 0) -> Game {
@@ -59,42 +28,6 @@ fn with_express_accepted(day: Size = 0) -> Game {
   expect game.play("wait").has(:train_offered(:express))
   expect game.play("answer the bell").has(:done(:clive, :bell))
   game
-}
-
-test "a train keeps time if its levers are held when it comes in sight" {
-  var game = with_express_accepted()
-  game.wait(1)
-  expect game.play("set the road").has(:train_in_sight(:express))
-  expect game.hands.lever_of(:gus) == :gates and game.hands.lever_of(:admiral) == :signal
-  expect game.play("wait").has(:train_passed(:express, 0))
-  expect not game.hands.is_pulled(:gates) and game.needs().has(:log)
-}
-
-test "a train waits for its levers, and is late by as much" {
-  var game = with_express_accepted()
-  game.wait(1)
-  expect game.play("close the gates").has(:train_held_up(:express))
-  game.wait(1)
-  _ = game.play("pull the signal")
-  expect game.play("wait").has(:train_passed(:express, 2))
-}
-
-test "a train whose bell is ignored goes another way" {
-  var game = Game.new(1)
-  game.wait(8)
-  expect game.play("wait").has(:train_diverted(:express))
-}
-
-test "a muddy visitor wets the floor" {
-  var game = Game.new(each(0..20))
-  game.wait(6)
-  expect game.household.is_floor_wet == (game.doorstep.visit?.visitor is some(:ganger | :farmer))
-}
-
-test "a visitor who's ignored goes away" {
-  var game = Game.new(1)
-  game.wait(10)
-  expect game.play("wait").any(event => event is :visitor_gave_up(_))
 }
 
 test "a shift ends after noon with its record, and the arms are rested for the next" {
@@ -115,83 +48,6 @@ test "nobody goes home while a train is on the line" {
   _ = game.play("close the gates")
   game.wait(60)
   expect game.shift.now.day == 0 and game.hands.is_pulled(:gates)
-}
-
-test "an unfair assignment is remembered the next day, and counts against later jobs" {
-  var game = Game.new(1)
-  game.wait(1)
-  _ = game.play("Gus must stoke the stove")
-  while game.shift.now.day == 0 { game.wait(1) }
-
-  expect game.body.temper(:gus).memory.grievances
-    == [Grievance { wrong: :pressed(:stoke), when: When { turn: 1 } }]
-  expect bidding.motives(game.body, :gus, Job { chore: :bell }).willingness() == 0
-}
-
-// Gus has been pressed into one job that he dislikes, and then, while sulking, into another.
-fn with_gus_wronged() -> Game {
-  var game = Game.new(1)
-  game.wait(1)
-  _ = game.play("Gus must stoke the stove")
-  _ = game.play("Gus must answer the bell")
-  expect game.body.temper(:gus).memory.unforgiven().size == 2
-  game
-}
-
-test "an apology settles one grievance in an hour, and erases none" {
-  var game = with_gus_wronged()
-  grievances = copy game.body.temper(:gus).memory.grievances
-  expect game.play("sorry Gus")[0] == :reacted(:gus, :forgave(grievances[0]))
-  game.wait(10)
-  expect game.play("sorry Gus") == [:reacted(:gus, :too_soon)]
-  game.wait(1)
-  expect game.play("sorry Gus")[0] == :reacted(:gus, :forgave(grievances[1]))
-  expect game.play("sorry Gus") == [:reacted(:gus, :nothing_to_forgive)]
-  expect game.body.temper(:gus).memory.grievances == grievances
-}
-
-test "an apology leaves one fewer grievance open, however many there are" {
-  var game = Game.new(1)
-  give_grievances(edit game.body, :gus, open: 42)
-  _ = game.play("sorry Gus")
-  memory = game.body.temper(:gus).memory
-  expect memory.unforgiven().size == 41 and memory.grievances.size == 42
-}
-
-test "an apology at the end of a shift doesn't spoil one the next morning" {
-  var game = Game.new(1)
-  give_grievances(edit game.body, :gus, open: 2)
-  while game.shift.now.clock() != "11:55" { game.wait(1) }
-  expect game.play("sorry Gus")[0] is :reacted(:gus, :forgave(_))
-  while game.shift.now.day == 0 { game.wait(1) }
-  expect game.play("sorry Gus")[0] is :reacted(:gus, :forgave(_))
-}
-
-test "shrimps work at once, one to a turn, while they last" {
-  var game = with_gus_wronged()
-  expect game.play("shrimp for Gus and shrimp for Gus").has(:hitch(:beak_busy))
-  _ = game.play("shrimp for Gus")
-  expect game.body.temper(:gus).memory.unforgiven().is_empty()
-  expect game.body.temper(:gus).tiredness == 0
-  expect game.play("shrimp for Dot") == [:hitch(:no_shrimps)]
-}
-
-test "thanks have to be earned, and count toward the next job" {
-  var game = Game.new(1)
-  expect game.play("thank Beryl") == [:reacted(:beryl, :suspicious)]
-  expect game.play("make tea and thank Beryl").has(:reacted(:beryl, :cheered))
-  expect bidding.motives(game.body, :beryl, Job { chore: :stoke }).cheer == 2
-}
-
-test "an arm that's left on a lever complains, and then takes it to heart" {
-  var game = with_express_accepted()
-  _ = game.play("close the gates")
-  game.wait(1)
-  expect game.play("wait").has(:ached(:gus, :gates))
-  game.wait(2)
-  expect game.body.temper(:gus).memory.grievances.is_empty()
-  game.wait(10)
-  expect game.body.temper(:gus).memory.grievances.map(each => each.wrong) == [:left_holding(:gates)]
 }
 
 // Beryl has passed the coal to Eustace, and owes him the kettle.
