@@ -1,11 +1,12 @@
+// The helpers that all the game's tests share, and the tests of what cuts across its parts: a
+// general strike, and each day's trouble. Each part in game/ has its own tests beside it.
 import ./helpers { give_grievances, unwrapped }
-import ./memory
 import ./page { Page }
-import ./probation { Ending }
 import ./railway { Service }
 import ./reports
-import ./shifts { When }
 import ./wishes
+
+// ## Helpers
 
 // Plays one line of wishes, and returns all that happened.
 fn Game.play(edit self, line: Str) -> List<Event> {
@@ -21,6 +22,38 @@ fn Game.wait(edit self, turns: Int) {
   for _ in 0..turns { _ = @play("wait") }
 }
 
+// Waits for a day's first prompt, and returns all that happened. Idling wrongs no arm.
+fn Game.wait_for_day(edit self, day: Int) -> List<Event> {
+  var happened = List<Event>()
+  while @shift.now.day < day { happened.append(@play("wait")) }
+  happened
+}
+
+// Plays a line and then waits for the train to go by. Returns each event with the time after it.
+fn Game.see_train_through(edit self, line: Str) -> List<(Text, Event)> {
+  var seen = List<(Text, Event)>(), next: Text = line
+  while @railway.train is not none {
+    for event in @play(replace(edit next, "wait")) { seen.push((@shift.now.clock(), event)) }
+  }
+
+  seen
+}
+
+fn printed(report: fn(edit Page)) -> Text {
+  var page = Page.new()
+  report(edit page)
+  unwrapped(page.lines)
+}
+
+// A game that's as new, except that it begins on this day.
+fn starting_on(day: Size) -> Game {
+  var game = Game.new(1)
+  game.shift.now.day = day
+  game.body.day = day
+  game.marks = List.filled(day % 6, 0)
+  game
+}
+
 // It's 09:10, and the express, which was offered at 09:05, has been accepted. It's two turns from
 // sight.
 fn with_express_accepted(day: Size = 0) -> Game {
@@ -30,24 +63,12 @@ fn with_express_accepted(day: Size = 0) -> Game {
   game
 }
 
-test "a shift ends after noon with its record, and the arms are rested for the next" {
-  var game = Game.new(1), happened = game.play("make tea")
-  while game.shift.now.day == 0 { happened.append(game.play("wait")) }
-
-  [:shift_ended(shift, body, marks), :day_began(When { day: 1, turn: 0 }), _] =
-    happened.last_items(3) else panic("the record is the last thing before the morning")
-  expect shift.now.turn >= 36 and body.temper(:beryl).jobs == 2
-  expect shift.diverted_trains == happened.count(event => event is :train_diverted(_))
-  expect shift.lost_visitors == happened.count(event => event is :visitor_gave_up(_))
-  expect shift.verdict() == :disgraceful and marks == 0
-  expect game.shift.now.clock() == "09:00" and game.body.temper(:beryl).jobs == 0
-}
-
-test "nobody goes home while a train is on the line" {
-  var game = with_express_accepted()
-  _ = game.play("close the gates")
-  game.wait(60)
-  expect game.shift.now.day == 0 and game.hands.is_pulled(:gates)
+// A game whose first train is offered at the prompt after this many turns of the day.
+fn with_train_offered(day: Size, turn: Size) -> Game {
+  var game = starting_on(day)
+  game.shift.now.turn = turn - 1
+  game.wait(1)
+  game
 }
 
 // Beryl has passed the coal to Eustace, and owes him the kettle.
@@ -58,6 +79,8 @@ fn with_beryl_in_debt() -> Game {
   expect game.body.temper(:beryl).promise == Promise { chore: :fill, to: :eustace }
   game
 }
+
+// ## A general strike
 
 // The train has been accepted, the jar is empty, and every arm is worn out and on strike.
 fn with_general_strike(service: Service, day: Size) -> Game {
@@ -101,45 +124,7 @@ test "apologies and orders get any train through the worst of strikes, on any da
   expect game.railway.passed == 1
 }
 
-// Waits for a day's first prompt, and returns all that happened. Idling wrongs no arm.
-fn Game.wait_for_day(edit self, day: Int) -> List<Event> {
-  var happened = List<Event>()
-  while @shift.now.day < day { happened.append(@play("wait")) }
-  happened
-}
-
-fn printed(report: fn(edit Page)) -> Text {
-  var page = Page.new()
-  report(edit page)
-  unwrapped(page.lines)
-}
-
-test "forgiven grievances cost a vote for their own week, and an open one until it's settled" {
-  var game = Game.new(1)
-  give_grievances(edit game.body, :clive, forgiven: 2)
-  give_grievances(edit game.body, :dot, forgiven: 2)
-  _ = game.wait_for_day(5)
-  give_grievances(edit game.body, :dot, forgiven: 1, when: game.shift.now)
-  give_grievances(edit game.body, :gus, open: 1, when: game.shift.now)
-
-  [:week_ended(standing)] = game.wait_for_day(6).filter(event => event is :week_ended(_))
-    else panic("the week is judged once")
-  expect Arm.all.filter(arm => standing.objection(arm) is not none) == [:dot, :gus]
-
-  week = printed((edit page) => reports.week(edit page, game))
-  expect week.contains("You have 0 marks") and week.contains("Gus would vote against you")
-  expect week.contains("Clive would vote for you Dot would vote for you")
-  expect printed((edit page) => reports.grievances(edit page, game.body)).count("On ") == 6
-}
-
-// A game that's as new, except that it begins on this day.
-fn starting_on(day: Size) -> Game {
-  var game = Game.new(1)
-  game.shift.now.day = day
-  game.body.day = day
-  game.marks = List.filled(day % 6, 0)
-  game
-}
+// ## Tuesday's frost
 
 test "Tuesday's frost adds 2 to the tiredness from a lever, and to nothing else" {
   day = each(0..12)
@@ -157,6 +142,8 @@ test "Tuesday's frost adds 2 to the tiredness from a lever, and to nothing else"
   game.body.work(:eustace, :feed)
   expect game.body.temper(:eustace).tiredness == 2
 }
+
+// ## Wednesday's market
 
 fn Game.wait_for_visitor(edit self) {
   while @doorstep.visit is none { @wait(1) }
@@ -187,15 +174,7 @@ test "the wait for a morning's first visitor goes by that day's rule, and not th
   expect game.shift.now.clock() == first_knock
 }
 
-// Plays a line and then waits for the train to go by. Returns each event with the time after it.
-fn Game.see_train_through(edit self, line: Str) -> List<(Text, Event)> {
-  var seen = List<(Text, Event)>(), next: Text = line
-  while @railway.train is not none {
-    for event in @play(replace(edit next, "wait")) { seen.push((@shift.now.clock(), event)) }
-  }
-
-  seen
-}
+// ## Thursday's fog
 
 test "a train takes 20 minutes longer in Thursday's fog, and isn't late for that" {
   day = each(0..12)
@@ -219,6 +198,8 @@ test "a train that's kept waiting in fog is late by just as long as it waited" {
   game.wait(3)
   expect game.see_train_through("set the road").has(("09:55", :train_passed(:express, 2)))
 }
+
+// ## Friday's branch meeting
 
 // What the head is shown of the bids to stoke the stove, with Gus ordered to it.
 fn Game.bids_on_coal(self) -> Text {
@@ -264,13 +245,7 @@ test "old scores count in a trade, and in whether an arm was made to do a job" {
   expect game.body.sulkers().has(:gus) == (day == 4)
 }
 
-// A game whose first train is offered at the prompt after this many turns of the day.
-fn with_train_offered(day: Size, turn: Size) -> Game {
-  var game = starting_on(day)
-  game.shift.now.turn = turn - 1
-  game.wait(1)
-  game
-}
+// ## Saturday's Royal Train
 
 test "the first train at 11:00 or later is the Royal Train, on Saturday alone" {
   day = each(0..12)
@@ -294,33 +269,4 @@ test "the Royal Train is offered even after noon, and the week ends once it has 
   [:train_diverted(:royal), :shift_ended(shift, _, _), :week_ended(_), :day_began(_)] =
     game.play("wait").last_items(4) else panic("its bell has been ignored for 40 minutes")
   expect shift.diverted_trains == 1 and shift.marks() == shift.verdict().marks
-}
-
-test "the Royal Train on time makes the difference between 14 marks and 16" {
-  (turns_late, marks, votes, ending) = each(
-    (0, 16, 6, Ending.confirmed),
-    (0, 16, 5, Ending.respected),
-    (1, 14, 6, Ending.liked),
-    (1, 14, 5, Ending.neither),
-  )
-  var game = with_train_offered(5, 35)
-  game.marks = [3, 2, 2, 3, 2]
-  if turns_late == 0 { game.shift.late_trains = 1 }  // Either way, Saturday is SATISFACTORY.
-
-  _ = game.play("answer the bell")
-  game.wait(1 + turns_late)
-  expect game.play("set the road").has(:train_in_sight(:royal))
-  expect game.hands.is_pulled(:points) and game.needs().has(:token)
-  expect game.play("Fenella must hold out the token").has(:done(:fenella, :token))
-
-  for arm in Arm.all { game.body.temper(arm).memory = memory.Memory.new() }
-  for arm in Arm.all[votes..] {
-    give_grievances(edit game.body, arm, open: 1, when: game.shift.now)
-  }
-
-  [:train_passed(:royal, late), :shift_ended(shift, _, total), :week_ended(standing), _] =
-    game.play("wait").last_items(4) else panic("the Royal Train is the week's last")
-  expect late == turns_late and shift.verdict() == :satisfactory
-  expect total == marks and standing.total_marks() == marks and standing.ending() == ending
-  expect game.standing().marks == []
 }
