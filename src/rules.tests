@@ -2,11 +2,13 @@
 import random { Rng }
 import ./arms { Arm, can_meet, reaches, skill }
 import ./bidding { Auction, Call, Job, Motives, Tone }
+import ./bids { true_account }
 import ./cabin { Chore, Lever }
 import ./events { Event }
 import ./fairness
 import ./game { Game }
 import ./hands { Grip }
+import ./heads { bullying_line, careless_line, contrite_line, drowsy_line, easygoing_line }
 import ./helpers { unwrapped }
 import ./memory { Grievance }
 import ./model { Model }
@@ -18,7 +20,7 @@ import ./trading
 import ./wishes
 
 // An onlooker's own account of the cabin, kept from nothing but the events.
-type Onlooker {
+pub data Onlooker {
   holding: Map<Arm, Grip> = Map(),
   grievances: List<(Arm, Grievance)> = [],
   auctions: List<(Text, Auction)> = [],  // Each has its heading.
@@ -156,7 +158,7 @@ fn Onlooker.follow(edit self, events: [Event], game: Game) {
   }
 }
 
-fn Onlooker.watch(edit self, edit game: Game, line: Str) {
+pub fn Onlooker.watch(edit self, edit game: Game, line: Str) {
   for request in wishes.parse(line) catch e { panic("can't parse {line}: {e}") } {
     :wish(wish) = request else continue
     events = game.grant(wish)
@@ -168,56 +170,6 @@ fn Onlooker.watch(edit self, edit game: Game, line: Str) {
   @follow(aftermath, game)
   @model.follow_turn(aftermath, game)
   @check_standing(game.standing())
-}
-
-// A head that mostly wishes for what's needed, but bullies, meddles and dawdles.
-fn careless_line(game: Game, edit rng: Rng) -> Text {
-  var line = List<Text>()
-  for _ in 0..rng.between(1, 5) {
-    arm = Arm.all[rng.below(8)].name
-    chore = (rng.choice(game.needs()) else Chore.all[rng.below(Chore.all.size)]).wish
-    line.push(match rng.below(18) {
-      0..=3 => "{chore}"
-      4..=5 => "{arm} {chore}"
-      6..=9 => "{arm} must {chore}"
-      10 => "{arm} must {Chore.all[rng.below(Chore.all.size)].wish}"
-      11 => "set the road"
-      12 => "relieve {arm}"
-      13 => "{arm} must take over"
-      14 => "{["sorry", "thank", "shrimp for"][rng.below(3)]} {arm}"
-      15 => "take the {Lever.all[rng.below(3)].name} from {arm}"
-      16 => "{arm} nap"
-      else => "wait"
-    })
-  }
-
-  line.join(", ")
-}
-
-// Apologizes to one arm, and then orders each in turn to do whatever the train needs.
-fn contrite_line(game: Game) -> Text {
-  var line = Arm.all.map(arm => "sorry {arm.name}")
-  for chore in game.railway.needs(game.hands) {
-    line.append(Arm.all.map(arm => "{arm.name} must {chore.wish}"))
-  }
-
-  (line + ["wait"]).join(", ")
-}
-
-// A head that seldom names an arm and often makes amends, so that the arms go on working, trading
-// and relieving each other for shift after shift.
-fn easygoing_line(game: Game, edit rng: Rng) -> Text {
-  var line = List<Text>()
-  for chore in game.needs() {
-    if rng.chance(0.3) { continue }
-    line.push(
-      if rng.chance(0.2) { "{Arm.all[rng.below(8)].name} {chore.wish}" } else { chore.wish }
-    )
-  }
-
-  if rng.chance(0.3) { line.push("take over the {Lever.all[rng.below(3)].name}") }
-  if rng.choice(game.body.sulkers()) is some(arm) { line.push("sorry {arm.name}") }
-  (line + ["thank {Arm.all[rng.below(8)].name}", "wait"]).join(", ")
 }
 
 test "the rules hold under an easygoing head" (seed: u32) {
@@ -273,56 +225,9 @@ test "the rules hold under a careless head, who can always make up and run a tra
   expect onlooker.trains_passed > passed
 }
 
-// An easygoing head that also wishes for a nap in every line, often for an arm on a lever.
-fn drowsy_line(game: Game, edit rng: Rng) -> Text {
-  holder = game.hands.holder(:lever(Lever.all[rng.below(3)]))
-  nap = "{(holder else Arm.all[rng.below(8)]).name} nap"
-  others = easygoing_line(game, edit rng)
-  if rng.chance(0.5) { "{nap}, {others}" } else { "{others}, {nap}" }
-}
-
 test "the rules hold when some arm is nearly always asleep" (seed: u32) {
   var game = Game.new(seed), onlooker = Onlooker {}, rng = random.new(seed)
   for _ in 0..150 { onlooker.watch(edit game, drowsy_line(game, edit rng)) }
-}
-
-test "every job that nobody takes is explained truly, and \"why\" explains the rest" {
-  seed = each(0..10)
-  var session = Session.new(seed), rng = random.new(seed), explained = 0
-  var onlooker = Onlooker {}, latest = List<(Text, Auction)>()
-  for _ in 0..200 {
-    line = careless_line(session.game, edit rng)
-    before = copy session.game
-    var trial = copy before
-    onlooker.watch(edit trial, line)
-    auctions = replace(edit onlooker.auctions, [])
-    if not auctions.is_empty() { latest = auctions }
-
-    lines = session.reply(line)
-    expect lines.all(printed => printed.size <= 78 and not printed.contains("$"))
-    refused = auctions.map(held => held.1).filter(auction => auction.winner is none)
-    explanations = lines.join("\n").split_text("\nNobody will ").list()[1..]
-    expect explanations.size == refused.size
-    for at, auction in refused {
-      (_, some(reasons)) = explanations[at].cut_text(":\n") else panic("{explanations[at]}")
-      expect unwrapped([reasons]).starts_with(true_account(auction))
-    }
-
-    accounts = latest.map(((heading, auction)) => "{heading}: {true_account(auction)}")
-    why = unwrapped(session.reply("why"))
-    expect why.starts_with(accounts.join(" "))
-    explained += refused.size
-
-    // Each job that an arm was given in this turn has its account, whatever it came from.
-    if session.game.shift.now.day == before.shift.now.day and not auctions.is_empty() {
-      for arm in Arm.all {
-        jobs = session.game.body.temper(arm).jobs - before.body.temper(arm).jobs
-        expect why.count("{arm.label} is the most willing") == jobs
-      }
-    }
-  }
-
-  expect explained > 0
 }
 
 // Whether an order is taken by its arm, which then has a grievance to show for it.
@@ -402,12 +307,6 @@ fn check_advice(session: Session, edit rng: Rng) -> List<Text> {
   given
 }
 
-// A head that gives nothing but orders, until the arms are past obeying them.
-fn bullying_line(edit rng: Rng) -> Text {
-  tasks = Chore.all.map(chore => "{chore.wish}") + ["take over", "take over"]
-  (tasks.map(task => "{Arm.all[rng.below(8)].name} must {task}") + ["wait"]).join(", ")
-}
-
 // Returns all the advice that was checked, in a game whose head goes from bad to worse.
 fn check_advice_in_game(seed: Int, first_day: Weekday = 0) -> List<Text> {
   var session = Session.new(seed), rng = random.new(seed), given = List<Text>()
@@ -441,44 +340,6 @@ test "the games that are watched call for every kind of advice" {
   ] {
     expect given.any(advice => advice.contains(words))
   }
-}
-
-// What the head should be told of an auction, on one line.
-fn true_account(auction: Auction) -> Text {
-  var sentences =
-    Arm.all.filter_map(arm => true_reason(auction, arm).map(why => "{arm.label} {why}"))
-  too_far = Arm.all.filter(arm => not reaches(arm, auction.job.chore.place))
-  sentences.push(listed(too_far.map(arm => "{arm.label}")))
-  "{sentences.join(" ")} can't reach {auction.job.chore.place.label}."
-}
-
-fn true_reason(auction: Auction, arm: Arm) -> Text? {
-  motives = match auction.bid(arm) {
-    :out_of_reach => return none
-    :asleep => return "is asleep"
-    :busy => return "is busy with another job until the next turn"
-    :tied(lever) => return "can't let go of {lever.label}"
-    :able(offer) => offer
-  }
-
-  var total = motives.zeal, sum = "zeal {motives.zeal}"
-  for (label, weight) in [
-    ("loves it +", max(motives.liking, 0)),
-    ("dislikes it ", min(motives.liking, 0)),
-    ("tired ", motives.tiredness),
-    ("grudges ", motives.grudges),
-    ("old scores ", motives.old_scores),
-    ("thanked +", motives.cheer),
-    ("promised +", motives.promise),
-    ("offered a trade +", motives.trade),
-    ("named by you +", motives.call),
-  ] {
-    total += weight
-    if weight != 0 { sum.add(", {label}{weight}") }
-  }
-
-  if total <= 0 { return "is unwilling at {total}: {sum}" }
-  "is {if auction.winner == arm { "the most " } else { "" }}willing at {total}: {sum}"
 }
 
 // Whether a job would be taken by an arm that won't botch it, with no arm wronged.
