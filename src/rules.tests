@@ -1,16 +1,16 @@
 // Whole games, with the rules in NOTES.md checked after every wish.
 import random { Rng }
 import ./arms { Arm, can_meet, reaches, skill }
-import ./bidding { Auction, Call, Job, Motives, Tone }
+import ./bidding { Auction, Call, Job, Tone }
 import ./cabin { Chore, Lever }
 import ./events { Event }
 import ./fairness
 import ./game { Game }
 import ./hands { Grip }
-import ./heads { bullying_line, careless_line, contrite_line, drowsy_line, easygoing_line }
+import ./heads { careless_line, contrite_line, drowsy_line, easygoing_line }
 import ./memory { Grievance }
 import ./model { Model }
-import ./page { capitalized, listed }
+import ./page { capitalized }
 import ./probation { Ending, Standing }
 import ./shifts { Shift }
 import ./trading
