@@ -2,33 +2,27 @@
 import ./arms { Arm }
 import ./bidding { Auction, Bid, Call, Job, Tone, keenness }
 import ./body { Body }
+import ./events { Situation }
 import ./hands { Hands }
 import ./page { Page, listed }
 import ./trading
 
 // `task` is in words that the head can type.
-pub fn give(
-  edit page: Page,
-  task: Str,
-  auction: Auction,
-  body: Body,
-  hands: Hands,
-  is_thirsty: Bool,
-) {
+pub fn give(edit page: Page, task: Str, auction: Auction, situation: Situation) {
   if not auction.bids.any(bid => bid is :able(_)) {
     page.prose("Try again when one of them is free.")
     return
   }
 
-  if arm_to_rest(auction, hands) is some(arm) {
+  if arm_to_rest(auction, situation.hands) is some(arm) {
     page.prose(
-      if is_thirsty {
+      if situation.is_thirsty {
         "Tiredness is in the way, but no arm rests until you've had your tea."
       } else {
         `Tiredness is in the way, so "wait" may help.`
       }
     )
-    if body.nap is none { page.prose("A nap may help: try \"{arm.label}, nap\".") }
+    if situation.body.nap is none { page.prose("A nap may help: try \"{arm.label}, nap\".") }
   }
 
   owed = owed_an_apology(auction).map(arm => "{arm.label}")

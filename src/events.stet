@@ -4,6 +4,7 @@ import ./arms { Arm }
 import ./bidding { Auction }
 import ./body { Body, Nap }
 import ./cabin { Chore, Lever, Thing }
+import ./hands { Hands }
 import ./memory { Grievance }
 import ./probation { Standing }
 import ./railway { Service }
@@ -48,6 +49,9 @@ pub type Event =
   | week_ended(Standing)
   | day_began(When)
   | story_went_on(Trouble, When)
+
+// How some events left the cabin, as far as the narrator and its advice need to know.
+pub data Situation { body: read Body, hands: read Hands, is_thirsty: Bool }
 
 // Why a wish wasn't put to the arms at all.
 pub table Hitch   | reason: Str {

@@ -9,7 +9,7 @@ import ./arms { Arm, reaches, skill }
 import ./bidding { Auction, Call, Job }
 import ./body { Body, Nap, Promise, gives_jobs, keeps_grievances }
 import ./cabin { Chore, Lever }
-import ./events { Event, Hitch }
+import ./events { Event, Hitch, Situation }
 import ./fairness
 import ./hands { Hands, has_same_levers, keeps_levers, moves_only, moves_only_that_of }
 import ./household { Household }
@@ -75,6 +75,10 @@ pub fn Game.needs(self) -> List<Chore> {
   var needs = @railway.needs(@hands)
   if @doorstep.need() is some(chore) { needs.push(chore) }
   needs + @household.needs()
+}
+
+pub fn Game.situation(self) -> Situation {
+  Situation { body: @body, hands: @hands, is_thirsty: @household.is_thirsty() }
 }
 
 // Each job that has been negotiated so far in this call is among the events.

@@ -5,8 +5,8 @@ import ./amends { Reaction }
 import ./arms { Arm }
 import ./bidding { Auction, Call }
 import ./body { Body }
-import ./events { Event }
-import ./hands { Hands }
+import ./cabin { Lever }
+import ./events { Event, Situation }
 import ./memory { Grievance, Wrong }
 import ./page { Page, capitalized, listed }
 import ./probation { Standing }
@@ -32,20 +32,13 @@ spec fn refusal_in(event: Event) -> Auction? {
   }
 }
 
-pub fn Narrator.tell(
-  edit self,
-  edit page: Page,
-  events: [Event],
-  body: Body,
-  hands: Hands,
-  is_thirsty: Bool,
-) {
+pub fn Narrator.tell(edit self, edit page: Page, events: [Event], situation: Situation) {
   // Whenever nobody takes a job or a lever, the bids are reported.
   claim every event in events {
     if refusal_in(event) is some(refused) { reports.bids(auction: refused) called }
   }
 
-  for event in events { @narrate(edit page, event, body, hands, is_thirsty) }
+  for event in events { @narrate(edit page, event, situation) }
 }
 
 pub fn Narrator.puzzle_over(edit self, edit page: Page, confusion: Confusion) {
@@ -61,33 +54,16 @@ pub fn Narrator.puzzle_over(edit self, edit page: Page, confusion: Confusion) {
   })
 }
 
-fn Narrator.narrate(
-  edit self,
-  edit page: Page,
-  event: Event,
-  body: Body,
-  hands: Hands,
-  is_thirsty: Bool,
-) {
+fn Narrator.narrate(edit self, edit page: Page, event: Event, situation: Situation) {
   claim if refusal_in(event) is some(refused) { reports.bids(auction: refused) called }
 
   match event {
     :hitch(hitch) => page.prose(hitch.reason)
-    :haggled(settlement) =>
-      @haggle(edit page, settlement.auction.job.chore.wish, settlement, body, hands, is_thirsty)
+    :haggled(settlement) => @tell_job(edit page, settlement, situation)
     :repaid(arm, creditor) =>
       @say(edit page, Prompt { cue: :repays, arm }, [("$other", creditor.label)])
-    :relief_sought(holder, lever, auction) => {
-      @haggle(
-        edit page,
-        reports.relief_task(holder, lever),
-        Settlement { auction, trade: none },
-        body,
-        hands,
-        is_thirsty,
-      )
-      if auction.winner is none { page.prose("{holder.label} keeps hold.") }
-    }
+    :relief_sought(holder, lever, auction) =>
+      @tell_relief(edit page, holder, lever, auction, situation)
     :relief_found(_, _, _) => {}  // These bids are kept for "why".
     :wrong_lever(arm, has, named, its_holder) => {
       held = has.map(lever => "the {lever.name}") else "no lever"
@@ -135,7 +111,7 @@ fn Narrator.narrate(
       page.gap()
       @say(edit page, Prompt { cue: :story, topic: "{trouble.name} {now.clock()}" })
     }
-    :idled => @fill_silence(edit page, body)
+    :idled => @fill_silence(edit page, situation.body)
     :stove_went_out => page.prose("The stove ticks, sighs and goes out.")
     :got_thirsty => page.prose("Your beak is dry. No arm rests properly while you want your tea.")
     :cat_got_hungry => page.prose("The cat, who is hungry, sits down on the paperwork.")
@@ -171,41 +147,68 @@ fn Narrator.say(edit self, edit page: Page, prompt: Prompt, blanks: [(Str, Str)]
   }
 }
 
-// Only a few arms speak up about a job that's taken. All that can reach it do if it's not.
-fn Narrator.haggle(
-  edit self,
-  edit page: Page,
-  task: Str,
-  settlement: Settlement,
-  body: Body,
-  hands: Hands,
-  is_thirsty: Bool,
-) {
+fn Narrator.tell_job(edit self, edit page: Page, settlement: Settlement, situation: Situation) {
   claim if settlement.auction.winner is none { reports.bids(auction: settlement.auction) called }
 
   auction = settlement.auction
-  chore = auction.job.chore
+  task = auction.job.chore.wish
+  announce(edit page, task, auction.job.call)
+  match (auction.winner, settlement.trade) {
+    (none, _) => @tell_refusal(edit page, task, auction, situation)
+    (some(_), some(trade)) => @tell_trade(edit page, trade, auction, situation.body)
+    (some(winner), none) => @tell_win(edit page, winner, auction, situation.body)
+  }
+}
+
+fn Narrator.tell_relief(
+  edit self,
+  edit page: Page,
+  holder: Arm,
+  lever: Lever,
+  auction: Auction,
+  situation: Situation,
+) {
+  claim if auction.winner is none { reports.bids(auction: auction) called }
+
+  task = reports.relief_task(holder, lever)
+  announce(edit page, task, auction.job.call)
+  if auction.winner is some(winner) {
+    @tell_win(edit page, winner, auction, situation.body)
+  } else {
+    @tell_refusal(edit page, task, auction, situation)
+    page.prose("{holder.label} keeps hold.")
+  }
+}
+
+fn announce(edit page: Page, task: Str, call: Call?) {
   page.gap()
-  page.entry("You", announcement(task, auction.job.call))
-  named = auction.job.call?.arm
-  losers = Arm.all.filter(arm => {
-    arm != auction.winner and (arm == named or auction.bid(arm) != :out_of_reach)
+  page.entry("You", match call {
+    some(Call { arm, tone: :asked }) => "{arm.label}, would you {task}?"
+    some(Call { arm, tone: :ordered }) => "{arm.label}! {capitalized(task)}. At once."
+    none => "Somebody {task}."
   })
+}
 
-  winner = auction.winner else {
-    for arm in losers { @hold_back(edit page, auction, arm, body) }
-    page.prose("Nobody will {task}:")
-    reports.bids(edit page, auction)
-    advice.give(edit page, task, auction, body, hands, is_thirsty)
-    return
-  }
+// Every loser speaks up about a job that nobody takes.
+fn Narrator.tell_refusal(
+  edit self,
+  edit page: Page,
+  task: Str,
+  auction: Auction,
+  situation: Situation,
+) {
+  claim reports.bids(auction: auction) called
 
-  if settlement.trade is some(trade) {
-    if named is some(arm) and arm != winner { @hold_back(edit page, auction, arm, body) }
-    @strike(edit page, trade, auction, body)
-    return
-  }
+  for arm in losers_of(auction) { @hold_back(edit page, auction, arm, situation.body) }
+  page.prose("Nobody will {task}:")
+  reports.bids(edit page, auction)
+  advice.give(edit page, task, auction, situation)
+}
 
+// Only one loser speaks before the winner does, and perhaps a keen rival after.
+fn Narrator.tell_win(edit self, edit page: Page, winner: Arm, auction: Auction, body: Body) {
+  named = auction.job.call?.arm
+  losers = losers_of(auction)
   rival = losers.first_where(arm => is_keen(auction, arm))
   others = losers.filter(arm => not is_keen(auction, arm) and auction.bid(arm) != :busy)
   speaker = match named {
@@ -216,11 +219,16 @@ fn Narrator.haggle(
   if speaker is some(arm) { @hold_back(edit page, auction, arm, body) }
   @take_job(edit page, auction, winner)
   if rival is some(arm) and (arm == named or @rng.chance(0.6)) {
-    @say(edit page, Prompt { cue: :pipped, arm }, [("$job", chore.noun), ("$other", winner.label)])
+    blanks = [("$job", auction.job.chore.noun), ("$other", winner.label)]
+    @say(edit page, Prompt { cue: :pipped, arm }, blanks)
   }
 }
 
-fn Narrator.strike(edit self, edit page: Page, trade: Trade, auction: Auction, body: Body) {
+fn Narrator.tell_trade(edit self, edit page: Page, trade: Trade, auction: Auction, body: Body) {
+  if auction.job.call?.arm is some(named) and named != auction.winner {
+    @hold_back(edit page, auction, named, body)
+  }
+
   if auction.bid(trade.debtor) is :able(motives) and motives.liking < 0 {
     @hold_back(edit page, auction, trade.debtor, body)
   }
@@ -234,12 +242,12 @@ fn Narrator.strike(edit self, edit page: Page, trade: Trade, auction: Auction, b
   @say(edit page, Prompt { cue: :agrees, arm: trade.taker })
 }
 
-fn announcement(task: Str, call: Call?) -> Text {
-  match call {
-    some(Call { arm, tone: :asked }) => "{arm.label}, would you {task}?"
-    some(Call { arm, tone: :ordered }) => "{arm.label}! {capitalized(task)}. At once."
-    none => "Somebody {task}."
-  }
+// The arms that didn't get the job, though they can reach it or were named for it.
+fn losers_of(auction: Auction) -> List<Arm> {
+  named = auction.job.call?.arm
+  Arm.all.filter(arm => {
+    arm != auction.winner and (arm == named or auction.bid(arm) != :out_of_reach)
+  })
 }
 
 fn is_keen(auction: Auction, arm: Arm) -> Bool {

@@ -1,6 +1,7 @@
 import ./bidding { Job }
 import ./body { Nap }
 import ./cabin { Chore }
+import ./hands { Hands }
 import ./helpers { give_grievances, unwrapped }
 import ./probation
 import ./shifts { When }
@@ -8,7 +9,7 @@ import ./shifts { When }
 // The text with its layout taken out, and the cues that the arms were given.
 fn narration(event: Event, body: Body, hands: Hands) -> (Text, List<Prompt>) {
   var narrator = Narrator.new(1), page = Page.new()
-  narrator.tell(edit page, [event], body, hands, is_thirsty: false)
+  narrator.tell(edit page, [event], Situation { body, hands, is_thirsty: false })
   (unwrapped(page.lines), narrator.prompter.next.keys())
 }
 

@@ -81,7 +81,7 @@ pub fn Session.reply(edit self, line: Str) -> List<Text> {
           @auctions.push(held)
         }
 
-        @narrator.tell(edit page, events, @game.body, @game.hands, @game.household.is_thirsty())
+        @narrator.tell(edit page, events, @game.situation())
       }
       :question(question) => answer(edit page, question, @game, @auctions)
     }
@@ -89,7 +89,7 @@ pub fn Session.reply(edit self, line: Str) -> List<Text> {
 
   page.gap()
   aftermath = @game.end_turn()
-  @narrator.tell(edit page, aftermath, @game.body, @game.hands, @game.household.is_thirsty())
+  @narrator.tell(edit page, aftermath, @game.situation())
   page.gap()
   reports.prompt(edit page, @game)
   page.lines
