@@ -70,7 +70,9 @@ fn check_advice(session: Session, edit rng: Rng) -> List<Text> {
     var trial = copy session
     reply = trial.reply(["{task}", "{arm} {task}", "{arm} must {task}"][rng.below(3)]).join("\n")
     (_, some(refusal)) = reply.cut_text("\nNobody will ") else continue
-    if trial.game.turn != session.game.turn { continue }  // Things have changed since.
+
+    // Things have changed since.
+    if trial.game.turns_played != session.game.turns_played { continue }
 
     some((refused, auction)) = trial.auctions.last() else panic("a refusal has its bids")
     advice = true_advice(trial.game, refused, auction)

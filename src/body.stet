@@ -94,7 +94,8 @@ pub fn Body.wake(edit self) -> Arm? {
   nap.arm
 }
 
-pub fn Body.sleep(edit self) {
+// The night between two shifts.
+pub fn Body.pass_night(edit self) {
   @day += 1
   for edit temper in @tempers {
     temper.tiredness = 0

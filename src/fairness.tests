@@ -44,6 +44,6 @@ test "it's unfair to be left with a second disliked job in one shift" {
   body.temper(:beryl).rest(3)
   expect wrongs_of(body, :wash) == [(:beryl, :lumbered(:wash))]
 
-  body.sleep()
+  body.pass_night()
   expect wrongs_of(body, :wash) == []
 }

@@ -32,7 +32,7 @@ pub type Game {
   pub readonly railway: Railway = Railway.new(),
   pub readonly doorstep: Doorstep = Doorstep.new(),
   pub readonly shift: Shift = Shift {},
-  pub readonly turn: Size = 0,  // This runs on from shift to shift.
+  pub readonly turns_played: Size = 0,  // In all the shifts so far.
   pub readonly shrimps: Size = 2,
   marks: List<Size> = [],  // Those of each finished day of this week.
   pub readonly is_turn_used: Bool = false,

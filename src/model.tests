@@ -34,7 +34,7 @@ fn Mood.tire(edit self, amount: Int) { @tiredness = (@tiredness + amount).clamp(
 
 pub type Model {
   moods: List<Mood> = List.filled(8, Mood {}),
-  turn: Int = 0,
+  turns_played: Int = 0,
   now: When = When {},
   is_turn_used: Bool = false,
   has_been_kind: Bool = false,
@@ -294,21 +294,21 @@ fn Model.see(edit self, event: Event) {
     :visitor_pleased(_) | :visitor_gave_up(_) => {
       if event == :visitor_pleased(:postwoman) { @shrimps += 2 }
       if event == :visitor_pleased(:neighbor) { @shrimps += 1 }
-      @visitor_left_at = @turn
+      @visitor_left_at = @turns_played
       @has_visitor = false
     }
     :visitor_arrived(_) => @has_visitor = true
     :train_offered(service) => {
       expect (service == :royal) == (@awaits_royal_train() and @now.turn * 5 >= 2 * 60)
       if service == :royal { @has_had_royal_train = true } else { expect not @is_past_noon() }
-      @train_offered_at = @turn
+      @train_offered_at = @turns_played
     }
-    :train_in_sight(_) => @train_in_sight_at = @turn
+    :train_in_sight(_) => @train_in_sight_at = @turns_played
     :train_passed(service, turns_late) => {
       length = service.length + if @is_today("Thursday") { 20 / 5 } else { 0 }
-      expect @turn - @train_in_sight_at == length
-        or (service.needs_token and @turn - @train_in_sight_at > length)
-      expect turns_late == @turn - (@train_offered_at + 3 + length)
+      expect @turns_played - @train_in_sight_at == length
+        or (service.needs_token and @turns_played - @train_in_sight_at > length)
+      expect turns_late == @turns_played - (@train_offered_at + 3 + length)
     }
     :week_ended(_) => {
       @has_had_royal_train = false
@@ -330,7 +330,7 @@ fn Model.end_wish(edit self) {
 
 fn Model.compare(self, game: Game) {
   expect @due == []
-  expect game.turn == @turn and game.shrimps == @shrimps
+  expect game.turns_played == @turns_played and game.shrimps == @shrimps
   for arm in Arm.all {
     temper = game.body.temper(arm)
     mood = @mood(arm)
@@ -429,11 +429,11 @@ pub fn Model.follow_turn(edit self, events: [Event], game: Game) {
 fn Model.is_visitor_due(self) -> Bool {
   if @has_visitor or @is_past_noon() { return false }
   left_at = @visitor_left_at else return @now.clock() == "09:30"
-  (@turn - left_at) * 5 >= if @is_today("Wednesday") { 10 } else { 20 }
+  (@turns_played - left_at) * 5 >= if @is_today("Wednesday") { 10 } else { 20 }
 }
 
 fn Model.pass_time(edit self, has_train_passed: Bool) {
-  @turn += 1
+  @turns_played += 1
   @now.turn += 1
   @has_been_kind = false
   if @sleeper() is some(arm) {
@@ -445,7 +445,7 @@ fn Model.pass_time(edit self, has_train_passed: Bool) {
     edit mood = @moods[at]
     mood.chores.clear()
     mood.is_busy = false
-    if @turn % 4 == 0 and not @is_thirsty { mood.tire(-1) }
+    if @turns_played % 4 == 0 and not @is_thirsty { mood.tire(-1) }
     if has_train_passed { mood.lever = none }
 
     lever = mood.lever else continue

@@ -12,7 +12,7 @@ import ./page { Page, capitalized, listed }
 import ./probation { Standing }
 import ./relay { Feud, Relay }
 import ./reports
-import ./scenes
+import ./descriptions
 import ./script { Cue, Prompt, Prompter }
 import ./shifts { minutes_per_turn }
 import ./trading { Settlement, Trade }
@@ -82,9 +82,9 @@ fn Narrator.narrate(edit self, edit page: Page, event: Event, situation: Situati
     }
     :put_down(arm, thing) => page.prose("{arm.label} leaves {thing.label} by {arm.perch.label}.")
     :fetched(relay) => @pass_along(edit page, relay)
-    :done(arm, chore) => page.prose("{arm.label} {scenes.success(chore)}")
+    :done(arm, chore) => page.prose("{arm.label} {descriptions.success(chore)}")
     :botched(arm, chore) => {
-      page.prose("{arm.label} {scenes.mishap(chore)} That will need doing again.")
+      page.prose("{arm.label} {descriptions.mishap(chore)} That will need doing again.")
       @say(edit page, Prompt { cue: :botches, arm })
     }
     :wronged(arm, grievance) => {
@@ -101,9 +101,9 @@ fn Narrator.narrate(edit self, edit page: Page, event: Event, situation: Situati
       page.prose("{arm.label} wakes up, as good as new.")
       @say(edit page, Prompt { cue: :wakes, arm })
     }
-    :visitor_arrived(visitor) => page.prose(scenes.arrival(visitor))
-    :visitor_pleased(visitor) => page.prose(scenes.thanks(visitor))
-    :visitor_gave_up(visitor) => page.prose(scenes.departure(visitor))
+    :visitor_arrived(visitor) => page.prose(descriptions.arrival(visitor))
+    :visitor_pleased(visitor) => page.prose(descriptions.thanks(visitor))
+    :visitor_gave_up(visitor) => page.prose(descriptions.departure(visitor))
     :shift_ended(shift, weary, marks) => reports.end_of_shift(edit page, shift, weary, marks)
     :week_ended(standing) => @judge_week(edit page, standing)
     :day_began(now) => reports.morning(edit page, now)
@@ -309,7 +309,7 @@ fn Narrator.judge_week(edit self, edit page: Page, standing: Standing) {
   page.gap()
   ending = standing.ending()
   page.prose(ending.heading)
-  page.prose(scenes.closing(ending))
+  page.prose(descriptions.closing(ending))
   @say(edit page, Prompt { cue: :ending, topic: ending.name })
 }
 

@@ -1,4 +1,5 @@
-// Trains, from the bell that offers one to its entry in the register. Times are counted in turns.
+// Trains, from the bell that offers one to its entry in the register. Times are counted in turns
+// played, which run on from shift to shift.
 import random { Rng }
 import ./cabin { Chore, Lever }
 import ./events { Event, Hitch }

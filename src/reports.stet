@@ -1,4 +1,5 @@
-// Plain facts for the head: the answers to its questions.
+// The plain facts that the head is shown, with no dialogue: the answers to its questions, the
+// prompt, the bids, and the reports that begin and end a shift or a week.
 import ./arms { Arm, liking, reaches, skill }
 import ./bidding { Auction, Motives, keenness }
 import ./body { Body, Nap }
@@ -74,7 +75,7 @@ pub fn prompt(edit page: Page, game: Game) {
   needs = game.needs().map(chore => "{chore.wish}")
   if game.railway.train is some(train) { page.prose(progress(train, game)) }
   if game.doorstep.visit is some(visit) {
-    turns_left = (visit.leaves_at - game.turn).with_noun("more turn", "more turns")
+    turns_left = (visit.leaves_at - game.turns_played).with_noun("more turn", "more turns")
     page.prose("{capitalized(visit.visitor.label)} will wait {turns_left}.")
   }
 
@@ -91,7 +92,7 @@ pub fn prompt(edit page: Page, game: Game) {
 pub fn sleeper(nap: Nap) -> Text { "{nap.arm.label} is asleep until {nap.until.clock()}" }
 
 fn progress(train: Train, game: Game) -> Text {
-  turns_left = train.in_sight_at() - game.turn
+  turns_left = train.in_sight_at() - game.turns_played
   state: Text = if train.stage is :running(_) {
     if train.lacks_token { "wants the token" } else { "is going by" }
   } else if game.hands.is_pulled(:signal) {

@@ -256,7 +256,7 @@ fn tactful_wish(game: Game, chore: Chore) -> Job {
 
 // A head that knows its arms, but not the dice. It sets the road no sooner than it has to.
 fn play_tactfully(edit game: Game) -> List<Event> {
-  is_early = game.railway.train is some(train) and train.in_sight_at() - game.turn > 1
+  is_early = game.railway.train is some(train) and train.in_sight_at() - game.turns_played > 1
   for arm in game.body.sulkers() { _ = game.grant(:be_kind(:apology, arm)) }
   if Arm.all.first_where(arm => game.body.temper(arm).tiredness >= 8) is some(arm) {
     _ = game.grant(:be_kind(:shrimp, arm))

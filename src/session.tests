@@ -14,7 +14,7 @@ fn Session.hear(edit self, line: Str) -> Text { unwrapped(@reply(line)) }
 fn Session.hear_to_no_effect(edit self, line: Str) -> Text {
   before = copy @game
   reply = @hear(line)
-  expect not @is_over and @game.turn == before.turn
+  expect not @is_over and @game.turns_played == before.turns_played
   expect @game.body == before.body and @game.hands == before.hands
   expect @game.household == before.household and @game.railway == before.railway
   reply

@@ -12,7 +12,7 @@ pub const weekdays: [Str; _] = ["Monday", "Tuesday", "Wednesday", "Thursday", "F
 // Weeks and days count from 0.
 pub fn week_of(day: Size) -> Int { day / weekdays.size }
 
-// Both count from 0, and `turn` starts again with each shift.
+// A time by the cabin's clock. Both count from 0, and `turn` starts again each morning.
 pub data When { day: Size = 0, turn: Size = 0 }
 
 pub fn When.week(self) -> Int { week_of(@day) }

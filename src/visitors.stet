@@ -1,4 +1,5 @@
-// Who comes to the door, and how long they'll wait. Times are counted in turns.
+// Who comes to the door, and how long they'll wait. Times are counted in turns played, which run on
+// from shift to shift.
 import random { Rng }
 import ./cabin { Chore }
 import ./events { Event, Hitch }

@@ -200,7 +200,7 @@ fn Game.finish(edit self, arm: Arm, chore: Chore) {
   }
 
   @railway.finish(chore)
-  if @doorstep.finish(chore, @turn) is some(visitor) {
+  if @doorstep.finish(chore, @turns_played) is some(visitor) {
     @shrimps += visitor.shrimps
     @events.push(:visitor_pleased(visitor))
   }

@@ -5,7 +5,7 @@ test "making tea fills the kettle first, and one arm can do both" {
   happened = game.play("make tea")
   expect happened.has(:done(:beryl, :fill)) and happened.has(:done(:beryl, :brew))
   expect game.household.has_tea_in_pot and game.hands.grip(:beryl) == :thing(:kettle)
-  expect game.turn == 1
+  expect game.turns_played == 1
 }
 
 test "an arm has time for one wish in a turn" {
@@ -16,7 +16,7 @@ test "an arm has time for one wish in a turn" {
 
 test "a pointless wish takes no time" {
   var game = Game.new(1)
-  expect game.play("wash the mug") == [:hitch(:mug_clean)] and game.turn == 0
+  expect game.play("wash the mug") == [:hitch(:mug_clean)] and game.turns_played == 0
 }
 
 test "there's no tea without a fire" {

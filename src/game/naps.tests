@@ -73,5 +73,7 @@ test "an arm whose lever nobody will take stays awake, and no time passes" {
   for arm in Arm.all { game.body.temper(arm).tire(12) }
   before = copy game
   expect game.play("Gus, nap") is [:relief_sought(:gus, :gates, _), :hitch(:nap_on_lever)]
-  expect game.hands == before.hands and game.body == before.body and game.turn == before.turn
+  expect game.hands == before.hands
+    and game.body == before.body
+    and game.turns_played == before.turns_played
 }

@@ -99,7 +99,7 @@ test "a relief moves the lever that's named from the arm that's named, or else n
         if before.hands.lever_of(holder) == lever {
           expect moved == [lever]
         } else {
-          expect moved == [] and game.turn == 0 and game.body == before.body
+          expect moved == [] and game.turns_played == 0 and game.body == before.body
         }
       }
     }

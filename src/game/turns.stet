@@ -49,19 +49,19 @@ pub fn Game.end_turn(edit self) -> List<Event> {
   if not @is_turn_used { return [] }
   @is_turn_used = false
   @has_been_kind = false
-  @turn += 1
+  @turns_played += 1
   @shift.now.turn += 1
   if @body.nap?.until == @shift.now and @body.wake() is some(arm) { @events.push(:woke(arm)) }
 
-  is_rest_due = @turn % turns_between_rests == 0 and not @household.is_thirsty()
+  is_rest_due = @turns_played % turns_between_rests == 0 and not @household.is_thirsty()
   for edit temper in @body.tempers {
     if is_rest_due { temper.rest(1) }
     temper.is_busy = false
   }
 
-  @railway.move_train(@turn, @trouble(), edit @hands, edit @rng, edit @events)
+  @railway.move_train(@turns_played, @trouble(), edit @hands, edit @rng, edit @events)
   @strain_on_levers()
-  @doorstep.tick(@turn, edit @events)
+  @doorstep.tick(@turns_played, edit @events)
   @household.tick(edit @events)
   @bring_new_needs()
 
@@ -120,11 +120,11 @@ fn Game.bring_new_needs(edit self) {
 
   is_royal = @shift.is_royal_train_due()
   if is_royal or not @shift.is_past_noon() {
-    @railway.offer_train(@turn, is_royal, edit @rng, edit @events)
+    @railway.offer_train(@turns_played, is_royal, edit @rng, edit @events)
   }
 
   if @shift.is_past_noon() { return }
-  if @doorstep.admit(@turn, @trouble(), edit @rng) is some(visitor) {
+  if @doorstep.admit(@turns_played, @trouble(), edit @rng) is some(visitor) {
     @events.push(:visitor_arrived(visitor))
     if visitor.is_muddy { @household.wet_floor() }
   }

@@ -46,7 +46,7 @@ fn Game.end_shift(edit self) -> List<Event> {
   }
 
   @shift = @shift.next()
-  @body.sleep()
+  @body.pass_night()
   happened.push(:day_began(@shift.now))
   happened
 }
