@@ -1,6 +1,7 @@
 // How the arms feel and bid, and what they find unfair, worked out from NOTES.md, the wishes and
-// the events. It shares only the tables of arms, chores and trains with the game, so that one slip
-// can't be in both.
+// the events. It does its own arithmetic, so that one slip can't be in both it and the game. It
+// shares only the game's types, and its tables of arms, chores, levers and trains. It takes the
+// game's word for what it doesn't model, such as whether the line and the doorstep are clear.
 import ./amends { Kindness, Reaction }
 import ./arms { Arm, liking, reaches, skill }
 import ./bidding { Auction, Bid, Call, Job, Motives }
@@ -54,11 +55,15 @@ fn Model.mood(self, arm: Arm) -> edit Mood { @moods[Int(arm)] }
 
 pub fn Model.open_grievances(self, arm: Arm) -> List<Grievance> { @mood(arm).grudges }
 
-fn Model.is_today(self, weekday: Str) -> Bool { @now.weekday().starts_with(weekday) }
+fn Model.is_today(self, weekday: Str) -> Bool {
+  ["Monday", "Tuesday", "Wednesday", "Thursday", "Friday", "Saturday"][@now.day % 6] == weekday
+}
+
+fn Model.minutes_since_nine(self) -> Int { @now.turn * 5 }
 
 fn Model.awaits_royal_train(self) -> Bool { @is_today("Saturday") and not @has_had_royal_train }
 
-fn Model.is_past_noon(self) -> Bool { @now.turn * 5 >= 3 * 60 }
+fn Model.is_past_noon(self) -> Bool { @minutes_since_nine() >= 3 * 60 }
 
 fn Model.motives(self, arm: Arm, job: Job) -> Motives {
   mood = @mood(arm)
@@ -299,7 +304,7 @@ fn Model.see(edit self, event: Event) {
     }
     :visitor_arrived(_) => @has_visitor = true
     :train_offered(service) => {
-      expect (service == :royal) == (@awaits_royal_train() and @now.turn * 5 >= 2 * 60)
+      expect (service == :royal) == (@awaits_royal_train() and @minutes_since_nine() >= 2 * 60)
       if service == :royal { @has_had_royal_train = true } else { expect not @is_past_noon() }
       @train_offered_at = @turns_played
     }
@@ -428,7 +433,7 @@ pub fn Model.follow_turn(edit self, events: [Event], game: Game) {
 
 fn Model.is_visitor_due(self) -> Bool {
   if @has_visitor or @is_past_noon() { return false }
-  left_at = @visitor_left_at else return @now.clock() == "09:30"
+  left_at = @visitor_left_at else return @minutes_since_nine() == 30
   (@turns_played - left_at) * 5 >= if @is_today("Wednesday") { 10 } else { 20 }
 }
 
