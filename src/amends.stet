@@ -1,5 +1,6 @@
 // What the head can do to win an arm round.
 import ./body { Temper }
+import ./calendar { minutes_between }
 import ./memory { Grievance }
 import ./shifts { When }
 
@@ -18,7 +19,7 @@ pub fn Reaction.took_effect(self) -> Bool { self is :forgave(_) | :cheered | :at
 
 // The arm has an open grievance, and has accepted no apology in the last hour of the same day.
 pub spec fn is_ready_to_forgive(temper: Temper, now: When) -> Bool {
-  is_hour_up = temper.apology_at.map(then => now.day > then.day or now.turn >= then.turn + 12)
+  is_hour_up = temper.apology_at.map(then => now.day > then.day or minutes_between(then, now) >= 60)
   temper.memory.forgiven < temper.memory.grievances.size and (is_hour_up else true)
 }
 

@@ -3,6 +3,7 @@
 import ./arms { Arm, liking, reaches }
 import ./body { Body, Temper }
 import ./cabin { Chore, Lever }
+import ./calendar { weekday_of, weeks_before }
 import ./hands { Hands }
 import ./shifts { week_of }
 import ./troubles { trouble_on }
@@ -44,9 +45,10 @@ pub fn Motives.open_grievances(self) -> Int { @grudges / grudge_weight }
 spec fn willingness_by_the_notes(temper: Temper, day: Int, arm: Arm, job: Job) -> Int {
   var total = arm.zeal - temper.tiredness / 2
   total -= 2 * (temper.memory.grievances.size - temper.memory.forgiven)
-  if day % 6 == 4 {
+  if weekday_of(day) == :friday {
     forgiven = temper.memory.grievances[..temper.memory.forgiven]
-    total -= min(forgiven.count(grievance => grievance.when.day / 6 == day / 6), 3)
+    this_week = forgiven.count(grievance => weeks_before(grievance.when.day) == weeks_before(day))
+    total -= min(this_week, 3)
   }
 
   if liking(arm, job.chore) == :loves { total += 3 }

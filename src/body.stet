@@ -1,6 +1,7 @@
 // How each arm is feeling.
 import ./arms { Arm, liking, skill }
 import ./cabin { Chore }
+import ./calendar { weekday_of }
 import ./memory { Grievance, Memory }
 import ./relay { Feud }
 import ./shifts { When }
@@ -73,7 +74,8 @@ pub fn Body.work(edit self, arm: Arm, chore: Chore) {
   proved require not @is_asleep(arm)
 
   // A job adds 3 tiredness, or 2 for an expert, and 2 more on a lever on Tuesday, up to 12.
-  spec frost = if (old @day) % 6 == 1 and chore is :gates | :points | :signal { 2 } else { 0 }
+  spec is_tuesday = weekday_of(old @day) == :tuesday
+  spec frost = if is_tuesday and chore is :gates | :points | :signal { 2 } else { 0 }
   spec effort = frost + if skill(arm, chore) == :deft { 2 } else { 3 }
   claim @tempers[Int(arm)].tiredness == min((old @tempers)[Int(arm)].tiredness + effort, 12)
 

@@ -9,6 +9,9 @@ import ./arms { Arm, reaches, skill }
 import ./bidding { Auction, Call, Job }
 import ./body { Body, Nap, Promise, gives_jobs, keeps_grievances }
 import ./cabin { Chore, Lever }
+import ./calendar {
+  days_since_monday, is_at_or_after, minutes_between, minutes_in, weekday_of, weeks_before,
+}
 import ./events { Event, Hitch, Situation }
 import ./fairness
 import ./hands { Hands, has_same_levers, keeps_levers, moves_only, moves_only_that_of }
@@ -43,7 +46,7 @@ pub type Game {
   // The arms go by the cabin's calendar.
   claim @body.day == @shift.now.day
   // There are marks for just the finished days of this week, and no wish changes them.
-  claim @marks.size == @shift.now.day % 6
+  claim @marks.size == days_since_monday(@shift.now.day)
   claim every method except [end_turn, end_shift] { @marks == old @marks }
   // Nothing but the end of a shift judges a week.
   claim judgments_in(@events) == 0
@@ -61,7 +64,7 @@ pub type Game {
   claim if @body.nap is some(nap) { @hands.grip(nap.arm) == :empty }
   // It's due to wake within half an hour, on the same day, and no wish changes when.
   claim if @body.nap is some(nap) {
-    nap.until.day == @shift.now.day and 0 < 5 * (nap.until.turn - @shift.now.turn) <= 30
+    nap.until.day == @shift.now.day and 0 < minutes_between(@shift.now, nap.until) <= 30
   }
   claim every method except [end_turn, end_shift] {
     old @body.nap is none or @body.nap == old @body.nap

@@ -1,6 +1,7 @@
 // The week on probation: what the head needs, and how it's doing.
 import ./arms { Arm }
 import ./body { Body }
+import ./calendar { weeks_before }
 import ./memory { Grievance, Memory }
 
 pub const marks_needed = 16
@@ -42,7 +43,7 @@ pub fn Standing.ending(self) -> Ending {
 // The rule in NOTES.md. It's kept apart from `objection`, so that one slip can't change both.
 spec fn is_true_vote(objection: Objection?, memory: Memory, week: Int) -> Bool {
   open = memory.grievances[memory.forgiven..]
-  this_week = memory.grievances.count(grievance => grievance.when.day / 6 == week)
+  this_week = memory.grievances.count(grievance => weeks_before(grievance.when.day) == week)
   against = objection else return open.size == 0 and this_week <= 2
 
   // An arm that's against gives true figures, and recalls a grievance that lost its vote.
@@ -53,7 +54,7 @@ spec fn is_true_vote(objection: Objection?, memory: Memory, week: Int) -> Bool {
     } else {
       this_week > 2
         and memory.grievances.has(against.recalled)
-        and against.recalled.when.day / 6 == week
+        and weeks_before(against.recalled.when.day) == week
     }
 }
 

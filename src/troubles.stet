@@ -1,4 +1,5 @@
 // What's wrong with each day but Monday. Each rule is applied in the module that it's about.
+import ./calendar { weekday_of }
 import ./shifts { weekdays }
 
 // `weekday` counts from 0 for Monday, and `rule` is as the head is told it.
@@ -11,13 +12,13 @@ pub table Trouble | weekday: Size | label: Str           | rule: Str {
 }
 
 pub fn trouble_on(day: Size) -> Trouble? {
-  claim result == match day % 6 {
-    1 => some(Trouble.frost)
-    2 => some(Trouble.market)
-    3 => some(Trouble.fog)
-    4 => some(Trouble.meeting)
-    5 => some(Trouble.royal_train)
-    else => none
+  claim result == match weekday_of(day) {
+    :monday => none
+    :tuesday => some(Trouble.frost)
+    :wednesday => some(Trouble.market)
+    :thursday => some(Trouble.fog)
+    :friday => some(Trouble.meeting)
+    :saturday => some(Trouble.royal_train)
   }
 
   Trouble.all.first_where(trouble => trouble.weekday == day % weekdays.size)

@@ -2,6 +2,7 @@
 // from shift to shift.
 import random { Rng }
 import ./cabin { Chore }
+import ./calendar { minutes_in }
 import ./events { Event, Hitch }
 import ./troubles { Trouble }
 
@@ -64,7 +65,7 @@ fn Doorstep.next_knock(self, trouble: Trouble?) -> Int {
 pub fn Doorstep.admit(edit self, now: Int, trouble: Trouble?, edit rng: Rng) -> Visitor? {
   // Once a visitor has gone, the next comes in 20 minutes, or 10 on market day.
   claim if old @visit is none and old @last_left_at is some(left_at) {
-    (result is not none) == (5 * (now - left_at) >= if trouble == :market { 10 } else { 20 })
+    (result is not none) == (minutes_in(now - left_at) >= if trouble == :market { 10 } else { 20 })
   }
 
   if @visit is not none or now < @next_knock(trouble) { return none }

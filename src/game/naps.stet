@@ -9,7 +9,7 @@ fn Game.send_for_nap(edit self, arm: Arm) {
   claim if old @body.nap is none and bidding.stuck_on(old @body, old @hands, arm) is none {
     @body.nap is some(nap)
       and nap.arm == arm
-      and 5 * (nap.until.turn - @shift.now.turn) == 30
+      and minutes_between(@shift.now, nap.until) == 30
       and @is_turn_used
   } else {
     @body.nap == old @body.nap and @hands == old @hands and @is_turn_used == old @is_turn_used

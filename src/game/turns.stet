@@ -21,7 +21,7 @@ pub fn Game.end_turn(edit self) -> List<Event> {
 
   // A week is judged once, as it ends, and no week is skipped.
   claim @shift.now.day - (old @shift).now.day is 0 | 1
-  claim judgments_in(result) == @shift.now.day / 6 - (old @shift).now.day / 6
+  claim judgments_in(result) == weeks_before(@shift.now.day) - weeks_before((old @shift).now.day)
   claim every Game.end_shift returned ended {
     every event in ended { result.has(event) }
   }
@@ -31,9 +31,9 @@ pub fn Game.end_turn(edit self) -> List<Event> {
   claim before Game.end_shift(weary) { weary.marks == old @marks }
 
   // The trains and the visitors go by today's trouble.
-  spec today = (old @shift).now.day % 6
-  claim before Railway.move_train(trouble: trouble) { (trouble == :fog) == (today == 3) }
-  claim before Doorstep.admit(trouble: trouble) { (trouble == :market) == (today == 2) }
+  spec today = weekday_of((old @shift).now.day)
+  claim before Railway.move_train(trouble: trouble) { (trouble == :fog) == (today == :thursday) }
+  claim before Doorstep.admit(trouble: trouble) { (trouble == :market) == (today == :wednesday) }
 
   // A nap ends just when its time is up or the shift ends, and leaves the arm with no tiredness.
   claim match old @body.nap {
@@ -82,9 +82,10 @@ pub fn Game.end_turn(edit self) -> List<Event> {
 fn Game.trouble(self) -> Trouble? { trouble_on(@shift.now.day) }
 
 fn Game.strain_on_levers(edit self) {
-  // An arm remembers its sixth turn on a lever, which makes half an hour.
+  // An arm remembers the turn that makes half an hour on a lever.
   claim every arm: Arm {
-    if @hands.lever_of(arm) is some(lever) and (old @body).tempers[Int(arm)].turns_on_lever == 5 {
+    turns_held = (old @body).tempers[Int(arm)].turns_on_lever + 1
+    if @hands.lever_of(arm) is some(lever) and minutes_in(turns_held) == 30 {
       @remembers([(arm, :left_holding(lever))])
     }
   }
@@ -114,8 +115,8 @@ fn Game.strain_on_levers(edit self) {
 fn Game.bring_new_needs(edit self) {
   // A train is the Royal Train just when it's Saturday's first at 11:00 or later.
   claim if (old @railway).train is none and @railway.train is some(train) {
-    (train.service == :royal)
-      == (@shift.now.day % 6 == 5 and @shift.now.turn >= 24 and not @shift.was_royal_train_offered)
+    is_time = weekday_of(@shift.now.day) == :saturday and is_at_or_after(@shift.now, hour: 11)
+    (train.service == :royal) == (is_time and not @shift.was_royal_train_offered)
   }
 
   is_royal = @shift.is_royal_train_due()

@@ -2,7 +2,7 @@
 part of game
 
 pub fn Game.standing(self) -> Standing {
-  claim result.marks == @marks and result.has_true_votes(@body, @shift.now.day / 6)
+  claim result.marks == @marks and result.has_true_votes(@body, weeks_before(@shift.now.day))
 
   probation.reckon(@marks, @body, @shift.now.week())
 }
@@ -15,18 +15,19 @@ spec fn judgments_in(events: [Event]) -> Int { events.count(event => event is :w
 fn Game.end_shift(edit self) -> List<Event> {
   // Saturday's shift doesn't end until the Royal Train has come and gone.
   proved require @railway.train is none
-  proved require @shift.now.day % 6 != 5 or @shift.was_royal_train_offered
+  proved require weekday_of(@shift.now.day) != :saturday or @shift.was_royal_train_offered
 
   // The shift's marks count once, in their own week.
   spec today = (old @shift).now.day
+  spec is_saturday = weekday_of(today) == :saturday
   spec earned = old @marks + [(old @shift).marks()]
-  claim @shift.now.day == today + 1 and @marks == if today % 6 == 5 { [] } else { earned }
+  claim @shift.now.day == today + 1 and @marks == if is_saturday { [] } else { earned }
 
   // Saturday alone brings a judgment, on those marks and the arms' true grievances.
-  claim judgments_in(result) == if today % 6 == 5 { 1 } else { 0 }
+  claim judgments_in(result) == if is_saturday { 1 } else { 0 }
   claim every event in result {
     if event is :week_ended(judged) {
-      judged.marks == earned and judged.has_true_votes(old @body, today / 6)
+      judged.marks == earned and judged.has_true_votes(old @body, weeks_before(today))
     }
   }
 
