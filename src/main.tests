@@ -33,3 +33,28 @@ test "why accounts for every arm" with scenarios {
       """)
   })
 }
+
+// If the dialogue is rewritten, README.md has to change along with this test.
+test "the example in README.md runs as shown" with scenarios {
+  with_game(() => {
+    typed = "make tea\nanswer the bell\nset the road\nwait\nwait\n"
+    output = run_command("--seed 1", input: typed).stdout
+    expect output.contains("Beryl makes the tea.")
+    expect output.contains("""
+        You       Somebody answer the bell.
+        Admiral   I could take command of the bell, if the lower deck can't cope.
+        Clive     The man at the junction says I have a lovely wrist.
+        Hilda     You're all wrist, Clive.
+      Clive taps out the reply, and the train is accepted.
+
+      The Atlantic express needs its levers held within 2 turns.
+      [Monday 09:10] To do: close the gates; pull the signal.
+      """)
+    expect output.contains("Gus has the gates and Admiral has the")
+    expect output.trim_end().ends_with("""
+      The Atlantic express is through, on time. The levers go back.
+
+      [Monday 09:25] To do: log the train.
+      """)
+  })
+}
