@@ -1,7 +1,8 @@
-// How the arms feel and bid, and what they find unfair, worked out from NOTES.md, the wishes and
-// the events. It does its own arithmetic, so that one slip can't be in both it and the game. It
-// shares only the game's types, and its tables of arms, chores, levers and trains. It takes the
-// game's word for what it doesn't model, such as whether the line and the doorstep are clear.
+// How the arms feel and bid, and what they find unfair, worked out from NOTES.md, README.md, the
+// wishes and the events. It does its own arithmetic, so that one slip can't be in both it and the
+// game. It shares only the game's types, and its tables of arms, chores, levers and trains. It
+// takes the game's word for what it doesn't model, such as whether the line and the doorstep are
+// clear.
 import ./amends { Kindness, Reaction }
 import ./arms { Arm, liking, reaches, skill }
 import ./bidding { Auction, Bid, Call, Job, Motives }

@@ -40,7 +40,7 @@ pub fn Standing.ending(self) -> Ending {
   }
 }
 
-// The rule in NOTES.md. It's kept apart from `objection`, so that one slip can't change both.
+// The rule in README.md. It's kept apart from `objection`, so that one slip can't change both.
 spec fn is_true_vote(objection: Objection?, memory: Memory, week: Int) -> Bool {
   open = memory.grievances[memory.forgiven..]
   this_week = memory.grievances.count(grievance => weeks_before(grievance.when.day) == week)
