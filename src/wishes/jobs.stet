@@ -54,7 +54,10 @@ fn chore_in(words: Words) -> Chore? {
   chore_phrases.first_where(row => has_phrase_in_any_order(words, row.1)).map(row => row.0)
 }
 
-fn lever_named(word: Str) -> Lever? { chore_in([word])?.lever() }
+fn lever_named(word: Str) -> Lever? {
+  (chore, _) = try chore_phrases.first_where(row => row.1.has(word))
+  chore.lever()
+}
 
 fn names_a_job(words: Words) -> Bool {
   chore_in(words) is not none
